@@ -1,0 +1,113 @@
+// A trip as its teacher wrote it down. A plan may be full of gaps and clashes, and the other files
+// in this folder find them.
+
+// Minutes since the midnight at which the trip's first day begins.
+pub type Minute = Int
+
+pub const minutes_in_day = 24 * 60
+
+// A child or an adult, by their position in the plan's list of those.
+pub type Person = child(Int) | adult(Int)
+
+// `group` is a position in the plan's groups.
+pub data Child { name: Text, group: Int }
+
+// A name for some of the children.
+pub data Group { name: Text, children: List<Int> }
+
+// One timed line of the itinerary: a stay at a place, or a journey from one place to another. It
+// includes its first minute and not its last, so one entry can start as another ends.
+pub data Entry {
+  start: Minute,
+  end: Minute,
+  children: Set<Int>,
+  adults: Set<Int>,
+  from: Text,
+  to: Text,
+  is_journey: Bool = false,
+  transport: Text = "",
+  notes: List<Text> = [],
+  line_number: Int = 0,
+} where start < end
+
+pub fn Entry.covers(self, minute: Minute) -> Bool { @start <= minute < @end }
+
+pub fn Entry.lists(self, person: Person) -> Bool {
+  match person {
+    :child(child) => @children.has(child)
+    :adult(adult) => @adults.has(adult)
+  }
+}
+
+// How many children one adult may look after.
+pub type Limit = Int where it >= 1
+
+// `exempt` is for a place where somebody else is responsible for the children, such as home.
+pub type Ratio = one_to(Limit) | exempt
+
+pub fn Ratio.adults_for(self, children: Size) -> Int {
+  // It's the smallest number of adults that's enough.
+  claim if self is :one_to(limit) { (result - 1) * limit < children <= result * limit }
+  claim if self is :exempt { result == 0 }
+
+  // However generous the ratio is, it never leaves a child with nobody.
+  claim if children > 0 and self is not :exempt { result >= 1 }
+
+  match self {
+    :one_to(limit) => children.ceil_div(limit)
+    :exempt => 0
+  }
+}
+
+pub data Plan {
+  title: Text = "",
+  days: List<Text> = [],
+  children: List<Child> = [],
+  adults: List<Text> = [],
+  // Every child is in just one group. A team is picked from the groups, and teams may overlap.
+  groups: List<Group> = [],
+  teams: List<Group> = [],
+  ratio: Ratio = :one_to(8),
+  place_ratios: Map<Text, Ratio> = Map(),
+  travel_times: Map<(Text, Text), Size> = Map(),
+  entries: List<Entry> = [],
+} where entries.is_sorted_by(entry => entry.start)
+
+// The trip lasts from the start of its earliest entry to the end of its latest.
+pub fn Plan.start(self) -> Minute {
+  claim every entry in @entries { result <= entry.start }
+
+  @entries.map(entry => entry.start).min() else 0
+}
+
+pub fn Plan.end(self) -> Minute {
+  claim every entry in @entries { entry.end <= result }
+
+  @entries.map(entry => entry.end).max() else 0
+}
+
+pub fn Plan.has(self, person: Person) -> Bool {
+  match person {
+    :child(child) => 0 <= child < @children.size
+    :adult(adult) => 0 <= adult < @adults.size
+  }
+}
+
+pub fn Plan.everyone(self) -> List<Person> {
+  claim every person: Person { result.has(person) == @has(person) }
+
+  children = List.filled_by(@children.size, child => Person.child(child))
+  children + List.filled_by(@adults.size, adult => Person.adult(adult))
+}
+
+// A travel time holds in both directions, unless the way back has one of its own.
+pub fn Plan.travel_time(self, from: Text, to: Text) -> Size? {
+  if from == to { return 0 }
+  if @travel_times.get((from, to)) is some(minutes) { return minutes }
+  try @travel_times.get((to, from))
+}
+
+// A place's own ratio holds while a group is there, and not on the way there or back.
+pub fn Plan.ratio_for(self, entry: Entry) -> Ratio {
+  if entry.is_journey { @ratio } else { @place_ratios.get(entry.to) else @ratio }
+}

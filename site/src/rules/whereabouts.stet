@@ -1,0 +1,137 @@
+// Who is where at a given minute. Entries are named by their position in the plan.
+import ./plan { Minute, Person, Plan }
+
+// The entry that a person is with. If several list them at once, they stay with the one that began
+// first.
+pub fn entry_of(plan: Plan, person: Person, minute: Minute) -> Int? {
+  claim (result is none)
+    == every entry in plan.entries { not (entry.covers(minute) and entry.lists(person)) }
+  claim if result is some(index) {
+    0 <= index < plan.entries.size
+      and plan.entries[index].covers(minute)
+      and plan.entries[index].lists(person)
+  }
+
+  plan.entries.find_where(entry => entry.covers(minute) and entry.lists(person))
+}
+
+// The entry that a person comes from: of their earlier ones, the one that ends last.
+pub fn previous_entry(plan: Plan, index: Int, person: Person) -> Int? {
+  require 0 <= index < plan.entries.size
+  claim (result is none) == every earlier in 0..index { not plan.entries[earlier].lists(person) }
+  claim if result is some(found) { 0 <= found < index and plan.entries[found].lists(person) }
+  claim if result is some(found) {
+    every earlier in 0..index {
+      if plan.entries[earlier].lists(person) {
+        plan.entries[earlier].end <= plan.entries[found].end
+      }
+    }
+  }
+
+  var latest: Int? = none
+  for earlier, entry in plan.entries[..index] {
+    if not entry.lists(person) { continue }
+    if latest is some(found) and plan.entries[found].end >= entry.end { continue }
+    latest = earlier
+  }
+
+  latest
+}
+
+// The first minute at which a person can be where an entry starts. A travel time that the plan
+// doesn't give is taken as nothing here, and is flagged as a problem of its own.
+pub fn arrival(plan: Plan, index: Int, person: Person) -> Minute {
+  entry = plan.entries[index]
+  before = plan.entries[previous_entry(plan, index, person) else return entry.start]
+  max(entry.start, before.end + (plan.travel_time(before.to, entry.from) else 0))
+}
+
+// The minute from which an adult counts toward an entry. One who is late for a stay joins it when
+// they arrive, but one who is late for a journey has missed it.
+pub fn counted_from(plan: Plan, index: Int, adult: Int) -> Minute {
+  entry = plan.entries[index]
+  arrives = arrival(plan, index, :adult(adult))
+  if entry.is_journey and arrives > entry.start { max(arrives, entry.end) } else { arrives }
+}
+
+// The children who are in one entry together, and the adults who count toward them. The children
+// who are in no entry make a party too, which has no adults.
+pub data Party { entry: Int?, children: List<Int>, adults: List<Int> }
+
+pub fn Party.has(self, person: Person) -> Bool {
+  match person {
+    :child(child) => @children.has(child)
+    :adult(adult) => @adults.has(adult)
+  }
+}
+
+// A spot is an entry, or none for the children who aren't in any.
+pub fn is_child_in(plan: Plan, spot: Int?, child: Int, minute: Minute) -> Bool {
+  claim result == (entry_of(plan, :child(child), minute) == spot)
+
+  // Most children aren't listed in a given entry, which is quicker to see than where they are.
+  if spot is some(index) and not plan.entries[index].children.has(child) { return false }
+  entry_of(plan, :child(child), minute) == spot
+}
+
+pub fn is_adult_in(plan: Plan, spot: Int?, adult: Int, minute: Minute) -> Bool {
+  index = spot else return false
+  entry = plan.entries[index]
+  entry.adults.has(adult) and counted_from(plan, index, adult) <= minute < entry.end
+}
+
+pub fn party_at(plan: Plan, spot: Int?, minute: Minute) -> Party {
+  claim result.entry == spot
+  claim every child: Int {
+    result.children.has(child)
+      == (plan.has(:child(child)) and is_child_in(plan, spot, child, minute))
+  }
+
+  claim every adult: Int {
+    result.adults.has(adult) == (plan.has(:adult(adult)) and is_adult_in(plan, spot, adult, minute))
+  }
+
+  Party {
+    entry: spot,
+    children: numbers_below(plan.children.size).filter(it => is_child_in(plan, spot, it, minute)),
+    adults: numbers_below(plan.adults.size).filter(it => is_adult_in(plan, spot, it, minute)),
+  }
+}
+
+pub fn numbers_below(count: Size) -> List<Int> {
+  claim result == range_list(0, count)
+
+  List.filled_by(count, number => number)
+}
+
+pub proof fn adult_counts_once(plan: Plan, one: Int, other: Int, adult: Int, minute: Minute) {
+  require 0 <= one < other < plan.entries.size
+  claim not (is_adult_in(plan, one, adult, minute) and is_adult_in(plan, other, adult, minute))
+}
+
+// No group relies on an adult who is still on the way from their last stop.
+pub proof fn adult_counts_only_once_there(plan: Plan, index: Int, adult: Int, minute: Minute) {
+  require 0 <= index < plan.entries.size and is_adult_in(plan, index, adult, minute)
+
+  spec entry = plan.entries[index]
+  claim entry.covers(minute) and entry.lists(:adult(adult))
+  claim if previous_entry(plan, index, :adult(adult)) is some(earlier)
+      and plan.travel_time(plan.entries[earlier].to, entry.from) is some(minutes) {
+    plan.entries[earlier].end + minutes <= if entry.is_journey { entry.start } else { minute }
+  }
+}
+
+pub proof fn punctual_adult_counts(plan: Plan, index: Int, adult: Int, minute: Minute) {
+  require 0 <= index < plan.entries.size
+
+  spec entry = plan.entries[index]
+
+  require entry.covers(minute) and entry.lists(:adult(adult))
+  require every earlier in plan.entries[..index] {
+    if earlier.lists(:adult(adult)) {
+      earlier.end + (plan.travel_time(earlier.to, entry.from) else 0) <= entry.start
+    }
+  }
+
+  claim is_adult_in(plan, index, adult, minute)
+}
