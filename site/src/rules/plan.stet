@@ -5,6 +5,13 @@
 pub type Minute = Int
 
 pub const minutes_in_day = 24 * 60
+pub const most_days = 100
+
+// A time that can be written in an itinerary. The last day's night runs into one more.
+pub type TripTime = Minute where 0 <= it <= (most_days + 1) * minutes_in_day
+
+// The minutes that it takes to get from one place to another.
+pub type TravelTime = Int where 0 <= it <= minutes_in_day
 
 // A child or an adult, by their position in the plan's list of those.
 pub type Person = child(Int) | adult(Int)
@@ -18,8 +25,8 @@ pub data Group { name: Text, children: List<Int> }
 // One timed line of the itinerary: a stay at a place, or a journey from one place to another. It
 // includes its first minute and not its last, so one entry can start as another ends.
 pub data Entry {
-  start: Minute,
-  end: Minute,
+  start: TripTime,
+  end: TripTime,
   children: Set<Int>,
   adults: Set<Int>,
   from: Text,
@@ -69,7 +76,7 @@ pub data Plan {
   teams: List<Group> = [],
   ratio: Ratio = :one_to(8),
   place_ratios: Map<Text, Ratio> = Map(),
-  travel_times: Map<(Text, Text), Size> = Map(),
+  travel_times: Map<(Text, Text), TravelTime> = Map(),
   entries: List<Entry> = [],
 } where entries.is_sorted_by(entry => entry.start)
 
@@ -101,7 +108,7 @@ pub fn Plan.everyone(self) -> List<Person> {
 }
 
 // A travel time holds in both directions, unless the way back has one of its own.
-pub fn Plan.travel_time(self, from: Text, to: Text) -> Size? {
+pub fn Plan.travel_time(self, from: Text, to: Text) -> TravelTime? {
   if from == to { return 0 }
   if @travel_times.get((from, to)) is some(minutes) { return minutes }
   try @travel_times.get((to, from))

@@ -66,7 +66,13 @@ pub fn Party.has(self, person: Person) -> Bool {
 }
 
 // A spot is an entry, or none for the children who aren't in any.
+pub fn is_spot(plan: Plan, spot: Int?) -> Bool {
+  if spot is some(index) { 0 <= index < plan.entries.size } else { true }
+}
+
 pub fn is_child_in(plan: Plan, spot: Int?, child: Int, minute: Minute) -> Bool {
+  require is_spot(plan, spot)
+  claim never panics
   claim result == (entry_of(plan, :child(child), minute) == spot)
 
   // Most children aren't listed in a given entry, which is quicker to see than where they are.
@@ -75,12 +81,17 @@ pub fn is_child_in(plan: Plan, spot: Int?, child: Int, minute: Minute) -> Bool {
 }
 
 pub fn is_adult_in(plan: Plan, spot: Int?, adult: Int, minute: Minute) -> Bool {
+  require is_spot(plan, spot)
+  claim never panics
+
   index = spot else return false
   entry = plan.entries[index]
   entry.adults.has(adult) and counted_from(plan, index, adult) <= minute < entry.end
 }
 
 pub fn party_at(plan: Plan, spot: Int?, minute: Minute) -> Party {
+  require is_spot(plan, spot)
+  claim never panics
   claim result.entry == spot
   claim every child: Int {
     result.children.has(child)

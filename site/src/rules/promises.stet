@@ -1,0 +1,47 @@
+// What a teacher can rely on in any braid, however muddled its plan is.
+import ./braid { Band, Braid, is_covered, span }
+import ./plan { Minute, Person }
+import ./whereabouts { adult_counts_once, entry_of, party_at }
+
+pub spec fn holds(band: Band, person: Person, minute: Minute) -> Bool {
+  band.covers(minute) and band.party.has(person)
+}
+
+// Nobody, child or adult, is in two bands at once.
+pub proof fn nobody_is_in_two_bands(
+  braid: Braid,
+  first: Int,
+  second: Int,
+  person: Person,
+  minute: Minute,
+) {
+  require 0 <= first < second < braid.bands.size
+
+  spec one = braid.bands[first]
+  spec other = braid.bands[second]
+  claim not (holds(one, person, minute) and holds(other, person, minute))
+
+  if one.covers(minute) and other.covers(minute) {
+    prove one.party.entry != other.party.entry
+    prove one.party == party_at(braid.plan, one.party.entry, minute)
+    prove other.party == party_at(braid.plan, other.party.entry, minute)
+    if person is :adult(adult) and one.party.entry is some(a) and other.party.entry is some(b) {
+      adult_counts_once(braid.plan, min(a, b), max(a, b), adult, minute)
+    }
+  }
+}
+
+// Every child is in a band at every minute of the trip, and it's that of the entry that they're in.
+pub proof fn no_child_is_lost(braid: Braid, child: Int, minute: Minute) {
+  require braid.plan.has(:child(child)) and braid.plan.start() <= minute < braid.plan.end()
+
+  spec spot = entry_of(braid.plan, :child(child), minute)
+  claim any band in braid.bands {
+    holds(band, :child(child), minute) and band.party.entry == spot
+  }
+
+  prove is_covered(braid.plan, braid.bands, spot)
+  prove span(braid.plan, spot).0 <= minute < span(braid.plan, spot).1
+  prove any band in braid.bands { band.covers(minute) and band.party.entry == spot }
+  prove party_at(braid.plan, spot, minute).children.has(child)
+}
