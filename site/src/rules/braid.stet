@@ -76,6 +76,8 @@ fn bands_of(plan: Plan, moments: [Minute], spot: Int?) -> List<Band> {
 }
 
 pub fn span(plan: Plan, spot: Int?) -> (Minute, Minute) {
+  require is_spot(plan, spot)
+
   index = spot else return (plan.start(), plan.end())
   (plan.entries[index].start, plan.entries[index].end)
 }

@@ -5,7 +5,10 @@
 pub type Minute = Int
 
 pub const minutes_in_day = 24 * 60
+
+// These are far more than any trip needs. They keep a slip of the finger from freezing the page.
 pub const most_days = 100
+pub const most_people = 1000
 
 // A time that can be written in an itinerary. The last day's night runs into one more.
 pub type TripTime = Minute where 0 <= it <= (most_days + 1) * minutes_in_day
@@ -78,7 +81,7 @@ pub data Plan {
   place_ratios: Map<Text, Ratio> = Map(),
   travel_times: Map<(Text, Text), TravelTime> = Map(),
   entries: List<Entry> = [],
-} where entries.is_sorted_by(entry => entry.start)
+} where entries.is_sorted_by(entry => entry.start) and children.size + adults.size <= most_people
 
 // The trip lasts from the start of its earliest entry to the end of its latest.
 pub fn Plan.start(self) -> Minute {
@@ -102,6 +105,7 @@ pub fn Plan.has(self, person: Person) -> Bool {
 
 pub fn Plan.everyone(self) -> List<Person> {
   claim every person: Person { result.has(person) == @has(person) }
+  claim never panics
 
   children = List.filled_by(@children.size, child => Person.child(child))
   children + List.filled_by(@adults.size, adult => Person.adult(adult))
