@@ -1,0 +1,64 @@
+// Takes the words of a line apart. The joining words count only in lower case, so that a Mr To or
+// a Road To Nowhere keeps its name.
+import unicode
+
+const joining_words = ["at", "from", "to", "by", "with", "except", "and"]
+
+pub fn is_joining_word(word: Str) -> Bool { joining_words.has(word) }
+
+// Leaves one plain space between words, whatever was typed or pasted.
+pub fn tidy(text: Str) -> Text { unicode.words(text).map(word => Text(word)).join(" ") }
+
+// Two names are the same if their keys are.
+pub fn key_of(name: Str) -> Text { unicode.name_key(tidy(name)).replace("’", "'") }
+
+// Splits tidy text round the first use of a whole word.
+pub fn cut_word(text: Str, word: Str) -> (Text, Text?) {
+  padded = " {text} "
+  (before, after) = padded.cut_text(" {word} ")
+  (before.trim(), after.map(rest => Text(rest.trim())))
+}
+
+// Splits "Ann, Bo and Cy" into its names.
+pub fn names_in(list: Str) -> List<Text> {
+  commas = " {list.replace(",", " , ")} ".replace(" and ", ",").replace(" & ", ",")
+  commas.split(',').list().map(name => tidy(name)).filter(name => not name.is_empty())
+}
+
+// The parts of "Foxes from Zoo to Park by bus with Ann".
+pub data Clauses { who: Text = "", parts: Map<Text, Text> = Map() }
+
+pub fn Clauses.after(self, word: Str) -> Text? { try @parts.get(word) }
+
+pub fn clauses_of(text: Str) -> Clauses {
+  var clauses = Clauses {}, current: Text? = none
+  for word in text.words() {
+    if clauses.is_opened_by(word) {
+      clauses.parts[word] = ""
+      current = word
+      continue
+    }
+
+    edit words = if current is some(opener) {
+      clauses.parts.get_or_insert(opener, "")
+    } else {
+      clauses.who
+    }
+
+    words = if words.is_empty() { word } else { "{words} {word}" }
+  }
+
+  clauses
+}
+
+// A line is a stay or a journey, and the other's words are then part of a name, as in "at Cafe by
+// the Lake".
+fn Clauses.is_opened_by(self, word: Str) -> Bool {
+  if @parts.has(word) { return false }
+  match word {
+    "with" => true
+    "at" => not (@parts.has("from") or @parts.has("to"))
+    "from" | "to" | "by" => not @parts.has("at")
+    else => false
+  }
+}

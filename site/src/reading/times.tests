@@ -1,0 +1,47 @@
+fn minutes(line: Str) -> (Int, Int) {
+  (span, _) = read_span(line)
+  (span.start, span.end)
+}
+
+test "times are read on either clock" {
+  expect minutes("09:05-10:30") == (545, 630)
+  expect minutes("9.05 – 10.30") == (545, 630)
+  expect minutes("9 to 10") == (540, 600)
+  expect minutes("11:30am-12:15 PM") == (690, 735)
+  expect minutes("12am-1am") == (0, 60)
+  expect minutes("00:00-24:00") == (0, 1440)
+}
+
+test "a start borrows the end's pm only where that fits" {
+  expect minutes("1-2:30pm") == (780, 870)
+  expect minutes("11-2pm") == (660, 840)
+  expect minutes("12-1pm") == (720, 780)
+}
+
+test "an evening that ends in the morning is a night" {
+  expect minutes("21:00-07:30") == (1260, 1890)
+  expect minutes("9pm-12am") == (1260, 1440)
+  expect read_span("12:30-1:30") fails SpanError.backward
+  expect read_span("16:00-15:00") fails SpanError.backward
+  expect read_span("10:00-10:00") fails SpanError.backward
+}
+
+expect read_span("9-10 Amara at Zoo").1 == " Amara at Zoo"
+
+test "what isn't a span is refused" {
+  for line in ["9:00 Foxes", "9:60-10:00", "9:5-10:00", "25:00-26:00", "13pm-14pm", "900-1000"] {
+    expect read_span(line) fails SpanError.unreadable
+  }
+}
+
+test "every span on the 24-hour clock reads back" (one: u16, other: u16) {
+  (start, end) = (Int(min(one % 1440, other % 1440)), Int(max(one % 1440, other % 1440)) + 1)
+  line = "{start / 60}:{(start % 60).zero_pad(2)}-{end / 60}:{(end % 60).zero_pad(2)}"
+  expect minutes(line) == (start, end)
+}
+
+test "lengths of time" {
+  expect ["20", "20 min", "2h", "1h30", "1 Hour 5 minutes"].map(it => read_duration(it))
+    == [20, 20, 120, 90, 65]
+  expect ["", "soon", "1.5 h", "20 miles", "-5", "25 h"].all(it => read_duration(it) is none)
+}
