@@ -1,0 +1,146 @@
+// The people on the trip, and what each name in the itinerary stands for.
+import ../rules/plan { Child, Group, Person, most_people }
+import ./mistakes { Mistakes }
+import ./phrases { cut_word, is_joining_word, key_of, names_in }
+
+type Meaning = person(Person) | group(Int) | team(Int)
+
+// "Everyone" is all of the children before the word "with", and all of the adults after it.
+pub type Crowd = children | adults
+
+const everyone_words = ["everyone", "everybody", "all"]
+
+pub type Roster {
+  pub readonly children: List<Child> = [],
+  pub readonly adults: List<Text> = [],
+  pub readonly groups: List<Group> = [],
+  pub readonly teams: List<Group> = [],
+  meanings: Map<Text, Meaning> = Map(),
+}
+
+pub fn Roster.new() -> Roster { Roster {} }
+
+pub fn Roster.add_adults(edit self, list: Str, edit mistakes: Mistakes) {
+  for name in names_in(list) {
+    if not @has_room(1, edit mistakes) { return }
+    if @reserve(name, :person(:adult(@adults.size)), edit mistakes) { @adults.push(name) }
+  }
+}
+
+// A second line for the same group adds to it.
+pub fn Roster.add_group(edit self, name: Str, list: Str, edit mistakes: Mistakes) {
+  if @meanings.get(key_of(name)) is not some(:group(_)) {
+    if not @reserve(name, :group(@groups.size), edit mistakes) { return }
+    @groups.push(Group { name, children: [] })
+  }
+
+  some(:group(group)) = @meanings.get(key_of(name)) else panic("the group has just been added")
+  for child in @names_for(group, list, edit mistakes) {
+    if not @has_room(1, edit mistakes) { return }
+    if not @reserve(child, :person(:child(@children.size)), edit mistakes) { continue }
+    @groups[group].children.push(@children.size)
+    @children.push(Child { name: child, group })
+  }
+}
+
+// "12 children" in a group of Owls stands for Owls 1 to Owls 12.
+fn Roster.names_for(self, group: Int, list: Str, edit mistakes: Mistakes) -> List<Text> {
+  var names = List<Text>()
+  for name in names_in(list) {
+    count = name.words().list()[0].parse_digits(10) else {
+      names.push(name)
+      continue
+    }
+
+    if not @has_room(count, edit mistakes) { continue }
+    first = @groups[group].children.size + names.size + 1
+    names.append(List.filled_by(count, offset => "{@groups[group].name} {first + offset}"))
+  }
+
+  names
+}
+
+pub fn Roster.add_team(edit self, name: Str, list: Str, edit mistakes: Mistakes) {
+  members = @pick(list, :children, edit mistakes)
+  if @meanings.get(key_of(name)) is not some(:team(_)) {
+    if not @reserve(name, :team(@teams.size), edit mistakes) { return }
+    @teams.push(Group { name, children: [] })
+  }
+
+  some(:team(team)) = @meanings.get(key_of(name)) else panic("the team has just been added")
+  for member in members {
+    match member {
+      :child(child) => @teams[team].children.push_unique(child)
+      :adult(adult) => mistakes.add("A team is made of children.", words: @adults[adult])
+    }
+  }
+}
+
+// The people in a phrase such as "Foxes, Owls except Bo".
+pub fn Roster.pick(self, phrase: Str, crowd: Crowd, edit mistakes: Mistakes) -> List<Person> {
+  (wanted, unwanted) = cut_word(phrase, "except")
+  listed = Set.of(names_in(wanted).flat_map(name => @look_up(name, crowd, edit mistakes)))
+  var picked = copy listed
+  for name in names_in(unwanted else "") {
+    people = @look_up(name, crowd, edit mistakes)
+    if not people.is_empty() and not people.any(person => listed.has(person)) {
+      mistakes.add("{name} can't be left out of “{wanted}”, not being in it.", words: name)
+    }
+
+    picked.retain(person => not people.has(person))
+  }
+
+  picked.into_list()
+}
+
+fn Roster.look_up(self, name: Str, crowd: Crowd, edit mistakes: Mistakes) -> List<Person> {
+  key = key_of(name)
+  if crowd_called(key, crowd) is some(called) { return @all_of(called) }
+
+  meaning = @meanings.get(key) else {
+    mistakes.add("Nobody is called “{name}”. Check the spelling, or add them above.", words: name)
+    return []
+  }
+
+  match meaning {
+    :person(person) => [person]
+    :group(group) => @groups[group].children.map(child => Person.child(child))
+    :team(team) => @teams[team].children.map(child => Person.child(child))
+  }
+}
+
+fn crowd_called(key: Str, usual: Crowd) -> Crowd? {
+  if key == "all adults" { return :adults }
+  if key == "all children" { return :children }
+  if everyone_words.has(key) { usual } else { none }
+}
+
+fn Roster.all_of(self, crowd: Crowd) -> List<Person> {
+  match crowd {
+    :children => List.filled_by(@children.size, child => Person.child(child))
+    :adults => List.filled_by(@adults.size, adult => Person.adult(adult))
+  }
+}
+
+// Gives a name its meaning, unless a line of the itinerary couldn't then use it.
+fn Roster.reserve(edit self, name: Str, meaning: Meaning, edit mistakes: Mistakes) -> Bool {
+  key = key_of(name)
+  if key.is_empty() {
+    mistakes.add("This needs a name, as in “Group Foxes: Amara, Ben”.")
+  } else if @meanings.has(key) or crowd_called(key, :children) is not none {
+    mistakes.add("The name “{name}” is taken. Add an initial to tell them apart.", words: name)
+  } else if name.words().list().any(is_joining_word) or names_in(name).size != 1 or name.has(':') {
+    mistakes.add("A name can't have a comma, a colon or a word like “and” or “at”.", words: name)
+  } else {
+    @meanings[key] = meaning
+    return true
+  }
+
+  false
+}
+
+fn Roster.has_room(self, more: Int, edit mistakes: Mistakes) -> Bool {
+  if more <= most_people - @children.size - @adults.size { return true }
+  mistakes.add("A trip can have up to {most_people.with_commas()} people.")
+  false
+}

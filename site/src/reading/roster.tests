@@ -1,0 +1,41 @@
+fn sample(edit mistakes: Mistakes) -> Roster {
+  var roster = Roster()
+  roster.add_adults("Xan and Ms Yas", edit mistakes)
+  roster.add_group("Owls", "Ann, Bo", edit mistakes)
+  roster.add_group("Bats", "Cy, 2 children", edit mistakes)
+  roster.add_team("Divers", "Bo, Bats except Cy", edit mistakes)
+  roster
+}
+
+test "a phrase picks each person once" {
+  var mistakes = Mistakes()
+  roster = sample(edit mistakes)
+  expect roster.children.map(child => child.name) == ["Ann", "Bo", "Cy", "Bats 2", "Bats 3"]
+  expect roster.pick("owls and ANN", :children, edit mistakes) == [:child(0), :child(1)]
+  expect roster.pick("Everyone except Divers", :children, edit mistakes) == [:child(0), :child(2)]
+  expect roster.pick("all except Xan", :adults, edit mistakes) == [:adult(1)]
+  expect mistakes.found == []
+}
+
+test "a name that's unknown, or left out of a group that it isn't in, is a mistake" {
+  var mistakes = Mistakes()
+  roster = sample(edit mistakes)
+  expect roster.pick("Owls, Cats except Cy", :children, edit mistakes) == [:child(0), :child(1)]
+  expect mistakes.found.map(mistake => mistake.words) == ["Cats", "Cy"]
+}
+
+test "two people can't share a name, and a name has to be usable in a line" {
+  var mistakes = Mistakes()
+  var roster = sample(edit mistakes)
+  roster.add_group("Owls", "bo, Xan, Everyone, Di at home, Ed", edit mistakes)
+  expect mistakes.found.map(mistake => mistake.words) == ["bo", "Xan", "Everyone", "Di at home"]
+  expect roster.groups[0].children == [0, 1, 5]
+}
+
+test "an absurd head count is refused" {
+  var mistakes = Mistakes()
+  var roster = Roster()
+  roster.add_group("Owls", "9000000000", edit mistakes)
+  roster.add_group("Bats", "600, 600", edit mistakes)
+  expect roster.children.size == 1000 and mistakes.found.size == 2
+}
