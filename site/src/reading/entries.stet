@@ -1,0 +1,100 @@
+// Reads the timed lines, such as "9:00-10:30 Foxes at Lake with Tom: canoeing".
+import ../rules/plan { Entry, Person, Plan, minutes_in_day }
+import ../rules/whereabouts { previous_entry }
+import ./mistakes { Mistakes }
+import ./phrases { Clauses, clauses_of }
+import ./places { Places }
+import ./roster { Roster }
+import ./times { read_span }
+
+// A journey that doesn't say where it's from has an empty `from`, until `with_origins` fills it in.
+pub fn read_entry(
+  line: Str,
+  day: Int,
+  roster: Roster,
+  edit places: Places,
+  edit mistakes: Mistakes,
+) -> Entry? {
+  (span, rest) = read_span(line) catch error {
+    mistakes.add(match error {
+      :unreadable => "Begin with a start and an end, as in “9:00-10:30”."
+      :backward => "This doesn't end after it starts. Use the 24-hour clock, or am and pm."
+    })
+
+    return none
+  }
+
+  (sentence, activity) = rest.trim_prefix(":").cut(':')
+  clauses = clauses_of(sentence)
+  place = clauses.after("at") else clauses.after("to") else ""
+  if place.is_empty() {
+    mistakes.add("Say where, as in “Foxes at Lake” or “Foxes to Lake”.")
+    return none
+  }
+
+  (who, transport) = who_and_how(clauses)
+  if who.is_empty() { mistakes.add("Say who, as in “Foxes at {place}”.") }
+  people = roster.pick(who, :children, edit mistakes)
+    + roster.pick(clauses.after("with") else "", :adults, edit mistakes)
+
+  is_journey = clauses.after("at") is none
+  origin = if is_journey { clauses.after("from") else "" } else { place }
+  Entry {
+    start: day * minutes_in_day + span.start,
+    end: day * minutes_in_day + span.end,
+    children: Set.of(people.filter_map(it => if it is :child(child) { child } else { none })),
+    adults: Set.of(people.filter_map(it => if it is :adult(adult) { adult } else { none })),
+    from: places.named(origin),
+    to: places.named(place),
+    is_journey,
+    transport,
+    notes: if activity is some(note) and not note.is_blank() { [note.trim()] } else { [] },
+    line_number: mistakes.line_number,
+  }
+}
+
+// Takes the verb off the end of "Foxes walk".
+fn who_and_how(clauses: Clauses) -> (Text, Text) {
+  transport = clauses.after("by").map(vehicle => "by {vehicle}") else ""
+  (who, verb) = clauses.who.cut_last(' ')
+  match verb else "" {
+    "walk" | "walks" => (who, "on foot")
+    "go" | "goes" => (who, transport)
+    else => (clauses.who, transport)
+  }
+}
+
+// Starts each journey that has no origin from wherever most of its people were last. Any who were
+// somewhere else then have a move to make, which is checked like any other.
+pub fn with_origins(plan: Plan, edit mistakes: Mistakes) -> List<Entry> {
+  var entries = List<Entry>()
+  for index, entry in plan.entries {
+    if not entry.from.is_empty() {
+      entries.push(entry)
+      continue
+    }
+
+    origin = likely_origin(plan, index)
+    if origin is none and not (entry.children.is_empty() and entry.adults.is_empty()) {
+      mistakes.line_number = entry.line_number
+      mistakes.add("Say where this journey starts, as in “from School to {entry.to}”.")
+    }
+
+    entries.push(Entry { ..entry, from: origin else entry.to })
+  }
+
+  entries
+}
+
+fn likely_origin(plan: Plan, index: Int) -> Text? {
+  entry = plan.entries[index]
+  travelers = if entry.children.is_empty() {
+    entry.adults.map(adult => Person.adult(adult))
+  } else {
+    entry.children.map(child => Person.child(child))
+  }
+
+  earlier = travelers.filter_map(person => previous_entry(plan, index, person))
+  by_place = earlier.group_by(position => plan.entries[position].to).values()
+  plan.entries[(try by_place.max_by(positions => positions.size))[0]].to
+}

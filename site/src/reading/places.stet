@@ -1,0 +1,62 @@
+// The places on the trip, with the travel times between them and their ratios. A place needs no
+// introduction, and keeps the spelling that it first had.
+import ../rules/plan { Limit, Ratio, TravelTime }
+import ./mistakes { Mistakes }
+import ./phrases { cut_word, key_of }
+import ./times { read_duration }
+
+pub type Places {
+  pub readonly travel_times: Map<(Text, Text), TravelTime> = Map(),
+  pub readonly ratios: Map<Text, Ratio> = Map(),
+  pub readonly usual_ratio: Ratio? = none,
+  spellings: Map<Text, Text> = Map(),
+}
+
+pub fn Places.new() -> Places { Places {} }
+
+pub fn Places.named(edit self, name: Str) -> Text {
+  @spellings.get_or_insert(key_of(name).trim_prefix("the "), name.trim_prefix("the "))
+}
+
+pub fn Places.add_travel(edit self, route: Str, duration: Str, edit mistakes: Mistakes) {
+  (from, after) = cut_word(route, "to")
+  to = after else ""
+  if from.is_empty() or to.is_empty() {
+    return mistakes.add("Name both places, as in “Travel Hostel to Lake: 15 min”.")
+  }
+
+  minutes = read_duration(duration)
+    else return mistakes.add("Say how long it takes, as in “15 min” or “1h30”.", words: duration)
+
+  ends = (@named(from), @named(to))
+  if @travel_times.has(ends) { return mistakes.add("This route already has a travel time.") }
+  @travel_times[ends] = minutes
+}
+
+// With no place, it's the ratio for the whole trip.
+pub fn Places.add_ratio(edit self, place: Str, text: Str, edit mistakes: Mistakes) {
+  ratio = read_ratio(text) else return mistakes.add(
+    "Write a ratio as “1:8”, for one adult to eight children.",
+    words: text,
+  )
+
+  if not place.is_empty() {
+    name = @named(place)
+    if @ratios.has(name) { return mistakes.add("{name} already has a ratio.") }
+    @ratios[name] = ratio
+  } else if ratio is :exempt {
+    mistakes.add("Only a place can do without a ratio, as in “Ratio at Home: none”.", words: text)
+  } else if @usual_ratio is not none {
+    mistakes.add("The trip already has a ratio.")
+  } else {
+    @usual_ratio = ratio
+  }
+}
+
+fn read_ratio(text: Str) -> Ratio? {
+  if text.lower_ascii() == "none" { return :exempt }
+  numbers = text.replace(" to ", ":")
+  (adults, children) = numbers.cut(':')
+  if adults.trim() != "1" { return none }
+  :one_to(try Limit.of(try (try children).trim().parse_digits(10)))
+}

@@ -1,0 +1,124 @@
+// Turns the typed itinerary into a plan. It reads as much as it can, so that the drawing stays up
+// while a line is half typed.
+import ../rules/plan { Entry, Plan, Ratio, most_days }
+import ./entries { read_entry, with_origins }
+import ./mistakes { Mistake, Mistakes }
+import ./places { Places }
+import ./roster { Roster }
+import ./statements { Statement, statements_in }
+
+const default_ratio = Ratio.one_to(8)
+
+pub data Reading { plan: Plan, mistakes: List<Mistake> }
+
+pub fn read_itinerary(text: Str) -> Reading {
+  statements = statements_in(text)
+  var mistakes = Mistakes()
+  roster = read_roster(statements, edit mistakes)
+  var places = read_places(statements, edit mistakes)
+  (days, entries) = read_days(statements, roster, edit places, edit mistakes)
+  check_ratio_places(statements, entries, edit places, edit mistakes)
+
+  plan = Plan {
+    title: statements.first_where(it => it.kind is :title)?.body else "",
+    days,
+    children: roster.children,
+    adults: roster.adults,
+    groups: roster.groups,
+    teams: roster.teams,
+    ratio: places.usual_ratio else default_ratio,
+    place_ratios: places.ratios,
+    travel_times: places.travel_times,
+    entries: entries.sorted_by(entry => entry.start),
+  }
+
+  Reading {
+    plan: Plan { ..plan, entries: with_origins(plan, edit mistakes) },
+    mistakes: mistakes.found.sorted_by(mistake => mistake.line_number),
+  }
+}
+
+// Teams are read last, so that one may be written above the groups that it's picked from.
+fn read_roster(statements: [Statement], edit mistakes: Mistakes) -> Roster {
+  var roster = Roster()
+  for statement in statements.sorted_by(it => it.kind is :team(_)) {
+    mistakes.line_number = statement.line_number
+    match statement.kind {
+      :adults => roster.add_adults(statement.body, edit mistakes)
+      :group(name) => roster.add_group(name, statement.body, edit mistakes)
+      :team(name) => roster.add_team(name, statement.body, edit mistakes)
+      else => {}
+    }
+  }
+
+  roster
+}
+
+fn read_places(statements: [Statement], edit mistakes: Mistakes) -> Places {
+  var places = Places()
+  for statement in statements {
+    mistakes.line_number = statement.line_number
+    match statement.kind {
+      :travel(route) => places.add_travel(route, statement.body, edit mistakes)
+      :ratio(place) => places.add_ratio(place, statement.body, edit mistakes)
+      else => {}
+    }
+  }
+
+  places
+}
+
+// Returns the days' names, and the entries in the order that they were written.
+fn read_days(
+  statements: [Statement],
+  roster: Roster,
+  edit places: Places,
+  edit mistakes: Mistakes,
+) -> (List<Text>, List<Entry>) {
+  var days = List<Text>(), entries = List<Entry>(), takes_notes = false
+  for statement in statements {
+    mistakes.line_number = statement.line_number
+    match statement.kind {
+      :day if days.size == most_days => {
+        mistakes.add("A trip can last up to {most_days} days, so the rest is left out.")
+        break
+      }
+      :day => {
+        days.push(statement.body)
+        takes_notes = false
+      }
+      :timed => {
+        if days.is_empty() { days.push("Day 1") }
+        entry = read_entry(statement.body, days.size - 1, roster, edit places, edit mistakes)
+        takes_notes = entry is not none
+        if entry is some(found) { entries.push(found) }
+      }
+      :note if takes_notes => entries[entries.size - 1].notes.push(statement.body)
+      :note => mistakes.add("A note goes under the timed line that it's about.")
+      :unknown =>
+        mistakes.add("Begin with a time, or with Day, Adults, Group, Team, Travel or Ratio.")
+      else => {}
+    }
+  }
+
+  (days, entries)
+}
+
+// A misspelled place would otherwise lose its stricter ratio without a word.
+fn check_ratio_places(
+  statements: [Statement],
+  entries: [Entry],
+  edit places: Places,
+  edit mistakes: Mistakes,
+) {
+  for statement in statements {
+    :ratio(place) = statement.kind else continue
+    name = places.named(place)
+    if place.is_empty() or entries.any(entry => not entry.is_journey and entry.to == name) {
+      continue
+    }
+
+    mistakes.line_number = statement.line_number
+    mistakes.add("No group is ever at “{name}”, so this ratio isn't used.", words: place)
+  }
+}

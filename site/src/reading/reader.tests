@@ -1,0 +1,85 @@
+const heading = """
+  Adults: Xan, Yas
+  Group Owls: Ann, Bo, Cy
+  Travel Zoo to the Park: 20 min
+  """
+
+// The lines start at number 4.
+fn with_heading(lines: Str) -> Reading { read_itinerary("{heading}\n{lines}") }
+
+fn mistakes_in(lines: Str) -> List<(Int, Text)> {
+  with_heading(lines).mistakes.map(mistake => (mistake.line_number, mistake.message))
+}
+
+expect read_itinerary("") == Reading { plan: Plan {}, mistakes: [] }
+
+test "a stay has its times, people, place and notes" {
+  reading =
+    with_heading("Day 1\nDay 2\n21:00-7:00 Owls except Bo at ZOO with Yas: owls: big\n- Shh")
+  expect reading.mistakes == [] and reading.plan.days == ["Day 1", "Day 2"]
+  expect reading.plan.entries == [
+    Entry {
+      start: 1440 + 21 * 60,
+      end: 2880 + 7 * 60,
+      children: Set.of([0, 2]),
+      adults: Set.of([1]),
+      from: "Zoo",
+      to: "Zoo",
+      notes: ["owls: big", "Shh"],
+      line_number: 6,
+    },
+  ]
+}
+
+test "a journey starts where most of its children were, whatever order the lines are in" {
+  plan = with_heading("""
+    10-11 Owls walk to Pier with Xan
+    9-10 Ann at Zoo with Xan, Yas
+    9-10 Bo, Cy at park
+    11-12 Yas to Pier by taxi
+    """).plan
+  expect plan.entries.map(it => (it.line_number, it.from, it.transport))
+    == [(5, "Zoo", ""), (6, "Park", ""), (4, "Park", "on foot"), (7, "Zoo", "by taxi")]
+}
+
+test "ratios" {
+  plan = with_heading("Ratio: 1 to 6\nRatio at Home: none\n9-10 Owls at home").plan
+  expect plan.ratio == :one_to(6) and plan.ratio_for(plan.entries[0]) == :exempt
+  for ratio in ["1:0", "2:9", "8", "none", "1:-3"] {
+    expect mistakes_in("Ratio: {ratio}").size == 1
+  }
+}
+
+test "nothing is dropped without a word" {
+  for line in [
+    "Lunch", "9:00 Owls at Zoo", "10-9 Owls at Zoo", "9-10 Owls", "9-10 at Zoo", "9-10 Owls at",
+    "9-10 Cats at Zoo", "9-10 Owls to Zoo", "- A note", "Travel Zoo: 5", "Travel Zoo to Pier:",
+    "Travel zoo to park: 5", "Ratio at Zooo: 1:2", "Group: Di", "Team Red: Xan",
+  ] {
+    expect mistakes_in(line).map(mistake => mistake.0) == [4]
+  }
+}
+
+test "a note under a line that can't be read doesn't go to the line above" {
+  reading = with_heading("9-10 Owls at Zoo\n10 Owls at Zoo\n- Feed them")
+  expect reading.plan.entries[0].notes == [] and reading.mistakes.size == 2
+}
+
+test "the last day may have a night, and days after it are refused" {
+  reading = with_heading("Day\n".repeat(100) + "23:00-12:00 Owls at Zoo\nDay\n9-10 Owls at Zoo")
+  expect reading.plan.entries.size == 1 and reading.mistakes.size == 1
+}
+
+const example: Str = embed "../example.txt"
+
+test "the example reads without mistakes" {
+  reading = read_itinerary(example)
+  expect reading.mistakes == []
+  expect (reading.plan.children.size, reading.plan.adults.size) == (24, 5)
+}
+
+test "no slip in the example makes the reader panic" (at: u16, removed: u8, typed: Text) {
+  before = example.first_bytes(Int(at) % example.size)
+  after = example.last_bytes(max(0, example.size - before.size - removed))
+  _ = read_itinerary("{before}{typed}{after}")
+}
