@@ -42,8 +42,8 @@ pub fn read_entry(
   Entry {
     start: day * minutes_in_day + span.start,
     end: day * minutes_in_day + span.end,
-    children: Set.of(people.filter_map(it => if it is :child(child) { child } else { none })),
-    adults: Set.of(people.filter_map(it => if it is :adult(adult) { adult } else { none })),
+    children: Set.of(people.filter_map(person => person.as_child())),
+    adults: Set.of(people.filter_map(person => person.as_adult())),
     from: places.named(origin),
     to: places.named(place),
     is_journey,

@@ -19,6 +19,14 @@ pub type TravelTime = Int where 0 <= it <= minutes_in_day
 // A child or an adult, by their position in the plan's list of those.
 pub type Person = child(Int) | adult(Int)
 
+pub fn Person.as_child(self) -> Int? {
+  if self is :child(child) { child } else { none }
+}
+
+pub fn Person.as_adult(self) -> Int? {
+  if self is :adult(adult) { adult } else { none }
+}
+
 // `group` is a position in the plan's groups.
 pub data Child { name: Text, group: Int }
 
