@@ -1,0 +1,13 @@
+// Everything that follows from the itinerary's text.
+import ./document
+import ./reading/reader { read_itinerary }
+import ./report/problems { problems_in }
+import ./rules/braid { Braid }
+
+live reading = read_itinerary(document.text)
+
+pub live plan = @reading.plan
+pub live mistakes = @reading.mistakes
+pub live braid = Braid(@plan)
+pub live problems = problems_in(@braid)
+pub live trouble_count = @mistakes.size + @problems.size

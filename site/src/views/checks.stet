@@ -1,0 +1,56 @@
+// The list of what needs fixing, or the word that nothing does.
+import icons { Icon }
+import ../document
+import ../reading/mistakes { Mistake }
+import ../report/problems { Problem, line_of, title_of }
+import ../report/wording { clock_span, day_name, day_of }
+import ../trip
+
+pub view Checks() {
+  <section class="checks" aria-label="Checks">
+    if trip.trouble_count > 0 {
+      <h2 class="troubled" aria-live="polite">
+        <Icon name={icons.triangle_alert}/>
+        "{trip.trouble_count.with_noun("thing", "things")} to fix"
+      </h2>
+      <ul tabindex="-1">
+        for position, mistake in trip.mistakes key position { <MistakeItem mistake={mistake}/> }
+        for position, problem in trip.problems key position { <ProblemItem problem={problem}/> }
+      </ul>
+    } else if trip.plan.entries.is_empty() {
+      <h2>"Nothing to check yet"</h2>
+      <p>"Each timed line is checked as you type it."</p>
+    } else {
+      <h2 class="clear" aria-live="polite"><Icon name={icons.circle_check}/>"All accounted for"</h2>
+      <p>
+        "Every child is in one place at a time, with enough adults, and everybody has time to "
+        "get to their next stop."
+      </p>
+    }
+  </section>
+}
+
+view MistakeItem(mistake: Mistake) {
+  <li>
+    <button class="plain" on.click={document.go_to_line(mistake.line_number)}>
+      <strong>"Not understood"</strong>
+      <small>"Line {mistake.line_number}"</small>
+      <span>{mistake.message}</span>
+    </button>
+  </li>
+}
+
+view ProblemItem(problem: Problem) {
+  <li>
+    <button
+      class="plain"
+      on.click={if line_of(trip.braid, problem) is some(line) { document.go_to_line(line) }}
+    >
+      <strong>{title_of(problem.fault)}</strong>
+      <small>
+        "{day_name(trip.plan, day_of(problem.start))}, {clock_span(problem.start, problem.end)}"
+      </small>
+      <span>{problem.sentence}</span>
+    </button>
+  </li>
+}
