@@ -1,0 +1,43 @@
+import ../report/trips { Line, braid_of, trip, trip_of }
+import ./lanes { arrange, full_width }
+
+test "groups part to either side, and keep their sides" {
+  braid = braid_of(trip("""
+    9-10 Everyone at Zoo
+    10-11 Bats at Zoo
+    10-12 Owls at Zoo
+    11-12 Bats at Zoo
+    """))
+  cards = arrange(braid).cards.values().map(it => (braid.bands[it.band].party.children[0], it.left))
+  expect cards == [(0, 267.5), (0, 27.5), (3, 507.5), (3, 507.5)]
+}
+
+test "cards stay in the drawing, and never overlap" (lines: List<Line>) {
+  cards = arrange(braid_of(trip_of(lines.first_items(8)))).cards.values()
+  for position, card in cards {
+    expect 0.0 <= card.left and card.left + card.width <= full_width
+    for other in cards[..position] {
+      is_beside = card.left + card.width < other.left or other.left + other.width < card.left
+      expect is_beside or other.end_row <= card.first_row or card.end_row <= other.first_row
+    }
+  }
+}
+
+test "each child's thread is unbroken from the top to the bottom" (lines: List<Line>) {
+  braid = braid_of(trip_of(lines.first_items(8)))
+  lanes = arrange(braid)
+  woven = weave(braid, lanes)
+  for child in 0..6 {
+    person = Person.child(child)
+    ribbons = woven.ribbons.filter(ribbon => ribbon.x_of(person) is not none)
+    expect (ribbons.first()?.card.first_row else 0) == 0
+    expect (ribbons.last()?.card.end_row else -1) == lanes.times.size - 1
+    for next in 1..max(1, ribbons.size) {
+      (above, below) = (ribbons[next - 1], ribbons[next])
+      links = woven.crossings[above.card.end_row].filter(thread => thread.person == person)
+      expect above.card.end_row == below.card.first_row
+      expect links.map(it => (some(it.from), some(it.to)))
+        == [(above.x_of(person), below.x_of(person))]
+    }
+  }
+}
