@@ -5,6 +5,8 @@ Group Foxes: Amara, Ben, Chloe, Dev, Elsie, Finn, Grace, Hugo
 Group Otters: Isla, Jack, Kofi, Lena, Mia, Noah, Omar, Poppy
 Group Herons: Quinn, Rosa, Sid, Tia, Uma, Vik, Wren, Zain
 Team Climbers: Ben, Grace, Kofi, Mia, Rosa, Vik
+Team Miners: Everyone except Climbers
+Team Sailors: Otters, Herons except Zain
 
 Ratio: 1:8
 Ratio at Lake: 1:4
@@ -14,9 +16,9 @@ Travel School to Hostel: 1h30
 Travel Hostel to Lake: 15 min
 Travel Hostel to Forest: 20 min
 Travel Hostel to Crag: 30 min
-Travel Hostel to Slate Mine: 30 min
+Travel Hostel to Mine: 30 min
 Travel Lake to Forest: 25 min
-Travel Crag to Slate Mine: 20 min
+Travel Crag to Mine: 20 min
 
 Monday 14 June
 10:00-11:30 Everyone from School to Hostel by coach with all
@@ -38,17 +40,17 @@ Monday 14 June
 
 Tuesday 15 June
 09:00-09:30 Climbers to Crag by minibus with Mr Hale, Sam
-09:00-09:30 All except Climbers to Slate Mine with Priya, Tom, Ms Okafor
-09:30-11:40 Climbers at Crag with Mr Hale, Sam: climbing
-09:30-12:00 All except Climbers at Slate Mine with Priya, Tom, Ms Okafor
-11:40-12:00 Climbers to Slate Mine by minibus with Mr Hale, Sam
-12:00-13:00 Everyone at Slate Mine with all: picnic
+09:00-09:30 Miners to Mine by coach with Ms Okafor, Priya, Tom
+09:30-11:40 Climbers at Crag with Mr Hale, Sam: abseiling
+09:30-12:00 Miners at Mine with Ms Okafor, Priya, Tom: tour
+11:40-12:00 Climbers to Mine by minibus with Mr Hale, Sam
+12:00-13:00 Everyone at Mine with all: picnic
 13:00-13:30 Everyone to Hostel by coach with all
-13:30-13:45 Otters, Herons except Zain walk to Lake with all except Sam
 13:30-16:15 Foxes at Hostel with Sam: postcards
-13:45-16:00 Otters, Herons except Zain at Lake with all except Sam
-16:00-16:15 Otters, Herons except Zain walk to Hostel with Priya, Tom
-16:15-21:00 Everyone at Hostel with all except Priya, Tom: quiz
+13:30-13:45 Sailors walk to Lake with all except Sam
+13:45-16:00 Sailors at Lake with all except Sam: dinghies
+16:00-16:15 Sailors walk to Hostel with all except Sam
+16:15-21:00 Everyone at Hostel with all except Tom: quiz
 21:00-09:00 Everyone at Hostel with Mr Hale, Sam, Tom
 
 Wednesday 16 June
@@ -59,7 +61,7 @@ Wednesday 16 June
 10:00-10:20 Herons walk to Forest with Mr Hale
 10:20-11:00 Herons at Forest with Mr Hale: den building
 10:40-11:00 Otters at Forest with Sam: snack
-11:00-11:20 Everyone walks to Hostel with all except Ms Okafor
+11:00-11:20 Everyone walks to Hostel with Priya, Tom, Sam
 11:20-13:00 Everyone at Hostel with all: pack, lunch
 13:00-14:30 Everyone to School by coach with all
 - Parents collect from the hall.

@@ -1,5 +1,7 @@
 // Everything that follows from the itinerary's text.
 import ./document
+import ./drawing/lanes { arrange }
+import ./drawing/threads { weave }
 import ./reading/reader { read_itinerary }
 import ./report/problems { problems_in }
 import ./rules/braid { Braid }
@@ -11,3 +13,5 @@ pub live mistakes = @reading.mistakes
 pub live braid = Braid(@plan)
 pub live problems = problems_in(@braid)
 pub live trouble_count = @mistakes.size + @problems.size
+pub live lanes = arrange(@braid)
+pub live woven = weave(@braid, @lanes)

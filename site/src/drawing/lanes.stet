@@ -28,7 +28,20 @@ pub fn arrange(braid: Braid) -> Lanes {
   edges = drawn.flat_map(index => [braid.bands[index].start, braid.bands[index].end])
   var lanes = Lanes { times: Set.of(edges).into_list().sorted(), cards: Map(), most_abreast: 1 }
   for stretch in stretches(braid, drawn) { lanes.add_stretch(braid, stretch) }
+  cards = lanes.cards.values()
+  for card in cards { lanes.cards[card.band] = widened(card, cards) }
   lanes
+}
+
+// A card gets more room for its words if the lane on its right is free for as long as it lasts.
+fn widened(card: Card, cards: [Card]) -> Card {
+  var limit = min(full_width, card.left + widest_lane)
+  for other in cards {
+    is_abreast = other.first_row < card.end_row and card.first_row < other.end_row
+    if is_abreast and other.left > card.left { limit = min(limit, other.left) }
+  }
+
+  Card { ..card, width: max(card.width, limit - card.left - 2.0 * gutter * widest_lane) }
 }
 
 // Cuts the bands, which are in order, wherever none runs across. Each stretch has its own lanes, so
@@ -61,7 +74,7 @@ fn Lanes.add_stretch(edit self, braid: Braid, stretch: [Int]) {
       // The nearest lane that leaves one to its right for each band that's still waiting.
       choices = free[..free.size - (waiting.size - 1 - position)]
       origin = F64(@origin(braid, index))
-      choice = choices.find_min_by(lane => rounded((lefts[lane] + width / 2.0 - origin).abs()))
+      choice = choices.find_min_by(lane => whole((lefts[lane] + width / 2.0 - origin).abs()))
         else panic("there are as many lanes as bands at once")
       busy_until[free[choice]] = braid.bands[index].end
       @add_card(braid, index, lefts[free[choice]] + width * gutter, width * (1.0 - 2.0 * gutter))
@@ -87,7 +100,7 @@ fn Lanes.origin(self, braid: Braid, index: Int) -> Int {
     heads += share.children.size
   }
 
-  rounded(if heads == 0 { full_width / 2.0 } else { total / F64(heads) })
+  whole(if heads == 0 { full_width / 2.0 } else { total / F64(heads) })
 }
 
 pub fn Lanes.card_of(self, band: Int) -> Card {
@@ -97,4 +110,4 @@ pub fn Lanes.card_of(self, band: Int) -> Card {
 // A band of adults alone goes after the others.
 fn first_child(band: Band) -> Int { band.party.children.first() else Int.max_value() }
 
-fn rounded(distance: F64) -> Int { distance.round().to_int_clamped(0, 1000) }
+fn whole(distance: F64) -> Int { distance.to_int_clamped(0, 1000) }

@@ -1,0 +1,56 @@
+// The braid, as a grid. Its rows take turns: a moment at which threads cross, and then the time
+// until the next. A row grows to fit its words, so the drawing is in order but not to scale.
+import ../drawing/lanes { full_width }
+import ../drawing/threads { Thread }
+import ../report/wording { clock, day_name, day_of }
+import ../trip
+import ./card { Card }
+import ./strands { Strands }
+
+pub view Timeline() {
+  if trip.plan.entries.is_empty() {
+    <div class="empty">
+      <h2>"The braid starts with a timed line"</h2>
+      <p>"Name a group, and then write something like “9:00-10:30 Foxes at Museum with Ms Lee”."</p>
+    </div>
+    return
+  }
+
+  <div class="timeline" style.min-width="{4 + 7 * trip.lanes.most_abreast}rem">
+    for row, threads in trip.woven.crossings key row { <Moment row={row} threads={threads}/> }
+    for ribbon in trip.woven.ribbons key ribbon.card.band { <Card ribbon={ribbon}/> }
+  </div>
+}
+
+view Moment(row: Int, threads: [Thread]) {
+  times = trip.lanes.times
+  minute = times.get(row) else return
+  starts_day = row == 0 or day_of(times[row - 1]) != day_of(minute)
+  until_next = (times.get(row + 1) else minute) - minute
+
+  <div class="moment" style.grid-row-start={2 * row + 1}>
+    if starts_day { <h2>{day_name(trip.plan, day_of(minute))}</h2> }
+    <time>{clock(minute)}</time>
+  </div>
+  <div class="crossing" style.grid-row-start={2 * row + 1}>
+    // The threads run straight past a day's heading before they cross.
+    if starts_day {
+      <Piece threads={threads.map(it => Thread { ..it, to: it.from })} height={40.0}/>
+    }
+    <Piece threads={threads} height={height_to_cross(threads)}/>
+  </div>
+  <div style.grid-row-start={2 * row + 2} style.height="{8 + min(until_next, 180) / 2}px"></div>
+}
+
+view Piece(threads: [Thread], height: F64) {
+  <div class="piece" style.min-height="{height}px">
+    <Strands threads={threads} left={0.0} width={full_width}/>
+  </div>
+}
+
+// The further a thread has to go sideways, the more room it gets to bend in.
+fn height_to_cross(threads: [Thread]) -> F64 {
+  var furthest = 0.0
+  for thread in threads { furthest = max(furthest, (thread.to - thread.from).abs()) }
+  (8.0 + 3.4 * furthest.sqrt()).round()
+}

@@ -1,0 +1,68 @@
+import test_tabs { BrowserTab, css }
+import ../pages { open_with }
+import ../report/trips { trip }
+
+with test_tabs
+
+const braided = """
+  9-10 Everyone at Zoo with all: lions
+  10-10:20 Divers walk to Park with Xan
+  10-11 Ann, Cy, Ed at Zoo with Yas
+  10:20-10:40 Divers at Park with Xan
+  10:40-11 Divers to Zoo by bus with Xan
+  11-12 Everyone at Zoo with Zed
+  """
+
+// The distance across at which each stripe of a drawing begins.
+fn stripe_starts(tab: BrowserTab, selector: Str) -> List<F64> {
+  path = tab.attribute(css(selector), "d") else ""
+  path.split('M').list()[1..].map(stripe => stripe.cut(' ').0.to_float() else -1.0)
+}
+
+test "each band shows its head count, its people and what's wrong with it" {
+  tab = open_with(trip(braided))
+  expect tab.texts(css(".band")) == [
+    "6 Zoo 09:00–10:00 Everyone All 3 adults lions",
+    "3 Zoo 10:00–11:00 Ann, Cy and Ed Yas",
+    "2 To Park 10:00–10:20 Divers Xan on foot",
+    "1 Unaccounted for 10:00–11:00 Flo No line covers this time",
+    "2 Park 10:20–10:40 Divers Xan",
+    "2 To Zoo 10:40–11:00 Divers Xan by bus",
+    "6 Zoo 11:00–12:00 Everyone (1 + 3 + 2) Zed Needs 2 adults, has 1",
+  ]
+  expect tab.texts(css(".band.troubled .heads")) == ["1", "6"]
+  expect tab.texts(css(".timeline time")) == ["09:00", "10:00", "10:20", "10:40", "11:00", "12:00"]
+}
+
+test "a band runs from the line of its start to above that of its end" {
+  tab = open_with(trip(braided))
+  times = tab.bounding_boxes(css(".timeline time"))
+  band = tab.bounding_box(css(".band", showing: "Ann, Cy and Ed"))
+  expect (band.y - times[1].y).abs() < 1.0
+  expect times[3].y < band.y + band.height < times[4].y
+}
+
+test "a band has a stripe for each child, in the color of their group" {
+  tab = open_with(trip("9-10 Everyone except Flo at Zoo with Xan, Yas"))
+  expect stripe_starts(tab, ".band:not(.gap) .tone-0").size == 3
+  expect stripe_starts(tab, ".band:not(.gap) .tone-1").size == 2
+  expect stripe_starts(tab, ".band.gap .tone-1").size == 1
+  expect stripe_starts(tab, ".band:not(.gap) .adults[d]").size == 2
+}
+
+test "only the minutes before a late adult arrives are underlined" {
+  tab = open_with(
+    trip(
+      "9-10 Xan at Park\n9-10 Everyone at Zoo with Yas, Zed\n10-11 Everyone at Zoo with Xan, Yas"
+    )
+  )
+  expect tab.texts(css(".band.troubled .when")) == ["10:00–10:20"]
+  expect tab.texts(css(".flag")) == ["Needs 2 adults, has 1", "Xan can't reach Zoo until 10:20"]
+}
+
+test "each day has its heading, and an empty trip says how to begin" {
+  tab = open_with(trip("21-8 Everyone at Zoo with all\nTuesday\n8-9 Everyone at Zoo with all"))
+  expect tab.texts(css(".timeline h2")) == ["Monday", "Tuesday"]
+  tab.type("Itinerary", "")
+  expect tab.is_visible("The braid starts with a timed line")
+}
