@@ -34,11 +34,26 @@ pub fn shares(braid: Braid, children: [Int], minute: Minute) -> List<Share> {
         == children.filter(it => holds(braid.bands[share.band], :child(it), minute))
   }
 
+  claim every index, band in braid.bands {
+    every child in children {
+      if holds(band, :child(child), minute) {
+        any share in result { share.band == index and share.children.has(child) }
+      }
+    }
+  }
+
   claim if are_on_trip(braid, children, minute) { heads(result) == children.size }
 
   var found = List<Share>()
   for index, band in braid.bands {
     invariant heads(found) == braid.bands[..index].sum(done => held(done, children, minute))
+    invariant every done in 0..index {
+      every child in children {
+        if holds(braid.bands[done], :child(child), minute) {
+          any share in found { share.band == done and share.children.has(child) }
+        }
+      }
+    }
 
     if not band.covers(minute) { continue }
     within = children.filter(child => band.party.children.has(child))

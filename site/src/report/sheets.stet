@@ -1,0 +1,190 @@
+// An adult's trip, as the steps on their day sheets.
+import ../rules/braid { Band, Braid }
+import ../rules/duties { duties, handed_over, received }
+import ../rules/faults { move_time }
+import ../rules/head_counts { Share }
+import ../rules/plan { Minute, minutes_in_day }
+import ../rules/whereabouts { previous_entry }
+import ./wording { count_children, day_of, duration, heading_of, name_adults, name_children }
+
+pub type Kind = receive | duty | hand_over | travel | rest
+
+// A hand-over takes no time, so it ends when it starts. `is_unsafe` means that there's no adult on
+// the other side of one.
+pub data Step {
+  kind: Kind,
+  start: Minute,
+  end: Minute,
+  title: Text,
+  detail: Text = "",
+  children: List<Int> = [],
+  notes: List<Text> = [],
+  is_unsafe: Bool = false,
+}
+
+// A night is on the sheets of both its days.
+pub fn steps_on(braid: Braid, steps: [Step], day: Int) -> List<Step> {
+  last_day = braid.plan.days.size - 1
+  steps.filter(step => {
+    runs_into_day = step.kind is :duty and step.start < day * minutes_in_day < step.end
+    min(day_of(step.start), last_day) == day or runs_into_day
+  })
+}
+
+pub fn steps_of(braid: Braid, adult: Int) -> List<Step> {
+  var steps = List<Step>(), last: read Band? = none
+  for index in duties(braid, adult) {
+    band = braid.bands[index]
+    if last?.party.entry != band.party.entry {
+      steps.append(between(braid, adult, last?.end, band))
+    }
+
+    steps.append(arrivals(braid, index, adult))
+    steps.push(duty(braid, band, adult))
+    steps.append(departures(braid, index, adult))
+    last = band
+  }
+
+  steps
+}
+
+fn duty(braid: Braid, band: Band, adult: Int) -> Step {
+  plan = braid.plan
+  party = band.party
+  entry = plan.entries[entry_index(band)]
+  who = if party.children.is_empty() { "No children" } else { name_children(plan, party.children) }
+  others = party.adults.filter(other => other != adult)
+  company = if others.is_empty() {
+    "You're the only adult."
+  } else {
+    "With {name_adults(plan, others)}."
+  }
+
+  Step {
+    kind: :duty,
+    start: band.start,
+    end: band.end,
+    title: "{heading_of(entry)} {entry.transport}".trim(),
+    detail: "{who}. {company}",
+    children: party.children,
+    notes: entry.notes,
+  }
+}
+
+fn arrivals(braid: Braid, index: Int, adult: Int) -> List<Step> {
+  band = braid.bands[index]
+  if band.start == braid.plan.start() and not band.party.children.is_empty() {
+    title = "Receive {count_children(band.party.children.size)} as the trip starts"
+    return [exchange(braid, :receive, band.start, title, band.party.children)]
+  }
+
+  received(braid, index, adult).map(share => arrival(braid, band, share))
+}
+
+fn departures(braid: Braid, index: Int, adult: Int) -> List<Step> {
+  band = braid.bands[index]
+  if band.end == braid.plan.end() and not band.party.children.is_empty() {
+    title = "Hand over {count_children(band.party.children.size)} as the trip ends"
+    return [exchange(braid, :hand_over, band.end, title, band.party.children)]
+  }
+
+  handed_over(braid, index, adult).map(share => departure(braid, band, share))
+}
+
+// Only an adult who is leaving the children is named as their giver, and only one who is new to
+// them as their taker. So each "Receive from" has its "Hand over to" on the other adult's sheet.
+fn arrival(braid: Braid, band: Band, share: Share) -> Step {
+  other = braid.bands[share.band]
+  count = count_children(share.children.size)
+  givers = other.party.adults.filter(adult => not band.party.adults.has(adult))
+  title = if not givers.is_empty() {
+    "Receive {count} from {name_adults(braid.plan, givers)}"
+  } else if not other.party.adults.is_empty() {
+    "Join {name_adults(braid.plan, other.party.adults)}, with {count}"
+  } else if exempt_place(braid, other) is some(place) {
+    "Receive {count} from {place}"
+  } else {
+    "Receive {count} from nobody"
+  }
+
+  Step {
+    ..exchange(braid, :receive, band.start, title, share.children),
+    is_unsafe: is_alone(braid, other),
+  }
+}
+
+fn departure(braid: Braid, band: Band, share: Share) -> Step {
+  other = braid.bands[share.band]
+  count = count_children(share.children.size)
+  takers = other.party.adults.filter(adult => not band.party.adults.has(adult))
+  title = if not takers.is_empty() {
+    "Hand over {count} to {name_adults(braid.plan, takers)}"
+  } else if not other.party.adults.is_empty() {
+    "Leave {count} with {name_adults(braid.plan, other.party.adults)}"
+  } else if exempt_place(braid, other) is some(place) {
+    "Hand over {count} at {place}"
+  } else {
+    "Nobody is there to take {count}"
+  }
+
+  Step {
+    ..exchange(braid, :hand_over, band.end, title, share.children),
+    is_unsafe: is_alone(braid, other),
+  }
+}
+
+fn exchange(braid: Braid, kind: Kind, minute: Minute, title: Str, children: [Int]) -> Step {
+  names = children.map(child => braid.plan.children[child].name)
+  Step {
+    kind,
+    start: minute,
+    end: minute,
+    title,
+    detail: names.join(", "),
+    children: children.list(),
+  }
+}
+
+// The place of a band whose children are somebody else's responsibility.
+fn exempt_place(braid: Braid, band: Band) -> Text? {
+  entry = braid.plan.entries[try band.party.entry]
+  if braid.plan.ratio_for(entry) is :exempt { entry.to } else { none }
+}
+
+fn is_alone(braid: Braid, band: Band) -> Bool {
+  band.party.adults.is_empty() and exempt_place(braid, band) is none
+}
+
+// The time off before a duty, and then the way there, which starts as late as it can.
+fn between(braid: Braid, adult: Int, free_from: Minute?, band: Band) -> List<Step> {
+  var steps = List<Step>()
+  way = own_way(braid, adult, band)
+  leaves = way?.start else band.start
+  if free_from is some(start) and start < leaves {
+    steps.push(Step { kind: :rest, start, end: leaves, title: "Off duty" })
+  }
+
+  if way is some(step) { steps.push(step) }
+  steps
+}
+
+fn own_way(braid: Braid, adult: Int, band: Band) -> Step? {
+  plan = braid.plan
+  index = entry_index(band)
+  earlier = try previous_entry(plan, index, :adult(adult))
+  (left, next) = (plan.entries[earlier], plan.entries[index])
+  if left.to == next.from { return none }
+
+  minutes = move_time(plan, earlier, index)
+  Step {
+    kind: :travel,
+    start: minutes.map(it => band.start - it) else left.end,
+    end: band.start,
+    title: "Make your own way from {left.to} to {next.from}",
+    detail: minutes.map(it => "It takes {duration(it)}.") else "Nobody has said how long it takes.",
+  }
+}
+
+fn entry_index(band: Band) -> Int {
+  band.party.entry else panic("adults count only toward entries")
+}
