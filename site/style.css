@@ -10,16 +10,6 @@
 .app { display: grid; grid-template: auto minmax(0, 1fr) / minmax(0, 1fr); height: 100dvh; }
 .app > main { min-height: 0; }
 
-.top-bar {
-  display: flex;
-  align-items: center;
-  gap: 0.25rem;
-  padding: 0.4rem 1rem;
-  border-bottom: 1px solid var(--border);
-}
-
-.top-bar .name { font: 700 1.25rem var(--font-heading); }
-
 .editor {
   height: 100%;
   overflow: hidden;
@@ -29,14 +19,14 @@
   --code-max-height: calc(100cqh - 2px);
 }
 
-.editor mark {
+.editor .is-marked {
   background: var(--destructive-soft);
   text-decoration: underline wavy var(--destructive) 1px;
   text-decoration-skip-ink: none;
   text-underline-offset: 3px;
 }
 
-.preview { height: 100%; overflow: auto; }
+.open-tab { height: 100%; margin: 0; padding: 0; overflow: auto; }
 
 /* Each group's color. */
 .tone-0 { color: #e4703a; }
@@ -51,3 +41,10 @@
 .strands { position: absolute; inset: 0; width: 100%; height: 100%; overflow: visible; }
 .strands .children { fill: currentColor; }
 .strands .adults { fill: none; stroke: currentColor; stroke-width: 1.25px; vector-effect: non-scaling-stroke; opacity: 0.7; }
+
+/* Paper gets only the open tab, so everything round it stops being a box that scrolls. */
+@media print {
+  .app, .app :has(.open-tab), .open-tab { display: block; position: static; height: auto; overflow: visible; contain: none; }
+  .app main :has(.open-tab) > :not(:has(.open-tab), .open-tab) { display: none; }
+  .app { print-color-adjust: exact; }
+}

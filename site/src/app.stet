@@ -1,11 +1,15 @@
 // Headcount: a school trip's itinerary, checked minute by minute as it's typed.
 import extra/panes { Pane, Panes }
+import widgets/tabs
+import ./showing
 import ./views/checks { Checks }
+import ./views/day_sheets { DaySheets }
 import ./views/editor { Editor }
 import ./views/timeline { Timeline }
+import ./views/top_bar { TopBar }
 
 const columns = [
-  Pane { label: "Writing", size: 540, least: 280, collapses: true },
+  Pane { label: "Writing", size: 550, least: 280, collapses: true },
   Pane { label: "Preview", least: 360 },
 ]
 
@@ -13,19 +17,33 @@ const rows = [Pane { label: "Text", least: 120 }, Pane { label: "Checks", size: 
 
 view Page() {
   <div class="app">
-    <header class="top-bar"><span class="name">"Headcount"</span></header>
+    <TopBar/>
     <main>
-      <Panes panes={columns}>
-        view pane(index) {
-          if index == 0 { <Desk/> } else { <div class="preview"><Timeline/></div> }
-        }
-      </Panes>
+      if showing.is_narrow { <OpenTab/> } else { <SideBySide/> }
     </main>
   </div>
 }
 
+view SideBySide() {
+  <Panes panes={columns}>
+    view pane(index) {
+      if index == 0 { <Desk/> } else { <OpenTab/> }
+    }
+  </Panes>
+}
+
+view OpenTab() {
+  <tabs.Panel id="views" class="open-tab" key={showing.tab}>
+    match showing.tab {
+      :write => <Desk/>
+      :timeline => <Timeline/>
+      :sheets => <DaySheets/>
+    }
+  </tabs.Panel>
+}
+
 view Desk() {
-  <Panes panes={rows} is_stacked={true}>
+  <Panes class="desk" panes={rows} is_stacked={true}>
     view pane(index) {
       if index == 0 { <Editor/> } else { <Checks/> }
     }

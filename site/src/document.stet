@@ -1,6 +1,7 @@
 // The itinerary's text, which is all that the page saves.
 import storage
 import extra/code_view { CodeField, Mark }
+import ./showing
 
 pub const example: Str = embed "example.txt"
 
@@ -31,6 +32,7 @@ pub view Field(marks: [Mark]) {
 }
 
 pub fn go_to_line(line_number: Int) {
+  if showing.is_narrow { showing.open(:write) }
   Window.focus("itinerary")
   Window.place_caret(
     "itinerary",

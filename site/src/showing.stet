@@ -1,0 +1,31 @@
+// What the person has chosen to look at.
+
+pub table Tab | label: Str {
+  write       | "Write"
+  timeline    | "Timeline"
+  sheets      | "Day sheets"
+}
+
+const narrow_screen = "(max-width: 52rem)"
+
+// A narrow screen shows one thing at a time, and a wide one always shows the text.
+pub var is_narrow = Window.matches_media(narrow_screen)
+
+var chosen_tab = Tab.timeline
+
+pub live tabs: List<Tab> = if @is_narrow {
+  [:write, :timeline, :sheets]
+} else {
+  [:timeline, :sheets]
+}
+
+pub live tab = if @tabs.has(@chosen_tab) { @chosen_tab } else { Tab.timeline }
+
+pub fn open(tab: Tab) { @chosen_tab = tab }
+
+task watch_width {
+  loop {
+    await Window.wait_for(["resize"])
+    @is_narrow = Window.matches_media(narrow_screen)
+  }
+}

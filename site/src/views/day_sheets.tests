@@ -1,0 +1,66 @@
+import test_tabs { css }
+import ../pages { open_with }
+import ../report/trips { trip }
+
+with test_tabs
+
+const two_days = """
+  Trip: Sleepover
+  18-19 Everyone at Zoo with Xan, Yas: supper
+  19-8 Owls at Zoo with Xan
+  - Ann sleepwalks.
+  19-8 Bats at Zoo with Zed
+  Tuesday
+  8-9 Everyone at Zoo with Yas, Zed
+  """
+
+test "an adult's sheets have their times, head counts and hand-overs" {
+  tab = open_with(trip(two_days))
+  tab.click("Day sheets")
+  expect tab.count(css(".sheet")) == 6
+  tab.click("Xan")
+  expect tab.texts(css(".sheet header")) == ["Xan Monday Sleepover", "Xan Tuesday Sleepover"]
+  expect tab.texts(css(".sheet li")) == [
+    "18:00 Receive 6 children as the trip starts Ann, Bo, Cy, Di, Ed, Flo",
+    "18:00–19:00 Zoo Everyone. With Yas. supper 6",
+    "19:00 Hand over 3 children to Zed Di, Ed, Flo",
+    "19:00–08:00 next day Zoo Owls. You're the only adult. Ann sleepwalks. 3",
+    "Until 08:00 Zoo Owls. You're the only adult. Ann sleepwalks. 3",
+    "08:00 Hand over 3 children to Yas and Zed Ann, Bo, Cy",
+  ]
+  expect tab.count(css(".draft")) == 0
+}
+
+test "every sheet of an unsound plan is a draft, and lists its own adult's problems" {
+  tab = open_with(trip("9-10 Everyone at Zoo with Xan"))
+  tab.click("Day sheets")
+  expect tab.texts(css(".draft")) == [
+    "Draft: the itinerary has 1 thing to fix. 09:00–10:00 6 children at Zoo with only Xan. That needs 2 adults.",
+    "Draft: the itinerary has 1 thing to fix.",
+    "Draft: the itinerary has 1 thing to fix.",
+  ]
+  expect tab.count(css(".sheet"), showing: "No duties on this day.") == 2
+}
+
+test "the chosen adult stays chosen as the text changes, until they're gone" {
+  tab = open_with("Adults: Xan, Yas\n9-10 Xan, Yas at Zoo")
+  tab.click("Day sheets")
+  tab.click("Yas")
+  tab.type("Itinerary", "Adults: Al, Xan, Yas\n9-10 Xan, Yas at Zoo")
+  expect tab.texts(css(".sheet h2")) == ["Yas"]
+  tab.type("Itinerary", "Adults: Al, Xan\n9-10 Xan at Zoo")
+  expect tab.texts(css(".sheet h2")) == ["Al", "Xan"]
+  tab.type("Itinerary", "")
+  expect tab.is_visible("No sheets yet") and tab.is_disabled("Print")
+}
+
+test "a printout has every sheet in full, and nothing else" {
+  tab = open_with(trip(two_days))
+  tab.click("Day sheets")
+  tab.set_printing(true)
+  expect not tab.is_visible("Itinerary") and not tab.is_visible("Print")
+  expect not tab.is_visible("All adults")
+  last = tab.bounding_boxes(css(".sheet"))[5]
+  page = tab.bounding_box(css(".app"))
+  expect last.y + last.height <= page.y + page.height and last.width == page.width
+}
