@@ -28,6 +28,10 @@
 
 .open-tab { height: 100%; margin: 0; padding: 0; overflow: auto; }
 
+@media (prefers-reduced-motion: no-preference) {
+  .open-tab { scroll-behavior: smooth; }
+}
+
 /* Each group's color. */
 .tone-0 { color: #e4703a; }
 .tone-1 { color: #2a9d8f; }

@@ -2,9 +2,11 @@
 import extra/panes { Pane, Panes }
 import widgets/tabs
 import ./showing
+import ./trip
 import ./views/checks { Checks }
 import ./views/day_sheets { DaySheets }
 import ./views/editor { Editor }
+import ./views/overview { Overview }
 import ./views/timeline { Timeline }
 import ./views/top_bar { TopBar }
 
@@ -36,7 +38,10 @@ view OpenTab() {
   <tabs.Panel id="views" class="open-tab" key={showing.tab}>
     match showing.tab {
       :write => <Desk/>
-      :timeline => <Timeline/>
+      :timeline => {
+        if not trip.plan.entries.is_empty() { <Overview/> }
+        <Timeline/>
+      }
       :sheets => <DaySheets/>
     }
   </tabs.Panel>

@@ -1,6 +1,6 @@
 // Helpers for the page's tests.
 import json
-import test_tabs { BrowserTab, open_tab }
+import test_tabs { BrowserTab, css, open_tab }
 
 // Opens the page with an itinerary that was saved earlier.
 pub fn open_with(text: Str) -> BrowserTab {
@@ -8,4 +8,10 @@ pub fn open_with(text: Str) -> BrowserTab {
   tab.store(:unsent, "itinerary", json.encode(Text(text)))
   tab.reload()
   tab
+}
+
+// Whether the top of something is in the window, and not behind the overview.
+pub fn is_in_sight(tab: BrowserTab, target: Str) -> Bool {
+  overview = tab.bounding_box(css(".overview"))
+  overview.y + overview.height <= tab.bounding_box(target).y < 780.0
 }

@@ -13,7 +13,7 @@ const widest_lane = 480.0
 const gutter = 1.0 / 64.0
 
 // Where a band is drawn. It's there from `times[first_row]` to `times[end_row]`.
-pub data Card { key band: Int, first_row: Int, end_row: Int, left: F64, width: F64 }
+pub data Card { key band: Int, first_row: Int, end_row: Int, left: F64, width: F64, lane_middle: F64 }
 
 // The cards are in the order that they start, and are found by their bands.
 pub data Lanes { times: List<Minute>, cards: Map<Int, Card>, most_abreast: Int }
@@ -86,7 +86,7 @@ fn Lanes.add_stretch(edit self, braid: Braid, stretch: [Int]) {
 fn Lanes.add_card(edit self, braid: Braid, index: Int, left: F64, width: F64) {
   band = braid.bands[index]
   (first_row, end_row) = (@row_at(band.start), @row_at(band.end))
-  @cards[index] = Card { band: index, first_row, end_row, left, width }
+  @cards[index] = Card { band: index, first_row, end_row, left, width, lane_middle: left + width / 2.0 }
 }
 
 pub fn Lanes.row_at(self, minute: Minute) -> Int { @times.partition_point(time => time < minute) }
@@ -95,8 +95,7 @@ pub fn Lanes.row_at(self, minute: Minute) -> Int { @times.partition_point(time =
 fn Lanes.origin(self, braid: Braid, index: Int) -> Int {
   var total = 0.0, heads = 0
   for share in inflows(braid, index) {
-    card = @card_of(share.band)
-    total += (card.left + card.width / 2.0) * F64(share.children.size)
+    total += @card_of(share.band).lane_middle * F64(share.children.size)
     heads += share.children.size
   }
 

@@ -77,3 +77,10 @@ fn link(above: Ribbon, below: Ribbon, person: Person) -> Thread? {
 pub fn Ribbon.x_of(self, person: Person) -> F64? {
   @threads.first_where(thread => thread.person == person)?.from
 }
+
+// The further a thread has to go sideways, the more room it needs to bend in.
+pub fn furthest_move(threads: [Thread]) -> F64 {
+  var furthest = 0.0
+  for thread in threads { furthest = max(furthest, (thread.to - thread.from).abs()) }
+  furthest
+}

@@ -16,7 +16,7 @@
   line-height: 1.3;
   text-align: start;
   white-space: normal;
-  scroll-margin: 3rem;
+  scroll-margin: 1.5rem;
 }
 
 .band:hover { box-shadow: inset 0 0 0 1px var(--input); }

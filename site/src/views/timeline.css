@@ -29,6 +29,7 @@ time::after { content: ""; flex: 1; border-top: 1px dotted var(--border); }
   background: var(--background);
   color: var(--foreground);
   font: 700 1.15rem var(--font-heading);
+  scroll-margin: 1rem;
 }
 
 .crossing { grid-column: 2; display: flex; flex-direction: column; }

@@ -1,7 +1,7 @@
 // The braid, as a grid. Its rows take turns: a moment at which threads cross, and then the time
 // until the next. A row grows to fit its words, so the drawing is in order but not to scale.
 import ../drawing/lanes { full_width }
-import ../drawing/threads { Thread }
+import ../drawing/threads { Thread, furthest_move }
 import ../report/wording { clock, day_name, day_of }
 import ../trip
 import ./card { Card }
@@ -29,7 +29,7 @@ view Moment(row: Int, threads: [Thread]) {
   until_next = (times.get(row + 1) else minute) - minute
 
   <div class="moment" style.grid-row-start={2 * row + 1}>
-    if starts_day { <h2>{day_name(trip.plan, day_of(minute))}</h2> }
+    if starts_day { <h2 id="day-{day_of(minute)}">{day_name(trip.plan, day_of(minute))}</h2> }
     <time>{clock(minute)}</time>
   </div>
   <div class="crossing" style.grid-row-start={2 * row + 1}>
@@ -37,7 +37,7 @@ view Moment(row: Int, threads: [Thread]) {
     if starts_day {
       <Piece threads={threads.map(it => Thread { ..it, to: it.from })} height={40.0}/>
     }
-    <Piece threads={threads} height={height_to_cross(threads)}/>
+    <Piece threads={threads} height={(8.0 + 3.4 * furthest_move(threads).sqrt()).round()}/>
   </div>
   <div style.grid-row-start={2 * row + 2} style.height="{8 + min(until_next, 180) / 2}px"></div>
 }
@@ -46,11 +46,4 @@ view Piece(threads: [Thread], height: F64) {
   <div class="piece" style.min-height="{height}px">
     <Strands threads={threads} left={0.0} width={full_width}/>
   </div>
-}
-
-// The further a thread has to go sideways, the more room it gets to bend in.
-fn height_to_cross(threads: [Thread]) -> F64 {
-  var furthest = 0.0
-  for thread in threads { furthest = max(furthest, (thread.to - thread.from).abs()) }
-  (8.0 + 3.4 * furthest.sqrt()).round()
 }
