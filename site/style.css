@@ -26,10 +26,17 @@
   text-underline-offset: 3px;
 }
 
-.open-tab { height: 100%; margin: 0; padding: 0; overflow: auto; }
+.open-tab { display: flex; flex-direction: column; gap: 0; height: 100%; margin: 0; padding: 0; }
+.scroller { flex: 1; min-height: 0; overflow: auto; }
+
+/* A low window has no room to keep the overview in sight. */
+@media (max-height: 36rem) {
+  .open-tab { overflow: auto; }
+  .scroller { flex: none; }
+}
 
 @media (prefers-reduced-motion: no-preference) {
-  .open-tab { scroll-behavior: smooth; }
+  .scroller { scroll-behavior: smooth; }
 }
 
 /* Each group's color. */
@@ -42,13 +49,21 @@
 .tone-6 { color: #4db2dc; }
 .tone-7 { color: #a07c5b; }
 
-.strands { position: absolute; inset: 0; width: 100%; height: 100%; overflow: visible; }
+.strands { position: absolute; inset: 0; width: 100%; height: 100%; overflow: visible; pointer-events: none; }
 .strands .children { fill: currentColor; }
 .strands .adults { fill: none; stroke: currentColor; stroke-width: 1.25px; vector-effect: non-scaling-stroke; opacity: 0.7; }
+.faded path:not(.followed) { opacity: 0.25; }
+
+path.followed {
+  fill: none;
+  stroke: var(--foreground);
+  stroke-width: 3px;
+  vector-effect: non-scaling-stroke;
+}
 
 /* Paper gets only the open tab, so everything round it stops being a box that scrolls. */
 @media print {
-  .app, .app :has(.open-tab), .open-tab { display: block; position: static; height: auto; overflow: visible; contain: none; }
+  .app, .app :has(.open-tab), .open-tab, .scroller { display: block; position: static; height: auto; overflow: visible; contain: none; }
   .app main :has(.open-tab) > :not(:has(.open-tab), .open-tab) { display: none; }
   .app { print-color-adjust: exact; }
 }

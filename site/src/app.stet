@@ -40,9 +40,9 @@ view OpenTab() {
       :write => <Desk/>
       :timeline => {
         if not trip.plan.entries.is_empty() { <Overview/> }
-        <Timeline/>
+        <div class="scroller"><Timeline/></div>
       }
-      :sheets => <DaySheets/>
+      :sheets => <div class="scroller"><DaySheets/></div>
     }
   </tabs.Panel>
 }

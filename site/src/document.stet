@@ -1,4 +1,5 @@
 // The itinerary's text, which is all that the page saves.
+import browser
 import storage
 import extra/code_view { CodeField, Mark }
 import ./showing
@@ -10,6 +11,11 @@ live saved =
   storage.slot("itinerary", Text(example), area: :unsent, on.outside_change: take_saved())
 
 pub var text: Text = @saved.value
+
+pub var caret_line = 1
+
+// Whether it was the page that put the caret in its line, and not the person.
+pub var was_caret_sent = false
 
 fn take_saved() { @text = @saved.value }
 
@@ -28,14 +34,36 @@ pub view Field(marks: [Mark]) {
     language="yaml"
     value={edit @text}
     marks={marks}
+    on.mount={watch_caret(element)}
   />
 }
 
-pub fn go_to_line(line_number: Int) {
+fn watch_caret(element: HTMLElement) {
+  field = element.as<HTMLTextAreaElement>() else return
+  browser.document.on_selectionchange(_ => {
+    line = String.slice(field.value, 0, field.selection_start).count("\n") + 1
+    if line != @caret_line { (@caret_line, @was_caret_sent) = (line, false) }
+  })
+}
+
+// Puts the caret at the end of a line, and the line in the middle of the editor.
+pub action go_to_line(line_number: Int) {
+  restart if running
+
   if showing.is_narrow { showing.open(:write) }
-  Window.focus("itinerary")
-  Window.place_caret(
-    "itinerary",
-    @text.split('\n').list().first_items(line_number).map(line => Text(line)).join("\n"),
-  )
+  await next_draw()
+  field = browser.document.get_element_by_id("itinerary")?.as<HTMLTextAreaElement>() else return
+  lines = field.value.split('\n').list().map(line => Text(line))
+  end = lines.first_items(line_number).join("\n").utf16_size()
+  (@caret_line, @was_caret_sent) = (line_number, true)
+  field.focus(prevent_scroll: true)
+  field.set_selection_range(end, end)
+  scroll_to_share(field, F64(line_number) / F64(lines.size))
+}
+
+// Scrolls whichever of the field and the boxes round it holds more than it shows.
+fn scroll_to_share(field: Element, share: F64) {
+  var box = field
+  while box.scroll_height <= box.client_height + 1 { box = box.parent_element else return }
+  box.scroll_top = share * F64(box.scroll_height) - F64(box.client_height) / 2.0
 }

@@ -1,4 +1,6 @@
 // What the person has chosen to look at.
+import ./rules/plan { Person }
+import ./trip
 
 pub table Tab | label: Str {
   write       | "Write"
@@ -29,3 +31,11 @@ task watch_width {
     @is_narrow = Window.matches_media(narrow_screen)
   }
 }
+
+// Somebody is followed by name, since their position changes as the text does.
+var followed_name = ""
+
+pub live followed: Person? =
+  trip.plan.everyone().first_where(it => trip.plan.name_of(it) == @followed_name)
+
+pub fn follow(name: Str) { @followed_name = name }

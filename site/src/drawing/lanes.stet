@@ -13,7 +13,14 @@ const widest_lane = 480.0
 const gutter = 1.0 / 64.0
 
 // Where a band is drawn. It's there from `times[first_row]` to `times[end_row]`.
-pub data Card { key band: Int, first_row: Int, end_row: Int, left: F64, width: F64, lane_middle: F64 }
+pub data Card {
+  key band: Int,
+  first_row: Int,
+  end_row: Int,
+  left: F64,
+  width: F64,
+  lane_middle: F64,
+}
 
 // The cards are in the order that they start, and are found by their bands.
 pub data Lanes { times: List<Minute>, cards: Map<Int, Card>, most_abreast: Int }
@@ -86,7 +93,14 @@ fn Lanes.add_stretch(edit self, braid: Braid, stretch: [Int]) {
 fn Lanes.add_card(edit self, braid: Braid, index: Int, left: F64, width: F64) {
   band = braid.bands[index]
   (first_row, end_row) = (@row_at(band.start), @row_at(band.end))
-  @cards[index] = Card { band: index, first_row, end_row, left, width, lane_middle: left + width / 2.0 }
+  @cards[index] = Card {
+    band: index,
+    first_row,
+    end_row,
+    left,
+    width,
+    lane_middle: left + width / 2.0,
+  }
 }
 
 pub fn Lanes.row_at(self, minute: Minute) -> Int { @times.partition_point(time => time < minute) }

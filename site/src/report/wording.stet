@@ -56,6 +56,9 @@ pub fn name_children(plan: Plan, children: [Int]) -> Text {
   present = Set.of(children)
   absent = numbers_below(plan.children.size).filter(child => not present.has(child))
   if absent.is_empty() and plan.groups.size > 1 { return "Everyone" }
+  for group in plan.groups + plan.teams {
+    if present.same_as(Set.of(group.children)) { return group.name }
+  }
 
   phrases = [
     Phrase { wanted: cover(plan, children) },

@@ -111,6 +111,13 @@ pub fn Plan.has(self, person: Person) -> Bool {
   }
 }
 
+pub fn Plan.name_of(self, person: Person) -> Str {
+  match person {
+    :child(child) => @children[child].name
+    :adult(adult) => @adults[adult]
+  }
+}
+
 pub fn Plan.everyone(self) -> List<Person> {
   claim every person: Person { result.has(person) == @has(person) }
   claim never panics

@@ -71,3 +71,10 @@ strong { font: 700 0.98rem / 1.25 var(--font-heading); }
   background: var(--destructive);
   mask: var(--wave) repeat-x;
 }
+
+/* The band of the line that the caret is in, and those that a followed person isn't in. */
+@media screen {
+  .current { outline: 2px solid var(--ring); }
+}
+
+.aside > span { opacity: 0.35; }

@@ -1,12 +1,14 @@
 // One band of the timeline: its threads, its head count and its words.
 import icons { Icon }
 import ../document
+import ../drawing/lanes { full_width }
 import ../drawing/threads { Ribbon }
 import ../report/problems { Problem, line_of }
 import ../report/wording { clock_span, count_children, heading_of, name_adults, name_children }
 import ../rules/braid { Band }
 import ../rules/head_counts { inflows }
 import ../rules/plan { Entry }
+import ../showing
 import ../trip
 import ./strands { Strands }
 
@@ -22,6 +24,8 @@ pub view Card(ribbon: Ribbon) {
     class="plain band"
     class.journey={entry?.is_journey == true}
     class.gap={entry is none}
+    class.aside={showing.followed is some(person) and not band.party.has(person)}
+    class.current={entry?.line_number == document.caret_line}
     class.troubled={not problems.is_empty()}
     style.grid-row-start={2 * card.first_row + 2}
     style.grid-row-end={2 * card.end_row + 1}
@@ -29,7 +33,11 @@ pub view Card(ribbon: Ribbon) {
     style.width="{card.width / 10.0}%"
     on.click={if line_for(band, problems) is some(line) { document.go_to_line(line) }}
   >
-    <Strands threads={ribbon.threads} left={card.left} width={card.width}/>
+    <Strands
+      threads={ribbon.threads}
+      style.left="{-100.0 * card.left / card.width}%"
+      style.width="{100.0 * full_width / card.width}%"
+    />
     <span class="ribbon" style.width="{100.0 * ribbon.reach / card.width}%">
       if heads > 0 {
         <b class="heads" title={count_children(heads)}>{heads}</b>

@@ -42,10 +42,7 @@ view MistakeItem(mistake: Mistake) {
 
 view ProblemItem(problem: Problem) {
   <li>
-    <button
-      class="plain"
-      on.click={if line_of(trip.braid, problem) is some(line) { document.go_to_line(line) }}
-    >
+    <button class="plain" on.click={show(problem)}>
       <strong>{title_of(problem.fault)}</strong>
       <small>
         "{day_name(trip.plan, day_of(problem.start))}, {clock_span(problem.start, problem.end)}"
@@ -53,4 +50,9 @@ view ProblemItem(problem: Problem) {
       <span>{problem.sentence}</span>
     </button>
   </li>
+}
+
+fn show(problem: Problem) {
+  Window.scroll_to("band-{problem.band}")
+  if line_of(trip.braid, problem) is some(line) { document.go_to_line(line) }
 }

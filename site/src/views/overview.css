@@ -13,6 +13,12 @@ h2 { margin: 0; font: 700 1.3rem var(--font-heading); overflow-wrap: anywhere; }
 .legend li { margin: 0; }
 .legend i { display: inline-block; width: 0.65em; height: 0.65em; margin-right: 0.35em; border-radius: 50%; background: currentColor; }
 
+select { width: 6.5rem; height: 1.75rem; min-height: 0; padding-block: 0; font-size: 0.8rem; }
+
+@media print {
+  select { display: none; }
+}
+
 nav { display: flex; gap: 0; }
 
 nav button {
@@ -55,9 +61,4 @@ nav button:hover { color: var(--foreground); text-decoration: underline; }
   height: 7px;
   background: var(--destructive);
   mask: var(--wave) repeat-x;
-}
-
-@media screen and (min-width: 52.01rem) and (min-height: 36rem) {
-  .overview { position: sticky; top: 0; left: 0; z-index: 3; }
-  :global(.open-tab):has(.overview) { scroll-padding-top: 9rem; }
 }

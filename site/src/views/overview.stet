@@ -3,6 +3,7 @@ import ../drawing/lanes { full_width }
 import ../drawing/strip { strip_height, strip_of }
 import ../report/problems { Problem, title_of }
 import ../report/wording { clock, count_adults, count_children, day_name, day_of }
+import ../showing
 import ../trip
 import ./strands { tone_of_group }
 
@@ -32,13 +33,21 @@ pub view Overview() {
       }
     </nav>
     <div class="strip">
-      <svg viewBox="0 0 {full_width} {strip_height}" preserveAspectRatio="none" aria-hidden="true">
+      <svg
+        class.faded={showing.followed is not none}
+        viewBox="0 0 {full_width} {strip_height}"
+        preserveAspectRatio="none"
+        aria-hidden="true"
+      >
         for child, path in @strip.paths key child {
           <path
             class="tone-{tone_of_group(trip.plan.children[child].group)}"
             d={path}
             stroke-width={@strip.pitch * 1.2}
           />
+        }
+        if showing.followed is some(:child(child)) {
+          <path class="followed" d={@strip.paths.get(child) else ""}/>
         }
       </svg>
       for problem in first_of_each_band(trip.problems) key problem.band {
@@ -64,7 +73,29 @@ view Heading() {
         <li><i class="tone-{tone_of_group(position)}"></i>"{group.name} {group.children.size}"</li>
       }
     </ul>
+    <FollowPicker/>
   </header>
+}
+
+view FollowPicker() {
+  plan = trip.plan
+  name: Text = if showing.followed is some(person) { plan.name_of(person) } else { "" }
+
+  <select aria-label="Follow" value={name} on.change={showing.follow(value)}>
+    <option value="">
+      if name.is_empty() { "Follow…" } else { "Everyone" }
+    </option>
+    <optgroup label="Adults">
+      for adult in plan.adults { <option value={adult}>{adult}</option> }
+    </optgroup>
+    for position, group in plan.groups key position {
+      <optgroup label={group.name}>
+        for child in group.children {
+          <option value={plan.children[child].name}>{plan.children[child].name}</option>
+        }
+      </optgroup>
+    }
+  </select>
 }
 
 fn first_of_each_band(problems: [Problem]) -> List<Problem> {

@@ -1,6 +1,8 @@
 // Draws threads, in the colors of their children's groups.
+import ../drawing/lanes { full_width }
 import ../drawing/threads { Thread }
 import ../rules/plan { Person, Plan }
+import ../showing
 import ../trip
 
 // The style sheet has this many colors, and more groups than that share them.
@@ -13,18 +15,27 @@ pub fn tone_of(plan: Plan, person: Person) -> Int? {
   tone_of_group(plan.children[try person.as_child()].group)
 }
 
-// Fills its parent, which shows the drawing from `left` to `left + width`. The threads of one color
-// share a path, since a large trip has tens of thousands of them.
-pub view Strands(threads: [Thread], left: F64, width: F64) {
+// It's as wide as the whole drawing, so that its threads line up with those above and below.
+// Threads of one color share a path, since a large trip has tens of thousands of them.
+pub view Strands(threads: [Thread], ...svg) {
   pitch = trip.woven.pitch
-
-  <svg class="strands" viewBox="{left} 0 {width} 40" preserveAspectRatio="none" aria-hidden="true">
+  <svg
+    class="strands"
+    class.faded={showing.followed is not none}
+    viewBox="0 0 {full_width} 40"
+    preserveAspectRatio="none"
+    aria-hidden="true"
+    ...
+  >
     for tone, alike in threads.group_by(thread => tone_of(trip.plan, thread.person)) {
       if tone is some(number) {
         <path class="children tone-{number}" d={stripes(alike, pitch * 0.8)}/>
       } else {
         <path class="adults" d={lines(alike)}/>
       }
+    }
+    if showing.followed is some(person) {
+      <path class="followed" d={lines(threads.filter(thread => thread.person == person))}/>
     }
   </svg>
 }

@@ -1,13 +1,26 @@
 // The braid, as a grid. Its rows take turns: a moment at which threads cross, and then the time
 // until the next. A row grows to fit its words, so the drawing is in order but not to scale.
-import ../drawing/lanes { full_width }
+import ../document
 import ../drawing/threads { Thread, furthest_move }
 import ../report/wording { clock, day_name, day_of }
 import ../trip
 import ./card { Card }
 import ./strands { Strands }
 
+// The first band of the line that the caret is in.
+live caret_band = trip.braid.bands.find_where(band => {
+  band.party.entry is some(index) and trip.plan.entries[index].line_number == document.caret_line
+})
+
 pub view Timeline() {
+  task keep_up_with_caret {
+    restart on @caret_band
+
+    if not document.was_caret_sent and @caret_band is some(band) {
+      Window.scroll_into_view("band-{band}")
+    }
+  }
+
   if trip.plan.entries.is_empty() {
     <div class="empty">
       <h2>"The braid starts with a timed line"</h2>
@@ -29,7 +42,9 @@ view Moment(row: Int, threads: [Thread]) {
   until_next = (times.get(row + 1) else minute) - minute
 
   <div class="moment" style.grid-row-start={2 * row + 1}>
-    if starts_day { <h2 id="day-{day_of(minute)}">{day_name(trip.plan, day_of(minute))}</h2> }
+    if starts_day {
+      <h2 id="day-{day_of(minute)}">{day_name(trip.plan, day_of(minute))}</h2>
+    }
     <time>{clock(minute)}</time>
   </div>
   <div class="crossing" style.grid-row-start={2 * row + 1}>
@@ -44,6 +59,6 @@ view Moment(row: Int, threads: [Thread]) {
 
 view Piece(threads: [Thread], height: F64) {
   <div class="piece" style.min-height="{height}px">
-    <Strands threads={threads} left={0.0} width={full_width}/>
+    <Strands threads={threads}/>
   </div>
 }

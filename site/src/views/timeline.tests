@@ -1,5 +1,5 @@
-import test_tabs { BrowserTab, css }
-import ../pages { open_with }
+import test_tabs { BrowserTab, becomes_true, css, open_tab }
+import ../pages { is_in_sight, open_with }
 import ../report/trips { trip }
 
 with test_tabs
@@ -65,4 +65,31 @@ test "each day has its heading, and an empty trip says how to begin" {
   expect tab.texts(css(".timeline h2")) == ["Monday", "Tuesday"]
   tab.type("Itinerary", "")
   expect tab.is_visible("The braid starts with a timed line")
+}
+
+test "following a child picks out just their bands, until they leave the roster" {
+  tab = open_with(trip(braided))
+  tab.type("Follow", "Bo")
+  expect tab.texts(css(".band:not(.aside) strong")) == ["Zoo", "To Park", "Park", "To Zoo", "Zoo"]
+  tab.type("Itinerary", "Group Owls: Ann, Cy\n9-10 Ann at Zoo\n9-10 Cy at Park")
+  expect tab.count(css(".band.aside")) == 0 and tab.value("Follow") == ""
+}
+
+test "a band leads to its line, and the caret's line lights up its band" {
+  tab = open_with(trip("# Zoë’s café 🐘🐘🐘\n{braided}"))
+  tab.click(css(".band", showing: "10:20–10:40"))
+  expect tab.is_focused("Itinerary")
+  expect becomes_true(1s, () => tab.texts(css(".band.current .when")) == ["10:20–10:40"])
+  tab.press("right")
+  expect becomes_true(1s, () => tab.texts(css(".band.current .when")) == ["10:40–11:00"])
+}
+
+test "choosing a problem brings its band and its line into sight" {
+  tab = open_tab("/")
+  tab.click(css(".checks li > button", showing: "Zain"))
+  expect becomes_true(3s, () => is_in_sight(tab, css(".band.gap")))
+  tab.click(css(".checks li > button", showing: "Too few adults"))
+  expect becomes_true(3s, () => is_in_sight(tab, css(".band", showing: "Needs 2 adults")))
+  editor = tab.bounding_box(css(".editor"))
+  expect tab.bounding_boxes(css(".editor .is-marked")).all(mark => mark.overlaps(editor))
 }
