@@ -1,6 +1,7 @@
 // Headcount: a school trip's itinerary, checked minute by minute as it's typed.
 import extra/panes { Pane, Panes }
 import widgets/tabs
+import widgets/toasts
 import ./showing
 import ./trip
 import ./views/checks { Checks }
@@ -23,6 +24,7 @@ view Page() {
     <main>
       if showing.is_narrow { <OpenTab/> } else { <SideBySide/> }
     </main>
+    <toasts.ToastList/>
   </div>
 }
 

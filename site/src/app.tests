@@ -9,7 +9,7 @@ const sound_trip = "9-10 Everyone at Zoo with Xan, Yas"
 test "the first visit shows the example and its problems" {
   tab = open_tab("/")
   expect tab.texts(css(".checks h2")) == ["3 things to fix"]
-  expect tab.texts(css(".checks li > button")) == [
+  expect tab.texts(css(".checks li > .plain")) == [
     "Too few adults Monday 14 June, 14:50–15:05 16 children at Forest with only Priya. That needs 2 adults.",
     "Can't get there in time Monday 14 June, 14:50–15:05 Tom can't reach Forest by 14:50. It's 25 min from Lake, leaving at 14:40.",
     "Unaccounted for Tuesday 15 June, 13:30–16:15 Nothing is planned for Zain.",
@@ -28,7 +28,7 @@ test "a line that isn't understood keeps a trip from being called sound" {
 
 test "choosing a problem puts the caret at the end of its line" {
   tab = open_with(trip("9-10 Everyone at Zoo with Xan\n10-11 Everyone at Zoo with all"))
-  tab.click(css(".checks li > button"))
+  tab.click(css(".checks li > .plain"))
   for key in [",", "Y", "a", "s"] { tab.press(key) }
   expect tab.texts(css(".checks h2")) == ["All accounted for"]
 }

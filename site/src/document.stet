@@ -2,6 +2,7 @@
 import browser
 import storage
 import extra/code_view { CodeField, Mark }
+import widgets/toasts
 import ./showing
 
 pub const example: Str = embed "example.txt"
@@ -24,6 +25,19 @@ task save {
 
   // Saving what another tab has just sent could undo what's been typed there since.
   if @text != @saved.value { @saved.set(@text) }
+}
+
+// The browser's own Undo doesn't know of a change that the page makes, so this offers one.
+pub action replace_text(new_text: Text, notice: Text) {
+  overlap if running
+
+  before = replace(edit @text, new_text)
+  if not await toasts.show_with_button(notice, "Undo") { return }
+  if @text == new_text {
+    @text = before
+  } else {
+    toasts.show("That wasn't undone, because the text has changed since.", kind: :warning)
+  }
 }
 
 // YAML's colors happen to suit an itinerary, since they pick out names, times and comments.

@@ -1,7 +1,7 @@
 Trip: Year 6 in the Lakes
 
 Adults: Ms Okafor, Mr Hale, Priya, Tom, Sam
-Group Foxes: Amara, Ben, Chloe, Dev, Elsie, Finn, Grace, Hugo
+Group Foxes: Amara, Ben, Chloe, Dev, Elsie, Finn, Grace
 Group Otters: Isla, Jack, Kofi, Lena, Mia, Noah, Omar, Poppy
 Group Herons: Quinn, Rosa, Sid, Tia, Uma, Vik, Wren, Zain
 Team Climbers: Ben, Grace, Kofi, Mia, Rosa, Vik

@@ -62,3 +62,10 @@ fn Clauses.is_opened_by(self, word: Str) -> Bool {
     else => false
   }
 }
+
+// Writes the clauses out again, in the order that they came, without any that are empty.
+pub fn Clauses.sentence(self) -> Text {
+  parts =
+    @parts.filter((_, words) => not words.is_empty()).map((opener, words) => "{opener} {words}")
+  ([@who] + parts).join(" ")
+}

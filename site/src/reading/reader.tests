@@ -75,7 +75,7 @@ const example: Str = embed "../example.txt"
 test "the example reads without mistakes" {
   reading = read_itinerary(example)
   expect reading.mistakes == []
-  expect (reading.plan.children.size, reading.plan.adults.size) == (24, 5)
+  expect (reading.plan.children.size, reading.plan.adults.size) == (23, 5)
 }
 
 test "no slip in the example makes the reader panic" (at: u16, removed: u8, typed: Text) {

@@ -1,7 +1,9 @@
 // The list of what needs fixing, or the word that nothing does.
 import icons { Icon }
+import widgets/menus
 import ../document
 import ../reading/mistakes { Mistake }
+import ../report/fixes { Fix, fixes_for }
 import ../report/problems { Problem, line_of, title_of }
 import ../report/wording { clock_span, day_name, day_of }
 import ../trip
@@ -49,7 +51,28 @@ view ProblemItem(problem: Problem) {
       </small>
       <span>{problem.sentence}</span>
     </button>
+    <menus.Menu class="small" aria-label="Fix: {problem.sentence}">
+      view label() { "Fix…" }
+      <FixItems problem={problem}/>
+    </menus.Menu>
   </li>
+}
+
+// Trying out fixes is slow, so it waits until their menu is open.
+view FixItems(problem: Problem) {
+  live fixes = fixes_for(document.text, trip.braid, problem)
+
+  for position, fix in @fixes key position {
+    <menus.MenuItem on.click={apply(fix)}>{fix.label}</menus.MenuItem>
+  }
+  if @fixes.is_empty() {
+    <menus.MenuItem on.click={show(problem)}>"No simple fix. Show me where it is"</menus.MenuItem>
+  }
+}
+
+fn apply(fix: Fix) {
+  document.replace_text(fix.text, "Line {fix.line_number} was written for you.")
+  document.go_to_line(fix.line_number)
 }
 
 fn show(problem: Problem) {

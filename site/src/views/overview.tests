@@ -6,8 +6,8 @@ with test_tabs
 test "the overview has the trip's totals, and a mark for each band in trouble" {
   tab = open_tab("/")
   expect tab.texts(css(".overview header > h2, .totals, .legend li"))
-    == ["Year 6 in the Lakes", "24 children, 5 adults, 1:8", "Foxes 8", "Otters 8", "Herons 8"]
-  expect tab.count(css(".strip path")) == 24
+    == ["Year 6 in the Lakes", "23 children, 5 adults, 1:8", "Foxes 7", "Otters 8", "Herons 8"]
+  expect tab.count(css(".strip path")) == 23
 
   labels = tab.bounding_boxes(css(".overview nav button"))
   marks = tab.bounding_boxes(css(".marker"))

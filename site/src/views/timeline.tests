@@ -86,9 +86,9 @@ test "a band leads to its line, and the caret's line lights up its band" {
 
 test "choosing a problem brings its band and its line into sight" {
   tab = open_tab("/")
-  tab.click(css(".checks li > button", showing: "Zain"))
+  tab.click(css(".checks li > .plain", showing: "Zain"))
   expect becomes_true(3s, () => is_in_sight(tab, css(".band.gap")))
-  tab.click(css(".checks li > button", showing: "Too few adults"))
+  tab.click(css(".checks li > .plain", showing: "Too few adults"))
   expect becomes_true(3s, () => is_in_sight(tab, css(".band", showing: "Needs 2 adults")))
   editor = tab.bounding_box(css(".editor"))
   expect tab.bounding_boxes(css(".editor .is-marked")).all(mark => mark.overlaps(editor))

@@ -1,0 +1,176 @@
+// Suggests changes to the text. A change to a line is tried out on the whole itinerary first, and
+// is only offered if it makes something better and nothing worse.
+import ../reading/phrases { Clauses, clauses_of, tidy }
+import ../reading/reader { read_itinerary }
+import ../reading/statements { statements_in }
+import ../reading/times { read_span }
+import ../rules/braid { Band, Braid }
+import ../rules/faults { adults_needed }
+import ../rules/plan { Entry, Minute, Person, Plan }
+import ../rules/whereabouts { entry_of }
+import ./problems { Problem, problems_in, title_of }
+import ./wording { clock, day_of, name_children }
+
+// `text` is the whole itinerary once it's changed, and `line_number` is where it was changed.
+pub data Fix { label: Text, text: Text, line_number: Int }
+
+pub fn fixes_for(text: Str, braid: Braid, problem: Problem) -> List<Fix> {
+  plan = braid.plan
+  match problem.fault {
+    :gap(band) => {
+      var fixes = helpful(text, joinings(text, plan, braid.bands[band]))
+      if fill_gap(text, plan, braid.bands[band]) is some(fix) { fixes.push(fix) }
+      fixes
+    }
+    :shortage(band) => {
+      entry = plan.entries[braid.bands[band].party.entry else return []]
+      helpful(text, additions(text, plan, entry))
+    }
+    :clash(first, second) | :too_far(first, second) => {
+      adults = problem.people.filter_map(person => person.as_adult())
+      entries = [plan.entries[second], plan.entries[first]]
+      helpful(
+        text,
+        entries.flat_map(it => adults.flat_map(adult => reliefs(text, plan, it, adult))),
+      )
+    }
+    :rushed(_) => []
+    :untimed_move(from, to) => [ask_travel(text, plan.entries[from].to, plan.entries[to].from)]
+    :untimed_journey(index) => [ask_travel(text, plan.entries[index].from, plan.entries[index].to)]
+  }
+}
+
+fn additions(text: Str, plan: Plan, entry: Entry) -> List<Fix> {
+  free_during(plan, entry).filter_map(helper => {
+    restaffed(text, plan, entry, entry.adults.keys() + [helper], "Add {plan.adults[helper]}")
+  })
+}
+
+// The ways to take an adult off an entry: with somebody in their place, or with nobody.
+fn reliefs(text: Str, plan: Plan, entry: Entry, adult: Int) -> List<Fix> {
+  name = plan.adults[adult]
+  others = entry.adults.keys().filter(other => other != adult)
+  var fixes = free_during(plan, entry).filter_map(helper => {
+    restaffed(text, plan, entry, others + [helper], "Swap {name} for {plan.adults[helper]}")
+  })
+
+  if restaffed(text, plan, entry, others, "Leave out {name}") is some(fix) { fixes.push(fix) }
+  fixes
+}
+
+fn free_during(plan: Plan, entry: Entry) -> List<Int> {
+  abreast = plan.entries.filter(other => other.start < entry.end and entry.start < other.end)
+  plan.everyone()
+    .filter(person => not abreast.any(other => other.lists(person)))
+    .filter_map(person => person.as_adult())
+}
+
+// The ways to add a gap's children to an entry that fills it exactly.
+fn joinings(text: Str, plan: Plan, gap: Band) -> List<Fix> {
+  who = name_children(plan, gap.party.children)
+  names = gap.party.children.map(child => plan.children[child].name).join(", ")
+  plan.entries
+    .filter(entry => entry.start == gap.start and entry.end == gap.end)
+    .filter_map(entry => {
+      rewritten(text, entry, "Add {who}", (edit clauses) => clauses.who = "{names}, {clauses.who}")
+    })
+}
+
+fn restaffed(text: Str, plan: Plan, entry: Entry, adults: [Int], label: Str) -> Fix? {
+  names = adults.map(adult => plan.adults[adult]).join(", ")
+  rewritten(text, entry, label, (edit clauses) => clauses.parts["with"] = copy names)
+}
+
+// Changes the clauses of an entry's line, and keeps its times and its note as they were typed.
+fn rewritten(text: Str, entry: Entry, label: Str, change: fn(edit Clauses)) -> Fix? {
+  line_number = entry.line_number
+  var lines = lines_of(text)
+  line = tidy(lines[line_number - 1])
+  (_, rest) = read_span(line) catch _ { return none }
+  (sentence, activity) = rest.trim_prefix(":").cut(':')
+  var clauses = clauses_of(sentence)
+  change(edit clauses)
+  ending = activity.map(words => ":{words}") else ""
+  lines[line_number - 1] = "{line.trim_suffix(rest)} {clauses.sentence()}{ending}"
+  Fix { label: "{label} on line {line_number}", text: lines.join("\n"), line_number }
+}
+
+// What's wrong with an itinerary, in a form that can be compared with another version of it.
+data Harm { mistakes: Int, missing_adult_minutes: Int, others: Set<(Text, Minute, Person)> }
+
+fn helpful(text: Str, fixes: [Fix]) -> List<Fix> {
+  before = harm_in(text)
+  fixes.filter(fix => {
+    after = harm_in(fix.text)
+
+    // A line that lost a misspelled name has fewer mistakes, but isn't better for it.
+    after.mistakes == before.mistakes
+      and after.missing_adult_minutes <= before.missing_adult_minutes
+      and before.others.has_all(after.others)
+      and after != before
+  })
+}
+
+fn harm_in(text: Str) -> Harm {
+  reading = read_itinerary(text)
+  braid = Braid(reading.plan)
+  var harm = Harm { mistakes: reading.mistakes.size, missing_adult_minutes: 0, others: Set() }
+  for problem in problems_in(braid) {
+    band = braid.bands[problem.band]
+    if problem.fault is :shortage(_) {
+      missing = adults_needed(braid.plan, band) - band.party.adults.size
+      harm.missing_adult_minutes += missing * (band.end - band.start)
+    } else {
+      harm.others.extend(
+        problem.people.map(it => (Text(title_of(problem.fault)), problem.start, it))
+      )
+    }
+  }
+
+  harm
+}
+
+// Starts a line that keeps the children where they last were. It's up to the teacher who is with
+// them. There's none if a line can't be written for that time, as for a gap of several days.
+fn fill_gap(text: Str, plan: Plan, gap: Band) -> Fix? {
+  child = Person.child(gap.party.children[0])
+  place = if entry_of(plan, child, gap.start - 1) is some(before) {
+    plan.entries[before].to
+  } else {
+    plan.entries[try entry_of(plan, child, gap.end)].from
+  }
+
+  who = name_children(plan, gap.party.children)
+  line = "{clock(gap.start)}-{clock(gap.end)} {who} at {place}"
+  (span, _) = read_span(line) catch _ { return none }
+  if span.end - span.start != gap.end - gap.start { return none }
+  inserted(text, try place_in_day(text, plan, gap.start), line, "Add a line for {who} at {place}")
+}
+
+// The number that a new timed line should have: above the day's first later line, or else below its
+// last line and that line's notes.
+fn place_in_day(text: Str, plan: Plan, start: Minute) -> Int? {
+  of_day = plan.entries.filter(entry => day_of(entry.start) == day_of(start))
+  if of_day.first_where(entry => entry.start > start) is some(later) { return later.line_number }
+
+  last = try of_day.map(entry => entry.line_number).max()
+  last_note = statements_in(text)
+    .filter(it => it.line_number > last)
+    .split_where(it => it.kind is not :note)[0]
+    .last()?.line_number
+  (last_note else last) + 1
+}
+
+// Starts a line below the other travel times, for the teacher to finish.
+fn ask_travel(text: Str, from: Str, to: Str) -> Fix {
+  last = statements_in(text).last_where(it => it.kind is :travel(_))?.line_number else 0
+  inserted(text, last + 1, "Travel {from} to {to}: ", "Type the time from {from} to {to}")
+}
+
+fn inserted(text: Str, line_number: Int, line: Str, label: Str) -> Fix {
+  var lines = lines_of(text)
+  lines.insert(line_number - 1, line)
+  Fix { label, text: lines.join("\n"), line_number }
+}
+
+fn lines_of(text: Str) -> List<Text> { text.split('\n').list().map(line => Text(line)) }

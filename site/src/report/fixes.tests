@@ -1,0 +1,69 @@
+import ./trips { Line, braid_of, example, trip, trip_of }
+
+// Each fix for the first problem, with the line that it writes.
+fn offers(text: Str) -> List<(Text, Text)> {
+  braid = Braid(read_itinerary(text).plan)
+  fixes_for(text, braid, problems_in(braid)[0])
+    .map(it => (it.label, lines_of(it.text)[it.line_number - 1]))
+}
+
+test "a shortage is offered only the adults who are free and can get there and back" {
+  expect offers(
+    trip(
+      "9-10 Everyone with Xan at Zoo: lions: 3\n10:10-11 Yas at Park\n10-11 Everyone at Zoo with Xan, Zed"
+    )
+  ) == [("Add Zed on line 8", "9-10 Everyone with Xan, Zed at Zoo: lions: 3")]
+  expect offers(example).map(offer => offer.0) == ["Add Sam on line 34"]
+}
+
+test "an adult who is booked twice can be swapped, or left out where they aren't needed" {
+  lines = "9-10 Owls at Zoo with Xan\n9-10 Bats at Zoo with Xan, Yas"
+  expect offers(trip(lines)) == [
+    ("Swap Xan for Zed on line 9", "9-10 Bats at Zoo with Yas, Zed"),
+    ("Leave out Xan on line 9", "9-10 Bats at Zoo with Yas"),
+    ("Swap Xan for Zed on line 8", "9-10 Owls at Zoo with Zed"),
+  ]
+}
+
+test "a fix never drops a child or a misspelled name from its line" {
+  expect offers(trip("9-10 Everyone except Ann at Zoo with Ann, Xan")) == []
+  expect offers(trip("9-10 Everyone at Zoo with Xan, Yass")) == []
+}
+
+test "a gap's line goes in its own day, and doesn't take another line's notes" {
+  text = trip(
+    "20-21 Everyone at Zoo with all\n- Supper\n\n- Teeth\nTuesday\n8-9 Everyone at Zoo with all"
+  )
+  braid = braid_of(text)
+  [fix] = fixes_for(text, braid, problems_in(braid)[0]) else panic("a gap has one fix")
+  expect lines_of(fix.text)[10..13] == ["- Teeth", "21:00-08:00 Everyone at Zoo", "Tuesday"]
+}
+
+test "a gap that no one line could fill has no fix" {
+  expect offers(trip("20-21 All at Zoo with all\nDay 2\nDay 3\n8-9 All at Zoo with all")) == []
+}
+
+test "a missing travel time is asked for beside the others" {
+  expect offers(trip("9-10 Everyone from Zoo to Pier with all"))
+    == [("Type the time from Zoo to Pier", "Travel Zoo to Pier: ")]
+}
+
+test "a change of adults leaves every line's times, places and children alone" (lines: List<Line>) {
+  text = trip_of(lines.first_items(4))
+  braid = braid_of(text)
+  for problem in problems_in(braid) {
+    if problem.fault is not :shortage(_) | :clash(_, _) | :too_far(_, _) { continue }
+    for fix in fixes_for(text, braid, problem) {
+      expect without_adults(braid_of(fix.text).plan) == without_adults(braid.plan)
+    }
+  }
+}
+
+fn without_adults(plan: Plan) -> List<Entry> {
+  plan.entries.map(it => Entry { ..it, adults: Set() })
+}
+
+test "forgotten children aren't added to a line that hasn't the adults for them" {
+  expect offers(trip("9-10 Owls at Zoo with Xan\n9-10 Di, Ed at Zoo with Yas"))
+    == [("Add Flo on line 9", "9-10 Flo, Di, Ed at Zoo with Yas")]
+}

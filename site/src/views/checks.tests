@@ -1,0 +1,49 @@
+import test_tabs { css, open_tab, role }
+import ../pages { open_with }
+import ../report/trips { trip }
+
+with test_tabs
+
+test "the example can be put right from its fixes alone" {
+  tab = open_tab("/")
+  tab.click("Fix: Tom can't reach Forest by 14:50. It's 25 min from Lake, leaving at 14:40.")
+  tab.click("Swap Tom for Sam on line 34")
+  expect tab.texts(css(".checks h2")) == ["1 thing to fix"]
+  tab.click("Fix: Nothing is planned for Zain.")
+  expect tab.texts(role(:menuitem)) == ["Add Zain on line 49", "Add a line for Zain at Hostel"]
+  tab.click("Add Zain on line 49")
+  expect tab.texts(css(".checks h2")) == ["All accounted for"]
+}
+
+test "a problem that has no fix says so" {
+  tab = open_with(trip("9-9:05 Everyone from Zoo to Park with all"))
+  tab.click(css(".checks li > .small"))
+  tab.click("No simple fix. Show me where it is")
+  expect tab.is_focused("Itinerary")
+}
+
+test "a fix can be undone, unless that would lose what's been typed since" {
+  short = trip("9-10 Everyone at Zoo with Xan")
+  tab = open_with(short)
+  tab.click(css(".checks li > .small"))
+  expect tab.texts(role(:menuitem)) == ["Add Yas on line 8", "Add Zed on line 8"]
+  tab.click("Add Zed on line 8")
+  expect tab.texts(css(".checks h2")) == ["All accounted for"]
+  tab.click("Undo")
+  expect tab.value("Itinerary") == short
+
+  tab.click(css(".checks li > .small"))
+  tab.click("Add Yas on line 8")
+  tab.press(":")
+  tab.click("Undo")
+  expect tab.value("Itinerary") == "{short}, Yas:"
+  expect tab.is_visible("That wasn't undone, because the text has changed since.")
+}
+
+test "a missing travel time is ready to be typed" {
+  tab = open_with(trip("9-10 Everyone from Zoo to Pier with all"))
+  tab.click(css(".checks li > .small"))
+  tab.click("Type the time from Zoo to Pier")
+  for key in ["4", "5"] { tab.press(key) }
+  expect tab.texts(css(".checks h2")) == ["All accounted for"]
+}
