@@ -1,12 +1,15 @@
 // Headcount: a school trip's itinerary, checked minute by minute as it's typed.
 import extra/panes { Pane, Panes }
+import widgets/dialog
 import widgets/tabs
 import widgets/toasts
+import widgets/tooltips
 import ./showing
 import ./trip
 import ./views/checks { Checks }
 import ./views/day_sheets { DaySheets }
 import ./views/editor { Editor }
+import ./views/guide { Guide }
 import ./views/overview { Overview }
 import ./views/timeline { Timeline }
 import ./views/top_bar { TopBar }
@@ -24,7 +27,9 @@ view Page() {
     <main>
       if showing.is_narrow { <OpenTab/> } else { <SideBySide/> }
     </main>
+    <dialog.ConfirmDialog/>
     <toasts.ToastList/>
+    <tooltips.Tooltips/>
   </div>
 }
 
@@ -45,6 +50,7 @@ view OpenTab() {
         <div class="scroller"><Timeline/></div>
       }
       :sheets => <div class="scroller"><DaySheets/></div>
+      :guide => <div class="scroller"><Guide/></div>
     }
   </tabs.Panel>
 }

@@ -27,6 +27,8 @@ task save {
   if @text != @saved.value { @saved.set(@text) }
 }
 
+pub fn set_text(new_text: Str) { @text = new_text }
+
 // The browser's own Undo doesn't know of a change that the page makes, so this offers one.
 pub action replace_text(new_text: Text, notice: Text) {
   overlap if running

@@ -6,6 +6,7 @@ pub table Tab | label: Str {
   write       | "Write"
   timeline    | "Timeline"
   sheets      | "Day sheets"
+  guide       | "Guide"
 }
 
 const narrow_screen = "(max-width: 52rem)"
@@ -16,9 +17,9 @@ pub var is_narrow = Window.matches_media(narrow_screen)
 var chosen_tab = Tab.timeline
 
 pub live tabs: List<Tab> = if @is_narrow {
-  [:write, :timeline, :sheets]
+  [:write, :timeline, :sheets, :guide]
 } else {
-  [:timeline, :sheets]
+  [:timeline, :sheets, :guide]
 }
 
 pub live tab = if @tabs.has(@chosen_tab) { @chosen_tab } else { Tab.timeline }

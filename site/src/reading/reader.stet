@@ -1,6 +1,6 @@
 // Turns the typed itinerary into a plan. It reads as much as it can, so that the drawing stays up
 // while a line is half typed.
-import ../rules/plan { Entry, Plan, Ratio, most_days }
+import ../rules/plan { Entry, Plan, Ratio, most_days, most_entries }
 import ./entries { read_entry, with_origins }
 import ./mistakes { Mistake, Mistakes }
 import ./places { Places }
@@ -86,6 +86,10 @@ fn read_days(
       :day => {
         days.push(statement.body)
         takes_notes = false
+      }
+      :timed if entries.size == most_entries => {
+        mistakes.add("A trip can have up to {most_entries} timed lines, so the rest is left out.")
+        break
       }
       :timed => {
         if days.is_empty() { days.push("Day 1") }

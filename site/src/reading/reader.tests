@@ -70,6 +70,11 @@ test "the last day may have a night, and days after it are refused" {
   expect reading.plan.entries.size == 1 and reading.mistakes.size == 1
 }
 
+test "timed lines past the limit are refused" {
+  reading = with_heading("9-10 Owls at Zoo\n".repeat(1002))
+  expect reading.plan.entries.size == 1000 and reading.mistakes.size == 1
+}
+
 const example: Str = embed "../example.txt"
 
 test "the example reads without mistakes" {

@@ -9,6 +9,7 @@ pub const minutes_in_day = 24 * 60
 // These are far more than any trip needs. They keep a slip of the finger from freezing the page.
 pub const most_days = 100
 pub const most_people = 1000
+pub const most_entries = 1000
 
 // A time that can be written in an itinerary. The last day's night runs into one more.
 pub type TripTime = Minute where 0 <= it <= (most_days + 1) * minutes_in_day

@@ -112,7 +112,7 @@ view Marker(problem: Problem) {
   <button
     class="plain marker"
     aria-label={label}
-    title={label}
+    data-tip={label}
     style.left="{(start + end) / 20.0}%"
     style.width="{(end - start) / 10.0}%"
     style.top="{@strip.top_of(card, heads) - 4.0}px"

@@ -18,6 +18,11 @@ h1 img { width: 1.5rem; height: 1.5rem; }
   .views { order: 1; width: 100%; margin: 0; }
 }
 
+@media (max-width: 38rem) {
+  .top-bar { gap: 0; padding: 0 0.6rem; }
+  .label { position: absolute; width: 1px; height: 1px; overflow: hidden; clip-path: inset(50%); }
+}
+
 @media print {
   .top-bar { display: none; }
 }

@@ -1,0 +1,71 @@
+// How to write an itinerary. Its samples add up to one that has no mistakes, as a test checks.
+import extra/code_view
+
+data Topic { key title: Str, sample: Str, explanation: Str }
+
+const topics = [
+  Topic {
+    title: "Who is going",
+    sample: "Trip: A day in York\nAdults: Ms Lee, Tom, Ravi\nGroup Foxes: Amara, Ben, Chloe\nGroup Owls: 9 children",
+    explanation: "Every child is in one group. Give their names, or just how many there are. A list that ends in a comma can go on in the next line.",
+  },
+  Topic {
+    title: "Teams that cut across groups",
+    sample: "Team Rowers: Owls, Ben",
+    explanation: "A team is only a short way to name some children.",
+  },
+  Topic {
+    title: "How many adults it takes",
+    sample: "Ratio: 1:8\nRatio at River: 1:5\nRatio at Home: none",
+    explanation: "It's 1:8 unless you say. A place can have its own, and “none” is for one where somebody else is responsible.",
+  },
+  Topic {
+    title: "How far apart places are",
+    sample: "Travel School to River: 1h15\nTravel River to Museum: 10 min\nTravel Museum to Home: 1h",
+    explanation: "Each holds both ways, unless the way back has a line of its own.",
+  },
+  Topic {
+    title: "Days",
+    sample: "Monday 14 June",
+    explanation: "Start each with a weekday or the word “Day”. Each heading is the day after the one before.",
+  },
+  Topic {
+    title: "Journeys",
+    sample: "8:45-10:00 Everyone from School to River by coach with all\n10:00-10:10 Foxes except Ben walk to Museum with Ms Lee",
+    explanation: "Children need a line for every minute, travel too. Leave out “from”, and it's where they last were. Adults can move between lines by themselves, if there's time.",
+  },
+  Topic {
+    title: "Stays",
+    sample: "10:00-11:50 Rowers at River with Tom, Ravi: rowing\n- Life jackets stay on.\n10:10am-12pm Amara, Chloe at Museum with Ms Lee",
+    explanation: "Name groups, teams or children, and then the adults. What follows a colon, or a dash on the next line, is a note for the day sheets. Each line is a group of its own, even if two are at the same place.",
+  },
+  Topic {
+    title: "Nights",
+    sample: "18:00-08:00 Everyone at Home\n# A line like this one is ignored.",
+    explanation: "A line that starts at 15:00 or later can end the next morning.",
+  },
+]
+
+pub view Guide() {
+  <article class="guide">
+    <h2>"How to write an itinerary"</h2>
+    <p>
+      "Say where each group goes, when and with which adults. In the timeline, each colored thread "
+      "is a child and each thin line is an adult. Click a band to go to its line."
+    </p>
+    for topic in topics {
+      <section>
+        <h3>{topic.title}</h3>
+        <code_view.Lines
+          text={topic.sample}
+          language="yaml"
+          title={topic.title}
+          line_numbers={false}
+          wrap={true}
+        />
+        <p>{topic.explanation}</p>
+      </section>
+    }
+    <p>"The itinerary stays in this browser, and is never sent anywhere."</p>
+  </article>
+}
