@@ -49,7 +49,8 @@
 .tone-6 { color: #4db2dc; }
 .tone-7 { color: #a07c5b; }
 
-.strands { position: absolute; inset: 0; width: 100%; height: 100%; overflow: visible; pointer-events: none; }
+/* Each piece overlaps the next by a pixel, so that no seam shows. */
+.strands { position: absolute; inset: 0; width: 100%; height: calc(100% + 1px); overflow: visible; pointer-events: none; }
 .strands .children { fill: currentColor; }
 .strands .adults { fill: none; stroke: currentColor; stroke-width: 1.25px; vector-effect: non-scaling-stroke; opacity: 0.7; }
 .faded path:not(.followed) { opacity: 0.25; }

@@ -1,4 +1,4 @@
-import test_tabs { css, open_tab }
+import test_tabs { css, open_tab, wait }
 import ./pages { open_with }
 import ./report/trips { trip }
 
@@ -42,4 +42,28 @@ test "the text outlasts a reload, and two tabs keep the same text" {
   expect tab.value("Itinerary") == "Trip: Bath"
   tab.reload()
   expect tab.value("Itinerary") == "Trip: Bath"
+}
+
+test "a long itinerary is checked once the typing pauses" {
+  tab = open_with(trip("# A comment.\n".repeat(500) + sound_trip))
+  tab.click(css(".band"))
+  for _ in 0..5 { tab.press("backspace") }
+  wait(1s)
+  expect tab.texts(css(".checks strong")) == ["Too few adults"]
+}
+
+test "a phone shows one thing at a time, and a band leads to the text" {
+  tab = open_tab("/")
+  tab.resize(390, 800)
+  expect not tab.is_visible("Itinerary") and not tab.overflows_horizontally(css("html"))
+  tab.click(css(".band", showing: "unpack"))
+  wait(100ms)
+  expect tab.is_focused("Itinerary")
+  tab.resize(1280, 800)
+  expect tab.is_visible("Itinerary") and tab.is_visible(css(".timeline"))
+}
+
+test "no mix of clicks and keys breaks the page" {
+  set_time_limit(180s)
+  open_tab("/").run_random_steps(40)
 }

@@ -57,6 +57,8 @@ pub view Field(marks: [Mark]) {
 fn watch_caret(element: HTMLElement) {
   field = element.as<HTMLTextAreaElement>() else return
   browser.document.on_selectionchange(_ => {
+    // The caret also jumps when the whole text is replaced, which isn't the person moving it.
+    if not field.matches(":focus") { return }
     line = String.slice(field.value, 0, field.selection_start).count("\n") + 1
     if line != @caret_line { (@caret_line, @was_caret_sent) = (line, false) }
   })

@@ -6,7 +6,22 @@ import ./reading/reader { read_itinerary }
 import ./report/problems { problems_in }
 import ./rules/braid { Braid }
 
-live reading = read_itinerary(document.text)
+// A longer itinerary takes too long to check and draw at every key, so it waits for a pause.
+const most_instant_bytes = 6000
+
+var settled_text = document.text
+
+task settle {
+  restart on document.text
+
+  if document.text.size > most_instant_bytes { await sleep(300ms) }
+  @settled_text = document.text
+}
+
+// The text that everything here was worked out from.
+pub live text = if document.text.size > most_instant_bytes { @settled_text } else { document.text }
+
+live reading = read_itinerary(@text)
 
 pub live plan = @reading.plan
 pub live mistakes = @reading.mistakes

@@ -51,7 +51,7 @@ fn reliefs(text: Str, plan: Plan, entry: Entry, adult: Int) -> List<Fix> {
   name = plan.adults[adult]
   others = entry.adults.keys().filter(other => other != adult)
   var fixes = free_during(plan, entry).filter_map(helper => {
-    restaffed(text, plan, entry, others + [helper], "Swap {name} for {plan.adults[helper]}")
+    restaffed(text, plan, entry, copy others + [helper], "Swap {name} for {plan.adults[helper]}")
   })
 
   if restaffed(text, plan, entry, others, "Leave out {name}") is some(fix) { fixes.push(fix) }

@@ -54,7 +54,7 @@ strong { font: 700 0.98rem / 1.25 var(--font-heading); }
 .who, .adults, i, .flag { flex-basis: 100%; }
 .adults :global(svg) { margin-right: 0.2em; vertical-align: -0.12em; }
 .sum, i { color: var(--muted-foreground); }
-.sum { white-space: nowrap; }
+.sum { display: inline-block; }
 
 .flag { margin-top: 0.2rem; color: var(--destructive); font-weight: 600; }
 .gap strong { color: var(--destructive); }
@@ -78,3 +78,17 @@ strong { font: 700 0.98rem / 1.25 var(--font-heading); }
 }
 
 .aside > span { opacity: 0.35; }
+
+@media screen and (max-width: 38rem) {
+  .band, .journey strong { font-size: 0.72rem; }
+  strong { font-size: 0.82rem; }
+  .when { font-size: 0.64rem; }
+  .ribbon { min-width: 1.6rem; }
+  .heads { min-width: 1.3rem; line-height: 1.3rem; }
+  .words { padding-inline: 0.3rem 0.15rem; }
+  .adults :global(svg) { display: none; }
+}
+
+@media print {
+  .band { break-inside: avoid; }
+}

@@ -60,7 +60,7 @@ view ProblemItem(problem: Problem) {
 
 // Trying out fixes is slow, so it waits until their menu is open.
 view FixItems(problem: Problem) {
-  live fixes = fixes_for(document.text, trip.braid, problem)
+  live fixes = fixes_for(trip.text, trip.braid, problem)
 
   for position, fix in @fixes key position {
     <menus.MenuItem on.click={apply(fix)}>{fix.label}</menus.MenuItem>

@@ -76,6 +76,7 @@ time { font-variant-numeric: tabular-nums; }
 @media print {
   .sheets { display: block; max-width: none; padding: 0; }
   .choices { display: none; }
-  .sheet { padding: 0; border: 0; box-shadow: none; }
+  .sheet { padding: 0; border: 0; box-shadow: none; font-size: 0.8rem; }
+  li { padding-block: 0.22rem; }
   .sheet + .sheet { break-before: page; }
 }

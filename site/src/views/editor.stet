@@ -4,7 +4,7 @@ import ../document
 import ../report/problems { line_of }
 import ../trip
 
-live marks = marks_in(document.text.lines())
+live marks = marks_in(trip.text.lines())
 
 fn marks_in(lines: [Str]) -> List<Mark> {
   // A gap has no line of its own, and the one that it borrows isn't wrong.

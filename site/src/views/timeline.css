@@ -35,3 +35,7 @@ time::after { content: ""; flex: 1; border-top: 1px dotted var(--border); }
 .crossing { grid-column: 2; display: flex; flex-direction: column; }
 .piece { position: relative; flex: 1 0 auto; }
 .empty { margin: 2rem; }
+
+@media screen and (max-width: 38rem) {
+  .timeline { grid-template-columns: 2.25rem minmax(0, 1fr); padding-inline: 0.5rem 0.25rem; }
+}

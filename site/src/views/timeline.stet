@@ -29,7 +29,10 @@ pub view Timeline() {
     return
   }
 
-  <div class="timeline" style.min-width="{4 + 7 * trip.lanes.most_abreast}rem">
+  // Three lanes are squeezed onto a phone, and more than that scroll sideways.
+  abreast = trip.lanes.most_abreast
+
+  <div class="timeline" style.min-width="{if abreast <= 3 { 22 } else { 4 + 9 * abreast }}rem">
     for row, threads in trip.woven.crossings key row { <Moment row={row} threads={threads}/> }
     for ribbon in trip.woven.ribbons key ribbon.card.band { <Card ribbon={ribbon}/> }
   </div>

@@ -11,6 +11,7 @@
 h1 { display: flex; align-items: center; gap: 0.5rem; margin: 0 0.75rem 0 0; font: 700 1.25rem / 2.75rem var(--font-heading); }
 h1 img { width: 1.5rem; height: 1.5rem; }
 
+.views :global([role="tab"]) { height: 2.85rem; }
 .views { align-self: end; margin: 0 1rem 0 auto; border: 0; box-shadow: none; }
 
 @media (max-width: 52rem) {
