@@ -5,7 +5,7 @@ import ./entries { read_entry, with_origins }
 import ./mistakes { Mistake, Mistakes }
 import ./places { Places }
 import ./roster { Roster }
-import ./statements { Statement, statements_in }
+import ./statements { Statement, skips_a_day, statements_in }
 
 const default_ratio = Ratio.one_to(8)
 
@@ -84,6 +84,10 @@ fn read_days(
         break
       }
       :day => {
+        if days.last() is some(last) and skips_a_day(last, statement.body) {
+          mistakes.add("This is read as the day after {last}. Give every day a heading, in order.")
+        }
+
         days.push(statement.body)
         takes_notes = false
       }

@@ -42,6 +42,20 @@ test "a journey starts where most of its children were, whatever order the lines
     == [(5, "Zoo", ""), (6, "Park", ""), (4, "Park", "on foot"), (7, "Zoo", "by taxi")]
 }
 
+test "groups can be numbered, and called by their full names" {
+  reading = with_heading(
+    "Group 1: 2\n9-10 Group 1, the Owls at Zoo\n10-11 Group Owls, Group 1 no. 2 at Zoo"
+  )
+  expect reading.mistakes == []
+  expect reading.plan.entries.map(entry => entry.children.size) == [5, 4]
+}
+
+test "a day that's skipped or repeated is a mistake, since a night would otherwise hide it" {
+  expect mistakes_in("Saturday\nSunday\nDay 3: Monday\nDay 4") == []
+  expect mistakes_in("Monday\nWednesday").map(mistake => mistake.0) == [5]
+  expect mistakes_in("Day 1\nDay 2\nDay 2").map(mistake => mistake.0) == [6]
+}
+
 test "ratios" {
   plan = with_heading("Ratio: 1 to 6\nRatio at Home: none\n9-10 Owls at home").plan
   expect plan.ratio == :one_to(6) and plan.ratio_for(plan.entries[0]) == :exempt

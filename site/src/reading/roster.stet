@@ -43,7 +43,7 @@ pub fn Roster.add_group(edit self, name: Str, list: Str, edit mistakes: Mistakes
   }
 }
 
-// "12 children" in a group of Owls stands for Owls 1 to Owls 12.
+// "12 children" in a group of Owls stands for Owls no. 1 to Owls no. 12.
 fn Roster.names_for(self, group: Int, list: Str, edit mistakes: Mistakes) -> List<Text> {
   var names = List<Text>()
   for name in names_in(list) {
@@ -54,7 +54,7 @@ fn Roster.names_for(self, group: Int, list: Str, edit mistakes: Mistakes) -> Lis
 
     if not @has_room(count, edit mistakes) { continue }
     first = @groups[group].children.size + names.size + 1
-    names.append(List.filled_by(count, offset => "{@groups[group].name} {first + offset}"))
+    names.append(List.filled_by(count, offset => "{@groups[group].name} no. {first + offset}"))
   }
 
   names
@@ -97,7 +97,7 @@ fn Roster.look_up(self, name: Str, crowd: Crowd, edit mistakes: Mistakes) -> Lis
   key = key_of(name)
   if crowd_called(key, crowd) is some(called) { return @all_of(called) }
 
-  meaning = @meanings.get(key) else {
+  meaning = @meaning_of(key) else {
     mistakes.add("Nobody is called “{name}”. Check the spelling, or add them above.", words: name)
     return []
   }
@@ -107,6 +107,12 @@ fn Roster.look_up(self, name: Str, crowd: Crowd, edit mistakes: Mistakes) -> Lis
     :group(group) => @groups[group].children.map(child => Person.child(child))
     :team(team) => @teams[team].children.map(child => Person.child(child))
   }
+}
+
+// The Owls can also be called "the Owls" or "Group Owls".
+fn Roster.meaning_of(self, key: Str) -> Meaning? {
+  bare = key.trim_prefix("the ").trim_prefix("group ").trim_prefix("team ")
+  @meanings.get(key) else try @meanings.get(bare)
 }
 
 fn crowd_called(key: Str, usual: Crowd) -> Crowd? {

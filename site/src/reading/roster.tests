@@ -10,7 +10,7 @@ fn sample(edit mistakes: Mistakes) -> Roster {
 test "a phrase picks each person once" {
   var mistakes = Mistakes()
   roster = sample(edit mistakes)
-  expect roster.children.map(child => child.name) == ["Ann", "Bo", "Cy", "Bats 2", "Bats 3"]
+  expect roster.children.map(child => child.name) == ["Ann", "Bo", "Cy", "Bats no. 2", "Bats no. 3"]
   expect roster.pick("owls and ANN", :children, edit mistakes) == [:child(0), :child(1)]
   expect roster.pick("Everyone except Divers", :children, edit mistakes) == [:child(0), :child(2)]
   expect roster.pick("all except Xan", :adults, edit mistakes) == [:adult(1)]

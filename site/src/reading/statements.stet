@@ -16,9 +16,7 @@ pub type Kind =
 // `body` is what follows the line's heading.
 pub data Statement { line_number: Int, kind: Kind, body: Text }
 
-const day_words = [
-  "day", "monday", "tuesday", "wednesday", "thursday", "friday", "saturday", "sunday",
-]
+const weekdays = ["monday", "tuesday", "wednesday", "thursday", "friday", "saturday", "sunday"]
 
 pub fn statements_in(text: Str) -> List<Statement> {
   var statements = List<Statement>()
@@ -50,19 +48,47 @@ fn classify(line: Str) -> (Kind, Text) {
   (heading, after_colon) = line.cut(':')
   (first_word, other_words) = heading.trim().cut(' ')
   keyword = first_word.trim_suffix(",").lower_ascii()
-  if day_words.has(keyword) { return (:day, line.trim_suffix(":")) }
+  if keyword == "day" or weekdays.has(keyword) { return (:day, line.trim_suffix(":")) }
 
   body = after_colon else return (:unknown, line)
   subject = other_words else ""
   kind: Kind = match keyword {
     "trip" | "title" => :title
     "adults" | "adult" | "staff" => :adults
-    "group" => :group(subject)
-    "team" => :team(subject)
+    "group" => :group(full_name("Group", subject))
+    "team" => :team(full_name("Team", subject))
     "ratio" => :ratio(subject.trim_prefix("at "))
     "travel" => :travel(subject.trim_prefix("from "))
     else => return (:unknown, line)
   }
 
   (kind, body.trim())
+}
+
+// "Group 1" and "Team B" keep their first word, since "1" alone would read as a head count.
+fn full_name(keyword: Str, name: Str) -> Text {
+  if name.char_count() == 1 or name.parse_digits(10) is not none {
+    "{keyword} {name}"
+  } else {
+    name
+  }
+}
+
+// Whether two headings' weekdays or numbers show that one isn't the day after the other.
+pub fn skips_a_day(heading: Str, next: Str) -> Bool {
+  if weekday_in(heading) is some(today) and weekday_in(next) is some(tomorrow) {
+    return tomorrow != (today + 1) % 7
+  }
+
+  number_in(heading) is some(today) and number_in(next) is some(tomorrow) and tomorrow - 1 != today
+}
+
+fn weekday_in(heading: Str) -> Int? {
+  lower = heading.lower_ascii()
+  weekdays.find_where(weekday => lower.contains(weekday))
+}
+
+fn number_in(heading: Str) -> Int? {
+  lower = heading.lower_ascii()
+  (try lower.strip_prefix("day ")).cut_in(ascii_set(" :,")).0.parse_digits(10)
 }

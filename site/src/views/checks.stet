@@ -35,7 +35,7 @@ pub view Checks() {
 view MistakeItem(mistake: Mistake) {
   <li>
     <button class="plain" on.click={document.go_to_line(mistake.line_number)}>
-      <strong>"Not understood"</strong>
+      <strong>"Check this line"</strong>
       <small>"Line {mistake.line_number}"</small>
       <span>{mistake.message}</span>
     </button>

@@ -42,7 +42,7 @@ const topics = [
   Topic {
     title: "Nights",
     sample: "18:00-08:00 Everyone at Home\n# A line like this one is ignored.",
-    explanation: "A line that starts at 15:00 or later can end the next morning.",
+    explanation: "A line that starts at 15:00 or later can end the next morning. One that starts after midnight goes under the next day.",
   },
 ]
 
