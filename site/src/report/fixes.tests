@@ -67,3 +67,15 @@ test "forgotten children aren't added to a line that hasn't the adults for them"
   expect offers(trip("9-10 Owls at Zoo with Xan\n9-10 Di, Ed at Zoo with Yas"))
     == [("Add Flo on line 9", "9-10 Flo, Di, Ed at Zoo with Yas")]
 }
+
+test "every fix for a gap can be read, and closes that gap" (lines: List<Line>) {
+  text = trip_of(lines.first_items(4))
+  braid = braid_of(text)
+  for gap in problems_in(braid).filter(problem => problem.fault is :gap(_)) {
+    for fix in fixes_for(text, braid, gap) {
+      plan = braid_of(fix.text).plan
+      expect gap.people.all(child => entry_of(plan, child, gap.start) is not none)
+      expect gap.people.all(child => entry_of(plan, child, gap.end - 1) is not none)
+    }
+  }
+}
