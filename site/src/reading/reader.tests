@@ -56,6 +56,11 @@ test "a day that's skipped or repeated is a mistake, since a night would otherwi
   expect mistakes_in("Day 1\nDay 2\nDay 2").map(mistake => mistake.0) == [6]
 }
 
+test "the way back can have a travel time of its own" {
+  plan = with_heading("Travel Park to Zoo: 35").plan
+  expect plan.travel_time("Zoo", "Park") == 20 and plan.travel_time("Park", "Zoo") == 35
+}
+
 test "ratios" {
   plan = with_heading("Ratio: 1 to 6\nRatio at Home: none\n9-10 Owls at home").plan
   expect plan.ratio == :one_to(6) and plan.ratio_for(plan.entries[0]) == :exempt

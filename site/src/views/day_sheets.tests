@@ -64,3 +64,11 @@ test "a printout has every sheet in full, and nothing else" {
   page = tab.bounding_box(css(".app"))
   expect last.y + last.height <= page.y + page.height and last.width == page.width
 }
+
+test "a problem is on its own day's sheet, and a hand-over to nobody stands out" {
+  tab = open_with(trip("21-8 Everyone at Zoo with all\nTuesday\n8-9 Bats, Ann at Zoo with Xan"))
+  tab.click("Day sheets")
+  tab.click("Xan")
+  expect tab.texts(css(".draft")).map(warning => warning.contains("only Xan")) == [false, true]
+  expect tab.texts(css(".unsafe")) == ["08:00 Nobody is there to take 2 children Bo, Cy"]
+}

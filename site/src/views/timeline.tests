@@ -93,3 +93,18 @@ test "choosing a problem brings its band and its line into sight" {
   editor = tab.bounding_box(css(".editor"))
   expect tab.bounding_boxes(css(".editor .is-marked")).all(mark => mark.overlaps(editor))
 }
+
+test "a child who is in two lines is counted in only the first" {
+  tab = open_with(trip("9-11 Owls, Di at Zoo with Xan, Yas\n9-11 Bats at Zoo with Zed"))
+  expect tab.texts(css(".heads")) == ["4", "2"]
+  expect tab.texts(css(".flag")) == ["Di: also at Zoo until 11:00"]
+}
+
+test "at a split, a group's stripes run from its old band to its new one" {
+  tab = open_with(trip("9-10 Everyone at Zoo\n10-11 Owls at Zoo\n10-11 Bats at Zoo"))
+  above = stripe_starts(tab, "#band-1 .tone-1")
+  below = stripe_starts(tab, "#band-3 .tone-1")
+  path = tab.attribute(css(".crossing .tone-1"), "d") else ""
+  expect above.size == 3 and stripe_starts(tab, ".crossing .tone-1") == above
+  expect below.size == 3 and below.all(x => path.contains(" {x.to_fixed(1)} 40h"))
+}
