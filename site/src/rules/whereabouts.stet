@@ -102,6 +102,10 @@ pub fn party_at(plan: Plan, spot: Int?, minute: Minute) -> Party {
     result.adults.has(adult) == (plan.has(:adult(adult)) and is_adult_in(plan, spot, adult, minute))
   }
 
+  // No adult is listed twice, which would make a party look better staffed than it is.
+  claim result.adults.size
+    == range_list(0, plan.adults.size).count(it => is_adult_in(plan, spot, it, minute))
+
   Party {
     entry: spot,
     children: numbers_below(plan.children.size).filter(it => is_child_in(plan, spot, it, minute)),
