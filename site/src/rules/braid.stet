@@ -25,6 +25,7 @@ pub fn Braid.new(take plan: Plan) -> Braid {
   moments = changes(plan)
   var bands = bands_of(plan, moments, none)
   for index in 0..plan.entries.size {
+    // Each entry's bands are added once, so they can't overlap any that are there already.
     invariant every band in bands {
       is_true_to(plan, band) and (band.party.entry else -1) < index
     }
@@ -46,6 +47,7 @@ fn bands_of(plan: Plan, moments: [Minute], spot: Int?) -> List<Band> {
   (start, end) = span(plan, spot)
   var bands = List<Band>(), now = start
   while now < end {
+    // The bands so far are true, and cover the time up to now without overlapping.
     invariant start <= now
       and if bands.last() is some(last) { last.end == now } else { now == start }
     invariant every band in bands {

@@ -165,7 +165,6 @@ proof fn real_fault_is_suspected(braid: Braid, fault: Fault) {
     :clash(first, second) => {
       spec people = clashing(braid.plan, first, second)
       prove people.has(people[0])
-      prove 0 <= first < second < braid.plan.entries.size
       prove suspects(braid.plan, second).has(:clash(first, second))
     }
     else => {}

@@ -46,8 +46,6 @@ pub proof fn shortage_is_flagged(braid: Braid, index: Int, limit: Int, minute: M
   }
 
   prove is_covered(braid.plan, braid.bands, index)
-  prove span(braid.plan, index).0 <= minute < span(braid.plan, index).1
-  prove any band in braid.bands { band.covers(minute) and band.party == party }
 }
 
 // Whoever moves between two entries has the time for it, or else something is flagged.

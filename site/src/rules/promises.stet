@@ -22,7 +22,6 @@ pub proof fn nobody_is_in_two_bands(
   claim not (holds(one, person, minute) and holds(other, person, minute))
 
   if one.covers(minute) and other.covers(minute) {
-    prove one.party.entry != other.party.entry
     prove one.party == party_at(braid.plan, one.party.entry, minute)
     prove other.party == party_at(braid.plan, other.party.entry, minute)
     if person is :adult(adult) and one.party.entry is some(a) and other.party.entry is some(b) {
@@ -40,8 +39,6 @@ pub proof fn no_child_is_lost(braid: Braid, child: Int, minute: Minute) {
     holds(band, :child(child), minute) and band.party.entry == spot
   }
 
-  prove is_covered(braid.plan, braid.bands, spot)
-  prove span(braid.plan, spot).0 <= minute < span(braid.plan, spot).1
   prove any band in braid.bands { band.covers(minute) and band.party.entry == spot }
   prove party_at(braid.plan, spot, minute).children.has(child)
 }
