@@ -67,3 +67,22 @@ test "no mix of clicks and keys breaks the page" {
   set_time_limit(180s)
   open_tab("/").run_random_steps(40)
 }
+
+test "a whole year group's week is checked and drawn" {
+  set_time_limit(120s)
+  groups = ["A", "B", "C", "D", "E", "F", "G", "H"]
+  var text = ""
+  for name in groups { text.add("Group {name}: 15\nAdults: Mr {name}, Ms {name}\n") }
+  for day in 1..=5 {
+    text.add("Day {day}\n17-9 Everyone at Camp with all\n")
+    for hour in 9..17 {
+      for name in groups {
+        text.add("{hour}-{hour + 1} Group {name} at Camp with Mr {name}, Ms {name}\n")
+      }
+    }
+  }
+
+  tab = open_with(text)
+  expect tab.texts(css(".checks h2")) == ["All accounted for"]
+  expect tab.count(css(".heads", text: "15")) == 320 and tab.count(css(".heads", text: "120")) == 5
+}

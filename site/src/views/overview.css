@@ -5,11 +5,11 @@
   font-size: 0.8rem;
 }
 
-header { display: flex; flex-wrap: wrap; align-items: baseline; gap: 0.1rem 0.75rem; margin-bottom: 0.4rem; }
+header { display: flex; flex-wrap: wrap; align-items: baseline; gap: 0.1rem 0.6rem; margin-bottom: 0.4rem; }
 h2 { margin: 0; font: 700 1.3rem var(--font-heading); overflow-wrap: anywhere; }
 .totals { margin: 0 auto 0 0; color: var(--muted-foreground); }
 
-.legend { display: flex; flex-wrap: wrap; gap: 0 0.7rem; margin: 0; padding: 0; list-style: none; }
+.legend { display: flex; flex-wrap: wrap; gap: 0 0.55rem; margin: 0; padding: 0; list-style: none; }
 .legend li { margin: 0; }
 .legend i { display: inline-block; width: 0.65em; height: 0.65em; margin-right: 0.35em; border-radius: 50%; background: currentColor; }
 

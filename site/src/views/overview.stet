@@ -70,7 +70,9 @@ view Heading() {
     </p>
     <ul class="legend">
       for position, group in plan.groups key position {
-        <li><i class="tone-{tone_of_group(position)}"></i>"{group.name} {group.children.size}"</li>
+        <li>
+          <i class="tone-{tone_of_group(position)}"></i>"{group.name} ({group.children.size})"
+        </li>
       }
     </ul>
     <FollowPicker/>

@@ -5,8 +5,13 @@ with test_tabs
 
 test "the overview has the trip's totals, and a mark for each band in trouble" {
   tab = open_tab("/")
-  expect tab.texts(css(".overview header > h2, .totals, .legend li"))
-    == ["Year 6 in the Lakes", "23 children, 5 adults, 1:8", "Foxes 7", "Otters 8", "Herons 8"]
+  expect tab.texts(css(".overview header > h2, .totals, .legend li")) == [
+    "Year 6 in the Lakes",
+    "23 children, 5 adults, 1:8",
+    "Foxes (7)",
+    "Otters (8)",
+    "Herons (8)",
+  ]
   expect [0, 1, 2].map(tone => tab.count(css(".strip .tone-{tone}"))) == [7, 8, 8]
 
   labels = tab.bounding_boxes(css(".overview nav button"))
