@@ -8,6 +8,9 @@ import ../report/problems { Problem, line_of, title_of }
 import ../report/wording { clock_span, day_name, day_of }
 import ../trip
 
+// One lost heading can make thousands of clashes, and drawing them all would stall the page.
+const most_listed = 50
+
 pub view Checks() {
   <section class="checks" aria-label="Checks">
     if trip.trouble_count > 0 {
@@ -17,8 +20,13 @@ pub view Checks() {
       </h2>
       <ul tabindex="-1">
         for position, mistake in trip.mistakes key position { <MistakeItem mistake={mistake}/> }
-        for position, problem in trip.problems key position { <ProblemItem problem={problem}/> }
+        for position, problem in trip.problems.first_items(most_listed) key position {
+          <ProblemItem problem={problem}/>
+        }
       </ul>
+      if trip.problems.size > most_listed {
+        <p>"And {trip.problems.size - most_listed} more after these."</p>
+      }
     } else if trip.plan.entries.is_empty() {
       <h2>"Nothing to check yet"</h2>
       <p>"Each timed line is checked as you type it."</p>

@@ -47,3 +47,10 @@ test "a missing travel time is ready to be typed" {
   for key in ["4", "5"] { tab.press(key) }
   expect tab.texts(css(".checks h2")) == ["All accounted for"]
 }
+
+test "a flood of problems is counted in full, but only the first are listed" {
+  // Twelve lines at once make 66 pairs that clash.
+  tab = open_with(trip("9-10 Everyone at Zoo with all\n".repeat(12)))
+  expect tab.texts(css(".checks h2, .checks p")) == ["66 things to fix", "And 16 more after these."]
+  expect tab.count(css(".checks li")) == 50
+}
