@@ -90,17 +90,30 @@ pub data Plan {
   place_ratios: Map<Text, Ratio> = Map(),
   travel_times: Map<(Text, Text), TravelTime> = Map(),
   entries: List<Entry> = [],
-} where entries.is_sorted_by(entry => entry.start) and children.size + adults.size <= most_people
+}
+  where entries.is_sorted_by(entry => entry.start)
+    and children.size + adults.size <= most_people
+    and ratio is not :exempt
 
 // The trip lasts from the start of its earliest entry to the end of its latest.
 pub fn Plan.start(self) -> Minute {
   claim every entry in @entries { result <= entry.start }
+  claim if @entries.is_empty() {
+    result == 0
+  } else {
+    any entry in @entries { entry.start == result }
+  }
 
   @entries.map(entry => entry.start).min() else 0
 }
 
 pub fn Plan.end(self) -> Minute {
   claim every entry in @entries { entry.end <= result }
+  claim if @entries.is_empty() {
+    result == 0
+  } else {
+    any entry in @entries { entry.end == result }
+  }
 
   @entries.map(entry => entry.end).max() else 0
 }
@@ -129,6 +142,12 @@ pub fn Plan.everyone(self) -> List<Person> {
 
 // A travel time holds in both directions, unless the way back has one of its own.
 pub fn Plan.travel_time(self, from: Text, to: Text) -> TravelTime? {
+  spec there = @travel_times.get((from, to))
+  spec back = @travel_times.get((to, from))
+  claim if from == to { result == 0 }
+  claim if from != to and there is not none { result == there }
+  claim if from != to and there is none { result == back }
+
   if from == to { return 0 }
   if @travel_times.get((from, to)) is some(minutes) { return minutes }
   try @travel_times.get((to, from))
@@ -136,5 +155,11 @@ pub fn Plan.travel_time(self, from: Text, to: Text) -> TravelTime? {
 
 // A place's own ratio holds while a group is there, and not on the way there or back.
 pub fn Plan.ratio_for(self, entry: Entry) -> Ratio {
+  spec own = @place_ratios.get(entry.to)
+  claim if entry.is_journey or own is none { result == @ratio } else { own == result }
+
+  // Children can do without an adult only while they stay at a place that's been said to need none.
+  claim if result is :exempt { not entry.is_journey and own is some(:exempt) }
+
   if entry.is_journey { @ratio } else { @place_ratios.get(entry.to) else @ratio }
 }

@@ -12,9 +12,17 @@ test "a travel time holds both ways, unless the way back has its own" {
   expect plan.travel_time("zoo", "park") == 35 and plan.travel_time("park", "zoo") == 20
 }
 
-test "a place's ratio doesn't hold on the way there" {
+test "a place's ratio doesn't hold on the way there, on the way back or on a round trip" {
   var plan = plan_of([])
   plan.place_ratios["park"] = :exempt
   expect plan.ratio_for(stay(0, 9, "park", [], [])) == :exempt
+  expect plan.ratio_for(stay(0, 9, "zoo", [], [])) == :one_to(2)
   expect plan.ratio_for(journey(0, 9, "zoo", "park", [], [])) == :one_to(2)
+  expect plan.ratio_for(journey(0, 9, "park", "zoo", [], [])) == :one_to(2)
+  expect plan.ratio_for(journey(0, 9, "park", "park", [], [])) == :one_to(2)
+}
+
+test "a trip ends with the line that ends last, and not the one that starts last" {
+  plan = plan_of([stay(10, 90, "zoo", [], []), stay(20, 30, "zoo", [], [])])
+  expect (plan.start(), plan.end()) == (10, 90)
 }

@@ -12,6 +12,10 @@ pub fn entry_of(plan: Plan, person: Person, minute: Minute) -> Int? {
       and plan.entries[index].lists(person)
   }
 
+  claim if result is some(index) {
+    every entry in plan.entries[..index] { not (entry.covers(minute) and entry.lists(person)) }
+  }
+
   plan.entries.find_where(entry => entry.covers(minute) and entry.lists(person))
 }
 
