@@ -1,4 +1,5 @@
-import ../report/trips { Line, braid_of, trip, trip_of }
+import ../report/generated { Trip }
+import ../report/trips { braid_of, trip }
 import ./lanes { arrange, full_width }
 
 test "groups part to either side, and keep their sides" {
@@ -12,8 +13,8 @@ test "groups part to either side, and keep their sides" {
   expect cards == [(0, 267.5), (0, 27.5), (3, 507.5), (3, 507.5)]
 }
 
-test "cards stay in the drawing, and never overlap" (lines: List<Line>) {
-  cards = arrange(braid_of(trip_of(lines.first_items(8)))).cards.values()
+test "cards stay in the drawing, and never overlap" (generated: Trip) {
+  cards = arrange(braid_of(generated.typed())).cards.values()
   for position, card in cards {
     expect 0.0 <= card.left and card.left + card.width <= full_width
     for other in cards[..position] {
@@ -23,8 +24,8 @@ test "cards stay in the drawing, and never overlap" (lines: List<Line>) {
   }
 }
 
-test "each child's thread is unbroken from the top to the bottom" (lines: List<Line>) {
-  braid = braid_of(trip_of(lines.first_items(8)))
+test "each child's thread is unbroken from the top to the bottom" (generated: Trip) {
+  braid = braid_of(generated.typed())
   lanes = arrange(braid)
   woven = weave(braid, lanes)
   for child in 0..6 {

@@ -1,4 +1,5 @@
-import ./trips { Line, braid_of, example, trip, trip_of }
+import ./generated { Trip }
+import ./trips { braid_of, example, trip }
 
 // Each fix for the first problem, with the line that it writes.
 fn offers(text: Str) -> List<(Text, Text)> {
@@ -48,8 +49,8 @@ test "a missing travel time is asked for beside the others" {
     == [("Type the time from Zoo to Pier", "Travel Zoo to Pier: ")]
 }
 
-test "a change of adults leaves every line's times, places and children alone" (lines: List<Line>) {
-  text = trip_of(lines.first_items(4))
+test "a change of adults leaves every line's times, places and children alone" (generated: Trip) {
+  text = generated.with_at_most(4).typed()
   braid = braid_of(text)
   for problem in problems_in(braid) {
     if problem.fault is not :shortage(_) | :clash(_, _) | :too_far(_, _) { continue }
@@ -68,8 +69,8 @@ test "forgotten children aren't added to a line that hasn't the adults for them"
     == [("Add Flo on line 9", "9-10 Flo, Di, Ed at Zoo with Yas")]
 }
 
-test "every fix for a gap can be read, and closes that gap" (lines: List<Line>) {
-  text = trip_of(lines.first_items(4))
+test "every fix for a gap can be read, and closes that gap" (generated: Trip) {
+  text = generated.with_at_most(4).typed()
   braid = braid_of(text)
   for gap in problems_in(braid).filter(problem => problem.fault is :gap(_)) {
     for fix in fixes_for(text, braid, gap) {

@@ -1,4 +1,6 @@
-import ./trips { Line, Place, braid_of, example, trip, trip_of }
+import ./generated { Trip }
+import ./model { Finding, Model, in_order }
+import ./trips { braid_of, example, trip }
 import ./wording { clock_span }
 
 fn report(text: Str) -> List<Text> {
@@ -35,51 +37,40 @@ test "journeys that are rushed, unstaffed or untimed" {
   ]
 }
 
-// What follows is a plain model of the rules, which goes from the typed lines a minute at a time.
-
-fn is_on(line: Line, minute: Int) -> Bool { line.first_minute() <= minute < line.end_minute() }
-
-fn travel(from: Place, to: Place) -> Int {
-  if from != to and from != :pier and to != :pier { 20 } else { 0 }
-}
-
-fn model_is_short(lines: [Line], index: Int, minute: Int) -> Bool {
-  line = lines[index]
-  var children = 0, adults = 0
-  for child in 0..6 {
-    is_elsewhere = lines[..index].any(it => it.has_child(child) and is_on(it, minute))
-    if line.has_child(child) and not is_elsewhere { children += 1 }
+// What a problem tells the teacher, in the model's terms.
+fn findings_of(braid: Braid, problem: Problem) -> List<Finding> {
+  finding = Finding {
+    title: title_of(problem.fault),
+    start: problem.start,
+    end: problem.end,
+    line: braid.bands[problem.band].party.entry,
+    children: problem.people.filter_map(person => person.as_child()),
+    adults: problem.people.filter_map(person => person.as_adult()),
   }
 
-  for adult in 0..3 {
-    last = lines[..index].filter(it => it.has_adult(adult)).max_by(it => it.end_minute())
-    arrives = last.map(it => it.end_minute() + travel(it.to, line.from)) else 0
-    deadline = if line.from == line.to { minute } else { line.first_minute() }
-    if line.has_adult(adult) and arrives <= deadline { adults += 1 }
-  }
-
-  is_on(line, minute) and children > 3 * adults
+  // The model has no bands, so it reports these a minute at a time.
+  if problem.fault is not :gap(_) | :shortage(_) { return [finding] }
+  List.filled_by(problem.end - problem.start, past => Finding {
+    ..finding,
+    start: problem.start + past,
+    end: problem.start + past + 1,
+  })
 }
 
-test "the problems on show agree with the model at every minute" (typed: List<Line>) {
-  few = typed.first_items(6)
-  braid = braid_of(trip_of(few))
+test "the problems on show are just the model's, with the same times and people" (generated: Trip) {
+  braid = braid_of(generated.typed())
   problems = problems_in(braid)
-  lines = few.sorted_by(line => line.start)
-  first = lines.first() else return
-  for minute in first.first_minute()..(lines.map(it => it.end_minute()).max() else 0) by 5 {
-    now = problems.filter(problem => problem.start <= minute < problem.end)
-    for child in 0..6 {
-      own = now.filter(problem => problem.people.has(:child(child)))
-      bookings = lines.count(line => line.has_child(child) and is_on(line, minute))
-      expect own.any(it => it.fault is :gap(_)) == (bookings == 0)
-      expect own.any(it => it.fault is :clash(_, _)) == (bookings > 1)
-    }
+  expect problems.is_sorted_by(problem => problem.start)
+  expect in_order(problems.flat_map(problem => findings_of(braid, problem)))
+    == in_order(Model(generated).findings())
+}
 
-    short =
-      now.filter(it => it.fault is :shortage(_)).filter_map(it => braid.bands[it.band].party.entry)
-    for index in 0..lines.size {
-      expect short.has(index) == model_is_short(lines, index, minute)
+test "each band shows the people that the model has there" (generated: Trip) {
+  model = Model(generated)
+  for band in braid_of(generated.typed()).bands {
+    for minute in band.start..band.end {
+      expect band.party.children == model.children_in(band.party.entry, minute)
+      expect band.party.adults == (band.party.entry.map(it => model.adults_in(it, minute)) else [])
     }
   }
 }

@@ -1,4 +1,5 @@
-import ./trips { Line, adult_names, braid_of, trip, trip_of }
+import ./generated { Trip, adult_names }
+import ./trips { braid_of, trip }
 import ./wording { clock }
 
 fn sheet(lines: Str, adult: Int, day: Int = 0) -> List<Text> {
@@ -54,9 +55,9 @@ test "a night is on both sheets, and its hand-over is on the morning's" {
 }
 
 test "an adult who follows their sheet always has just the children that it says" (
-  lines: List<Line>,
+  generated: Trip,
 ) {
-  braid = braid_of(trip_of(lines.first_items(8)))
+  braid = braid_of(generated.typed())
   for adult in 0..3 {
     var in_care = List<Int>(), now = 0
     for step in steps_of(braid, adult) {
@@ -77,8 +78,8 @@ test "an adult who follows their sheet always has just the children that it says
   }
 }
 
-test "each hand-over is on both adults' sheets" (lines: List<Line>) {
-  braid = braid_of(trip_of(lines.first_items(8)))
+test "each hand-over is on both adults' sheets" (generated: Trip) {
+  braid = braid_of(generated.typed())
   for giver in 0..3 {
     for taker in 0..3 {
       given = exchanges(braid, giver, "Hand over", adult_names[taker])

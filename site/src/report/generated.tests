@@ -1,0 +1,164 @@
+// Generated itineraries. They have few people, places and times, so that their lines often meet.
+
+pub const child_names = ["Ann", "Bo", "Cy", "Di", "Ed", "Flo"]
+pub const adult_names = ["Xan", "Yas", "Zed"]
+
+pub type Place = zoo | park | pier
+
+// A line's times are in tens of minutes, so these fit exactly or miss by one.
+pub table Distance | minutes: Int {
+  twenty           | 20
+  ten              | 10
+  eleven           | 11
+  nineteen         | 19
+  next_door        | 0
+}
+
+pub table Limit | children: Int {
+  three         | 3
+  two           | 2
+  one           | 1
+  five          | 5
+}
+
+pub type PlaceRatio = usual | own(Limit) | exempt
+
+// The travel times that are typed for two places, in each direction.
+pub data Route { there: Distance?, back: Distance? }
+
+pub type Slot = Int where 0 <= it <= 5
+
+// Its people are bits.
+pub data Line {
+  start: Slot,
+  length: Slot,
+  is_a_day_later: Bool,
+  children: u8,
+  adults: u8,
+  from: Place,
+  to: Place,
+  is_stay: Bool,
+}
+
+pub type Lines = List<Line> where it.size <= 8
+
+// A trip at night opens at 23:30, so that its lines fall before, across and after midnight.
+pub data Trip {
+  ratio: Limit?,
+  place_ratios: (PlaceRatio, PlaceRatio, PlaceRatio),
+  zoo_to_park: Route,
+  zoo_to_pier: Route,
+  park_to_pier: Route,
+  is_at_night: Bool,
+  has_two_days: Bool,
+  lines: Lines,
+}
+
+// A line as it's meant, with its times in minutes since the first day's midnight.
+pub data Booking {
+  start: Int,
+  end: Int,
+  children: List<Int>,
+  adults: List<Int>,
+  from: Place,
+  to: Place,
+  is_journey: Bool,
+}
+
+// They're in the order that they're typed, which is by day and otherwise any.
+pub fn Trip.bookings(self) -> List<Booking> {
+  @lines.map(line => @booking(line)).sorted_by(booking => booking.start / 1440)
+}
+
+fn Trip.booking(self, line: Line) -> Booking {
+  opening = if @is_at_night { 23 * 60 + 30 } else { 9 * 60 }
+  start = opening + line.start * 10 + if @has_two_days and line.is_a_day_later { 1440 } else { 0 }
+  Booking {
+    start,
+    end: start + line.length * 10 + 10,
+    // No bits stand for every child, except in a line for Xan alone.
+    children: members(
+      if line.children % 64 == 0 and line.adults % 8 != 1 { 63 } else { line.children },
+      6,
+    ),
+    adults: members(line.adults, 3),
+    from: if line.is_stay { line.to } else { line.from },
+    to: line.to,
+    is_journey: not line.is_stay,
+  }
+}
+
+fn members(bits: u8, count: Int) -> List<Int> {
+  List.filled_by(count, number => number).filter(number => (bits >> number) & 1 == 1)
+}
+
+// The time that's typed for just this direction.
+pub fn Trip.typed_time(self, from: Place, to: Place) -> Int? {
+  distance = match (from, to) {
+    (:zoo, :park) => @zoo_to_park.there
+    (:park, :zoo) => @zoo_to_park.back
+    (:zoo, :pier) => @zoo_to_pier.there
+    (:pier, :zoo) => @zoo_to_pier.back
+    (:park, :pier) => @park_to_pier.there
+    (:pier, :park) => @park_to_pier.back
+    else => none
+  }
+
+  distance?.minutes
+}
+
+pub fn Trip.ratio_at(self, place: Place) -> PlaceRatio {
+  match place {
+    :zoo => @place_ratios.0
+    :park => @place_ratios.1
+    :pier => @place_ratios.2
+  }
+}
+
+pub fn Trip.with_at_most(self, count: Int) -> Trip {
+  Trip { ..self, lines: @lines.first_items(count).list() }
+}
+
+pub fn Trip.typed(self) -> Text {
+  var text = "Adults: Xan, Yas, Zed\nGroup Owls: Ann, Bo, Cy\nGroup Bats: Di, Ed, Flo\n"
+  text.add("Team Divers: Bo, Di\n")
+  if @ratio is some(limit) { text.add("Ratio: 1:{limit.children}\n") }
+  for place in Place.all {
+    text.add(@typed_ratio(place))
+    for other in Place.all {
+      minutes = @typed_time(place, other) else continue
+      text.add("Travel {place.name} to {other.name}: {minutes} min\n")
+    }
+  }
+
+  var days = 0
+  for booking in @bookings() {
+    while days <= booking.start / 1440 {
+      days += 1
+      text.add("Day {days}\n")
+    }
+
+    text.add("{booking.typed()}\n")
+  }
+
+  text
+}
+
+// A ratio for a place where nobody stays would be a mistake.
+fn Trip.typed_ratio(self, place: Place) -> Text {
+  if not @lines.any(line => line.is_stay and line.to == place) { return "" }
+  match @ratio_at(place) {
+    :usual => ""
+    :own(limit) => "Ratio at {place.name}: 1:{limit.children}\n"
+    :exempt => "Ratio at {place.name}: none\n"
+  }
+}
+
+pub fn Booking.typed(self) -> Text {
+  times = [@start, @end].map(it => "{it / 60 % 24}:{(it % 60).zero_pad(2)}").join("-")
+  children = @children.map(child => Text(child_names[child])).join(", ")
+  adults = @adults.map(adult => Text(adult_names[adult])).join(", ")
+  place = if @is_journey { "from {@from.name} to {@to.name}" } else { "at {@to.name}" }
+  if @children.is_empty() { return "{times} {adults} {place}" }
+  "{times} {children} {place} with {adults}"
+}

@@ -1,0 +1,155 @@
+// A slow, plain model of the rules in README.md. It goes from a generated trip a minute at a time,
+// and shares no code with the page, so don't import any here.
+import ./generated { Booking, Place, Trip }
+
+// `line` is a position among the lines, once they're in order.
+pub data Finding {
+  title: Text,
+  start: Int,
+  end: Int,
+  line: Int?,
+  children: List<Int>,
+  adults: List<Int> = [],
+}
+
+pub fn in_order(findings: [Finding]) -> List<Finding> {
+  findings.sorted_by(it => (it.start, it.line else -1, it.title, it.end, it.children, it.adults))
+}
+
+pub data Model { trip: Trip, lines: List<Booking> }
+
+const all_children: List<Int> = [0, 1, 2, 3, 4, 5]
+
+pub fn Model.new(trip: Trip) -> Model {
+  Model { trip, lines: trip.bookings().sorted_by(line => line.start) }
+}
+
+fn Model.travel(self, from: Place, to: Place) -> Int? {
+  if from == to {
+    0
+  } else {
+    @trip.typed_time(from, to) else try @trip.typed_time(to, from)
+  }
+}
+
+// It's none if the line needs no adults.
+fn Model.limit(self, line: Booking) -> Int? {
+  usual = @trip.ratio?.children else 8
+  if line.is_journey { return usual }
+  match @trip.ratio_at(line.to) {
+    :usual => usual
+    :own(limit) => limit.children
+    :exempt => none
+  }
+}
+
+// Of the earlier lines that have somebody, the first of those that end last.
+fn Model.line_before(self, index: Int, has_them: fn(Booking) -> Bool) -> Int? {
+  latest = try @lines[..index].filter(has_them).map(line => line.end).max()
+  @lines.find_where(line => has_them(line) and line.end == latest)
+}
+
+pub fn Model.children_in(self, index: Int?, minute: Int) -> List<Int> {
+  all_children.filter(child => {
+    index == @lines.find_where(it => it.children.has(child) and it.start <= minute < it.end)
+  })
+}
+
+pub fn Model.adults_in(self, index: Int, minute: Int) -> List<Int> {
+  line = @lines[index]
+  line.adults.filter(adult => {
+    last = @lines[@line_before(index, it => it.adults.has(adult)) else return true]
+    arrives = last.end + (@travel(last.to, line.from) else 0)
+    arrives <= if line.is_journey { line.start } else { minute }
+  })
+}
+
+pub fn Model.findings(self) -> List<Finding> {
+  var found = @gaps()
+  for index in 0..@lines.size {
+    found += @shortages(index) + @journey_trouble(index)
+    for earlier in 0..index {
+      found += @clash(earlier, index) + @move_trouble(earlier, index)
+    }
+  }
+
+  found
+}
+
+fn Model.gaps(self) -> List<Finding> {
+  var found = List<Finding>()
+  for minute in (@lines.first()?.start else 0)..(@lines.map(line => line.end).max() else 0) {
+    children = @children_in(none, minute)
+    if children.is_empty() { continue }
+    found.push(Finding {
+      title: "Unaccounted for",
+      start: minute,
+      end: minute + 1,
+      line: none,
+      children,
+    })
+  }
+
+  found
+}
+
+fn Model.shortages(self, index: Int) -> List<Finding> {
+  limit = @limit(@lines[index]) else return []
+  var found = List<Finding>()
+  for minute in @lines[index].start..@lines[index].end {
+    (children, adults) = (@children_in(index, minute), @adults_in(index, minute))
+    if children.size <= adults.size * limit { continue }
+    found.push(Finding {
+      title: "Too few adults",
+      start: minute,
+      end: minute + 1,
+      line: index,
+      children,
+      adults,
+    })
+  }
+
+  found
+}
+
+fn Model.whole_line(self, index: Int, title: Str) -> Finding {
+  line = @lines[index]
+  Finding {
+    title,
+    start: line.start,
+    end: line.end,
+    line: index,
+    children: line.children,
+    adults: line.adults,
+  }
+}
+
+fn Model.journey_trouble(self, index: Int) -> List<Finding> {
+  line = @lines[index]
+  minutes = @travel(line.from, line.to) else return [@whole_line(index, "No travel time")]
+  if line.start + minutes > line.end { [@whole_line(index, "Journey too short")] } else { [] }
+}
+
+fn Model.clash(self, earlier: Int, index: Int) -> List<Finding> {
+  (one, other) = (@lines[earlier], @lines[index])
+  children = one.children.filter(child => other.children.has(child))
+  adults = one.adults.filter(adult => other.adults.has(adult))
+  end = min(one.end, other.end)
+  if end <= other.start or (children.is_empty() and adults.is_empty()) { return [] }
+  [Finding { ..@whole_line(index, "Two places at once"), end, children, adults }]
+}
+
+fn Model.move_trouble(self, earlier: Int, index: Int) -> List<Finding> {
+  (left, next) = (@lines[earlier], @lines[index])
+  children =
+    next.children.filter(child => @line_before(index, it => it.children.has(child)) == earlier)
+  adults = next.adults.filter(adult => @line_before(index, it => it.adults.has(adult)) == earlier)
+  if children.is_empty() and adults.is_empty() { return [] }
+
+  untimed = Finding { ..@whole_line(index, "No travel time"), children, adults }
+  arrives = left.end + (@travel(left.to, next.from) else return [untimed])
+
+  // Lines that overlap are a clash instead.
+  if left.end > next.start or arrives <= next.start { return [] }
+  [Finding { ..untimed, title: "Can't get there in time", end: arrives }]
+}
