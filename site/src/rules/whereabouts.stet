@@ -106,7 +106,9 @@ pub fn party_at(plan: Plan, spot: Int?, minute: Minute) -> Party {
     result.adults.has(adult) == (plan.has(:adult(adult)) and is_adult_in(plan, spot, adult, minute))
   }
 
-  // No adult is listed twice, which would make a party look better staffed than it is.
+  // Nobody is listed twice, which would spoil a head count or make a party look better staffed.
+  claim result.children.size
+    == range_list(0, plan.children.size).count(it => is_child_in(plan, spot, it, minute))
   claim result.adults.size
     == range_list(0, plan.adults.size).count(it => is_adult_in(plan, spot, it, minute))
 
