@@ -1,8 +1,11 @@
 // Says what each fault means for the teacher, and where it belongs in the drawing and the text.
-import ../rules/braid { Band, Braid }
-import ../rules/faults { Fault, adults_needed, clashing, faults, journey_time, move_time, movers }
-import ../rules/plan { Minute, Person, Plan }
-import ../rules/whereabouts { entry_of }
+import ../rules/braid { Braid }
+import ../rules/faults {
+  Fault, adults_needed, clashing, faults, is_real, journey_time, move_time, movers,
+}
+import ../rules/plan { Minute, Person }
+import ../rules/soundness { faultless_plan_is_sound, is_sound, sound_plan_is_faultless }
+import ../rules/whereabouts { entry_of, party_at }
 import ./wording {
   clock, count_adults, count_children, duration, name_adults, name_children, name_people, where_is,
 }
@@ -19,7 +22,58 @@ pub data Problem {
 }
 
 pub fn problems_in(braid: Braid) -> List<Problem> {
-  faults(braid).map(fault => explain(braid, fault)).sorted_by(problem => problem.start)
+  // The page says "All accounted for" of every sound plan, and of no other.
+  claim result.is_empty() == is_sound(braid.plan)
+
+  claim every fault: Fault {
+    (any problem in result { problem.fault == fault }) == is_real(braid, fault)
+  }
+
+  claim every problem in result { is_accurate(braid, problem) }
+
+  found = faults(braid)
+  problems = found.map(fault => explain(braid, fault))
+  proof if found.first() is some(fault) {
+    if is_sound(braid.plan) { sound_plan_is_faultless(braid, fault) }
+  } else {
+    faultless_plan_is_sound(braid)
+  }
+
+  problems.sorted_by(problem => problem.start)
+}
+
+// A problem has the minutes and the people of its fault, and is drawn on a band that it's about.
+spec fn is_accurate(braid: Braid, problem: Problem) -> Bool {
+  plan = braid.plan
+  band = braid.bands.get(problem.band) else return false
+  times = (problem.start, problem.end)
+  match problem.fault {
+    :gap(index) | :shortage(index) => problem.band == index
+      and times == (band.start, band.end)
+      and every person: Person { problem.people.has(person) == band.party.has(person) }
+    :clash(first, second) => band.party.entry == second
+      and plan.entries.get(first) is some(one)
+      and plan.entries.get(second) is some(other)
+      and times == (other.start, min(one.end, other.end))
+      and problem.people == clashing(plan, first, second)
+    :too_far(from, to) => band.party.entry == to
+      and plan.entries.get(from) is some(left)
+      and plan.entries.get(to) is some(next)
+      and problem.start == next.start
+      and plan.travel_time(left.to, next.from) is some(minutes)
+      and problem.end == left.end + minutes
+      and problem.people == movers(plan, from, to)
+    :untimed_move(from, to) => band.party.entry == to
+      and plan.entries.get(to) is some(next)
+      and times == (next.start, next.end)
+      and problem.people == movers(plan, from, to)
+    :rushed(index) | :untimed_journey(index) => band.party.entry == index
+      and plan.entries.get(index) is some(entry)
+      and times == (entry.start, entry.end)
+      and every person: Person {
+        problem.people.has(person) == (plan.has(person) and entry.lists(person))
+      }
+  }
 }
 
 pub fn title_of(fault: Fault) -> Str {
@@ -44,6 +98,8 @@ pub fn line_of(braid: Braid, problem: Problem) -> Int? {
 }
 
 fn explain(braid: Braid, fault: Fault) -> Problem {
+  claim result.fault == fault and is_accurate(braid, result)
+
   match fault {
     :gap(band) => gap(braid, band)
     :shortage(band) => shortage(braid, band)
@@ -68,7 +124,7 @@ fn gap(braid: Braid, index: Int) -> Problem {
     start: band.start,
     end: band.end,
     band: index,
-    people: people_in(braid.plan, band),
+    people: people_in(braid, index),
     label: "No line covers this time",
     sentence: "Nothing is planned for {name_children(braid.plan, band.party.children)}.",
   }
@@ -90,7 +146,7 @@ fn shortage(braid: Braid, index: Int) -> Problem {
     start: band.start,
     end: band.end,
     band: index,
-    people: people_in(braid.plan, band),
+    people: people_in(braid, index),
     label: "Needs {needed}, has {party.adults.size}",
     sentence: "{count_children(party.children.size)} {where_is(entry)} with {present}. That needs {needed}.",
   }
@@ -155,8 +211,13 @@ fn untimed(braid: Braid, fault: Fault, index: Int, from: Str, to: Str) -> Proble
   }
 }
 
-fn people_in(plan: Plan, band: Band) -> List<Person> {
-  plan.everyone().filter(person => band.party.has(person))
+fn people_in(braid: Braid, index: Int) -> List<Person> {
+  require 0 <= index < braid.bands.size
+  claim every person: Person { result.has(person) == braid.bands[index].party.has(person) }
+
+  band = braid.bands[index]
+  prove band.party == party_at(braid.plan, band.party.entry, band.start)
+  braid.plan.everyone().filter(person => band.party.has(person))
 }
 
 fn first_band(braid: Braid, entry: Int) -> Int {

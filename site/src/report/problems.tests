@@ -37,6 +37,29 @@ test "journeys that are rushed, unstaffed or untimed" {
   ]
 }
 
+test "a move that has no travel time is flagged, however long there is for it" {
+  expect report(trip("9-10 Xan at Pier\n9-15 All at Zoo with Yas, Zed\n14-15 Xan at Zoo"))
+    == ["14:00–15:00 10 Nothing says how long it takes from Pier to Zoo, so that can't be checked."]
+}
+
+test "children who can't arrive in time are flagged, though their adults are there already" {
+  expect report(
+    trip("9-10 All at Zoo with Xan, Yas\n10-11 Owls at Park with Zed\n10-11 Bats at Zoo with Xan")
+  ) == ["10:00–10:20 9 Owls can't reach Park by 10:00. It's 20 min from Zoo, leaving at 10:00."]
+}
+
+test "children need adults as soon as they leave a place that needs none" {
+  expect report(trip("Ratio at Zoo: none\n9-10 All at Zoo\n10-10:20 All to Park"))
+    == ["10:00–10:20 10 6 children on the way to Park with no adult. That needs 2 adults."]
+}
+
+test "with no ratio typed, one adult may have eight children and not nine" {
+  lines = "Adults: Xan\n9-10 All at Zoo with Xan"
+  expect report("Group Owls: 8\n{lines}") == []
+  expect report("Group Owls: 9\n{lines}")
+    == ["09:00–10:00 3 9 children at Zoo with only Xan. That needs 2 adults."]
+}
+
 // What a problem tells the teacher, in the model's terms.
 fn findings_of(braid: Braid, problem: Problem) -> List<Finding> {
   finding = Finding {

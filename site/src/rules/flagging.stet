@@ -1,6 +1,6 @@
 // Each harm that the faults are there to prevent, stated from the itinerary as it was written.
-// `faults` returns just the faults that are real, so to show that one is real is to show that it's
-// flagged.
+// `problems_in` has a problem for each fault that's real, so to show that one is real is to show
+// that it's flagged.
 import ./braid { Braid, is_covered, span }
 import ./faults { clashing, is_real, movers }
 import ./plan { Minute, Person }
