@@ -29,7 +29,9 @@ pub fn problems_in(braid: Braid) -> List<Problem> {
     (any problem in result { problem.fault == fault }) == is_real(braid, fault)
   }
 
-  claim every problem in result { is_accurate(braid, problem) }
+  claim every problem in result {
+    0 <= problem.start < problem.end and is_accurate(braid, problem)
+  }
 
   found = faults(braid)
   problems = found.map(fault => explain(braid, fault))
@@ -99,6 +101,7 @@ pub fn line_of(braid: Braid, problem: Problem) -> Int? {
 
 fn explain(braid: Braid, fault: Fault) -> Problem {
   claim result.fault == fault and is_accurate(braid, result)
+  claim if is_real(braid, fault) { 0 <= result.start < result.end }
 
   match fault {
     :gap(band) => gap(braid, band)

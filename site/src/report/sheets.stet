@@ -3,9 +3,9 @@ import ../rules/braid { Band, Braid }
 import ../rules/duties { duties, handed_over, received }
 import ../rules/faults { move_time }
 import ../rules/head_counts { Share }
-import ../rules/plan { Minute, minutes_in_day }
+import ../rules/plan { Minute }
 import ../rules/whereabouts { previous_entry }
-import ./wording { count_children, day_of, duration, heading_of, name_adults, name_children }
+import ./wording { count_children, duration, heading_of, name_adults, name_children }
 
 pub type Kind = receive | duty | hand_over | travel | rest
 
@@ -20,15 +20,6 @@ pub data Step {
   children: List<Int> = [],
   notes: List<Text> = [],
   is_unsafe: Bool = false,
-}
-
-// A night is on the sheets of both its days.
-pub fn steps_on(braid: Braid, steps: [Step], day: Int) -> List<Step> {
-  last_day = braid.plan.days.size - 1
-  steps.filter(step => {
-    runs_into_day = step.kind is :duty and step.start < day * minutes_in_day < step.end
-    min(day_of(step.start), last_day) == day or runs_into_day
-  })
 }
 
 pub fn steps_of(braid: Braid, adult: Int) -> List<Step> {

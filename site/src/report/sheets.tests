@@ -1,10 +1,11 @@
+import ./days { steps_on }
 import ./generated { Trip, adult_names }
 import ./trips { braid_of, trip }
 import ./wording { clock }
 
 fn sheet(lines: Str, adult: Int, day: Int = 0) -> List<Text> {
   braid = braid_of(trip(lines))
-  steps_on(braid, steps_of(braid, adult), day).map(step => "{clock(step.start)} {step.title}")
+  steps_on(braid.plan, steps_of(braid, adult), day).map(step => "{clock(step.start)} {step.title}")
 }
 
 const relay = """

@@ -1,7 +1,7 @@
 // A sheet for each adult and each day, to print and carry.
 import icons { Icon }
-import ../report/problems { Problem }
-import ../report/sheets { Kind, Step, steps_of, steps_on }
+import ../report/days { steps_on, warnings_on }
+import ../report/sheets { Kind, Step, steps_of }
 import ../report/wording { clock, clock_span, count_children, day_name, day_of }
 import ../rules/whereabouts { numbers_below }
 import ../trip
@@ -45,7 +45,7 @@ view SheetsOf(adult: Int) {
   steps = steps_of(trip.braid, adult)
 
   for day in 0..trip.plan.days.size {
-    <Sheet adult={adult} day={day} steps={steps_on(trip.braid, steps, day)}/>
+    <Sheet adult={adult} day={day} steps={steps_on(trip.plan, steps, day)}/>
   }
 }
 
@@ -69,16 +69,10 @@ view Sheet(adult: Int, day: Int, steps: [Step]) {
 view DraftWarning(adult: Int, day: Int) {
   <div class="draft">
     <p>"Draft: the itinerary has {trip.trouble_count.with_noun("thing", "things")} to fix."</p>
-    for position, problem in trip.problems key position {
-      if concerns(problem, adult, day) {
-        <p><b>{clock_span(problem.start, problem.end)}</b> " {problem.sentence}"</p>
-      }
+    for position, problem in warnings_on(trip.plan, trip.problems, adult, day) key position {
+      <p><b>{clock_span(problem.start, problem.end)}</b> " {problem.sentence}"</p>
     }
   </div>
-}
-
-fn concerns(problem: Problem, adult: Int, day: Int) -> Bool {
-  problem.people.has(:adult(adult)) and day_of(problem.start) <= day <= day_of(problem.end - 1)
 }
 
 view StepRow(step: Step, day: Int) {

@@ -72,3 +72,25 @@ test "a problem is on its own day's sheet, and a hand-over to nobody stands out"
   expect tab.texts(css(".draft")).map(warning => warning.contains("only Xan")) == [false, true]
   expect tab.texts(css(".unsafe")) == ["08:00 Nobody is there to take 2 children Bo, Cy"]
 }
+
+test "a night with too few adults is on the sheets of both its days, and no others" {
+  tab = open_with(trip("""
+    21-8 Everyone at Zoo with Xan
+    Tuesday
+    8-24 Everyone at Zoo with all
+    Wednesday
+    0-9 Everyone at Zoo with all
+    """))
+  tab.click("Day sheets")
+  tab.click("Xan")
+  expect tab.texts(css(".draft")).map(it => it.contains("only Xan")) == [true, true, false]
+}
+
+test "a problem after the last midnight is on the last day's sheet" {
+  tab = open_with(trip("20-2 Everyone at Zoo with Xan, Yas\n21-8 Everyone at Zoo with Zed"))
+  tab.click("Day sheets")
+  tab.click("Zed")
+  expect tab.texts(css(".draft")) == [
+    "Draft: the itinerary has 2 things to fix. 02:00–08:00 6 children at Zoo with only Zed. That needs 2 adults.",
+  ]
+}

@@ -1,0 +1,73 @@
+// Which steps and problems go on which day's sheet.
+import ../rules/plan { Minute, Plan, minutes_in_day }
+import ./problems { Problem }
+import ./sheets { Step }
+import ./wording { day_of }
+
+// A night is on the sheets of both its days. Any other step is on that of the day when it starts.
+pub fn steps_on(plan: Plan, steps: [Step], day: Int) -> List<Step> {
+  claim every step in result { steps.has(step) }
+  claim every step in steps {
+    if step.kind is not :duty and 0 <= step.start {
+      result.has(step) == is_on_sheet(plan, step.start, day)
+    }
+  }
+
+  claim every step in steps {
+    if step.kind is :duty and 0 <= step.start < step.end {
+      result.has(step) == reaches_sheet(plan, step.start, step.end, day)
+    }
+  }
+
+  steps.filter(step => {
+    if step.kind is :duty {
+      touches(plan, step.start, step.end, day)
+    } else {
+      sheet_for(plan, step.start) == day
+    }
+  })
+}
+
+// The problems that an adult is part of, on each sheet that has any of their minutes.
+pub fn warnings_on(plan: Plan, problems: [Problem], adult: Int, day: Int) -> List<Problem> {
+  claim every problem in result { problems.has(problem) }
+  claim every problem in problems {
+    if 0 <= problem.start < problem.end {
+      result.has(problem)
+        == (problem.people.has(:adult(adult))
+          and reaches_sheet(plan, problem.start, problem.end, day))
+    }
+  }
+
+  problems.filter(it => it.people.has(:adult(adult)) and touches(plan, it.start, it.end, day))
+}
+
+fn touches(plan: Plan, start: Minute, end: Minute, day: Int) -> Bool {
+  claim if 0 <= start < end { result == reaches_sheet(plan, start, end, day) }
+
+  // If any of the minutes is on the sheet, this one is.
+  spec first = max(start, day * minutes_in_day)
+  prove if 0 <= start < end and sheet_for(plan, start) <= day <= sheet_for(plan, end - 1) {
+    first < end and is_on_sheet(plan, first, day)
+  }
+
+  sheet_for(plan, start) <= day <= sheet_for(plan, end - 1)
+}
+
+// The last night runs into a day that has no sheet, so it stays on the last day's.
+fn sheet_for(plan: Plan, minute: Minute) -> Int {
+  // No minute is left without a sheet.
+  claim if minute >= 0 and not plan.days.is_empty() { 0 <= result < plan.days.size }
+
+  min(day_of(minute), plan.days.size - 1)
+}
+
+spec fn is_on_sheet(plan: Plan, minute: Minute, day: Int) -> Bool {
+  day < plan.days.size
+    and day * minutes_in_day <= minute
+    and (minute < (day + 1) * minutes_in_day or day == plan.days.size - 1)
+}
+
+spec fn reaches_sheet(plan: Plan, start: Minute, end: Minute, day: Int) -> Bool {
+  any minute in start..end { is_on_sheet(plan, minute, day) }
+}

@@ -1,0 +1,60 @@
+import ./generated { Trip }
+import ./model { Model }
+import ./problems { problems_in, title_of }
+import ./sheets { steps_of }
+import ./trips { braid_of, trip }
+
+fn warned_days(lines: Str, adult: Int) -> List<Int> {
+  braid = braid_of(trip(lines))
+  problems = problems_in(braid)
+  [0, 1, 2].filter(day => not warnings_on(braid.plan, problems, adult, day).is_empty())
+}
+
+test "a problem that ends or starts at midnight is on only one sheet" {
+  expect warned_days("21-24 All at Zoo with Xan\nTuesday\n0-8 All at Zoo with all", 0) == [0]
+  expect warned_days("21-24 All at Zoo with all\nTuesday\n0-8 All at Zoo with Xan", 0) == [1]
+  expect warned_days("21-0:01 All at Zoo with Xan\nTuesday\n0:01-8 All at Zoo with all", 0)
+    == [0, 1]
+}
+
+test "each sheet warns of just the model's problems for that adult and day" (generated: Trip) {
+  braid = braid_of(generated.typed())
+  problems = problems_in(braid)
+  findings = Model(generated).findings()
+  last_day = braid.plan.days.size - 1
+  for adult in 0..3 {
+    for day in 0..=last_day {
+      expected = findings.filter(it => {
+        it.adults.has(adult)
+          and it.end > day * 1440
+          and (it.start < (day + 1) * 1440 or day == last_day)
+      })
+
+      warnings = warnings_on(braid.plan, problems, adult, day)
+      expect Set.of(
+        warnings.map(it => (Text(title_of(it.fault)), braid.bands[it.band].party.entry))
+      ) == Set.of(expected.map(it => (it.title, it.line)))
+    }
+  }
+}
+
+test "an adult's sheets have all of their steps in order, and repeat only nights" (
+  generated: Trip,
+) {
+  braid = braid_of(generated.typed())
+  for adult in 0..3 {
+    steps = steps_of(braid, adult)
+    var printed = List<Step>()
+    for day in 0..braid.plan.days.size {
+      for step in steps_on(braid.plan, steps, day) {
+        if step.start >= day * 1440 {
+          printed.push(step)
+        } else {
+          expect step.kind is :duty and printed.last() == step
+        }
+      }
+    }
+
+    expect printed == steps
+  }
+}
