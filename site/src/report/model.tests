@@ -50,9 +50,7 @@ fn Model.line_before(self, index: Int, has_them: fn(Booking) -> Bool) -> Int? {
 }
 
 pub fn Model.children_in(self, index: Int?, minute: Int) -> List<Int> {
-  all_children.filter(child => {
-    index == @lines.find_where(it => it.children.has(child) and it.start <= minute < it.end)
-  })
+  all_children.filter(child => @line_of(child, minute) == index)
 }
 
 pub fn Model.adults_in(self, index: Int, minute: Int) -> List<Int> {
@@ -63,6 +61,23 @@ pub fn Model.adults_in(self, index: Int, minute: Int) -> List<Int> {
     arrives <= if line.is_journey { line.start } else { minute }
   })
 }
+
+pub fn Model.line_of(self, child: Int, minute: Int) -> Int? {
+  @lines.find_where(line => line.children.has(child) and line.start <= minute < line.end)
+}
+
+pub fn Model.adults_with(self, child: Int, minute: Int) -> List<Int> {
+  @adults_in(@line_of(child, minute) else return [], minute)
+}
+
+pub fn Model.is_alone(self, child: Int, minute: Int) -> Bool {
+  line = @lines[@line_of(child, minute) else return @first_minute() <= minute < @end_minute()]
+  @adults_with(child, minute).is_empty() and @limit(line) is not none
+}
+
+pub fn Model.first_minute(self) -> Int { @lines.first()?.start else 0 }
+
+pub fn Model.end_minute(self) -> Int { @lines.map(line => line.end).max() else 0 }
 
 pub fn Model.findings(self) -> List<Finding> {
   var found = @gaps()
@@ -78,7 +93,7 @@ pub fn Model.findings(self) -> List<Finding> {
 
 fn Model.gaps(self) -> List<Finding> {
   var found = List<Finding>()
-  for minute in (@lines.first()?.start else 0)..(@lines.map(line => line.end).max() else 0) {
+  for minute in @first_minute()..@end_minute() {
     children = @children_in(none, minute)
     if children.is_empty() { continue }
     found.push(Finding {

@@ -1,9 +1,11 @@
 // An adult's trip, as the steps on their day sheets.
 import ../rules/braid { Band, Braid }
+import ../rules/care { bands_are_within_trip, is_in_care }
 import ../rules/duties { duties, handed_over, received }
 import ../rules/faults { move_time }
 import ../rules/head_counts { Share }
-import ../rules/plan { Minute }
+import ../rules/plan { Minute, TripTime }
+import ../rules/promises { holds }
 import ../rules/whereabouts { previous_entry }
 import ./wording { count_children, duration, heading_of, name_adults, name_children }
 
@@ -23,8 +25,55 @@ pub data Step {
 }
 
 pub fn steps_of(braid: Braid, adult: Int) -> List<Step> {
+  // The sheet has a child down to be received at just the minutes when they come into the adult's
+  // care, and to be handed over at just those when they leave it.
+  claim every child: Int {
+    every minute: TripTime {
+      has_exchange(result, :receive, child, minute)
+        == (is_in_care(braid, adult, child, minute)
+          and not is_in_care(braid, adult, child, minute - 1))
+    }
+  }
+
+  claim every child: Int {
+    every minute: TripTime {
+      has_exchange(result, :hand_over, child, minute)
+        == (is_in_care(braid, adult, child, minute - 1)
+          and not is_in_care(braid, adult, child, minute))
+    }
+  }
+
+  // Its duties have just the children who are in their care, at every minute.
+  claim every child: Int {
+    every minute: TripTime {
+      has_duty(result, child, minute) == is_in_care(braid, adult, child, minute)
+    }
+  }
+
   var steps = List<Step>(), last: read Band? = none
-  for index in duties(braid, adult) {
+  indexes = duties(braid, adult)
+  for position, index in indexes {
+    invariant every child: Int {
+      every minute: TripTime {
+        has_exchange(steps, :receive, child, minute)
+          == any done in indexes[..position] { comes(braid, done, adult, child, minute) }
+      }
+    }
+
+    invariant every child: Int {
+      every minute: TripTime {
+        has_exchange(steps, :hand_over, child, minute)
+          == any done in indexes[..position] { goes(braid, done, adult, child, minute) }
+      }
+    }
+
+    invariant every child: Int {
+      every minute: TripTime {
+        has_duty(steps, child, minute)
+          == any done in indexes[..position] { holds(braid.bands[done], :child(child), minute) }
+      }
+    }
+
     band = braid.bands[index]
     if last?.party.entry != band.party.entry {
       steps.append(between(braid, adult, last?.end, band))
@@ -39,7 +88,36 @@ pub fn steps_of(braid: Braid, adult: Int) -> List<Step> {
   steps
 }
 
+spec fn has_exchange(steps: [Step], kind: Kind, child: Int, minute: Minute) -> Bool {
+  any step in steps {
+    step.kind == kind and step.start == minute and step.children.has(child)
+  }
+}
+
+spec fn has_duty(steps: [Step], child: Int, minute: Minute) -> Bool {
+  any step in steps {
+    step.kind is :duty and step.start <= minute < step.end and step.children.has(child)
+  }
+}
+
+spec fn comes(braid: Braid, index: Int, adult: Int, child: Int, minute: Minute) -> Bool {
+  braid.bands.get(index) is some(band)
+    and band.start == minute
+    and band.party.children.has(child)
+    and not is_in_care(braid, adult, child, minute - 1)
+}
+
+spec fn goes(braid: Braid, index: Int, adult: Int, child: Int, minute: Minute) -> Bool {
+  braid.bands.get(index) is some(band)
+    and band.end == minute
+    and band.party.children.has(child)
+    and not is_in_care(braid, adult, child, minute)
+}
+
 fn duty(braid: Braid, band: Band, adult: Int) -> Step {
+  claim result.kind is :duty and result.children == band.party.children
+  claim result.start == band.start and result.end == band.end
+
   plan = braid.plan
   party = band.party
   entry = plan.entries[entry_index(band)]
@@ -63,7 +141,16 @@ fn duty(braid: Braid, band: Band, adult: Int) -> Step {
 }
 
 fn arrivals(braid: Braid, index: Int, adult: Int) -> List<Step> {
+  require 0 <= index < braid.bands.size
+  claim every step in result { step.kind is :receive }
+  claim every child: Int {
+    every minute: TripTime {
+      has_exchange(result, :receive, child, minute) == comes(braid, index, adult, child, minute)
+    }
+  }
+
   band = braid.bands[index]
+  proof bands_are_within_trip(braid)
   if band.start == braid.plan.start() and not band.party.children.is_empty() {
     title = "Receive {count_children(band.party.children.size)} as the trip starts"
     return [exchange(braid, :receive, band.start, title, band.party.children)]
@@ -73,7 +160,16 @@ fn arrivals(braid: Braid, index: Int, adult: Int) -> List<Step> {
 }
 
 fn departures(braid: Braid, index: Int, adult: Int) -> List<Step> {
+  require 0 <= index < braid.bands.size
+  claim every step in result { step.kind is :hand_over }
+  claim every child: Int {
+    every minute: TripTime {
+      has_exchange(result, :hand_over, child, minute) == goes(braid, index, adult, child, minute)
+    }
+  }
+
   band = braid.bands[index]
+  proof bands_are_within_trip(braid)
   if band.end == braid.plan.end() and not band.party.children.is_empty() {
     title = "Hand over {count_children(band.party.children.size)} as the trip ends"
     return [exchange(braid, :hand_over, band.end, title, band.party.children)]
@@ -85,6 +181,8 @@ fn departures(braid: Braid, index: Int, adult: Int) -> List<Step> {
 // Only an adult who is leaving the children is named as their giver, and only one who is new to
 // them as their taker. So each "Receive from" has its "Hand over to" on the other adult's sheet.
 fn arrival(braid: Braid, band: Band, share: Share) -> Step {
+  claim result.kind is :receive and result.start == band.start and result.children == share.children
+
   other = braid.bands[share.band]
   count = count_children(share.children.size)
   givers = other.party.adults.filter(adult => not band.party.adults.has(adult))
@@ -105,6 +203,8 @@ fn arrival(braid: Braid, band: Band, share: Share) -> Step {
 }
 
 fn departure(braid: Braid, band: Band, share: Share) -> Step {
+  claim result.kind is :hand_over and result.start == band.end and result.children == share.children
+
   other = braid.bands[share.band]
   count = count_children(share.children.size)
   takers = other.party.adults.filter(adult => not band.party.adults.has(adult))
@@ -148,6 +248,8 @@ fn is_alone(braid: Braid, band: Band) -> Bool {
 
 // The time off before a duty, and then the way there, which starts as late as it can.
 fn between(braid: Braid, adult: Int, free_from: Minute?, band: Band) -> List<Step> {
+  claim every step in result { step.kind is :rest | :travel }
+
   var steps = List<Step>()
   way = own_way(braid, adult, band)
   leaves = way?.start else band.start

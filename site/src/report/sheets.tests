@@ -1,5 +1,6 @@
 import ./days { steps_on }
-import ./generated { Trip, adult_names }
+import ./generated { Trip, adult_names, child_names }
+import ./model { Model }
 import ./trips { braid_of, trip }
 import ./wording { clock }
 
@@ -93,4 +94,56 @@ fn exchanges(braid: Braid, adult: Int, verb: Str, other: Str) -> List<(Int, Text
   steps =
     steps_of(braid, adult).filter(it => it.title.starts_with(verb) and it.title.contains(other))
   steps.map(step => (step.start, step.detail)).sorted()
+}
+
+// One child's part in a hand-over. `others` are the adults whom it names.
+data Exchange { minute: Int, child: Text, is_received: Bool, others: List<Int>, is_unsafe: Bool }
+
+fn exchanges_in(step: Step) -> List<Exchange> {
+  if step.kind is not :receive | :hand_over { return [] }
+  others = [0, 1, 2].filter(adult => step.title.contains(adult_names[adult]))
+  step.detail.split_text(", ").list().map(name => Exchange {
+    minute: step.start,
+    child: name,
+    is_received: step.kind is :receive,
+    others: copy others,
+    is_unsafe: step.is_unsafe,
+  })
+}
+
+fn model_exchange(model: Model, adult: Int, child: Int, minute: Int) -> Exchange? {
+  (before, after) = (model.adults_with(child, minute - 1), model.adults_with(child, minute))
+  is_received = after.has(adult)
+  if before.has(adult) == is_received { return none }
+
+  (own_side, far_side) = if is_received { (after, before) } else { (before, after) }
+  changing = far_side.filter(other => not own_side.has(other))
+  Exchange {
+    minute,
+    child: child_names[child],
+    is_received,
+    others: if changing.is_empty() { far_side } else { changing },
+    is_unsafe: model.is_alone(child, if is_received { minute - 1 } else { minute }),
+  }
+}
+
+test "a sheet has just the model's hand-overs, and names the right people" (generated: Trip) {
+  braid = braid_of(generated.typed())
+  model = Model(generated)
+  for adult in 0..3 {
+    // Nobody can come or go outside the adult's own lines.
+    var minutes = Set<Int>(), expected = List<Exchange>()
+    for line in model.lines.filter(line => line.adults.has(adult)) {
+      for minute in line.start..=line.end { minutes.add(minute) }
+    }
+
+    for minute in minutes.keys().sorted() {
+      expected += [0, 1, 2, 3, 4, 5].filter_map(
+        child => model_exchange(model, adult, child, minute)
+      )
+    }
+
+    expect steps_of(braid, adult).flat_map(exchanges_in).sorted_by(it => (it.minute, it.child))
+      == expected
+  }
 }

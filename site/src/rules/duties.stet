@@ -1,5 +1,6 @@
 // What one adult has to do: which bands they're in, and which children come and go.
 import ./braid { Braid }
+import ./care { care_is_decided, is_in_care }
 import ./head_counts { Share, inflows, outflows }
 import ./promises { holds }
 import ./whereabouts { numbers_below }
@@ -24,8 +25,13 @@ pub fn received(braid: Braid, index: Int, adult: Int) -> List<Share> {
   require 0 <= index < braid.bands.size
   spec band = braid.bands[index]
   claim are_elsewhere(braid, result, band.party.children, adult, band.start - 1)
+  claim if band.start > braid.plan.start() {
+    are_out_of_care(braid, result, band.party.children, adult, band.start - 1)
+  }
 
-  inflows(braid, index).filter(share => not is_in(braid, share.band, adult))
+  found = inflows(braid, index).filter(share => not is_in(braid, share.band, adult))
+  proof elsewhere_is_out_of_care(braid, index, found, adult, band.start - 1)
+  found
 }
 
 // The children of a band who aren't with this adult once it has ended.
@@ -33,8 +39,13 @@ pub fn handed_over(braid: Braid, index: Int, adult: Int) -> List<Share> {
   require 0 <= index < braid.bands.size
   spec band = braid.bands[index]
   claim are_elsewhere(braid, result, band.party.children, adult, band.end)
+  claim if band.end < braid.plan.end() {
+    are_out_of_care(braid, result, band.party.children, adult, band.end)
+  }
 
-  outflows(braid, index).filter(share => not is_in(braid, share.band, adult))
+  found = outflows(braid, index).filter(share => not is_in(braid, share.band, adult))
+  proof elsewhere_is_out_of_care(braid, index, found, adult, band.end)
+  found
 }
 
 fn is_in(braid: Braid, index: Int, adult: Int) -> Bool {
@@ -56,6 +67,54 @@ spec fn are_elsewhere(
         == (children.has(child)
           and holds(band, :child(child), minute)
           and not band.party.adults.has(adult))
+    }
+  }
+}
+
+pub spec fn are_out_of_care(
+  braid: Braid,
+  shares: [Share],
+  children: [Int],
+  adult: Int,
+  minute: Int,
+) -> Bool {
+  every child: Int {
+    (any share in shares { share.children.has(child) })
+      == (children.has(child) and not is_in_care(braid, adult, child, minute))
+  }
+}
+
+proof fn elsewhere_is_out_of_care(
+  braid: Braid,
+  index: Int,
+  shares: [Share],
+  adult: Int,
+  minute: Int,
+) {
+  require 0 <= index < braid.bands.size
+
+  spec children = braid.bands[index].party.children
+
+  require are_elsewhere(braid, shares, children, adult, minute)
+  require every share in shares { 0 <= share.band < braid.bands.size }
+
+  claim if braid.plan.start() <= minute < braid.plan.end() {
+    are_out_of_care(braid, shares, children, adult, minute)
+  }
+
+  if braid.plan.start() <= minute < braid.plan.end() {
+    prove every child: Int {
+      (any share in shares { share.children.has(child) })
+        == (children.has(child) and not is_in_care(braid, adult, child, minute))
+    } by {
+      if children.has(child) { care_is_decided(braid, index, adult, child, minute) }
+      if shares.first_where(share => share.children.has(child)) is some(share) {
+        spec band = braid.bands[share.band]
+        prove any other in shares { other.band == share.band and other.children.has(child) }
+        prove children.has(child)
+          and holds(band, :child(child), minute)
+          and not band.party.adults.has(adult)
+      }
     }
   }
 }
