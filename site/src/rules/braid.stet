@@ -21,6 +21,8 @@ pub type Braid { pub readonly plan: Plan, pub readonly bands: List<Band> }
 
 pub fn Braid.new(take plan: Plan) -> Braid {
   claim identical(result.plan, plan)
+  claim never panics
+  claim terminates
 
   moments = changes(plan)
   var bands = bands_of(plan, moments, none)

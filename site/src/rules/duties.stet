@@ -49,6 +49,9 @@ pub fn handed_over(braid: Braid, index: Int, adult: Int) -> List<Share> {
 }
 
 fn is_in(braid: Braid, index: Int, adult: Int) -> Bool {
+  require 0 <= index < braid.bands.size
+  claim never panics
+
   braid.bands[index].party.adults.has(adult)
 }
 

@@ -21,6 +21,8 @@ pub type Fault =
 
 pub fn faults(braid: Braid) -> List<Fault> {
   claim every fault: Fault { result.has(fault) == is_real(braid, fault) }
+  claim never panics
+  claim terminates
 
   of_bands = numbers_below(braid.bands.size).flat_map(band => [Fault.gap(band), :shortage(band)])
   of_entries = numbers_below(braid.plan.entries.size).flat_map(entry => suspects(braid.plan, entry))

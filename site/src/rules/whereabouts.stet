@@ -53,6 +53,9 @@ pub fn arrival(plan: Plan, index: Int, person: Person) -> Minute {
 // The minute from which an adult counts toward an entry. One who is late for a stay joins it when
 // they arrive, but one who is late for a journey has missed it.
 pub fn counted_from(plan: Plan, index: Int, adult: Int) -> Minute {
+  require 0 <= index < plan.entries.size
+  claim never panics
+
   entry = plan.entries[index]
   arrives = arrival(plan, index, :adult(adult))
   if entry.is_journey and arrives > entry.start { max(arrives, entry.end) } else { arrives }
