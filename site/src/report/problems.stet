@@ -33,6 +33,8 @@ pub fn problems_in(braid: Braid) -> List<Problem> {
     0 <= problem.start < problem.end and is_accurate(braid, problem)
   }
 
+  claim never panics
+
   found = faults(braid)
   problems = found.map(fault => explain(braid, fault))
   proof if found.first() is some(fault) {
@@ -100,8 +102,9 @@ pub fn line_of(braid: Braid, problem: Problem) -> Int? {
 }
 
 fn explain(braid: Braid, fault: Fault) -> Problem {
-  claim result.fault == fault and is_accurate(braid, result)
-  claim if is_real(braid, fault) { 0 <= result.start < result.end }
+  proved require is_real(braid, fault)
+  claim result.fault == fault and 0 <= result.start < result.end and is_accurate(braid, result)
+  claim never panics
 
   match fault {
     :gap(band) => gap(braid, band)
@@ -134,8 +137,12 @@ fn gap(braid: Braid, index: Int) -> Problem {
 }
 
 fn shortage(braid: Braid, index: Int) -> Problem {
+  proved require is_real(braid, :shortage(index))
+  claim never panics
+
   band = braid.bands[index]
   party = band.party
+  prove party == party_at(braid.plan, party.entry, band.start)
   entry = braid.plan.entries[party.entry else panic("only an entry can be short of adults")]
   needed = count_adults(adults_needed(braid.plan, band))
   present = if party.adults.is_empty() {
@@ -224,5 +231,13 @@ fn people_in(braid: Braid, index: Int) -> List<Person> {
 }
 
 fn first_band(braid: Braid, entry: Int) -> Int {
+  require 0 <= entry < braid.plan.entries.size
+  claim 0 <= result < braid.bands.size and braid.bands[result].party.entry == entry
+  claim never panics
+
+  prove any band in braid.bands {
+    band.party.entry == entry and band.covers(braid.plan.entries[entry].start)
+  }
+
   braid.bands.find_where(band => band.party.entry == entry) else panic("every entry has a band")
 }

@@ -37,10 +37,16 @@ pub fn where_is(entry: Entry) -> Text {
 }
 
 pub fn name_adults(plan: Plan, adults: [Int]) -> Text {
+  require adults.all(adult => plan.has(:adult(adult)))
+  claim never panics
+
   listed(adults.map(adult => plan.adults[adult]))
 }
 
 pub fn name_people(plan: Plan, people: [Person]) -> Text {
+  require people.all(person => plan.has(person))
+  claim never panics
+
   children = people.filter_map(person => person.as_child())
   adults = people.filter_map(person => person.as_adult())
   if adults.is_empty() { return name_children(plan, children) }
@@ -53,6 +59,9 @@ data Phrase { wanted: List<Text>, unwanted: List<Text> = [] }
 
 // The shortest of a few ways to say just these children, as in "Otters and Herons except Zain".
 pub fn name_children(plan: Plan, children: [Int]) -> Text {
+  require children.all(child => plan.has(:child(child)))
+  claim never panics
+
   present = Set.of(children)
   absent = numbers_below(plan.children.size).filter(child => not present.has(child))
   if absent.is_empty() and plan.groups.size > 1 { return "Everyone" }
@@ -72,9 +81,17 @@ pub fn name_children(plan: Plan, children: [Int]) -> Text {
 
 // Names each group that's mostly present, and then those who are missing from it.
 fn by_groups(plan: Plan, present: Set<Int>) -> Phrase {
+  proved require every child in present { plan.has(:child(child)) }
+  claim never panics
+
   mostly =
     plan.groups.filter(it => 2 * it.children.count(child => present.has(child)) > it.children.size)
   members = Set.of(mostly.flat_map(group => group.children))
+  prove every group in mostly {
+    every child in group.children { plan.has(:child(child)) }
+  }
+
+  prove every child in members { plan.has(:child(child)) }
   Phrase {
     wanted: mostly.map(group => group.name) + cover(plan, present.difference(members).keys()),
     unwanted: cover(plan, members.difference(present).keys()),
@@ -83,8 +100,13 @@ fn by_groups(plan: Plan, present: Set<Int>) -> Phrase {
 
 // Uses the name of each group or team that's all there, and names the rest one by one.
 fn cover(plan: Plan, children: [Int]) -> List<Text> {
+  require children.all(child => plan.has(:child(child)))
+  claim never panics
+
   var left = Set.of(children), names = List<Text>()
   for group in plan.groups + plan.teams {
+    invariant every child in left { plan.has(:child(child)) }
+
     if group.children.is_empty() or not group.children.all(child => left.has(child)) { continue }
     names.push(group.name)
     left.remove_all(Set.of(group.children))

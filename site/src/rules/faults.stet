@@ -139,6 +139,8 @@ pub fn movers(plan: Plan, from: Int, to: Int) -> List<Person> {
       == (0 <= to < plan.entries.size and plan.has(person) and source(plan, to, person) == from)
   }
 
+  claim result.is_empty() or 0 <= from < to < plan.entries.size
+
   if not (0 <= from < to < plan.entries.size) { return [] }
   plan.everyone().filter(person => source(plan, to, person) == from)
 }

@@ -94,6 +94,7 @@ pub data Plan {
   where entries.is_sorted_by(entry => entry.start)
     and children.size + adults.size <= most_people
     and ratio is not :exempt
+    and groups.all(group => group.children.all(child => 0 <= child < children.size))
 
 // The trip lasts from the start of its earliest entry to the end of its latest.
 pub fn Plan.start(self) -> Minute {
