@@ -50,6 +50,13 @@ test "groups can be numbered, and called by their full names" {
   expect reading.plan.entries.map(entry => entry.children.size) == [5, 4]
 }
 
+test "a team's exceptions can go on in the next line" {
+  reading =
+    with_heading("Team Reds: Everyone except Ann,\n  Bo\nTeam Blues: Owls,\nAnn except Bo,\nCy")
+  expect reading.mistakes == []
+  expect reading.plan.teams.map(team => team.children) == [[2], [0]]
+}
+
 test "a day that's skipped or repeated is a mistake, since a night would otherwise hide it" {
   expect mistakes_in("Saturday\nSunday\nDay 3: Monday\nDay 4") == []
   expect mistakes_in("Monday\nWednesday").map(mistake => mistake.0) == [5]

@@ -26,7 +26,13 @@ pub fn statements_in(text: Str) -> List<Statement> {
 
     (kind, body) = classify(line)
     var statement = Statement { line_number: index + 1, kind, body }
-    if kind is :unknown and statements.last() is some(last) and runs_on(last) {
+    if kind is :unknown and edit statements.last() is some(last) and runs_on(last) {
+      // A team is read as one phrase, since an "except" covers all of the names after it.
+      if last.kind is :team(_) {
+        last.body.add(" {statement.body}")
+        continue
+      }
+
       statement.kind = last.kind
     }
 
