@@ -5,7 +5,7 @@ import ./entries { read_entry, with_origins }
 import ./mistakes { Mistake, Mistakes }
 import ./places { Places }
 import ./roster { Roster }
-import ./statements { Statement, skips_a_day, statements_in }
+import ./statements { Statement, runs_on, skips_a_day, statements_in }
 
 const default_ratio = Ratio.one_to(8)
 
@@ -17,6 +17,7 @@ pub fn read_itinerary(text: Str) -> Reading {
   roster = read_roster(statements, edit mistakes)
   var places = read_places(statements, edit mistakes)
   (days, entries) = read_days(statements, roster, edit places, edit mistakes)
+  check_headings(statements, roster, edit mistakes)
   check_ratio_places(statements, entries, edit places, edit mistakes)
 
   plan = Plan {
@@ -110,6 +111,36 @@ fn read_days(
   }
 
   (days, entries)
+}
+
+// Any words can follow a day's name, so a heading could otherwise swallow children or a timed line.
+fn check_headings(statements: [Statement], roster: Roster, edit mistakes: Mistakes) {
+  for position, heading in statements {
+    if heading.kind is not :day { continue }
+    mistakes.line_number = heading.line_number
+    if statements.get(position - 1) is some(above)
+        and runs_on(above)
+        and above.line_number == heading.line_number - 1 {
+      mistakes.add(
+        "This is read as a day. If it is one, take the comma off the line above. If it's a name, move it up."
+      )
+    } else if has_timed_line(heading.body, roster) {
+      mistakes.add("This is read as a day's heading. Put its times on a line of their own.")
+    }
+  }
+}
+
+// It has to follow a heading of just a few words, such as "Day 1: Monday 14 June".
+fn has_timed_line(heading: Str, roster: Roster) -> Bool {
+  var rest = heading
+  for _ in 0..6 {
+    rest = rest.cut(' ').1 else return false
+    var places = Places(), mistakes = Mistakes()
+    _ = read_entry(rest, 0, roster, edit places, edit mistakes)
+    if mistakes.found.is_empty() { return true }
+  }
+
+  false
 }
 
 // A misspelled place would otherwise lose its stricter ratio without a word.

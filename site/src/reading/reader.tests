@@ -86,6 +86,13 @@ test "nothing is dropped without a word" {
   }
 }
 
+test "a day's heading doesn't swallow a list of names or a timed line" {
+  expect mistakes_in("Group Bats: Di,\nSunday, Ed").map(mistake => mistake.0) == [5]
+  expect mistakes_in("Monday 9:00-10:00 Owls at Zoo").map(mistake => mistake.0) == [4]
+  expect mistakes_in("Day 1: 9-10 Owls to Park with Xan").map(mistake => mistake.0) == [4]
+  expect mistakes_in("Group Bats: Di,\n\nSunday\nDay 2 - 14 June at the Zoo\nDay 3 to 4") == []
+}
+
 test "a note under a line that can't be read doesn't go to the line above" {
   reading = with_heading("9-10 Owls at Zoo\n10 Owls at Zoo\n- Feed them")
   expect reading.plan.entries[0].notes == [] and reading.mistakes.size == 2

@@ -43,7 +43,7 @@ pub fn statements_in(text: Str) -> List<Statement> {
 }
 
 // A list of names that ends in a comma goes on in the next line.
-fn runs_on(statement: Statement) -> Bool {
+pub fn runs_on(statement: Statement) -> Bool {
   statement.kind is :adults | :group(_) | :team(_) and statement.body.ends_with(",")
 }
 
