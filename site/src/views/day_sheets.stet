@@ -98,6 +98,7 @@ view StepRow(step: Step, day: Int) {
 fn when(step: Step, day: Int) -> Text {
   if day_of(step.start) < day { return "Until {clock(step.end)}" }
   times = if step.start == step.end { clock(step.start) } else { clock_span(step.start, step.end) }
+  if day_of(step.end) > day + 1 { return "{times}, {day_of(step.end) - day} days later" }
   if day_of(step.end) > day { "{times} next day" } else { times }
 }
 

@@ -94,3 +94,11 @@ test "a problem after the last midnight is on the last day's sheet" {
     "Draft: the itinerary has 2 things to fix. 02:00–08:00 6 children at Zoo with only Zed. That needs 2 adults.",
   ]
 }
+
+test "time off that lasts beyond the next day says so" {
+  tab = open_with(
+    trip("9-10 Xan at Zoo\n9-10 Yas at Zoo\nTuesday\n8-9 Yas at Zoo\nWednesday\n8-9 Xan at Zoo")
+  )
+  tab.click("Day sheets")
+  expect tab.texts(css(".step-rest time")) == ["10:00–08:00, 2 days later", "10:00–08:00 next day"]
+}
