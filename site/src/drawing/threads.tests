@@ -1,5 +1,8 @@
+import ../reading/reader { read_itinerary }
 import ../report/generated { Trip }
-import ../report/trips { braid_of, trip }
+import ../report/problems { problems_in }
+import ../report/trips { braid_of, example, trip }
+import ../rules/whereabouts { numbers_below }
 import ./lanes { arrange, full_width }
 
 test "groups part to either side, and keep their sides" {
@@ -21,6 +24,41 @@ test "cards stay in the drawing, and never overlap" (generated: Trip) {
       is_beside = card.left + card.width < other.left or other.left + other.width < card.left
       expect is_beside or other.end_row <= card.first_row or card.end_row <= other.first_row
     }
+  }
+}
+
+// What happens to a line while it's being typed or moved.
+type Slip = cut(line: u8, keep: u8) | move(line: u8, to: u8) | repeat(line: u8) | lose(line: u8)
+
+fn example_after(slips: [Slip]) -> Text {
+  var lines = example.lines().map(line => Text(line))
+  for slip in slips {
+    size = lines.size
+    match slip {
+      :cut(line, keep) => lines[line % size] = Text(lines[line % size].first_bytes(keep % 60))
+      :move(line, to) => {
+        moved = lines.remove(line % size)
+        lines.insert(to % size, moved)
+      }
+      :repeat(line) => lines.push(copy lines[line % size])
+      :lose(line) => _ = lines.remove(line % size)
+    }
+  }
+
+  lines.join("\n")
+}
+
+test "whatever slips are made in the example, every child and problem is drawn" (
+  slips: List<Slip>,
+) {
+  braid = Braid(read_itinerary(example_after(slips.first_items(8))).plan)
+  lanes = arrange(braid)
+  woven = weave(braid, lanes)
+  expect problems_in(braid).all(problem => woven.ribbons.any(it => it.card.band == problem.band))
+  for row in 1..lanes.times.size {
+    abreast = woven.ribbons.filter(it => it.card.first_row < row <= it.card.end_row)
+    children = abreast.flat_map(it => it.threads.filter_map(thread => thread.person.as_child()))
+    expect children.sorted() == numbers_below(braid.plan.children.size)
   }
 }
 

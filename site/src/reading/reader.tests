@@ -1,3 +1,5 @@
+import ../report/generated { Trip }
+
 const heading = """
   Adults: Xan, Yas
   Group Owls: Ann, Bo, Cy
@@ -73,6 +75,41 @@ test "ratios" {
   expect plan.ratio == :one_to(6) and plan.ratio_for(plan.entries[0]) == :exempt
   for ratio in ["1:0", "2:9", "8", "none", "1:-3"] {
     expect mistakes_in("Ratio: {ratio}").size == 1
+  }
+}
+
+test "a second ratio is a mistake, and doesn't loosen the first" {
+  reading = with_heading(
+    "Ratio: 1:2\nRatio: 1:9\nRatio at Zoo: 1:3\nRatio at the zoo: none\n9-10 Owls at Zoo"
+  )
+  expect reading.mistakes.map(mistake => mistake.line_number) == [5, 7]
+  expect reading.plan.ratio == :one_to(2)
+  expect reading.plan.ratio_for(reading.plan.entries[0]) == :one_to(3)
+}
+
+test "a ratio for a place that's only traveled to is a mistake" {
+  expect mistakes_in("Ratio at Park: 1:2\n9-10 Owls from Zoo to Park").map(mistake => mistake.0)
+    == [4]
+}
+
+test "all adults and all children mean the same on either side of “with”" {
+  entry = with_heading("9-10 all adults go from Zoo to Park with all children").plan.entries[0]
+  expect (entry.children, entry.adults) == (Set.of([0, 1, 2]), Set.of([0, 1]))
+}
+
+test "the plan has a generated trip's lines just as they were typed" (generated: Trip) {
+  text = generated.typed()
+  reading = read_itinerary(text)
+  bookings = generated.bookings().sorted_by(booking => booking.start)
+  expect reading.mistakes == [] and reading.plan.entries.size == bookings.size
+  for index, entry in reading.plan.entries {
+    booking = bookings[index]
+    expect (entry.start, entry.end, entry.is_journey)
+      == (booking.start, booking.end, booking.is_journey)
+    expect entry.from == booking.from.name and entry.to == booking.to.name
+    expect entry.children == Set.of(booking.children) and entry.adults == Set.of(booking.adults)
+    expect text.lines()[entry.line_number - 1] == booking.typed()
+    expect entry.start < reading.plan.days.size * 1440
   }
 }
 

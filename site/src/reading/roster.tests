@@ -32,6 +32,14 @@ test "two people can't share a name, and a name has to be usable in a line" {
   expect roster.groups[0].children == [0, 1, 5]
 }
 
+test "adults count toward the limit on people" {
+  var mistakes = Mistakes()
+  var roster = Roster()
+  roster.add_group("Owls", "999", edit mistakes)
+  roster.add_adults("Xan, Yas", edit mistakes)
+  expect roster.adults == ["Xan"] and mistakes.found.size == 1
+}
+
 test "an absurd head count is refused" {
   var mistakes = Mistakes()
   var roster = Roster()
