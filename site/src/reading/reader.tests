@@ -44,6 +44,16 @@ test "a journey starts where most of its children were, whatever order the lines
     == [(5, "Zoo", ""), (6, "Park", ""), (4, "Park", "on foot"), (7, "Zoo", "by taxi")]
 }
 
+test "a journey starts where its children's last journeys ended, wherever those began" {
+  plan = with_heading("""
+    9-10 Ann from Inn to Zoo
+    9-10 Bo from Inn to Park
+    9-10 Cy from Farm to Park
+    10-11 Owls to Pier
+    """).plan
+  expect plan.entries[3].from == "Park"
+}
+
 test "groups can be numbered, and called by their full names" {
   reading = with_heading(
     "Group 1: 2\n9-10 Group 1, the Owls at Zoo\n10-11 Group Owls, Group 1 no. 2 at Zoo"

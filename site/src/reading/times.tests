@@ -21,6 +21,9 @@ test "a start borrows the end's pm only where that fits" {
 test "an evening that ends in the morning is a night" {
   expect minutes("21:00-07:30") == (1260, 1890)
   expect minutes("9pm-12am") == (1260, 1440)
+  expect minutes("15:00-12:00") == (900, 2160)
+  expect read_span("14:59-12:00") fails SpanError.backward
+  expect read_span("15:00-12:01") fails SpanError.backward
   expect read_span("12:30-1:30") fails SpanError.backward
   expect read_span("16:00-15:00") fails SpanError.backward
   expect read_span("10:00-10:00") fails SpanError.backward

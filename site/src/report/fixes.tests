@@ -26,6 +26,11 @@ test "an adult who is booked twice can be swapped, or left out where they aren't
   ]
 }
 
+test "a change that makes nothing better isn't offered" {
+  text = trip("9-10 Everyone at Zoo with Xan, Yas")
+  expect helpful(text, [Fix { label: "Add Zed", text: "{text}, Zed", line_number: 8 }]) == []
+}
+
 test "a fix never drops a child or a misspelled name from its line" {
   expect offers(trip("9-10 Everyone except Ann at Zoo with Ann, Xan")) == []
   expect offers(trip("9-10 Everyone at Zoo with Xan, Yass")) == []

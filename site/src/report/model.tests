@@ -24,7 +24,7 @@ pub fn Model.new(trip: Trip) -> Model {
   Model { trip, lines: trip.bookings().sorted_by(line => line.start) }
 }
 
-fn Model.travel(self, from: Place, to: Place) -> Int? {
+pub fn Model.travel(self, from: Place, to: Place) -> Int? {
   if from == to {
     0
   } else {
@@ -44,7 +44,7 @@ fn Model.limit(self, line: Booking) -> Int? {
 }
 
 // Of the earlier lines that have somebody, the first of those that end last.
-fn Model.line_before(self, index: Int, has_them: fn(Booking) -> Bool) -> Int? {
+pub fn Model.line_before(self, index: Int, has_them: fn(Booking) -> Bool) -> Int? {
   latest = try @lines[..index].filter(has_them).map(line => line.end).max()
   @lines.find_where(line => has_them(line) and line.end == latest)
 }
@@ -64,6 +64,14 @@ pub fn Model.adults_in(self, index: Int, minute: Int) -> List<Int> {
 
 pub fn Model.line_of(self, child: Int, minute: Int) -> Int? {
   @lines.find_where(line => line.children.has(child) and line.start <= minute < line.end)
+}
+
+pub fn Model.duty_of(self, adult: Int, minute: Int) -> Int? {
+  for index, line in @lines {
+    if line.start <= minute < line.end and @adults_in(index, minute).has(adult) { return index }
+  }
+
+  none
 }
 
 pub fn Model.adults_with(self, child: Int, minute: Int) -> List<Int> {

@@ -84,6 +84,7 @@ test "the problems on show are just the model's, with the same times and people"
   braid = braid_of(generated.typed())
   problems = problems_in(braid)
   expect problems.is_sorted_by(problem => problem.start)
+  expect problems.all(problem => braid.bands[problem.band].start == problem.start)
   expect in_order(problems.flat_map(problem => findings_of(braid, problem)))
     == in_order(Model(generated).findings())
 }

@@ -49,6 +49,11 @@ test "children who go to nobody, or go home, are told apart" {
   ]
 }
 
+test "children who come from home are received from there" {
+  lines = "Ratio at Home: none\n8-9 Everyone at Home\n9-10 Everyone to Zoo with all"
+  expect sheet(lines, 0)[0] == "09:00 Receive 6 children from Home"
+}
+
 test "a night is on both sheets, and its hand-over is on the morning's" {
   lines = "21-8 Everyone at Zoo with Xan, Yas\nTuesday\n8-9 Everyone at Zoo with Yas, Zed"
   expect sheet(lines, 0) == ["21:00 Receive 6 children as the trip starts", "21:00 Zoo"]
@@ -145,5 +150,46 @@ test "a sheet has just the model's hand-overs, and names the right people" (gene
 
     expect steps_of(braid, adult).flat_map(exchanges_in).sorted_by(it => (it.minute, it.child))
       == expected
+  }
+}
+
+test "a sheet's words name just the children and adults who are there" (generated: Trip) {
+  braid = braid_of(generated.typed())
+  model = Model(generated)
+  for adult in 0..3 {
+    for step in steps_of(braid, adult) {
+      if step.kind is :receive | :hand_over {
+        expect step.title.contains(" {step.children.size} child")
+      }
+
+      if step.kind is not :duty { continue }
+
+      index = model.duty_of(adult, step.start) else panic("a duty is in the model too")
+      children = model.children_in(index, step.start)
+      (who, company) = step.detail.cut('.')
+      expect who
+        == if children.is_empty() { "No children" } else { name_children(braid.plan, children) }
+      expect [0, 1, 2].filter(other => company?.contains(adult_names[other]) == true)
+        == model.adults_in(index, step.start).filter(other => other != adult)
+    }
+  }
+}
+
+test "an adult is told of each move that they make alone, and when to leave" (generated: Trip) {
+  braid = braid_of(generated.typed())
+  model = Model(generated)
+  for adult in 0..3 {
+    var expected = List<(Int, Int, Text)>()
+    for index, next in model.lines {
+      left = model.lines[model.line_before(index, it => it.adults.has(adult)) else continue]
+      minutes = List.filled_by(next.end - next.start, past => next.start + past)
+      arrives = minutes.first_where(minute => model.duty_of(adult, minute) == index) else continue
+      if left.to == next.from { continue }
+      leaves = model.travel(left.to, next.from).map(it => arrives - it) else left.end
+      expected.push((leaves, arrives, "Make your own way from {left.to.name} to {next.from.name}"))
+    }
+
+    ways = steps_of(braid, adult).filter(step => step.kind is :travel)
+    expect ways.map(step => (step.start, step.end, step.title)) == expected
   }
 }
