@@ -22,7 +22,7 @@ pub data Problem {
 }
 
 pub fn problems_in(braid: Braid) -> List<Problem> {
-  // The page says "All accounted for" of every sound plan, and of no other.
+  // An unsound plan never reads "All accounted for", and a sound one raises no false alarm.
   claim result.is_empty() == is_sound(braid.plan)
 
   claim every fault: Fault {

@@ -1,6 +1,6 @@
 // An adult's trip, as the steps on their day sheets.
 import ../rules/braid { Band, Braid }
-import ../rules/care { bands_are_within_trip, is_in_care }
+import ../rules/care { is_in_care }
 import ../rules/duties { duties, handed_over, received }
 import ../rules/faults { move_time }
 import ../rules/head_counts { Share }
@@ -53,6 +53,7 @@ pub fn steps_of(braid: Braid, adult: Int) -> List<Step> {
   var steps = List<Step>(), last: read Band? = none
   indexes = duties(braid, adult)
   for position, index in indexes {
+    // The steps so far have just the comings, goings and duties of the bands so far.
     invariant every child: Int {
       every minute: TripTime {
         has_exchange(steps, :receive, child, minute)
@@ -150,7 +151,6 @@ fn arrivals(braid: Braid, index: Int, adult: Int) -> List<Step> {
   }
 
   band = braid.bands[index]
-  proof bands_are_within_trip(braid)
   if band.start == braid.plan.start() and not band.party.children.is_empty() {
     title = "Receive {count_children(band.party.children.size)} as the trip starts"
     return [exchange(braid, :receive, band.start, title, band.party.children)]
@@ -169,7 +169,6 @@ fn departures(braid: Braid, index: Int, adult: Int) -> List<Step> {
   }
 
   band = braid.bands[index]
-  proof bands_are_within_trip(braid)
   if band.end == braid.plan.end() and not band.party.children.is_empty() {
     title = "Hand over {count_children(band.party.children.size)} as the trip ends"
     return [exchange(braid, :hand_over, band.end, title, band.party.children)]

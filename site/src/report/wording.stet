@@ -91,7 +91,6 @@ fn by_groups(plan: Plan, present: Set<Int>) -> Phrase {
     every child in group.children { plan.has(:child(child)) }
   }
 
-  prove every child in members { plan.has(:child(child)) }
   Phrase {
     wanted: mostly.map(group => group.name) + cover(plan, present.difference(members).keys()),
     unwanted: cover(plan, members.difference(present).keys()),

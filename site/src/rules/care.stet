@@ -1,8 +1,7 @@
-// Which children an adult has, minute by minute, and how that changes where their bands meet.
-import ./braid { Braid, is_true_to }
+// Which children an adult has, minute by minute.
+import ./braid { Braid }
 import ./plan { Minute }
 import ./promises { holds, no_child_is_lost, nobody_is_in_two_bands }
-import ./whereabouts { party_at }
 
 pub spec fn is_in_care(braid: Braid, adult: Int, child: Int, minute: Minute) -> Bool {
   any band in braid.bands {
@@ -19,9 +18,6 @@ pub proof fn care_is_decided(braid: Braid, index: Int, adult: Int, child: Int, m
     == (braid.plan.start() <= minute < braid.plan.end()
       and not is_in_care(braid, adult, child, minute))
 
-  spec own = braid.bands[index]
-  prove own.party == party_at(braid.plan, own.party.entry, own.start)
-  bands_are_within_trip(braid)
   if braid.plan.start() <= minute < braid.plan.end() { no_child_is_lost(braid, child, minute) }
   prove every second in 0..braid.bands.size {
     every first in 0..second {
@@ -30,11 +26,5 @@ pub proof fn care_is_decided(braid: Braid, index: Int, adult: Int, child: Int, m
     }
   } by {
     nobody_is_in_two_bands(braid, first, second, :child(child), minute)
-  }
-}
-
-pub proof fn bands_are_within_trip(braid: Braid) {
-  claim every band in braid.bands {
-    braid.plan.start() <= band.start and band.end <= braid.plan.end()
   }
 }

@@ -113,7 +113,6 @@ proof fn elsewhere_is_out_of_care(
       if children.has(child) { care_is_decided(braid, index, adult, child, minute) }
       if shares.first_where(share => share.children.has(child)) is some(share) {
         spec band = braid.bands[share.band]
-        prove any other in shares { other.band == share.band and other.children.has(child) }
         prove children.has(child)
           and holds(band, :child(child), minute)
           and not band.party.adults.has(adult)

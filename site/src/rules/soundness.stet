@@ -1,12 +1,11 @@
-// What "All accounted for" promises, stated from the itinerary's lines alone. It knows nothing of
-// bands, parties or faults, so it doesn't share their mistakes.
-import ./braid { Braid, is_covered, is_true_to, span }
+// What "All accounted for" promises, stated from the itinerary's lines alone. `is_sound` knows
+// nothing of bands, parties or faults, so it doesn't share their mistakes. The lemmas below it show
+// that a plan is sound just when it has no faults.
+import ./braid { Braid }
 import ./faults { Fault, clashing, is_real, movers }
 import ./flagging { gap_is_flagged, lateness_is_flagged }
 import ./plan { Entry, Minute, Person, Plan }
-import ./whereabouts {
-  entry_of, is_adult_in, is_child_in, party_at, previous_entry, punctual_adult_counts,
-}
+import ./whereabouts { entry_of, is_adult_in, is_child_in, party_at, previous_entry }
 
 pub spec fn is_sound(plan: Plan) -> Bool {
   has_every_child_placed(plan)
@@ -105,10 +104,7 @@ pub proof fn faultless_plan_is_sound(braid: Braid) {
     }
   } by {
     prove not is_real(braid, :clash(first, second))
-    prove not clashing(plan, first, second).has(person)
   }
-
-  prove has_nobody_booked_twice(plan)
 
   prove every second in 0..plan.entries.size {
     every first in 0..second {
@@ -120,11 +116,8 @@ pub proof fn faultless_plan_is_sound(braid: Braid) {
       }
     }
   } by {
-    previous_is_straight(plan, first, second, person)
     lateness_is_flagged(braid, first, second, person)
   }
-
-  prove has_time_for_every_move(plan)
 
   prove every index, entry in plan.entries { is_long_enough(plan, entry) } by {
     prove not is_real(braid, :rushed(index)) and not is_real(braid, :untimed_journey(index))
@@ -132,7 +125,6 @@ pub proof fn faultless_plan_is_sound(braid: Braid) {
 
   prove every index, entry in plan.entries { is_staffed(plan, entry) } by {
     party_is_as_typed(plan, index, entry.start)
-    prove is_covered(plan, braid.bands, index)
     prove any band in braid.bands { band.party.entry == index and band.covers(entry.start) }
     if braid.bands.find_where(band => band.party.entry == index and band.covers(entry.start))
         is some(position) {
@@ -186,11 +178,6 @@ proof fn previous_is_straight(plan: Plan, first: Int, second: Int, person: Perso
   require 0 <= second < plan.entries.size and plan.entries[second].lists(person)
   claim (previous_entry(plan, second, person) == first)
     == goes_straight(plan, first, second, person)
-
-  if previous_entry(plan, second, person) is some(found) {
-    prove every between in found + 1..second { not is_in_both(plan, found, between, person) }
-    prove goes_straight(plan, found, second, person)
-  }
 }
 
 // Where nobody is booked twice or late, everybody whom a line lists counts for all of it.
