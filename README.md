@@ -31,9 +31,13 @@ It's written in Stet, whose pages are experimental. It has been tried only in Ch
 
 ## The rules that it keeps
 
-These are proved for every plan, in [site/src/rules](site/src/rules). The proofs start from the plan
-that the text was read into, and are about calls that return.
+These are proved for every plan, in [site/src/rules](site/src/rules) and
+[site/src/report](site/src/report). The proofs start from the plan that the text was read into, and
+stop at the lists of bands, problems and steps that the views are given.
 
+- **The list of problems is empty just when the plan is sound.** That means that every child has a
+  line at every minute, nobody is in two at once, each line lists enough adults, and each journey
+  and move has a travel time and the time for it.
 - **Every child is in exactly one place or journey, or it's flagged.** At each minute from the trip's
   first line to its last, each child is in exactly one band. A child who is in no line then is
   flagged as a gap, and anyone who is in two lines as a clash.
@@ -42,19 +46,34 @@ that the text was read into, and are about calls that return.
 - **An adult counts toward only one group at a time,** and not before they could have got there from
   their last line. One who is free and on time does count.
 - **Too few adults is flagged,** at every minute that a line has more children than its ratio allows
-  for the adults who count.
+  for the adults who count. A stay has its place's ratio if there is one, and a journey always has
+  the trip's. So children can do without an adult only while they stay at a place that needs none.
 - **A move that can't be made is flagged,** for a child or an adult. So is a journey that's shorter
-  than its travel time, and a move whose travel time nobody gave.
-- **No hand-over is left out.** The children that an adult receives or hands over, where one of their
-  bands starts or ends, are just those who come from or go to a band without that adult.
+  than its travel time, and a move whose travel time nobody gave. The time for that direction is
+  used, or else the one for the way back.
+- **Whatever is flagged is in the list of problems,** with its minutes, its people and a band of its
+  line or gap. Making the bands and that list never panics.
+- **No hand-over is left out or made up.** An adult's steps have a child received at just the minutes
+  when they come into that adult's care, and handed over at just those when they leave it. The
+  duties have just the children who are in their care.
+- **Each step and warning is on the right day's sheet.** A hand-over is on that of its day. A duty,
+  or a problem that names the adult, is on that of each day that it touches. What comes after the
+  last midnight is on the last day's. These proofs, and those of the steps, are about calls that
+  return.
+
+A plan's lines are in order and within the limits below, and its own ratio is never "none". That's
+checked at run time, whenever a plan is made.
 
 These are only tested:
 
-- Reading the text, which includes working out where a journey starts, and looking up a place's ratio
-  or a travel time.
-- That there are no false alarms. Gaps, clashes and shortages are compared with a plain model on
-  generated trips, and travel problems on examples.
-- The wording and times of problems, and putting the hand-overs in order on the sheets.
+- Reading the text, which includes matching names and places, working out where a journey starts,
+  and giving each day a sheet. Generated trips are typed out and read back, and the rest has examples.
+- That an unsound plan gets no more problems than it should. Every kind is compared with a plain
+  model, on generated trips that have place ratios, one-way travel times, nights and several days.
+- The wording and order of problems and steps. The model checks whom a hand-over names, whether it's
+  marked unsafe, and the moves that an adult makes alone.
+- That the page shows those lists, and says "All accounted for" only if there's no problem and every
+  line was understood. Each kind of problem is tried alone, in the checks, timeline and sheets.
 - The drawing, the suggested fixes, saving, printing and everything else that the page does.
 
 ## What it decides where the brief is silent
@@ -67,6 +86,9 @@ These are only tested:
   missed it. Children who can't arrive in time are flagged, but are drawn where their line says.
 - Only typed travel times count. The page doesn't guess a route by way of another place.
 - The ratio is 1:8 unless the text says otherwise. A place's own ratio doesn't apply to journeys.
+- Any words can follow a day's name. A heading is flagged if it has a timed line in it, or comes
+  straight under a list that ends in a comma, since it may be a child called Sunday.
+- A sheet warns of the problems that name its adult. Any other, such as a gap, only makes it a draft.
 - The timeline is in order but not to scale, so that a short walk still has room for its label.
 - It keeps one trip at a time, of up to 100 days, 1,000 people and 1,000 timed lines. A long text is
   checked when the typing pauses: 120 children and 330 lines took about a third of a second.
@@ -76,6 +98,7 @@ These are only tested:
 In site/src, `reading/` turns text into a plan, `rules/` weaves that into bands and finds their
 faults, `report/` puts them into words, sheets and fixes, and `drawing/` lays them out. None of those
 has any state. `document.stet` holds the text, `trip.stet` derives the rest, and `views/` shows it.
+`rules/soundness.stet` and `report/model.tests` state the rules again on purpose, as checks on the code.
 
 It uses Stet's look, code field, panes, tabs, menus, dialog, toasts, tooltips, file button and icons.
 It leaves three parts that might have fitted. `data_table` is for rows to sort and filter, and a day
