@@ -61,8 +61,8 @@ stop at the lists of bands, problems and steps that the views are given.
   last midnight is on the last day's. These proofs, and those of the steps, are about calls that
   return.
 
-A plan's lines are in order and within the limits below, and its own ratio is never "none". That's
-checked at run time, whenever a plan is made.
+The proofs rely on a plan's lines being in order, its people being within the limit, its groups having
+only its own children, and its own ratio not being "none". That's checked at run time, as it's made.
 
 These are only tested:
 

@@ -58,17 +58,23 @@ const slips = [
   },
 ]
 
-test "any one problem is listed, underlined, marked and printed" {
+test "any one problem is listed, underlined and marked" {
   set_time_limit(180s)
   tab = open_with("")
   for slip in slips {
     tab.type("Itinerary", trip(slip.lines))
-    tab.click("Timeline")
     expect tab.texts(css(".checks h2, .checks strong")) == ["1 thing to fix", slip.title]
     expect tab.texts(css(".band.troubled .flag")) == [slip.flag]
     expect tab.count(css(".marker")) == 1
+  }
+}
 
-    tab.click("Day sheets")
+test "any one problem makes every sheet a draft, and is printed for the adult that it names" {
+  set_time_limit(180s)
+  tab = open_with("")
+  tab.click("Day sheets")
+  for slip in slips {
+    tab.type("Itinerary", trip(slip.lines))
     expect tab.count(css(".draft")) == 3
     expect tab.count(css(".sheet[aria-label^=Xan] .draft b")) == Int(slip.is_about_xan)
   }
