@@ -145,6 +145,34 @@ pub proof fn adult_counts_only_once_there(plan: Plan, index: Int, adult: Int, mi
   }
 }
 
+// An adult counts just when they could have got there, by way of all of their earlier lines.
+pub proof fn adult_counts_once_able_to(plan: Plan, index: Int, adult: Int, minute: Minute) {
+  require 0 <= index < plan.entries.size
+
+  spec entry = plan.entries[index]
+  claim is_adult_in(plan, index, adult, minute)
+    == (entry.covers(minute)
+      and entry.adults.has(adult)
+      and can_reach(
+        plan,
+        index,
+        :adult(adult),
+        if entry.is_journey { entry.start } else { minute },
+      ))
+}
+
+// Whether a person can be where an entry starts by a deadline. This works backward: their last line
+// has to be over when they need to leave it, and they have to have got through that line by then.
+pub spec fn can_reach(plan: Plan, index: Int, person: Person, deadline: Minute) -> Bool {
+  require 0 <= index < plan.entries.size
+
+  earlier = previous_entry(plan, index, person) else return true
+  left = plan.entries[earlier]
+  leaves = deadline - (plan.travel_time(left.to, plan.entries[index].from) else 0)
+  sets_out = max(left.start, leaves - (plan.travel_time(left.from, left.to) else 0))
+  left.end <= leaves and can_reach(plan, earlier, person, sets_out)
+}
+
 pub proof fn punctual_adult_counts(plan: Plan, index: Int, adult: Int, minute: Minute) {
   require 0 <= index < plan.entries.size
 
