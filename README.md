@@ -43,8 +43,8 @@ stop at the lists of bands, problems and steps that the views are given.
   flagged as a gap, and anyone who is in two lines as a clash.
 - **Head counts survive every split and merge.** The bands at any minute add up to all the children.
   As many leave a band, and enter it, as it holds, except at the trip's two ends.
-- **An adult counts toward only one group at a time,** and not before they could have got there from
-  their last line. One who is free and on time does count.
+- **An adult counts toward only one group at a time,** and just when they could have got there by way of
+  all their earlier lines. A travel time that nobody gave is taken as nothing here, and is flagged.
 - **Too few adults is flagged,** at every minute that a line has more children than its ratio allows
   for the adults who count. A stay has its place's ratio if there is one, and a journey always has
   the trip's. So children can do without an adult only while they stay at a place that needs none.
@@ -61,7 +61,7 @@ stop at the lists of bands, problems and steps that the views are given.
   last midnight is on the last day's. These proofs, and those of the steps, are about calls that
   return.
 
-The proofs rely on a plan's lines being in order, its people being within the limit, its groups having
+The proofs rely on a plan's lines being in order, its lines and people within the limits, its groups having
 only its own children, and its own ratio not being "none". That's checked at run time, as it's made.
 
 These are only tested:
@@ -83,7 +83,8 @@ These are only tested:
 - Each line is a group of its own. Two lines at one place don't share their adults.
 - Somebody who is in two lines stays with the one that began first, or was written first.
 - An adult who is late for a stay counts from when they arrive. One who is late for a journey has
-  missed it. Children who can't arrive in time are flagged, but are drawn where their line says.
+  missed it, and follows by themselves. They stay late for the lines after it until they've caught up.
+- Children who can't arrive in time are flagged, but are drawn where their line says.
 - Only typed travel times count. The page doesn't guess a route by way of another place.
 - The ratio is 1:8 unless the text says otherwise. A place's own ratio doesn't apply to journeys.
 - Any words can follow a day's name. A heading is flagged if it has a timed line in it, or comes

@@ -55,11 +55,18 @@ pub fn Model.children_in(self, index: Int?, minute: Int) -> List<Int> {
 
 pub fn Model.adults_in(self, index: Int, minute: Int) -> List<Int> {
   line = @lines[index]
-  line.adults.filter(adult => {
-    last = @lines[@line_before(index, it => it.adults.has(adult)) else return true]
-    arrives = last.end + (@travel(last.to, line.from) else 0)
-    arrives <= if line.is_journey { line.start } else { minute }
-  })
+  line.adults.filter(
+    adult => @arrival(index, adult) <= if line.is_journey { line.start } else { minute }
+  )
+}
+
+fn Model.arrival(self, index: Int, adult: Int) -> Int {
+  line = @lines[index]
+  earlier = @line_before(index, it => it.adults.has(adult)) else return line.start
+  last = @lines[earlier]
+  var now = @arrival(earlier, adult)
+  if now > last.start { now += @travel(last.from, last.to) else 0 }
+  max(now, last.end) + (@travel(last.to, line.from) else 0)
 }
 
 pub fn Model.line_of(self, child: Int, minute: Int) -> Int? {

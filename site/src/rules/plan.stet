@@ -92,6 +92,7 @@ pub data Plan {
   entries: List<Entry> = [],
 }
   where entries.is_sorted_by(entry => entry.start)
+    and entries.size <= most_entries
     and children.size + adults.size <= most_people
     and ratio is not :exempt
     and groups.all(group => group.children.all(child => 0 <= child < children.size))

@@ -5,7 +5,9 @@ import ./braid { Braid }
 import ./faults { Fault, clashing, is_real, movers }
 import ./flagging { gap_is_flagged, lateness_is_flagged }
 import ./plan { Entry, Minute, Person, Plan }
-import ./whereabouts { entry_of, is_adult_in, is_child_in, party_at, previous_entry }
+import ./whereabouts {
+  entry_of, has_time_for, is_adult_in, is_child_in, party_at, previous_entry, punctual_adult_counts,
+}
 
 pub spec fn is_sound(plan: Plan) -> Bool {
   has_every_child_placed(plan)
@@ -200,9 +202,16 @@ proof fn party_is_as_typed(plan: Plan, index: Int, minute: Minute) {
   prove every adult in 0..plan.adults.size {
     is_adult_in(plan, index, adult, minute) == entry.adults.has(adult)
   } by {
-    if entry.adults.has(adult) and previous_entry(plan, index, :adult(adult)) is some(found) {
-      previous_is_straight(plan, found, index, :adult(adult))
-      prove goes_straight(plan, found, index, :adult(adult))
+    if entry.adults.has(adult) {
+      prove every position in 0..=index { has_time_for(plan, position, :adult(adult)) } by {
+        if plan.entries[position].adults.has(adult)
+            and previous_entry(plan, position, :adult(adult)) is some(found) {
+          previous_is_straight(plan, found, position, :adult(adult))
+          prove goes_straight(plan, found, position, :adult(adult))
+        }
+      }
+
+      punctual_adult_counts(plan, index, adult, minute)
     }
   }
 

@@ -1,5 +1,5 @@
 // Who is where at a given minute. Entries are named by their position in the plan.
-import ./plan { Minute, Person, Plan }
+import ./plan { Minute, Person, Plan, minutes_in_day, most_days }
 
 // The entry that a person is with. If several list them at once, they stay with the one that began
 // first.
@@ -19,7 +19,7 @@ pub fn entry_of(plan: Plan, person: Person, minute: Minute) -> Int? {
   plan.entries.find_where(entry => entry.covers(minute) and entry.lists(person))
 }
 
-// The entry that a person comes from: of their earlier ones, the one that ends last.
+// The entry that a person comes from: of their earlier ones, the first of those that end last.
 pub fn previous_entry(plan: Plan, index: Int, person: Person) -> Int? {
   require 0 <= index < plan.entries.size
   claim (result is none) == every earlier in 0..index { not plan.entries[earlier].lists(person) }
@@ -29,6 +29,12 @@ pub fn previous_entry(plan: Plan, index: Int, person: Person) -> Int? {
       if plan.entries[earlier].lists(person) {
         plan.entries[earlier].end <= plan.entries[found].end
       }
+    }
+  }
+
+  claim if result is some(found) {
+    every earlier in 0..found {
+      if plan.entries[earlier].lists(person) { plan.entries[earlier].end < plan.entries[found].end }
     }
   }
 
@@ -42,12 +48,57 @@ pub fn previous_entry(plan: Plan, index: Int, person: Person) -> Int? {
   latest
 }
 
-// The first minute at which a person can be where an entry starts. A travel time that the plan
-// doesn't give is taken as nothing here, and is flagged as a problem of its own.
+// The first minute at which a person can be where an entry starts. They go through their entries in
+// order, so a delay is passed on until they've made it up. A travel time that the plan doesn't give
+// is taken as nothing here, and is flagged as a problem of its own.
 pub fn arrival(plan: Plan, index: Int, person: Person) -> Minute {
-  entry = plan.entries[index]
-  before = plan.entries[previous_entry(plan, index, person) else return entry.start]
-  max(entry.start, before.end + (plan.travel_time(before.to, entry.from) else 0))
+  require 0 <= index < plan.entries.size
+  claim is_earliest(plan, index, person, result)
+  claim if previous_entry(plan, index, person) is some(earlier) {
+    plan.entries[earlier].end
+        + (plan.travel_time(plan.entries[earlier].to, plan.entries[index].from) else 0)
+      <= result
+  }
+
+  claim never panics
+
+  var last: Int? = none, arrived = 0
+  for position in 0..index {
+    // `arrived` is when they got to the entry that they'd come from, if this one were theirs.
+    invariant last == previous_entry(plan, position, person)
+    invariant 0 <= arrived <= (most_days + 1 + 2 * position) * minutes_in_day
+    invariant if last is some(found) { is_earliest(plan, found, person, arrived) }
+
+    entry = plan.entries[position]
+    if not entry.lists(person) { continue }
+    if last is some(found) and plan.entries[found].end >= entry.end { continue }
+    arrived = arrival_from(plan, last, arrived, position)
+    last = position
+  }
+
+  arrival_from(plan, last, arrived, index)
+}
+
+// Somebody who misses a journey still has to make it, by themselves.
+fn arrival_from(plan: Plan, last: Int?, arrived: Minute, index: Int) -> Minute {
+  next = plan.entries[index]
+  left = plan.entries[last else return next.start]
+  leaves = if arrived > left.start {
+    max(left.end, arrived + (plan.travel_time(left.from, left.to) else 0))
+  } else {
+    left.end
+  }
+
+  max(next.start, leaves + (plan.travel_time(left.to, next.from) else 0))
+}
+
+spec fn is_earliest(plan: Plan, index: Int, person: Person, arrives: Minute) -> Bool {
+  entry = plan.entries.get(index) else return false
+  entry.start <= arrives and every minute: Minute {
+    if entry.start <= minute {
+      (arrives <= minute) == can_reach(plan, index, person, minute)
+    }
+  }
 }
 
 // The minute from which an adult counts toward an entry. One who is late for a stay joins it when
@@ -165,6 +216,7 @@ pub proof fn adult_counts_once_able_to(plan: Plan, index: Int, adult: Int, minut
 // has to be over when they need to leave it, and they have to have got through that line by then.
 pub spec fn can_reach(plan: Plan, index: Int, person: Person, deadline: Minute) -> Bool {
   require 0 <= index < plan.entries.size
+  decreases index
 
   earlier = previous_entry(plan, index, person) else return true
   left = plan.entries[earlier]
@@ -173,17 +225,32 @@ pub spec fn can_reach(plan: Plan, index: Int, person: Person, deadline: Minute) 
   left.end <= leaves and can_reach(plan, earlier, person, sets_out)
 }
 
+// An adult who has had the time for every move so far counts for the whole of a line.
 pub proof fn punctual_adult_counts(plan: Plan, index: Int, adult: Int, minute: Minute) {
   require 0 <= index < plan.entries.size
+  require plan.entries[index].covers(minute) and plan.entries[index].lists(:adult(adult))
+  require every position in 0..=index { has_time_for(plan, position, :adult(adult)) }
+  claim is_adult_in(plan, index, adult, minute)
+  decreases index
 
-  spec entry = plan.entries[index]
-
-  require entry.covers(minute) and entry.lists(:adult(adult))
-  require every earlier in plan.entries[..index] {
-    if earlier.lists(:adult(adult)) {
-      earlier.end + (plan.travel_time(earlier.to, entry.from) else 0) <= entry.start
-    }
+  if previous_entry(plan, index, :adult(adult)) is some(earlier) {
+    punctual_adult_counts(plan, earlier, adult, plan.entries[earlier].start)
+    prove can_reach(plan, earlier, :adult(adult), plan.entries[earlier].start)
+    prove has_time_for(plan, index, :adult(adult))
   }
 
-  claim is_adult_in(plan, index, adult, minute)
+  prove can_reach(plan, index, :adult(adult), plan.entries[index].start)
+}
+
+pub spec fn has_time_for(plan: Plan, index: Int, person: Person) -> Bool {
+  require 0 <= index < plan.entries.size
+
+  next = plan.entries[index]
+  earlier = previous_entry(plan, index, person) else return true
+  left = plan.entries[earlier]
+  if next.lists(person) {
+    left.end + (plan.travel_time(left.to, next.from) else 0) <= next.start
+  } else {
+    true
+  }
 }
