@@ -40,6 +40,12 @@ test "an adult who moves alone is told when to leave" {
     == ["09:00 Park", "10:00 Off duty", "10:40 Make your own way from Park to Zoo"]
 }
 
+test "an adult who misses a line is sent on from where they really are" {
+  lines = "9-10 Xan at Park\n10-10:15 Xan at Zoo\n11-12 Xan at Zoo"
+  expect sheet(lines, 0)
+    == ["09:00 Park", "10:00 Off duty", "10:40 Make your own way from Park to Zoo", "11:00 Zoo"]
+}
+
 test "children who go to nobody, or go home, are told apart" {
   lines = "Ratio at Home: none\n9-10 Everyone at Zoo with all\n10-11 Owls at Home"
   braid = braid_of(trip(lines))
