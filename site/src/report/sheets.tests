@@ -91,6 +91,25 @@ test "an adult who follows their sheet always has just the children that it says
   }
 }
 
+test "an adult who follows their sheet is always where their next duty starts" (generated: Trip) {
+  braid = braid_of(generated.typed())
+  model = Model(generated)
+  for adult in 0..3 {
+    var place: Text? = none, last: Int? = none
+    for step in steps_of(braid, adult) {
+      if step.kind is :travel {
+        (from, to) = step.title.trim_prefix("Make your own way from ").cut_text(" to ")
+        expect place == Text(from)
+        place = to.map(it => Text(it))
+      } else if step.kind is :duty {
+        index = model.duty_of(adult, step.start) else panic("a duty is in the model too")
+        expect place is none or last == index or place == Text(model.lines[index].from.name)
+        (place, last) = (Text(model.lines[index].to.name), index)
+      }
+    }
+  }
+}
+
 test "each hand-over is on both adults' sheets" (generated: Trip) {
   braid = braid_of(generated.typed())
   for giver in 0..3 {
