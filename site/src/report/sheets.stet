@@ -2,11 +2,9 @@
 import ../rules/braid { Band, Braid }
 import ../rules/care { is_in_care }
 import ../rules/duties { duties, handed_over, received }
-import ../rules/faults { move_time }
 import ../rules/head_counts { Share }
-import ../rules/plan { Minute, TripTime }
+import ../rules/plan { Minute, Plan, TripTime }
 import ../rules/promises { holds }
-import ../rules/whereabouts { previous_entry }
 import ./wording { count_children, duration, heading_of, name_adults, name_children }
 
 pub type Kind = receive | duty | hand_over | travel | rest
@@ -76,8 +74,8 @@ pub fn steps_of(braid: Braid, adult: Int) -> List<Step> {
     }
 
     band = braid.bands[index]
-    if last?.party.entry != band.party.entry {
-      steps.append(between(braid, adult, last?.end, band))
+    if last is some(before) and before.party.entry != band.party.entry {
+      steps.append(between(braid.plan, before, band))
     }
 
     steps.append(arrivals(braid, index, adult))
@@ -245,34 +243,31 @@ fn is_alone(braid: Braid, band: Band) -> Bool {
   band.party.adults.is_empty() and exempt_place(braid, band) is none
 }
 
-// The time off before a duty, and then the way there, which starts as late as it can.
-fn between(braid: Braid, adult: Int, free_from: Minute?, band: Band) -> List<Step> {
+// The time off between two duties, and then the way there, which starts as late as it can.
+fn between(plan: Plan, last: Band, next: Band) -> List<Step> {
   claim every step in result { step.kind is :rest | :travel }
 
   var steps = List<Step>()
-  way = own_way(braid, adult, band)
-  leaves = way?.start else band.start
-  if free_from is some(start) and start < leaves {
-    steps.push(Step { kind: :rest, start, end: leaves, title: "Off duty" })
+  way = own_way(plan, last, next)
+  leaves = way?.start else next.start
+  if last.end < leaves {
+    steps.push(Step { kind: :rest, start: last.end, end: leaves, title: "Off duty" })
   }
 
   if way is some(step) { steps.push(step) }
   steps
 }
 
-fn own_way(braid: Braid, adult: Int, band: Band) -> Step? {
-  plan = braid.plan
-  index = entry_index(band)
-  earlier = try previous_entry(plan, index, :adult(adult))
-  (left, next) = (plan.entries[earlier], plan.entries[index])
-  if left.to == next.from { return none }
+fn own_way(plan: Plan, last: Band, next: Band) -> Step? {
+  (from, to) = (plan.entries[entry_index(last)].to, plan.entries[entry_index(next)].from)
+  if from == to { return none }
 
-  minutes = move_time(plan, earlier, index)
+  minutes = plan.travel_time(from, to)
   Step {
     kind: :travel,
-    start: minutes.map(it => band.start - it) else left.end,
-    end: band.start,
-    title: "Make your own way from {left.to} to {next.from}",
+    start: minutes.map(it => max(last.end, next.start - it)) else last.end,
+    end: next.start,
+    title: "Make your own way from {from} to {to}",
     detail: minutes.map(it => "It takes {duration(it)}.") else "Nobody has said how long it takes.",
   }
 }

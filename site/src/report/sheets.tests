@@ -204,13 +204,13 @@ test "an adult is told of each move that they make alone, and when to leave" (ge
   braid = braid_of(generated.typed())
   model = Model(generated)
   for adult in 0..3 {
-    var expected = List<(Int, Int, Text)>()
+    var expected = List<(Int, Int, Text)>(), last: Int? = none
     for index, next in model.lines {
-      left = model.lines[model.line_before(index, it => it.adults.has(adult)) else continue]
       minutes = List.filled_by(next.end - next.start, past => next.start + past)
       arrives = minutes.first_where(minute => model.duty_of(adult, minute) == index) else continue
+      left = model.lines[replace(edit last, index) else continue]
       if left.to == next.from { continue }
-      leaves = model.travel(left.to, next.from).map(it => arrives - it) else left.end
+      leaves = model.travel(left.to, next.from).map(it => max(left.end, arrives - it)) else left.end
       expected.push((leaves, arrives, "Make your own way from {left.to.name} to {next.from.name}"))
     }
 
