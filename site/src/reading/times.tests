@@ -18,6 +18,20 @@ test "a start borrows the end's pm only where that fits" {
   expect minutes("12-1pm") == (720, 780)
 }
 
+test "an end with no am or pm is the first such time after the start" {
+  expect minutes("8pm-9") == (1200, 1260)
+  expect minutes("9pm-12") == (1260, 1440)
+  expect minutes("9pm-7") == (1260, 1860)
+  expect minutes("9pm-9") == (1260, 1980)
+}
+
+test "a time that may be on either clock isn't guessed" {
+  expect read_span("09:00-10pm") fails _
+  expect read_span("8pm-08:30") fails _
+  expect minutes("09:00-3pm") == (540, 900)
+  expect minutes("9pm-07:00") == (1260, 1860)
+}
+
 test "an evening that ends in the morning is a night" {
   expect minutes("21:00-07:30") == (1260, 1890)
   expect minutes("9pm-12am") == (1260, 1440)
