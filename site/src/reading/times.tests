@@ -57,6 +57,41 @@ test "every span on the 24-hour clock reads back" (one: u16, other: u16) {
   expect minutes(line) == (start, end)
 }
 
+type Notation = twenty_four | am_pm | bare
+
+fn written(minute: Int, notation: Notation) -> Text {
+  (hour, past) = (minute / 60 % 24, (minute % 60).zero_pad(2))
+  match notation {
+    :twenty_four => "{hour.zero_pad(2)}:{past}"
+    :am_pm => "{(hour + 11) % 12 + 1}:{past}{if hour < 12 { "am" } else { "pm" }}"
+    :bare => "{(hour + 11) % 12 + 1}:{past}"
+  }
+}
+
+test "a span with am or pm at either end is read as it was meant, or else refused" {
+  for start in 0..1440 by 30 {
+    for end in start + 30..start + 1440 by 30 {
+      for notation in Notation.all {
+        for (first, second) in [(notation, Notation.am_pm), (Notation.am_pm, notation)] {
+          other = written(if first is :am_pm { end } else { start }, notation)
+          is_bare = notation is :bare or (notation is :twenty_four and "10" <= other < "13")
+
+          // Nobody would leave out the am or pm of a time that's twelve hours away.
+          if is_bare and end - start >= 720 { continue }
+
+          line = "{written(start, first)}-{written(end, second)}"
+          found = minutes(line) catch _ {
+            expect notation is not :am_pm or end > 1440 or (end == 1440 and start < 900)
+            continue
+          }
+
+          expect (line, found) == (line, (start, end))
+        }
+      }
+    }
+  }
+}
+
 test "lengths of time" {
   expect ["20", "20 min", "2h", "1h30", "1 Hour 5 minutes"].map(it => read_duration(it))
     == [20, 20, 120, 90, 65]
