@@ -85,6 +85,8 @@ These are only tested:
 - An adult who is late for a stay counts from when they arrive. One who is late for a journey has
   missed it, and follows by themselves. They stay late for the lines after it until they've caught up.
 - Children who can't arrive in time are flagged, but are drawn where their line says.
+- A time that lacks the other end's am or pm is the nearer of the two that it could be, so "8pm-9" is
+  an hour. If that would move a time with a leading zero, as in "09:00-10pm", the line is flagged.
 - Only typed travel times count. The page doesn't guess a route by way of another place.
 - The ratio is 1:8 unless the text says otherwise. A place's own ratio doesn't apply to journeys.
 - Any words can follow a day's name. A heading is flagged if it has a timed line in it, or comes

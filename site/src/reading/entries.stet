@@ -19,6 +19,7 @@ pub fn read_entry(
     mistakes.add(match error {
       :unreadable => "Begin with a start and an end, as in “9:00-10:30”."
       :backward => "This doesn't end after it starts. Use the 24-hour clock, or am and pm."
+      :ambiguous => "Give both times an am or pm, or write both on the 24-hour clock."
     })
 
     return none

@@ -13,7 +13,7 @@ const earliest_night = 15 * 60
 pub data Span { start: Int, end: Int }
   where 0 <= start < minutes_in_day and start < end <= minutes_in_day + noon
 
-pub type SpanError = unreadable | backward
+pub type SpanError = unreadable | backward | ambiguous
 
 // Reads the "9:00-10:30" at the start of a line, and returns the rest of the line too.
 pub fn read_span(line: Str) -> (Span, Str) {
@@ -24,14 +24,31 @@ pub fn read_span(line: Str) -> (Span, Str) {
 
   var start = first.minutes, end = second.minutes
 
-  // In "1-2pm", the first time borrows the second's "pm".
-  if second.has_suffix and not first.has_suffix and start + noon < end { start += noon }
+  // A time that lacks the other's am or pm is the nearer of the two that it could be, so "1-2pm"
+  // and "1pm-2" are both an hour.
+  if second.has_suffix and first.may_be_either() and start + noon < end {
+    start = first.twelve_hours_off()
+  } else if first.has_suffix
+      and second.may_be_either()
+      and (end - start).floor_mod(minutes_in_day) > noon {
+    end = second.twelve_hours_off()
+  }
+
   if start >= earliest_night and end <= noon { end += minutes_in_day }
   if end <= start or start >= minutes_in_day { fail SpanError.backward }
   (Span { start, end }, rest)
 }
 
-data Time { minutes: Int, has_suffix: Bool } where 0 <= minutes <= minutes_in_day
+data Time { minutes: Int, has_suffix: Bool, has_leading_zero: Bool }
+  where 0 <= minutes <= minutes_in_day
+
+fn Time.may_be_either(self) -> Bool { not @has_suffix and 1 <= @minutes / 60 <= 12 }
+
+// A leading zero suggests the 24-hour clock, so "09:00-10pm" could be one hour or thirteen.
+fn Time.twelve_hours_off(self) -> Int {
+  if @has_leading_zero { fail SpanError.ambiguous }
+  (@minutes + noon) % minutes_in_day
+}
 
 fn read_time(text: Str) -> (Time, Str)? {
   (hour_digits, after_hour) = split_run(text, digits)
@@ -47,15 +64,16 @@ fn read_time(text: Str) -> (Time, Str)? {
 
   (word, after_word) = split_run(rest.trim_start(), letters)
   suffix = word.lower_ascii()
+  has_leading_zero = text.starts_with("0")
   if minute > 59 { return none }
   if suffix == "am" or suffix == "pm" {
     if not 1 <= hour <= 12 { return none }
     minutes = hour % 12 * 60 + minute + if suffix == "pm" { noon } else { 0 }
-    return (Time { minutes, has_suffix: true }, after_word)
+    return (Time { minutes, has_suffix: true, has_leading_zero }, after_word)
   }
 
   if hour * 60 + minute > minutes_in_day { return none }
-  (Time { minutes: hour * 60 + minute, has_suffix: false }, rest)
+  (Time { minutes: hour * 60 + minute, has_suffix: false, has_leading_zero }, rest)
 }
 
 // Reads "20", "20 min", "1h30" or "1 hour 30 minutes".

@@ -26,8 +26,8 @@ test "an end with no am or pm is the first such time after the start" {
 }
 
 test "a time that may be on either clock isn't guessed" {
-  expect read_span("09:00-10pm") fails _
-  expect read_span("8pm-08:30") fails _
+  expect read_span("09:00-10pm") fails SpanError.ambiguous
+  expect read_span("8pm-08:30") fails SpanError.ambiguous
   expect minutes("09:00-3pm") == (540, 900)
   expect minutes("9pm-07:00") == (1260, 1860)
 }
