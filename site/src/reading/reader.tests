@@ -62,6 +62,12 @@ test "groups can be numbered, and called by their full names" {
   expect reading.plan.entries.map(entry => entry.children.size) == [5, 4]
 }
 
+test "a name that begins like am or pm isn't part of the time" {
+  reading = with_heading("Group PM2: Amélie\n9-10 PM2 at Zoo\n13-14 Amélie at Zoo")
+  expect reading.mistakes == []
+  expect reading.plan.entries.map(it => (it.start, it.children.keys())) == [(540, [3]), (780, [3])]
+}
+
 test "a team's exceptions can go on in the next line" {
   reading =
     with_heading("Team Reds: Everyone except Ann,\n  Bo\nTeam Blues: Owls,\nAnn except Bo,\nCy")
