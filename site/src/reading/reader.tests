@@ -68,6 +68,26 @@ test "a name that begins like am or pm isn't part of the time" {
   expect reading.plan.entries.map(it => (it.start, it.children.keys())) == [(540, [3]), (780, [3])]
 }
 
+const name_parts = "Am|PM|é|e\u{301}|2|Li|-|'| | walk| go| to|the "
+
+test "any name that's accepted can be used anywhere in a line" {
+  for first in name_parts.split('|') {
+    for second in name_parts.split('|') {
+      for last in ["", "a"] {
+        name = "{first}{second}{last}"
+        listed = read_itinerary("Adults: Xan, {name}")
+        if not listed.mistakes.is_empty() or listed.plan.adults.size != 2 { continue }
+
+        for line in ["{name} at Zoo", "{name} walk from Zoo to Park", "Xan at Zoo with {name}"] {
+          reading = read_itinerary("Adults: Xan, {name}\n9-10 {line}")
+          found = reading.plan.entries.map(it => (it.start, it.end, it.adults.has(1)))
+          expect (line, reading.mistakes.size, found) == (line, 0, [(540, 600, true)])
+        }
+      }
+    }
+  }
+}
+
 test "a team's exceptions can go on in the next line" {
   reading =
     with_heading("Team Reds: Everyone except Ann,\n  Bo\nTeam Blues: Owls,\nAnn except Bo,\nCy")
