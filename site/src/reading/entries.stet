@@ -2,7 +2,7 @@
 import ../rules/plan { Entry, Person, Plan, minutes_in_day }
 import ../rules/whereabouts { previous_entry }
 import ./mistakes { Mistakes }
-import ./phrases { Clauses, clauses_of }
+import ./phrases { Clauses, clauses_of, is_verb }
 import ./places { Places }
 import ./roster { Roster }
 import ./times { read_span }
@@ -57,12 +57,10 @@ pub fn read_entry(
 // Takes the verb off the end of "Foxes walk".
 fn who_and_how(clauses: Clauses) -> (Text, Text) {
   transport = clauses.after("by").map(vehicle => "by {vehicle}") else ""
-  (who, verb) = clauses.who.cut_last(' ')
-  match verb else "" {
-    "walk" | "walks" => (who, "on foot")
-    "go" | "goes" => (who, transport)
-    else => (clauses.who, transport)
-  }
+  (who, last_word) = clauses.who.cut_last(' ')
+  verb = last_word else ""
+  if not is_verb(verb) { return (clauses.who, transport) }
+  (who, if verb.starts_with("walk") { "on foot" } else { transport })
 }
 
 // Starts each journey that has no origin from wherever most of its people were last. Any who were

@@ -6,6 +6,9 @@ const joining_words = ["at", "from", "to", "by", "with", "except", "and"]
 
 pub fn is_joining_word(word: Str) -> Bool { joining_words.has(word) }
 
+// One of these may follow the names, as in "Foxes walk to Lake".
+pub fn is_verb(word: Str) -> Bool { word is "walk" | "walks" | "go" | "goes" }
+
 // Leaves one plain space between words, whatever was typed or pasted.
 pub fn tidy(text: Str) -> Text { unicode.words(text).map(word => Text(word)).join(" ") }
 

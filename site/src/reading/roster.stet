@@ -1,7 +1,8 @@
 // The people on the trip, and what each name in the itinerary stands for.
 import ../rules/plan { Child, Group, Person, most_people }
 import ./mistakes { Mistakes }
-import ./phrases { cut_word, is_joining_word, key_of, names_in }
+import ./phrases { cut_word, is_joining_word, is_verb, key_of, names_in }
+import ./times { read_suffix }
 
 type Meaning = person(Person) | group(Int) | team(Int)
 
@@ -137,6 +138,8 @@ fn Roster.reserve(edit self, name: Str, meaning: Meaning, edit mistakes: Mistake
     mistakes.add("The name “{name}” is taken. Add an initial to tell them apart.", words: name)
   } else if name.words().list().any(is_joining_word) or names_in(name).size != 1 or name.has(':') {
     mistakes.add("A name can't have a comma, a colon or a word like “and” or “at”.", words: name)
+  } else if read_suffix(name) is not none or name.words().list().last().map(is_verb) == true {
+    mistakes.add("A name can't start with “am” or “pm”, or end with “walk” or “go”.", words: name)
   } else {
     @meanings[key] = meaning
     return true

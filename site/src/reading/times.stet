@@ -1,4 +1,5 @@
 // Reads times of day and lengths of time, as people write them.
+import unicode
 import ../rules/plan { TravelTime, minutes_in_day }
 
 const digits = ascii_set("0123456789")
@@ -62,18 +63,27 @@ fn read_time(text: Str) -> (Time, Str)? {
     (minute, rest) = (try minute_digits.to_int(), after_minute)
   }
 
-  (word, after_word) = split_run(rest.trim_start(), letters)
-  suffix = word.lower_ascii()
   has_leading_zero = text.starts_with("0")
   if minute > 59 { return none }
-  if suffix == "am" or suffix == "pm" {
+  if read_suffix(rest.trim_start()) is some((offset, after_word)) {
     if not 1 <= hour <= 12 { return none }
-    minutes = hour % 12 * 60 + minute + if suffix == "pm" { noon } else { 0 }
+    minutes = hour % 12 * 60 + minute + offset
     return (Time { minutes, has_suffix: true, has_leading_zero }, after_word)
   }
 
   if hour * 60 + minute > minutes_in_day { return none }
   (Time { minutes: hour * 60 + minute, has_suffix: false, has_leading_zero }, rest)
+}
+
+// Reads an am or a pm as the minutes that it adds. It has to be a whole word, unlike Amélie's.
+pub fn read_suffix(text: Str) -> (Int, Str)? {
+  (word, rest) = split_run(text, letters)
+  if rest.chars.first() is some(next) and unicode.is_word_char(next) { return none }
+  match word.lower_ascii() {
+    "am" => (0, rest)
+    "pm" => (noon, rest)
+    else => none
+  }
 }
 
 // Reads "20", "20 min", "1h30" or "1 hour 30 minutes".
