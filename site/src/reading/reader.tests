@@ -159,6 +159,20 @@ test "nothing is dropped without a word" {
   }
 }
 
+test "words that would change the checks aren't skipped" {
+  for line in [
+    "Trip ratio: 1:2",
+    "Staff away: Zed",
+    "Group Bats: 4 boys 10 girls",
+    "Travel Zoo to Zoo: 90",
+  ] {
+    expect mistakes_in(line).map(mistake => mistake.0) == [4]
+  }
+
+  expect with_heading("Staff away: Zed").plan.adults == ["Xan", "Yas"]
+  expect mistakes_in("Trip: York\nTrip: 1:2").map(mistake => mistake.0) == [5]
+}
+
 test "a day's heading doesn't swallow a list of names or a timed line" {
   expect mistakes_in("Group Bats: Di,\nSunday, Ed").map(mistake => mistake.0) == [5]
   expect mistakes_in("Monday 9:00-10:00 Owls at Zoo").map(mistake => mistake.0) == [4]
