@@ -173,6 +173,38 @@ test "words that would change the checks aren't skipped" {
   expect mistakes_in("Trip: York\nTrip: 1:2").map(mistake => mistake.0) == [5]
 }
 
+const every_sort_of_line = """
+  Trip: York
+  Adults: Xan, Yas
+  Group Owls: Ann, Bo, 4 children, 2
+  Team Reds: Owls except Bo
+  Ratio: 1:8
+  Ratio at Zoo: 1 to 4
+  Travel from Zoo to Park: 1 hour 5 min
+  Day 1
+  9am to 10am Owls at Zoo with all: lions
+  - Feed them
+  10-12 Reds walk from Zoo by night to Park with Xan
+  10-12 Bo goes to Park by bus with all except Xan
+  """
+
+fn words_of(plan: Plan) -> Text {
+  names = plan.children.map(child => child.name) + (plan.groups + plan.teams).map(it => it.name)
+  routes = plan.travel_times.keys().map(route => "{route.0} {route.1}")
+  lines = plan.entries.map(it => "{it.from} {it.to} {it.transport} {it.notes.join(" ")}")
+  ([plan.title] + plan.days + plan.adults + names + routes + lines).join(" ")
+}
+
+test "a word that's added anywhere is either kept or flagged" {
+  expect read_itinerary(every_sort_of_line).mistakes == []
+  for at, byte in every_sort_of_line.bytes {
+    if byte is not ' ' | ',' | ':' | '\n' { continue }
+    text = "{every_sort_of_line[..at]} zebra{every_sort_of_line[at..]}"
+    reading = read_itinerary(text)
+    expect not reading.mistakes.is_empty() or words_of(reading.plan).contains("zebra")
+  }
+}
+
 test "a day's heading doesn't swallow a list of names or a timed line" {
   expect mistakes_in("Group Bats: Di,\nSunday, Ed").map(mistake => mistake.0) == [5]
   expect mistakes_in("Monday 9:00-10:00 Owls at Zoo").map(mistake => mistake.0) == [4]
