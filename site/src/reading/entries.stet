@@ -60,7 +60,7 @@ fn who_and_how(clauses: Clauses) -> (Text, Text) {
   (who, last_word) = clauses.who.cut_last(' ')
   verb = last_word else ""
   if not is_verb(verb) { return (clauses.who, transport) }
-  (who, if verb.starts_with("walk") { "on foot" } else { transport })
+  (who, if verb.starts_with("walk") { "on foot {transport}".trim() } else { transport })
 }
 
 // Starts each journey that has no origin from wherever most of its people were last. Any who were

@@ -29,6 +29,7 @@ pub fn Places.add_travel(edit self, route: Str, duration: Str, edit mistakes: Mi
     else return mistakes.add("Say how long it takes, as in “15 min” or “1h30”.", words: duration)
 
   ends = (@named(from), @named(to))
+  if ends.0 == ends.1 { return mistakes.add("Name two different places.") }
   if @travel_times.has(ends) { return mistakes.add("This route already has a travel time.") }
   @travel_times[ends] = minutes
 }

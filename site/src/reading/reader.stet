@@ -21,7 +21,7 @@ pub fn read_itinerary(text: Str) -> Reading {
   check_ratio_places(statements, entries, edit places, edit mistakes)
 
   plan = Plan {
-    title: statements.first_where(it => it.kind is :title)?.body else "",
+    title: read_title(statements, edit mistakes),
     days,
     children: roster.children,
     adults: roster.adults,
@@ -37,6 +37,21 @@ pub fn read_itinerary(text: Str) -> Reading {
     plan: Plan { ..plan, entries: with_origins(plan, edit mistakes) },
     mistakes: mistakes.found.sorted_by(mistake => mistake.line_number),
   }
+}
+
+fn read_title(statements: [Statement], edit mistakes: Mistakes) -> Text {
+  var title: Text? = none
+  for statement in statements {
+    if statement.kind is not :title { continue }
+    mistakes.line_number = statement.line_number
+    if title is none {
+      title = statement.body
+    } else {
+      mistakes.add("The trip already has a name.")
+    }
+  }
+
+  title else ""
 }
 
 // Teams are read last, so that one may be written above the groups that it's picked from.
@@ -104,6 +119,8 @@ fn read_days(
       }
       :note if takes_notes => entries[entries.size - 1].notes.push(statement.body)
       :note => mistakes.add("A note goes under the timed line that it's about.")
+      :qualified(keyword, words) =>
+        mistakes.add("Nothing can go between “{keyword}” and its colon.", words: words)
       :unknown =>
         mistakes.add("Begin with a time, or with Day, Adults, Group, Team, Travel or Ratio.")
       else => {}

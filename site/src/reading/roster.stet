@@ -48,9 +48,17 @@ pub fn Roster.add_group(edit self, name: Str, list: Str, edit mistakes: Mistakes
 fn Roster.names_for(self, group: Int, list: Str, edit mistakes: Mistakes) -> List<Text> {
   var names = List<Text>()
   for name in names_in(list) {
-    count = name.words().list()[0].parse_digits(10) else {
+    (number, rest) = name.cut(' ')
+    count = number.parse_digits(10) else {
       names.push(name)
       continue
+    }
+
+    if rest is some(noun) and not is_word_for_children(noun) {
+      mistakes.add(
+        "Write a head count as “{count} children”, with a comma before any more.",
+        words: noun,
+      )
     }
 
     if not @has_room(count, edit mistakes) { continue }
@@ -59,6 +67,11 @@ fn Roster.names_for(self, group: Int, list: Str, edit mistakes: Mistakes) -> Lis
   }
 
   names
+}
+
+fn is_word_for_children(word: Str) -> Bool {
+  key_of(word).trim_suffix("s") is "child" | "children" | "pupil" | "student" | "kid" | "boy"
+    | "girl"
 }
 
 pub fn Roster.add_team(edit self, name: Str, list: Str, edit mistakes: Mistakes) {

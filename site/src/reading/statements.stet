@@ -11,6 +11,8 @@ pub type Kind =
   | day
   | timed
   | note
+  // A heading such as "Trip ratio" or "Staff away", whose extra words may change all that it means.
+  | qualified(keyword: Text, words: Text)
   | unknown
 
 // `body` is what follows the line's heading.
@@ -59,6 +61,8 @@ fn classify(line: Str) -> (Kind, Text) {
   body = after_colon else return (:unknown, line)
   subject = other_words else ""
   kind: Kind = match keyword {
+    "trip" | "title" | "adults" | "adult" | "staff" if not subject.is_empty() =>
+      :qualified(first_word, subject)
     "trip" | "title" => :title
     "adults" | "adult" | "staff" => :adults
     "group" => :group(full_name("Group", subject))
