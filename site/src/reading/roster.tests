@@ -32,6 +32,15 @@ test "two people can't share a name, and a name has to be usable in a line" {
   expect roster.groups[0].children == [0, 1, 5]
 }
 
+test "a note in brackets isn't another adult, and a list with semicolons isn't one child" {
+  var mistakes = Mistakes()
+  var roster = Roster()
+  roster.add_adults("Xan (lead, first aid), Yas (driver)", edit mistakes)
+  roster.add_group("Owls", "Ann; Bo; Cy", edit mistakes)
+  expect mistakes.found.map(mistake => mistake.words) == ["Xan (lead", "first aid)", "Ann; Bo; Cy"]
+  expect roster.adults == ["Yas (driver)"]
+}
+
 test "adults count toward the limit on people" {
   var mistakes = Mistakes()
   var roster = Roster()
