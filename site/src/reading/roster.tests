@@ -41,6 +41,26 @@ test "a note in brackets isn't another adult, and a list with semicolons isn't o
   expect roster.adults == ["Yas (driver)"]
 }
 
+// Some ways to write people down, and how many each stands for.
+const mentions: List<(Text, Int)> = [
+  ("Ann", 1), ("Bo (lead, first aid)", 1), ("Cy [nuts and eggs]", 1), ("3", 3), ("4 pupils", 4),
+  ("twelve children", 12), ("12children", 12),
+]
+
+test "however a list is punctuated, it's counted rightly or flagged" {
+  for separator in [", ", ",", " and ", " & ", "; ", ";", " + ", "+", " / ", " | "] {
+    for (mention, count) in mentions {
+      for list in ["Zed{separator}{mention}", "{mention}{separator}Zed"] {
+        var adults = Roster(), children = Roster(), of_adults = Mistakes(), of_children = Mistakes()
+        adults.add_adults(list, edit of_adults)
+        children.add_group("Owls", list, edit of_children)
+        expect adults.adults.size == count + 1 or not of_adults.found.is_empty()
+        expect children.children.size == count + 1 or not of_children.found.is_empty()
+      }
+    }
+  }
+}
+
 test "adults count toward the limit on people" {
   var mistakes = Mistakes()
   var roster = Roster()
