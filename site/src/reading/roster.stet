@@ -24,6 +24,7 @@ pub fn Roster.new() -> Roster { Roster {} }
 pub fn Roster.add_adults(edit self, list: Str, edit mistakes: Mistakes) {
   for name in names_in(list) {
     if not @has_room(1, edit mistakes) { return }
+    if not is_one_person(name, edit mistakes) { continue }
     if @reserve(name, :person(:adult(@adults.size)), edit mistakes) { @adults.push(name) }
   }
 }
@@ -50,7 +51,7 @@ fn Roster.names_for(self, group: Int, list: Str, edit mistakes: Mistakes) -> Lis
   for name in names_in(list) {
     (number, rest) = name.cut(' ')
     count = number.parse_digits(10) else {
-      names.push(name)
+      if is_one_person(name, edit mistakes) { names.push(name) }
       continue
     }
 
@@ -155,6 +156,23 @@ fn Roster.reserve(edit self, name: Str, meaning: Meaning, edit mistakes: Mistake
     mistakes.add("A name can't start with “am” or “pm”, or end with “walk” or “go”.", words: name)
   } else {
     @meanings[key] = meaning
+    return true
+  }
+
+  false
+}
+
+// A list that's cut up wrongly would throw the ratios off.
+fn is_one_person(name: Str, edit mistakes: Mistakes) -> Bool {
+  is_count = name.cut(' ').0.parse_digits(10) is not none
+    or ["children", "pupils", "students"].any(noun => key_of(name).ends_with(noun))
+  if [";", "+", "|", " / "].any(mark => name.contains(mark)) {
+    mistakes.add("Put commas between the names.", words: name)
+  } else if name.has('(') != name.has(')') or name.has('[') != name.has(']') {
+    mistakes.add("A comma or an “and” starts another name, even in brackets.", words: name)
+  } else if is_count {
+    mistakes.add("Name each adult, and write a head count as “8 children”.", words: name)
+  } else {
     return true
   }
 

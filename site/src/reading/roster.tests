@@ -61,6 +61,13 @@ test "however a list is punctuated, it's counted rightly or flagged" {
   }
 }
 
+test "a group that's only counted can have any name" {
+  var mistakes = Mistakes()
+  var roster = Roster()
+  roster.add_group("5 / 6+", "2 Pupils", edit mistakes)
+  expect mistakes.found == [] and roster.children.size == 2
+}
+
 test "adults count toward the limit on people" {
   var mistakes = Mistakes()
   var roster = Roster()
