@@ -212,6 +212,11 @@ test "a day's heading doesn't swallow a list of names or a timed line" {
   expect mistakes_in("Group Bats: Di,\n\nSunday\nDay 2 - 14 June at the Zoo\nDay 3 to 4") == []
 }
 
+test "a heading doesn't swallow a timed line that has a slip, or names below a comment" {
+  expect mistakes_in("Monday 9-10 Owls at Zoo with Xann").map(mistake => mistake.0) == [4]
+  expect mistakes_in("Group Bats: Di,\n# Late joiners\nSunday, Ed").map(mistake => mistake.0) == [6]
+}
+
 test "a note under a line that can't be read doesn't go to the line above" {
   reading = with_heading("9-10 Owls at Zoo\n10 Owls at Zoo\n- Feed them")
   expect reading.plan.entries[0].notes == [] and reading.mistakes.size == 2
