@@ -217,6 +217,30 @@ test "a heading doesn't swallow a timed line that has a slip, or names below a c
   expect mistakes_in("Group Bats: Di,\n# Late joiners\nSunday, Ed").map(mistake => mistake.0) == [6]
 }
 
+test "no heading hides a timed line that names anybody on the trip" {
+  for day in ["Monday", "Day 1", "Day 1 - Monday the 14th of June 2027"] {
+    for between in [" ", ":", ": ", " - ", " ("] {
+      for line in [
+        "9-10 Owls at Zoo",
+        "9:30am to 11 Owlz to Park with Xan",
+        "09.00–10.00 Bo, Di at Zoo",
+      ] {
+        expect mistakes_in("{day}{between}{line}").map(mistake => mistake.0) == [4]
+      }
+    }
+  }
+}
+
+test "wherever a list would run on, a name like a day's is flagged" {
+  for list in ["Adults: Di,", "Group Bats: Di,", "Team Reds: Ann,"] {
+    for between in ["\n", "\n\n", "\n# More\n", "\n \n# More\n\n"] {
+      for name in ["Sunday", "Day Lewis, Ed"] {
+        expect mistakes_in("{list}{between}{name}").size == 1
+      }
+    }
+  }
+}
+
 test "a note under a line that can't be read doesn't go to the line above" {
   reading = with_heading("9-10 Owls at Zoo\n10 Owls at Zoo\n- Feed them")
   expect reading.plan.entries[0].notes == [] and reading.mistakes.size == 2
