@@ -89,8 +89,8 @@ These are only tested:
   an hour. If that would move a time with a leading zero, as in "09:00-10pm", the line is flagged.
 - Only typed travel times count. The page doesn't guess a route by way of another place.
 - The ratio is 1:8 unless the text says otherwise. A place's own ratio doesn't apply to journeys.
-- Any words can follow a day's name. A heading is flagged if it has a timed line in it, or comes
-  straight under a list that ends in a comma, since it may be a child called Sunday.
+- Any words can follow a day's name. A heading is flagged if it has a timed line in it that names
+  somebody on the trip, or if it follows a list that ends in a comma, as a child called Sunday would.
 - A sheet warns of the problems that name its adult. Any other, such as a gap, only makes it a draft.
 - The timeline is in order but not to scale, so that a short walk still has room for its label.
 - It keeps one trip at a time, of up to 100 days, 1,000 people and 1,000 timed lines. A long text is

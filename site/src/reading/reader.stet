@@ -135,11 +135,9 @@ fn check_headings(statements: [Statement], roster: Roster, edit mistakes: Mistak
   for position, heading in statements {
     if heading.kind is not :day { continue }
     mistakes.line_number = heading.line_number
-    if statements.get(position - 1) is some(above)
-        and runs_on(above)
-        and above.line_number == heading.line_number - 1 {
+    if statements.get(position - 1) is some(above) and runs_on(above) {
       mistakes.add(
-        "This is read as a day. If it is one, take the comma off the line above. If it's a name, move it up."
+        "This is read as a day. If it is one, take the comma off the list above. If it's a name, move it up."
       )
     } else if has_timed_line(heading.body, roster) {
       mistakes.add("This is read as a day's heading. Put its times on a line of their own.")
@@ -147,14 +145,14 @@ fn check_headings(statements: [Statement], roster: Roster, edit mistakes: Mistak
   }
 }
 
-// It has to follow a heading of just a few words, such as "Day 1: Monday 14 June".
+// It has to name somebody on the trip, since "Day 2 - 14 June at the Zoo" has times and a place
+// too.
 fn has_timed_line(heading: Str, roster: Roster) -> Bool {
-  var rest = heading
-  for _ in 0..6 {
-    rest = rest.cut(' ').1 else return false
-    var places = Places(), mistakes = Mistakes()
-    _ = read_entry(rest, 0, roster, edit places, edit mistakes)
-    if mistakes.found.is_empty() { return true }
+  var places = Places(), mistakes = Mistakes()
+  for at, byte in heading.bytes {
+    if not byte.is_digit() { continue }
+    entry = read_entry(heading[at..], 0, roster, edit places, edit mistakes) else continue
+    if not (entry.children.is_empty() and entry.adults.is_empty()) { return true }
   }
 
   false

@@ -209,7 +209,7 @@ test "a day's heading doesn't swallow a list of names or a timed line" {
   expect mistakes_in("Group Bats: Di,\nSunday, Ed").map(mistake => mistake.0) == [5]
   expect mistakes_in("Monday 9:00-10:00 Owls at Zoo").map(mistake => mistake.0) == [4]
   expect mistakes_in("Day 1: 9-10 Owls to Park with Xan").map(mistake => mistake.0) == [4]
-  expect mistakes_in("Group Bats: Di,\n\nSunday\nDay 2 - 14 June at the Zoo\nDay 3 to 4") == []
+  expect mistakes_in("Group Bats: Di\n\nSunday\nDay 2 - 14 June at the Zoo\nDay 3 to 4") == []
 }
 
 test "a heading doesn't swallow a timed line that has a slip, or names below a comment" {
