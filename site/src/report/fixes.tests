@@ -36,6 +36,29 @@ test "a fix never drops a child or a misspelled name from its line" {
   expect offers(trip("9-10 Everyone at Zoo with Xan, Yass")) == []
 }
 
+test "adding an adult doesn't drop a child who is written after “with”" {
+  text = trip(
+    "9-10 Bats, Bo, Cy at Zoo with all\n10-11 Bats at Zoo with Ann, Yas\n10-11 Bo, Cy at Zoo with Zed"
+  )
+  braid = braid_of(text)
+  shortage = problems_in(braid).first_where(it => it.fault is :shortage(_)) else panic("it has one")
+  expect fixes_for(text, braid, shortage).all(fix => lines_of(fix.text)[8].contains("Ann"))
+}
+
+test "an adult who is swapped out doesn't stay on the line" {
+  text = trip("9-10 Owls at Zoo with Xan\n9-10 Bats, Xan at Zoo")
+  braid = braid_of(text)
+  expect fixes_for(text, braid, problems_in(braid)[1])
+    .all(fix => not lines_of(fix.text)[fix.line_number - 1].contains("Xan"))
+}
+
+test "a fix doesn't take the only adult from one group to give them to another" {
+  text = trip("9-10 Owls at Zoo with Xan\n9-10 Bats at Zoo with Xan")
+  braid = braid_of(text)
+  labels = fixes_for(text, braid, problems_in(braid)[1]).map(fix => fix.label)
+  expect labels.filter(label => label.starts_with("Leave")) == ["Leave out Xan on line 9"]
+}
+
 test "a gap's line goes in its own day, and doesn't take another line's notes" {
   text = trip(
     "20-21 Everyone at Zoo with all\n- Supper\n\n- Teeth\nTuesday\n8-9 Everyone at Zoo with all"
