@@ -1,4 +1,4 @@
-import ./generated { Trip }
+import ./generated { Trip, adult_names }
 import ./trips { braid_of, example, trip }
 
 // Each fix for the first problem, with the line that it writes.
@@ -86,6 +86,46 @@ test "a change of adults leaves every line's times, places and children alone" (
       expect without_adults(braid_of(fix.text).plan) == without_adults(braid.plan)
     }
   }
+}
+
+test "a change to a line does what it says, and leaves nobody worse off" (generated: Trip) {
+  text = generated.with_at_most(4).typed()
+  braid = braid_of(text)
+  for problem in problems_in(braid) {
+    for fix in fixes_for(text, braid, problem) {
+      // A new line is only begun, and the teacher finishes it.
+      if lines_of(fix.text).size != lines_of(text).size { continue }
+
+      after = braid_of(fix.text)
+      expect troubles_by_minute(braid).has_all(troubles_by_minute(after))
+      (old_line, new_line) = (line_in(braid.plan, fix), line_in(after.plan, fix))
+      for adult, name in adult_names {
+        is_added = fix.label.contains("Add {name}") or fix.label.contains("for {name}")
+        is_removed = fix.label.contains("Swap {name}") or fix.label.contains("Leave out {name}")
+        expect new_line.adults.has(adult)
+          == (is_added or (old_line.adults.has(adult) and not is_removed))
+      }
+    }
+  }
+}
+
+fn line_in(plan: Plan, fix: Fix) -> Entry {
+  plan.entries.first_where(it => it.line_number == fix.line_number) else panic("it's a timed line")
+}
+
+// A shortage is the children's trouble, and not that of an adult who comes to help.
+fn troubles_by_minute(braid: Braid) -> Set<(Text, Person, Minute)> {
+  var troubles = Set<(Text, Person, Minute)>()
+  for problem in problems_in(braid) {
+    for person in problem.people {
+      if problem.fault is :shortage(_) and person is :adult(_) { continue }
+      for minute in problem.start..problem.end {
+        troubles.add((title_of(problem.fault), person, minute))
+      }
+    }
+  }
+
+  troubles
 }
 
 fn without_adults(plan: Plan) -> List<Entry> {

@@ -28,6 +28,9 @@ pub data Route { there: Distance?, back: Distance? }
 
 pub type Slot = Int where 0 <= it <= 5
 
+// Where a line has its people. "Xan at zoo with Ann" means the same as "Ann at zoo with Xan".
+pub type Order = children_first | adults_first | all_first
+
 // Its people are bits.
 pub data Line {
   start: Slot,
@@ -38,6 +41,7 @@ pub data Line {
   from: Place,
   to: Place,
   is_stay: Bool,
+  order: Order,
 }
 
 pub type Lines = List<Line> where it.size <= 8
@@ -63,6 +67,7 @@ pub data Booking {
   from: Place,
   to: Place,
   is_journey: Bool,
+  order: Order,
 }
 
 // They're in the order that they're typed, which is by day and otherwise any.
@@ -85,6 +90,7 @@ fn Trip.booking(self, line: Line) -> Booking {
     from: if line.is_stay { line.to } else { line.from },
     to: line.to,
     is_journey: not line.is_stay,
+    order: line.order,
   }
 }
 
@@ -160,5 +166,9 @@ pub fn Booking.typed(self) -> Text {
   adults = @adults.map(adult => Text(adult_names[adult])).join(", ")
   place = if @is_journey { "from {@from.name} to {@to.name}" } else { "at {@to.name}" }
   if @children.is_empty() { return "{times} {adults} {place}" }
-  "{times} {children} {place} with {adults}"
+  match @order {
+    :adults_first if not @adults.is_empty() => "{times} {adults} {place} with {children}"
+    :all_first => "{times} {children}, {adults} {place}"
+    else => "{times} {children} {place} with {adults}"
+  }
 }
