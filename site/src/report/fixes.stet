@@ -76,9 +76,18 @@ fn joinings(text: Str, plan: Plan, gap: Band) -> List<Fix> {
     })
 }
 
+// Only what follows "with" is rewritten, which won't do if a child is there or an adult is
+// elsewhere.
 fn restaffed(text: Str, plan: Plan, entry: Entry, adults: [Int], label: Str) -> Fix? {
   names = adults.map(adult => plan.adults[adult]).join(", ")
-  rewritten(text, entry, label, (edit clauses) => clauses.parts["with"] = copy names)
+  fix = try rewritten(text, entry, label, (edit clauses) => clauses.parts["with"] = copy names)
+  entries = read_itinerary(fix.text).plan.entries
+  changed = try entries.first_where(it => it.line_number == entry.line_number)
+  if changed.children.same_as(entry.children) and changed.adults.same_as(Set.of(adults)) {
+    fix
+  } else {
+    none
+  }
 }
 
 // Changes the clauses of an entry's line, and keeps its times and its note as they were typed.
@@ -95,8 +104,12 @@ fn rewritten(text: Str, entry: Entry, label: Str, change: fn(edit Clauses)) -> F
   Fix { label: "{label} on line {line_number}", text: lines.join("\n"), line_number }
 }
 
-// What's wrong with an itinerary, in a form that can be compared with another version of it.
-data Harm { mistakes: Int, missing_adult_minutes: Int, others: Set<(Text, Minute, Person)> }
+// A time for which somebody has a problem. A shortage weighs as much as the adults that it lacks.
+data Spell { start: Minute, end: Minute, weight: Int }
+
+// What's wrong with an itinerary, in a form that can be compared with another version of it. Each
+// person's spells of each sort of problem are in the order that they start.
+data Harm { mistakes: Int, total: Int = 0, spells: Map<(Text, Person), List<Spell>> = Map() }
 
 fn helpful(text: Str, fixes: [Fix]) -> List<Fix> {
   before = harm_in(text)
@@ -105,25 +118,38 @@ fn helpful(text: Str, fixes: [Fix]) -> List<Fix> {
 
     // A line that lost a misspelled name has fewer mistakes, but isn't better for it.
     after.mistakes == before.mistakes
-      and after.missing_adult_minutes <= before.missing_adult_minutes
-      and before.others.has_all(after.others)
-      and after != before
+      and after.total < before.total
+      and after.spells.all((whose, spells) => {
+        before.spells.get(whose) is some(known) and spells.all(spell => is_within(spell, known))
+      })
   })
+}
+
+// Whether every minute of a spell was at least as bad already.
+fn is_within(spell: Spell, known: [Spell]) -> Bool {
+  var reached = spell.start
+  for other in known {
+    if other.weight >= spell.weight and other.start <= reached { reached = max(reached, other.end) }
+  }
+
+  reached >= spell.end
 }
 
 fn harm_in(text: Str) -> Harm {
   reading = read_itinerary(text)
   braid = Braid(reading.plan)
-  var harm = Harm { mistakes: reading.mistakes.size, missing_adult_minutes: 0, others: Set() }
+  var harm = Harm { mistakes: reading.mistakes.size }
   for problem in problems_in(braid) {
     band = braid.bands[problem.band]
-    if problem.fault is :shortage(_) {
-      missing = adults_needed(braid.plan, band) - band.party.adults.size
-      harm.missing_adult_minutes += missing * (band.end - band.start)
-    } else {
-      harm.others.extend(
-        problem.people.map(it => (Text(title_of(problem.fault)), problem.start, it))
-      )
+    is_shortage = problem.fault is :shortage(_)
+    weight = if is_shortage { adults_needed(braid.plan, band) - band.party.adults.size } else { 1 }
+    for person in problem.people {
+      // An adult who comes to help with a shortage is no worse off for it.
+      if is_shortage and person is :adult(_) { continue }
+      whose = (Text(title_of(problem.fault)), person)
+      harm.spells.get_or_insert(whose, [])
+        .push(Spell { start: problem.start, end: problem.end, weight })
+      harm.total += weight * (problem.end - problem.start)
     }
   }
 
