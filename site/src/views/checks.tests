@@ -48,6 +48,12 @@ test "a missing travel time is ready to be typed" {
   expect tab.texts(css(".checks h2")) == ["All accounted for"]
 }
 
+test "a gap of more than a day doesn't read as one night" {
+  tab = open_with(trip("20-21 All at Zoo with all\nTuesday\nWednesday\n8-9 All at Zoo with all"))
+  expect tab.texts(css(".checks small")) == ["Monday, 21:00–08:00, 2 days later"]
+  expect tab.texts(css(".gap .when")) == ["21:00–08:00, 2 days later"]
+}
+
 test "a flood of problems is counted in full, but only the first are listed" {
   // Twelve lines at once make 66 pairs that clash.
   tab = open_with(trip("9-10 Everyone at Zoo with all\n".repeat(12)))
