@@ -3,6 +3,12 @@ import ./trips { braid_of, trip }
 expect clock_span(5, 1440 + 450) == "00:05–07:30"
 expect [0, 59, 60, 135].map(duration) == ["0 min", "59 min", "1 h", "2 h 15 min"]
 
+test "spans that start together and end apart never read alike" (minute: u16) {
+  start = Int(minute)
+  spans = List.filled_by(4 * 24, hours => clock_span(start, start + 60 * hours))
+  expect Set.of(spans).size == spans.size
+}
+
 test "children are named in few words" {
   plan = braid_of(trip("")).plan
   expect name_children(plan, [0, 1, 2, 3, 4, 5]) == "Everyone"
