@@ -7,7 +7,19 @@ pub fn clock(minute: Minute) -> Text {
   "{(of_day / 60).zero_pad(2)}:{(of_day % 60).zero_pad(2)}"
 }
 
-pub fn clock_span(start: Minute, end: Minute) -> Text { "{clock(start)}–{clock(end)}" }
+// A night speaks for itself, but a span of a day or more has to say when it ends.
+pub fn clock_span(start: Minute, end: Minute) -> Text {
+  days = if end - start < minutes_in_day { 0 } else { day_of(end) - day_of(start) }
+  "{clock(start)}–{clock(end)}{days_later(days)}"
+}
+
+pub fn days_later(days: Int) -> Text {
+  match days {
+    0 => ""
+    1 => " next day"
+    else => ", {days} days later"
+  }
+}
 
 pub fn duration(minutes: Int) -> Text {
   if minutes < 60 { return "{minutes} min" }

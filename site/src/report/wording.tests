@@ -1,6 +1,7 @@
 import ./trips { braid_of, trip }
 
-expect clock_span(5, 1440 + 450) == "00:05–07:30"
+expect clock_span(1260, 1440 + 450) == "21:00–07:30"
+expect clock_span(5, 1440 + 450) == "00:05–07:30 next day"
 expect [0, 59, 60, 135].map(duration) == ["0 min", "59 min", "1 h", "2 h 15 min"]
 
 test "spans that start together and end apart never read alike" (minute: u16) {

@@ -2,7 +2,7 @@
 import icons { Icon }
 import ../report/days { steps_on, warnings_on }
 import ../report/sheets { Kind, Step, steps_of }
-import ../report/wording { clock, clock_span, count_children, day_name, day_of }
+import ../report/wording { clock, clock_span, count_children, day_name, day_of, days_later }
 import ../rules/whereabouts { numbers_below }
 import ../trip
 
@@ -97,9 +97,8 @@ view StepRow(step: Step, day: Int) {
 // A time that's on another day than the sheet's says so.
 fn when(step: Step, day: Int) -> Text {
   if day_of(step.start) < day { return "Until {clock(step.end)}" }
-  times = if step.start == step.end { clock(step.start) } else { clock_span(step.start, step.end) }
-  if day_of(step.end) > day + 1 { return "{times}, {day_of(step.end) - day} days later" }
-  if day_of(step.end) > day { "{times} next day" } else { times }
+  ending = if step.start == step.end { "" } else { "–{clock(step.end)}" }
+  "{clock(step.start)}{ending}{days_later(day_of(step.end) - day)}"
 }
 
 fn icon_for(kind: Kind) -> icons.Drawing {
