@@ -66,6 +66,7 @@ test "any one problem is listed, underlined and marked" {
     expect tab.texts(css(".checks h2, .checks strong")) == ["1 thing to fix", slip.title]
     expect tab.texts(css(".band.troubled .flag")) == [slip.flag]
     expect tab.count(css(".marker")) == 1
+    expect (tab.count(css(".is-marked")) > 0) == (slip.title != "Unaccounted for")
   }
 }
 

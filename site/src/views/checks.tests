@@ -60,3 +60,8 @@ test "a flood of problems is counted in full, but only the first are listed" {
   expect tab.texts(css(".checks h2, .checks p")) == ["66 things to fix", "And 16 more after these."]
   expect tab.count(css(".checks li")) == 50
 }
+
+test "every line that isn't understood is listed" {
+  tab = open_with(trip("Lunch\n9-10 Everyone at Zoo with all\nTea"))
+  expect tab.texts(css(".checks small")) == ["Line 8", "Line 10"]
+}

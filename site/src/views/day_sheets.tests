@@ -102,3 +102,22 @@ test "time off that lasts beyond the next day says so" {
   tab.click("Day sheets")
   expect tab.texts(css(".step-rest time")) == ["10:00–08:00, 2 days later", "10:00–08:00 next day"]
 }
+
+test "a sheet has every warning, note and travel time, and marks children who come from nobody" {
+  tab = open_with(trip("""
+    9-10 Xan at Park
+    10:10-11 Everyone at Zoo with Xan: lions
+    - Ann has an inhaler.
+    """))
+  tab.click("Day sheets")
+  tab.click("Xan")
+  expect tab.texts(css(".draft p")) == [
+    "Draft: the itinerary has 4 things to fix.",
+    "10:10–10:20 Xan can't reach Zoo by 10:10. It's 20 min from Park, leaving at 10:00.",
+    "10:20–11:00 6 children at Zoo with only Xan. That needs 2 adults.",
+  ]
+  expect tab.texts(css(".step-travel"))
+    == ["10:00–10:20 Make your own way from Park to Zoo It takes 20 min."]
+  expect tab.texts(css(".unsafe strong")) == ["Receive 6 children from nobody"]
+  expect tab.texts(css(".note")) == ["lions", "Ann has an inhaler."]
+}

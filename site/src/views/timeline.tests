@@ -108,3 +108,10 @@ test "at a split, a group's stripes run from its old band to its new one" {
   expect above.size == 3 and stripe_starts(tab, ".crossing .tone-1") == above
   expect below.size == 3 and below.all(x => path.contains(" {x.to_fixed(1)} 40h"))
 }
+
+test "a band says “All” only if every adult is there" {
+  tab = open_with(
+    trip("Adults: Al\n9-10 Everyone at Zoo with all\n10-11 Everyone at Zoo with all except Al")
+  )
+  expect tab.texts(css(".words .adults")) == ["All 4 adults", "Xan, Yas and Zed"]
+}
