@@ -148,3 +148,9 @@ test "every fix for a gap can be read, and closes that gap" (generated: Trip) {
     }
   }
 }
+
+test "a flood of clashes makes one spell for each person, so fixes stay quick to compare" {
+  harm = harm_in(trip("9-10 Everyone at Zoo with all\n".repeat(12)))
+  expect harm.spells.values()
+    == List.filled(9, List.filled(1, Spell { start: 540, end: 600, weight: 1 }))
+}
