@@ -108,7 +108,7 @@ fn rewritten(text: Str, entry: Entry, label: Str, change: fn(edit Clauses)) -> F
 data Spell { start: Minute, end: Minute, weight: Int }
 
 // What's wrong with an itinerary, in a form that can be compared with another version of it. Each
-// person's spells of each sort of problem are in the order that they start.
+// person's spells of each sort of problem are in order, and joined up where they meet.
 data Harm { mistakes: Int, total: Int = 0, spells: Map<(Text, Person), List<Spell>> = Map() }
 
 fn helpful(text: Str, fixes: [Fix]) -> List<Fix> {
@@ -146,9 +146,13 @@ fn harm_in(text: Str) -> Harm {
     for person in problem.people {
       // An adult who comes to help with a shortage is no worse off for it.
       if is_shortage and person is :adult(_) { continue }
-      whose = (Text(title_of(problem.fault)), person)
-      harm.spells.get_or_insert(whose, [])
-        .push(Spell { start: problem.start, end: problem.end, weight })
+      edit spells = harm.spells.get_or_insert((Text(title_of(problem.fault)), person), [])
+      if edit spells.last() is some(last) and last.weight == weight and problem.start <= last.end {
+        last.end = max(last.end, problem.end)
+      } else {
+        spells.push(Spell { start: problem.start, end: problem.end, weight })
+      }
+
       harm.total += weight * (problem.end - problem.start)
     }
   }
