@@ -66,8 +66,10 @@ pub fn arrival(plan: Plan, index: Int, person: Person) -> Minute {
   for position in 0..index {
     // `arrived` is when they got to the entry that they'd come from, if this one were theirs.
     invariant last == previous_entry(plan, position, person)
-    invariant 0 <= arrived <= (most_days + 1 + 2 * position) * minutes_in_day
     invariant if last is some(found) { is_earliest(plan, found, person, arrived) }
+
+    // Each entry adds at most two travel times, so a delay can't overflow.
+    invariant 0 <= arrived <= (most_days + 1 + 2 * position) * minutes_in_day
 
     entry = plan.entries[position]
     if not entry.lists(person) { continue }
@@ -235,8 +237,6 @@ pub proof fn punctual_adult_counts(plan: Plan, index: Int, adult: Int, minute: M
 
   if previous_entry(plan, index, :adult(adult)) is some(earlier) {
     punctual_adult_counts(plan, earlier, adult, plan.entries[earlier].start)
-    prove can_reach(plan, earlier, :adult(adult), plan.entries[earlier].start)
-    prove has_time_for(plan, index, :adult(adult))
   }
 
   prove can_reach(plan, index, :adult(adult), plan.entries[index].start)
