@@ -29,6 +29,29 @@ It's written in Stet, whose pages are experimental. It has been tried only in Ch
     stet test --thorough --scripts    # needs Node 22.15 or later, and Chromium
     stet release                      # writes the site to site/dist
 
+## Open questions for the owner
+
+The brief doesn't settle these. Each says what the page does today, and the alternative.
+
+1. **Should a sheet warn of its children's problems?** It warns only of those that name its adult.
+   If children can't reach their next stop, their adult's sheet says "Draft" and "Hand over 3
+   children to Zed", though Zed is 20 minutes away. It could list every problem of the children on
+   it.
+2. **When does a trip start and end?** It runs from its first line to its last. So one that stops at
+   the hostel, or whose last day has a heading and no lines, can read "All accounted for", and a
+   briefing for adults before the first line for children is a gap. The text could say when it ends.
+3. **Should something that's never used be flagged?** A group with no children isn't, and nor is a
+   travel time for a place that nobody visits. So a misspelled way back silently takes the time of
+   the way there. Flagging them would nag while a trip is half typed.
+4. **Is "15:30-4:30" a night?** It's read as one, as "21-8" is, which could hide a night that has no
+   line. A night could be made to say "am" or have a leading zero.
+5. **Should a printed timeline say "Draft"?** It shows the problems, but unlike a sheet, it doesn't
+   say that some lines weren't understood.
+6. **Are the limits too high?** Within them, 960 children in 975 lines took about 15 seconds to
+   check, and 1,000 lines that all clash took a minute, as they would at each reload. With 120
+   children and 22 adults, a Fix… menu took 6 seconds. Open refuses a file over 200 KB, though Save
+   can write one.
+
 ## The rules that it keeps
 
 These are proved for every plan, in [site/src/rules](site/src/rules) and
@@ -43,8 +66,9 @@ stop at the lists of bands, problems and steps that the views are given.
   flagged as a gap, and anyone who is in two lines as a clash.
 - **Head counts survive every split and merge.** The bands at any minute add up to all the children.
   As many leave a band, and enter it, as it holds, except at the trip's two ends.
-- **An adult counts toward only one group at a time,** and just when they could have got there by way of
-  all their earlier lines. A travel time that nobody gave is taken as nothing here, and is flagged.
+- **An adult counts toward only one group at a time,** and and just when they could have got there
+  by way of their earlier lines. A travel time that nobody gave is taken as nothing here, and is
+  flagged.
 - **Too few adults is flagged,** at every minute that a line has more children than its ratio allows
   for the adults who count. A stay has its place's ratio if there is one, and a journey always has
   the trip's. So children can do without an adult only while they stay at a place that needs none.
@@ -61,17 +85,19 @@ stop at the lists of bands, problems and steps that the views are given.
   last midnight is on the last day's. These proofs, and those of the steps, are about calls that
   return.
 
-The proofs rely on a plan's lines being in order, its lines and people within the limits, its groups having
-only its own children, and its own ratio not being "none". That's checked at run time, as it's made.
+The proofs rely on a plan's lines being in order, its lines and people within the limits, its groups
+having only its own children, and its own ratio not being "none". That's checked at run time, as
+it's made.
 
 These are only tested:
 
 - Reading the text, which includes matching names and places, working out where a journey starts,
-  and giving each day a sheet. Generated trips are typed out and read back, and the rest has examples.
+  and giving each day a sheet. Generated trips are typed out and read back, and the rest has
+  examples.
 - That an unsound plan gets no more problems than it should. Every kind is compared with a plain
   model, on generated trips that have place ratios, one-way travel times, nights and several days.
-- The wording and order of problems and steps. The model checks whom a hand-over names, whether it's
-  marked unsafe, and the moves that an adult makes alone.
+- The wording and order of problems and steps. The model checks the children and adults whom a
+  hand-over names, whether it's marked unsafe, and the moves that an adult makes alone.
 - That the page shows those lists, and says "All accounted for" only if there's no problem and every
   line was understood. Each kind of problem is tried alone, in the checks, timeline and sheets.
 - The drawing, the suggested fixes, saving, printing and everything else that the page does.
@@ -83,7 +109,8 @@ These are only tested:
 - Each line is a group of its own. Two lines at one place don't share their adults.
 - Somebody who is in two lines stays with the one that began first, or was written first.
 - An adult who is late for a stay counts from when they arrive. One who is late for a journey has
-  missed it, and follows by themselves. They stay late for the lines after it until they've caught up.
+  missed it, and follows by themselves. They stay late for the lines after it until they've caught
+  up.
 - Children who can't arrive in time are flagged, but are drawn where their line says.
 - A time that lacks the other end's am or pm is the nearer of the two that it could be, so "8pm-9" is
   an hour. If that would move a time with a leading zero, as in "09:00-10pm", the line is flagged.
@@ -91,7 +118,10 @@ These are only tested:
 - The ratio is 1:8 unless the text says otherwise. A place's own ratio doesn't apply to journeys.
 - Any words can follow a day's name. A heading is flagged if it has a timed line in it that names
   somebody on the trip, or if it follows a list that ends in a comma, as a child called Sunday would.
-- A sheet warns of the problems that name its adult. Any other, such as a gap, only makes it a draft.
+- Words that can't be placed are flagged, as in "Trip ratio: 1:4" or "4 boys 10 girls". So is a name
+  that may not be one person, such as "Ann; Bo" or "2 parents". Any other comma starts a new name.
+- A change to a line is offered as a fix only if nobody is worse off at any minute. A new line is
+  only begun, for the teacher to finish.
 - The timeline is in order but not to scale, so that a short walk still has room for its label.
 - It keeps one trip at a time, of up to 100 days, 1,000 people and 1,000 timed lines. A long text is
   checked when the typing pauses: 120 children and 330 lines took about a third of a second.
@@ -101,7 +131,8 @@ These are only tested:
 In site/src, `reading/` turns text into a plan, `rules/` weaves that into bands and finds their
 faults, `report/` puts them into words, sheets and fixes, and `drawing/` lays them out. None of those
 has any state. `document.stet` holds the text, `trip.stet` derives the rest, and `views/` shows it.
-`rules/soundness.stet` and `report/model.tests` state the rules again on purpose, as checks on the code.
+`rules/soundness.stet` and `report/model.tests` state the rules again on purpose, as checks on the
+code.
 
 It uses Stet's look, code field, panes, tabs, menus, dialog, toasts, tooltips, file button and icons.
 It leaves three parts that might have fitted. `data_table` is for rows to sort and filter, and a day
