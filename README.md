@@ -66,7 +66,7 @@ stop at the lists of bands, problems and steps that the views are given.
   flagged as a gap, and anyone who is in two lines as a clash.
 - **Head counts survive every split and merge.** The bands at any minute add up to all the children.
   As many leave a band, and enter it, as it holds, except at the trip's two ends.
-- **An adult counts toward only one group at a time,** and and just when they could have got there
+- **An adult counts toward only one group at a time,** and just when they could have got there
   by way of their earlier lines. A travel time that nobody gave is taken as nothing here, and is
   flagged.
 - **Too few adults is flagged,** at every minute that a line has more children than its ratio allows
