@@ -17,6 +17,11 @@ pub const heading = """
 // The lines go below the heading, and so start at number 8.
 pub fn trip(lines: Str) -> Text { "{heading}\n{lines}" }
 
+// A trip with one group and no travel times, whose lines start at number 4.
+pub fn small_trip(lines: Str) -> Text {
+  "Adults: Yan, Zed, Wes\nGroup Owls: Ann, Bo, Cy\nMonday\n{lines}"
+}
+
 pub fn braid_of(text: Str) -> Braid {
   reading = read_itinerary(text)
   expect reading.mistakes == []

@@ -1,6 +1,6 @@
-import test_tabs { css }
+import test_tabs { BrowserTab, css }
 import ../pages { open_with }
-import ../report/trips { trip }
+import ../report/trips { small_trip, trip }
 
 with test_tabs
 
@@ -120,4 +120,48 @@ test "a sheet has every warning, note and travel time, and marks children who co
     == ["10:00–10:20 Make your own way from Park to Zoo It takes 20 min."]
   expect tab.texts(css(".unsafe strong")) == ["Receive 6 children from nobody"]
   expect tab.texts(css(".note")) == ["lions", "Ann has an inhaler."]
+}
+
+const one_to_fix = "Draft: the itinerary has 1 thing to fix."
+
+fn draft_of(tab: BrowserTab, adult: Str) -> List<Text> {
+  tab.texts(css(".sheet[aria-label^={adult}] .draft p"))
+}
+
+test "children who can't arrive in time are on the sheets of their giver and their taker" {
+  tab = open_with(small_trip("""
+    Group Bats: Di
+    Travel Museum to Park: 20 min
+    9:00-10:00 Owls at Museum with Yan
+    10:00-11:00 Owls at Park with Zed
+    9:00-11:00 Bats at Museum with Wes
+    """))
+  tab.click("Day sheets")
+  late = "10:00–10:20 Owls can't reach Park by 10:00. It's 20 min from Museum, leaving at 10:00."
+  expect draft_of(tab, "Yan") == [one_to_fix, late]
+  expect draft_of(tab, "Zed") == [one_to_fix, late]
+  expect draft_of(tab, "Wes") == [one_to_fix]
+}
+
+test "a gap is on the sheets of the adults on either side of it, and not of a later one" {
+  tab = open_with(small_trip("""
+    9:00-10:00 Owls at Museum with Yan
+    10:30-11:00 Owls at Museum with Zed
+    11:00-12:00 Owls at Museum with Wes
+    """))
+  tab.click("Day sheets")
+  gap = "10:00–10:30 Nothing is planned for Owls."
+  expect draft_of(tab, "Yan") == [one_to_fix, gap]
+  expect draft_of(tab, "Zed") == [one_to_fix, gap]
+  expect draft_of(tab, "Wes") == [one_to_fix]
+}
+
+test "a child's clash is on the sheets of both lines' adults" {
+  tab = open_with(
+    small_trip("9:00-11:00 Owls at Museum with Yan\n10:00-10:30 Ann at Museum with Zed")
+  )
+  tab.click("Day sheets")
+  clash = "10:00–10:30 Ann can't be both at Museum (line 4) and at Museum (line 5)."
+  expect draft_of(tab, "Yan") == [one_to_fix, clash]
+  expect draft_of(tab, "Zed") == [one_to_fix, clash]
 }
