@@ -34,7 +34,7 @@ pub fn warnings_on(plan: Plan, problems: [Problem], adult: Int, day: Int) -> Lis
   claim every problem in problems {
     if 0 <= problem.start < problem.end {
       result.has(problem)
-        == (problem.people.has(:adult(adult))
+        == (is_concerned(plan, adult, problem)
           and reaches_sheet(plan, problem.start, problem.end, day))
     }
   }
@@ -60,6 +60,17 @@ fn sheet_for(plan: Plan, minute: Minute) -> Int {
   claim if minute >= 0 and not plan.days.is_empty() { 0 <= result < plan.days.size }
 
   min(day_of(minute), plan.days.size - 1)
+}
+
+// The problem names the adult, or it names a child on one of their lines, and the two have a moment
+// in common, which may be where one ends and the other starts. A line that the adult can't get to
+// is still theirs.
+spec fn is_concerned(plan: Plan, adult: Int, problem: Problem) -> Bool {
+  problem.people.has(:adult(adult)) or any entry in plan.entries {
+    entry.adults.has(adult)
+      and max(entry.start, problem.start) <= min(entry.end, problem.end)
+      and any child in entry.children { problem.people.has(:child(child)) }
+  }
 }
 
 spec fn is_on_sheet(plan: Plan, minute: Minute, day: Int) -> Bool {

@@ -20,20 +20,42 @@ test "a problem that ends or starts at midnight is on only one sheet" {
 test "each sheet warns of just the model's problems for that adult and day" (generated: Trip) {
   braid = braid_of(generated.typed())
   problems = problems_in(braid)
-  findings = Model(generated).findings()
+  model = Model(generated)
+  findings = model.whole_findings()
   last_day = braid.plan.days.size - 1
   for adult in 0..3 {
     for day in 0..=last_day {
       expected = findings.filter(it => {
-        it.adults.has(adult)
+        model.warns(adult, it)
           and it.end > day * 1440
           and (it.start < (day + 1) * 1440 or day == last_day)
       })
 
       warnings = warnings_on(braid.plan, problems, adult, day)
-      expect Set.of(
-        warnings.map(it => (Text(title_of(it.fault)), braid.bands[it.band].party.entry))
-      ) == Set.of(expected.map(it => (it.title, it.line)))
+      expect warnings == problems.filter(problem => warnings.has(problem))
+      found = warnings.map(it => {
+        (it.start, it.end, Text(title_of(it.fault)), braid.bands[it.band].party.entry else -1)
+      })
+
+      expect found.sorted()
+        == expected.map(it => (it.start, it.end, it.title, it.line else -1)).sorted()
+    }
+  }
+}
+
+test "an adult is told why, whenever their children come from nobody or go to nobody" (
+  generated: Trip,
+) {
+  braid = braid_of(generated.typed())
+  problems = problems_in(braid)
+  for adult in 0..3 {
+    var warnings = List<Problem>()
+    for day in 0..braid.plan.days.size { warnings += warnings_on(braid.plan, problems, adult, day) }
+    for step in steps_of(braid, adult).filter(step => step.is_unsafe) {
+      minute = if step.kind is :receive { step.start - 1 } else { step.start }
+      for child in step.children {
+        expect warnings.any(it => it.start <= minute < it.end and it.people.has(:child(child)))
+      }
     }
   }
 }

@@ -106,6 +106,34 @@ pub fn Model.findings(self) -> List<Finding> {
   found
 }
 
+pub fn Model.warns(self, adult: Int, finding: Finding) -> Bool {
+  if finding.adults.has(adult) { return true }
+  for line in @lines.filter(line => line.adults.has(adult)) {
+    if not line.children.any(child => finding.children.has(child)) { continue }
+
+    // A problem meets a line if it has the minute before it or the minute after it.
+    for minute in line.start - 1..=line.end {
+      if finding.start <= minute < finding.end { return true }
+    }
+  }
+
+  false
+}
+
+// Joins up the minutes of each gap or shortage, for as long as it has the same people.
+pub fn Model.whole_findings(self) -> List<Finding> {
+  var whole = List<Finding>()
+  for finding in @findings() {
+    if edit whole.last() is some(last) and finding == (Finding { ..last, start: last.end, end: last.end + 1 }) {
+      last.end += 1
+    } else {
+      whole.push(finding)
+    }
+  }
+
+  whole
+}
+
 fn Model.gaps(self) -> List<Finding> {
   var found = List<Finding>()
   for minute in @first_minute()..@end_minute() {
