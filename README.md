@@ -33,10 +33,6 @@ It's written in Stet, whose pages are experimental. It has been tried only in Ch
 
 The brief doesn't settle these. Each says what the page does today, and the alternative.
 
-1. **Should a sheet warn of its children's problems?** It warns only of those that name its adult.
-   If children can't reach their next stop, their adult's sheet says "Draft" and "Hand over 3
-   children to Zed", though Zed is 20 minutes away. It could list every problem of the children on
-   it.
 2. **When does a trip start and end?** It runs from its first line to its last. So one that stops at
    the hostel, or whose last day has a heading and no lines, can read "All accounted for", and a
    briefing for adults before the first line for children is a gap. The text could say when it ends.
@@ -80,10 +76,12 @@ stop at the lists of bands, problems and steps that the views are given.
 - **No hand-over is left out or made up.** An adult's steps have a child received at just the minutes
   when they come into that adult's care, and handed over at just those when they leave it. The
   duties have just the children who are in their care.
-- **Each step and warning is on the right day's sheet.** A hand-over is on that of its day. A duty,
-  or a problem that names the adult, is on that of each day that it touches. What comes after the
-  last midnight is on the last day's. These proofs, and those of the steps, are about calls that
-  return.
+- **An adult's sheets warn of their own problems and their children's, and of no other.** That's
+  each problem that names them, or that names a child on one of their lines during it or at either
+  end. A line that they can't get to is still theirs.
+- **Each step and warning is on the right day's sheet.** A hand-over is on that of its day. A duty
+  or a warning is on that of each day that it touches. What comes after the last midnight is on the
+  last day's. These proofs, and those of the steps and warnings, are about calls that return.
 
 The proofs rely on a plan's lines being in order, its lines and people within the limits, its groups
 having only its own children, and its own ratio not being "none". That's checked at run time, as

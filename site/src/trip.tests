@@ -5,56 +5,63 @@ import ./report/trips { trip }
 with test_tabs
 
 // Each of these trips has just one thing wrong with it, so nothing else can hide its being dropped.
-data Slip { lines: Str, title: Str, flag: Str, is_about_xan: Bool = true }
+// `warned` names the adults whose sheets list it.
+data Slip { lines: Str, title: Str, flag: Str, warned: Str }
 
 const slips = [
   Slip {
     lines: "9-10 All except Flo at Zoo with all",
     title: "Unaccounted for",
     flag: "No line covers this time",
-    is_about_xan: false,
+    warned: "",
   },
   Slip {
     lines: "Ratio at Zoo: none\n9-10 All at Zoo\n10-10:20 All to Park with Xan",
     title: "Too few adults",
     flag: "Needs 2 adults, has 1",
+    warned: "Xan",
   },
   Slip {
     lines: "9-10 All at Zoo with Yas, Zed\n9-10 Bo at Zoo with Xan",
     title: "Two places at once",
     flag: "Bo: also at Zoo until 10:00",
-    is_about_xan: false,
+    warned: "Xan Yas Zed",
   },
   Slip {
     lines: "9-10 All at Zoo with all\n9:30-10 Xan at Zoo",
     title: "Two places at once",
     flag: "Xan: also at Zoo until 10:00",
+    warned: "Xan",
   },
   Slip {
     lines: "9-10 All at Zoo with Xan, Yas\n10-11 Owls at Park with Zed\n10-11 Bats at Zoo with Xan",
     title: "Can't get there in time",
     flag: "Owls can't reach Park until 10:20",
-    is_about_xan: false,
+    warned: "Xan Yas Zed",
   },
   Slip {
     lines: "9-11 All at Zoo with Yas, Zed\n9-10 Xan at Zoo\n10:19-11 Xan at Park",
     title: "Can't get there in time",
     flag: "Xan can't reach Park until 10:20",
+    warned: "Xan",
   },
   Slip {
     lines: "9-9:19 All from Zoo to Park with all",
     title: "Journey too short",
     flag: "Takes 20 min, has 19 min",
+    warned: "Xan Yas Zed",
   },
   Slip {
     lines: "9-10 All from Zoo to Pier with all",
     title: "No travel time",
     flag: "How long from Zoo to Pier?",
+    warned: "Xan Yas Zed",
   },
   Slip {
     lines: "9-15 All at Zoo with Yas, Zed\n9-10 Xan at Pier\n14-15 Xan at Zoo",
     title: "No travel time",
     flag: "How long from Pier to Zoo?",
+    warned: "Xan",
   },
 ]
 
@@ -70,14 +77,17 @@ test "any one problem is listed, underlined and marked" {
   }
 }
 
-test "any one problem makes every sheet a draft, and is printed for the adult that it names" {
+test "any one problem makes every sheet a draft, and is printed for the adults whom it concerns" {
   set_time_limit(180s)
   tab = open_with("")
   tab.click("Day sheets")
   for slip in slips {
     tab.type("Itinerary", trip(slip.lines))
     expect tab.count(css(".draft")) == 3
-    expect tab.count(css(".sheet[aria-label^=Xan] .draft b")) == Int(slip.is_about_xan)
+    for adult in ["Xan", "Yas", "Zed"] {
+      expect tab.count(css(".sheet[aria-label^={adult}] .draft b"))
+        == Int(slip.warned.contains(adult))
+    }
   }
 }
 

@@ -1,5 +1,5 @@
 // Which steps and problems go on which day's sheet.
-import ../rules/plan { Minute, Plan, minutes_in_day }
+import ../rules/plan { Entry, Minute, Plan, minutes_in_day }
 import ./problems { Problem }
 import ./sheets { Step }
 import ./wording { day_of }
@@ -28,7 +28,8 @@ pub fn steps_on(plan: Plan, steps: [Step], day: Int) -> List<Step> {
   })
 }
 
-// The problems that an adult is part of, on each sheet that has any of their minutes.
+// An adult's problems and those of the children on their lines, on each sheet that has any of the
+// problem's minutes.
 pub fn warnings_on(plan: Plan, problems: [Problem], adult: Int, day: Int) -> List<Problem> {
   claim every problem in result { problems.has(problem) }
   claim every problem in problems {
@@ -39,7 +40,19 @@ pub fn warnings_on(plan: Plan, problems: [Problem], adult: Int, day: Int) -> Lis
     }
   }
 
-  problems.filter(it => it.people.has(:adult(adult)) and touches(plan, it.start, it.end, day))
+  own_entries = plan.entries.filter(entry => entry.adults.has(adult))
+  problems.filter(problem => {
+    touches(plan, problem.start, problem.end, day)
+      and (problem.people.has(:adult(adult))
+        or own_entries.any(entry => troubles_children_of(entry, problem)))
+  })
+}
+
+// A problem that only meets a line counts, since that's when its children are handed over.
+fn troubles_children_of(entry: Entry, problem: Problem) -> Bool {
+  problem.start <= entry.end
+    and entry.start <= problem.end
+    and problem.people.any(person => person is :child(child) and entry.children.has(child))
 }
 
 fn touches(plan: Plan, start: Minute, end: Minute, day: Int) -> Bool {

@@ -91,7 +91,7 @@ test "a problem after the last midnight is on the last day's sheet" {
   tab.click("Day sheets")
   tab.click("Zed")
   expect tab.texts(css(".draft")) == [
-    "Draft: the itinerary has 2 things to fix. 02:00–08:00 6 children at Zoo with only Zed. That needs 2 adults.",
+    "Draft: the itinerary has 2 things to fix. 21:00–02:00 Everyone can't be both at Zoo (line 8) and at Zoo (line 9). 02:00–08:00 6 children at Zoo with only Zed. That needs 2 adults.",
   ]
 }
 
@@ -113,6 +113,8 @@ test "a sheet has every warning, note and travel time, and marks children who co
   tab.click("Xan")
   expect tab.texts(css(".draft p")) == [
     "Draft: the itinerary has 4 things to fix.",
+    "09:00–10:10 Nothing is planned for Everyone.",
+    "10:10–10:20 6 children at Zoo with no adult. That needs 2 adults.",
     "10:10–10:20 Xan can't reach Zoo by 10:10. It's 20 min from Park, leaving at 10:00.",
     "10:20–11:00 6 children at Zoo with only Xan. That needs 2 adults.",
   ]
