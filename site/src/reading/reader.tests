@@ -1,4 +1,5 @@
 import ../report/generated { Trip }
+import ../report/trips { small_trip }
 
 const heading = """
   Adults: Xan, Yas
@@ -66,6 +67,23 @@ test "a name that begins like am or pm isn't part of the time" {
   reading = with_heading("Group PM2: Amélie\n9-10 PM2 at Zoo\n13-14 Amélie at Zoo")
   expect reading.mistakes == []
   expect reading.plan.entries.map(it => (it.start, it.children.keys())) == [(540, [3]), (780, [3])]
+}
+
+test "an end that may be this evening isn't read as a night" {
+  for times in ["15:30-6:00", "18:00-7:30", "21:00-10:00"] {
+    reading = read_itinerary(small_trip("{times} Owls at Hostel with Yan"))
+    expect reading.plan.entries == [] and reading.mistakes.map(it => it.line_number) == [4]
+  }
+}
+
+test "a night that can't be an evening is read as one" {
+  for (times, end) in [
+    ("15:30-06:00", 1440 + 360), ("18:00-7:30am", 1440 + 450), ("21:00-10am", 1440 + 600),
+    ("21:00-9:00", 1440 + 540), ("21-8", 1440 + 480), ("8pm-9", 1260),
+  ] {
+    reading = read_itinerary(small_trip("{times} Owls at Hostel with Yan"))
+    expect reading.mistakes == [] and reading.plan.entries.map(entry => entry.end) == [end]
+  }
 }
 
 const name_parts = "Am|PM|é|e\u{301}|2|Li|-|'| | walk| go| to|the "
