@@ -92,6 +92,26 @@ test "a span with am or pm at either end is read as it was meant, or else refuse
   }
 }
 
+test "an evening or a night with no am or pm is read just when it can mean only one thing" {
+  for start in 900..1440 by 15 {
+    var meanings = Map<Text, List<Int>>()
+    for end in start + 15..=2160 by 15 {
+      for notation in [Notation.twenty_four, :bare] {
+        // With no am or pm in the span, twelve is noon.
+        if notation is :bare and end / 60 == 24 { continue }
+        line = "{written(start, :twenty_four)}-{written(end, notation)}"
+        meanings.get_or_insert(line, []).push_unique(end)
+      }
+    }
+
+    for line, ends in meanings {
+      found: (Int, Int)? = minutes(line) catch _ { none }
+      expected: (Int, Int)? = if ends.size == 1 { (start, ends[0]) } else { none }
+      expect (line, found) == (line, expected)
+    }
+  }
+}
+
 test "lengths of time" {
   expect ["20", "20 min", "2h", "1h30", "1 Hour 5 minutes"].map(it => read_duration(it))
     == [20, 20, 120, 90, 65]
