@@ -39,8 +39,6 @@ The brief doesn't settle these. Each says what the page does today, and the alte
 3. **Should something that's never used be flagged?** A group with no children isn't, and nor is a
    travel time for a place that nobody visits. So a misspelled way back silently takes the time of
    the way there. Flagging them would nag while a trip is half typed.
-4. **Is "15:30-4:30" a night?** It's read as one, as "21-8" is, which could hide a night that has no
-   line. A night could be made to say "am" or have a leading zero.
 5. **Should a printed timeline say "Draft"?** It shows the problems, but unlike a sheet, it doesn't
    say that some lines weren't understood.
 6. **Are the limits too high?** Within them, 960 children in 975 lines took about 15 seconds to
@@ -112,6 +110,9 @@ These are only tested:
 - Children who can't arrive in time are flagged, but are drawn where their line says.
 - A time that lacks the other end's am or pm is the nearer of the two that it could be, so "8pm-9" is
   an hour. If that would move a time with a leading zero, as in "09:00-10pm", the line is flagged.
+- A span with no am or pm isn't read as a night if its end has no leading zero and could be later the
+  same day, as in "15:30-6:00". It's flagged, with how to write each meaning. Midnight belongs to the
+  next day, so "21:00-12:00" is a night that ends at noon.
 - Only typed travel times count. The page doesn't guess a route by way of another place.
 - The ratio is 1:8 unless the text says otherwise. A place's own ratio doesn't apply to journeys.
 - Any words can follow a day's name. A heading is flagged if it has a timed line in it that names

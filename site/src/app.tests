@@ -74,7 +74,7 @@ test "a whole year group's week is checked and drawn" {
   var text = ""
   for name in groups { text.add("Group {name}: 15\nAdults: Mr {name}, Ms {name}\n") }
   for day in 1..=5 {
-    text.add("Day {day}\n17-9 Everyone at Camp with all\n")
+    text.add("Day {day}\n17-9am Everyone at Camp with all\n")
     for hour in 9..17 {
       for name in groups {
         text.add("{hour}-{hour + 1} Group {name} at Camp with Mr {name}, Ms {name}\n")

@@ -20,6 +20,8 @@ pub fn read_entry(
       :unreadable => "Begin with a start and an end, as in “9:00-10:30”."
       :backward => "This doesn't end after it starts. Use the 24-hour clock, or am and pm."
       :ambiguous => "Give both times an am or pm, or write both on the 24-hour clock."
+      :evening_or_night(times) =>
+        "Write “{times}pm” if this ends the same day, or “{times}am” if it's a night."
     })
 
     return none

@@ -6,6 +6,7 @@ import ./mistakes { Mistake, Mistakes }
 import ./places { Places }
 import ./roster { Roster }
 import ./statements { Statement, runs_on, skips_a_day, statements_in }
+import ./times { with_night_marked }
 
 const default_ratio = Ratio.one_to(8)
 
@@ -151,7 +152,8 @@ fn has_timed_line(heading: Str, roster: Roster) -> Bool {
   var places = Places(), mistakes = Mistakes()
   for at, byte in heading.bytes {
     if not byte.is_digit() { continue }
-    entry = read_entry(heading[at..], 0, roster, edit places, edit mistakes) else continue
+    line = with_night_marked(heading[at..])
+    entry = read_entry(line, 0, roster, edit places, edit mistakes) else continue
     if not (entry.children.is_empty() and entry.adults.is_empty()) { return true }
   }
 

@@ -76,6 +76,13 @@ test "an end that may be this evening isn't read as a night" {
   }
 }
 
+test "a line that may be an evening or a night says how to write each" {
+  expect mistakes_in("15:30-6:00 Owls at Zoo")
+    == [(4, "Write “15:30-6:00pm” if this ends the same day, or “15:30-6:00am” if it's a night.")]
+  entries = with_heading("15:30-6:00pm Owls at Zoo\n15:30-6:00am Owls at Zoo").plan.entries
+  expect entries.map(entry => (entry.start, entry.end)) == [(930, 1080), (930, 1440 + 360)]
+}
+
 test "a night that can't be an evening is read as one" {
   for (times, end) in [
     ("15:30-06:00", 1440 + 360), ("18:00-7:30am", 1440 + 450), ("21:00-10am", 1440 + 600),
@@ -242,6 +249,7 @@ test "no heading hides a timed line that names anybody on the trip" {
         "9-10 Owls at Zoo",
         "9:30am to 11 Owlz to Park with Xan",
         "09.00–10.00 Bo, Di at Zoo",
+        "19-8 Owls at Zoo",
       ] {
         expect mistakes_in("{day}{between}{line}").map(mistake => mistake.0) == [4]
       }

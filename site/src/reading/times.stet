@@ -14,7 +14,8 @@ const earliest_night = 15 * 60
 pub data Span { start: Int, end: Int }
   where 0 <= start < minutes_in_day and start < end <= minutes_in_day + noon
 
-pub type SpanError = unreadable | backward | ambiguous
+// `times` are as they were typed, and need only an am or a pm after them.
+pub type SpanError = unreadable | backward | ambiguous | evening_or_night(times: Text)
 
 // Reads the "9:00-10:30" at the start of a line, and returns the rest of the line too.
 pub fn read_span(line: Str) -> (Span, Str) {
@@ -35,9 +36,27 @@ pub fn read_span(line: Str) -> (Span, Str) {
     end = second.twelve_hours_off()
   }
 
-  if start >= earliest_night and end <= noon { end += minutes_in_day }
+  if start >= earliest_night and end <= noon {
+    // "15:30-6:00" may well end at 18:00, and as a night it would hide one that has no line.
+    is_bare = not (first.has_suffix or second.has_suffix or second.has_leading_zero)
+    if is_bare and start < end + noon < minutes_in_day {
+      fail SpanError.evening_or_night(line.trim_suffix(rest))
+    }
+
+    end += minutes_in_day
+  }
+
   if end <= start or start >= minutes_in_day { fail SpanError.backward }
   (Span { start, end }, rest)
+}
+
+// Adds an am to a line's times, if they could otherwise be an evening or a night.
+pub fn with_night_marked(line: Str) -> Text {
+  _ = read_span(line) catch error {
+    if error is :evening_or_night(times) { return "{times}am{line.trim_prefix(times)}" }
+  }
+
+  line
 }
 
 data Time { minutes: Int, has_suffix: Bool, has_leading_zero: Bool }

@@ -3,7 +3,7 @@
 import ../reading/phrases { Clauses, clauses_of, tidy }
 import ../reading/reader { read_itinerary }
 import ../reading/statements { statements_in }
-import ../reading/times { read_span }
+import ../reading/times { read_span, with_night_marked }
 import ../rules/braid { Band, Braid }
 import ../rules/faults { adults_needed }
 import ../rules/plan { Entry, Minute, Person, Plan }
@@ -171,7 +171,7 @@ fn fill_gap(text: Str, plan: Plan, gap: Band) -> Fix? {
   }
 
   who = name_children(plan, gap.party.children)
-  line = "{clock(gap.start)}-{clock(gap.end)} {who} at {place}"
+  line = with_night_marked("{clock(gap.start)}-{clock(gap.end)} {who} at {place}")
   (span, _) = read_span(line) catch _ { return none }
   if span.end - span.start != gap.end - gap.start { return none }
   inserted(text, try place_in_day(text, plan, gap.start), line, "Add a line for {who} at {place}")

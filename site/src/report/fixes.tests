@@ -68,6 +68,11 @@ test "a gap's line goes in its own day, and doesn't take another line's notes" {
   expect lines_of(fix.text)[10..13] == ["- Teeth", "21:00-08:00 Everyone at Zoo", "Tuesday"]
 }
 
+test "a gap's line says am where its night could be taken for an evening" {
+  expect offers(trip("20-21 All at Zoo with all\nTuesday\n10-11 All at Zoo with all"))
+    == [("Add a line for Everyone at Zoo", "21:00-10:00am Everyone at Zoo")]
+}
+
 test "a gap that no one line could fill has no fix" {
   expect offers(trip("20-21 All at Zoo with all\nDay 2\nDay 3\n8-9 All at Zoo with all")) == []
 }

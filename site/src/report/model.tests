@@ -124,7 +124,8 @@ pub fn Model.warns(self, adult: Int, finding: Finding) -> Bool {
 pub fn Model.whole_findings(self) -> List<Finding> {
   var whole = List<Finding>()
   for finding in @findings() {
-    if edit whole.last() is some(last) and finding == (Finding { ..last, start: last.end, end: last.end + 1 }) {
+    if edit whole.last() is some(last)
+        and finding == (Finding { ..last, start: last.end, end: last.end + 1 }) {
       last.end += 1
     } else {
       whole.push(finding)

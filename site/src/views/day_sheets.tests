@@ -7,9 +7,9 @@ with test_tabs
 const two_days = """
   Trip: Sleepover
   18-19 Everyone at Zoo with Xan, Yas: supper
-  19-8 Owls at Zoo with Xan
+  19-08 Owls at Zoo with Xan
   - Ann sleepwalks.
-  19-8 Bats at Zoo with Zed
+  19-08 Bats at Zoo with Zed
   Tuesday
   8-9 Everyone at Zoo with Yas, Zed
   """

@@ -42,7 +42,7 @@ const topics = [
   Topic {
     title: "Nights",
     sample: "18:00-08:00 Everyone at Home\n# A line like this one is ignored.",
-    explanation: "A line that starts at 15:00 or later can end the next morning. One that starts after midnight goes under the next day.",
+    explanation: "A line that starts at 15:00 or later can end the next morning. If its end could be the same evening, as in 18:00-7:30, write 07:30 or 7:30am for a night, and 19:30 or 7:30pm for the evening. A line that starts after midnight goes under the next day.",
   },
 ]
 
