@@ -1,7 +1,7 @@
 import ../reading/reader { read_itinerary }
 import ../report/generated { Trip }
 import ../report/problems { problems_in }
-import ../report/trips { braid_of, example, trip }
+import ../report/trips { braid_for, braid_of, example, trip }
 import ../rules/whereabouts { numbers_below }
 import ./lanes { arrange, full_width }
 
@@ -17,7 +17,7 @@ test "groups part to either side, and keep their sides" {
 }
 
 test "cards stay in the drawing, and never overlap" (generated: Trip) {
-  cards = arrange(braid_of(generated.typed())).cards.values()
+  cards = arrange(braid_for(generated)).cards.values()
   for position, card in cards {
     expect 0.0 <= card.left and card.left + card.width <= full_width
     for other in cards[..position] {
@@ -63,7 +63,7 @@ test "whatever slips are made in the example, every child and problem is drawn" 
 }
 
 test "each child's thread is unbroken from the top to the bottom" (generated: Trip) {
-  braid = braid_of(generated.typed())
+  braid = braid_for(generated)
   lanes = arrange(braid)
   woven = weave(braid, lanes)
   for child in 0..6 {

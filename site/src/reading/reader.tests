@@ -1,14 +1,17 @@
 import ../report/generated { Trip }
 import ../report/trips { small_trip }
 
-const heading = """
-  Adults: Xan, Yas
-  Group Owls: Ann, Bo, Cy
-  Travel Zoo to the Park: 20 min
-  """
-
 // The lines start at number 4.
-fn with_heading(lines: Str) -> Reading { read_itinerary("{heading}\n{lines}") }
+fn with_heading(lines: Str) -> Reading {
+  read_itinerary("Adults: Xan, Yas\nGroup Owls: Ann, Bo, Cy\n\n{lines}")
+}
+
+// The same, with a travel time in line 3.
+fn with_travel(lines: Str) -> Reading {
+  read_itinerary(
+    "Adults: Xan, Yas\nGroup Owls: Ann, Bo, Cy\nTravel Zoo to the Park: 20 min\n{lines}"
+  )
+}
 
 fn mistakes_in(lines: Str) -> List<(Int, Text)> {
   with_heading(lines).mistakes.map(mistake => (mistake.line_number, mistake.message))
@@ -17,10 +20,11 @@ fn mistakes_in(lines: Str) -> List<(Int, Text)> {
 expect read_itinerary("") == Reading { plan: Plan {}, mistakes: [] }
 
 test "a stay has its times, people, place and notes" {
-  reading =
-    with_heading("Day 1\nDay 2\n21:00-7:00 Owls except Bo at ZOO with Yas: owls: big\n- Shh")
+  reading = with_heading(
+    "9-10 Xan at the Zoo\nDay 2\n21:00-7:00 Owls except Bo at ZOO with Yas: owls: big\n- Shh"
+  )
   expect reading.mistakes == [] and reading.plan.days == ["Day 1", "Day 2"]
-  expect reading.plan.entries == [
+  expect reading.plan.entries[1..] == [
     Entry {
       start: 1440 + 21 * 60,
       end: 2880 + 7 * 60,
@@ -35,7 +39,7 @@ test "a stay has its times, people, place and notes" {
 }
 
 test "a journey starts where most of its children were, whatever order the lines are in" {
-  plan = with_heading("""
+  plan = with_travel("""
     10-11 Owls walk to Pier with Xan
     9-10 Ann at Zoo with Xan, Yas
     9-10 Bo, Cy at park
@@ -127,8 +131,13 @@ test "a day that's skipped or repeated is a mistake, since a night would otherwi
 }
 
 test "the way back can have a travel time of its own" {
-  plan = with_heading("Travel Park to Zoo: 35").plan
+  plan = with_travel("Travel Park to Zoo: 35").plan
   expect plan.travel_time("Zoo", "Park") == 20 and plan.travel_time("Park", "Zoo") == 35
+}
+
+test "a second travel time for a route is a mistake" {
+  reading = with_travel("Travel zoo to park: 5\n9-10 Owls from Zoo to Park")
+  expect reading.mistakes.map(mistake => mistake.line_number) == [4]
 }
 
 test "ratios" {
@@ -178,7 +187,7 @@ test "nothing is dropped without a word" {
   for line in [
     "Lunch", "9:00 Owls at Zoo", "10-9 Owls at Zoo", "9-10 Owls", "9-10 at Zoo", "9-10 Owls at",
     "9-10 Cats at Zoo", "9-10 Owls to Zoo", "- A note", "Travel Zoo: 5", "Travel Zoo to Pier:",
-    "Travel zoo to park: 5", "Ratio at Zooo: 1:2", "Group: Di", "Team Red: Xan",
+    "Ratio at Zooo: 1:2", "Group: Di", "Team Red: Xan",
   ] {
     expect mistakes_in(line).map(mistake => mistake.0) == [4]
   }
@@ -273,8 +282,8 @@ test "a note under a line that can't be read doesn't go to the line above" {
 }
 
 test "the last day may have a night, and days after it are refused" {
-  reading = with_heading("Day\n".repeat(100) + "23:00-12:00 Owls at Zoo\nDay\n9-10 Owls at Zoo")
-  expect reading.plan.entries.size == 1 and reading.mistakes.size == 1
+  reading = with_heading("Day\n23:00-12:00 Owls at Zoo\n".repeat(100) + "Day\n9-10 Owls at Zoo")
+  expect reading.plan.entries.size == 100 and reading.mistakes.size == 1
 }
 
 test "timed lines past the limit are refused" {

@@ -2,7 +2,7 @@ import ./generated { Trip }
 import ./model { Model }
 import ./problems { problems_in, title_of }
 import ./sheets { steps_of }
-import ./trips { braid_of, trip }
+import ./trips { braid_for, braid_of, trip }
 
 fn warned_days(lines: Str, adult: Int) -> List<Int> {
   braid = braid_of(trip(lines))
@@ -18,7 +18,7 @@ test "a problem that ends or starts at midnight is on only one sheet" {
 }
 
 test "each sheet warns of just the model's problems for that adult and day" (generated: Trip) {
-  braid = braid_of(generated.typed())
+  braid = braid_for(generated)
   problems = problems_in(braid)
   model = Model(generated)
   findings = model.whole_findings()
@@ -46,7 +46,7 @@ test "each sheet warns of just the model's problems for that adult and day" (gen
 test "an adult is told why, whenever their children come from nobody or go to nobody" (
   generated: Trip,
 ) {
-  braid = braid_of(generated.typed())
+  braid = braid_for(generated)
   problems = problems_in(braid)
   for adult in 0..3 {
     var warnings = List<Problem>()
@@ -63,7 +63,7 @@ test "an adult is told why, whenever their children come from nobody or go to no
 test "an adult's sheets have all of their steps in order, and repeat only nights" (
   generated: Trip,
 ) {
-  braid = braid_of(generated.typed())
+  braid = braid_for(generated)
   for adult in 0..3 {
     steps = steps_of(braid, adult)
     var printed = List<Step>()

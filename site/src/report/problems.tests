@@ -1,6 +1,6 @@
 import ./generated { Trip }
 import ./model { Finding, Model, in_order }
-import ./trips { braid_of, example, trip }
+import ./trips { braid_for, braid_of, example, trip }
 import ./wording { clock_span }
 
 fn report(text: Str) -> List<Text> {
@@ -98,7 +98,7 @@ fn findings_of(braid: Braid, problem: Problem) -> List<Finding> {
 }
 
 test "the problems on show are just the model's, with the same times and people" (generated: Trip) {
-  braid = braid_of(generated.typed())
+  braid = braid_for(generated)
   problems = problems_in(braid)
   expect problems.is_sorted_by(problem => problem.start)
   expect problems.all(problem => braid.bands[problem.band].start == problem.start)
@@ -108,7 +108,7 @@ test "the problems on show are just the model's, with the same times and people"
 
 test "each band shows the people that the model has there" (generated: Trip) {
   model = Model(generated)
-  for band in braid_of(generated.typed()).bands {
+  for band in braid_for(generated).bands {
     for minute in band.start..band.end {
       expect band.party.children == model.children_in(band.party.entry, minute)
       expect band.party.adults == (band.party.entry.map(it => model.adults_in(it, minute)) else [])

@@ -1,7 +1,7 @@
 import ./days { steps_on }
 import ./generated { Trip, adult_names, child_names }
 import ./model { Model }
-import ./trips { braid_of, trip }
+import ./trips { braid_for, braid_of, trip }
 import ./wording { clock }
 
 fn sheet(lines: Str, adult: Int, day: Int = 0) -> List<Text> {
@@ -70,7 +70,7 @@ test "a night is on both sheets, and its hand-over is on the morning's" {
 test "an adult who follows their sheet always has just the children that it says" (
   generated: Trip,
 ) {
-  braid = braid_of(generated.typed())
+  braid = braid_for(generated)
   for adult in 0..3 {
     var in_care = List<Int>(), now = 0
     for step in steps_of(braid, adult) {
@@ -92,7 +92,7 @@ test "an adult who follows their sheet always has just the children that it says
 }
 
 test "an adult who follows their sheet is always where their next duty starts" (generated: Trip) {
-  braid = braid_of(generated.typed())
+  braid = braid_for(generated)
   model = Model(generated)
   for adult in 0..3 {
     var place: Text? = none, last: Int? = none
@@ -111,7 +111,7 @@ test "an adult who follows their sheet is always where their next duty starts" (
 }
 
 test "each hand-over is on both adults' sheets" (generated: Trip) {
-  braid = braid_of(generated.typed())
+  braid = braid_for(generated)
   for giver in 0..3 {
     for taker in 0..3 {
       given = exchanges(braid, giver, "Hand over", adult_names[taker])
@@ -158,7 +158,7 @@ fn model_exchange(model: Model, adult: Int, child: Int, minute: Int) -> Exchange
 }
 
 test "a sheet has just the model's hand-overs, and names the right people" (generated: Trip) {
-  braid = braid_of(generated.typed())
+  braid = braid_for(generated)
   model = Model(generated)
   for adult in 0..3 {
     // Nobody can come or go outside the adult's own lines.
@@ -179,7 +179,7 @@ test "a sheet has just the model's hand-overs, and names the right people" (gene
 }
 
 test "a sheet's words name just the children and adults who are there" (generated: Trip) {
-  braid = braid_of(generated.typed())
+  braid = braid_for(generated)
   model = Model(generated)
   for adult in 0..3 {
     for step in steps_of(braid, adult) {
@@ -201,7 +201,7 @@ test "a sheet's words name just the children and adults who are there" (generate
 }
 
 test "an adult is told of each move that they make alone, and when to leave" (generated: Trip) {
-  braid = braid_of(generated.typed())
+  braid = braid_for(generated)
   model = Model(generated)
   for adult in 0..3 {
     var expected = List<(Int, Int, Text)>(), last: Int? = none

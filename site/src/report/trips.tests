@@ -1,21 +1,24 @@
 // Itineraries for tests.
 import ../reading/reader { read_itinerary }
 import ../rules/braid { Braid }
+import ./generated { Trip }
 
 pub const example: Str = embed "../example.txt"
 
-pub const heading = """
+const heading = """
   Adults: Xan, Yas, Zed
   Group Owls: Ann, Bo, Cy
   Group Bats: Di, Ed, Flo
   Team Divers: Bo, Di
   Ratio: 1:3
-  Travel Zoo to Park: 20 min
-  Monday
   """
 
-// The lines go below the heading, and so start at number 8.
-pub fn trip(lines: Str) -> Text { "{heading}\n{lines}" }
+// The lines start at number 8. There's a travel time only if they have both of its places.
+pub fn trip(lines: Str) -> Text {
+  has_both = lines.contains("Zoo") and lines.contains("Park")
+  travel = if has_both { "Travel Zoo to Park: 20 min" } else { "" }
+  "{heading}\n{travel}\nMonday\n{lines}"
+}
 
 // A trip with one group and no travel times, whose lines start at number 4.
 pub fn small_trip(lines: Str) -> Text {
@@ -27,3 +30,5 @@ pub fn braid_of(text: Str) -> Braid {
   expect reading.mistakes == []
   Braid(reading.plan)
 }
+
+pub fn braid_for(generated: Trip) -> Braid { braid_of(generated.typed()) }
