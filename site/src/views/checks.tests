@@ -1,6 +1,6 @@
 import test_tabs { css, open_tab, role }
 import ../pages { open_with }
-import ../report/trips { trip }
+import ../report/trips { small_trip, trip }
 
 with test_tabs
 
@@ -64,4 +64,29 @@ test "a flood of problems is counted in full, but only the first are listed" {
 test "every line that isn't understood is listed" {
   tab = open_with(trip("Lunch\n9-10 Everyone at Zoo with all\nTea"))
   expect tab.texts(css(".checks small")) == ["Line 8", "Line 10"]
+}
+
+test "a misspelled way back is flagged, and so is a group with no children" {
+  misspelled = small_trip("""
+    Travel Hut to Lake: 20 min
+    Travel Lake to Hutt: 50 min
+    9:00-9:20 Owls from Hut to Lake with Yan
+    9:20-9:40 Owls from Lake to Hut with Yan
+    """)
+  tab = open_with(misspelled)
+  expect tab.texts(css(".checks h2, .checks li")) == [
+    "1 thing to fix",
+    "Check this line Line 5 No timed line is at, from or to “Hutt”, so this travel time isn't used.",
+  ]
+
+  corrected = misspelled.replace("Hutt", "Hut")
+  tab.type("Itinerary", corrected)
+  expect tab.texts(css(".checks h2, .checks .plain > span"))
+    == ["1 thing to fix", "Lake to Hut takes 50 min, but this journey has 20 min."]
+
+  tab.type("Itinerary", "{corrected}\nGroup Foxes:")
+  expect tab.texts(css(".checks h2, .checks li:first-child")) == [
+    "2 things to fix",
+    "Check this line Line 8 “Foxes” has no children. Name them, or write a head count as “8 children”.",
+  ]
 }
