@@ -171,7 +171,9 @@ test "the plan has a generated trip's lines just as they were typed" (generated:
   text = generated.typed()
   reading = read_itinerary(text)
   bookings = generated.bookings().sorted_by(booking => booking.start)
-  expect reading.mistakes == [] and reading.plan.entries.size == bookings.size
+  expect reading.mistakes.map(it => Text(text.lines()[it.line_number - 1]))
+    == generated.unused_lines()
+  expect reading.plan.entries.size == bookings.size
   for index, entry in reading.plan.entries {
     booking = bookings[index]
     expect (entry.start, entry.end, entry.is_journey)
@@ -297,6 +299,27 @@ test "the example reads without mistakes" {
   reading = read_itinerary(example)
   expect reading.mistakes == []
   expect (reading.plan.children.size, reading.plan.adults.size) == (23, 5)
+}
+
+test "a place that's misspelled in any of the example's travel times is flagged by name" {
+  for index, line in example.lines() {
+    route = line.cut(':').0.strip_prefix("Travel ") else continue
+    for place in route.split_text(" to ") {
+      reading = read_itinerary(example.replace(line, line.replace(place, "{place}x")))
+      expect reading.mistakes.map(it => (it.line_number, it.words)) == [(index + 1, "{place}x")]
+      expect reading.mistakes[0].message.contains("“{place}x”")
+    }
+  }
+}
+
+test "a group is flagged once, on its first line, just when none of its lines has a child" {
+  for first in ["", ",", "0 children", "Di"] {
+    for second in ["", "0", "2"] {
+      reading = with_heading("Group Bats: {first}\nGroup BATS: {second}")
+      expected: List<Int> = if reading.plan.children.size == 3 { [4] } else { [] }
+      expect reading.mistakes.map(mistake => mistake.line_number) == expected
+    }
+  }
 }
 
 test "no slip in the example makes the reader panic" (at: u16, removed: u8, typed: Text) {

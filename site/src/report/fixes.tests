@@ -1,5 +1,5 @@
 import ./generated { Trip, adult_names }
-import ./trips { braid_of, example, trip }
+import ./trips { braid_for, braid_of, example, trip }
 
 // Each fix for the first problem, with the line that it writes.
 fn offers(text: Str) -> List<(Text, Text)> {
@@ -83,25 +83,25 @@ test "a missing travel time is asked for beside the others" {
 }
 
 test "a change of adults leaves every line's times, places and children alone" (generated: Trip) {
-  text = generated.with_at_most(4).typed()
-  braid = braid_of(text)
+  short = generated.with_at_most(4)
+  (text, flagged, braid) = (short.typed(), short.unused_lines(), braid_for(short))
   for problem in problems_in(braid) {
     if problem.fault is not :shortage(_) | :clash(_, _) | :too_far(_, _) { continue }
     for fix in fixes_for(text, braid, problem) {
-      expect without_adults(braid_of(fix.text).plan) == without_adults(braid.plan)
+      expect without_adults(braid_of(fix.text, flagged: flagged).plan) == without_adults(braid.plan)
     }
   }
 }
 
 test "a change to a line does what it says, and leaves nobody worse off" (generated: Trip) {
-  text = generated.with_at_most(4).typed()
-  braid = braid_of(text)
+  short = generated.with_at_most(4)
+  (text, flagged, braid) = (short.typed(), short.unused_lines(), braid_for(short))
   for problem in problems_in(braid) {
     for fix in fixes_for(text, braid, problem) {
       // A new line is only begun, and the teacher finishes it.
       if lines_of(fix.text).size != lines_of(text).size { continue }
 
-      after = braid_of(fix.text)
+      after = braid_of(fix.text, flagged: flagged)
       expect troubles_by_minute(braid).has_all(troubles_by_minute(after))
       (old_line, new_line) = (line_in(braid.plan, fix), line_in(after.plan, fix))
       for adult, name in adult_names {
@@ -143,11 +143,11 @@ test "forgotten children aren't added to a line that hasn't the adults for them"
 }
 
 test "every fix for a gap can be read, and closes that gap" (generated: Trip) {
-  text = generated.with_at_most(4).typed()
-  braid = braid_of(text)
+  short = generated.with_at_most(4)
+  (text, flagged, braid) = (short.typed(), short.unused_lines(), braid_for(short))
   for gap in problems_in(braid).filter(problem => problem.fault is :gap(_)) {
     for fix in fixes_for(text, braid, gap) {
-      plan = braid_of(fix.text).plan
+      plan = braid_of(fix.text, flagged: flagged).plan
       expect gap.people.all(child => entry_of(plan, child, gap.start) is not none)
       expect gap.people.all(child => entry_of(plan, child, gap.end - 1) is not none)
     }

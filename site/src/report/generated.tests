@@ -150,6 +150,19 @@ pub fn Trip.typed(self) -> Text {
   text
 }
 
+// The typed lines that nothing uses, each of which should be flagged.
+pub fn Trip.unused_lines(self) -> List<Text> {
+  bookings = @bookings()
+  unvisited = Place.all.filter(place => not bookings.any(it => it.from == place or it.to == place))
+  text = @typed()
+  var unused = List<Text>()
+  for line in text.lines() {
+    if line.starts_with("Travel") and unvisited.any(place => line.contains(place.name)) { unused.push(line) }
+  }
+
+  unused
+}
+
 // A ratio for a place where nobody stays would be a mistake.
 fn Trip.typed_ratio(self, place: Place) -> Text {
   if not @lines.any(line => line.is_stay and line.to == place) { return "" }

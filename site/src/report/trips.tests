@@ -25,10 +25,14 @@ pub fn small_trip(lines: Str) -> Text {
   "Adults: Yan, Zed, Wes\nGroup Owls: Ann, Bo, Cy\nMonday\n{lines}"
 }
 
-pub fn braid_of(text: Str) -> Braid {
+// `flagged` has the lines that should be mistakes.
+pub fn braid_of(text: Str, flagged: [Text] = []) -> Braid {
   reading = read_itinerary(text)
-  expect reading.mistakes == []
+  lines = text.lines()
+  expect reading.mistakes.map(mistake => Text(lines[mistake.line_number - 1])) == flagged
   Braid(reading.plan)
 }
 
-pub fn braid_for(generated: Trip) -> Braid { braid_of(generated.typed()) }
+pub fn braid_for(generated: Trip) -> Braid {
+  braid_of(generated.typed(), flagged: generated.unused_lines())
+}
