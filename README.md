@@ -36,9 +36,6 @@ The brief doesn't settle these. Each says what the page does today, and the alte
 2. **When does a trip start and end?** It runs from its first line to its last. So one that stops at
    the hostel, or whose last day has a heading and no lines, can read "All accounted for", and a
    briefing for adults before the first line for children is a gap. The text could say when it ends.
-3. **Should something that's never used be flagged?** A group with no children isn't, and nor is a
-   travel time for a place that nobody visits. So a misspelled way back silently takes the time of
-   the way there. Flagging them would nag while a trip is half typed.
 5. **Should a printed timeline say "Draft"?** It shows the problems, but unlike a sheet, it doesn't
    say that some lines weren't understood.
 6. **Are the limits too high?** Within them, 960 children in 975 lines took about 15 seconds to
@@ -114,6 +111,8 @@ These are only tested:
   same day, as in "15:30-6:00". It's flagged, with how to write each meaning. Midnight belongs to the
   next day, so "21:00-12:00" is a night that ends at noon.
 - Only typed travel times count. The page doesn't guess a route by way of another place.
+- A travel time is flagged if it names a place that no timed line is at, from or to, and so is a
+  group with no children. Both can show while a trip is half typed.
 - The ratio is 1:8 unless the text says otherwise. A place's own ratio doesn't apply to journeys.
 - Any words can follow a day's name. A heading is flagged if it has a timed line in it that names
   somebody on the trip, or if it follows a list that ends in a comma, as a child called Sunday would.

@@ -1,6 +1,6 @@
 // The places on the trip, with the travel times between them and their ratios. A place needs no
 // introduction, and keeps the spelling that it first had.
-import ../rules/plan { Limit, Ratio, TravelTime }
+import ../rules/plan { Entry, Limit, Ratio, TravelTime }
 import ./mistakes { Mistakes }
 import ./phrases { cut_word, key_of }
 import ./times { read_duration }
@@ -10,6 +10,7 @@ pub type Places {
   pub readonly ratios: Map<Text, Ratio> = Map(),
   pub readonly usual_ratio: Ratio? = none,
   spellings: Map<Text, Text> = Map(),
+  route_line_numbers: Map<(Text, Text), Int> = Map(),
 }
 
 pub fn Places.new() -> Places { Places {} }
@@ -32,6 +33,22 @@ pub fn Places.add_travel(edit self, route: Str, duration: Str, edit mistakes: Mi
   if ends.0 == ends.1 { return mistakes.add("Name two different places.") }
   if @travel_times.has(ends) { return mistakes.add("This route already has a travel time.") }
   @travel_times[ends] = minutes
+  @route_line_numbers[ends] = mistakes.line_number
+}
+
+// A misspelled way back would otherwise take the time of the way there.
+pub fn Places.check_routes(self, entries: [Entry], edit mistakes: Mistakes) {
+  visited = Set.of(entries.flat_map(entry => [entry.from, entry.to]))
+  for route, line_number in @route_line_numbers {
+    unvisited = [route.0, route.1].filter(place => not visited.has(place))
+    first = unvisited.first() else continue
+    names = unvisited.map(place => "“{place}”").join(" or ")
+    mistakes.line_number = line_number
+    mistakes.add(
+      "No timed line is at, from or to {names}, so this travel time isn't used.",
+      words: first,
+    )
+  }
 }
 
 // With no place, it's the ratio for the whole trip.

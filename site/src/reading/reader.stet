@@ -3,6 +3,7 @@
 import ../rules/plan { Entry, Plan, Ratio, most_days, most_entries }
 import ./entries { read_entry, with_origins }
 import ./mistakes { Mistake, Mistakes }
+import ./phrases { key_of }
 import ./places { Places }
 import ./roster { Roster }
 import ./statements { Statement, runs_on, skips_a_day, statements_in }
@@ -19,7 +20,9 @@ pub fn read_itinerary(text: Str) -> Reading {
   var places = read_places(statements, edit mistakes)
   (days, entries) = read_days(statements, roster, edit places, edit mistakes)
   check_headings(statements, roster, edit mistakes)
+  check_groups(statements, roster, edit mistakes)
   check_ratio_places(statements, entries, edit places, edit mistakes)
+  places.check_routes(entries, edit mistakes)
 
   plan = Plan {
     title: read_title(statements, edit mistakes),
@@ -158,6 +161,17 @@ fn has_timed_line(heading: Str, roster: Roster) -> Bool {
   }
 
   false
+}
+
+// A group may have several lines, and is flagged at its first.
+fn check_groups(statements: [Statement], roster: Roster, edit mistakes: Mistakes) {
+  var empty = Set.of(roster.groups.filter(it => it.children.is_empty()).map(it => key_of(it.name)))
+  for statement in statements {
+    :group(name) = statement.kind else continue
+    if not empty.swap_remove(key_of(name)) { continue }
+    mistakes.line_number = statement.line_number
+    mistakes.add("“{name}” has no children. Name them, or write a head count as “8 children”.")
+  }
 }
 
 // A misspelled place would otherwise lose its stricter ratio without a word.

@@ -312,6 +312,11 @@ test "a place that's misspelled in any of the example's travel times is flagged 
   }
 }
 
+test "a travel time with two unused places is one mistake, which names both" {
+  expect mistakes_in("Travel Inn to Farm: 5")
+    == [(4, "No timed line is at, from or to “Inn” or “Farm”, so this travel time isn't used.")]
+}
+
 test "a group is flagged once, on its first line, just when none of its lines has a child" {
   for first in ["", ",", "0 children", "Di"] {
     for second in ["", "0", "2"] {

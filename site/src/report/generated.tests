@@ -157,7 +157,9 @@ pub fn Trip.unused_lines(self) -> List<Text> {
   text = @typed()
   var unused = List<Text>()
   for line in text.lines() {
-    if line.starts_with("Travel") and unvisited.any(place => line.contains(place.name)) { unused.push(line) }
+    if line.starts_with("Travel") and unvisited.any(place => line.contains(place.name)) {
+      unused.push(line)
+    }
   }
 
   unused

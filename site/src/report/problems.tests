@@ -52,17 +52,17 @@ test "an adult who is still on the way doesn't count, however many lines start m
   text = """
     Adults: Xan, Yas
     Group Owls: 6
-    Travel Zoo to Park: 20
     Travel Pier to Zoo: 1h
     Monday
     9-10 Xan at Pier
     9-10 All at Zoo with Yas
     """
-  late = "10:00–11:00 9 Xan can't reach Zoo by 10:00. It's 1 h from Pier, leaving at 10:00."
+  late = "10:00–11:00 8 Xan can't reach Zoo by 10:00. It's 1 h from Pier, leaving at 10:00."
   expect report("{text}\n10:15-12 All at Zoo with Xan\n10-10:15 All at Zoo with Xan, Yas")
-    == [late, "10:15–11:00 8 6 children at Zoo with no adult. That needs 1 adult."]
-  expect report("{text}\n10:20-12 All at Park with Xan\n10-10:20 All to Park with Xan, Yas")
-    == [late, "10:20–11:20 8 6 children at Park with no adult. That needs 1 adult."]
+    == [late, "10:15–11:00 7 6 children at Zoo with no adult. That needs 1 adult."]
+  expect report(
+    "{text}\n10:20-12 All at Park with Xan\n10-10:20 All to Park with Xan, Yas\nTravel Zoo to Park: 20"
+  ) == [late, "10:20–11:20 7 6 children at Park with no adult. That needs 1 adult."]
 }
 
 test "children need adults as soon as they leave a place that needs none" {

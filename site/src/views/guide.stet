@@ -7,7 +7,7 @@ const topics = [
   Topic {
     title: "Who is going",
     sample: "Trip: A day in York\nAdults: Ms Lee, Tom, Ravi\nGroup Foxes: Amara, Ben, Chloe\nGroup Owls: 9 children",
-    explanation: "Every child is in one group. Give their names, or just how many there are. A list that ends in a comma can go on in the next line.",
+    explanation: "Every child is in one group. Give their names, or just how many there are. A group with no children is flagged. A list that ends in a comma can go on in the next line.",
   },
   Topic {
     title: "Teams that cut across groups",
@@ -22,7 +22,7 @@ const topics = [
   Topic {
     title: "How far apart places are",
     sample: "Travel School to River: 1h15\nTravel River to Museum: 10 min\nTravel Museum to Home: 1h",
-    explanation: "Each holds both ways, unless the way back has a line of its own.",
+    explanation: "Each holds both ways, unless the way back has a line of its own. One is flagged until each of its places is in a timed line, in case it's misspelled.",
   },
   Topic {
     title: "Days",
