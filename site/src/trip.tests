@@ -1,6 +1,6 @@
 import test_tabs { css }
 import ./pages { open_with }
-import ./report/trips { trip }
+import ./report/trips { small_trip, trip }
 
 with test_tabs
 
@@ -96,4 +96,41 @@ test "a line that isn't understood makes every sheet a draft" {
   tab.click("Day sheets")
   expect tab.texts(css(".draft"))
     == List.filled(3, Text("Draft: the itinerary has 1 thing to fix."))
+}
+
+const briefed = """
+  8:00-8:30 Yan at School: briefing
+  9:00-10:00 Owls at School with Yan
+  10:00-10:30 Yan at School: debrief
+  """
+
+test "a briefing and a debrief are drawn and on the sheet, and leave no gap" {
+  tab = open_with(small_trip(briefed))
+  expect tab.texts(css(".checks h2")) == ["All accounted for"]
+  expect tab.texts(css(".band")) == [
+    "School 08:00–08:30 Yan briefing",
+    "3 School 09:00–10:00 Owls Yan",
+    "School 10:00–10:30 Yan debrief",
+  ]
+  tab.click("Day sheets")
+  expect tab.texts(css(".sheet li")) == [
+    "08:00–08:30 School No children. You're the only adult. briefing 0",
+    "08:30–09:00 Off duty",
+    "09:00 Receive 3 children as the trip starts Ann, Bo, Cy",
+    "09:00–10:00 School Owls. You're the only adult. 3",
+    "10:00 Hand over 3 children as the trip ends Ann, Bo, Cy",
+    "10:00–10:30 School No children. You're the only adult. debrief 0",
+  ]
+}
+
+test "an adult still has to get from a briefing to the children in time" {
+  lines = briefed.replace("School: briefing", "Depot: briefing")
+  tab = open_with(small_trip("Travel Depot to School: 45 min\n{lines}"))
+  expect tab.texts(css(".checks h2, .checks strong, .checks small")) == [
+    "2 things to fix",
+    "Too few adults",
+    "Monday, 09:00–09:15",
+    "Can't get there in time",
+    "Monday, 09:00–09:15",
+  ]
 }
