@@ -29,7 +29,7 @@ pub data Route { there: Distance?, back: Distance? }
 pub type Slot = Int where 0 <= it <= 5
 
 // Where a line has its people. "Xan at zoo with Ann" means the same as "Ann at zoo with Xan".
-pub type Order = children_first | adults_first | all_first
+pub type Order = children_first | adults_first | all_first | adults_alone
 
 // Its people are bits.
 pub data Line {
@@ -81,17 +81,20 @@ fn Trip.booking(self, line: Line) -> Booking {
   Booking {
     start,
     end: start + line.length * 10 + 10,
-    // No bits stand for every child, except in a line for Xan alone.
-    children: members(
-      if line.children % 64 == 0 and line.adults % 8 != 1 { 63 } else { line.children },
-      6,
-    ),
+    children: members(child_bits(line), 6),
     adults: members(line.adults, 3),
     from: if line.is_stay { line.to } else { line.from },
     to: line.to,
     is_journey: not line.is_stay,
     order: line.order,
   }
+}
+
+fn child_bits(line: Line) -> u8 {
+  if line.order is :adults_alone and line.adults % 8 != 0 { return 0 }
+
+  // No bits stand for every child, except in a line for Xan alone.
+  if line.children % 64 == 0 and line.adults % 8 != 1 { 63 } else { line.children }
 }
 
 fn members(bits: u8, count: Int) -> List<Int> {

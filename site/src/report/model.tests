@@ -90,9 +90,14 @@ pub fn Model.is_alone(self, child: Int, minute: Int) -> Bool {
   @adults_with(child, minute).is_empty() and @limit(line) is not none
 }
 
-pub fn Model.first_minute(self) -> Int { @lines.first()?.start else 0 }
+pub fn Model.first_minute(self) -> Int {
+  @lines.first_where(line => line.children != [])?.start else @lines.first()?.start else 0
+}
 
-pub fn Model.end_minute(self) -> Int { @lines.map(line => line.end).max() else 0 }
+pub fn Model.end_minute(self) -> Int {
+  by_end = @lines.sorted_by(line => line.end)
+  by_end.last_where(line => line.children != [])?.end else by_end.last()?.end else 0
+}
 
 pub fn Model.findings(self) -> List<Finding> {
   var found = @gaps()

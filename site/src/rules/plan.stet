@@ -99,25 +99,29 @@ pub data Plan {
 
 // The trip lasts from the start of its earliest entry to the end of its latest.
 pub fn Plan.start(self) -> Minute {
-  claim every entry in @entries { result <= entry.start }
+  claim every entry in @entries { if sets_span(self, entry) { result <= entry.start } }
   claim if @entries.is_empty() {
     result == 0
   } else {
-    any entry in @entries { entry.start == result }
+    any entry in @entries { sets_span(self, entry) and entry.start == result }
   }
 
   @entries.map(entry => entry.start).min() else 0
 }
 
 pub fn Plan.end(self) -> Minute {
-  claim every entry in @entries { entry.end <= result }
+  claim every entry in @entries { if sets_span(self, entry) { entry.end <= result } }
   claim if @entries.is_empty() {
     result == 0
   } else {
-    any entry in @entries { entry.end == result }
+    any entry in @entries { sets_span(self, entry) and entry.end == result }
   }
 
   @entries.map(entry => entry.end).max() else 0
+}
+
+spec fn sets_span(plan: Plan, entry: Entry) -> Bool {
+  entry.children.size > 0 or every other in plan.entries { other.children.size == 0 }
 }
 
 pub fn Plan.has(self, person: Person) -> Bool {
