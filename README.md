@@ -34,8 +34,7 @@ It's written in Stet, whose pages are experimental. It has been tried only in Ch
 The brief doesn't settle these. Each says what the page does today, and the alternative.
 
 2. **When does a trip start and end?** It runs from its first line to its last. So one that stops at
-   the hostel, or whose last day has a heading and no lines, can read "All accounted for", and a
-   briefing for adults before the first line for children is a gap. The text could say when it ends.
+   the hostel, or whose last day has a heading and no lines, can read "All accounted for".
 5. **Should a printed timeline say "Draft"?** It shows the problems, but unlike a sheet, it doesn't
    say that some lines weren't understood.
 6. **Are the limits too high?** Within them, 960 children in 975 lines took about 15 seconds to
@@ -52,9 +51,10 @@ stop at the lists of bands, problems and steps that the views are given.
 - **The list of problems is empty just when the plan is sound.** That means that every child has a
   line at every minute, nobody is in two at once, each line lists enough adults, and each journey
   and move has a travel time and the time for it.
-- **Every child is in exactly one place or journey, or it's flagged.** At each minute from the trip's
-  first line to its last, each child is in exactly one band. A child who is in no line then is
-  flagged as a gap, and anyone who is in two lines as a clash.
+- **Every child is in exactly one place or journey, or it's flagged.** At each minute from the first
+  line that lists a child to the last, each child is in exactly one band. A child who is in no line
+  then is flagged as a gap, and anyone who is in two lines as a clash. There's no gap outside that
+  time.
 - **Head counts survive every split and merge.** The bands at any minute add up to all the children.
   As many leave a band, and enter it, as it holds, except at the trip's two ends.
 - **An adult counts toward only one group at a time,** and just when they could have got there
@@ -99,6 +99,9 @@ These are only tested:
 
 - Children need a line for every minute, including journeys and nights. Adults can be off duty, and
   move between lines by themselves.
+- For children, the trip runs from the earliest start to the latest end of the lines that list any
+  child. Lines for adults alone can lie outside that, and are still drawn, put on sheets and checked.
+  While no line lists a child, all of the lines' time is a gap.
 - Each line is a group of its own. Two lines at one place don't share their adults.
 - Somebody who is in two lines stays with the one that began first, or was written first.
 - An adult who is late for a stay counts from when they arrive. One who is late for a journey has

@@ -22,7 +22,7 @@ pub fn strip_of(braid: Braid, lanes: Lanes, woven: Weave) -> Strip {
     paths: List.filled(braid.plan.children.size, Text("")),
   }
 
-  var last_heights = List.filled(braid.plan.children.size, 0.0)
+  var last_heights: List<F64?> = List.filled(braid.plan.children.size, none)
   for _, card in lanes.cards {
     children = braid.bands[card.band].party.children
     for position, child in children {
@@ -40,15 +40,16 @@ pub fn Strip.top_of(self, card: Card, heads: Int) -> F64 {
   card.lane_middle * strip_height / full_width - F64(heads) * @pitch / 2.0
 }
 
-// A bend from a thread's last height to its new one, and then the length of a card.
-fn Strip.piece(self, card: Card, from: F64, to: F64) -> Text {
+// A bend from a thread's last height, if it has begun, to its new one, and then the length of a
+// card.
+fn Strip.piece(self, card: Card, from: F64?, to: F64) -> Text {
   junction = @junctions[card.first_row]
   middle = ((junction.opens + junction.closes) / 2.0).to_fixed(1)
   (start, y) = (junction.closes.to_fixed(1), to.to_fixed(2))
-  bend = if card.first_row == 0 {
-    "M{start} {y}"
+  bend = if from is some(last) {
+    "C{middle} {last.to_fixed(2)} {middle} {y} {start} {y}"
   } else {
-    "C{middle} {from.to_fixed(2)} {middle} {y} {start} {y}"
+    "M{start} {y}"
   }
 
   "{bend}H{@junctions[card.end_row].opens.to_fixed(1)}"

@@ -14,3 +14,10 @@ test "threads run the whole width, and end in the bands that their children are 
   expect strip.paths.map(path => height_at_end(path) < strip_height / 2.0)
     == [true, true, true, false, false, true]
 }
+
+test "threads begin after a briefing, and end before a debrief" {
+  braid = braid_of(trip("8-9 Xan at Zoo\n9-10 Everyone at Zoo\n10-11 Xan at Zoo"))
+  lanes = arrange(braid)
+  strip = strip_of(braid, lanes, weave(braid, lanes))
+  expect strip.paths.all(path => path.starts_with("M333.3 ") and path.ends_with("H666.7"))
+}

@@ -1,5 +1,6 @@
 import ../reading/reader { read_itinerary }
 import ../report/generated { Trip }
+import ../report/model { Model }
 import ../report/problems { problems_in }
 import ../report/trips { braid_for, braid_of, example, trip }
 import ../rules/whereabouts { numbers_below }
@@ -58,19 +59,22 @@ test "whatever slips are made in the example, every child and problem is drawn" 
   for row in 1..lanes.times.size {
     abreast = woven.ribbons.filter(it => it.card.first_row < row <= it.card.end_row)
     children = abreast.flat_map(it => it.threads.filter_map(thread => thread.person.as_child()))
-    expect children.sorted() == numbers_below(braid.plan.children.size)
+    is_in_trip = braid.plan.start() < lanes.times[row] <= braid.plan.end()
+    expect children.sorted() == numbers_below(if is_in_trip { braid.plan.children.size } else { 0 })
   }
 }
 
-test "each child's thread is unbroken from the top to the bottom" (generated: Trip) {
+test "each child's thread is unbroken from the trip's start to its end" (generated: Trip) {
   braid = braid_for(generated)
   lanes = arrange(braid)
   woven = weave(braid, lanes)
+  model = Model(generated)
   for child in 0..6 {
     person = Person.child(child)
     ribbons = woven.ribbons.filter(ribbon => ribbon.x_of(person) is not none)
-    expect (ribbons.first()?.card.first_row else 0) == 0
-    expect (ribbons.last()?.card.end_row else -1) == lanes.times.size - 1
+    expect (ribbons.first().map(it => lanes.times[it.card.first_row]) else 0)
+      == model.first_minute()
+    expect (ribbons.last().map(it => lanes.times[it.card.end_row]) else 0) == model.end_minute()
     for next in 1..max(1, ribbons.size) {
       (above, below) = (ribbons[next - 1], ribbons[next])
       links = woven.crossings[above.card.end_row].filter(thread => thread.person == person)

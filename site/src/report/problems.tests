@@ -29,6 +29,11 @@ test "a child who is in no line at all is flagged for the whole trip" {
   ]
 }
 
+test "while no line lists a child, the gap lasts as long as the adults' lines" {
+  expect report(trip("8-9 Xan at Zoo\n10-11 Yas at Zoo"))
+    == ["08:00–11:00 0 Nothing is planned for Everyone."]
+}
+
 test "journeys that are rushed, unstaffed or untimed" {
   expect report(trip("9-9:15 All from Zoo to Park\n9:15-10 All to Pier with all")) == [
     "09:00–09:15 8 6 children on the way to Park with no adult. That needs 2 adults.",

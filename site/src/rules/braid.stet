@@ -18,6 +18,8 @@ pub type Braid { pub readonly plan: Plan, pub readonly bands: List<Band> }
   claim are_apart(@bands)
   claim is_covered(@plan, @bands, none)
   claim every index in 0..@plan.entries.size { is_covered(@plan, @bands, index) }
+  // Only adults are anywhere before the trip starts or after it ends.
+  claim every band in @bands { keeps_children_within_trip(@plan, band) }
 
 pub fn Braid.new(take plan: Plan) -> Braid {
   claim identical(result.plan, plan)
@@ -36,6 +38,10 @@ pub fn Braid.new(take plan: Plan) -> Braid {
     invariant every done in 0..index { is_covered(plan, bands, done) }
 
     bands.append(bands_of(plan, moments, index))
+  }
+
+  prove every band in bands { keeps_children_within_trip(plan, band) } by {
+    true_band_is_within_trip(plan, band)
   }
 
   Braid { plan, bands }
@@ -141,6 +147,21 @@ pub spec fn are_apart(bands: [Band]) -> Bool {
 pub spec fn is_covered(plan: Plan, bands: [Band], spot: Int?) -> Bool {
   every minute in span(plan, spot).0..span(plan, spot).1 {
     any band in bands { band.party.entry == spot and band.covers(minute) }
+  }
+}
+
+spec fn keeps_children_within_trip(plan: Plan, band: Band) -> Bool {
+  band.party.children.is_empty() or (plan.start() <= band.start and band.end <= plan.end())
+}
+
+proof fn true_band_is_within_trip(plan: Plan, band: Band) {
+  require is_true_to(plan, band)
+  claim keeps_children_within_trip(plan, band)
+
+  if band.party.entry is some(index) and band.party.children.first() is some(child) {
+    prove band.party == party_at(plan, index, band.start)
+    prove band.party.children.has(child)
+    prove plan.entries[index].children.has(child)
   }
 }
 

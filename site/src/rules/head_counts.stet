@@ -13,6 +13,7 @@ pub fn outflows(braid: Braid, index: Int) -> List<Share> {
   spec band = braid.bands[index]
   claim if band.end < braid.plan.end() { heads(result) == band.party.children.size }
 
+  proof children_are_known(braid, index)
   shares(braid, braid.bands[index].party.children, braid.bands[index].end)
 }
 
@@ -22,6 +23,7 @@ pub fn inflows(braid: Braid, index: Int) -> List<Share> {
   spec band = braid.bands[index]
   claim if band.start > braid.plan.start() { heads(result) == band.party.children.size }
 
+  proof children_are_known(braid, index)
   shares(braid, braid.bands[index].party.children, braid.bands[index].start - 1)
 }
 
@@ -43,6 +45,7 @@ pub fn shares(braid: Braid, children: [Int], minute: Minute) -> List<Share> {
   }
 
   claim if are_on_trip(braid, children, minute) { heads(result) == children.size }
+  claim if children.is_empty() { result.is_empty() }
 
   var found = List<Share>()
   for index, band in braid.bands {
@@ -97,6 +100,15 @@ spec fn held(band: Band, children: [Int], minute: Minute) -> Int {
 spec fn are_on_trip(braid: Braid, children: [Int], minute: Minute) -> Bool {
   braid.plan.start() <= minute < braid.plan.end()
     and every child in children { braid.plan.has(:child(child)) }
+}
+
+proof fn children_are_known(braid: Braid, index: Int) {
+  require 0 <= index < braid.bands.size
+
+  spec band = braid.bands[index]
+  claim every child in band.party.children { braid.plan.has(:child(child)) }
+
+  prove band.party == party_at(braid.plan, band.party.entry, band.start)
 }
 
 proof fn child_is_in_one_band(braid: Braid, child: Int, minute: Minute) {

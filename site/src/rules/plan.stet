@@ -97,27 +97,36 @@ pub data Plan {
     and ratio is not :exempt
     and groups.all(group => group.children.all(child => 0 <= child < children.size))
 
-// The trip lasts from the start of its earliest entry to the end of its latest.
+// The trip lasts from the earliest start to the latest end of the entries that list a child, so
+// adults may have entries outside it. While none lists a child they all count, and it's one gap.
 pub fn Plan.start(self) -> Minute {
-  claim every entry in @entries { if sets_span(self, entry) { result <= entry.start } }
+  claim every entry in @entries {
+    if sets_span(self, entry) { result <= entry.start }
+  }
+
   claim if @entries.is_empty() {
     result == 0
   } else {
     any entry in @entries { sets_span(self, entry) and entry.start == result }
   }
 
-  @entries.map(entry => entry.start).min() else 0
+  starts = @entries.filter_map(it => if it.children.is_empty() { none } else { some(it.start) })
+  starts.min() else @entries.map(entry => entry.start).min() else 0
 }
 
 pub fn Plan.end(self) -> Minute {
-  claim every entry in @entries { if sets_span(self, entry) { entry.end <= result } }
+  claim every entry in @entries {
+    if sets_span(self, entry) { entry.end <= result }
+  }
+
   claim if @entries.is_empty() {
     result == 0
   } else {
     any entry in @entries { sets_span(self, entry) and entry.end == result }
   }
 
-  @entries.map(entry => entry.end).max() else 0
+  ends = @entries.filter_map(it => if it.children.is_empty() { none } else { some(it.end) })
+  ends.max() else @entries.map(entry => entry.end).max() else 0
 }
 
 spec fn sets_span(plan: Plan, entry: Entry) -> Bool {

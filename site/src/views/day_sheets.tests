@@ -112,8 +112,7 @@ test "a sheet has every warning, note and travel time, and marks children who co
   tab.click("Day sheets")
   tab.click("Xan")
   expect tab.texts(css(".draft p")) == [
-    "Draft: the itinerary has 4 things to fix.",
-    "09:00–10:10 Nothing is planned for Everyone.",
+    "Draft: the itinerary has 3 things to fix.",
     "10:10–10:20 6 children at Zoo with no adult. That needs 2 adults.",
     "10:10–10:20 Xan can't reach Zoo by 10:10. It's 20 min from Park, leaving at 10:00.",
     "10:20–11:00 6 children at Zoo with only Xan. That needs 2 adults.",

@@ -30,6 +30,11 @@ const topics = [
     explanation: "Start each with a weekday or the word “Day”. Each heading is the day after the one before.",
   },
   Topic {
+    title: "When the trip starts and ends",
+    sample: "8:15-8:45 all adults at School: briefing",
+    explanation: "For children, the trip runs from the first line that lists a child to the last. Adults can have lines of their own before and after that. The page can't tell that a trip stops too soon, so write it all the way home.",
+  },
+  Topic {
     title: "Journeys",
     sample: "8:45-10:00 Everyone from School to River by coach with all\n10:00-10:10 Foxes except Ben walk to Museum with Ms Lee",
     explanation: "Children need a line for every minute, travel too. Leave out “from”, and it's where they last were. Adults can move between lines by themselves, if there's time.",

@@ -3,5 +3,5 @@ import ../reading/reader { read_itinerary }
 test "the guide's samples can all be read" {
   reading = read_itinerary(topics.map(topic => Text(topic.sample)).join("\n"))
   expect reading.mistakes == []
-  expect (reading.plan.children.size, reading.plan.entries.size) == (12, 5)
+  expect (reading.plan.children.size, reading.plan.entries.size) == (12, 6)
 }
