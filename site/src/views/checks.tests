@@ -90,3 +90,13 @@ test "a misspelled way back is flagged, and so is a group with no children" {
     "Check this line Line 8 “Foxes” has no children. Name them, or write a head count as “8 children”.",
   ]
 }
+
+test "a last day with no lines is flagged, unless a night runs into it" {
+  tab = open_with(small_trip("10:00-21:00 Owls at Hostel with Yan\nTuesday"))
+  expect tab.texts(css(".checks h2, .checks li")) == [
+    "1 thing to fix",
+    "Check this line Line 5 Nothing is planned for this day. Add its lines, or take out its heading.",
+  ]
+  tab.type("Itinerary", small_trip("21:00-07:00 Owls at Hostel with Yan\nTuesday"))
+  expect tab.texts(css(".checks h2")) == ["All accounted for"]
+}
