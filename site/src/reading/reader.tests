@@ -130,6 +130,24 @@ test "a day that's skipped or repeated is a mistake, since a night would otherwi
   expect mistakes_in("Day 1\nDay 2\nDay 2").map(mistake => mistake.0) == [6]
 }
 
+test "a day is flagged if it's wholly before or after the timed lines, whoever they're for" {
+  cases: List<(Text, List<Int>)> = [
+    ("Monday\nTuesday", []),
+    ("Monday\nTuesday\n0-1 Owls at Zoo\nWednesday\nThursday", [4, 7, 8]),
+    ("Monday\n21-24 Owls at Zoo\nTuesday", [6]),
+    ("Monday\n21-00:01 Owls at Zoo\nTuesday", []),
+    ("Monday\n20-07 Owls at Zoo\n21-22 Xan at Zoo\nTuesday", []),
+    (
+      "Monday\n9-10 Xan at Zoo\nTuesday\nWednesday\n9-10 Owls at Zoo\nThursday\n9-10 Xan at Zoo",
+      [],
+    ),
+    ("9-10 Owls at Zoo\nDay 2", [5]),
+  ]
+  for (lines, flagged) in cases {
+    expect (lines, mistakes_in(lines).map(mistake => mistake.0)) == (lines, flagged)
+  }
+}
+
 test "the way back can have a travel time of its own" {
   plan = with_travel("Travel Park to Zoo: 35").plan
   expect plan.travel_time("Zoo", "Park") == 20 and plan.travel_time("Park", "Zoo") == 35

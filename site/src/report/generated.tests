@@ -55,6 +55,7 @@ pub data Trip {
   park_to_pier: Route,
   is_at_night: Bool,
   has_two_days: Bool,
+  ends_with_heading: Bool,
   lines: Lines,
 }
 
@@ -150,6 +151,7 @@ pub fn Trip.typed(self) -> Text {
     text.add("{booking.typed()}\n")
   }
 
+  if @ends_with_heading { text.add("Day {days + 1}\n") }
   text
 }
 
@@ -163,6 +165,11 @@ pub fn Trip.unused_lines(self) -> List<Text> {
     if line.starts_with("Travel") and unvisited.any(place => line.contains(place.name)) {
       unused.push(line)
     }
+
+    number = line.strip_prefix("Day ")?.to_int() else continue
+    has_begun = bookings.any(booking => booking.start / 1440 + 1 <= number)
+    goes_on = bookings.any(booking => (booking.end - 1) / 1440 + 1 >= number)
+    if not bookings.is_empty() and not (has_begun and goes_on) { unused.push(line) }
   }
 
   unused
