@@ -33,8 +33,6 @@ It's written in Stet, whose pages are experimental. It has been tried only in Ch
 
 The brief doesn't settle these. Each says what the page does today, and the alternative.
 
-2. **When does a trip start and end?** It runs from its first line to its last. So one that stops at
-   the hostel, or whose last day has a heading and no lines, can read "All accounted for".
 5. **Should a printed timeline say "Draft"?** It shows the problems, but unlike a sheet, it doesn't
    say that some lines weren't understood.
 6. **Are the limits too high?** Within them, 960 children in 975 lines took about 15 seconds to
@@ -102,6 +100,8 @@ These are only tested:
 - For children, the trip runs from the earliest start to the latest end of the lines that list any
   child. Lines for adults alone can lie outside that, and are still drawn, put on sheets and checked.
   While no line lists a child, all of the lines' time is a gap.
+- A day's heading is flagged if the day lies wholly before the first timed line, or wholly after the
+  last has ended. A day that a night runs into isn't, and nor is any while there are no timed lines.
 - Each line is a group of its own. Two lines at one place don't share their adults.
 - Somebody who is in two lines stays with the one that began first, or was written first.
 - An adult who is late for a stay counts from when they arrive. One who is late for a journey has
@@ -124,6 +124,11 @@ These are only tested:
 - A change to a line is offered as a fix only if nobody is worse off at any minute. A new line is
   only begun, for the teacher to finish.
 - The timeline is in order but not to scale, so that a short walk still has room for its label.
+
+## Its limits
+
+- **The page can't know that a trip is unfinished.** One that simply stops at the hostel, with no
+  heading for the next day, can read "All accounted for".
 - It keeps one trip at a time, of up to 100 days, 1,000 people and 1,000 timed lines. A long text is
   checked when the typing pauses: 120 children and 330 lines took about a third of a second.
 

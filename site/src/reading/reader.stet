@@ -1,6 +1,6 @@
 // Turns the typed itinerary into a plan. It reads as much as it can, so that the drawing stays up
 // while a line is half typed.
-import ../rules/plan { Entry, Plan, Ratio, most_days, most_entries }
+import ../rules/plan { Entry, Plan, Ratio, minutes_in_day, most_days, most_entries }
 import ./entries { read_entry, with_origins }
 import ./mistakes { Mistake, Mistakes }
 import ./phrases { key_of }
@@ -96,6 +96,7 @@ fn read_days(
   edit mistakes: Mistakes,
 ) -> (List<Text>, List<Entry>) {
   var days = List<Text>(), entries = List<Entry>(), takes_notes = false
+  var heading_lines = Map<Int, Int>()
   for statement in statements {
     mistakes.line_number = statement.line_number
     match statement.kind {
@@ -108,6 +109,7 @@ fn read_days(
           mistakes.add("This is read as the day after {last}. Give every day a heading, in order.")
         }
 
+        heading_lines[days.size] = statement.line_number
         days.push(statement.body)
         takes_notes = false
       }
@@ -131,7 +133,20 @@ fn read_days(
     }
   }
 
+  check_outer_days(heading_lines, entries, edit mistakes)
   (days, entries)
+}
+
+// No gap would show for an empty day before the first entry or after the last. `heading_lines` has
+// the line number of each day that has a heading.
+fn check_outer_days(heading_lines: Map<Int, Int>, entries: [Entry], edit mistakes: Mistakes) {
+  start = entries.map(entry => entry.start).min() else return
+  end = entries.map(entry => entry.end).max() else return
+  for day, line_number in heading_lines {
+    if start < (day + 1) * minutes_in_day and day * minutes_in_day < end { continue }
+    mistakes.line_number = line_number
+    mistakes.add("Nothing is planned for this day. Add its lines, or take out its heading.")
+  }
 }
 
 // Any words can follow a day's name, so a heading could otherwise swallow children or a timed line.

@@ -27,7 +27,7 @@ const topics = [
   Topic {
     title: "Days",
     sample: "Monday 14 June",
-    explanation: "Start each with a weekday or the word “Day”. Each heading is the day after the one before.",
+    explanation: "Start each with a weekday or the word “Day”. Each heading is the day after the one before. A day before the first timed line, or after the last has ended, is flagged.",
   },
   Topic {
     title: "When the trip starts and ends",
