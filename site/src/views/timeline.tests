@@ -1,6 +1,6 @@
 import test_tabs { BrowserTab, becomes_true, css, open_tab }
 import ../pages { is_in_sight, open_with }
-import ../report/trips { trip }
+import ../report/trips { small_trip, trip }
 
 with test_tabs
 
@@ -114,4 +114,18 @@ test "a band says “All” only if every adult is there" {
     trip("Adults: Al\n9-10 Everyone at Zoo with all\n10-11 Everyone at Zoo with all except Al")
   )
   expect tab.texts(css(".words .adults")) == ["All 4 adults", "Xan, Yas and Zed"]
+}
+
+test "a printed timeline says that a line went unread" {
+  sound = small_trip("9:00-10:00 Owls at Museum with Yan")
+  draft = "Draft: the itinerary has 1 thing to fix."
+  tab = open_with("{sound}\nlunch somewhere")
+  expect not tab.is_visible(draft)
+  tab.set_printing(true)
+  expect tab.screen().starts_with(draft)
+
+  tab.set_printing(false)
+  tab.type("Itinerary", sound)
+  tab.set_printing(true)
+  expect tab.screen().starts_with("Untitled trip") and not tab.screen().contains("Draft")
 }
