@@ -98,6 +98,22 @@ test "a line that isn't understood makes every sheet a draft" {
     == List.filled(3, Text("Draft: the itinerary has 1 thing to fix."))
 }
 
+test "whatever there is to fix, a printed timeline begins by counting it" {
+  set_time_limit(180s)
+  tab = open_with("")
+  for (lines, count) in [
+    ("9-10 Owls at Zoo with all", "1 thing"),
+    ("9-10 All at Zoo with all\nTuesday", "1 thing"),
+    ("9-10 All at Zoo with Xan\nLunch", "2 things"),
+    ("15:30-6:00 All at Zoo with all", "1 thing"),
+  ] {
+    tab.type("Itinerary", trip(lines))
+    tab.set_printing(true)
+    expect tab.screen().starts_with("Draft: the itinerary has {count} to fix.")
+    tab.set_printing(false)
+  }
+}
+
 const briefed = """
   8:00-8:30 Yan at School: briefing
   9:00-10:00 Owls at School with Yan
