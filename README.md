@@ -33,8 +33,6 @@ It's written in Stet, whose pages are experimental. It has been tried only in Ch
 
 The brief doesn't settle these. Each says what the page does today, and the alternative.
 
-5. **Should a printed timeline say "Draft"?** It shows the problems, but unlike a sheet, it doesn't
-   say that some lines weren't understood.
 6. **Are the limits too high?** Within them, 960 children in 975 lines took about 15 seconds to
    check, and 1,000 lines that all clash took a minute, as they would at each reload. With 120
    children and 22 adults, a Fix… menu took 6 seconds. Open refuses a file over 200 KB, though Save
@@ -124,6 +122,8 @@ These are only tested:
 - A change to a line is offered as a fix only if nobody is worse off at any minute. A new line is
   only begun, for the teacher to finish.
 - The timeline is in order but not to scale, so that a short walk still has room for its label.
+- Whenever there's anything to fix, a printed timeline begins with the sheets' line, such as "Draft:
+  the itinerary has 2 things to fix." A sheet then lists each of its warnings once, in the checks' order.
 
 ## Its limits
 

@@ -62,6 +62,20 @@ path.followed {
   vector-effect: non-scaling-stroke;
 }
 
+.draft {
+  margin-bottom: 0.4rem;
+  padding: 0.35rem 0.6rem;
+  border-left: 3px solid var(--destructive);
+  background: var(--destructive-soft);
+  font-size: 0.8rem;
+}
+
+.draft p { margin: 0; }
+
+@media screen {
+  .paper-only { display: none; }
+}
+
 /* Paper gets only the open tab, so everything round it stops being a box that scrolls. */
 @media print {
   .app, .app :has(.open-tab), .open-tab, .scroller { display: block; position: static; height: auto; overflow: visible; contain: none; }

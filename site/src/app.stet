@@ -8,6 +8,7 @@ import ./showing
 import ./trip
 import ./views/checks { Checks }
 import ./views/day_sheets { DaySheets }
+import ./views/draft { DraftLine }
 import ./views/editor { Editor }
 import ./views/guide { Guide }
 import ./views/overview { Overview }
@@ -46,6 +47,7 @@ view OpenTab() {
     match showing.tab {
       :write => <Desk/>
       :timeline => {
+        if trip.trouble_count > 0 { <div class="draft paper-only"><DraftLine/></div> }
         if not trip.plan.entries.is_empty() { <Overview/> }
         <div class="scroller"><Timeline/></div>
       }

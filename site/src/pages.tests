@@ -15,3 +15,9 @@ pub fn is_in_sight(tab: BrowserTab, target: Str) -> Bool {
   overview = tab.bounding_box(css(".overview"))
   overview.y + overview.height <= tab.bounding_box(target).y < 780.0
 }
+
+// The first words that show, which the screen lists after the tab's address.
+pub fn top_line(tab: BrowserTab) -> Text {
+  screen = tab.screen()
+  screen.lines()[1]
+}

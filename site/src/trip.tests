@@ -1,5 +1,5 @@
 import test_tabs { css }
-import ./pages { open_with }
+import ./pages { open_with, top_line }
 import ./report/trips { small_trip, trip }
 
 with test_tabs
@@ -109,7 +109,7 @@ test "whatever there is to fix, a printed timeline begins by counting it" {
   ] {
     tab.type("Itinerary", trip(lines))
     tab.set_printing(true)
-    expect tab.screen().starts_with("Draft: the itinerary has {count} to fix.")
+    expect top_line(tab) == "Draft: the itinerary has {count} to fix."
     tab.set_printing(false)
   }
 }

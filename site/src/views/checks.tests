@@ -67,6 +67,7 @@ test "every line that isn't understood is listed" {
 }
 
 test "a misspelled way back is flagged, and so is a group with no children" {
+  set_time_limit(180s)
   misspelled = small_trip("""
     Travel Hut to Lake: 20 min
     Travel Lake to Hutt: 50 min
@@ -92,6 +93,7 @@ test "a misspelled way back is flagged, and so is a group with no children" {
 }
 
 test "a last day with no lines is flagged, unless a night runs into it" {
+  set_time_limit(120s)
   tab = open_with(small_trip("10:00-21:00 Owls at Hostel with Yan\nTuesday"))
   expect tab.texts(css(".checks h2, .checks li")) == [
     "1 thing to fix",

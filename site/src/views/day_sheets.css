@@ -30,14 +30,6 @@
 .sheet header p { display: grid; text-align: end; }
 .sheet header span { color: var(--muted-foreground); }
 
-.draft {
-  margin-bottom: 0.4rem;
-  padding: 0.35rem 0.6rem;
-  border-left: 3px solid var(--destructive);
-  background: var(--destructive-soft);
-  font-size: 0.8rem;
-}
-
 ol { margin: 0; padding: 0; list-style: none; }
 
 li {

@@ -5,6 +5,7 @@ import ../report/sheets { Kind, Step, steps_of }
 import ../report/wording { clock, clock_span, count_children, day_name, day_of, days_later }
 import ../rules/whereabouts { numbers_below }
 import ../trip
+import ./draft { DraftLine }
 
 // An adult is chosen by name, since their position changes as the text does.
 var chosen_name: Text? = none
@@ -68,7 +69,7 @@ view Sheet(adult: Int, day: Int, steps: [Step]) {
 // A sheet may be read far from the screen, so it has to say for itself that the plan isn't sound.
 view DraftWarning(adult: Int, day: Int) {
   <div class="draft">
-    <p>"Draft: the itinerary has {trip.trouble_count.with_noun("thing", "things")} to fix."</p>
+    <DraftLine/>
     for position, problem in warnings_on(trip.plan, trip.problems, adult, day) key position {
       <p><b>{clock_span(problem.start, problem.end)}</b> " {problem.sentence}"</p>
     }

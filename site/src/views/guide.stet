@@ -71,6 +71,11 @@ pub view Guide() {
         <p>{topic.explanation}</p>
       </section>
     }
+    <p>
+      "While there's anything to fix, the day sheets and a printed timeline say “Draft”. Each sheet "
+      "also lists its adult's problems, and any that their children have during their lines or at "
+      "either end of one."
+    </p>
     <p>"The itinerary stays in this browser, and is never sent anywhere."</p>
   </article>
 }

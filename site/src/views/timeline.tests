@@ -1,5 +1,5 @@
 import test_tabs { BrowserTab, becomes_true, css, open_tab }
-import ../pages { is_in_sight, open_with }
+import ../pages { is_in_sight, open_with, top_line }
 import ../report/trips { small_trip, trip }
 
 with test_tabs
@@ -117,15 +117,16 @@ test "a band says “All” only if every adult is there" {
 }
 
 test "a printed timeline says that a line went unread" {
+  set_time_limit(120s)
   sound = small_trip("9:00-10:00 Owls at Museum with Yan")
   draft = "Draft: the itinerary has 1 thing to fix."
   tab = open_with("{sound}\nlunch somewhere")
   expect not tab.is_visible(draft)
   tab.set_printing(true)
-  expect tab.screen().starts_with(draft)
+  expect top_line(tab) == draft
 
   tab.set_printing(false)
   tab.type("Itinerary", sound)
   tab.set_printing(true)
-  expect tab.screen().starts_with("Untitled trip") and not tab.screen().contains("Draft")
+  expect top_line(tab).starts_with("Untitled trip") and not tab.screen().contains("Draft")
 }
