@@ -1,5 +1,6 @@
-import test_tabs { css, open_tab }
+import test_tabs { BrowserTab, css, open_tab }
 import ./pages { open_with }
+import ./report/trips { small_trip }
 
 with test_tabs
 
@@ -41,5 +42,40 @@ test "a file that isn't text leaves the itinerary alone" {
     2s,
     () => tab.is_visible("photo.txt isn't an itinerary's text file."),
   )
+  expect tab.value("Itinerary") == "Trip: Mine"
+}
+
+// A trip that's made up to a size with comments, which have more bytes than characters.
+fn trip_of_size(bytes: Int) -> Text {
+  var text = small_trip("9:00-10:00 Owls at Museum with Yan\nlunch somewhere\n")
+  comment = "# {"café ".repeat(100)}\n"
+  text.add(comment.repeat((bytes - text.size) / comment.size))
+  "{text}{"#".repeat(bytes - text.size)}"
+}
+
+fn choose_file(tab: BrowserTab, text: Str) {
+  tab.add_file("trip.txt", "text/plain", text.bytes)
+  tab.type(css("input[type=file]"), "trip.txt")
+}
+
+const save_warning = "The file was saved, but it won't open here. Open takes up to 2,000,000 bytes."
+const refusal = "trip.txt is too large. Open takes up to 2,000,000 bytes."
+
+test "a file of 300,000 bytes is saved with no warning, and opens as the same text" {
+  set_time_limit(180s)
+  text = trip_of_size(300_000)
+  tab = open_with(text)
+  tab.click("Save")
+  expect not tab.is_visible(save_warning)
+  other = open_tab("/", browser: "other")
+  choose_file(other, tab.downloads()[0].text())
+  expect test_tabs.becomes_true(2s, () => other.value("Itinerary") == text)
+}
+
+test "a file of 2,000,001 bytes is refused as too large" {
+  set_time_limit(180s)
+  tab = open_with("Trip: Mine")
+  choose_file(tab, trip_of_size(2_000_001))
+  expect test_tabs.becomes_true(2s, () => tab.is_visible(refusal))
   expect tab.value("Itinerary") == "Trip: Mine"
 }
