@@ -79,3 +79,24 @@ test "a file of 2,000,001 bytes is refused as too large" {
   expect test_tabs.becomes_true(2s, () => tab.is_visible(refusal))
   expect tab.value("Itinerary") == "Trip: Mine"
 }
+
+test "whatever Save writes either opens again, or came with a warning" {
+  set_time_limit(300s)
+  size = each(2_000_000, 2_000_001)
+  text = trip_of_size(size)
+  tab = open_with(text)
+  tab.click("Save")
+  was_warned = tab.is_visible(save_warning)
+  expect tab.downloads()[0].text() == text
+  expect was_warned == (size > 2_000_000)
+
+  other = open_tab("/", browser: "other")
+  choose_file(other, text)
+  if was_warned {
+    expect test_tabs.becomes_true(2s, () => other.is_visible(refusal))
+  } else {
+    expect test_tabs.becomes_true(2s, () => other.value("Itinerary") == text)
+    other.reload()
+    expect other.value("Itinerary") == text
+  }
+}
