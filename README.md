@@ -29,15 +29,6 @@ It's written in Stet, whose pages are experimental. It has been tried only in Ch
     stet test --thorough --scripts    # needs Node 22.15 or later, and Chromium
     stet release                      # writes the site to site/dist
 
-## Open questions for the owner
-
-The brief doesn't settle these. Each says what the page does today, and the alternative.
-
-6. **Are the limits too high?** Within them, 960 children in 975 lines took about 15 seconds to
-   check, and 1,000 lines that all clash took a minute, as they would at each reload. With 120
-   children and 22 adults, a Fix… menu took 6 seconds. Open refuses a file over 200 KB, though Save
-   can write one.
-
 ## The rules that it keeps
 
 These are proved for every plan, in [site/src/rules](site/src/rules) and
@@ -81,14 +72,15 @@ it's made.
 These are only tested:
 
 - Reading the text, which includes matching names and places, working out where a journey starts,
-  and giving each day a sheet. Generated trips are typed out and read back, and the rest has
-  examples.
+  giving each day a sheet, and flagging unclear nights, unused travel times, empty groups and empty
+  days. Generated trips are typed out and read back, and the rest has examples.
 - That an unsound plan gets no more problems than it should. Every kind is compared with a plain
   model, on generated trips that have place ratios, one-way travel times, nights and several days.
-- The wording and order of problems and steps. The model checks the children and adults whom a
-  hand-over names, whether it's marked unsafe, and the moves that an adult makes alone.
-- That the page shows those lists, and says "All accounted for" only if there's no problem and every
-  line was understood. Each kind of problem is tried alone, in the checks, timeline and sheets.
+- The wording and order of problems and steps, and that a sheet has each warning only once. The
+  model checks the children and adults whom a hand-over names, whether it's marked unsafe, and the
+  moves that an adult makes alone.
+- That the page shows those lists, and says "All accounted for" only if there's no problem and no
+  line is flagged. Each kind of problem is tried alone, in the checks, timeline and sheets.
 - The drawing, the suggested fixes, saving, printing and everything else that the page does.
 
 ## What it decides where the brief is silent
@@ -131,6 +123,11 @@ These are only tested:
   heading for the next day, can read "All accounted for".
 - It keeps one trip at a time, of up to 100 days, 1,000 people and 1,000 timed lines. A long text is
   checked when the typing pauses: 120 children and 330 lines took about a third of a second.
+- It can be slow near those limits. 960 children in 975 lines took about 15 seconds to check, and
+  1,000 lines that all clash took a minute, as they would at each reload. With 120 children and 22
+  adults, a Fix… menu took 6 seconds.
+- Open takes text files of up to 2,000,000 bytes, and says that a larger one is too large. Save still
+  writes a larger one, and warns that it won't open here.
 
 ## The code
 

@@ -21,7 +21,9 @@ pub const blank_trip = """
   """
 
 // This is many times the size of any itinerary, so a larger file was chosen by mistake.
-const most_file_bytes = 200_000
+const most_file_bytes = 2_000_000
+
+const size_advice = "Open takes up to {most_file_bytes.with_commas()} bytes."
 
 pub action start_with(text: Text) {
   skip if running
@@ -32,7 +34,11 @@ pub action start_with(text: Text) {
 pub action open(file: File) {
   queue if running
 
-  contents = if Files.size(file) > most_file_bytes { none } else { await Files.read_text(file) }
+  if Files.size(file) > most_file_bytes {
+    return toasts.show("{Files.name(file)} is too large. {size_advice}", kind: :error)
+  }
+
+  contents = await Files.read_text(file)
   text = contents
     else return toasts.show("{Files.name(file)} isn't an itinerary's text file.", kind: :error)
 
@@ -59,4 +65,13 @@ fn swap_in(text: Str) {
 pub fn save() {
   name = if trip.plan.title.is_empty() { "Itinerary" } else { trip.plan.title }
   Files.download(File([document.text], "{name}.txt"))
+
+  // The warning stays until it's dismissed, since the browser may be asking where to save.
+  if document.text.size > most_file_bytes {
+    toasts.show(
+      "The file was saved, but it won't open here. {size_advice}",
+      kind: :warning,
+      duration: 0s,
+    )
+  }
 }

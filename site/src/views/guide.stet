@@ -76,6 +76,9 @@ pub view Guide() {
       "also lists its adult's problems, and any that their children have during their lines or at "
       "either end of one."
     </p>
-    <p>"The itinerary stays in this browser, and is never sent anywhere."</p>
+    <p>
+      "The itinerary stays in this browser, and is never sent anywhere. Save writes it as a text "
+      "file, and Open takes one of up to 2,000,000 bytes."
+    </p>
   </article>
 }
