@@ -34,6 +34,7 @@ pub fn Braid.new(take plan: Plan) -> Braid {
       is_true_to(plan, band) and (band.party.entry else -1) < index
     }
 
+    // The gaps and the entries so far have a band for each of their minutes.
     invariant are_apart(bands) and is_covered(plan, bands, none)
     invariant every done in 0..index { is_covered(plan, bands, done) }
 
@@ -159,8 +160,6 @@ proof fn true_band_is_within_trip(plan: Plan, band: Band) {
   claim keeps_children_within_trip(plan, band)
 
   if band.party.entry is some(index) and band.party.children.first() is some(child) {
-    prove band.party == party_at(plan, index, band.start)
-    prove band.party.children.has(child)
     prove plan.entries[index].children.has(child)
   }
 }

@@ -81,7 +81,6 @@ pub proof fn head_counts_add_up(braid: Braid, minute: Minute) {
     if band.covers(minute) {
       spec spot = band.party.entry
       prove band.party == party_at(braid.plan, spot, minute)
-      prove band.party.children == all.filter(it => is_child_in(braid.plan, spot, it, minute))
       count_same(
         all,
         it => holds(band, :child(it), minute),
