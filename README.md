@@ -36,14 +36,14 @@ These are proved for every plan, in [site/src/rules](site/src/rules) and
 stop at the lists of bands, problems and steps that the views are given.
 
 - **The list of problems is empty just when the plan is sound.** That means that every child has a
-  line at every minute, nobody is in two at once, each line lists enough adults, and each journey
-  and move has a travel time and the time for it.
+  line at every minute of the trip, nobody is in two at once, each line lists enough adults, and each
+  journey and move has a travel time and the time for it.
 - **Every child is in exactly one place or journey, or it's flagged.** At each minute from the first
   line that lists a child to the last, each child is in exactly one band. A child who is in no line
   then is flagged as a gap, and anyone who is in two lines as a clash. There's no gap outside that
   time.
-- **Head counts survive every split and merge.** The bands at any minute add up to all the children.
-  As many leave a band, and enter it, as it holds, except at the trip's two ends.
+- **Head counts survive every split and merge.** The bands at any minute of that time add up to all
+  the children. As many leave a band, and enter it, as it holds, except at the trip's two ends.
 - **An adult counts toward only one group at a time,** and just when they could have got there
   by way of their earlier lines. A travel time that nobody gave is taken as nothing here, and is
   flagged.
@@ -127,7 +127,8 @@ These are only tested:
   1,000 lines that all clash took a minute, as they would at each reload. With 120 children and 22
   adults, a Fix… menu took 6 seconds.
 - Open takes text files of up to 2,000,000 bytes, and says that a larger one is too large. Save still
-  writes a larger one, and warns that it won't open here.
+  writes a larger one, and warns that it won't open here. A file of nearly that size took 5 to 10
+  seconds to show.
 
 ## The code
 
