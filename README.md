@@ -29,6 +29,35 @@ It's written in Stet, whose pages are experimental. It has been tried only in Ch
     stet test --thorough --scripts    # needs Node 22.15 or later, and Chromium
     stet release                      # writes the site to site/dist
 
+## Care, roles and cover
+
+These three kinds of line can go anywhere.
+
+```
+Care Amara, Ben: no nuts
+Role First aider: Ms Lee, Tom
+Cover: First aider
+Cover for Chloe: Ms Lee
+Cover at Museum: First aider, Tom
+Cover by bus: Tom
+```
+
+- **Care** notes follow their children. A sheet's Care box has a row for each Care line, in written
+  order, with just the children whom its adult has at some minute of that sheet. Each step that
+  receives, joins, hands over or leaves children repeats their rows. An adult who never has a child
+  never gets their notes, and the timeline has none.
+- A **Role** lists adults, and a second line adds to it. Sheets give their adult's roles.
+- **Cover** lists roles or adults, each of which has to be there: for all children, for some, for
+  stays at a place, or for journeys by some transport. Only an adult who counts toward a child's band
+  gives cover. A stay where the ratio is "none" needs only that place's own cover, and a gap or a
+  line for adults alone needs none.
+- Each band has one "No cover" problem for each role or adult that it lacks. It names the children
+  who need it, and the adult if it asks for one, and comes after other problems of the same minute.
+  Fix… offers a free adult who would meet it, and no fix of any problem loses a child any cover.
+- An unknown name is flagged, as are an adult where children belong or the reverse, an empty note or
+  list, and cover for a place where no line stays or a transport that no journey uses.
+- An itinerary without these lines has the same problems, bands and hand-overs as it always had.
+
 ## The rules that it keeps
 
 These are proved for every plan, in [site/src/rules](site/src/rules) and
@@ -113,6 +142,8 @@ These are only tested:
   that may not be one person, such as "Ann; Bo" or "2 parents". Any other comma starts a new name.
 - A change to a line is offered as a fix only if nobody is worse off at any minute. A new line is
   only begun, for the teacher to finish.
+- A sheet titles a journey with both its ends, as in "School to Hostel by coach", so that it says
+  where to meet. The timeline says "To Hostel".
 - The timeline is in order but not to scale, so that a short walk still has room for its label.
 - Whenever there's anything to fix, a printed timeline begins with the sheets' line, such as "Draft:
   the itinerary has 2 things to fix." A sheet then lists each of its warnings once, in the checks' order.
