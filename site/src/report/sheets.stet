@@ -5,7 +5,7 @@ import ../rules/duties { duties, handed_over, received }
 import ../rules/head_counts { Share }
 import ../rules/plan { Minute, Plan, TripTime }
 import ../rules/promises { holds }
-import ./wording { count_children, duration, heading_of, name_adults, name_children }
+import ./wording { count_children, duration, name_adults, name_children }
 
 pub type Kind = receive | duty | hand_over | travel | rest
 
@@ -128,11 +128,13 @@ fn duty(braid: Braid, band: Band, adult: Int) -> Step {
     "With {name_adults(plan, others)}."
   }
 
+  // A journey's title says where to meet.
+  place = if entry.is_journey { "{entry.from} to {entry.to}" } else { entry.to }
   Step {
     kind: :duty,
     start: band.start,
     end: band.end,
-    title: "{heading_of(entry)} {entry.transport}".trim(),
+    title: "{place} {entry.transport}".trim(),
     detail: "{who}. {company}",
     children: party.children,
     notes: entry.notes,

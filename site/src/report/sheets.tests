@@ -23,15 +23,20 @@ test "a sheet says whom the adult receives, and whom they hand over" {
     "09:00 Receive 6 children as the trip starts",
     "09:00 Zoo",
     "10:00 Leave 3 children with Xan",
-    "10:00 To Park on foot",
+    "10:00 Zoo to Park on foot",
     "10:20 Hand over 3 children to Zed",
     "10:20 Off duty",
     "11:40 Join Zed, with 3 children",
-    "11:40 To Zoo on foot",
+    "11:40 Park to Zoo on foot",
     "12:00 Receive 3 children from Xan",
     "12:00 Zoo",
     "13:00 Hand over 6 children as the trip ends",
   ]
+}
+
+test "a journey's duty says where to meet" {
+  lines = "9-10 Everyone from Zoo to Park by coach with all\n10-11 Everyone to Zoo with all"
+  expect sheet(lines, 0)[1..3] == ["09:00 Zoo to Park by coach", "10:00 Park to Zoo"]
 }
 
 test "an adult who moves alone is told when to leave" {
