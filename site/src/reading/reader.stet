@@ -3,6 +3,7 @@
 import ../rules/plan { Entry, Plan, Ratio, minutes_in_day, most_days, most_entries }
 import ./entries { read_entry, with_origins }
 import ./mistakes { Mistake, Mistakes }
+import ./needs { read_care_notes }
 import ./phrases { key_of }
 import ./places { Places }
 import ./roster { Roster }
@@ -35,6 +36,7 @@ pub fn read_itinerary(text: Str) -> Reading {
     place_ratios: places.ratios,
     travel_times: places.travel_times,
     entries: entries.sorted_by(entry => entry.start),
+    care_notes: read_care_notes(statements, roster, edit mistakes),
   }
 
   Reading {
@@ -128,7 +130,7 @@ fn read_days(
       :qualified(keyword, words) =>
         mistakes.add("Nothing can go between “{keyword}” and its colon.", words: words)
       :unknown =>
-        mistakes.add("Begin with a time, or with Day, Adults, Group, Team, Travel or Ratio.")
+        mistakes.add("Begin with a time, or with Day, Adults, Group, Team, Care, Travel or Ratio.")
       else => {}
     }
   }

@@ -232,6 +232,7 @@ const every_sort_of_line = """
   Adults: Xan, Yas
   Group Owls: Ann, Bo, 4 children, 2
   Team Reds: Owls except Bo
+  Care Reds except Ann: no nuts
   Ratio: 1:8
   Ratio at Zoo: 1 to 4
   Travel from Zoo to Park: 1 hour 5 min
@@ -246,7 +247,8 @@ fn words_of(plan: Plan) -> Text {
   names = plan.children.map(child => child.name) + (plan.groups + plan.teams).map(it => it.name)
   routes = plan.travel_times.keys().map(route => "{route.0} {route.1}")
   lines = plan.entries.map(it => "{it.from} {it.to} {it.transport} {it.notes.join(" ")}")
-  ([plan.title] + plan.days + plan.adults + names + routes + lines).join(" ")
+  needs = plan.care_notes.map(note => note.text)
+  ([plan.title] + plan.days + plan.adults + names + routes + lines + needs).join(" ")
 }
 
 test "a word that's added anywhere is either kept or flagged" {

@@ -108,6 +108,32 @@ pub fn Roster.pick(self, phrase: Str, crowd: Crowd, edit mistakes: Mistakes) -> 
   picked.into_list()
 }
 
+// The same, for a phrase that has to name somebody, and only children or only adults.
+pub fn Roster.pick_only(self, phrase: Str, crowd: Crowd, edit mistakes: Mistakes) -> Set<Int> {
+  flagged = mistakes.found.size
+  picked = @keep_only(@pick(phrase, crowd, edit mistakes), crowd, edit mistakes)
+  if picked.is_empty() and mistakes.found.size == flagged {
+    mistakes.add("This names no {crowd.name}. Say who it's about.")
+  }
+
+  Set.of(picked)
+}
+
+// Only the first who doesn't belong is flagged, since one name can stand for a whole group.
+fn Roster.keep_only(self, people: [Person], crowd: Crowd, edit mistakes: Mistakes) -> List<Int> {
+  children = people.filter_map(person => person.as_child())
+  adults = people.filter_map(person => person.as_adult())
+  if crowd is :children and adults.first() is some(adult) {
+    name = @adults[adult]
+    mistakes.add("Only children go here, and {name} is an adult.", words: name)
+  } else if crowd is :adults and children.first() is some(child) {
+    name = @children[child].name
+    mistakes.add("Only adults go here, and {name} is a child.", words: name)
+  }
+
+  if crowd is :children { children } else { adults }
+}
+
 fn Roster.look_up(self, name: Str, crowd: Crowd, edit mistakes: Mistakes) -> List<Person> {
   key = key_of(name)
   if crowd_called(key, crowd) is some(called) { return @all_of(called) }

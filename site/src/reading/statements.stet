@@ -6,6 +6,7 @@ pub type Kind =
   | adults
   | group(name: Text)
   | team(name: Text)
+  | care(who: Text)
   | ratio(place: Text)
   | travel(route: Text)
   | day
@@ -67,6 +68,7 @@ fn classify(line: Str) -> (Kind, Text) {
     "adults" | "adult" | "staff" => :adults
     "group" => :group(full_name("Group", subject))
     "team" => :team(full_name("Team", subject))
+    "care" => :care(subject)
     "ratio" => :ratio(subject.trim_prefix("at "))
     "travel" => :travel(subject.trim_prefix("from "))
     else => return (:unknown, line)

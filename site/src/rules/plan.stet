@@ -34,6 +34,9 @@ pub data Child { name: Text, group: Int }
 // A name for some of the children.
 pub data Group { name: Text, children: List<Int> }
 
+// What has to be known by whoever has any of these children, and by nobody else.
+pub data CareNote { children: Set<Int>, text: Text }
+
 // One timed line of the itinerary: a stay at a place, or a journey from one place to another. It
 // includes its first minute and not its last, so one entry can start as another ends.
 pub data Entry {
@@ -90,6 +93,7 @@ pub data Plan {
   place_ratios: Map<Text, Ratio> = Map(),
   travel_times: Map<(Text, Text), TravelTime> = Map(),
   entries: List<Entry> = [],
+  care_notes: List<CareNote> = [],
 }
   where entries.is_sorted_by(entry => entry.start)
     and entries.size <= most_entries
