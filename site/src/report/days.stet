@@ -1,5 +1,8 @@
-// Which steps and problems go on which day's sheet.
+// Which steps, care notes and problems go on which day's sheet.
+import ../rules/braid { Braid }
+import ../rules/care { is_in_care }
 import ../rules/plan { Entry, Minute, Plan, minutes_in_day }
+import ./care_rows { CareRow, care_rows, is_about, tells_of }
 import ./problems { Problem }
 import ./sheets { Step }
 import ./wording { day_of }
@@ -26,6 +29,29 @@ pub fn steps_on(plan: Plan, steps: [Step], day: Int) -> List<Step> {
       sheet_for(plan, step.start) == day
     }
   })
+}
+
+// The rows of a sheet's Care box.
+pub fn care_on(braid: Braid, adult: Int, day: Int) -> List<CareRow> {
+  // It has all the notes of each child whom the adult has at any of its minutes, and no others.
+  claim every note: Int {
+    every child: Int {
+      tells_of(result, note, child)
+        == (is_about(braid.plan, note, child) and has_on_sheet(braid, adult, child, day))
+    }
+  }
+
+  plan = braid.plan
+  if plan.care_notes.is_empty() { return [] }
+
+  var children = Set<Int>()
+  for band in braid.bands {
+    if touches(plan, band.start, band.end, day) and band.party.adults.has(adult) {
+      children.extend(band.party.children)
+    }
+  }
+
+  care_rows(plan, children.keys().sorted())
 }
 
 // An adult's problems and those of the children on their lines, on each sheet that has any of the
@@ -83,6 +109,12 @@ spec fn is_concerned(plan: Plan, adult: Int, problem: Problem) -> Bool {
     entry.adults.has(adult)
       and max(entry.start, problem.start) <= min(entry.end, problem.end)
       and any child in entry.children { problem.people.has(:child(child)) }
+  }
+}
+
+spec fn has_on_sheet(braid: Braid, adult: Int, child: Int, day: Int) -> Bool {
+  any minute: Minute {
+    is_on_sheet(braid.plan, minute, day) and is_in_care(braid, adult, child, minute)
   }
 }
 

@@ -1,3 +1,4 @@
+import ./care_rows { care_at }
 import ./generated { Trip }
 import ./model { Model }
 import ./problems { problems_in, title_of }
@@ -78,5 +79,29 @@ test "an adult's sheets have all of their steps in order, and repeat only nights
     }
 
     expect printed == steps
+  }
+}
+
+test "a hand-over at midnight has its notes, though that day's sheet has no Care box" {
+  braid = braid_of(trip("Care Bo: pills\n21-24 All at Zoo with Xan\nTuesday\n0-8 All at Zoo"))
+  expect [0, 1].map(day => care_on(braid, 0, day).size) == [1, 0]
+  [hand_over] = steps_on(braid.plan, steps_of(braid, 0), 1) else panic("it has one step")
+  expect care_at(braid.plan, hand_over).map(row => row.text(braid.plan)) == ["Bo: pills"]
+}
+
+test "each sheet and each hand-over has just the model's care notes" (generated: Trip) {
+  braid = braid_for(generated)
+  (plan, model) = (braid.plan, Model(generated))
+  for adult in 0..3 {
+    for day in 0..plan.days.size {
+      end = if day == plan.days.size - 1 { Int.max_value() } else { (day + 1) * 1440 }
+      expect care_on(braid, adult, day).map(row => row.text(plan))
+        == model.care_for(model.children_of(adult, day * 1440, end))
+    }
+
+    for step in steps_of(braid, adult) {
+      expect care_at(plan, step).map(row => row.text(plan))
+        == model.care_for(if step.kind is :duty { [] } else { step.children })
+    }
   }
 }

@@ -46,6 +46,9 @@ pub data Line {
 
 pub type Lines = List<Line> where it.size <= 8
 
+// The children of each Care line, as bits.
+pub type CareLines = List<u8> where it.size <= 3
+
 // A trip at night opens at 23:30, so that its lines fall before, across and after midnight.
 pub data Trip {
   ratio: Limit?,
@@ -57,6 +60,7 @@ pub data Trip {
   has_two_days: Bool,
   ends_with_heading: Bool,
   lines: Lines,
+  care_lines: CareLines,
 }
 
 // A line as it's meant, with its times in minutes since the first day's midnight.
@@ -101,6 +105,18 @@ fn child_bits(line: Line) -> u8 {
 fn members(bits: u8, count: Int) -> List<Int> {
   List.filled_by(count, number => number).filter(number => (bits >> number) & 1 == 1)
 }
+
+// No bits stand for every child.
+fn some_children(bits: u8) -> List<Int> {
+  members(if bits % 64 == 0 { 63 } else { bits }, 6)
+}
+
+fn typed_children(children: [Int]) -> Text {
+  children.map(child => Text(child_names[child])).join(", ")
+}
+
+// The children of each Care line, whose note is "note 0", "note 1" and so on.
+pub fn Trip.cared_for(self) -> List<List<Int>> { @care_lines.map(some_children) }
 
 // The time that's typed for just this direction.
 pub fn Trip.typed_time(self, from: Place, to: Place) -> Int? {
@@ -152,6 +168,10 @@ pub fn Trip.typed(self) -> Text {
   }
 
   if @ends_with_heading { text.add("Day {days + 1}\n") }
+  for number, children in @cared_for() {
+    text.add("Care {typed_children(children)}: note {number}\n")
+  }
+
   text
 }
 
@@ -187,7 +207,7 @@ fn Trip.typed_ratio(self, place: Place) -> Text {
 
 pub fn Booking.typed(self) -> Text {
   times = [@start, @end].map(it => "{it / 60 % 24}:{(it % 60).zero_pad(2)}").join("-")
-  children = @children.map(child => Text(child_names[child])).join(", ")
+  children = typed_children(@children)
   adults = @adults.map(adult => Text(adult_names[adult])).join(", ")
   place = if @is_journey { "from {@from.name} to {@to.name}" } else { "at {@to.name}" }
   if @children.is_empty() { return "{times} {adults} {place}" }

@@ -1,6 +1,6 @@
 // A slow, plain model of the rules in README.md. It goes from a generated trip a minute at a time,
 // and shares no code with the page, so don't import any here.
-import ./generated { Booking, Place, Trip }
+import ./generated { Booking, Place, Trip, child_names }
 
 // `line` is a position among the lines, once they're in order.
 pub data Finding {
@@ -83,6 +83,28 @@ pub fn Model.duty_of(self, adult: Int, minute: Int) -> Int? {
 
 pub fn Model.adults_with(self, child: Int, minute: Int) -> List<Int> {
   @adults_in(@line_of(child, minute) else return [], minute)
+}
+
+// The children whom an adult has at any minute from `start` until `end`.
+pub fn Model.children_of(self, adult: Int, start: Int, end: Int) -> List<Int> {
+  var children = Set<Int>()
+  for line in @lines {
+    for minute in max(start, line.start)..min(end, line.end) {
+      children.extend(@children_in(@duty_of(adult, minute) else continue, minute))
+    }
+  }
+
+  children.keys()
+}
+
+pub fn Model.care_for(self, children: [Int]) -> List<Text> {
+  var rows = List<Text>()
+  for number, named in @trip.cared_for() {
+    names = named.filter(child => children.has(child)).map(child => Text(child_names[child]))
+    if not names.is_empty() { rows.push("{names.join(", ")}: note {number}") }
+  }
+
+  rows
 }
 
 pub fn Model.is_alone(self, child: Int, minute: Int) -> Bool {

@@ -30,6 +30,10 @@
 .sheet header p { display: grid; text-align: end; }
 .sheet header span { color: var(--muted-foreground); }
 
+.care-box { margin-bottom: 0.5rem; padding: 0.4rem 0.6rem; border: 1.5px solid var(--primary); border-radius: 0.25rem; }
+.care-box h3 { margin: 0; color: var(--primary); font: 700 1.02rem / 1.25 var(--font-heading); }
+li .care { font-weight: 600; }
+
 ol { margin: 0; padding: 0; list-style: none; }
 
 li {

@@ -1,6 +1,7 @@
 // A sheet for each adult and each day, to print and carry.
 import icons { Icon }
-import ../report/days { steps_on, warnings_on }
+import ../report/care_rows { CareRow, care_at }
+import ../report/days { care_on, steps_on, warnings_on }
 import ../report/sheets { Kind, Step, steps_of }
 import ../report/wording { clock, clock_span, count_children, day_name, day_of, days_later }
 import ../rules/whereabouts { numbers_below }
@@ -59,6 +60,7 @@ view Sheet(adult: Int, day: Int, steps: [Step]) {
       <p><b>{day_name(trip.plan, day)}</b> <span>{trip.plan.title}</span></p>
     </header>
     if trip.trouble_count > 0 { <DraftWarning adult={adult} day={day}/> }
+    <CareBox rows={care_on(trip.braid, adult, day)}/>
     if steps.is_empty() { <p class="muted">"No duties on this day."</p> }
     <ol>
       for position, step in steps key position { <StepRow step={step} day={day}/> }
@@ -76,6 +78,16 @@ view DraftWarning(adult: Int, day: Int) {
   </div>
 }
 
+view CareBox(rows: [CareRow]) {
+  if rows.is_empty() { return }
+
+  <section class="care-box"><h3>"Care"</h3><CareRows rows={rows}/></section>
+}
+
+view CareRows(rows: [CareRow]) {
+  for row in rows key row.note { <p class="care">{row.text(trip.plan)}</p> }
+}
+
 view StepRow(step: Step, day: Int) {
   is_exchange = step.kind is :receive | :hand_over
 
@@ -86,6 +98,7 @@ view StepRow(step: Step, day: Int) {
       <strong>{step.title}</strong>
       if not step.detail.is_empty() { <p>{step.detail}</p> }
       for position, note in step.notes key position { <p class="note">{note}</p> }
+      <CareRows rows={care_at(trip.plan, step)}/>
     </div>
     if is_exchange {
       <span class="tick" aria-hidden="true"></span>

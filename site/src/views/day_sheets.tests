@@ -166,3 +166,58 @@ test "a child's clash is on the sheets of both lines' adults" {
   expect draft_of(tab, "Yan") == [one_to_fix, clash]
   expect draft_of(tab, "Zed") == [one_to_fix, clash]
 }
+
+fn care_box_of(tab: BrowserTab, sheet: Str) -> List<Text> {
+  tab.texts(css(".sheet[aria-label='{sheet}'] .care-box > *"))
+}
+
+const cared_for = """
+  Group Bats: Di, Ed
+  Care Ann: inhaler
+  Care Bo, Di: no nuts
+  9:00-10:00 Owls at Hut with Yan
+  10:00-11:00 Owls at Hut with Zed
+  9:00-11:00 Bats at Hut with Wes
+  """
+
+test "care notes follow their children from one adult to the next" {
+  tab = open_with(small_trip(cared_for))
+  expect tab.texts(css(".checks h2")) == ["All accounted for"]
+  tab.click("Day sheets")
+  expect care_box_of(tab, "Yan, Monday") == ["Care", "Ann: inhaler", "Bo: no nuts"]
+  expect care_box_of(tab, "Zed, Monday") == ["Care", "Ann: inhaler", "Bo: no nuts"]
+  expect care_box_of(tab, "Wes, Monday") == ["Care", "Di: no nuts"]
+  expect tab.count(css(".care-box + ol")) == 3
+  expect tab.texts(css(".sheet li:has(.care)")) == [
+    "09:00 Receive 3 children as the trip starts Ann, Bo, Cy Ann: inhaler Bo: no nuts",
+    "10:00 Hand over 3 children to Zed Ann, Bo, Cy Ann: inhaler Bo: no nuts",
+    "10:00 Receive 3 children from Yan Ann, Bo, Cy Ann: inhaler Bo: no nuts",
+    "11:00 Hand over 3 children as the trip ends Ann, Bo, Cy Ann: inhaler Bo: no nuts",
+    "09:00 Receive 2 children as the trip starts Di, Ed Di: no nuts",
+    "11:00 Hand over 2 children as the trip ends Di, Ed Di: no nuts",
+  ]
+}
+
+test "the timeline has no care notes, on screen or on paper" {
+  tab = open_with(small_trip(cared_for))
+  on_screen = tab.texts(css(".open-tab")).join(" ")
+  tab.set_printing(true)
+  for shown in [on_screen, tab.screen()] {
+    expect shown.contains("Owls") and not shown.contains("inhaler") and not shown.contains("nuts")
+  }
+}
+
+test "a night's care notes are on both of its sheets, and on no sheet without the child" {
+  tab = open_with(small_trip("""
+    Care Ann: inhaler
+    21:00-07:00 Owls at Hut with Yan
+    Tuesday
+    07:00-09:00 Owls at Hut with Zed
+    """))
+  tab.click("Day sheets")
+  for sheet in ["Yan, Monday", "Yan, Tuesday", "Zed, Tuesday"] {
+    expect care_box_of(tab, sheet) == ["Care", "Ann: inhaler"]
+  }
+
+  expect (tab.count(css(".sheet")), tab.count(css(".care-box"))) == (6, 3)
+}
