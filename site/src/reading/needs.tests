@@ -39,3 +39,35 @@ test "a slip in one name doesn't cost the other children their note" {
   expect reading_of("Care Ann, Boo, Yan: hats").plan.care_notes.map(it => it.children.keys())
     == [[0]]
 }
+
+test "a second line adds to a role, and an adult may have several" {
+  reading = reading_of("""
+    Role First aider: all except Yan,
+    Wes
+    Role Driver: Zed and Al
+    Role first AIDER: Al
+    Adults: Al
+    """)
+  expect reading.mistakes == []
+  expect [0, 1, 2, 3].map(adult => reading.plan.roles_of(adult).join(", "))
+    == ["", "First aider, Driver", "", "First aider, Driver"]
+}
+
+test "a Role line needs adults, and a name that's free and can be used" {
+  expect mistakes_in("Role Driver: Ann") == [(5, "Ann", "Only adults go here, and Ann is a child.")]
+  for line in [
+    "Role Driver:", "Role Driver: Owls", "Role Driver: Yann", "Role: Yan", "Role Owls: Yan",
+    "Role Zed: Yan", "Role All: Yan", "Role Cook and driver: Yan", "Role Cook at camp: Yan",
+    "Role Reds: Yan\nTeam Reds: Ann", "Role Bats: Yan\nGroup Bats: Di",
+    "Role Driver:\nRole Driver: Yan",
+  ] {
+    expect (line, mistakes_in(line).map(mistake => mistake.0)) == (line, [5])
+  }
+}
+
+test "a role doesn't stand for its adults in other lines" {
+  for line in ["10-11 Owls at Lake with Cook", "Role Driver: Cook", "Care Cook: hats"] {
+    expect mistakes_in("Role Cook: Yan\n{line}")
+      == [(6, "Cook", "“Cook” is a role, which only a Cover line can ask for.")]
+  }
+}

@@ -36,6 +36,7 @@ pub fn read_itinerary(text: Str) -> Reading {
     place_ratios: places.ratios,
     travel_times: places.travel_times,
     entries: entries.sorted_by(entry => entry.start),
+    roles: roster.roles,
     care_notes: read_care_notes(statements, roster, edit mistakes),
   }
 
@@ -60,15 +61,17 @@ fn read_title(statements: [Statement], edit mistakes: Mistakes) -> Text {
   title else ""
 }
 
-// Teams are read last, so that one may be written above the groups that it's picked from.
+// Teams and then roles are read last, so that one may be written above the people whom it's picked
+// from, and a role never takes anybody's name.
 fn read_roster(statements: [Statement], edit mistakes: Mistakes) -> Roster {
   var roster = Roster()
-  for statement in statements.sorted_by(it => it.kind is :team(_)) {
+  for statement in statements.sorted_by(it => (it.kind is :role(_), it.kind is :team(_))) {
     mistakes.line_number = statement.line_number
     match statement.kind {
       :adults => roster.add_adults(statement.body, edit mistakes)
       :group(name) => roster.add_group(name, statement.body, edit mistakes)
       :team(name) => roster.add_team(name, statement.body, edit mistakes)
+      :role(name) => roster.add_role(name, statement.body, edit mistakes)
       else => {}
     }
   }
@@ -129,8 +132,9 @@ fn read_days(
       :note => mistakes.add("A note goes under the timed line that it's about.")
       :qualified(keyword, words) =>
         mistakes.add("Nothing can go between “{keyword}” and its colon.", words: words)
-      :unknown =>
-        mistakes.add("Begin with a time, or with Day, Adults, Group, Team, Care, Travel or Ratio.")
+      :unknown => mistakes.add(
+        "Begin with a time, or with Day, Adults, Group, Team, Role, Care, Travel or Ratio."
+      )
       else => {}
     }
   }

@@ -232,6 +232,7 @@ const every_sort_of_line = """
   Adults: Xan, Yas
   Group Owls: Ann, Bo, 4 children, 2
   Team Reds: Owls except Bo
+  Role First aider: Xan, Yas
   Care Reds except Ann: no nuts
   Ratio: 1:8
   Ratio at Zoo: 1 to 4
@@ -247,7 +248,7 @@ fn words_of(plan: Plan) -> Text {
   names = plan.children.map(child => child.name) + (plan.groups + plan.teams).map(it => it.name)
   routes = plan.travel_times.keys().map(route => "{route.0} {route.1}")
   lines = plan.entries.map(it => "{it.from} {it.to} {it.transport} {it.notes.join(" ")}")
-  needs = plan.care_notes.map(note => note.text)
+  needs = plan.care_notes.map(note => note.text) + plan.roles.keys()
   ([plan.title] + plan.days + plan.adults + names + routes + lines + needs).join(" ")
 }
 
@@ -289,7 +290,7 @@ test "no heading hides a timed line that names anybody on the trip" {
 }
 
 test "wherever a list would run on, a name like a day's is flagged" {
-  for list in ["Adults: Di,", "Group Bats: Di,", "Team Reds: Ann,"] {
+  for list in ["Adults: Di,", "Group Bats: Di,", "Team Reds: Ann,", "Role Cook: Xan,"] {
     for between in ["\n", "\n\n", "\n# More\n", "\n \n# More\n\n"] {
       for name in ["Sunday", "Day Lewis, Ed"] {
         expect mistakes_in("{list}{between}{name}").size == 1

@@ -4,7 +4,7 @@ import ./mistakes { Mistakes }
 import ./phrases { cut_word, is_joining_word, is_verb, key_of, names_in }
 import ./times { read_suffix }
 
-type Meaning = person(Person) | group(Int) | team(Int)
+type Meaning = person(Person) | group(Int) | team(Int) | role(Text)
 
 // "Everyone" is all of the children before the word "with", and all of the adults after it.
 pub type Crowd = children | adults
@@ -16,6 +16,7 @@ pub type Roster {
   pub readonly adults: List<Text> = [],
   pub readonly groups: List<Group> = [],
   pub readonly teams: List<Group> = [],
+  pub readonly roles: Map<Text, Set<Int>> = Map(),
   meanings: Map<Text, Meaning> = Map(),
 }
 
@@ -91,6 +92,21 @@ pub fn Roster.add_team(edit self, name: Str, list: Str, edit mistakes: Mistakes)
   }
 }
 
+// A second line for the same role adds to it.
+pub fn Roster.add_role(edit self, name: Str, list: Str, edit mistakes: Mistakes) {
+  if name.is_empty() {
+    return mistakes.add("This needs a name, as in “Role First aider: Tom”.")
+  }
+
+  adults = @pick_only(list, :adults, edit mistakes)
+  if @meanings.get(key_of(name)) is not some(:role(_)) {
+    if not @reserve(name, :role(name), edit mistakes) { return }
+  }
+
+  some(:role(role)) = @meanings.get(key_of(name)) else panic("the role has just been added")
+  @roles.get_or_insert(role, Set()).add_all(adults)
+}
+
 // The people in a phrase such as "Foxes, Owls except Bo".
 pub fn Roster.pick(self, phrase: Str, crowd: Crowd, edit mistakes: Mistakes) -> List<Person> {
   (wanted, unwanted) = cut_word(phrase, "except")
@@ -147,6 +163,10 @@ fn Roster.look_up(self, name: Str, crowd: Crowd, edit mistakes: Mistakes) -> Lis
     :person(person) => [person]
     :group(group) => @groups[group].children.map(child => Person.child(child))
     :team(team) => @teams[team].children.map(child => Person.child(child))
+    :role(role) => {
+      mistakes.add("“{role}” is a role, which only a Cover line can ask for.", words: name)
+      []
+    }
   }
 }
 

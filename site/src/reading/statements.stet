@@ -6,6 +6,7 @@ pub type Kind =
   | adults
   | group(name: Text)
   | team(name: Text)
+  | role(name: Text)
   | care(who: Text)
   | ratio(place: Text)
   | travel(route: Text)
@@ -30,8 +31,8 @@ pub fn statements_in(text: Str) -> List<Statement> {
     (kind, body) = classify(line)
     var statement = Statement { line_number: index + 1, kind, body }
     if kind is :unknown and edit statements.last() is some(last) and runs_on(last) {
-      // A team is read as one phrase, since an "except" covers all of the names after it.
-      if last.kind is :team(_) {
+      // These are read as one phrase, since an "except" covers all of the names after it.
+      if last.kind is :team(_) | :role(_) {
         last.body.add(" {statement.body}")
         continue
       }
@@ -47,7 +48,7 @@ pub fn statements_in(text: Str) -> List<Statement> {
 
 // A list of names that ends in a comma goes on in the next line.
 pub fn runs_on(statement: Statement) -> Bool {
-  statement.kind is :adults | :group(_) | :team(_) and statement.body.ends_with(",")
+  statement.kind is :adults | :group(_) | :team(_) | :role(_) and statement.body.ends_with(",")
 }
 
 fn classify(line: Str) -> (Kind, Text) {
@@ -68,6 +69,7 @@ fn classify(line: Str) -> (Kind, Text) {
     "adults" | "adult" | "staff" => :adults
     "group" => :group(full_name("Group", subject))
     "team" => :team(full_name("Team", subject))
+    "role" => :role(subject)
     "care" => :care(subject)
     "ratio" => :ratio(subject.trim_prefix("at "))
     "travel" => :travel(subject.trim_prefix("from "))

@@ -93,6 +93,8 @@ pub data Plan {
   place_ratios: Map<Text, Ratio> = Map(),
   travel_times: Map<(Text, Text), TravelTime> = Map(),
   entries: List<Entry> = [],
+  // The adults who have each role, by its name.
+  roles: Map<Text, Set<Int>> = Map(),
   care_notes: List<CareNote> = [],
 }
   where entries.is_sorted_by(entry => entry.start)
@@ -157,6 +159,14 @@ pub fn Plan.everyone(self) -> List<Person> {
 
   children = List.filled_by(@children.size, child => Person.child(child))
   children + List.filled_by(@adults.size, adult => Person.adult(adult))
+}
+
+pub fn Plan.has_role(self, adult: Int, role: Text) -> Bool {
+  @roles.get(role) is some(adults) and adults.has(adult)
+}
+
+pub fn Plan.roles_of(self, adult: Int) -> List<Text> {
+  @roles.keys().filter(role => @has_role(adult, role))
 }
 
 // A travel time holds in both directions, unless the way back has one of its own.

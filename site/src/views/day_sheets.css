@@ -26,6 +26,7 @@
 }
 
 .sheet h2 { margin: 0; font: 700 1.7rem / 1.1 var(--font-heading); }
+.roles { font-weight: 600; }
 .sheet p { margin: 0; }
 .sheet header p { display: grid; text-align: end; }
 .sheet header span { color: var(--muted-foreground); }

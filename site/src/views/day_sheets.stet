@@ -53,10 +53,14 @@ view SheetsOf(adult: Int) {
 
 view Sheet(adult: Int, day: Int, steps: [Step]) {
   name = trip.plan.adults.get(adult) else return
+  roles = trip.plan.roles_of(adult)
 
   <article class="sheet" aria-label="{name}, {day_name(trip.plan, day)}">
     <header>
-      <h2>{name}</h2>
+      <div>
+        <h2>{name}</h2>
+        if not roles.is_empty() { <div class="roles">{roles.join(", ")}</div> }
+      </div>
       <p><b>{day_name(trip.plan, day)}</b> <span>{trip.plan.title}</span></p>
     </header>
     if trip.trouble_count > 0 { <DraftWarning adult={adult} day={day}/> }

@@ -221,3 +221,10 @@ test "a night's care notes are on both of its sheets, and on no sheet without th
 
   expect (tab.count(css(".sheet")), tab.count(css(".care-box"))) == (6, 3)
 }
+
+test "each sheet gives its own adult's roles" {
+  tab = open_with(small_trip("Role Cook: Wes, Yan\nRole Driver: Wes\n9-10 Owls at Hut with Yan"))
+  tab.click("Day sheets")
+  expect tab.texts(css(".sheet header"))
+    == ["Yan Cook Monday", "Zed Monday", "Wes Cook, Driver Monday"]
+}
