@@ -2,7 +2,7 @@
 import ../rules/plan { Entry, Person, Plan, minutes_in_day }
 import ../rules/whereabouts { previous_entry }
 import ./mistakes { Mistakes }
-import ./phrases { Clauses, clauses_of, is_verb }
+import ./phrases { Clauses, bare_key_of, clauses_of, is_verb }
 import ./places { Places }
 import ./roster { Roster }
 import ./times { read_span }
@@ -51,6 +51,7 @@ pub fn read_entry(
     to: places.named(place),
     is_journey,
     transport,
+    vehicle: clauses.after("by").map(words => bare_key_of(words)) else "",
     notes: if activity is some(note) and not note.is_blank() { [note.trim()] } else { [] },
     line_number: mistakes.line_number,
   }

@@ -1,6 +1,8 @@
-// Reads what children need: their care notes.
-import ../rules/plan { CareNote }
+// Reads what children need: their care notes, and the adults who have to be with them.
+import ../rules/plan { CareNote, Cover, Entry, Scope }
 import ./mistakes { Mistakes }
+import ./phrases { bare_key_of }
+import ./places { Places }
 import ./roster { Roster }
 import ./statements { Statement }
 
@@ -22,4 +24,55 @@ pub fn read_care_notes(
   }
 
   notes
+}
+
+// This comes after the timed lines, so that a Cover line never changes how a place is spelled.
+pub fn read_covers(
+  statements: [Statement],
+  roster: Roster,
+  entries: [Entry],
+  edit places: Places,
+  edit mistakes: Mistakes,
+) -> List<Cover> {
+  var covers = List<Cover>()
+  for statement in statements {
+    :cover(heading) = statement.kind else continue
+    mistakes.line_number = statement.line_number
+    scope = read_scope(heading, roster, entries, edit places, edit mistakes)
+    needs = roster.needs_in(statement.body, edit mistakes)
+    if scope is some(known) { covers.push(Cover { scope: known, needs }) }
+  }
+
+  covers
+}
+
+// A misspelled place or transport would otherwise lose its cover without a word.
+fn read_scope(
+  heading: Str,
+  roster: Roster,
+  entries: [Entry],
+  edit places: Places,
+  edit mistakes: Mistakes,
+) -> Scope? {
+  (first_word, rest) = heading.cut(' ')
+  match (first_word.lower_ascii(), rest) {
+    ("", none) => return :all_children
+    ("for", some(who)) => return :children(roster.pick_only(who, :children, edit mistakes))
+    ("at", some(words)) => {
+      place = places.named(words)
+      if entries.any(it => not it.is_journey and it.to == place) { return :stays_at(place) }
+      mistakes.add("No line stays at “{place}”, so this cover isn't used.", words: words)
+    }
+    ("by", some(words)) => {
+      vehicle = bare_key_of(words)
+      if entries.any(it => it.is_journey and it.vehicle == vehicle) { return :journeys_by(vehicle) }
+      mistakes.add("No journey is “by {words}”, so this cover isn't used.", words: words)
+    }
+    else => mistakes.add(
+      "Begin with “Cover:”, “Cover for Elsie:”, “Cover at Lake:” or “Cover by minibus:”.",
+      words: heading,
+    )
+  }
+
+  none
 }

@@ -1,4 +1,5 @@
 import ../report/trips { small_trip }
+import ../rules/plan { Need }
 import ./reader { Reading, read_itinerary }
 
 // The lines start at number 5.
@@ -69,5 +70,63 @@ test "a role doesn't stand for its adults in other lines" {
   for line in ["10-11 Owls at Lake with Cook", "Role Driver: Cook", "Care Cook: hats"] {
     expect mistakes_in("Role Cook: Yan\n{line}")
       == [(6, "Cook", "“Cook” is a role, which only a Cover line can ask for.")]
+  }
+}
+
+test "a Cover line is for all children, some, a place or a transport" {
+  reading = reading_of("""
+    Cover: first aider and Zed,
+    the First Aider
+    Cover for Owls except Bo: Role First aider
+    Cover at the HUT: all
+    Cover by the Minibus: Wes
+    10-11 Owls to Hut by minibus with Yan
+    11-12 Yan at Hut
+    Role First aider: Yan
+    """)
+  expect reading.mistakes == []
+  expect reading.plan.covers.map(cover => cover.scope)
+    == [:all_children, :children(Set.of([0, 2])), :stays_at("Hut"), :journeys_by("minibus")]
+  needs: List<List<Need>> = [
+    [:role("First aider"), :adult(1)],
+    [:role("First aider")],
+    [:adult(0), :adult(1), :adult(2)],
+    [:adult(2)],
+  ]
+  expect reading.plan.covers.map(cover => cover.needs.keys()) == needs
+}
+
+test "any one slip in the new lines is flagged once, on its own line" {
+  expect mistakes_in("Role Lifeguard: Yan") == []
+  for line in [
+    "Care Anne: inhaler", "Care Yan: inhaler", "Care Ann:", "Role Driver:", "Role Driver: Ann",
+    "Role Owls: Yan", "Cover: Lifegard", "Cover: Ann", "Cover at Lak: Lifeguard",
+    "Cover by minibus: Lifeguard", "Cover:", "Cover: ,", "Cover: Owls", "Cover for Yan: Zed",
+    "Cover for Anne: Zed", "Cover for: Zed", "Cover at: Zed", "Cover by: Zed", "Cover Lake: Zed",
+    "Cover for Ann at Lake: Zed", "Cover at Lake for Ann: Zed", "Cover: all except Zed",
+  ] {
+    expect (line, mistakes_in("Role Lifeguard: Yan\n{line}").map(it => it.0)) == (line, [6])
+  }
+}
+
+test "a place that's only traveled to has no cover, and nor has a transport that's only on a stay" {
+  expect mistakes_in("Cover at Hut: Yan\n10-11 Owls to Hut")
+    == [(5, "Hut", "No line stays at “Hut”, so this cover isn't used.")]
+  expect mistakes_in("Cover by bus: Yan\n10-11 Owls by bus at Lake")
+    == [(5, "bus", "No journey is “by bus”, so this cover isn't used.")]
+}
+
+const example: Str = embed "../example.txt"
+
+test "the new lines can go anywhere, and change nothing else that's read" {
+  lines = example.lines()
+  usual = read_itinerary(example).plan
+  added = "Cover at the LAKE: Cook\nCare Sailors: hats\nRole Cook: Sam"
+  for at in 0..=lines.size {
+    reading = read_itinerary("{lines[..at].join("\n")}\n{added}\n{lines[at..].join("\n")}")
+    plan = reading.plan
+    expect reading.mistakes == [] and plan.covers.size == usual.covers.size + 1
+    expect plan.entries.map(it => Entry { ..it, line_number: 0 })
+      == usual.entries.map(it => Entry { ..it, line_number: 0 })
   }
 }

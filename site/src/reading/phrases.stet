@@ -15,6 +15,9 @@ pub fn tidy(text: Str) -> Text { unicode.words(text).map(word => Text(word)).joi
 // Two names are the same if their keys are.
 pub fn key_of(name: Str) -> Text { unicode.name_key(tidy(name)).replace("’", "'") }
 
+// The same for a place or a transport, which may have "the" before it.
+pub fn bare_key_of(name: Str) -> Text { key_of(name).trim_prefix("the ") }
+
 // Splits tidy text round the first use of a whole word.
 pub fn cut_word(text: Str, word: Str) -> (Text, Text?) {
   padded = " {text} "

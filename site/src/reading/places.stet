@@ -2,7 +2,7 @@
 // introduction, and keeps the spelling that it first had.
 import ../rules/plan { Entry, Limit, Ratio, TravelTime }
 import ./mistakes { Mistakes }
-import ./phrases { cut_word, key_of }
+import ./phrases { bare_key_of, cut_word }
 import ./times { read_duration }
 
 pub type Places {
@@ -16,7 +16,7 @@ pub type Places {
 pub fn Places.new() -> Places { Places {} }
 
 pub fn Places.named(edit self, name: Str) -> Text {
-  @spellings.get_or_insert(key_of(name).trim_prefix("the "), name.trim_prefix("the "))
+  @spellings.get_or_insert(bare_key_of(name), name.trim_prefix("the "))
 }
 
 pub fn Places.add_travel(edit self, route: Str, duration: Str, edit mistakes: Mistakes) {

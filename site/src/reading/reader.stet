@@ -3,7 +3,7 @@
 import ../rules/plan { Entry, Plan, Ratio, minutes_in_day, most_days, most_entries }
 import ./entries { read_entry, with_origins }
 import ./mistakes { Mistake, Mistakes }
-import ./needs { read_care_notes }
+import ./needs { read_care_notes, read_covers }
 import ./phrases { key_of }
 import ./places { Places }
 import ./roster { Roster }
@@ -24,6 +24,7 @@ pub fn read_itinerary(text: Str) -> Reading {
   check_groups(statements, roster, edit mistakes)
   check_ratio_places(statements, entries, edit places, edit mistakes)
   places.check_routes(entries, edit mistakes)
+  covers = read_covers(statements, roster, entries, edit places, edit mistakes)
 
   plan = Plan {
     title: read_title(statements, edit mistakes),
@@ -38,6 +39,7 @@ pub fn read_itinerary(text: Str) -> Reading {
     entries: entries.sorted_by(entry => entry.start),
     roles: roster.roles,
     care_notes: read_care_notes(statements, roster, edit mistakes),
+    covers,
   }
 
   Reading {
@@ -133,7 +135,7 @@ fn read_days(
       :qualified(keyword, words) =>
         mistakes.add("Nothing can go between “{keyword}” and its colon.", words: words)
       :unknown => mistakes.add(
-        "Begin with a time, or with Day, Adults, Group, Team, Role, Care, Travel or Ratio."
+        "Begin with a time, or with Day, Adults, Group, Team, Role, Care, Cover, Travel or Ratio."
       )
       else => {}
     }

@@ -234,6 +234,10 @@ const every_sort_of_line = """
   Team Reds: Owls except Bo
   Role First aider: Xan, Yas
   Care Reds except Ann: no nuts
+  Cover: First aider
+  Cover for Owls except Bo: Xan, First aider
+  Cover at Zoo: Yas
+  Cover by bus: Yas
   Ratio: 1:8
   Ratio at Zoo: 1 to 4
   Travel from Zoo to Park: 1 hour 5 min
@@ -290,7 +294,9 @@ test "no heading hides a timed line that names anybody on the trip" {
 }
 
 test "wherever a list would run on, a name like a day's is flagged" {
-  for list in ["Adults: Di,", "Group Bats: Di,", "Team Reds: Ann,", "Role Cook: Xan,"] {
+  for list in [
+    "Adults: Di,", "Group Bats: Di,", "Team Reds: Ann,", "Role Cook: Xan,", "Cover: Xan,",
+  ] {
     for between in ["\n", "\n\n", "\n# More\n", "\n \n# More\n\n"] {
       for name in ["Sunday", "Day Lewis, Ed"] {
         expect mistakes_in("{list}{between}{name}").size == 1

@@ -1,5 +1,5 @@
 // The people on the trip, and what each name in the itinerary stands for.
-import ../rules/plan { Child, Group, Person, most_people }
+import ../rules/plan { Child, Group, Need, Person, most_people }
 import ./mistakes { Mistakes }
 import ./phrases { cut_word, is_joining_word, is_verb, key_of, names_in }
 import ./times { read_suffix }
@@ -133,6 +133,28 @@ pub fn Roster.pick_only(self, phrase: Str, crowd: Crowd, edit mistakes: Mistakes
   }
 
   Set.of(picked)
+}
+
+// The roles and adults in a list such as "Lifeguard, Tom".
+pub fn Roster.needs_in(self, list: Str, edit mistakes: Mistakes) -> Set<Need> {
+  flagged = mistakes.found.size
+  var needs = Set<Need>()
+  for name in names_in(list) {
+    key = key_of(name)
+    if (@meaning_of(key) else @meanings.get(key.trim_prefix("role "))) is some(:role(role)) {
+      needs.add(:role(role))
+      continue
+    }
+
+    adults = @keep_only(@look_up(name, :adults, edit mistakes), :adults, edit mistakes)
+    needs.extend(adults.map(adult => Need.adult(adult)))
+  }
+
+  if needs.is_empty() and mistakes.found.size == flagged {
+    mistakes.add("Say which roles or adults have to be there, as in “Cover: First aider”.")
+  }
+
+  needs
 }
 
 // Only the first who doesn't belong is flagged, since one name can stand for a whole group.

@@ -8,6 +8,7 @@ pub type Kind =
   | team(name: Text)
   | role(name: Text)
   | care(who: Text)
+  | cover(scope: Text)
   | ratio(place: Text)
   | travel(route: Text)
   | day
@@ -31,8 +32,9 @@ pub fn statements_in(text: Str) -> List<Statement> {
     (kind, body) = classify(line)
     var statement = Statement { line_number: index + 1, kind, body }
     if kind is :unknown and edit statements.last() is some(last) and runs_on(last) {
-      // These are read as one phrase, since an "except" covers all of the names after it.
-      if last.kind is :team(_) | :role(_) {
+      // These are read whole, since an "except" covers all of the names after it, and a Cover
+      // line's heading is checked once.
+      if last.kind is :team(_) | :role(_) | :cover(_) {
         last.body.add(" {statement.body}")
         continue
       }
@@ -48,7 +50,8 @@ pub fn statements_in(text: Str) -> List<Statement> {
 
 // A list of names that ends in a comma goes on in the next line.
 pub fn runs_on(statement: Statement) -> Bool {
-  statement.kind is :adults | :group(_) | :team(_) | :role(_) and statement.body.ends_with(",")
+  statement.kind is :adults | :group(_) | :team(_) | :role(_) | :cover(_)
+    and statement.body.ends_with(",")
 }
 
 fn classify(line: Str) -> (Kind, Text) {
@@ -71,6 +74,7 @@ fn classify(line: Str) -> (Kind, Text) {
     "team" => :team(full_name("Team", subject))
     "role" => :role(subject)
     "care" => :care(subject)
+    "cover" => :cover(subject)
     "ratio" => :ratio(subject.trim_prefix("at "))
     "travel" => :travel(subject.trim_prefix("from "))
     else => return (:unknown, line)

@@ -37,6 +37,14 @@ pub data Group { name: Text, children: List<Int> }
 // What has to be known by whoever has any of these children, and by nobody else.
 pub data CareNote { children: Set<Int>, text: Text }
 
+// Who has to be there: anybody who has a role, or one adult in particular.
+pub type Need = role(Text) | adult(Int)
+
+// Whom or what a Cover line is for.
+pub type Scope = all_children | children(Set<Int>) | stays_at(Text) | journeys_by(Text)
+
+pub data Cover { scope: Scope, needs: Set<Need> }
+
 // One timed line of the itinerary: a stay at a place, or a journey from one place to another. It
 // includes its first minute and not its last, so one entry can start as another ends.
 pub data Entry {
@@ -48,6 +56,8 @@ pub data Entry {
   to: Text,
   is_journey: Bool = false,
   transport: Text = "",
+  // What follows "by", in the form that's compared with a Cover line's.
+  vehicle: Text = "",
   notes: List<Text> = [],
   line_number: Int = 0,
 } where start < end
@@ -96,6 +106,7 @@ pub data Plan {
   // The adults who have each role, by its name.
   roles: Map<Text, Set<Int>> = Map(),
   care_notes: List<CareNote> = [],
+  covers: List<Cover> = [],
 }
   where entries.is_sorted_by(entry => entry.start)
     and entries.size <= most_entries
