@@ -63,6 +63,12 @@ const slips = [
     flag: "How long from Pier to Zoo?",
     warned: "Xan",
   },
+  Slip {
+    lines: "Role Medic: Xan\nCover: Medic\n9-10 Owls at Zoo with Xan\n9-10 Bats at Zoo with Zed",
+    title: "No cover",
+    flag: "Medic needed for Bats",
+    warned: "Zed",
+  },
 ]
 
 test "any one problem is listed, underlined and marked" {

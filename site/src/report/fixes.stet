@@ -34,7 +34,7 @@ pub fn fixes_for(text: Str, braid: Braid, problem: Problem) -> List<Fix> {
         entries.flat_map(it => adults.flat_map(adult => reliefs(text, plan, it, adult))),
       )
     }
-    :rushed(_) => []
+    :rushed(_) | :no_cover(_, _) => []
     :untimed_move(from, to) => [ask_travel(text, plan.entries[from].to, plan.entries[to].from)]
     :untimed_journey(index) => [ask_travel(text, plan.entries[index].from, plan.entries[index].to)]
   }

@@ -1,9 +1,10 @@
 // Says what each fault means for the teacher, and where it belongs in the drawing and the text.
 import ../rules/braid { Braid }
+import ../rules/cover { uncovered }
 import ../rules/faults {
   Fault, adults_needed, clashing, faults, is_real, journey_time, move_time, movers,
 }
-import ../rules/plan { Minute, Person }
+import ../rules/plan { Minute, Need, Person }
 import ../rules/soundness { faultless_plan_is_sound, is_sound, sound_plan_is_faultless }
 import ../rules/whereabouts { entry_of, party_at }
 import ./wording {
@@ -77,6 +78,14 @@ spec fn is_accurate(braid: Braid, problem: Problem) -> Bool {
       and every person: Person {
         problem.people.has(person) == (plan.has(person) and entry.lists(person))
       }
+    :no_cover(index, need) => problem.band == index
+      and times == (band.start, band.end)
+      and every person: Person {
+        problem.people.has(person) == match person {
+          :child(child) => uncovered(plan, band, need).has(child)
+          :adult(adult) => need == :adult(adult)
+        }
+      }
   }
 }
 
@@ -88,6 +97,7 @@ pub fn title_of(fault: Fault) -> Str {
     :too_far(_, _) => "Can't get there in time"
     :rushed(_) => "Journey too short"
     :untimed_move(_, _) | :untimed_journey(_) => "No travel time"
+    :no_cover(_, _) => "No cover"
   }
 }
 
@@ -120,6 +130,7 @@ fn explain(braid: Braid, fault: Fault) -> Problem {
       entry = braid.plan.entries[index]
       untimed(braid, fault, index, entry.from, entry.to)
     }
+    :no_cover(band, need) => no_cover(braid, band, need)
   }
 }
 
@@ -218,6 +229,33 @@ fn untimed(braid: Braid, fault: Fault, index: Int, from: Str, to: Str) -> Proble
     people: braid.plan.everyone().filter(person => entry.lists(person)),
     label: "How long from {from} to {to}?",
     sentence: "Nothing says how long it takes from {from} to {to}, so that can't be checked.",
+  }
+}
+
+fn no_cover(braid: Braid, index: Int, need: Need) -> Problem {
+  proved require is_real(braid, :no_cover(index, need))
+  claim never panics
+
+  (plan, band) = (braid.plan, braid.bands[index])
+  entry = plan.entries[band.party.entry else panic("a gap needs no cover")]
+  children = uncovered(plan, band, need)
+  var people = children.map(child => Person.child(child))
+  if need is :adult(adult) { people.push(:adult(adult)) }
+
+  wanted: Str = match need {
+    :role(role) => role
+    :adult(adult) => plan.adults[adult]
+  }
+
+  label = "{wanted} needed for {name_children(plan, children)}"
+  Problem {
+    fault: :no_cover(index, need),
+    start: band.start,
+    end: band.end,
+    band: index,
+    people,
+    label,
+    sentence: "{label} {where_is(entry)}.",
   }
 }
 

@@ -1,6 +1,6 @@
 import ./generated { Trip }
 import ./model { Finding, Model, in_order }
-import ./trips { braid_for, braid_of, example, trip }
+import ./trips { braid_for, braid_of, example, small_trip, trip }
 import ./wording { clock_span }
 
 fn report(text: Str) -> List<Text> {
@@ -119,4 +119,68 @@ test "each band shows the people that the model has there" (generated: Trip) {
       expect band.party.adults == (band.party.entry.map(it => model.adults_in(it, minute)) else [])
     }
   }
+}
+
+const late_lifeguard = """
+  Travel Hut to Lake: 20 min
+  Role Lifeguard: Zed
+  Cover at Lake: Lifeguard
+  9:00-10:00 Zed at Hut
+  10:00-11:00 Owls at Lake with Yan, Zed
+  """
+
+test "an adult gives no cover until they arrive, and that's listed after their lateness" {
+  expect report(small_trip(late_lifeguard)) == [
+    "10:00–10:20 8 Zed can't reach Lake by 10:00. It's 20 min from Hut, leaving at 10:00.",
+    "10:00–10:20 8 Lifeguard needed for Owls at Lake.",
+  ]
+}
+
+test "missing cover is one problem however many lines ask for it, with just those who need it" {
+  text = small_trip("""
+    Group Bats: Di, Ed
+    Role First aider: Yan
+    Cover: First aider
+    Cover for Di: First aider
+    9:00-10:00 Owls at Hut with Yan
+    9:00-10:00 Bats at Hut with Zed
+    """)
+  expect report(text) == ["09:00–10:00 9 First aider needed for Bats at Hut."]
+  expect report(text.replace("Cover: First aider", ""))
+    == ["09:00–10:00 9 First aider needed for Di at Hut."]
+}
+
+test "each role and adult is needed, and one adult may meet several" {
+  lines = "Role Cook: Zed\nRole Medic: Zed\nCover: Medic, Zed, Cook\n9-10 Owls at Hut with"
+  expect report(small_trip("{lines} Zed")) == []
+  expect report(small_trip("{lines} Yan, Wes"))
+    == ["Medic", "Zed", "Cook"].map(it => "09:00–10:00 7 {it} needed for Owls at Hut.")
+}
+
+test "a place's cover isn't for the way there or back, and a transport's is for its journeys" {
+  expect report(small_trip("""
+    Travel Hut to Lake: 20 min
+    Cover at Lake: Zed
+    Cover by Minibus: Wes
+    9-10 Owls from Hut to Lake by minibus with Yan
+    10-11 Owls at Lake with Yan
+    11-12 Owls to Hut by coach with Yan
+    12-13 Yan to Lake by minibus
+    """))
+    == [
+      "09:00–10:00 7 Wes needed for Owls on the way to Lake.",
+      "10:00–11:00 8 Zed needed for Owls at Lake.",
+    ]
+}
+
+test "a place that needs no ratio has only its own cover" {
+  lines = "Ratio at Home: none\nCover: Yan\nCover for Ann: Zed\n9-10 Owls at Home"
+  expect report(small_trip(lines)) == []
+  expect report(small_trip("{lines}\nCover at Home: Wes"))
+    == ["09:00–10:00 7 Wes needed for Owls at Home."]
+}
+
+test "an adult on another line at the same place gives no cover" {
+  expect report(small_trip("Cover: Zed\n9-10 Owls at Hut with Yan\n9-10 Zed at Hut"))
+    == ["09:00–10:00 5 Zed needed for Owls at Hut."]
 }

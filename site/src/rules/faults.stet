@@ -1,6 +1,7 @@
 // Everything that's wrong with a plan.
 import ./braid { Band, Braid }
-import ./plan { Entry, Person, Plan }
+import ./cover { needs_of, uncovered }
+import ./plan { Entry, Need, Person, Plan }
 import ./whereabouts { numbers_below, previous_entry }
 
 // Bands and entries are named by their positions.
@@ -18,6 +19,8 @@ pub type Fault =
   // The plan doesn't say how far it is between two entries, or how long a journey takes.
   | untimed_move(from: Int, to: Int)
   | untimed_journey(entry: Int)
+  // Some children are without a role or an adult that they need.
+  | no_cover(band: Int, need: Need)
 
 pub fn faults(braid: Braid) -> List<Fault> {
   claim every fault: Fault { result.has(fault) == is_real(braid, fault) }
@@ -26,6 +29,9 @@ pub fn faults(braid: Braid) -> List<Fault> {
 
   of_bands = numbers_below(braid.bands.size).flat_map(band => [Fault.gap(band), :shortage(band)])
   of_entries = numbers_below(braid.plan.entries.size).flat_map(entry => suspects(braid.plan, entry))
+  needs = needs_of(braid.plan)
+  of_cover =
+    numbers_below(braid.bands.size).flat_map(band => needs.map(need => Fault.no_cover(band, need)))
   prove every band in 0..braid.bands.size {
     of_bands.has(:gap(band)) and of_bands.has(:shortage(band))
   }
@@ -35,12 +41,15 @@ pub fn faults(braid: Braid) -> List<Fault> {
   }
 
   prove every fault: Fault {
-    if is_real(braid, fault) { of_bands.has(fault) or of_entries.has(fault) }
+    if is_real(braid, fault) {
+      of_bands.has(fault) or of_entries.has(fault) or of_cover.has(fault)
+    }
   } by {
     real_fault_is_suspected(braid, fault)
   }
 
-  (of_bands + of_entries).filter(fault => is_real(braid, fault))
+  // Missing cover is listed after whatever else goes wrong at the same minute.
+  (of_bands + of_entries + of_cover).filter(fault => is_real(braid, fault))
 }
 
 // The faults that an entry might have, by itself or with an earlier one.
@@ -80,6 +89,8 @@ pub fn is_real(braid: Braid, fault: Fault) -> Bool {
     :rushed(index) => plan.entries.get(index) is some(entry) and is_rushed(plan, entry)
     :untimed_journey(index) =>
       plan.entries.get(index) is some(entry) and journey_time(plan, entry) is none
+    :no_cover(index, need) =>
+      braid.bands.get(index) is some(band) and not uncovered(plan, band, need).is_empty()
   }
 }
 
@@ -156,6 +167,7 @@ proof fn real_fault_is_suspected(braid: Braid, fault: Fault) {
   require is_real(braid, fault)
   claim match fault {
     :gap(band) | :shortage(band) => 0 <= band < braid.bands.size
+    :no_cover(band, need) => 0 <= band < braid.bands.size and needs_of(braid.plan).has(need)
     :clash(_, entry)
       | :too_far(_, entry)
       | :untimed_move(_, entry)

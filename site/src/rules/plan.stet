@@ -113,6 +113,11 @@ pub data Plan {
     and children.size + adults.size <= most_people
     and ratio is not :exempt
     and groups.all(group => group.children.all(child => 0 <= child < children.size))
+    and covers.all(cover => cover.needs.all(need => is_among(adults.size, need)))
+
+fn is_among(adults: Int, need: Need) -> Bool {
+  if need is :adult(adult) { 0 <= adult < adults } else { true }
+}
 
 // The trip lasts from the earliest start to the latest end of the entries that list a child, so
 // adults may have entries outside it. While none lists a child they all count, and it's one gap.

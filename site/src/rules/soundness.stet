@@ -2,9 +2,10 @@
 // nothing of bands, parties or faults, so it doesn't share their mistakes. The lemmas below it show
 // that a plan is sound just when it has no faults.
 import ./braid { Braid }
+import ./cover { has_need, is_fit_for }
 import ./faults { Fault, clashing, is_real, movers }
 import ./flagging { gap_is_flagged, lateness_is_flagged }
-import ./plan { Entry, Minute, Person, Plan }
+import ./plan { Entry, Minute, Need, Person, Plan }
 import ./whereabouts {
   entry_of, has_time_for, is_adult_in, is_child_in, party_at, previous_entry, punctual_adult_counts,
 }
@@ -14,6 +15,7 @@ pub spec fn is_sound(plan: Plan) -> Bool {
     and has_nobody_booked_twice(plan)
     and has_time_for_every_move(plan)
     and every entry in plan.entries { is_staffed(plan, entry) and is_long_enough(plan, entry) }
+    and every entry in plan.entries { has_cover(plan, entry) }
 }
 
 spec fn has_every_child_placed(plan: Plan) -> Bool {
@@ -58,6 +60,16 @@ spec fn is_staffed(plan: Plan, entry: Entry) -> Bool {
     children_of(plan, entry) <= adults_of(plan, entry) * limit
   } else {
     true
+  }
+}
+
+spec fn has_cover(plan: Plan, entry: Entry) -> Bool {
+  every child in 0..plan.children.size {
+    every need: Need {
+      if entry.children.has(child) and has_need(plan, entry, child, need) {
+        any adult in 0..plan.adults.size { entry.adults.has(adult) and is_fit_for(plan, adult, need) }
+      }
+    }
   }
 }
 
@@ -170,6 +182,7 @@ pub proof fn sound_plan_is_faultless(braid: Braid, fault: Fault) {
     :rushed(index) | :untimed_journey(index) => if plan.entries.get(index) is some(entry) {
       prove is_long_enough(plan, entry)
     }
+    :no_cover(_, _) => {}
   }
 }
 

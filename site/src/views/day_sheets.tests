@@ -228,3 +228,22 @@ test "each sheet gives its own adult's roles" {
   expect tab.texts(css(".sheet header"))
     == ["Yan Cook Monday", "Zed Monday", "Wes Cook, Driver Monday"]
 }
+
+test "an adult who is needed is warned, but doesn't get the notes of a child whom they never have" {
+  tab = open_with(small_trip("""
+    Cover for Ann: Zed
+    Care Ann: inhaler
+    Ratio at Home: none
+    Travel Hut to Home: 30 min
+    9:00-10:00 Owls at Hut with Yan
+    10:30-11:00 Owls at Home
+    """))
+  tab.click("Day sheets")
+  (two_to_fix, needed) =
+    ("Draft: the itinerary has 2 things to fix.", "09:00–10:00 Zed needed for Ann at Hut.")
+  expect draft_of(tab, "Yan") == [two_to_fix, needed, "10:00–10:30 Nothing is planned for Owls."]
+  expect draft_of(tab, "Zed") == [two_to_fix, needed]
+  expect draft_of(tab, "Wes") == [two_to_fix]
+  expect care_box_of(tab, "Yan, Monday") == ["Care", "Ann: inhaler"]
+  expect tab.count(css(".care-box")) == 1
+}

@@ -130,3 +130,17 @@ test "a printed timeline says that a line went unread" {
   tab.set_printing(true)
   expect top_line(tab).starts_with("Untitled trip") and not tab.screen().contains("Draft")
 }
+
+test "only the minutes before a lifeguard arrives are underlined" {
+  tab = open_with(small_trip("""
+    Travel Hut to Lake: 20 min
+    Role Lifeguard: Zed
+    Cover at Lake: Lifeguard
+    9:00-10:00 Zed at Hut
+    10:00-11:00 Owls at Lake with Yan, Zed
+    """))
+  expect tab.texts(css(".checks h2, .checks strong"))
+    == ["2 things to fix", "Can't get there in time", "No cover"]
+  expect tab.texts(css(".band.troubled .when")) == ["10:00–10:20"]
+  expect tab.texts(css(".band:not(.troubled) .when")) == ["09:00–10:00", "10:20–11:00"]
+}
