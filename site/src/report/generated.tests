@@ -31,6 +31,8 @@ pub type Slot = Int where 0 <= it <= 5
 // Where a line has its people. "Xan at zoo with Ann" means the same as "Ann at zoo with Xan".
 pub type Order = children_first | adults_first | all_first | adults_alone
 
+pub type Vehicle = bus | van
+
 // Its people are bits.
 pub data Line {
   start: Slot,
@@ -41,6 +43,7 @@ pub data Line {
   from: Place,
   to: Place,
   is_stay: Bool,
+  vehicle: Vehicle?,
   order: Order,
 }
 
@@ -48,6 +51,13 @@ pub type Lines = List<Line> where it.size <= 8
 
 // The children of each Care line, as bits.
 pub type CareLines = List<u8> where it.size <= 3
+
+// The two roles and the three adults that a Cover line can ask for.
+pub type Wanted = medic | driver | xan | yas | zed
+
+pub type Reach = everywhere | some_children(bits: u8) | at(Place) | by(Vehicle)
+pub data CoverLine { reach: Reach, wanted: Wanted, also_wanted: Wanted? }
+pub type CoverLines = List<CoverLine> where it.size <= 3
 
 // A trip at night opens at 23:30, so that its lines fall before, across and after midnight.
 pub data Trip {
@@ -61,6 +71,9 @@ pub data Trip {
   ends_with_heading: Bool,
   lines: Lines,
   care_lines: CareLines,
+  medics: u8,
+  drivers: u8,
+  cover_lines: CoverLines,
 }
 
 // A line as it's meant, with its times in minutes since the first day's midnight.
@@ -72,6 +85,7 @@ pub data Booking {
   from: Place,
   to: Place,
   is_journey: Bool,
+  vehicle: Vehicle?,
   order: Order,
 }
 
@@ -91,6 +105,7 @@ fn Trip.booking(self, line: Line) -> Booking {
     from: if line.is_stay { line.to } else { line.from },
     to: line.to,
     is_journey: not line.is_stay,
+    vehicle: if line.is_stay { none } else { line.vehicle },
     order: line.order,
   }
 }
@@ -107,7 +122,7 @@ fn members(bits: u8, count: Int) -> List<Int> {
 }
 
 // No bits stand for every child.
-fn some_children(bits: u8) -> List<Int> {
+pub fn some_children(bits: u8) -> List<Int> {
   members(if bits % 64 == 0 { 63 } else { bits }, 6)
 }
 
@@ -117,6 +132,19 @@ fn typed_children(children: [Int]) -> Text {
 
 // The children of each Care line, whose note is "note 0", "note 1" and so on.
 pub fn Trip.cared_for(self) -> List<List<Int>> { @care_lines.map(some_children) }
+
+// The adults who would do. A role with no bits is Zed's.
+pub fn Trip.who_is(self, wanted: Wanted) -> List<Int> {
+  bits: u8 = match wanted {
+    :medic => @medics % 8
+    :driver => @drivers % 8
+    :xan => 1
+    :yas => 2
+    :zed => 4
+  }
+
+  if bits == 0 { [2] } else { members(bits, 3) }
+}
 
 // The time that's typed for just this direction.
 pub fn Trip.typed_time(self, from: Place, to: Place) -> Int? {
@@ -172,6 +200,11 @@ pub fn Trip.typed(self) -> Text {
     text.add("Care {typed_children(children)}: note {number}\n")
   }
 
+  for line in @cover_lines { text.add(@typed_cover(line)) }
+  for role in [Wanted.medic, :driver] {
+    for adult in @who_is(role) { text.add("Role {role.name}: {adult_names[adult]}\n") }
+  }
+
   text
 }
 
@@ -205,11 +238,25 @@ fn Trip.typed_ratio(self, place: Place) -> Text {
   }
 }
 
+// Cover for a place where nobody stays, or a transport that nobody takes, would be one too.
+fn Trip.typed_cover(self, line: CoverLine) -> Text {
+  scope: Text = match line.reach {
+    :everywhere => ""
+    :some_children(bits) => " for {typed_children(some_children(bits))}"
+    :at(place) if @lines.any(it => it.is_stay and it.to == place) => " at {place.name}"
+    :by(vehicle) if @bookings().any(it => it.vehicle == vehicle) => " by {vehicle.name}"
+    else => return ""
+  }
+
+  "Cover{scope}: {line.wanted.name}{line.also_wanted.map(it => ", {it.name}") else ""}\n"
+}
+
 pub fn Booking.typed(self) -> Text {
   times = [@start, @end].map(it => "{it / 60 % 24}:{(it % 60).zero_pad(2)}").join("-")
   children = typed_children(@children)
   adults = @adults.map(adult => Text(adult_names[adult])).join(", ")
-  place = if @is_journey { "from {@from.name} to {@to.name}" } else { "at {@to.name}" }
+  transport = @vehicle.map(vehicle => " by {vehicle.name}") else ""
+  place = if @is_journey { "from {@from.name} to {@to.name}{transport}" } else { "at {@to.name}" }
   if @children.is_empty() { return "{times} {adults} {place}" }
   match @order {
     :adults_first if not @adults.is_empty() => "{times} {adults} {place} with {children}"

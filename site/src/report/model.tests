@@ -1,6 +1,6 @@
 // A slow, plain model of the rules in README.md. It goes from a generated trip a minute at a time,
 // and shares no code with the page, so don't import any here.
-import ./generated { Booking, Place, Trip, child_names }
+import ./generated { Booking, Place, Trip, Wanted, child_names, some_children }
 
 // `line` is a position among the lines, once they're in order.
 pub data Finding {
@@ -10,10 +10,11 @@ pub data Finding {
   line: Int?,
   children: List<Int>,
   adults: List<Int> = [],
+  wanted: Text = "",
 }
 
 pub fn in_order(findings: [Finding]) -> List<Finding> {
-  findings.sorted_by(it => (it.start, it.line else -1, it.title, it.end, it.children, it.adults))
+  findings.sorted_by(it => (it.start, it.line else -1, it.title, it.end, it.children, it.adults, it.wanted))
 }
 
 pub data Model { trip: Trip, lines: List<Booking> }
@@ -125,6 +126,7 @@ pub fn Model.findings(self) -> List<Finding> {
   var found = @gaps()
   for index in 0..@lines.size {
     found += @shortages(index) + @journey_trouble(index)
+    for wanted in Wanted.all { found += @missing_cover(index, wanted) }
     for earlier in 0..index {
       found += @clash(earlier, index) + @move_trouble(earlier, index)
     }
@@ -147,12 +149,13 @@ pub fn Model.warns(self, adult: Int, finding: Finding) -> Bool {
   false
 }
 
-// Joins up the minutes of each gap or shortage, for as long as it has the same people.
+// Joins up the minutes of each gap, shortage or lack of cover, while the same people are there.
 pub fn Model.whole_findings(self) -> List<Finding> {
   var whole = List<Finding>()
   for finding in @findings() {
     if edit whole.last() is some(last)
-        and finding == (Finding { ..last, start: last.end, end: last.end + 1 }) {
+        and finding == (Finding { ..last, start: last.end, end: last.end + 1 })
+        and @is_steady(finding.line, finding.start) {
       last.end += 1
     } else {
       whole.push(finding)
@@ -160,6 +163,11 @@ pub fn Model.whole_findings(self) -> List<Finding> {
   }
 
   whole
+}
+
+fn Model.is_steady(self, line: Int?, minute: Int) -> Bool {
+  @children_in(line, minute - 1) == @children_in(line, minute)
+    and line.map(it => @adults_in(it, minute - 1)) == line.map(it => @adults_in(it, minute))
 }
 
 fn Model.gaps(self) -> List<Finding> {
@@ -192,6 +200,48 @@ fn Model.shortages(self, index: Int) -> List<Finding> {
       line: index,
       children,
       adults,
+    })
+  }
+
+  found
+}
+
+fn Model.needs(self, child: Int, line: Booking, wanted: Wanted) -> Bool {
+  for cover in @trip.cover_lines {
+    if cover.wanted != wanted and cover.also_wanted != wanted { continue }
+    if not line.is_journey and cover.reach == :at(line.to) { return true }
+    if @limit(line) is none { continue }
+    if cover.reach is :everywhere { return true }
+    if cover.reach is :some_children(bits) and some_children(bits).has(child) { return true }
+    if cover.reach is :by(vehicle) and line.vehicle == vehicle { return true }
+  }
+
+  false
+}
+
+// Whether a child is on a line at which they need somebody, and has them.
+pub fn Model.has_cover(self, child: Int, wanted: Wanted, minute: Int) -> Bool {
+  @needs(child, @lines[@line_of(child, minute) else return false], wanted)
+    and @adults_with(child, minute).any(adult => @trip.who_is(wanted).has(adult))
+}
+
+fn Model.missing_cover(self, index: Int, wanted: Wanted) -> List<Finding> {
+  line = @lines[index]
+  needy = all_children.filter(child => @needs(child, line, wanted))
+  if needy.is_empty() { return [] }
+
+  var found = List<Finding>()
+  for minute in line.start..line.end {
+    children = needy.filter(it => @line_of(it, minute) == index and not @has_cover(it, wanted, minute))
+    if children.is_empty() { continue }
+    found.push(Finding {
+      title: "No cover",
+      start: minute,
+      end: minute + 1,
+      line: index,
+      children,
+      adults: if wanted is :medic | :driver { [] } else { @trip.who_is(wanted) },
+      wanted: wanted.name,
     })
   }
 

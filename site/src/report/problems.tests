@@ -1,5 +1,6 @@
 import ./generated { Trip }
 import ./model { Finding, Model, in_order }
+import ./sheets { steps_of }
 import ./trips { braid_for, braid_of, example, small_trip, trip }
 import ./wording { clock_span }
 
@@ -91,10 +92,15 @@ fn findings_of(braid: Braid, problem: Problem) -> List<Finding> {
     line: braid.bands[problem.band].party.entry,
     children: problem.people.filter_map(person => person.as_child()),
     adults: problem.people.filter_map(person => person.as_adult()),
+    wanted: if problem.fault is :no_cover(_, _) {
+      problem.sentence.cut(' ').0.lower_ascii()
+    } else {
+      ""
+    },
   }
 
   // The model has no bands, so it reports these a minute at a time.
-  if problem.fault is not :gap(_) | :shortage(_) { return [finding] }
+  if problem.fault is not :gap(_) | :shortage(_) | :no_cover(_, _) { return [finding] }
   List.filled_by(problem.end - problem.start, past => Finding {
     ..finding,
     start: problem.start + past,
@@ -105,7 +111,7 @@ fn findings_of(braid: Braid, problem: Problem) -> List<Finding> {
 test "the problems on show are just the model's, with the same times and people" (generated: Trip) {
   braid = braid_for(generated)
   problems = problems_in(braid)
-  expect problems.is_sorted_by(problem => problem.start)
+  expect problems.is_sorted_by(problem => (problem.start, problem.fault is :no_cover(_, _)))
   expect problems.all(problem => braid.bands[problem.band].start == problem.start)
   expect in_order(problems.flat_map(problem => findings_of(braid, problem)))
     == in_order(Model(generated).findings())
@@ -119,6 +125,17 @@ test "each band shows the people that the model has there" (generated: Trip) {
       expect band.party.adults == (band.party.entry.map(it => model.adults_in(it, minute)) else [])
     }
   }
+}
+
+test "care, roles and cover change no band, no step and no other problem" (generated: Trip) {
+  braid = braid_for(generated)
+  text = generated.typed()
+  lines = text.lines().map(line => Text(line))
+  plain = lines.filter(line => not ["Care", "Role", "Cover"].any(word => line.starts_with(word)))
+  without = braid_of(plain.join("\n"), flagged: generated.unused_lines())
+  expect braid.bands == without.bands
+  expect [0, 1, 2].all(adult => steps_of(braid, adult) == steps_of(without, adult))
+  expect problems_in(braid).filter(it => it.fault is not :no_cover(_, _)) == problems_in(without)
 }
 
 const late_lifeguard = """
