@@ -5,9 +5,10 @@ import ../reading/reader { read_itinerary }
 import ../reading/statements { statements_in }
 import ../reading/times { read_span, with_night_marked }
 import ../rules/braid { Band, Braid }
+import ../rules/cover { meets }
 import ../rules/faults { adults_needed }
-import ../rules/plan { Entry, Minute, Person, Plan }
-import ../rules/whereabouts { entry_of }
+import ../rules/plan { Entry, Minute, Need, Person, Plan }
+import ../rules/whereabouts { counted_from, entry_of }
 import ./problems { Problem, problems_in, title_of }
 import ./wording { clock, day_of, name_children }
 
@@ -19,12 +20,21 @@ pub fn fixes_for(text: Str, braid: Braid, problem: Problem) -> List<Fix> {
   match problem.fault {
     :gap(band) => {
       var fixes = helpful(text, joinings(text, plan, braid.bands[band]))
-      if fill_gap(text, plan, braid.bands[band]) is some(fix) { fixes.push(fix) }
+      if fill_gap(text, plan, braid.bands[band]) is some(fix) and keeps_cover(text, plan, fix) {
+        fixes.push(fix)
+      }
+
       fixes
     }
     :shortage(band) => {
       entry = plan.entries[braid.bands[band].party.entry else return []]
-      helpful(text, additions(text, plan, entry))
+      helpful(text, additions(text, plan, entry, free_during(plan, entry)))
+    }
+    :no_cover(band, need) => {
+      index = braid.bands[band].party.entry else return []
+      helpers = free_during(plan, plan.entries[index])
+        .filter(it => meets(plan, it, need) and counted_from(plan, index, it) <= problem.start)
+      helpful(text, additions(text, plan, plan.entries[index], helpers))
     }
     :clash(first, second) | :too_far(first, second) => {
       adults = problem.people.filter_map(person => person.as_adult())
@@ -34,14 +44,14 @@ pub fn fixes_for(text: Str, braid: Braid, problem: Problem) -> List<Fix> {
         entries.flat_map(it => adults.flat_map(adult => reliefs(text, plan, it, adult))),
       )
     }
-    :rushed(_) | :no_cover(_, _) => []
+    :rushed(_) => []
     :untimed_move(from, to) => [ask_travel(text, plan.entries[from].to, plan.entries[to].from)]
     :untimed_journey(index) => [ask_travel(text, plan.entries[index].from, plan.entries[index].to)]
   }
 }
 
-fn additions(text: Str, plan: Plan, entry: Entry) -> List<Fix> {
-  free_during(plan, entry).filter_map(helper => {
+fn additions(text: Str, plan: Plan, entry: Entry, helpers: [Int]) -> List<Fix> {
+  helpers.filter_map(helper => {
     restaffed(text, plan, entry, entry.adults.keys() + [helper], "Add {plan.adults[helper]}")
   })
 }
@@ -107,9 +117,20 @@ fn rewritten(text: Str, entry: Entry, label: Str, change: fn(edit Clauses)) -> F
 // A time for which somebody has a problem. A shortage weighs as much as the adults that it lacks.
 data Spell { start: Minute, end: Minute, weight: Int }
 
+// Each need that's missing is a sort of its own, so that losing one can't hide behind another.
+type Sort = gap | no_cover(Need) | other(title: Text)
+
+fn sort_of(problem: Problem) -> Sort {
+  match problem.fault {
+    :gap(_) => :gap
+    :no_cover(_, need) => :no_cover(need)
+    else => :other(title_of(problem.fault))
+  }
+}
+
 // What's wrong with an itinerary, in a form that can be compared with another version of it. Each
 // person's spells of each sort of problem are in order, and joined up where they meet.
-data Harm { mistakes: Int, total: Int = 0, spells: Map<(Text, Person), List<Spell>> = Map() }
+data Harm { mistakes: Int, total: Int = 0, spells: Map<(Sort, Person), List<Spell>> = Map() }
 
 fn helpful(text: Str, fixes: [Fix]) -> List<Fix> {
   before = harm_in(text)
@@ -123,6 +144,22 @@ fn helpful(text: Str, fixes: [Fix]) -> List<Fix> {
         before.spells.get(whose) is some(known) and spells.all(spell => is_within(spell, known))
       })
   })
+}
+
+// A new line can change where a later journey starts, and so who gets to it in time. The line may
+// lack cover itself, since its children had none to lose while they were in a gap.
+fn keeps_cover(text: Str, plan: Plan, fix: Fix) -> Bool {
+  if plan.covers.is_empty() { return true }
+
+  before = harm_in(text).spells
+  for (sort, person), spells in harm_in(fix.text).spells {
+    if sort is not :no_cover(_) or person is not :child(_) { continue }
+    known = (before.get((sort, person)) else []) + (before.get((:gap, person)) else [])
+    in_order = known.sorted_by(spell => spell.start)
+    if not spells.all(spell => is_within(spell, in_order)) { return false }
+  }
+
+  true
 }
 
 // Whether every minute of a spell was at least as bad already.
@@ -146,7 +183,7 @@ fn harm_in(text: Str) -> Harm {
     for person in problem.people {
       // An adult who comes to help with a shortage is no worse off for it.
       if is_shortage and person is :adult(_) { continue }
-      edit spells = harm.spells.get_or_insert((Text(title_of(problem.fault)), person), [])
+      edit spells = harm.spells.get_or_insert((sort_of(problem), person), [])
       if edit spells.last() is some(last) and last.weight == weight and problem.start <= last.end {
         last.end = max(last.end, problem.end)
       } else {

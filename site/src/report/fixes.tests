@@ -1,5 +1,6 @@
-import ./generated { Trip, adult_names }
-import ./trips { braid_for, braid_of, example, trip }
+import ./generated { Trip, Wanted, adult_names }
+import ./model { Model }
+import ./trips { braid_for, braid_of, example, small_trip, trip }
 
 // Each fix for the first problem, with the line that it writes.
 fn offers(text: Str) -> List<(Text, Text)> {
@@ -118,14 +119,16 @@ fn line_in(plan: Plan, fix: Fix) -> Entry {
   plan.entries.first_where(it => it.line_number == fix.line_number) else panic("it's a timed line")
 }
 
-// A shortage is the children's trouble, and not that of an adult who comes to help.
+// A shortage is the children's trouble, and not that of an adult who comes to help. Each need
+// that's missing is a trouble of its own.
 fn troubles_by_minute(braid: Braid) -> Set<(Text, Person, Minute)> {
   var troubles = Set<(Text, Person, Minute)>()
   for problem in problems_in(braid) {
+    wanted = if problem.fault is :no_cover(_, _) { problem.sentence.cut(' ').0 } else { "" }
     for person in problem.people {
       if problem.fault is :shortage(_) and person is :adult(_) { continue }
       for minute in problem.start..problem.end {
-        troubles.add((title_of(problem.fault), person, minute))
+        troubles.add(("{title_of(problem.fault)}{wanted}", person, minute))
       }
     }
   }
@@ -158,4 +161,96 @@ test "a flood of clashes makes one spell for each person, so fixes stay quick to
   harm = harm_in(trip("9-10 Everyone at Zoo with all\n".repeat(12)))
   expect harm.spells.values()
     == List.filled(9, List.filled(1, Spell { start: 540, end: 600, weight: 1 }))
+}
+
+test "missing cover is offered only the free adults who would meet it" {
+  lines = "Role Medic: Xan, Zed\nCover: Medic\n9-10 Xan at Zoo\n9-10 Everyone at Zoo"
+
+  // Yas would ease the shortage, which is listed first, but isn't a medic.
+  text = trip(lines)
+  braid = braid_of(text)
+  expect problems_in(braid).map(it => fixes_for(text, braid, it).map(fix => fix.label).join(", "))
+    == ["Add Yas on line 11, Add Zed on line 11", "Add Zed on line 11"]
+  expect offers(small_trip("Cover for Bo: Wes\n9-10 Owls at Zoo with Yan"))
+    == [("Add Wes on line 5", "9-10 Owls at Zoo with Yan, Wes")]
+}
+
+test "an adult who is still catching up isn't offered for minutes that they'd miss" {
+  text = small_trip("""
+    Travel Hut to Lake: 30 min
+    Cover at Lake: Zed
+    9-10 Zed at Hut
+    10-10:10 Zed at Lake
+    10:10-11 Owls at Lake with Yan
+    """)
+  braid = braid_of(text)
+  [_, missing] = problems_in(braid) else panic("Zed is late, and then missing")
+  expect fixes_for(text, braid, missing) == []
+}
+
+test "a clash's fix doesn't take away one cover where another is missing already" {
+  text = small_trip("""
+    Group Bats: Di, Ed
+    Travel Hut to Lake: 20 min
+    Role Lifeguard: Zed
+    Role Medic: Wes
+    Cover at Lake: Lifeguard, Medic
+    9:00-10:00 Owls at Lake with Yan, Zed
+    9:00-10:00 Bats at Hut with Zed, Wes
+    """)
+  expect problems_in(braid_of(text)).map(problem => problem.sentence) == [
+    "Zed can't be both at Lake (line 9) and at Hut (line 10).",
+    "Medic needed for Owls at Lake.",
+  ]
+  expect offers(text) == [("Leave out Zed on line 10", "9:00-10:00 Bats at Hut with Wes")]
+}
+
+test "a gap's line may lack cover itself, but mustn't move a journey away from its driver" {
+  expect offers(
+    small_trip("Cover at Hut: Yan\n9-10 Owls at Hut with Yan\n11-12 Owls at Hut with Yan")
+  ) == [("Add a line for Owls at Hut", "10:00-11:00 Owls at Hut")]
+
+  // The line would have all three at the Hut, and so the journey would start from there.
+  text = small_trip("""
+    Travel Hut to Lake: 20 min
+    Travel Lake to Farm: 20 min
+    9-10 Ann at Hut with Yan
+    9-10 Bo, Cy at Lake with Zed
+    9-11 Wes at Lake
+    11-12 Owls to Farm by minibus with Wes
+    """)
+  expect offers(text).size == 1
+  expect offers("{text}\nCover by minibus: Wes") == []
+}
+
+// Only adults are changed, so the model's lines stay in the plan's order.
+test "no change of adults loses a child any cover, and one that's offered for it gives it" (
+  generated: Trip,
+) {
+  short = generated.with_at_most(4)
+  (text, braid, before) = (short.typed(), braid_for(short), Model(short))
+  for problem in problems_in(braid).filter(problem => problem.fault is not :gap(_)) {
+    for fix in fixes_for(text, braid, problem) {
+      var after = copy before
+      for index, entry in read_itinerary(fix.text).plan.entries {
+        after.lines[index].adults = entry.adults.keys()
+      }
+
+      for wanted in Wanted.all {
+        is_asked = problem.sentence.lower_ascii().starts_with("{wanted.name} needed")
+        for line in before.lines {
+          for child in line.children {
+            for minute in line.start..line.end {
+              is_fixed = is_asked
+                and problem.start <= minute < problem.end
+                and problem.people.has(:child(child))
+              if is_fixed or before.has_cover(child, wanted, minute) {
+                expect after.has_cover(child, wanted, minute)
+              }
+            }
+          }
+        }
+      }
+    }
+  }
 }

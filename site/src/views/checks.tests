@@ -102,3 +102,25 @@ test "a last day with no lines is flagged, unless a night runs into it" {
   tab.type("Itinerary", small_trip("21:00-07:00 Owls at Hostel with Yan\nTuesday"))
   expect tab.texts(css(".checks h2")) == ["All accounted for"]
 }
+
+test "a missing driver can be added, and their sheet then has their roles and the journey" {
+  tab = open_with(small_trip("""
+    Travel Hut to Lake: 20 min
+    Role Driver: Wes
+    Role Lifeguard: Wes
+    Cover by minibus: Driver
+    Cover at Lake: Lifeguard
+    9:00-9:20 Owls from Hut to Lake by minibus with Yan
+    9:20-10:00 Owls at Lake with Yan, Wes
+    """))
+  expect tab.texts(css(".checks h2, .checks li > .plain"))
+    == ["1 thing to fix", "No cover Monday, 09:00–09:20 Driver needed for Owls on the way to Lake."]
+  tab.click("Fix: Driver needed for Owls on the way to Lake.")
+  expect tab.texts(role(:menuitem)) == ["Add Wes on line 9"]
+  tab.click("Add Wes on line 9")
+  expect tab.texts(css(".checks h2")) == ["All accounted for"]
+  tab.click("Day sheets")
+  tab.click("Wes")
+  expect tab.texts(css(".roles, .step-duty strong"))
+    == ["Driver, Lifeguard", "Hut to Lake by minibus", "Lake"]
+}
