@@ -223,8 +223,8 @@ fn place_in_day(text: Str, plan: Plan, start: Minute) -> Int? {
   last = try of_day.map(entry => entry.line_number).max()
   last_note = statements_in(text)
     .filter(it => it.line_number > last)
-    .split_where(it => it.kind is not :note)[0]
-    .last()?.line_number
+    .split_where(it => it.kind is :timed | :day)[0]
+    .last_where(it => it.kind is :note)?.line_number
   (last_note else last) + 1
 }
 

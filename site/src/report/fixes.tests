@@ -69,6 +69,14 @@ test "a gap's line goes in its own day, and doesn't take another line's notes" {
   expect lines_of(fix.text)[10..13] == ["- Teeth", "21:00-08:00 Everyone at Zoo", "Tuesday"]
 }
 
+test "a gap's line doesn't take the notes that come after a Care line" {
+  text =
+    trip("20-21 All at Zoo with all\nCare Bo: pills\n- Teeth\nTuesday\n8-9 All at Zoo with all")
+  braid = braid_of(text)
+  [fix] = fixes_for(text, braid, problems_in(braid)[0]) else panic("a gap has one fix")
+  expect lines_of(fix.text)[9..12] == ["- Teeth", "21:00-08:00 Everyone at Zoo", "Tuesday"]
+}
+
 test "a gap's line says am where its night could be taken for an evening" {
   expect offers(trip("20-21 All at Zoo with all\nTuesday\n10-11 All at Zoo with all"))
     == [("Add a line for Everyone at Zoo", "21:00-10:00am Everyone at Zoo")]
