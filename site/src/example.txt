@@ -8,6 +8,13 @@ Team Climbers: Ben, Grace, Kofi, Mia, Rosa, Vik
 Team Miners: Everyone except Climbers
 Team Sailors: Otters, Herons except Zain
 
+Care Elsie: inhaler in the red bag
+Care Kofi, Uma: no nuts
+Role Lifeguard: Mr Hale
+Role Driver: Mr Hale, Sam
+Cover at Lake: Lifeguard
+Cover by minibus: Driver
+
 Ratio: 1:8
 Ratio at Lake: 1:4
 Ratio at Crag: 1:3
@@ -36,7 +43,6 @@ Monday 14 June
 16:05-16:20 Foxes walk to Hostel with Mr Hale, Ms Okafor
 16:20-21:00 Everyone at Hostel with all: dinner, campfire
 21:00-09:00 Everyone at Hostel with Ms Okafor, Priya, Tom
-- Elsie's inhaler is in the red bag.
 
 Tuesday 15 June
 09:00-09:30 Climbers to Crag by minibus with Mr Hale, Sam

@@ -15,7 +15,7 @@ test "a shortage is offered only the adults who are free and can get there and b
       "9-10 Everyone with Xan at Zoo: lions: 3\n10:10-11 Yas at Park\n10-11 Everyone at Zoo with Xan, Zed"
     )
   ) == [("Add Zed on line 8", "9-10 Everyone with Xan, Zed at Zoo: lions: 3")]
-  expect offers(example).map(offer => offer.0) == ["Add Sam on line 34"]
+  expect offers(example).map(offer => offer.0) == ["Add Sam on line 41"]
 }
 
 test "an adult who is booked twice can be swapped, or left out where they aren't needed" {

@@ -14,7 +14,9 @@ pub data Finding {
 }
 
 pub fn in_order(findings: [Finding]) -> List<Finding> {
-  findings.sorted_by(it => (it.start, it.line else -1, it.title, it.end, it.children, it.adults, it.wanted))
+  findings.sorted_by(
+    it => (it.start, it.line else -1, it.title, it.end, it.children, it.adults, it.wanted)
+  )
 }
 
 pub data Model { trip: Trip, lines: List<Booking> }
@@ -232,7 +234,8 @@ fn Model.missing_cover(self, index: Int, wanted: Wanted) -> List<Finding> {
 
   var found = List<Finding>()
   for minute in line.start..line.end {
-    children = needy.filter(it => @line_of(it, minute) == index and not @has_cover(it, wanted, minute))
+    children =
+      needy.filter(it => @line_of(it, minute) == index and not @has_cover(it, wanted, minute))
     if children.is_empty() { continue }
     found.push(Finding {
       title: "No cover",

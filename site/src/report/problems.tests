@@ -12,9 +12,9 @@ fn report(text: Str) -> List<Text> {
 
 test "the example has just the problems that were put in it" {
   expect report(example) == [
-    "14:50–15:05 34 16 children at Forest with only Priya. That needs 2 adults.",
-    "14:50–15:05 34 Tom can't reach Forest by 14:50. It's 25 min from Lake, leaving at 14:40.",
-    "13:30–16:15 48 Nothing is planned for Zain.",
+    "14:50–15:05 41 16 children at Forest with only Priya. That needs 2 adults.",
+    "14:50–15:05 41 Tom can't reach Forest by 14:50. It's 25 min from Lake, leaving at 14:40.",
+    "13:30–16:15 54 Nothing is planned for Zain.",
   ]
 }
 

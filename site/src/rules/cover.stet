@@ -68,7 +68,9 @@ pub spec fn lacks(plan: Plan, child: Int, need: Need, minute: Minute) -> Bool {
 }
 
 pub spec fn has_need(plan: Plan, entry: Entry, child: Int, need: Need) -> Bool {
-  any cover in plan.covers { cover.needs.has(need) and is_for(plan, cover.scope, entry, child) }
+  any cover in plan.covers {
+    cover.needs.has(need) and is_for(plan, cover.scope, entry, child)
+  }
 }
 
 spec fn is_for(plan: Plan, scope: Scope, entry: Entry, child: Int) -> Bool {

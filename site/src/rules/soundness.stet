@@ -67,7 +67,9 @@ spec fn has_cover(plan: Plan, entry: Entry) -> Bool {
   every child in 0..plan.children.size {
     every need: Need {
       if entry.children.has(child) and has_need(plan, entry, child, need) {
-        any adult in 0..plan.adults.size { entry.adults.has(adult) and is_fit_for(plan, adult, need) }
+        any adult in 0..plan.adults.size {
+          entry.adults.has(adult) and is_fit_for(plan, adult, need)
+        }
       }
     }
   }

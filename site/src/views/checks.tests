@@ -7,11 +7,11 @@ with test_tabs
 test "the example can be put right from its fixes alone" {
   tab = open_tab("/")
   tab.click("Fix: Tom can't reach Forest by 14:50. It's 25 min from Lake, leaving at 14:40.")
-  tab.click("Swap Tom for Sam on line 34")
+  tab.click("Swap Tom for Sam on line 41")
   expect tab.texts(css(".checks h2")) == ["1 thing to fix"]
   tab.click("Fix: Nothing is planned for Zain.")
-  expect tab.texts(role(:menuitem)) == ["Add Zain on line 49", "Add a line for Zain at Hostel"]
-  tab.click("Add Zain on line 49")
+  expect tab.texts(role(:menuitem)) == ["Add Zain on line 55", "Add a line for Zain at Hostel"]
+  tab.click("Add Zain on line 55")
   expect tab.texts(css(".checks h2")) == ["All accounted for"]
 }
 

@@ -1,4 +1,4 @@
-import test_tabs { BrowserTab, css }
+import test_tabs { BrowserTab, css, open_tab }
 import ../pages { open_with }
 import ../report/trips { small_trip, trip }
 
@@ -246,4 +246,14 @@ test "an adult who is needed is warned, but doesn't get the notes of a child who
   expect draft_of(tab, "Wes") == [two_to_fix]
   expect care_box_of(tab, "Yan, Monday") == ["Care", "Ann: inhaler"]
   expect tab.count(css(".care-box")) == 1
+}
+
+test "in the example, Mr Hale is told where to meet, and of Elsie's inhaler" {
+  tab = open_tab("/")
+  tab.click("Day sheets")
+  tab.click("Mr Hale")
+  expect tab.texts(css(".step-duty strong"))[0] == "School to Hostel by coach"
+  expect tab.texts(css(".roles"))[0] == "Lifeguard, Driver"
+  expect care_box_of(tab, "Mr Hale, Monday 14 June")
+    == ["Care", "Elsie: inhaler in the red bag", "Kofi, Uma: no nuts"]
 }

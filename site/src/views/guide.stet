@@ -15,6 +15,21 @@ const topics = [
     explanation: "A team is only a short way to name some children.",
   },
   Topic {
+    title: "Care notes",
+    sample: "Care Chloe: inhaler in the red bag\nCare Amara, Ben: no nuts",
+    explanation: "Name the children as in a Team line, and keep the note on that one line. A child may have several. Whoever has the child gets them in a Care box on that day's sheet, and again at each hand-over. Nobody else does, and they're never on the timeline. Care, Role and Cover lines can go anywhere.",
+  },
+  Topic {
+    title: "Roles",
+    sample: "Role First aider: Ms Lee, Tom\nRole Lifeguard: Ravi\nRole Driver: Tom",
+    explanation: "A role lists adults, and a second line adds to it. An adult may have several, and their sheets give them. A role can't share a name with a person, a group or a team.",
+  },
+  Topic {
+    title: "Who has to be there",
+    sample: "Cover: First aider\nCover for Chloe: Ms Lee\nCover at River: Lifeguard\nCover by coach: Driver",
+    explanation: "After the colon go roles or adults. Each is needed, and one adult may meet several. Cover is for all children, for those named, for stays at a place, or for journeys written with that “by”. An adult gives it once they're with the children on their line, and still counts toward the ratio. Where the ratio is “none”, only that place's own cover is needed. A place where no line stays is flagged, and so is a transport that no journey uses.",
+  },
+  Topic {
     title: "How many adults it takes",
     sample: "Ratio: 1:8\nRatio at River: 1:5\nRatio at Home: none",
     explanation: "It's 1:8 unless you say. A place can have its own, and “none” is for one where somebody else is responsible.",
@@ -42,7 +57,7 @@ const topics = [
   Topic {
     title: "Stays",
     sample: "10:00-11:50 Rowers at River with Tom, Ravi: rowing\n- Life jackets stay on.\n10:10am-12pm Amara, Chloe at Museum with Ms Lee",
-    explanation: "Name groups, teams or children, and then the adults. What follows a colon, or a dash on the next line, is a note for the day sheets. Each line is a group of its own, even if two are at the same place.",
+    explanation: "Name groups, teams or children, and then the adults. What follows a colon, or a dash on the next line, is a note for the day sheets, and the first can show on the timeline, so put anything private in a Care line. Each line is a group of its own, even if two are at the same place.",
   },
   Topic {
     title: "Nights",
@@ -74,7 +89,8 @@ pub view Guide() {
     <p>
       "While there's anything to fix, the day sheets and a printed timeline say “Draft”. Each sheet "
       "also lists its adult's problems, and any that their children have during their lines or at "
-      "either end of one."
+      "either end of one. Fix… offers a free adult for missing cover, and never a change that loses a "
+      "child any."
     </p>
     <p>
       "The itinerary stays in this browser, and is never sent anywhere. Save writes it as a text "
