@@ -1,7 +1,9 @@
 // Care notes, cut down to the children whom a sheet or a step is about.
+import ../rules/braid { Braid }
+import ../rules/care { is_in_care }
 import ../rules/plan { Plan }
 import ../rules/whereabouts { numbers_below }
-import ./sheets { Step }
+import ./sheets { Step, steps_of }
 
 // `note` is a position in the plan's care notes.
 pub data CareRow { note: Int, children: List<Int> }
@@ -39,6 +41,13 @@ pub fn care_at(plan: Plan, step: Step) -> List<CareRow> {
   }
 
   if step.kind is :receive | :hand_over { care_rows(plan, step.children) } else { [] }
+}
+
+// No step has the notes of a child whom its adult never has.
+pub proof fn steps_keep_notes_private(braid: Braid, adult: Int, step: Step, note: Int, child: Int) {
+  require steps_of(braid, adult).has(step) and tells_of(care_at(braid.plan, step), note, child)
+  claim is_in_care(braid, adult, child, step.start)
+    or is_in_care(braid, adult, child, step.start - 1)
 }
 
 pub spec fn tells_of(rows: [CareRow], note: Int, child: Int) -> Bool {

@@ -1,5 +1,5 @@
 // Which steps, care notes and problems go on which day's sheet.
-import ../rules/braid { Braid }
+import ../rules/braid { Band, Braid }
 import ../rules/care { is_in_care }
 import ../rules/plan { Entry, Minute, Plan, minutes_in_day }
 import ./care_rows { CareRow, care_rows, is_about, tells_of }
@@ -45,10 +45,20 @@ pub fn care_on(braid: Braid, adult: Int, day: Int) -> List<CareRow> {
   if plan.care_notes.is_empty() { return [] }
 
   var children = Set<Int>()
-  for band in braid.bands {
+  for index, band in braid.bands {
+    invariant every child: Int {
+      children.has(child)
+        == any done in braid.bands[..index] { brings(plan, done, adult, child, day) }
+    }
+
+    prove band.start >= 0
     if touches(plan, band.start, band.end, day) and band.party.adults.has(adult) {
       children.extend(band.party.children)
     }
+  }
+
+  prove every child: Int {
+    children.has(child) == has_on_sheet(braid, adult, child, day)
   }
 
   care_rows(plan, children.keys().sorted())
@@ -116,6 +126,12 @@ spec fn has_on_sheet(braid: Braid, adult: Int, child: Int, day: Int) -> Bool {
   any minute: Minute {
     is_on_sheet(braid.plan, minute, day) and is_in_care(braid, adult, child, minute)
   }
+}
+
+spec fn brings(plan: Plan, band: Band, adult: Int, child: Int, day: Int) -> Bool {
+  band.party.adults.has(adult)
+    and band.party.children.has(child)
+    and reaches_sheet(plan, band.start, band.end, day)
 }
 
 spec fn is_on_sheet(plan: Plan, minute: Minute, day: Int) -> Bool {

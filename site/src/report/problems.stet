@@ -1,9 +1,10 @@
 // Says what each fault means for the teacher, and where it belongs in the drawing and the text.
 import ../rules/braid { Braid }
-import ../rules/cover { uncovered }
+import ../rules/cover { lacks, missing_need_is_known, uncovered, uncovered_is_lacking }
 import ../rules/faults {
   Fault, adults_needed, clashing, faults, is_real, journey_time, move_time, movers,
 }
+import ../rules/flagging { lack_of_cover_is_flagged }
 import ../rules/plan { Minute, Need, Person }
 import ../rules/soundness { faultless_plan_is_sound, is_sound, sound_plan_is_faultless }
 import ../rules/whereabouts { entry_of, party_at }
@@ -45,6 +46,25 @@ pub fn problems_in(braid: Braid) -> List<Problem> {
   }
 
   problems.sorted_by(problem => problem.start)
+}
+
+// At every minute, a child who lacks cover that they need is flagged for it, and no other child is.
+pub proof fn just_missing_cover_is_flagged(braid: Braid, child: Int, need: Need, minute: Minute) {
+  claim lacks(braid.plan, child, need, minute)
+    == any problem in problems_in(braid) { says_lacking(problem, child, need, minute) }
+
+  spec problems = problems_in(braid)
+  if lacks(braid.plan, child, need, minute) { lack_of_cover_is_flagged(braid, child, need, minute) }
+
+  if problems.first_where(it => says_lacking(it, child, need, minute)) is some(problem) {
+    uncovered_is_lacking(braid, problem.band, need, child, minute)
+  }
+}
+
+spec fn says_lacking(problem: Problem, child: Int, need: Need, minute: Minute) -> Bool {
+  problem.fault == :no_cover(problem.band, need)
+    and problem.start <= minute < problem.end
+    and problem.people.has(:child(child))
 }
 
 // A problem has the minutes and the people of its fault, and is drawn on a band that it's about.
@@ -239,6 +259,8 @@ fn no_cover(braid: Braid, index: Int, need: Need) -> Problem {
   (plan, band) = (braid.plan, braid.bands[index])
   entry = plan.entries[band.party.entry else panic("a gap needs no cover")]
   children = uncovered(plan, band, need)
+  proof missing_need_is_known(plan, band, need)
+  prove band.party == party_at(plan, band.party.entry, band.start)
   var people = children.map(child => Person.child(child))
   if need is :adult(adult) { people.push(:adult(adult)) }
 

@@ -48,6 +48,9 @@ pub fn steps_of(braid: Braid, adult: Int) -> List<Step> {
     }
   }
 
+  // The claims above leave out no hand-over, since each is at a time that a trip can have.
+  claim every step in result { is_timely(step) }
+
   var steps = List<Step>(), last: read Band? = none
   indexes = duties(braid, adult)
   for position, index in indexes {
@@ -73,6 +76,8 @@ pub fn steps_of(braid: Braid, adult: Int) -> List<Step> {
       }
     }
 
+    invariant every step in steps { is_timely(step) }
+
     band = braid.bands[index]
     if last is some(before) and before.party.entry != band.party.entry {
       steps.append(between(braid.plan, before, band))
@@ -85,6 +90,10 @@ pub fn steps_of(braid: Braid, adult: Int) -> List<Step> {
   }
 
   steps
+}
+
+spec fn is_timely(step: Step) -> Bool {
+  step.kind is not :receive | :hand_over or TripTime.of(step.start) is not none
 }
 
 spec fn has_exchange(steps: [Step], kind: Kind, child: Int, minute: Minute) -> Bool {
@@ -143,7 +152,7 @@ fn duty(braid: Braid, band: Band, adult: Int) -> Step {
 
 fn arrivals(braid: Braid, index: Int, adult: Int) -> List<Step> {
   require 0 <= index < braid.bands.size
-  claim every step in result { step.kind is :receive }
+  claim every step in result { step.kind is :receive and is_timely(step) }
   claim every child: Int {
     every minute: TripTime {
       has_exchange(result, :receive, child, minute) == comes(braid, index, adult, child, minute)
@@ -161,7 +170,7 @@ fn arrivals(braid: Braid, index: Int, adult: Int) -> List<Step> {
 
 fn departures(braid: Braid, index: Int, adult: Int) -> List<Step> {
   require 0 <= index < braid.bands.size
-  claim every step in result { step.kind is :hand_over }
+  claim every step in result { step.kind is :hand_over and is_timely(step) }
   claim every child: Int {
     every minute: TripTime {
       has_exchange(result, :hand_over, child, minute) == goes(braid, index, adult, child, minute)

@@ -1,7 +1,7 @@
 // Which children lack an adult whom they need.
-import ./braid { Band }
+import ./braid { Band, Braid }
 import ./plan { Entry, Minute, Need, Plan, Scope }
-import ./whereabouts { entry_of, is_adult_in, numbers_below }
+import ./whereabouts { entry_of, is_adult_in, numbers_below, party_at }
 
 // Each role or adult that a Cover line asks for, once, in the order that they were written.
 pub fn needs_of(plan: Plan) -> List<Need> {
@@ -86,4 +86,31 @@ spec fn is_for(plan: Plan, scope: Scope, entry: Entry, child: Int) -> Bool {
 pub spec fn is_fit_for(plan: Plan, adult: Int, need: Need) -> Bool {
   need == :adult(adult)
     or (need is :role(role) and plan.roles.get(role) is some(adults) and adults.has(adult))
+}
+
+// A band's uncovered children are just those of its children who lack the cover, at each minute.
+pub proof fn uncovered_is_lacking(
+  braid: Braid,
+  index: Int,
+  need: Need,
+  child: Int,
+  minute: Minute,
+) {
+  require 0 <= index < braid.bands.size and braid.bands[index].covers(minute)
+
+  spec band = braid.bands[index]
+  claim uncovered(braid.plan, band, need).has(child)
+    == (band.party.children.has(child) and lacks(braid.plan, child, need, minute))
+
+  prove band.party == party_at(braid.plan, band.party.entry, minute)
+}
+
+pub proof fn missing_need_is_known(plan: Plan, band: Band, need: Need) {
+  require not uncovered(plan, band, need).is_empty()
+  claim needs_of(plan).has(need)
+  claim if need is :adult(adult) { plan.has(:adult(adult)) }
+
+  spec children = uncovered(plan, band, need)
+  prove children.has(children[0])
+  prove any cover in plan.covers { cover.needs.has(need) }
 }

@@ -1,6 +1,6 @@
 // Everything that's wrong with a plan.
 import ./braid { Band, Braid }
-import ./cover { needs_of, uncovered }
+import ./cover { missing_need_is_known, needs_of, uncovered }
 import ./plan { Entry, Need, Person, Plan }
 import ./whereabouts { numbers_below, previous_entry }
 
@@ -40,12 +40,19 @@ pub fn faults(braid: Braid) -> List<Fault> {
     every fault in suspects(braid.plan, entry) { of_entries.has(fault) }
   }
 
+  prove every band in 0..braid.bands.size {
+    every need in needs { of_cover.has(:no_cover(band, need)) }
+  }
+
   prove every fault: Fault {
     if is_real(braid, fault) {
       of_bands.has(fault) or of_entries.has(fault) or of_cover.has(fault)
     }
   } by {
     real_fault_is_suspected(braid, fault)
+    if fault is :no_cover(band, need) and is_real(braid, fault) {
+      prove of_cover.has(:no_cover(band, need))
+    }
   }
 
   // Missing cover is listed after whatever else goes wrong at the same minute.
@@ -183,6 +190,7 @@ proof fn real_fault_is_suspected(braid: Braid, fault: Fault) {
       prove people.has(people[0])
       prove suspects(braid.plan, second).has(:clash(first, second))
     }
+    :no_cover(band, need) => missing_need_is_known(braid.plan, braid.bands[band], need)
     else => {}
   }
 }

@@ -2,10 +2,11 @@
 // `problems_in` has a problem for each fault that's real, so to show that one is real is to show
 // that it's flagged.
 import ./braid { Braid, is_covered, span }
+import ./cover { lacks, uncovered, uncovered_is_lacking }
 import ./faults { clashing, is_real, movers }
-import ./plan { Minute, Person }
+import ./plan { Minute, Need, Person }
 import ./promises { holds, no_child_is_lost }
-import ./whereabouts { party_at, previous_entry }
+import ./whereabouts { entry_of, party_at, previous_entry }
 
 pub proof fn gap_is_flagged(braid: Braid, child: Int, minute: Minute) {
   require braid.plan.has(:child(child)) and braid.plan.start() <= minute < braid.plan.end()
@@ -46,6 +47,20 @@ pub proof fn shortage_is_flagged(braid: Braid, index: Int, limit: Int, minute: M
   }
 
   prove is_covered(braid.plan, braid.bands, index)
+}
+
+pub proof fn lack_of_cover_is_flagged(braid: Braid, child: Int, need: Need, minute: Minute) {
+  require lacks(braid.plan, child, need, minute)
+  claim any index, band in braid.bands {
+    band.covers(minute)
+      and uncovered(braid.plan, band, need).has(child)
+      and is_real(braid, :no_cover(index, need))
+  }
+
+  no_child_is_lost(braid, child, minute)
+  if braid.bands.find_where(band => holds(band, :child(child), minute)) is some(index) {
+    uncovered_is_lacking(braid, index, need, child, minute)
+  }
 }
 
 // Whoever moves between two entries has the time for it, or else something is flagged.

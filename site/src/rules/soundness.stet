@@ -2,9 +2,9 @@
 // nothing of bands, parties or faults, so it doesn't share their mistakes. The lemmas below it show
 // that a plan is sound just when it has no faults.
 import ./braid { Braid }
-import ./cover { has_need, is_fit_for }
+import ./cover { has_need, is_fit_for, lacks, uncovered }
 import ./faults { Fault, clashing, is_real, movers }
-import ./flagging { gap_is_flagged, lateness_is_flagged }
+import ./flagging { gap_is_flagged, lack_of_cover_is_flagged, lateness_is_flagged }
 import ./plan { Entry, Minute, Need, Person, Plan }
 import ./whereabouts {
   entry_of, has_time_for, is_adult_in, is_child_in, party_at, previous_entry, punctual_adult_counts,
@@ -148,6 +148,17 @@ pub proof fn faultless_plan_is_sound(braid: Braid) {
       prove not is_real(braid, :shortage(position))
     }
   }
+
+  prove every index, entry in plan.entries { has_cover(plan, entry) } by {
+    party_is_as_typed(plan, index, entry.start)
+    prove every child: Int {
+      every need: Need { not lacks(plan, child, need, entry.start) }
+    } by {
+      if lacks(plan, child, need, entry.start) {
+        lack_of_cover_is_flagged(braid, child, need, entry.start)
+      }
+    }
+  }
 }
 
 pub proof fn sound_plan_is_faultless(braid: Braid, fault: Fault) {
@@ -184,7 +195,21 @@ pub proof fn sound_plan_is_faultless(braid: Braid, fault: Fault) {
     :rushed(index) | :untimed_journey(index) => if plan.entries.get(index) is some(entry) {
       prove is_long_enough(plan, entry)
     }
-    :no_cover(_, _) => {}
+    :no_cover(index, need) => if braid.bands.get(index) is some(band)
+        and band.party.entry is some(entry)
+        and uncovered(plan, band, need).first() is some(child) {
+      prove uncovered(plan, band, need).has(child)
+      prove band.party == party_at(plan, entry, band.start)
+      party_is_as_typed(plan, entry, band.start)
+      prove has_cover(plan, plan.entries[entry])
+      prove 0 <= child < plan.children.size and plan.entries[entry].children.has(child)
+      prove has_need(plan, plan.entries[entry], child, need)
+      prove any adult in 0..plan.adults.size {
+        plan.entries[entry].adults.has(adult) and is_fit_for(plan, adult, need)
+      }
+
+      prove any adult in band.party.adults { is_fit_for(plan, adult, need) }
+    }
   }
 }
 
@@ -205,6 +230,13 @@ proof fn party_is_as_typed(plan: Plan, index: Int, minute: Minute) {
   spec entry = plan.entries[index]
   claim party_at(plan, index, minute).children.size == children_of(plan, entry)
   claim party_at(plan, index, minute).adults.size == adults_of(plan, entry)
+  claim every child in 0..plan.children.size {
+    is_child_in(plan, index, child, minute) == entry.children.has(child)
+  }
+
+  claim every adult in 0..plan.adults.size {
+    is_adult_in(plan, index, adult, minute) == entry.adults.has(adult)
+  }
 
   prove every child in 0..plan.children.size {
     is_child_in(plan, index, child, minute) == entry.children.has(child)
