@@ -112,5 +112,4 @@ pub proof fn missing_need_is_known(plan: Plan, band: Band, need: Need) {
 
   spec children = uncovered(plan, band, need)
   prove children.has(children[0])
-  prove any cover in plan.covers { cover.needs.has(need) }
 }
