@@ -2,8 +2,9 @@
 
 A school trip itinerary writer. Type where each group goes, when and with which adults, and the page
 draws the trip as a braid: a thread for each child, in bands that part and merge. It underlines any
-moment when children are unaccounted for or short of adults, or somebody can't reach their next stop
-in time. Each adult gets a printable sheet for each day, which says whom they receive and hand over.
+moment when children are unaccounted for, short of adults or without one whom they need, or somebody
+can't reach their next stop in time. Each adult gets a printable sheet for each day, which says whom
+they receive and hand over, and has those children's care notes.
 
 ```
 Adults: Ms Lee, Tom
@@ -62,11 +63,11 @@ Cover by bus: Tom
 
 These are proved for every plan, in [site/src/rules](site/src/rules) and
 [site/src/report](site/src/report). The proofs start from the plan that the text was read into, and
-stop at the lists of bands, problems and steps that the views are given.
+stop at the lists of bands, problems, steps and care notes that the views are given.
 
 - **The list of problems is empty just when the plan is sound.** That means that every child has a
-  line at every minute of the trip, nobody is in two at once, each line lists enough adults, and each
-  journey and move has a travel time and the time for it.
+  line at every minute of the trip, nobody is in two at once, each line lists enough adults and
+  the cover that its children need, and each journey and move has a travel time and the time for it.
 - **Every child is in exactly one place or journey, or it's flagged.** At each minute from the first
   line that lists a child to the last, each child is in exactly one band. A child who is in no line
   then is flagged as a gap, and anyone who is in two lines as a clash. There's no gap outside that
@@ -79,6 +80,9 @@ stop at the lists of bands, problems and steps that the views are given.
 - **Too few adults is flagged,** at every minute that a line has more children than its ratio allows
   for the adults who count. A stay has its place's ratio if there is one, and a journey always has
   the trip's. So children can do without an adult only while they stay at a place that needs none.
+- **Missing cover is flagged, and no other.** At every minute, a child is named in a "No cover"
+  problem for a role or an adult just when their line needs it, and no adult who counts toward that
+  line would meet it. So a plan with no Cover line has no such problem.
 - **A move that can't be made is flagged,** for a child or an adult. So is a journey that's shorter
   than its travel time, and a move whose travel time nobody gave. The time for that direction is
   used, or else the one for the way back.
@@ -87,30 +91,40 @@ stop at the lists of bands, problems and steps that the views are given.
 - **No hand-over is left out or made up.** An adult's steps have a child received at just the minutes
   when they come into that adult's care, and handed over at just those when they leave it. The
   duties have just the children who are in their care.
+- **Care notes follow their children.** A sheet's Care box has every note of each child who is in its
+  adult's care at any of its minutes, and tells of no other child. A step at which children change
+  hands has just their notes, and no step has those of a child whom its adult never has.
 - **An adult's sheets warn of their own problems and their children's, and of no other.** That's
   each problem that names them, or that names a child on one of their lines during it or at either
   end. A line that they can't get to is still theirs.
 - **Each step and warning is on the right day's sheet.** A hand-over is on that of its day. A duty
   or a warning is on that of each day that it touches. What comes after the last midnight is on the
-  last day's. These proofs, and those of the steps and warnings, are about calls that return.
+  last day's. These proofs, and those of the steps, notes and warnings, are about calls that return.
 
 The proofs rely on a plan's lines being in order, its lines and people within the limits, its groups
-having only its own children, and its own ratio not being "none". That's checked at run time, as
-it's made.
+having only its own children, its Cover lines asking only for its own adults, and its own ratio not
+being "none". That's checked at run time, as it's made.
 
 These are only tested:
 
-- Reading the text, which includes matching names and places, working out where a journey starts,
-  giving each day a sheet, and flagging unclear nights, unused travel times, empty groups and empty
-  days. Generated trips are typed out and read back, and the rest has examples.
+- Reading the text, which includes matching names, roles, places and transports, working out where a
+  journey starts, giving each day a sheet, and flagging unclear nights, unused travel times and
+  cover, empty groups and empty days. Generated trips are typed out and read back, and the rest has
+  examples.
 - That an unsound plan gets no more problems than it should. Every kind is compared with a plain
-  model, on generated trips that have place ratios, one-way travel times, nights and several days.
+  model, on generated trips that have place ratios, one-way travel times, cover, nights and several
+  days. That includes there being only one "No cover" for each band and need.
+- That Care, Role and Cover lines change no band, hand-over or other problem, on generated trips.
+- The wording and order of care rows, against the model, and that the timeline has none.
 - The wording and order of problems and steps, and that a sheet has each warning only once. The
   model checks the children and adults whom a hand-over names, whether it's marked unsafe, and the
   moves that an adult makes alone.
 - That the page shows those lists, and says "All accounted for" only if there's no problem and no
   line is flagged. Each kind of problem is tried alone, in the checks, timeline and sheets.
-- The drawing, the suggested fixes, saving, printing and everything else that the page does.
+- That no fix loses a child any cover. Each is tried out on the whole itinerary before it's offered,
+  and the model checks the changes of adults.
+- The drawing, the rest of the suggested fixes, saving, printing and everything else that the page
+  does.
 
 ## What it decides where the brief is silent
 
@@ -141,7 +155,15 @@ These are only tested:
 - Words that can't be placed are flagged, as in "Trip ratio: 1:4" or "4 boys 10 girls". So is a name
   that may not be one person, such as "Ann; Bo" or "2 parents". Any other comma starts a new name.
 - A change to a line is offered as a fix only if nobody is worse off at any minute. A new line is
-  only begun, for the teacher to finish.
+  only begun, for the teacher to finish, so it may lack adults and cover itself.
+- A care note is one line. A dash below it is still a note on the timed line above, and isn't private.
+  A row names its children one by one, in the order of the groups.
+- An adult has a child only while they count toward that child's band. So one who misses a line
+  doesn't get its care notes. A hand-over at midnight repeats them on a sheet that may have no box.
+- Only a Cover line can name a role. If a role has somebody else's name, it's the Role line that's
+  flagged. A Role or Cover list that ends in a comma goes on in the next line.
+- A Cover line has just one of "for", "at" and "by", and no "except" after its colon. A transport is
+  matched whole, whatever its capitals, so "by minibus" isn't "by school minibus".
 - A sheet titles a journey with both its ends, as in "School to Hostel by coach", so that it says
   where to meet. The timeline says "To Hostel".
 - The timeline is in order but not to scale, so that a short walk still has room for its label.
@@ -156,7 +178,8 @@ These are only tested:
   checked when the typing pauses: 120 children and 330 lines took about a third of a second.
 - It can be slow near those limits. 960 children in 975 lines took about 15 seconds to check, and
   1,000 lines that all clash took a minute, as they would at each reload. With 120 children and 22
-  adults, a Fix… menu took 6 seconds.
+  adults, a Fix… menu took 6 seconds. Giving each of 960 children a Care line and a Cover line took
+  the check and all 240 sheets from 17 seconds to 44. For 120 children it made little difference.
 - Open takes text files of up to 2,000,000 bytes, and says that a larger one is too large. Save still
   writes a larger one, and warns that it won't open here. A file of nearly that size took 5 to 10
   seconds to show.
@@ -166,8 +189,8 @@ These are only tested:
 In site/src, `reading/` turns text into a plan, `rules/` weaves that into bands and finds their
 faults, `report/` puts them into words, sheets and fixes, and `drawing/` lays them out. None of those
 has any state. `document.stet` holds the text, `trip.stet` derives the rest, and `views/` shows it.
-`rules/soundness.stet` and `report/model.tests` state the rules again on purpose, as checks on the
-code.
+`rules/soundness.stet`, the end of `rules/cover.stet` and `report/model.tests` state the rules again
+on purpose, as checks on the code.
 
 It uses Stet's look, code field, panes, tabs, menus, dialog, toasts, tooltips, file button and icons.
 It leaves three parts that might have fitted. `data_table` is for rows to sort and filter, and a day
