@@ -57,7 +57,27 @@ Cover by bus: Tom
   Fix… offers a free adult who would meet it, and no fix of any problem loses a child any cover.
 - An unknown name is flagged, as are an adult where children belong or the reverse, an empty note or
   list, and cover for a place where no line stays or a transport that no journey uses.
+- A care note is one line. Dash lines that follow a Care line may be private, so each is flagged, and
+  is on no sheet and no timeline. Blank lines and comments between them make no difference.
 - An itinerary without these lines has the same problems, bands and hand-overs as it always had.
+
+## Absences
+
+`Absent: Ben, Tom` lists children and adults who aren't coming at all. It can go anywhere, a second
+line adds to it, and a list that ends in a comma goes on in the next line. Naming somebody twice is
+harmless.
+
+- Nobody absent is in any band, head count or hand-over, or counts toward a ratio.
+- Other lines may still name absent people, and are read without them. No line is flagged just
+  because an absence leaves it empty or unused.
+- A timed line that loses all its children is one for adults alone. One that loses everybody isn't
+  drawn or checked.
+- The counts above the timeline leave absent people out. They aren't in Follow, and Fix… never offers
+  to add them. An absent adult gets no sheet.
+- Every sheet says "Absent: Ben, Tom" under its heading, with each name once, in written order.
+- An unknown name is flagged, as are an empty list, a group, team or role in the list, and any words
+  between "Absent" and its colon. The list's good names still count, unless there are such words.
+- An itinerary with no Absent line reads as it did before, apart from dash lines after a Care line.
 
 ## The rules that it keeps
 
@@ -156,8 +176,9 @@ These are only tested:
   that may not be one person, such as "Ann; Bo" or "2 parents". Any other comma starts a new name.
 - A change to a line is offered as a fix only if nobody is worse off at any minute. A new line is
   only begun, for the teacher to finish, so it may lack adults and cover itself.
-- A care note is one line. A dash below it is still a note on the timed line above, and isn't private.
-  A row names its children one by one, in the order of the groups.
+- A dash line follows a Care line only if there's nothing between them but other dash lines, blank
+  lines and comments. After any other line, it's a note on the timed line above, and isn't private.
+- A care row names its children one by one, in the order of the groups.
 - An adult has a child only while they count toward that child's band. So one who misses a line
   doesn't get its care notes. A hand-over at midnight repeats them on a sheet that may have no box.
 - Only a Cover line can name a role. If a role has somebody else's name, it's the Role line that's
