@@ -41,6 +41,30 @@ test "a slip in one name doesn't cost the other children their note" {
     == [[0]]
 }
 
+test "each dash line that follows a Care line is flagged, and is nobody's note" {
+  for between in ["\n", "\n\n", "\n# Ask her father.\n", "\n \n# Ask\n\n"] {
+    lines = ["- hats", "Care Ann: epilepsy", "- tablets", "- at noon"].join(between)
+    reading = reading_of(lines)
+    expect reading.mistakes.map(it => Text(lines.lines()[it.line_number - 5]))
+      == ["- tablets", "- at noon"]
+    expect reading.plan.entries[0].notes == ["hats"]
+    expect reading.plan.care_notes.map(note => note.text) == ["epilepsy"]
+  }
+}
+
+test "a dash line is kept private even if its Care line has a slip" {
+  reading = reading_of("Care Anne:\n- tablets")
+  expect reading.mistakes.map(mistake => mistake.line_number) == [5, 5, 6]
+  expect reading.plan.entries[0].notes == []
+}
+
+test "a dash line that follows any other line is a note on the timed line above" {
+  for line in ["10-11 Owls at Lake", "Role Cook: Yan", "Cover: Yan", "Ratio: 1:4"] {
+    reading = reading_of("Care Ann: epilepsy\n{line}\n- hats")
+    expect reading.mistakes == [] and reading.plan.entries.last()?.notes == ["hats"]
+  }
+}
+
 test "a second line adds to a role, and an adult may have several" {
   reading = reading_of("""
     Role First aider: all except Yan,

@@ -103,9 +103,10 @@ fn read_days(
   edit mistakes: Mistakes,
 ) -> (List<Text>, List<Entry>) {
   var days = List<Text>(), entries = List<Entry>(), takes_notes = false
-  var heading_lines = Map<Int, Int>()
+  var heading_lines = Map<Int, Int>(), follows_care = false
   for statement in statements {
     mistakes.line_number = statement.line_number
+    if statement.kind is not :note { follows_care = statement.kind is :care(_) }
     match statement.kind {
       :day if days.size == most_days => {
         mistakes.add("A trip can last up to {most_days} days, so the rest is left out.")
@@ -130,6 +131,9 @@ fn read_days(
         takes_notes = entry is not none
         if entry is some(found) { entries.push(found) }
       }
+      :note if follows_care => mistakes.add(
+        "This follows a Care line, so it may be private, and isn't shown. Add it to that line, or move it under its timed line."
+      )
       :note if takes_notes => entries[entries.size - 1].notes.push(statement.body)
       :note => mistakes.add("A note goes under the timed line that it's about.")
       :qualified(keyword, words) =>

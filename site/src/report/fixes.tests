@@ -69,12 +69,14 @@ test "a gap's line goes in its own day, and doesn't take another line's notes" {
   expect lines_of(fix.text)[10..13] == ["- Teeth", "21:00-08:00 Everyone at Zoo", "Tuesday"]
 }
 
-test "a gap's line doesn't take the notes that come after a Care line" {
-  text =
-    trip("20-21 All at Zoo with all\nCare Bo: pills\n- Teeth\nTuesday\n8-9 All at Zoo with all")
-  braid = braid_of(text)
-  [fix] = fixes_for(text, braid, problems_in(braid)[0]) else panic("a gap has one fix")
-  expect lines_of(fix.text)[9..12] == ["- Teeth", "21:00-08:00 Everyone at Zoo", "Tuesday"]
+test "a gap's line doesn't take the dash lines that come after a Care line or a Role line" {
+  cases: List<(Text, List<Text>)> = [("Care Bo: pills", ["- Teeth"]), ("Role Cook: Xan", [])]
+  for (line, flagged) in cases {
+    text = trip("20-21 All at Zoo with all\n{line}\n- Teeth\nTuesday\n8-9 All at Zoo with all")
+    braid = braid_of(text, flagged: flagged)
+    [fix] = fixes_for(text, braid, problems_in(braid)[0]) else panic("a gap has one fix")
+    expect lines_of(fix.text)[9..12] == ["- Teeth", "21:00-08:00 Everyone at Zoo", "Tuesday"]
+  }
 }
 
 test "a gap's line says am where its night could be taken for an evening" {

@@ -17,7 +17,7 @@ const topics = [
   Topic {
     title: "Care notes",
     sample: "Care Chloe: inhaler in the red bag\nCare Amara, Ben: no nuts",
-    explanation: "Name the children as in a Team line, and keep the note on that one line. A child may have several. Whoever has the child gets them in a Care box on that day's sheet, and again at each hand-over. Nobody else does, and they're never on the timeline. Care, Role and Cover lines can go anywhere.",
+    explanation: "Name the children as in a Team line, and keep the note on that one line. Dash lines that follow it may be private, so they're flagged and not shown. A child may have several. Whoever has the child gets them in a Care box on that day's sheet, and again at each hand-over. Nobody else does, and they're never on the timeline. Care, Role and Cover lines can go anywhere.",
   },
   Topic {
     title: "Roles",
