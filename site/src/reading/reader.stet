@@ -1,5 +1,6 @@
 // Turns the typed itinerary into a plan. It reads as much as it can, so that the drawing stays up
 // while a line is half typed.
+import ../rules/absence { without }
 import ../rules/plan { Entry, Plan, Ratio, minutes_in_day, most_days, most_entries }
 import ./entries { read_entry, with_origins }
 import ./mistakes { Mistake, Mistakes }
@@ -14,6 +15,8 @@ const default_ratio = Ratio.one_to(8)
 
 pub data Reading { plan: Plan, mistakes: List<Mistake> }
 
+// The lines are read and checked as if everybody were coming, so that an absence never leaves one
+// flagged as empty or unused.
 pub fn read_itinerary(text: Str) -> Reading {
   statements = statements_in(text)
   var mistakes = Mistakes()
@@ -25,6 +28,7 @@ pub fn read_itinerary(text: Str) -> Reading {
   check_ratio_places(statements, entries, edit places, edit mistakes)
   places.check_routes(entries, edit mistakes)
   covers = read_covers(statements, roster, entries, edit places, edit mistakes)
+  absent = read_absent(statements, roster, edit mistakes)
 
   plan = Plan {
     title: read_title(statements, edit mistakes),
@@ -43,7 +47,7 @@ pub fn read_itinerary(text: Str) -> Reading {
   }
 
   Reading {
-    plan: Plan { ..plan, entries: with_origins(plan, edit mistakes) },
+    plan: without(Plan { ..plan, entries: with_origins(plan, edit mistakes) }, absent),
     mistakes: mistakes.found.sorted_by(mistake => mistake.line_number),
   }
 }
@@ -79,6 +83,17 @@ fn read_roster(statements: [Statement], edit mistakes: Mistakes) -> Roster {
   }
 
   roster
+}
+
+fn read_absent(statements: [Statement], roster: Roster, edit mistakes: Mistakes) -> Set<Text> {
+  var absent = Set<Text>()
+  for statement in statements {
+    if statement.kind is not :absent { continue }
+    mistakes.line_number = statement.line_number
+    absent.extend(roster.absentees_in(statement.body, edit mistakes))
+  }
+
+  absent
 }
 
 fn read_places(statements: [Statement], edit mistakes: Mistakes) -> Places {
@@ -139,7 +154,7 @@ fn read_days(
       :qualified(keyword, words) =>
         mistakes.add("Nothing can go between “{keyword}” and its colon.", words: words)
       :unknown => mistakes.add(
-        "Begin with a time, or with Day, Adults, Group, Team, Role, Care, Cover, Travel or Ratio."
+        "Begin with a time, or with Day, Adults, Group, Team, Absent, Role, Care, Cover, Travel or Ratio."
       )
       else => {}
     }
@@ -184,7 +199,7 @@ fn has_timed_line(heading: Str, roster: Roster) -> Bool {
     if not byte.is_digit() { continue }
     line = with_night_marked(heading[at..])
     entry = read_entry(line, 0, roster, edit places, edit mistakes) else continue
-    if not (entry.children.is_empty() and entry.adults.is_empty()) { return true }
+    if not entry.is_empty() { return true }
   }
 
   false

@@ -232,6 +232,7 @@ const every_sort_of_line = """
   Adults: Xan, Yas
   Group Owls: Ann, Bo, 4 children, 2
   Team Reds: Owls except Bo
+  Absent: Ann, Owls no. 3
   Role First aider: Xan, Yas
   Care Reds except Ann: no nuts
   Cover: First aider
@@ -296,6 +297,7 @@ test "no heading hides a timed line that names anybody on the trip" {
 test "wherever a list would run on, a name like a day's is flagged" {
   for list in [
     "Adults: Di,", "Group Bats: Di,", "Team Reds: Ann,", "Role Cook: Xan,", "Cover: Xan,",
+    "Absent: Bo,",
   ] {
     for between in ["\n", "\n\n", "\n# More\n", "\n \n# More\n\n"] {
       for name in ["Sunday", "Day Lewis, Ed"] {
@@ -303,6 +305,48 @@ test "wherever a list would run on, a name like a day's is flagged" {
       }
     }
   }
+}
+
+test "Absent lines add up, run on, and have each name once as the roster spells it" {
+  reading = with_heading(
+    "ABSENT: yas and Bo,\n# Phoned at 8\n  BO, Bats no. 2\nAbsent: Ann, Yas\nGroup Bats: 2"
+  )
+  expect reading.mistakes == []
+  expect reading.plan.absent.keys() == ["Yas", "Bo", "Bats no. 2", "Ann"]
+  expect reading.plan.children.map(child => child.name) == ["Cy", "Bats no. 1"]
+  expect reading.plan.adults == ["Xan"]
+}
+
+test "a slip in an Absent line flags that line alone, and its good names still count" {
+  for (line, words, count) in [
+    ("Absent: Anne", "Anne", 3),
+    ("Absent:", "", 3),
+    ("Absent: ,", "", 3),
+    ("Absent Bo", "", 3),
+    ("Absent: Owls", "Owls", 3),
+    ("Absent: Reds", "Reds", 3),
+    ("Absent: Cook", "Cook", 3),
+    ("Absent: all", "all", 3),
+    ("Absent: all adults", "all adults", 3),
+    ("Absent: Owls except Bo", "Owls except Bo", 3),
+    ("Absent Tuesday: Bo", "Tuesday", 3),
+    ("Absent: Anne, Bo", "Anne", 2),
+    ("Absent: Bo, Owls, Cy", "Owls", 1),
+  ] {
+    reading = read_itinerary(
+      small_trip("9:00-10:00 Owls at Hut with Yan\n{line}\nTeam Reds: Ann\nRole Cook: Yan")
+    )
+    expect (line, reading.mistakes.map(it => (it.line_number, it.words[..])))
+      == (line, [(5, words)])
+    expect reading.plan.entries.map(it => (it.children.size, it.adults.size)) == [(count, 1)]
+  }
+}
+
+test "a slip in an Absent list is flagged on the line that it's in" {
+  expect mistakes_in("Absent: Owls,\nBo, Anne") == [
+    (4, "“Owls” isn't one person. Name each who is absent."),
+    (5, "Nobody is called “Anne”. Check the spelling, or add them above."),
+  ]
 }
 
 test "a note under a line that can't be read doesn't go to the line above" {
@@ -326,6 +370,18 @@ test "the example reads without mistakes" {
   reading = read_itinerary(example)
   expect reading.mistakes == []
   expect (reading.plan.children.size, reading.plan.adults.size) == (23, 5)
+}
+
+test "an Absent line reads the same anywhere in the example" {
+  lines = example.lines()
+  usual = read_itinerary("{example}\nAbsent: Ben, Tom").plan
+  expect (usual.children.size, usual.adults.size) == (22, 4)
+  for at in 0..=lines.size {
+    reading = read_itinerary("{lines[..at].join("\n")}\nAbsent: Ben, Tom\n{lines[at..].join("\n")}")
+    expect reading.mistakes == []
+    expect reading.plan.entries.map(it => Entry { ..it, line_number: 0 })
+      == usual.entries.map(it => Entry { ..it, line_number: 0 })
+  }
 }
 
 test "a place that's misspelled in any of the example's travel times is flagged by name" {

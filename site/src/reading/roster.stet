@@ -157,6 +157,27 @@ pub fn Roster.needs_in(self, list: Str, edit mistakes: Mistakes) -> Set<Need> {
   needs
 }
 
+// The people in a list that has to name them one by one, as the roster spells them.
+pub fn Roster.absentees_in(self, list: Str, edit mistakes: Mistakes) -> List<Text> {
+  names = names_in(list)
+  if names.is_empty() {
+    mistakes.add("Say who isn't coming, as in “Absent: Ben, Tom”.")
+  }
+
+  var absent = List<Text>()
+  for name in names {
+    key = key_of(name)
+    match @meaning_of(key) {
+      some(:person(:child(child))) => absent.push(@children[child].name)
+      some(:person(:adult(adult))) => absent.push(@adults[adult])
+      none if crowd_called(key, :children) is none => flag_unknown(name, edit mistakes)
+      else => mistakes.add("“{name}” isn't one person. Name each who is absent.", words: name)
+    }
+  }
+
+  absent
+}
+
 // Only the first who doesn't belong is flagged, since one name can stand for a whole group.
 fn Roster.keep_only(self, people: [Person], crowd: Crowd, edit mistakes: Mistakes) -> List<Int> {
   children = people.filter_map(person => person.as_child())
@@ -177,7 +198,7 @@ fn Roster.look_up(self, name: Str, crowd: Crowd, edit mistakes: Mistakes) -> Lis
   if crowd_called(key, crowd) is some(called) { return @all_of(called) }
 
   meaning = @meaning_of(key) else {
-    mistakes.add("Nobody is called “{name}”. Check the spelling, or add them above.", words: name)
+    flag_unknown(name, edit mistakes)
     return []
   }
 
@@ -190,6 +211,10 @@ fn Roster.look_up(self, name: Str, crowd: Crowd, edit mistakes: Mistakes) -> Lis
       []
     }
   }
+}
+
+fn flag_unknown(name: Str, edit mistakes: Mistakes) {
+  mistakes.add("Nobody is called “{name}”. Check the spelling, or add them above.", words: name)
 }
 
 // The Owls can also be called "the Owls" or "Group Owls".

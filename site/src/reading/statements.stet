@@ -6,6 +6,7 @@ pub type Kind =
   | adults
   | group(name: Text)
   | team(name: Text)
+  | absent
   | role(name: Text)
   | care(who: Text)
   | cover(scope: Text)
@@ -50,7 +51,7 @@ pub fn statements_in(text: Str) -> List<Statement> {
 
 // A list of names that ends in a comma goes on in the next line.
 pub fn runs_on(statement: Statement) -> Bool {
-  statement.kind is :adults | :group(_) | :team(_) | :role(_) | :cover(_)
+  statement.kind is :adults | :group(_) | :team(_) | :absent | :role(_) | :cover(_)
     and statement.body.ends_with(",")
 }
 
@@ -66,12 +67,13 @@ fn classify(line: Str) -> (Kind, Text) {
   body = after_colon else return (:unknown, line)
   subject = other_words else ""
   kind: Kind = match keyword {
-    "trip" | "title" | "adults" | "adult" | "staff" if not subject.is_empty() =>
+    "trip" | "title" | "adults" | "adult" | "staff" | "absent" if not subject.is_empty() =>
       :qualified(first_word, subject)
     "trip" | "title" => :title
     "adults" | "adult" | "staff" => :adults
     "group" => :group(full_name("Group", subject))
     "team" => :team(full_name("Team", subject))
+    "absent" => :absent
     "role" => :role(subject)
     "care" => :care(subject)
     "cover" => :cover(subject)

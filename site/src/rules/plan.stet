@@ -64,6 +64,8 @@ pub data Entry {
 
 pub fn Entry.covers(self, minute: Minute) -> Bool { @start <= minute < @end }
 
+pub fn Entry.is_empty(self) -> Bool { @children.is_empty() and @adults.is_empty() }
+
 pub fn Entry.lists(self, person: Person) -> Bool {
   match person {
     :child(child) => @children.has(child)
@@ -107,6 +109,8 @@ pub data Plan {
   roles: Map<Text, Set<Int>> = Map(),
   care_notes: List<CareNote> = [],
   covers: List<Cover> = [],
+  // The names of those who aren't coming, in written order. They're in no other part of the plan.
+  absent: Set<Text> = Set(),
 }
   where entries.is_sorted_by(entry => entry.start)
     and entries.size <= most_entries
