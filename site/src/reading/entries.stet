@@ -67,8 +67,9 @@ fn who_and_how(clauses: Clauses) -> (Text, Text) {
 }
 
 // Starts each journey that has no origin from wherever most of its people were last. Any who were
-// somewhere else then have a move to make, which is checked like any other.
-pub fn with_origins(plan: Plan, edit mistakes: Mistakes) -> List<Entry> {
+// somewhere else then have a move to make, which is checked like any other. Absent people decide it
+// only if the others can't, so that the line isn't flagged for having lost them.
+pub fn with_origins(plan: Plan, absent: Set<Text>, edit mistakes: Mistakes) -> List<Entry> {
   var entries = List<Entry>()
   for index, entry in plan.entries {
     if not entry.from.is_empty() {
@@ -76,8 +77,12 @@ pub fn with_origins(plan: Plan, edit mistakes: Mistakes) -> List<Entry> {
       continue
     }
 
-    origin = likely_origin(plan, index)
-    if origin is none and not (entry.children.is_empty() and entry.adults.is_empty()) {
+    listed = entry.children.map(child => Person.child(child))
+      + entry.adults.map(adult => Person.adult(adult))
+    coming = listed.filter(person => not absent.has(plan.name_of(person)))
+    var origin = likely_origin(plan, index, coming)
+    if origin is none { origin = likely_origin(plan, index, listed) }
+    if origin is none and not coming.is_empty() {
       mistakes.line_number = entry.line_number
       mistakes.add("Say where this journey starts, as in “from School to {entry.to}”.")
     }
@@ -88,14 +93,9 @@ pub fn with_origins(plan: Plan, edit mistakes: Mistakes) -> List<Entry> {
   entries
 }
 
-fn likely_origin(plan: Plan, index: Int) -> Text? {
-  entry = plan.entries[index]
-  travelers = if entry.children.is_empty() {
-    entry.adults.map(adult => Person.adult(adult))
-  } else {
-    entry.children.map(child => Person.child(child))
-  }
-
+fn likely_origin(plan: Plan, index: Int, people: [Person]) -> Text? {
+  has_children = people.any(person => person is :child(_))
+  travelers = people.filter(person => person is :child(_) or not has_children)
   earlier = travelers.filter_map(person => previous_entry(plan, index, person))
   by_place = earlier.group_by(position => plan.entries[position].to).values()
   plan.entries[(try by_place.max_by(positions => positions.size))[0]].to

@@ -47,7 +47,7 @@ pub fn read_itinerary(text: Str) -> Reading {
   }
 
   Reading {
-    plan: without(Plan { ..plan, entries: with_origins(plan, edit mistakes) }, absent),
+    plan: without(Plan { ..plan, entries: with_origins(plan, absent, edit mistakes) }, absent),
     mistakes: mistakes.found.sorted_by(mistake => mistake.line_number),
   }
 }

@@ -59,6 +59,26 @@ test "a journey starts where its children's last journeys ended, wherever those 
   expect plan.entries[3].from == "Park"
 }
 
+test "a journey starts where those who are coming were, or else where it would have" {
+  lines = "9-10 Ann, Bo at Zoo\n9-10 Cy at Park\n9-10 Xan at Inn"
+  for (journey, absent, origin) in [
+    ("Owls to Pier with Xan", "Yas", "Zoo"),
+    ("Owls to Pier with Xan", "Ann, Bo", "Park"),
+    ("Owls to Pier with Xan", "Ann, Bo, Cy", "Inn"),
+    ("Owls to Pier with Yas", "Ann, Bo, Cy", "Zoo"),
+    ("Xan, Yas to Pier", "Xan", "Inn"),
+  ] {
+    reading = with_heading("{lines}\n10-11 {journey}\nAbsent: {absent}")
+    expect reading.mistakes == []
+    expect (journey, absent, reading.plan.entries.last()?.from) == (journey, absent, Text(origin))
+  }
+}
+
+test "a journey from nowhere is flagged only if somebody is left on it" {
+  expect mistakes_in("9-10 Ann to Pier with Xan\nAbsent: Ann").map(mistake => mistake.0) == [4]
+  expect mistakes_in("9-10 Ann to Pier with Xan\nAbsent: Ann, Xan") == []
+}
+
 test "groups can be numbered, and called by their full names" {
   reading = with_heading(
     "Group 1: 2\n9-10 Group 1, the Owls at Zoo\n10-11 Group Owls, Group 1 no. 2 at Zoo"
