@@ -30,6 +30,7 @@
 .sheet p { margin: 0; }
 .sheet header p { display: grid; text-align: end; }
 .sheet header span { color: var(--muted-foreground); }
+.sheet .absent { margin-bottom: 0.5rem; font-weight: 600; }
 
 .care-box { margin-bottom: 0.5rem; padding: 0.4rem 0.6rem; border: 1.5px solid var(--primary); border-radius: 0.25rem; }
 .care-box h3 { margin: 0; color: var(--primary); font: 700 1.02rem / 1.25 var(--font-heading); }

@@ -63,6 +63,9 @@ view Sheet(adult: Int, day: Int, steps: [Step]) {
       </div>
       <p><b>{day_name(trip.plan, day)}</b> <span>{trip.plan.title}</span></p>
     </header>
+    if not trip.plan.absent.is_empty() {
+      <p class="absent">"Absent: {trip.plan.absent.keys().join(", ")}"</p>
+    }
     if trip.trouble_count > 0 { <DraftWarning adult={adult} day={day}/> }
     <CareBox rows={care_on(trip.braid, adult, day)}/>
     if steps.is_empty() { <p class="muted">"No duties on this day."</p> }
