@@ -1,5 +1,5 @@
 // What the whole page shows when somebody is absent.
-import test_tabs { BrowserTab, css }
+import test_tabs { BrowserTab, css, role }
 import ./pages { open_with }
 import ./report/trips { example, small_trip }
 
@@ -31,6 +31,25 @@ test "an absent child is in no count, band, hand-over or care row, and every she
   expect notices(tab) == ["Absent: Bo", "Absent: Bo", "Absent: Bo"]
   tab.set_printing(true)
   expect tab.screen().count("Absent: Bo") == 3
+}
+
+test "an absent adult doesn't count, and isn't offered, followed or given a sheet" {
+  set_time_limit(120s)
+  text = small_trip("Ratio: 1:2\nAbsent: Zed\n9:00-10:00 Owls at Hut with Yan, Zed")
+  shortage = "3 children at Hut with only Yan. That needs 2 adults."
+  tab = open_with(text)
+  expect tab.texts(css(".checks h2, .checks .plain > span")) == ["1 thing to fix", shortage]
+  expect tab.texts(css(".overview option")) == ["Follow…", "Yan", "Wes", "Ann", "Bo", "Cy"]
+  tab.click("Fix: {shortage}")
+  expect tab.texts(role(:menuitem)) == ["Add Wes on line 6"]
+  tab.click("Add Wes on line 6")
+  expect tab.value("Itinerary") == "{text}, Wes"
+
+  tab.type("Itinerary", "{text}\nAbsent: Cy, Zed")
+  tab.click("Day sheets")
+  expect verdict(tab) == ["All accounted for"]
+  expect tab.texts(css(".sheet h2")) == ["Yan", "Wes"]
+  expect notices(tab) == ["Absent: Zed, Cy", "Absent: Zed, Cy"]
 }
 
 test "a line that loses its children is for adults alone, and one that loses everybody is gone" {

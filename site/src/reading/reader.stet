@@ -52,6 +52,18 @@ pub fn read_itinerary(text: Str) -> Reading {
   }
 }
 
+// Whom a timed line lists, absent or not, with its adults by name.
+pub data Lineup { children: Set<Int>, adults: Set<Text> }
+
+pub fn read_lineup(text: Str, line_number: Int) -> Lineup? {
+  statements = statements_in(text)
+  var places = Places(), mistakes = Mistakes()
+  roster = read_roster(statements, edit mistakes)
+  line = try statements.first_where(statement => statement.line_number == line_number)
+  entry = try read_entry(line.body, 0, roster, edit places, edit mistakes)
+  Lineup { children: entry.children, adults: Set.of(entry.adults.map(it => roster.adults[it])) }
+}
+
 fn read_title(statements: [Statement], edit mistakes: Mistakes) -> Text {
   var title: Text? = none
   for statement in statements {

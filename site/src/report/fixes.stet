@@ -1,7 +1,7 @@
 // Suggests changes to the text. A change to a line is tried out on the whole itinerary first, and
 // is only offered if it makes something better and nothing worse.
 import ../reading/phrases { Clauses, clauses_of, tidy }
-import ../reading/reader { read_itinerary }
+import ../reading/reader { read_itinerary, read_lineup }
 import ../reading/statements { statements_in }
 import ../reading/times { read_span, with_night_marked }
 import ../rules/braid { Band, Braid }
@@ -87,17 +87,15 @@ fn joinings(text: Str, plan: Plan, gap: Band) -> List<Fix> {
 }
 
 // Only what follows "with" is rewritten, which won't do if a child is there or an adult is
-// elsewhere.
+// elsewhere. Absent people stay on the line, in case they come after all.
 fn restaffed(text: Str, plan: Plan, entry: Entry, adults: [Int], label: Str) -> Fix? {
-  names = adults.map(adult => plan.adults[adult]).join(", ")
+  before = try read_lineup(text, entry.line_number)
+  wanted = Set.of(adults.map(adult => plan.adults[adult]))
+  staff = before.adults.filter(name => wanted.has(name) or plan.absent.has(name)).union(wanted)
+  names = staff.keys().join(", ")
   fix = try rewritten(text, entry, label, (edit clauses) => clauses.parts["with"] = copy names)
-  entries = read_itinerary(fix.text).plan.entries
-  changed = try entries.first_where(it => it.line_number == entry.line_number)
-  if changed.children.same_as(entry.children) and changed.adults.same_as(Set.of(adults)) {
-    fix
-  } else {
-    none
-  }
+  after = try read_lineup(fix.text, entry.line_number)
+  if after.children.same_as(before.children) and after.adults.same_as(staff) { fix } else { none }
 }
 
 // Changes the clauses of an entry's line, and keeps its times and its note as they were typed.

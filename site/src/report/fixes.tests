@@ -264,3 +264,28 @@ test "no change of adults loses a child any cover, and one that's offered for it
     }
   }
 }
+
+test "a fix adds nobody who is absent, and takes none of them off its line" {
+  lines = "Ratio: 1:2\nAbsent: Zed\n9-10 Owls at Hut with"
+  expect offers(small_trip("{lines} Yan"))
+    == [("Add Wes on line 6", "9-10 Owls at Hut with Yan, Wes")]
+  expect offers(small_trip("{lines} Zed, Yan"))
+    == [("Add Wes on line 6", "9-10 Owls at Hut with Zed, Yan, Wes")]
+  expect offers(trip("Absent: Ann\n9-10 Everyone except Ann at Zoo with Ann, Xan")) == []
+  expect offers(trip("Absent: Ed\n9-10 Owls at Zoo with Xan\n9-10 Di at Zoo with Yas"))
+    == [("Add Flo on line 10", "9-10 Flo, Di at Zoo with Yas")]
+}
+
+test "a role whose adults are all absent is still needed, and none of them is offered" {
+  text = small_trip("Role Medic: Zed\nCover: Medic\nAbsent: Zed\n9-10 Owls at Hut with Yan, Zed")
+  expect problems_in(braid_of(text)).map(it => it.sentence) == ["Medic needed for Owls at Hut."]
+  expect offers(text) == []
+}
+
+test "an adult can be left out of a line whose children are all absent" {
+  text = small_trip("Absent: Bo, Wes\n9-10 Owls at Hut with Yan, Zed\n9:30-10 Bo at Hut with Zed")
+  expect offers(text) == [
+    ("Leave out Zed on line 6", "9:30-10 Bo at Hut"),
+    ("Leave out Zed on line 5", "9-10 Owls at Hut with Yan"),
+  ]
+}
