@@ -1,5 +1,5 @@
 import ./care_rows { care_at }
-import ./generated { Trip }
+import ./generated { Absentees, adult_names, Trip }
 import ./model { Model }
 import ./problems { problems_in, title_of }
 import ./sheets { steps_of }
@@ -102,6 +102,22 @@ test "each sheet and each hand-over has just the model's care notes" (generated:
     for step in steps_of(braid, adult) {
       expect care_at(plan, step).map(row => row.text(plan))
         == model.care_for(if step.kind is :duty { [] } else { step.children })
+    }
+  }
+}
+
+test "with absences, each sheet still has just the model's care notes" (
+  generated: Trip,
+  absent: Absentees,
+) {
+  braid = braid_for(generated, absent: absent)
+  (plan, model) = (braid.plan, Model(generated, absent: absent))
+  for adult, name in adult_names {
+    position = plan.adults.find(name) else continue
+    for day in 0..plan.days.size {
+      end = if day == plan.days.size - 1 { Int.max_value() } else { (day + 1) * 1440 }
+      expect care_on(braid, position, day).map(row => row.text(plan))
+        == model.care_for(model.children_of(adult, day * 1440, end))
     }
   }
 }

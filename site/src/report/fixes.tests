@@ -1,4 +1,4 @@
-import ./generated { Trip, Wanted, adult_names }
+import ./generated { Absentees, Trip, Wanted, adult_names }
 import ./model { Model }
 import ./trips { braid_for, braid_of, example, small_trip, trip }
 
@@ -288,4 +288,21 @@ test "an adult can be left out of a line whose children are all absent" {
     ("Leave out Zed on line 6", "9:30-10 Bo at Hut"),
     ("Leave out Zed on line 5", "9-10 Owls at Hut with Yan"),
   ]
+}
+
+test "no fix names anybody absent, or takes them off a line" (generated: Trip, absent: Absentees) {
+  short = generated.with_at_most(4)
+  (text, braid) = (short.typed(absent: absent), braid_for(short, absent: absent))
+  for problem in problems_in(braid) {
+    for fix in fixes_for(text, braid, problem) {
+      expect fix.label.words().list().all(word => not braid.plan.absent.has(word.trim_suffix(",")))
+      if lines_of(fix.text).size != lines_of(text).size { continue }
+
+      expect troubles_by_minute(braid)
+        .has_all(troubles_by_minute(braid_of(fix.text, flagged: short.unused_lines())))
+      (old_line, new_line) =
+        (lines_of(text)[fix.line_number - 1], lines_of(fix.text)[fix.line_number - 1])
+      expect braid.plan.absent.all(name => old_line.contains(name) == new_line.contains(name))
+    }
+  }
 }

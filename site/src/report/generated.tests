@@ -76,6 +76,14 @@ pub data Trip {
   cover_lines: CoverLines,
 }
 
+// The names in an Absent line, which may repeat.
+pub type Absentee = ann | bo | cy | di | ed | flo | xan | yas | zed
+pub type Absentees = List<Absentee> where it.size <= 6
+
+pub fn is_absent(absent: [Absentee], name: Str) -> Bool {
+  absent.any(it => it.name == name.lower_ascii())
+}
+
 // A line as it's meant, with its times in minutes since the first day's midnight.
 pub data Booking {
   start: Int,
@@ -173,7 +181,7 @@ pub fn Trip.with_at_most(self, count: Int) -> Trip {
   Trip { ..self, lines: @lines.first_items(count).list() }
 }
 
-pub fn Trip.typed(self) -> Text {
+pub fn Trip.typed(self, absent: [Absentee] = []) -> Text {
   var text = "Adults: Xan, Yas, Zed\nGroup Owls: Ann, Bo, Cy\nGroup Bats: Di, Ed, Flo\n"
   text.add("Team Divers: Bo, Di\n")
   if @ratio is some(limit) { text.add("Ratio: 1:{limit.children}\n") }
@@ -205,6 +213,7 @@ pub fn Trip.typed(self) -> Text {
     for adult in @who_is(role) { text.add("Role {role.name}: {adult_names[adult]}\n") }
   }
 
+  for absentee in absent { text.add("Absent: {absentee.name}\n") }
   text
 }
 

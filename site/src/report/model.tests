@@ -1,6 +1,8 @@
 // A slow, plain model of the rules in README.md. It goes from a generated trip a minute at a time,
 // and shares no code with the page, so don't import any here.
-import ./generated { Booking, Place, Trip, Wanted, child_names, some_children }
+import ./generated {
+  Absentee, Booking, Place, Trip, Wanted, adult_names, child_names, is_absent, some_children,
+}
 
 // `line` is a position among the lines, once they're in order.
 pub data Finding {
@@ -19,12 +21,20 @@ pub fn in_order(findings: [Finding]) -> List<Finding> {
   )
 }
 
-pub data Model { trip: Trip, lines: List<Booking> }
+pub data Model { trip: Trip, lines: List<Booking>, absent: List<Absentee> }
 
 const all_children: List<Int> = [0, 1, 2, 3, 4, 5]
 
-pub fn Model.new(trip: Trip) -> Model {
-  Model { trip, lines: trip.bookings().sorted_by(line => line.start) }
+// People keep their numbers here, whoever is absent.
+pub fn Model.new(trip: Trip, absent: [Absentee] = []) -> Model {
+  var lines = trip.bookings().sorted_by(line => line.start)
+  for edit line in lines {
+    line.children.retain(child => not is_absent(absent, child_names[child]))
+    line.adults.retain(adult => not is_absent(absent, adult_names[adult]))
+  }
+
+  lines.retain(line => line.children != [] or line.adults != [])
+  Model { trip, lines, absent: absent.list() }
 }
 
 pub fn Model.travel(self, from: Place, to: Place) -> Int? {
@@ -53,7 +63,9 @@ pub fn Model.line_before(self, index: Int, has_them: fn(Booking) -> Bool) -> Int
 }
 
 pub fn Model.children_in(self, index: Int?, minute: Int) -> List<Int> {
-  all_children.filter(child => @line_of(child, minute) == index)
+  all_children.filter(
+    child => not is_absent(@absent, child_names[child]) and @line_of(child, minute) == index
+  )
 }
 
 pub fn Model.adults_in(self, index: Int, minute: Int) -> List<Int> {
@@ -209,6 +221,7 @@ fn Model.shortages(self, index: Int) -> List<Finding> {
 }
 
 fn Model.needs(self, child: Int, line: Booking, wanted: Wanted) -> Bool {
+  if is_absent(@absent, wanted.name) { return false }
   for cover in @trip.cover_lines {
     if cover.wanted != wanted and cover.also_wanted != wanted { continue }
     if not line.is_journey and cover.reach == :at(line.to) { return true }

@@ -1,4 +1,4 @@
-import ./generated { Trip }
+import ./generated { Absentees, Trip, adult_names, child_names, is_absent }
 import ./model { Finding, Model, in_order }
 import ./sheets { steps_of }
 import ./trips { braid_for, braid_of, example, small_trip, trip }
@@ -85,13 +85,14 @@ test "with no ratio typed, one adult may have eight children and not nine" {
 
 // What a problem tells the teacher, in the model's terms.
 fn findings_of(braid: Braid, problem: Problem) -> List<Finding> {
+  names = problem.people.map(person => braid.plan.name_of(person))
   finding = Finding {
     title: title_of(problem.fault),
     start: problem.start,
     end: problem.end,
     line: braid.bands[problem.band].party.entry,
-    children: problem.people.filter_map(person => person.as_child()),
-    adults: problem.people.filter_map(person => person.as_adult()),
+    children: names.filter_map(name => child_names.find(name)),
+    adults: names.filter_map(name => adult_names.find(name)),
     wanted: if problem.fault is :no_cover(_, _) {
       problem.sentence.cut(' ').0.lower_ascii()
     } else {
@@ -123,6 +124,31 @@ test "each band shows the people that the model has there" (generated: Trip) {
     for minute in band.start..band.end {
       expect band.party.children == model.children_in(band.party.entry, minute)
       expect band.party.adults == (band.party.entry.map(it => model.adults_in(it, minute)) else [])
+    }
+  }
+}
+
+test "with absences, the problems are still just the model's" (generated: Trip, absent: Absentees) {
+  braid = braid_for(generated, absent: absent)
+  expect in_order(problems_in(braid).flat_map(problem => findings_of(braid, problem)))
+    == in_order(Model(generated, absent: absent).findings())
+}
+
+test "with absences, the lines and bands have the model's people" (
+  generated: Trip,
+  absent: Absentees,
+) {
+  (braid, model) = (braid_for(generated, absent: absent), Model(generated, absent: absent))
+  expect braid.plan.entries.size == model.lines.size
+  for band in braid.bands {
+    children = band.party.children.map(child => braid.plan.children[child].name)
+    adults = band.party.adults.map(adult => braid.plan.adults[adult])
+    expect (children + adults).all(name => not is_absent(absent, name))
+    for minute in band.start..band.end {
+      expect children
+        == model.children_in(band.party.entry, minute).map(it => Text(child_names[it]))
+      there = band.party.entry.map(it => model.adults_in(it, minute)) else []
+      expect adults == there.map(it => Text(adult_names[it]))
     }
   }
 }

@@ -1,5 +1,5 @@
 import ./days { steps_on }
-import ./generated { Trip, adult_names, child_names }
+import ./generated { Absentees, is_absent, Trip, adult_names, child_names }
 import ./model { Model }
 import ./trips { braid_for, braid_of, trip }
 import ./wording { clock }
@@ -163,9 +163,21 @@ fn model_exchange(model: Model, adult: Int, child: Int, minute: Int) -> Exchange
 }
 
 test "a sheet has just the model's hand-overs, and names the right people" (generated: Trip) {
-  braid = braid_for(generated)
-  model = Model(generated)
-  for adult in 0..3 {
+  expect_model_exchanges(braid_for(generated), Model(generated))
+}
+
+test "with absences, a sheet still has just the model's hand-overs" (
+  generated: Trip,
+  absent: Absentees,
+) {
+  expect_model_exchanges(braid_for(generated, absent: absent), Model(generated, absent: absent))
+}
+
+fn expect_model_exchanges(braid: Braid, model: Model) {
+  for adult, name in adult_names {
+    position = braid.plan.adults.find(name)
+    expect (position is none) == is_absent(model.absent, name)
+
     // Nobody can come or go outside the adult's own lines.
     var minutes = Set<Int>(), expected = List<Exchange>()
     for line in model.lines.filter(line => line.adults.has(adult)) {
@@ -178,8 +190,8 @@ test "a sheet has just the model's hand-overs, and names the right people" (gene
       )
     }
 
-    expect steps_of(braid, adult).flat_map(exchanges_in).sorted_by(it => (it.minute, it.child))
-      == expected
+    steps = position.map(it => steps_of(braid, it)) else []
+    expect steps.flat_map(exchanges_in).sorted_by(it => (it.minute, it.child)) == expected
   }
 }
 

@@ -1,7 +1,7 @@
 // Itineraries for tests.
 import ../reading/reader { read_itinerary }
 import ../rules/braid { Braid }
-import ./generated { Trip }
+import ./generated { Absentee, Trip }
 
 pub const example: Str = embed "../example.txt"
 
@@ -33,6 +33,7 @@ pub fn braid_of(text: Str, flagged: [Text] = []) -> Braid {
   Braid(reading.plan)
 }
 
-pub fn braid_for(generated: Trip) -> Braid {
-  braid_of(generated.typed(), flagged: generated.unused_lines())
+// An absence changes nothing about which lines are flagged.
+pub fn braid_for(generated: Trip, absent: [Absentee] = []) -> Braid {
+  braid_of(generated.typed(absent: absent), flagged: generated.unused_lines())
 }
