@@ -15,6 +15,11 @@ const topics = [
     explanation: "A team is only a short way to name some children.",
   },
   Topic {
+    title: "Who isn't coming",
+    sample: "Absent: Ben, Ravi",
+    explanation: "Name each child or adult who isn't coming at all, but not a group, a team or a role. The line can go anywhere, and a second adds to it. Leave the other lines as they are: they're read without these people, and a timed line that loses everybody isn't drawn or checked. Every sheet says who is absent, and an absent adult gets none. A role is still needed if its adults are absent, but a Cover line that names an absent adult no longer asks for them, so name somebody in their place.",
+  },
+  Topic {
     title: "Care notes",
     sample: "Care Chloe: inhaler in the red bag\nCare Amara, Ben: no nuts",
     explanation: "Name the children as in a Team line, and keep the note on that one line. Dash lines that follow it may be private, so they're flagged and not shown. A child may have several. Whoever has the child gets them in a Care box on that day's sheet, and again at each hand-over. Nobody else does, and they're never on the timeline. Care, Role and Cover lines can go anywhere.",
