@@ -4,7 +4,7 @@ import ../rules/care { is_in_care }
 import ../rules/duties { duties, handed_over, received }
 import ../rules/head_counts { Share }
 import ../rules/plan { Minute, Plan, TripTime }
-import ../rules/promises { holds }
+import ../rules/promises { holds, nobody_absent_is_in_a_band }
 import ./wording { count_children, duration, name_adults, name_children }
 
 pub type Kind = receive | duty | hand_over | travel | rest
@@ -90,6 +90,20 @@ pub fn steps_of(braid: Braid, adult: Int) -> List<Step> {
   }
 
   steps
+}
+
+// No absent child is received or handed over.
+pub proof fn nobody_absent_changes_hands(braid: Braid, adult: Int, step: Step, child: Int) {
+  require steps_of(braid, adult).has(step) and step.kind is :receive | :hand_over
+  require step.children.has(child)
+  claim braid.plan.has(:child(child)) and not braid.plan.absent.has(braid.plan.children[child].name)
+
+  prove is_in_care(braid, adult, child, step.start)
+    or is_in_care(braid, adult, child, step.start - 1)
+
+  if braid.bands.find_where(band => band.party.children.has(child)) is some(index) {
+    nobody_absent_is_in_a_band(braid, index, :child(child))
+  }
 }
 
 spec fn is_timely(step: Step) -> Bool {

@@ -118,6 +118,8 @@ pub data Plan {
     and ratio is not :exempt
     and groups.all(group => group.children.all(child => 0 <= child < children.size))
     and covers.all(cover => cover.needs.all(need => is_among(adults.size, need)))
+    and children.all(child => not absent.has(child.name))
+    and adults.all(adult => not absent.has(adult))
 
 fn is_among(adults: Int, need: Need) -> Bool {
   if need is :adult(adult) { 0 <= adult < adults } else { true }

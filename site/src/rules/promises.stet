@@ -30,6 +30,18 @@ pub proof fn nobody_is_in_two_bands(
   }
 }
 
+// Nobody absent is in a band, so none of them is in its head count or counts toward its ratio.
+pub proof fn nobody_absent_is_in_a_band(braid: Braid, index: Int, person: Person) {
+  require 0 <= index < braid.bands.size and braid.bands[index].party.has(person)
+  claim braid.plan.has(person) and match person {
+    :child(child) => not braid.plan.absent.has(braid.plan.children[child].name)
+    :adult(adult) => not braid.plan.absent.has(braid.plan.adults[adult])
+  }
+
+  spec band = braid.bands[index]
+  prove band.party == party_at(braid.plan, band.party.entry, band.start)
+}
+
 // Every child is in a band at every minute of the trip, and it's that of the entry that they're in.
 pub proof fn no_child_is_lost(braid: Braid, child: Int, minute: Minute) {
   require braid.plan.has(:child(child)) and braid.plan.start() <= minute < braid.plan.end()
