@@ -98,9 +98,6 @@ pub proof fn nobody_absent_changes_hands(braid: Braid, adult: Int, step: Step, c
   require step.children.has(child)
   claim braid.plan.has(:child(child)) and not braid.plan.absent.has(braid.plan.children[child].name)
 
-  prove is_in_care(braid, adult, child, step.start)
-    or is_in_care(braid, adult, child, step.start - 1)
-
   if braid.bands.find_where(band => band.party.children.has(child)) is some(index) {
     nobody_absent_is_in_a_band(braid, index, :child(child))
   }
