@@ -117,13 +117,17 @@ stop at the lists of bands, problems, steps and care notes that the views are gi
 - **An adult's sheets warn of their own problems and their children's, and of no other.** That's
   each problem that names them, or that names a child on one of their lines during it or at either
   end. A line that they can't get to is still theirs.
+- **Nobody absent is in any band, head count or hand-over, or counts toward a ratio.** Taking them
+  out leaves everybody else on the trip, on their own lines and with their own care notes. A line
+  that loses everybody is gone, and with nobody absent the plan is unchanged. The other rules here
+  are about the plan that's left. These proofs are about calls that return.
 - **Each step and warning is on the right day's sheet.** A hand-over is on that of its day. A duty
   or a warning is on that of each day that it touches. What comes after the last midnight is on the
   last day's. These proofs, and those of the steps, notes and warnings, are about calls that return.
 
 The proofs rely on a plan's lines being in order, its lines and people within the limits, its groups
-having only its own children, its Cover lines asking only for its own adults, and its own ratio not
-being "none". That's checked at run time, as it's made.
+having only its own children, its Cover lines asking only for its own adults, its people not being
+absent, and its own ratio not being "none". That's checked at run time, as it's made.
 
 These are only tested:
 
@@ -135,6 +139,11 @@ These are only tested:
   model, on generated trips that have place ratios, one-way travel times, cover, nights and several
   days. That includes there being only one "No cover" for each band and need.
 - That Care, Role and Cover lines change no band, hand-over or other problem, on generated trips.
+- Reading Absent lines, that they leave no other line flagged, and taking absent people out of
+  groups, teams, roles and Cover lines. Problems, bands, hand-overs and Care boxes are compared with
+  the model, on generated trips with absences. The counts, Follow and the sheets' "Absent" line have
+  examples, and no fix names anybody absent on generated trips.
+- That dash lines after a Care line are flagged, and are on no sheet and no timeline.
 - The wording and order of care rows, against the model, and that the timeline has none.
 - The wording and order of problems and steps, and that a sheet has each warning only once. The
   model checks the children and adults whom a hand-over names, whether it's marked unsafe, and the
@@ -185,6 +194,16 @@ These are only tested:
   flagged. A Role or Cover list that ends in a comma goes on in the next line.
 - A Cover line has just one of "for", "at" and "by", and no "except" after its colon. A transport is
   matched whole, whatever its capitals, so "by minibus" isn't "by school minibus".
+- **A Cover line that names an absent adult no longer asks for them,** since it's read without them.
+  So with Ms Lee absent, "Cover for Chloe: Ms Lee" flags nothing. A role is still needed when all of
+  its adults are absent, and that's flagged as "No cover".
+- A journey with no "from" starts where those who are coming last were. If that says nothing, it
+  starts where it would have with nobody absent.
+- A line that loses everybody takes its notes with it. A slip in it, such as an unknown name, is still
+  flagged, and it still counts toward the limits, as absent people do.
+- A group or a team keeps its name for those who are left, even if that's one child. A group with
+  none left counts as 0 above the timeline. "Everyone" and "all" are flagged in an Absent list.
+- A fix that rewrites a line's adults leaves the absent ones on it, in case they come after all.
 - A sheet titles a journey with both its ends, as in "School to Hostel by coach", so that it says
   where to meet. The timeline says "To Hostel".
 - The timeline is in order but not to scale, so that a short walk still has room for its label.
@@ -201,6 +220,7 @@ These are only tested:
   1,000 lines that all clash took a minute, as they would at each reload. With 120 children and 22
   adults, a Fix… menu took 6 seconds. Giving each of 960 children a Care line and a Cover line took
   the check and all 240 sheets from 17 seconds to 44. For 120 children it made little difference.
+  Absences made no difference that showed, with 950 children in 988 lines.
 - Open takes text files of up to 2,000,000 bytes, and says that a larger one is too large. Save still
   writes a larger one, and warns that it won't open here. A file of nearly that size took 5 to 10
   seconds to show.
@@ -210,8 +230,9 @@ These are only tested:
 In site/src, `reading/` turns text into a plan, `rules/` weaves that into bands and finds their
 faults, `report/` puts them into words, sheets and fixes, and `drawing/` lays them out. None of those
 has any state. `document.stet` holds the text, `trip.stet` derives the rest, and `views/` shows it.
-`rules/soundness.stet`, the end of `rules/cover.stet` and `report/model.tests` state the rules again
-on purpose, as checks on the code.
+`rules/absence.stet` takes absent people out of the plan as the last step of reading it.
+`rules/soundness.stet`, the ends of `rules/cover.stet` and `rules/absence.stet`, and
+`report/model.tests` state the rules again on purpose, as checks on the code.
 
 It uses Stet's look, code field, panes, tabs, menus, dialog, toasts, tooltips, file button and icons.
 It leaves three parts that might have fitted. `data_table` is for rows to sort and filter, and a day
