@@ -82,8 +82,12 @@ harmless.
 ## The rules that it keeps
 
 These are proved for every plan, in [site/src/rules](site/src/rules) and
-[site/src/report](site/src/report). The proofs start from the plan that the text was read into, and
-stop at the lists of bands, problems, steps and care notes that the views are given.
+[site/src/report](site/src/report). A plan is what the page makes of the text, and a band is the
+children and adults who are together on one line, or the children who are on none.
+
+**Reading the text and showing the results are only tested.** A line that's misread is checked as it
+was read. For example, a place or a transport that's spelled two ways counts as two, and a ratio or
+cover for one doesn't hold for the other.
 
 - **The list of problems is empty just when the plan is sound.** That means that every child has a
   line at every minute of the trip, nobody is in two at once, each line lists enough adults and
@@ -94,40 +98,43 @@ stop at the lists of bands, problems, steps and care notes that the views are gi
   time.
 - **Head counts survive every split and merge.** The bands at any minute of that time add up to all
   the children. As many leave a band, and enter it, as it holds, except at the trip's two ends.
-- **An adult counts toward only one group at a time,** and just when they could have got there
-  by way of their earlier lines. A travel time that nobody gave is taken as nothing here, and is
-  flagged.
+- **An adult counts toward only one group at a time,** and just when they could have got there from
+  their earlier lines. For this, a move whose travel time nobody gave is taken to be instant.
 - **Too few adults is flagged,** at every minute that a line has more children than its ratio allows
   for the adults who count. A stay has its place's ratio if there is one, and a journey always has
   the trip's. So children can do without an adult only while they stay at a place that needs none.
 - **Missing cover is flagged, and no other.** At every minute, a child is named in a "No cover"
-  problem for a role or an adult just when their line needs it, and no adult who counts toward that
-  line would meet it. So a plan with no Cover line has no such problem.
-- **A move that can't be made is flagged,** for a child or an adult. So is a journey that's shorter
-  than its travel time, and a move whose travel time nobody gave. The time for that direction is
-  used, or else the one for the way back.
-- **Whatever is flagged is in the list of problems,** with its minutes, its people and a band of its
-  line or gap. Making the bands and that list never panics.
-- **No hand-over is left out or made up.** An adult's steps have a child received at just the minutes
-  when they come into that adult's care, and handed over at just those when they leave it. The
-  duties have just the children who are in their care.
-- **Care notes follow their children.** A sheet's Care box has every note of each child who is in its
-  adult's care at any of its minutes, and tells of no other child. A step at which children change
-  hands has just their notes, and no step has those of a child whom its adult never has.
-- **An adult's sheets warn of their own problems and their children's, and of no other.** That's
-  each problem that names them, or that names a child on one of their lines during it or at either
-  end. A line that they can't get to is still theirs.
-- **Nobody absent is in any band, head count or hand-over, or counts toward a ratio.** Taking them
-  out leaves everybody else on the trip, on their own lines and with their own care notes. A line
-  that loses everybody is gone, and with nobody absent the plan is unchanged. The other rules here
-  are about the plan that's left. These proofs are about calls that return.
-- **Each step and warning is on the right day's sheet.** A hand-over is on that of its day. A duty
-  or a warning is on that of each day that it touches. What comes after the last midnight is on the
-  last day's. These proofs, and those of the steps, notes and warnings, are about calls that return.
+  problem just when they need a role or an adult, and no adult who counts toward their line meets
+  that need. A Cover line no longer asks for an adult who is absent, so that isn't flagged.
+- **A move that can't be made is flagged,** for a child or an adult, going by the times on its two
+  lines. So a delay is flagged where it begins, and not again at each stop that it makes late. Also
+  flagged are a journey that's shorter than its travel time, and a move whose travel time nobody
+  gave. The time for that direction is used, or else the one for the way back.
+- **Each of those problems has the right minutes and people,** and a band of its line or gap.
+- **No hand-over of a child is left out or made up.** An adult's sheets have them receive a child just
+  when the child comes into their care, and hand the child over just when they leave it. Each duty
+  has just the children in their care. Which adult the children come from or go to is only tested,
+  as are a duty's place, duties with no children, and the moves that an adult makes alone.
+- **Care notes follow their children.** A sheet's Care box has every note of each child whom its
+  adult has that day, and of no other child. Each hand-over has just the notes of the children who
+  change hands, and no other step has any.
+- **An adult's sheets warn of their own problems and their children's, and of no other.** A child's
+  problem counts if it falls during a line that lists them both, or at either end of it. That holds
+  even for a line that the adult can't get to.
+- **Each step and warning is on the right day's sheet.** A hand-over is on the sheet of its day, and a
+  duty or a warning is on that of each day that it touches. What comes after the last midnight is on
+  the last day's.
+- **Nobody absent is in any band or head count, or counts toward a ratio,** and no absent child is
+  handed over. Everybody else keeps their lines and care notes. A line that loses everybody is gone,
+  and with nobody absent the plan is unchanged. The rules above are about the plan that's left. That
+  it still has the right groups, roles, cover, ratios and travel times is only tested, and so is that
+  no hand-over names an absent adult.
 
-The proofs rely on a plan's lines being in order, its lines and people within the limits, its groups
-having only its own children, its Cover lines asking only for its own adults, its people not being
-absent, and its own ratio not being "none". That's checked at run time, as it's made.
+Making the bands and the list of problems is also proved never to panic. The rest, such as taking out
+absent people and making the sheets, is proved to be right whenever it gives an answer.
+
+The proofs assume a well-formed plan, such as one whose lines are in order and within the limits.
+That's checked each time the text is read.
 
 These are only tested:
 
