@@ -139,3 +139,127 @@ six.
    alone has the Owls from 9:00 to 15:00, reads "All accounted for", with the Shop drawn at 02:00.
 9. **A sheet's second page has no name, day or "Draft".** The example's 15 sheets take 21 pages of A4,
    and a loose page can have a hand-over and care notes on it.
+
+## 9 January 2027, a second review, at 29c4ce5
+
+All of this was seen in the built page, in Chromium. The program hasn't changed since the review
+above, so its findings stand, and the numbers here go on from its own.
+
+I tried teams against care notes and absences, comments, clauses in odd orders, the words on sheets,
+printed timelines, dark mode, a phone's screen, a frozen tab, full storage, wrong files, and the speed
+of typing (under 0.2 seconds a key, with 240 children). In 150 generated trips no bands overlapped,
+and each of 142 fixes changed just one line. 360 edits made with Follow on and Fix… opened caused no
+panic. I found nothing against a proved rule, and no text was lost without a warning.
+
+### Bugs, worst first
+
+**8. A team that's named only in a Care line is put on the timeline and on other adults' sheets.**
+
+```
+Adults: Yan, Zed
+Group Owls: Ann, Bo, Cy, Di, Ed
+Team Epileptics: Cy
+Care Epileptics: tablets at noon
+Monday
+9-10 Owls except Cy at Hut with Yan
+9-10 Cy at Lake with Zed
+```
+
+- Right: the bands are "Owls except Cy" and "Cy", as written. No timed line names the team, and the
+  Guide says both that "a team is only a short way to name some children" and that a Care line is the
+  place for anything private.
+- Seen: the timeline has "Owls except Epileptics" and "Epileptics". Yan never has Cy, but his sheet
+  says "Owls except Epileptics" too, right under the names of the other four. Add
+  `Team Bedwetters: Zain` and `Care Bedwetters: wake at 23:00` to the example, and its gap becomes
+  "Nothing is planned for Bedwetters."
+- A band can also get another team's name. With `Group Owls: Ann, Bo, Cy`, `Group Bats: Di`,
+  `Team Climbers: Ann, Bo`, `Team Divers: Ann, Bo, Di` and `Absent: Di`, the line
+  `9-10 Divers at Lake with Yan` is drawn as "Climbers". README.md says that a team keeps its name for
+  those who are left.
+
+**9. An "except" after a transport or a place is ignored, unflagged.**
+
+```
+Adults: Yan, Zed, Wes
+Group Owls: Ann, Bo, Cy
+Travel Hut to Lake: 20 min
+Monday
+9:00-10:00 Owls at Hut with Yan
+10:00-10:20 Owls to Lake by bus except Ann with Yan
+10:20-11:00 Owls at Lake with Yan
+```
+
+- Right: "Nothing is planned for Ann", as with `Owls except Ann to Lake by bus`, or else a flag on the
+  line. SPEC.md has every gap flagged, and README.md says that words that can't be placed are too.
+- Seen: "All accounted for". Yan's duty is titled "Hut to Lake by bus except Ann", and counts 3
+  children. `9-10 Owls at Hut except Ann with Yan` as the only timed line does the same. So does an
+  adult: at `Ratio: 1:1`, `Owls from Hut to Lake with all by bus except Wes` has "All 3 adults".
+
+**10. What follows a "#" in a line is shown as a comment, but is read, and can count as an adult.**
+
+```
+Adults: Yan  # Zed and Wes may come
+Group Owls: 12 children
+Monday
+9-10 Owls at Hut with all: lunch  # Owls no. 3 is on free meals
+```
+
+- Right: "Too few adults", since Yan is alone with 12 children, or else a flag on line 1. The editor
+  colors everything from the "#" on as a comment, and the Guide says that a "#" line is ignored.
+- Seen: "All accounted for" and "12 children, 2 adults". There are sheets for "Yan # Zed" and "Wes may
+  come", and the remark about free meals is on both and on the timeline. In bug 1's first trip,
+  `Owls to Hut with Yan by minibus # booked` loses its Driver cover too.
+
+**11. A printed timeline leaves out every group after the seventh.** Write `Adults: A1, A2` and so on
+to `A10`, then `Group 1: 6 children` to `Group 10: 6 children`, then `Monday`, and for each group a
+line like `10-11 Group 1 at Museum with A1`. Print the timeline on upright A4.
+
+- Right: all ten bands on paper, or a warning. Sixty children in sixes is an ordinary trip.
+- Seen: the paper ends after Group 7, and no other page has the rest. So 18 children and 3 adults have
+  no band. With eight groups, the last loses all its words. Ten do fit if the paper is turned sideways.
+
+**12. The fix for a gap moves children to another group's place.**
+
+```
+Adults: Yan, Zed, Wes
+Group Owls: Ann, Bo, Cy
+Group Bats: Di
+Travel Hut to Lake: 20 min
+Monday
+9-10 Owls at Hut with Yan
+9-10 Bats at Lake with Zed
+10:10-11 Owls at Hut with Yan
+10:10-11 Bats at Lake with Zed
+```
+
+- Right: a line for the Owls at the Hut and one for the Bats at the Lake, where each is before and
+  after the gap, or no offer. README.md lets a new line lack adults and cover, and nothing else.
+- Seen: the only offer is "Add a line for Everyone at Hut". It adds two problems that no adult can
+  mend: "Bats can't reach Hut by 10:00" and "Bats can't reach Lake by 10:10".
+
+**13. A sheet can give the same warning twice.** With bug 12's first three lines and `Monday`, write
+`9-10 Owls at Hut with Yan`, `9-10 Bats at Hut with Zed` and `10-11 Everyone at Lake with Yan`.
+
+- Right: one warning. README.md says that a sheet lists each of its warnings once.
+- Seen: Yan's sheet has "10:00–11:00 Nothing says how long it takes from Hut to Lake, so that can't be
+  checked." twice. The checks and the band repeat it too, and it counts as 2 things to fix.
+
+### For the owner to decide
+
+Each of these reads "All accounted for", and could hurt somebody, but may be what you want.
+
+10. **An outing that's written as a journey has none of its place's rules.** With a 20-minute travel
+    time, `Ratio at Lake: 1:2` and `Cover at Lake: Lifeguard`, the line
+    `9:00-12:00 Owls go from Hut to Lake with Yan: swimming` needs neither, so long as some other line
+    stays at the Lake. Should a journey that's far longer than its travel time be flagged?
+11. **A transport after the colon has no cover.** `Owls to Hut with Yan: by bus` is drawn just as
+    `Owls to Hut by bus with Yan` is, but `Cover by bus: Driver` doesn't hold for it.
+12. **Two children's notes on one line both go with the first.** With `Care Ann: inhaler, Bo: no nuts`,
+    Ann's adult gets both, and the adult who has Bo gets no Care box.
+13. **A line that's turned off with "#" gives its dashes to the timed line above.** That may be another
+    group's, whose adult then gets the note. Turning off a Care line puts its dash on the timeline.
+14. **"with everyone" means the adults,** even on a line that has no children. If the last line is
+    `15-16 Yan to School by coach with everyone`, the children's trip ends at 15:00, and three adults
+    go home without them.
+15. **A skipped day is missed if the headings are of two kinds,** as with `Monday 14 June` and then
+    `Day 3`. Dates aren't compared either, so `Tuesday 22 June` can follow `Monday 14 June`.
