@@ -115,3 +115,17 @@ test "a trip from which everybody is absent has nothing to check, and no sheets"
   tab.click("Day sheets")
   expect tab.is_visible("No sheets yet")
 }
+
+test "a child whose helper is absent has no cover, and their adult's sheet says so" {
+  set_time_limit(120s)
+  tab = open_with(small_trip("Cover for Ann: Zed\nAbsent: Zed\n9-10 Owls at Hut with Yan, Zed"))
+  missing = "Zed needed for Ann at Hut. Zed is absent."
+  expect tab.texts(css(".checks h2, .checks li > .plain"))
+    == ["1 thing to fix", "No cover Monday, 09:00–10:00 {missing}"]
+  tab.click("Fix: {missing}")
+  expect tab.texts(role(:menuitem)) == ["No simple fix. Show me where it is"]
+  tab.press("escape")
+  tab.click("Day sheets")
+  expect tab.texts(css(".sheet h2, .sheet .draft p:has(b)"))
+    == ["Yan", "09:00–10:00 {missing}", "Wes"]
+}

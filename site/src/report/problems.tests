@@ -227,3 +227,22 @@ test "an adult on another line at the same place gives no cover" {
   expect report(small_trip("Cover: Zed\n9-10 Owls at Hut with Yan\n9-10 Zed at Hut"))
     == ["09:00–10:00 5 Zed needed for Owls at Hut."]
 }
+
+test "a Cover line still asks for an absent adult, until it's changed or its child is absent too" {
+  cases: List<(Text, Text, List<Text>)> = [
+    ("Cover for Ann: Zed", "Zed", ["Zed needed for Ann at Hut. Zed is absent."]),
+    ("Cover: Zed", "Zed", ["Zed needed for Owls at Hut. Zed is absent."]),
+    ("Cover at Hut: Zed", "Zed", ["Zed needed for Owls at Hut. Zed is absent."]),
+    ("Cover for Ann: Yan", "Zed", []),
+    ("Cover for Ann: Zed", "Ann, Zed", []),
+    (
+      "Cover: all",
+      "Zed",
+      ["Zed needed for Owls at Hut. Zed is absent.", "Wes needed for Owls at Hut."],
+    ),
+  ]
+  for (cover, absent, sentences) in cases {
+    text = small_trip("{cover}\nAbsent: {absent}\n9-10 Owls at Hut with Yan, Zed")
+    expect (cover, report(text)) == (cover, sentences.map(it => "09:00–10:00 6 {it}"))
+  }
+}
