@@ -13,6 +13,7 @@ pub data Finding {
   children: List<Int>,
   adults: List<Int> = [],
   wanted: Text = "",
+  says_absent: Bool = false,
 }
 
 pub fn in_order(findings: [Finding]) -> List<Finding> {
@@ -221,7 +222,6 @@ fn Model.shortages(self, index: Int) -> List<Finding> {
 }
 
 fn Model.needs(self, child: Int, line: Booking, wanted: Wanted) -> Bool {
-  if is_absent(@absent, wanted.name) { return false }
   for cover in @trip.cover_lines {
     if cover.wanted != wanted and cover.also_wanted != wanted { continue }
     if not line.is_journey and cover.reach == :at(line.to) { return true }
@@ -245,6 +245,7 @@ fn Model.missing_cover(self, index: Int, wanted: Wanted) -> List<Finding> {
   needy = all_children.filter(child => @needs(child, line, wanted))
   if needy.is_empty() { return [] }
 
+  is_away = is_absent(@absent, wanted.name)
   var found = List<Finding>()
   for minute in line.start..line.end {
     children =
@@ -256,8 +257,9 @@ fn Model.missing_cover(self, index: Int, wanted: Wanted) -> List<Finding> {
       end: minute + 1,
       line: index,
       children,
-      adults: if wanted is :medic | :driver { [] } else { @trip.who_is(wanted) },
+      adults: if wanted is :medic | :driver or is_away { [] } else { @trip.who_is(wanted) },
       wanted: wanted.name,
+      says_absent: is_away,
     })
   }
 

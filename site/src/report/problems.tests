@@ -98,6 +98,7 @@ fn findings_of(braid: Braid, problem: Problem) -> List<Finding> {
     } else {
       ""
     },
+    says_absent: problem.sentence.ends_with(". {problem.sentence.cut(' ').0} is absent."),
   }
 
   // The model has no bands, so it reports these a minute at a time.

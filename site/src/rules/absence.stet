@@ -1,6 +1,8 @@
 // Takes the people who aren't coming out of a plan. The others move up to fill their positions, so
 // no other rule has to know about absences.
+import ./cover { has_need }
 import ./plan { CareNote, Cover, Entry, Group, Need, Plan }
+import ./soundness { is_sound }
 
 // The new position of each child and each adult who is coming, by their old one.
 data Coming { children: Map<Int, Int>, adults: Map<Int, Int> }
@@ -80,6 +82,21 @@ pub fn without(take plan: Plan, absent: Set<Text>) -> Plan {
   }
 
   left
+}
+
+// A trip never reads "All accounted for" while a child on it needs an adult who isn't coming.
+pub proof fn absent_helper_is_missed(
+  plan: Plan,
+  absent: Set<Text>,
+  entry: Entry,
+  child: Int,
+  adult: Int,
+) {
+  require plan.absent.is_empty() and plan.entries.has(entry) and entry.children.has(child)
+  require plan.has(:child(child)) and not absent.has(plan.children[child].name)
+  require plan.has(:adult(adult)) and absent.has(plan.adults[adult])
+  require has_need(plan, entry, child, :adult(adult))
+  claim not is_sound(without(plan, absent))
 }
 
 // Where each person who is coming is, once the others have been taken out.
