@@ -70,6 +70,8 @@ harmless.
 - Nobody absent is in any band, head count or hand-over, or counts toward a ratio.
 - Other lines may still name absent people, and are read without them. No line is flagged just
   because an absence leaves it empty or unused.
+- **Every kind of Cover line still asks for an absent adult.** That's a "No cover" problem, which ends
+  as in "Tom is absent.", and goes when the Cover line is changed. An absent child needs no cover.
 - A timed line that loses all its children is one for adults alone. One that loses everybody isn't
   drawn or checked.
 - The counts above the timeline leave absent people out. They aren't in Follow, and Fix… never offers
@@ -105,7 +107,9 @@ cover for one doesn't hold for the other.
   the trip's. So children can do without an adult only while they stay at a place that needs none.
 - **Missing cover is flagged, and no other.** At every minute, a child is named in a "No cover"
   problem just when they need a role or an adult, and no adult who counts toward their line meets
-  that need. A Cover line no longer asks for an adult who is absent, so that isn't flagged.
+  that need.
+- **An absence never takes away a need for cover** from a child who is coming. On each of their lines
+  they still need each role and adult, and the plan isn't sound while one of those adults is absent.
 - **A move that can't be made is flagged,** for a child or an adult, going by the times on its two
   lines. So a delay is flagged where it begins, and not again at each stop that it makes late. Also
   flagged are a journey that's shorter than its travel time, and a move whose travel time nobody
@@ -127,8 +131,8 @@ cover for one doesn't hold for the other.
 - **Nobody absent is in any band or head count, or counts toward a ratio,** and no absent child is
   handed over. Everybody else keeps their lines and care notes. A line that loses everybody is gone,
   and with nobody absent the plan is unchanged. The rules above are about the plan that's left. That
-  it still has the right groups, roles, cover, ratios and travel times is only tested, and so is that
-  no hand-over names an absent adult.
+  it still has the right groups, roles, ratios and travel times is only tested, and so is that it asks
+  for no more cover than was written, and that no hand-over names an absent adult.
 
 Making the bands and the list of problems is also proved never to panic. The rest, such as taking out
 absent people and making the sheets, is proved to be right whenever it gives an answer.
@@ -147,7 +151,7 @@ These are only tested:
   days. That includes there being only one "No cover" for each band and need.
 - That Care, Role and Cover lines change no band, hand-over or other problem, on generated trips.
 - Reading Absent lines, that they leave no other line flagged, and taking absent people out of
-  groups, teams, roles and Cover lines. Problems, bands, hand-overs and Care boxes are compared with
+  groups, teams and roles. Problems, bands, hand-overs and Care boxes are compared with
   the model, on generated trips with absences. The counts, Follow and the sheets' "Absent" line have
   examples, and no fix names anybody absent on generated trips.
 - That dash lines after a Care line are flagged, and are on no sheet and no timeline.
@@ -201,9 +205,8 @@ These are only tested:
   flagged. A Role or Cover list that ends in a comma goes on in the next line.
 - A Cover line has just one of "for", "at" and "by", and no "except" after its colon. A transport is
   matched whole, whatever its capitals, so "by minibus" isn't "by school minibus".
-- **A Cover line that names an absent adult no longer asks for them,** since it's read without them.
-  So with Ms Lee absent, "Cover for Chloe: Ms Lee" flags nothing. A role is still needed when all of
-  its adults are absent, and that's flagged as "No cover".
+- "Cover: all" asks for every adult, absent or not. A role is still needed when all of its adults are
+  absent, and its "No cover" doesn't name them.
 - A journey with no "from" starts where those who are coming last were. If that says nothing, it
   starts where it would have with nobody absent.
 - A line that loses everybody takes its notes with it. A slip in it, such as an unknown name, is still

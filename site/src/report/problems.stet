@@ -265,11 +265,12 @@ fn no_cover(braid: Braid, index: Int, need: Need) -> Problem {
   if need is :adult(adult) { people.push(:adult(adult)) }
 
   wanted: Str = match need {
-    :role(role) => role
+    :role(name) | :absent(name) => name
     :adult(adult) => plan.adults[adult]
   }
 
   label = "{wanted} needed for {name_children(plan, children)}"
+  reason = if need is :absent(_) { " {wanted} is absent." } else { "" }
   Problem {
     fault: :no_cover(index, need),
     start: band.start,
@@ -277,7 +278,7 @@ fn no_cover(braid: Braid, index: Int, need: Need) -> Problem {
     band: index,
     people,
     label,
-    sentence: "{label} {where_is(entry)}.",
+    sentence: "{label} {where_is(entry)}.{reason}",
   }
 }
 

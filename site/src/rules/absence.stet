@@ -1,5 +1,5 @@
 // Takes the people who aren't coming out of a plan. The others move up to fill their positions, so
-// no other rule has to know about absences.
+// the other rules know of an absence only as a need that nobody can meet.
 import ./cover { has_need }
 import ./plan { CareNote, Cover, Entry, Group, Need, Plan }
 import ./soundness { is_sound }
@@ -38,6 +38,26 @@ pub fn without(take plan: Plan, absent: Set<Text>) -> Plan {
       and has_same_children(plan, note.children, result, result.care_notes[index].children)
   }
 
+  // A child who is coming still needs each role and each adult, on each of their lines.
+  claim every entry in plan.entries {
+    every child in entry.children {
+      every need: Need {
+        if is_coming(plan, child, absent) and has_need(plan, entry, child, need) {
+          still_needs(plan, entry, child, need, result)
+        }
+      }
+    }
+  }
+
+  // A trip never reads "All accounted for" while a child on it needs an adult who isn't coming.
+  claim every entry in plan.entries {
+    every child in entry.children {
+      every adult: Int {
+        if misses(plan, entry, child, adult, absent) { not is_sound(result) }
+      }
+    }
+  }
+
   if absent.is_empty() { return plan }
 
   coming = Coming {
@@ -59,7 +79,7 @@ pub fn without(take plan: Plan, absent: Set<Text>) -> Plan {
       ..note,
       children: moved_up(note.children, coming.children),
     }),
-    covers: plan.covers.map(cover => coming.cover(cover)),
+    covers: plan.covers.map(cover => coming.cover(cover, plan.adults)),
   }
 
   // People keep their names as they move up, so each line and note keeps its people.
@@ -81,22 +101,45 @@ pub fn without(take plan: Plan, absent: Set<Text>) -> Plan {
     children_keep_their_names(coming, written, left, note.children)
   }
 
-  left
-}
+  prove every cover in written.covers {
+    any kept in left.covers { asks_the_same(coming, written, cover, left, kept) }
+  } by {
+    prove left.covers.has(coming.cover(cover, written.adults))
+    prove asks_the_same(coming, written, cover, left, coming.cover(cover, written.adults))
+  }
 
-// A trip never reads "All accounted for" while a child on it needs an adult who isn't coming.
-pub proof fn absent_helper_is_missed(
-  plan: Plan,
-  absent: Set<Text>,
-  entry: Entry,
-  child: Int,
-  adult: Int,
-) {
-  require plan.absent.is_empty() and plan.entries.has(entry) and entry.children.has(child)
-  require plan.has(:child(child)) and not absent.has(plan.children[child].name)
-  require plan.has(:adult(adult)) and absent.has(plan.adults[adult])
-  require has_need(plan, entry, child, :adult(adult))
-  claim not is_sound(without(plan, absent))
+  prove every entry in written.entries {
+    every child in entry.children {
+      every need: Need {
+        if is_coming(written, child, absent) and has_need(written, entry, child, need) {
+          still_needs(written, entry, child, need, left)
+        }
+      }
+    }
+  } by {
+    if is_coming(written, child, absent) and has_need(written, entry, child, need) {
+      prove has_somebody_left(written, entry, absent)
+      if coming.entry(entry) is some(kept) and coming.children.get(child) is some(position) {
+        prove left.entries.has(kept) and kept.children.has(position)
+        prove is_left_of(written, entry, left, kept)
+        need_moves_up(coming, written, entry, child, need, left, kept, position)
+      }
+    }
+  }
+
+  prove every entry in written.entries {
+    every child in entry.children {
+      every adult: Int {
+        if misses(written, entry, child, adult, absent) { not is_sound(left) }
+      }
+    }
+  } by {
+    if misses(written, entry, child, adult, absent) {
+      absent_need_is_unmet(written, entry, child, adult, left)
+    }
+  }
+
+  left
 }
 
 // Where each person who is coming is, once the others have been taken out.
@@ -148,19 +191,21 @@ fn Coming.entry(self, entry: Entry) -> Entry? {
   if left.is_empty() and not entry.is_empty() { none } else { left }
 }
 
-fn Coming.cover(self, cover: Cover) -> Cover {
+fn Coming.cover(self, cover: Cover, names: [Text]) -> Cover {
   Cover {
     scope: if cover.scope is :children(named) {
       :children(moved_up(named, @children))
     } else {
       cover.scope
     },
-    needs: Set.of(cover.needs.filter_map(need => @need(need))),
+    needs: Set.of(cover.needs.map(need => @need(need, names))),
   }
 }
 
-fn Coming.need(self, need: Need) -> Need? {
-  if need is :adult(adult) { :adult(try @adults.get(adult)) } else { need }
+// `names` are the adults', by their old positions.
+fn Coming.need(self, need: Need, names: [Text]) -> Need {
+  :adult(adult) = need else return need
+  if @adults.get(adult) is some(position) { :adult(position) } else { :absent(names[adult]) }
 }
 
 // The rest goes by names and not positions, for the claims to check the code by.
@@ -201,6 +246,39 @@ spec fn is_left_of(written: Plan, entry: Entry, plan: Plan, left: Entry) -> Bool
     and has_same_adults(written, entry.adults, plan, left.adults)
 }
 
+spec fn is_coming(plan: Plan, child: Int, absent: Set<Text>) -> Bool {
+  plan.has(:child(child)) and not absent.has(plan.children[child].name)
+}
+
+spec fn misses(plan: Plan, entry: Entry, child: Int, adult: Int, absent: Set<Text>) -> Bool {
+  is_coming(plan, child, absent)
+    and has_need(plan, entry, child, :adult(adult))
+    and plan.has(:adult(adult))
+    and absent.has(plan.adults[adult])
+}
+
+spec fn is_same_need(written: Plan, need: Need, plan: Plan, left: Need) -> Bool {
+  :adult(adult) = need else return left == need
+  name = written.adults.get(adult) else return false
+  if plan.absent.has(name) {
+    left == :absent(name)
+  } else {
+    left is :adult(position) and plan.adults.get(position) == name
+  }
+}
+
+spec fn still_needs(written: Plan, entry: Entry, child: Int, need: Need, plan: Plan) -> Bool {
+  any kept in plan.entries {
+    is_left_of(written, entry, plan, kept) and any position in kept.children {
+      plan.has(:child(position))
+        and plan.children.get(position)?.name == written.children.get(child)?.name
+        and any left: Need {
+          is_same_need(written, need, plan, left) and has_need(plan, kept, position, left)
+        }
+    }
+  }
+}
+
 // Each new position has the name that its old one had, and only absent people have none.
 spec fn leads_to(coming: Coming, written: Plan, plan: Plan) -> Bool {
   (every from: Int {
@@ -221,6 +299,62 @@ spec fn leads_to(coming: Coming, written: Plan, plan: Plan) -> Bool {
         not written.has(:adult(from)) or plan.absent.has(written.adults[from])
       }
     }
+}
+
+spec fn asks_the_same(
+  coming: Coming,
+  written: Plan,
+  cover: Cover,
+  plan: Plan,
+  kept: Cover,
+) -> Bool {
+  (every need in cover.needs {
+    any left in kept.needs { is_same_need(written, need, plan, left) }
+  })
+    and if cover.scope is :children(named) {
+      kept.scope is :children(moved) and every child in named {
+        if coming.children.get(child) is some(position) { moved.has(position) }
+      }
+    } else {
+      kept.scope == cover.scope
+    }
+}
+
+proof fn need_moves_up(
+  coming: Coming,
+  written: Plan,
+  entry: Entry,
+  child: Int,
+  need: Need,
+  plan: Plan,
+  kept: Entry,
+  position: Int,
+) {
+  require has_need(written, entry, child, need) and coming.children.get(child) == position
+  require kept.is_journey == entry.is_journey
+    and kept.to == entry.to
+    and kept.vehicle == entry.vehicle
+  require identical(plan.place_ratios, written.place_ratios)
+  require every cover in written.covers {
+    any left in plan.covers { asks_the_same(coming, written, cover, plan, left) }
+  }
+
+  claim any left: Need {
+    is_same_need(written, need, plan, left) and has_need(plan, kept, position, left)
+  }
+}
+
+proof fn absent_need_is_unmet(written: Plan, entry: Entry, child: Int, adult: Int, plan: Plan) {
+  require written.has(:adult(adult)) and plan.absent.has(written.adults[adult])
+  require still_needs(written, entry, child, :adult(adult), plan)
+  claim not is_sound(plan)
+
+  spec need = Need.absent(written.adults[adult])
+  prove any kept in plan.entries {
+    any position in 0..plan.children.size {
+      kept.children.has(position) and has_need(plan, kept, position, need)
+    }
+  }
 }
 
 proof fn children_keep_their_names(coming: Coming, written: Plan, plan: Plan, listed: Set<Int>) {

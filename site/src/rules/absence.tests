@@ -7,7 +7,7 @@ fn plan_for(lines: Str) -> Plan {
   reading.plan
 }
 
-test "every sort of line is read without those who are absent" {
+test "every sort of line is read without those who are absent, but a Cover line still asks for them" {
   lines = """
     Group Bats: Gus, Di, Ed
     Adults: Al, Una
@@ -18,9 +18,11 @@ test "every sort of line is read without those who are absent" {
     9-10 Gus, Reds at Hut with Al, Una
     10-11 Everyone except Gus, Di at Hut with all except Al, Yan
     """
+  needs: List<Need> = [:absent("Al"), :adult(3), :role("Cook")]
   expect plan_for("{lines}\nAbsent: Gus, Al") == Plan {
     ..plan_for(lines.replace("Gus, ", "").replace("Al, ", "")),
     absent: Set.of(["Gus", "Al"]),
+    covers: [Cover { scope: :children(Set.of([4])), needs: Set.of(needs) }],
   }
 }
 

@@ -18,6 +18,7 @@ pub fn meets(plan: Plan, adult: Int, need: Need) -> Bool {
   match need {
     :role(role) => plan.has_role(adult, role)
     :adult(wanted) => adult == wanted
+    :absent(_) => false
   }
 }
 

@@ -37,8 +37,9 @@ pub data Group { name: Text, children: List<Int> }
 // What has to be known by whoever has any of these children, and by nobody else.
 pub data CareNote { children: Set<Int>, text: Text }
 
-// Who has to be there: anybody who has a role, or one adult in particular.
-pub type Need = role(Text) | adult(Int)
+// Who has to be there: anybody who has a role, or one adult in particular. An adult who isn't
+// coming has no position, and is asked for by name.
+pub type Need = role(Text) | adult(Int) | absent(name: Text)
 
 // Whom or what a Cover line is for.
 pub type Scope = all_children | children(Set<Int>) | stays_at(Text) | journeys_by(Text)
@@ -109,7 +110,7 @@ pub data Plan {
   roles: Map<Text, Set<Int>> = Map(),
   care_notes: List<CareNote> = [],
   covers: List<Cover> = [],
-  // The names of those who aren't coming, in written order. They're in no other part of the plan.
+  // The names of those who aren't coming, in written order. Only a Cover line still has them.
   absent: Set<Text> = Set(),
 }
   where entries.is_sorted_by(entry => entry.start)

@@ -17,7 +17,7 @@ const topics = [
   Topic {
     title: "Who isn't coming",
     sample: "Absent: Ben, Ravi",
-    explanation: "Name each child or adult who isn't coming at all, but not a group, a team or a role. The line can go anywhere, and a second adds to it. Leave the other lines as they are: they're read without these people, and a timed line that loses everybody isn't drawn or checked. Every sheet says who is absent, and an absent adult gets none. A role is still needed if its adults are absent, but a Cover line that names an absent adult no longer asks for them, so name somebody in their place.",
+    explanation: "Name each child or adult who isn't coming at all, but not a group, a team or a role. The line can go anywhere, and a second adds to it. Leave the other lines as they are: they're read without these people, and a timed line that loses everybody isn't drawn or checked. Every sheet says who is absent, and an absent adult gets none. A role is still needed if its adults are absent. So is an absent adult whom a Cover line names, and that's flagged until you change the line. An absent child needs no cover.",
   },
   Topic {
     title: "Care notes",
