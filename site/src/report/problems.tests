@@ -247,3 +247,29 @@ test "a Cover line still asks for an absent adult, until it's changed or its chi
     expect (cover, report(text)) == (cover, sentences.map(it => "09:00–10:00 6 {it}"))
   }
 }
+
+test "a comma after a place doesn't escape its ratio or its cover" {
+  expect report(small_trip("""
+    Group Bats: Di
+    Ratio at Lake: 1:2
+    Cover at Lake: Zed
+    9-10 Bats at Lake with Zed
+    9-10 Owls at Lake, with Yan
+    """))
+    == [
+      "09:00–10:00 8 3 children at Lake with only Yan. That needs 2 adults.",
+      "09:00–10:00 8 Zed needed for Owls at Lake.",
+    ]
+}
+
+test "a comma or a full stop after a transport doesn't escape its cover" {
+  there = "Travel Hut to Lake: 20 min\nCover by bus: Zed\n9:00-9:20 Owls from Hut to Lake by bus"
+  for back in ["9:20-9:40 Owls to Hut by bus, with Yan", "9:20-9:40 Owls to Hut with Yan by bus."] {
+    expect report(small_trip("{there} with Zed\n{back}"))
+      == ["09:20–09:40 7 Zed needed for Owls on the way to Hut."]
+    expect report(small_trip("{there} with Yan\n{back}\nAbsent: Zed")) == [
+      "09:00–09:20 6 Zed needed for Owls on the way to Lake. Zed is absent.",
+      "09:20–09:40 7 Zed needed for Owls on the way to Hut. Zed is absent.",
+    ]
+  }
+}
