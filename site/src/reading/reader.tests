@@ -1,4 +1,4 @@
-import ../report/generated { Trip }
+import ../report/generated { Place, Trip, Vehicle }
 import ../report/trips { small_trip }
 
 // The lines start at number 4.
@@ -221,6 +221,42 @@ test "the plan has a generated trip's lines just as they were typed" (generated:
     expect text.lines()[entry.line_number - 1] == booking.typed()
     expect entry.start < reading.plan.days.size * 1440
   }
+}
+
+table Ending | text: Str {
+  comma      | ","
+  full_stop  | "."
+  bare       | ""
+  spaced     | " ,"
+  both       | ".,"
+}
+
+// Puts the endings, in turn, after each place and transport in a generated trip's text.
+fn punctuated(text: Str, endings: [Ending]) -> Text {
+  names = Place.all.map(it => Text(it.name)) + Vehicle.all.map(it => Text(it.name))
+  var typed = "", used = 0
+  for at, byte in text.bytes {
+    if names.any(name => text[..at].ends_with(" {name}")) {
+      typed.add(endings[used % endings.size].text)
+      used += 1
+    }
+
+    typed.push_char(Char(byte))
+  }
+
+  typed
+}
+
+test "commas and full stops after places and transports change nothing, in any kind of line" (
+  generated: Trip,
+  first: Ending,
+  others: List<Ending>,
+) {
+  plain = read_itinerary(generated.typed())
+  reading = read_itinerary(punctuated(generated.typed(), [first] + others))
+  expect reading.plan == plain.plan
+  expect reading.mistakes.map(it => (it.line_number, it.message))
+    == plain.mistakes.map(it => (it.line_number, it.message))
 }
 
 test "nothing is dropped without a word" {
