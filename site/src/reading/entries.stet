@@ -2,7 +2,7 @@
 import ../rules/plan { Entry, Person, Plan, minutes_in_day }
 import ../rules/whereabouts { previous_entry }
 import ./mistakes { Mistakes }
-import ./phrases { Clauses, bare_key_of, clauses_of, is_verb }
+import ./phrases { Clauses, bare_key_of, clauses_of, is_verb, unpunctuated }
 import ./places { Places }
 import ./roster { Roster }
 import ./times { read_span }
@@ -30,7 +30,7 @@ pub fn read_entry(
   (sentence, activity) = rest.trim_prefix(":").cut(':')
   clauses = clauses_of(sentence)
   place = clauses.after("at") else clauses.after("to") else ""
-  if place.is_empty() {
+  if unpunctuated(place).is_empty() {
     mistakes.add("Say where, as in “Foxes at Lake” or “Foxes to Lake”.")
     return none
   }
@@ -59,7 +59,7 @@ pub fn read_entry(
 
 // Takes the verb off the end of "Foxes walk".
 fn who_and_how(clauses: Clauses) -> (Text, Text) {
-  transport = clauses.after("by").map(vehicle => "by {vehicle}") else ""
+  transport = clauses.after("by").map(vehicle => "by {unpunctuated(vehicle)}") else ""
   (who, last_word) = clauses.who.cut_last(' ')
   verb = last_word else ""
   if not is_verb(verb) { return (clauses.who, transport) }

@@ -1,7 +1,7 @@
 // Reads what children need: their care notes, and the adults who have to be with them.
 import ../rules/plan { CareNote, Cover, Entry, Scope }
 import ./mistakes { Mistakes }
-import ./phrases { bare_key_of }
+import ./phrases { bare_key_of, unpunctuated }
 import ./places { Places }
 import ./roster { Roster }
 import ./statements { Statement }
@@ -63,7 +63,7 @@ fn read_scope(
       if entries.any(it => not it.is_journey and it.to == place) { return :stays_at(place) }
       mistakes.add("No line stays at “{place}”, so this cover isn't used.", words: words)
     }
-    ("by", some(words)) => {
+    ("by", some(words)) if not unpunctuated(words).is_empty() => {
       vehicle = bare_key_of(words)
       if entries.any(it => it.is_journey and it.vehicle == vehicle) { return :journeys_by(vehicle) }
       mistakes.add("No journey is “by {words}”, so this cover isn't used.", words: words)

@@ -3,6 +3,7 @@
 import unicode
 
 const joining_words = ["at", "from", "to", "by", "with", "except", "and"]
+const stops = ascii_set(",. ")
 
 pub fn is_joining_word(word: Str) -> Bool { joining_words.has(word) }
 
@@ -16,7 +17,10 @@ pub fn tidy(text: Str) -> Text { unicode.words(text).map(word => Text(word)).joi
 pub fn key_of(name: Str) -> Text { unicode.name_key(tidy(name)).replace("’", "'") }
 
 // The same for a place or a transport, which may have "the" before it.
-pub fn bare_key_of(name: Str) -> Text { key_of(name).trim_prefix("the ") }
+pub fn bare_key_of(name: Str) -> Text { key_of(unpunctuated(name)).trim_prefix("the ") }
+
+// A comma or a full stop at the end of a place or a transport is no part of its name.
+pub fn unpunctuated(name: Str) -> Str { name.trim_end_chars(stops) }
 
 // Splits tidy text round the first use of a whole word.
 pub fn cut_word(text: Str, word: Str) -> (Text, Text?) {

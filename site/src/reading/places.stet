@@ -2,7 +2,7 @@
 // introduction, and keeps the spelling that it first had.
 import ../rules/plan { Entry, Limit, Ratio, TravelTime }
 import ./mistakes { Mistakes }
-import ./phrases { bare_key_of, cut_word }
+import ./phrases { bare_key_of, cut_word, unpunctuated }
 import ./times { read_duration }
 
 pub type Places {
@@ -16,13 +16,13 @@ pub type Places {
 pub fn Places.new() -> Places { Places {} }
 
 pub fn Places.named(edit self, name: Str) -> Text {
-  @spellings.get_or_insert(bare_key_of(name), name.trim_prefix("the "))
+  @spellings.get_or_insert(bare_key_of(name), unpunctuated(name).trim_prefix("the "))
 }
 
 pub fn Places.add_travel(edit self, route: Str, duration: Str, edit mistakes: Mistakes) {
   (from, after) = cut_word(route, "to")
   to = after else ""
-  if from.is_empty() or to.is_empty() {
+  if unpunctuated(from).is_empty() or unpunctuated(to).is_empty() {
     return mistakes.add("Name both places, as in “Travel Hostel to Lake: 15 min”.")
   }
 

@@ -259,6 +259,14 @@ test "commas and full stops after places and transports change nothing, in any k
     == plain.mistakes.map(it => (it.line_number, it.message))
 }
 
+test "punctuation stays inside a place's name, and is no place or transport by itself" {
+  expect with_heading("9-10 Owls at St. Ann's, York.").plan.entries[0].to == "St. Ann's, York"
+  for line in ["12-13 Owls at .", "Travel , to Zoo: 5", "Cover by .: Xan", "Ratio at .: 1:2"] {
+    flagged = mistakes_in("9-10 Owls at Zoo\n10-11 Owls to Park\n{line}").map(it => it.0)
+    expect (line, flagged) == (line, [6])
+  }
+}
+
 test "nothing is dropped without a word" {
   for line in [
     "Lunch", "9:00 Owls at Zoo", "10-9 Owls at Zoo", "9-10 Owls", "9-10 at Zoo", "9-10 Owls at",

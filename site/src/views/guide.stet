@@ -62,7 +62,7 @@ const topics = [
   Topic {
     title: "Stays",
     sample: "10:00-11:50 Rowers at River with Tom, Ravi: rowing\n- Life jackets stay on.\n10:10am-12pm Amara, Chloe at Museum with Ms Lee",
-    explanation: "Name groups, teams or children, and then the adults. What follows a colon, or a dash on the next line, is a note for the day sheets, and the first can show on the timeline, so put anything private in a Care line. Each line is a group of its own, even if two are at the same place.",
+    explanation: "Name groups, teams or children, and then the adults. What follows a colon, or a dash on the next line, is a note for the day sheets, and the first can show on the timeline, so put anything private in a Care line. Each line is a group of its own, even if two are at the same place. A comma or a full stop at the end of a place or a transport makes no difference, in any kind of line, but other words there make it a different one.",
   },
   Topic {
     title: "Nights",
