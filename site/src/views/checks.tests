@@ -124,3 +124,23 @@ test "a missing driver can be added, and their sheet then has their roles and th
   expect tab.texts(css(".roles, .step-duty strong"))
     == ["Driver, Lifeguard", "Hut to Lake by minibus", "Lake"]
 }
+
+test "an “except” after a place or a transport is flagged, and one after the names is read" {
+  set_time_limit(120s)
+  (travel, journey) = ("Travel Hut to Lake: 20 min", "from Hut to Lake")
+  tab = open_with("")
+  for words in ["by bus except Ann with Yan", "with all by bus except Wes", "except Ann with Yan"] {
+    tab.type("Itinerary", small_trip("{travel}\n9-10 Owls {journey} {words}"))
+    expect tab.texts(css(".checks h2, .checks li")) == [
+      "1 thing to fix",
+      "Check this line Line 5 An “except” goes straight after the names, as in “Foxes except Ben to Lake”.",
+    ]
+  }
+
+  tab.type(
+    "Itinerary",
+    small_trip("{travel}\n9-10 Owls except Ann {journey} by bus with all except Wes"),
+  )
+  expect tab.texts(css(".checks h2, .checks .plain > span"))
+    == ["1 thing to fix", "Nothing is planned for Ann."]
+}
