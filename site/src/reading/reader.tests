@@ -1,5 +1,5 @@
-import ../report/generated { Place, Trip, Vehicle }
-import ../report/trips { small_trip }
+import ../report/generated { Place, Trip, Vehicle, adult_names, child_names }
+import ../report/trips { small_trip, trip }
 
 // The lines start at number 4.
 fn with_heading(lines: Str) -> Reading {
@@ -328,6 +328,30 @@ test "a word that's added anywhere is either kept or flagged" {
     text = "{every_sort_of_line[..at]} zebra{every_sort_of_line[at..]}"
     reading = read_itinerary(text)
     expect not reading.mistakes.is_empty() or words_of(reading.plan).contains("zebra")
+  }
+}
+
+test "wherever “except” is put in a timed line, it leaves somebody out or is flagged" (
+  generated: Trip,
+) {
+  for booking in generated.with_at_most(2).bookings() {
+    line = "{booking.typed()} "
+    names = booking.children.map(it => Text(child_names[it])).first_items(1).list()
+      + booking.adults.map(it => Text(adult_names[it])).first_items(1).list()
+    for at, byte in line.bytes {
+      if byte != ' ' { continue }
+      for name in names {
+        for words in [" except {name}", ",except {name}", " (except {name})"] {
+          typed = "{line[..at]}{words}{line[at..]}"
+          reading = read_itinerary(trip(typed))
+          plan = reading.plan
+          is_listed = plan.everyone().any(
+            person => plan.name_of(person) == name and plan.entries.any(it => it.lists(person))
+          )
+          expect (typed, is_listed and reading.mistakes.is_empty()) == (typed, false)
+        }
+      }
+    }
   }
 }
 
