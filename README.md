@@ -146,7 +146,8 @@ These are only tested:
   journey starts, giving each day a sheet, and flagging unclear nights, unused travel times and
   cover, empty groups and empty days. Generated trips are typed out and read back, and the rest has
   examples.
-- That a comma or a full stop after a place or a transport changes nothing, on generated trips.
+- That a comma or a full stop after a place or a transport changes nothing, and that an "except"
+  anywhere among a timed line's names, places and transport is obeyed or flagged, on generated trips.
 - That an unsound plan gets no more problems than it should. Every kind is compared with a plain
   model, on generated trips that have place ratios, one-way travel times, cover, nights and several
   days. That includes there being only one "No cover" for each band and need.
@@ -189,6 +190,8 @@ These are only tested:
   next day, so "21:00-12:00" is a night that ends at noon.
 - Commas and full stops at the end of a place or a transport are dropped, in any kind of line. So
   "Main St." and "Main St" are one place, which is shown as "Main St".
+- A timed line is flagged if it has the lower-case word "except" in a place or a transport. Until it's
+  mended, the place or transport ends before that word, and nobody is left out.
 - Only typed travel times count. The page doesn't guess a route by way of another place.
 - A travel time is flagged if it names a place that no timed line is at, from or to, and so is a
   group with no children. Both can show while a trip is half typed.

@@ -2,7 +2,7 @@
 import ../rules/plan { Entry, Person, Plan, minutes_in_day }
 import ../rules/whereabouts { previous_entry }
 import ./mistakes { Mistakes }
-import ./phrases { Clauses, bare_key_of, clauses_of, is_verb, unpunctuated }
+import ./phrases { Clauses, bare_key_of, before_except, clauses_of, is_verb, unpunctuated }
 import ./places { Places }
 import ./roster { Roster }
 import ./times { read_span }
@@ -28,7 +28,7 @@ pub fn read_entry(
   }
 
   (sentence, activity) = rest.trim_prefix(":").cut(':')
-  clauses = clauses_of(sentence)
+  clauses = without_stray_except(clauses_of(sentence), edit mistakes)
   place = clauses.after("at") else clauses.after("to") else ""
   if unpunctuated(place).is_empty() {
     mistakes.add("Say where, as in “Foxes at Lake” or “Foxes to Lake”.")
@@ -55,6 +55,23 @@ pub fn read_entry(
     notes: if activity is some(note) and not note.is_blank() { [note.trim()] } else { [] },
     line_number: mistakes.line_number,
   }
+}
+
+// An "except" in a place or a transport leaves nobody out. The words before it are still read, so
+// that their ratio and cover hold.
+fn without_stray_except(take clauses: Clauses, edit mistakes: Mistakes) -> Clauses {
+  var is_stray = false
+  for opener in ["at", "from", "to", "by"] {
+    words = clauses.after(opener) else continue
+    clauses.parts[opener] = before_except(words) else continue
+    is_stray = true
+  }
+
+  if is_stray {
+    mistakes.add("An “except” goes straight after the names, as in “Foxes except Ben to Lake”.")
+  }
+
+  clauses
 }
 
 // Takes the verb off the end of "Foxes walk".

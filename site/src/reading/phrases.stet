@@ -29,6 +29,17 @@ pub fn cut_word(text: Str, word: Str) -> (Text, Text?) {
   (before.trim(), after.map(rest => Text(rest.trim())))
 }
 
+// What comes before an "except", even one that has a comma or a bracket against it.
+pub fn before_except(text: Str) -> Str? {
+  for (at, _) in unicode.char_indices(text) {
+    after = text[at..].strip_prefix("except") else continue
+    neighbors = [text[..at].chars.last() else ' ', after.chars.first() else ' ']
+    if not neighbors.any(unicode.is_word_char) { return text[..at].trim_suffix("(") }
+  }
+
+  none
+}
+
 // Splits "Ann, Bo and Cy" into its names.
 pub fn names_in(list: Str) -> List<Text> {
   commas = " {list.replace(",", " , ")} ".replace(" and ", ",").replace(" & ", ",")

@@ -13,3 +13,6 @@ test "clauses come in any order" {
 
 expect clauses_of("Owls at Cafe by the Lake with Ann").after("at") == "Cafe by the Lake"
 expect clauses_of("Owls to Theatre at Keswick").after("to") == "Theatre at Keswick"
+
+expect before_except("exceptional bus (except Ann)") == "exceptional bus "
+expect ["Except Hall", "unexcepted", "éexcept"].all(words => before_except(words) is none)

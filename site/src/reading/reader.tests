@@ -355,6 +355,15 @@ test "wherever “except” is put in a timed line, it leaves somebody out or is
   }
 }
 
+test "a line with a stray “except” is flagged once, and keeps its places and its transport" {
+  reading = with_travel(
+    "9-10 Owls from Zoo except Ann to Park, except Bo by bus (except Cy): all except one"
+  )
+  expect reading.mistakes.map(mistake => mistake.line_number) == [4]
+  expect reading.plan.entries.map(it => (it.from, it.to, it.vehicle, it.notes[0]))
+    == [("Zoo", "Park", "bus", "all except one")]
+}
+
 test "a day's heading doesn't swallow a list of names or a timed line" {
   expect mistakes_in("Group Bats: Di,\nSunday, Ed").map(mistake => mistake.0) == [5]
   expect mistakes_in("Monday 9:00-10:00 Owls at Zoo").map(mistake => mistake.0) == [4]

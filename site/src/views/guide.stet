@@ -57,7 +57,7 @@ const topics = [
   Topic {
     title: "Journeys",
     sample: "8:45-10:00 Everyone from School to River by coach with all\n10:00-10:10 Foxes except Ben walk to Museum with Ms Lee",
-    explanation: "Children need a line for every minute, travel too. Leave out “from”, and it's where they last were. Adults can move between lines by themselves, if there's time.",
+    explanation: "Children need a line for every minute, travel too. Leave out “from”, and it's where they last were. An “except” goes straight after the names, and is flagged after a place or a transport. Adults can move between lines by themselves, if there's time.",
   },
   Topic {
     title: "Stays",
