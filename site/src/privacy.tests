@@ -1,9 +1,13 @@
 // What the timeline and the sheets must never show.
 import test_tabs { BrowserTab, css, role }
 import ./pages { open_with }
-import ./report/trips { small_trip }
-
-with test_tabs
+import ./report/care_rows { care_at }
+import ./report/fixes { fixes_for }
+import ./report/generated { Absentees, Trip, some_children, typed_children }
+import ./report/problems { problems_in }
+import ./report/sheets { steps_of }
+import ./report/trips { braid_of, small_trip }
+import ./report/wording { name_children }
 
 // All that the timeline and the sheets say, on screen and on paper.
 fn shown(tab: BrowserTab) -> Text {
@@ -19,7 +23,7 @@ fn shown(tab: BrowserTab) -> Text {
   words
 }
 
-test "a team that's only in a Care line isn't shown, though its note is" {
+test "a team that's only in a Care line isn't shown, though its note is" with test_tabs {
   set_time_limit(120s)
   text = small_trip("""
     Team Epileptics: Cy
@@ -40,4 +44,41 @@ test "a team that's only in a Care line isn't shown, though its note is" {
 
   tab.type("Itinerary", "{text}\n9-10 Epileptics at Lake with Zed")
   expect tab.texts(css(".band .who")) == ["Ann and Bo", "Epileptics"]
+}
+
+// The words of each band, problem, fix and step.
+fn wording_of(text: Str, flagged: [Text]) -> List<Text> {
+  braid = braid_of(text, flagged: flagged)
+  plan = braid.plan
+  var words = braid.bands
+    .filter(band => not band.party.children.is_empty())
+    .map(band => name_children(plan, band.party.children))
+  for problem in problems_in(braid) {
+    words += [problem.label, problem.sentence]
+    if problem.fault is not :gap(_) { continue }
+    for fix in fixes_for(text, braid, problem) {
+      words += [fix.label, Text(fix.text.lines()[fix.line_number - 1])]
+    }
+  }
+
+  for adult in 0..plan.adults.size {
+    for step in steps_of(braid, adult) {
+      words += [step.title, step.detail] + care_at(plan, step).map(row => row.text(plan))
+    }
+  }
+
+  words
+}
+
+test "a team that no timed line names reads just as its children's names would" (
+  generated: Trip,
+  absent: Absentees,
+  bits: u8,
+) {
+  short = generated.with_at_most(4)
+  (text, flagged) = (short.typed(absent: absent), short.unused_lines())
+  names = typed_children(some_children(bits))
+  teams = "Team Secret: {names}\nTeam Hidden: Secret"
+  expect wording_of("{text}Care Secret: pills\nCover for Hidden: Xan\n{teams}", flagged)
+    == wording_of("{text}Care {names}: pills\nCover for {names}: Xan", flagged)
 }

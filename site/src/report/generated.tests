@@ -134,7 +134,7 @@ pub fn some_children(bits: u8) -> List<Int> {
   members(if bits % 64 == 0 { 63 } else { bits }, 6)
 }
 
-fn typed_children(children: [Int]) -> Text {
+pub fn typed_children(children: [Int]) -> Text {
   children.map(child => Text(child_names[child])).join(", ")
 }
 
@@ -262,7 +262,9 @@ fn Trip.typed_cover(self, line: CoverLine) -> Text {
 
 pub fn Booking.typed(self) -> Text {
   times = [@start, @end].map(it => "{it / 60 % 24}:{(it % 60).zero_pad(2)}").join("-")
-  children = typed_children(@children)
+  has_divers = @children.has(1) and @children.has(3) and @children.size < 6
+  others = @children.filter(child => not has_divers or child is not 1 | 3)
+  children = "{typed_children(others)}{if has_divers { ", Divers" } else { "" }}".trim_prefix(", ")
   adults = @adults.map(adult => Text(adult_names[adult])).join(", ")
   transport = @vehicle.map(vehicle => " by {vehicle.name}") else ""
   place = if @is_journey { "from {@from.name} to {@to.name}{transport}" } else { "at {@to.name}" }
