@@ -59,6 +59,9 @@ Cover by bus: Tom
   list, and cover for a place where no line stays or a transport that no journey uses.
 - A care note is one line. Dash lines that follow a Care line may be private, so each is flagged, and
   is on no sheet and no timeline. Blank lines and comments between them make no difference.
+- A team's name may be private too. It's used for its children only if some timed line names that team
+  itself. Otherwise bands, problems, sheets and fixes are worded as if there were no such team, though
+  its care notes and cover still hold.
 - An itinerary without these lines has the same problems, bands and hand-overs as it always had.
 
 ## Absences
@@ -157,6 +160,8 @@ These are only tested:
   the model, on generated trips with absences. The counts, Follow and the sheets' "Absent" line have
   examples, and no fix names anybody absent on generated trips.
 - That dash lines after a Care line are flagged, and are on no sheet and no timeline.
+- That a team which no timed line names changes no word of a band, problem, step or gap's fix, on
+  generated trips.
 - The wording and order of care rows, against the model, and that the timeline has none.
 - The wording and order of problems and steps, and that a sheet has each warning only once. The
   model checks the children and adults whom a hand-over names, whether it's marked unsafe, and the
@@ -204,6 +209,8 @@ These are only tested:
   only begun, for the teacher to finish, so it may lack adults and cover itself.
 - A dash line follows a Care line only if there's nothing between them but other dash lines, blank
   lines and comments. After any other line, it's a note on the timed line above, and isn't private.
+- A timed line names a team wherever it lists people, even after "except", and even if they're all
+  absent. A line whose times or place can't be read names none.
 - A care row names its children one by one, in the order of the groups.
 - An adult has a child only while they count toward that child's band. So one who misses a line
   doesn't get its care notes. A hand-over at midnight repeats them on a sheet that may have no box.

@@ -37,8 +37,8 @@ pub fn read_entry(
 
   (who, transport) = who_and_how(clauses)
   if who.is_empty() { mistakes.add("Say who, as in “Foxes at {place}”.") }
-  people = roster.pick(who, :children, edit mistakes)
-    + roster.pick(clauses.after("with") else "", :adults, edit mistakes)
+  company = clauses.after("with") else ""
+  people = roster.pick(who, :children, edit mistakes) + roster.pick(company, :adults, edit mistakes)
 
   is_journey = clauses.after("at") is none
   origin = if is_journey { clauses.after("from") else "" } else { place }
@@ -47,6 +47,7 @@ pub fn read_entry(
     end: day * minutes_in_day + span.end,
     children: Set.of(people.filter_map(person => person.as_child())),
     adults: Set.of(people.filter_map(person => person.as_adult())),
+    teams: Set.of(roster.teams_in(who) + roster.teams_in(company)),
     from: places.named(origin),
     to: places.named(place),
     is_journey,

@@ -29,6 +29,7 @@ pub fn read_itinerary(text: Str) -> Reading {
   places.check_routes(entries, edit mistakes)
   covers = read_covers(statements, roster, entries, edit places, edit mistakes)
   absent = read_absent(statements, roster, edit mistakes)
+  named_teams = Set.of(entries.flat_map(entry => entry.teams.keys()))
 
   plan = Plan {
     title: read_title(statements, edit mistakes),
@@ -36,7 +37,7 @@ pub fn read_itinerary(text: Str) -> Reading {
     children: roster.children,
     adults: roster.adults,
     groups: roster.groups,
-    teams: roster.teams,
+    teams: roster.teams.filter(team => named_teams.has(team.name)),
     ratio: places.usual_ratio else default_ratio,
     place_ratios: places.ratios,
     travel_times: places.travel_times,

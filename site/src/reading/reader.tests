@@ -138,10 +138,27 @@ test "any name that's accepted can be used anywhere in a line" {
 }
 
 test "a team's exceptions can go on in the next line" {
-  reading =
-    with_heading("Team Reds: Everyone except Ann,\n  Bo\nTeam Blues: Owls,\nAnn except Bo,\nCy")
+  reading = with_heading(
+    "Team Reds: Everyone except Ann,\n  Bo\nTeam Blues: Owls,\nAnn except Bo,\nCy\n9-10 Reds, Blues at Zoo"
+  )
   expect reading.mistakes == []
   expect reading.plan.teams.map(team => team.children) == [[2], [0]]
+}
+
+test "a team is in the plan just when a timed line names it among its people" {
+  for (line, teams) in [
+    ("9-10 the REDS walk from Zoo to Park", "Reds"),
+    ("9-10 Owls except Team Reds at Zoo", "Reds"),
+    ("9-10 Xan at Zoo with Bo and Reds", "Reds"),
+    ("9-10 Blues at Zoo", "Blues"),
+    ("9-10 Ann at Reds: Reds\n- Reds", ""),
+    ("# 9-10 Reds at Zoo", ""),
+    ("Monday 9-10 Reds at Zoo", ""),
+    ("10-9 Reds at Zoo", ""),
+  ] {
+    plan = with_heading("Team Reds: Ann\nTeam Blues: Reds, Bo\n{line}").plan
+    expect (line, plan.teams.map(team => team.name).join(", ")) == (line, Text(teams))
+  }
 }
 
 test "a day that's skipped or repeated is a mistake, since a night would otherwise hide it" {

@@ -135,6 +135,15 @@ pub fn Roster.pick_only(self, phrase: Str, crowd: Crowd, edit mistakes: Mistakes
   Set.of(picked)
 }
 
+// The teams that such a phrase names, on either side of its "except".
+pub fn Roster.teams_in(self, phrase: Str) -> List<Text> {
+  (wanted, unwanted) = cut_word(phrase, "except")
+  (names_in(wanted) + names_in(unwanted else "")).filter_map(name => {
+    some(:team(team)) = @meaning_of(key_of(name)) else return none
+    @teams[team].name
+  })
+}
+
 // The roles and adults in a list such as "Lifeguard, Tom".
 pub fn Roster.needs_in(self, list: Str, edit mistakes: Mistakes) -> Set<Need> {
   flagged = mistakes.found.size

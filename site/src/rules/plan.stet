@@ -53,6 +53,8 @@ pub data Entry {
   end: TripTime,
   children: Set<Int>,
   adults: Set<Int>,
+  // The teams that it names itself, even after an "except".
+  teams: Set<Text> = Set(),
   from: Text,
   to: Text,
   is_journey: Bool = false,
@@ -100,6 +102,7 @@ pub data Plan {
   children: List<Child> = [],
   adults: List<Text> = [],
   // Every child is in just one group. A team is picked from the groups, and teams may overlap.
+  // Only the teams that a timed line names are here, since any other's name may be private.
   groups: List<Group> = [],
   teams: List<Group> = [],
   ratio: Ratio = :one_to(8),

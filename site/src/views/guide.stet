@@ -12,7 +12,7 @@ const topics = [
   Topic {
     title: "Teams that cut across groups",
     sample: "Team Rowers: Owls, Ben",
-    explanation: "A team is only a short way to name some children.",
+    explanation: "A team is a short way to name some children. Once any timed line names it, even after “except”, its name can be anywhere on the timeline and the sheets. One that's only in Care, Cover or other Team lines is never shown there.",
   },
   Topic {
     title: "Who isn't coming",
