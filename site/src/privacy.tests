@@ -82,3 +82,24 @@ test "a team that no timed line names reads just as its children's names would" 
   expect wording_of("{text}Care Secret: pills\nCover for Hidden: Xan\n{teams}", flagged)
     == wording_of("{text}Care {names}: pills\nCover for {names}: Xan", flagged)
 }
+
+test "a dash line that isn't straight under a timed line is flagged, and shown nowhere"
+    with test_tabs {
+  set_time_limit(120s)
+  stay = "9-10 Owls at Hut with Yan"
+  tab = open_with("")
+  cases: List<(Text, List<Text>)> = [
+    ("Absent: Bo", ["1 thing to fix", "Line 6"]),
+    ("# Care Ann: epilepsy", ["1 thing to fix", "Line 6"]),
+    ("Care Ann epilepsy", ["2 things to fix", "Line 5", "Line 6"]),
+  ]
+  for (between, checks) in cases {
+    tab.type("Itinerary", small_trip("{stay}\n{between}\n- chickenpox"))
+    expect tab.texts(css(".checks h2, .checks small")) == checks
+    expect not shown(tab).contains("chickenpox")
+  }
+
+  tab.type("Itinerary", small_trip("{stay}\n\n- chickenpox"))
+  expect tab.texts(css(".checks h2, .band i")) == ["All accounted for", "chickenpox"]
+  expect shown(tab).count("chickenpox") == 4
+}
