@@ -1,6 +1,7 @@
 // What the timeline and the sheets must never show.
 import test_tabs { BrowserTab, css, role }
 import ./pages { open_with }
+import ./reading/reader { read_itinerary }
 import ./report/care_rows { care_at }
 import ./report/fixes { fixes_for }
 import ./report/generated { Absentees, Trip, some_children, typed_children }
@@ -8,6 +9,7 @@ import ./report/problems { problems_in }
 import ./report/sheets { steps_of }
 import ./report/trips { braid_of, small_trip }
 import ./report/wording { name_children }
+import ./rules/braid { Braid }
 
 // All that the timeline and the sheets say, on screen and on paper.
 fn shown(tab: BrowserTab) -> Text {
@@ -102,4 +104,53 @@ test "a dash line that isn't straight under a timed line is flagged, and shown n
   tab.type("Itinerary", small_trip("{stay}\n\n- chickenpox"))
   expect tab.texts(css(".checks h2, .band i")) == ["All accounted for", "chickenpox"]
   expect shown(tab).count("chickenpox") == 4
+}
+
+table Sort | line: Str {
+  dash     | "- note"
+  timed    | "9-10 Owls at Hut with Yan"
+  blank    | " "
+  comment  | " # 9-10 Owls at Hut with Yan"
+  later    | "11-12 Owls at Lake with Yan"
+  care     | "Care Ann: epilepsy"
+  mistyped | "Care Ann epilepsy"
+  absent   | "Absent: Bo"
+  team     | "Team Reds: Ann,"
+  travel   | "Travel Hut to Lake: 5"
+  day      | "Day"
+}
+
+type Sorts = List<Sort> where it.size <= 12
+
+fn notes_in(text: Str) -> List<(Int, Text)> {
+  read_itinerary(text).plan.entries.flat_map(it => it.notes.map(note => (it.line_number, note)))
+}
+
+test "a dash line is a note just when it's under a timed line, and no fix changes that" (
+  sorts: Sorts,
+) {
+  var text = "", notes = List<(Int, Text)>(), strays = List<Int>()
+  for index, sort in sorts {
+    text.add(if sort is :dash { "{sort.line} {index}\n" } else { "{sort.line}\n" })
+    if sort is not :dash { continue }
+    above = sorts[..index].find_last_where(it => it is not :dash | :blank)
+    if above is some(at) and sorts[at] is :timed | :later {
+      notes.push((at + 4, "note {index}"))
+    } else {
+      strays.push(index + 4)
+    }
+  }
+
+  typed = small_trip(text)
+  reading = read_itinerary(typed)
+  expect notes_in(typed).sorted() == notes.sorted()
+  expect reading.mistakes.map(it => it.line_number).filter(it => sorts.get(it - 4) is some(:dash))
+    == strays
+
+  braid = Braid(reading.plan)
+  for problem in problems_in(braid).first_items(3) {
+    for fix in fixes_for(typed, braid, problem) {
+      expect notes_in(fix.text).map(note => note.1) == notes_in(typed).map(note => note.1)
+    }
+  }
 }
