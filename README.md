@@ -32,7 +32,7 @@ It's written in Stet, whose pages are experimental. It has been tried only in Ch
 
 ## Care, roles and cover
 
-These three kinds of line can go anywhere.
+These three kinds of line can go anywhere, except between a timed line and its dash lines.
 
 ```
 Care Amara, Ben: no nuts
@@ -57,8 +57,9 @@ Cover by bus: Tom
   Fix… offers a free adult who would meet it, and no fix of any problem loses a child any cover.
 - An unknown name is flagged, as are an adult where children belong or the reverse, an empty note or
   list, and cover for a place where no line stays or a transport that no journey uses.
-- A care note is one line. Dash lines that follow a Care line may be private, so each is flagged, and
-  is on no sheet and no timeline. Blank lines and comments between them make no difference.
+- A care note is one line. **A dash line is a note only if it follows a timed line,** with nothing
+  between them but dash lines and blank lines. Even a comment ends the notes. Any other dash line may
+  be private, so it's flagged, and is on no sheet and no timeline.
 - A team's name may be private too. It's used for its children only if some timed line names that team
   itself. Otherwise bands, problems, sheets and fixes are worded as if there were no such team, though
   its care notes and cover still hold.
@@ -66,9 +67,9 @@ Cover by bus: Tom
 
 ## Absences
 
-`Absent: Ben, Tom` lists children and adults who aren't coming at all. It can go anywhere, a second
-line adds to it, and a list that ends in a comma goes on in the next line. Naming somebody twice is
-harmless.
+`Absent: Ben, Tom` lists children and adults who aren't coming at all. It can go wherever a Care line
+can, a second line adds to it, and a list that ends in a comma goes on in the next line. Naming
+somebody twice is harmless.
 
 - Nobody absent is in any band, head count or hand-over, or counts toward a ratio.
 - Other lines may still name absent people, and are read without them. No line is flagged just
@@ -82,7 +83,6 @@ harmless.
 - Every sheet says "Absent: Ben, Tom" under its heading, with each name once, in written order.
 - An unknown name is flagged, as are an empty list, a group, team or role in the list, and any words
   between "Absent" and its colon. The list's good names still count, unless there are such words.
-- An itinerary with no Absent line reads as it did before, apart from dash lines after a Care line.
 
 ## The rules that it keeps
 
@@ -159,7 +159,8 @@ These are only tested:
   groups, teams and roles. Problems, bands, hand-overs and Care boxes are compared with
   the model, on generated trips with absences. The counts, Follow and the sheets' "Absent" line have
   examples, and no fix names anybody absent on generated trips.
-- That dash lines after a Care line are flagged, and are on no sheet and no timeline.
+- That a dash line under no timed line is flagged and is nobody's note, even after a fix, on generated
+  runs of lines. That it's then on no sheet and no timeline has examples.
 - That a team which no timed line names changes no word of a band, problem, step or gap's fix, on
   generated trips.
 - The wording and order of care rows, against the model, and that the timeline has none.
@@ -207,8 +208,6 @@ These are only tested:
   that may not be one person, such as "Ann; Bo" or "2 parents". Any other comma starts a new name.
 - A change to a line is offered as a fix only if nobody is worse off at any minute. A new line is
   only begun, for the teacher to finish, so it may lack adults and cover itself.
-- A dash line follows a Care line only if there's nothing between them but other dash lines, blank
-  lines and comments. After any other line, it's a note on the timed line above, and isn't private.
 - A timed line names a team wherever it lists people, even after "except", and even if they're all
   absent. A line whose times or place can't be read names none.
 - A care row names its children one by one, in the order of the groups.

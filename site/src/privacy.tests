@@ -11,18 +11,18 @@ import ./report/trips { braid_of, small_trip }
 import ./report/wording { name_children }
 import ./rules/braid { Braid }
 
-// All that the timeline and the sheets say, on screen and on paper.
-fn shown(tab: BrowserTab) -> Text {
-  var words = ""
+// How many of the four have a word: the sheets and the timeline, each on screen and on paper.
+fn views_with(tab: BrowserTab, word: Str) -> Int {
+  var views = List<Text>()
   for name in ["Day sheets", "Timeline"] {
     tab.click(name)
-    words.add(tab.texts(css(".open-tab")).join(" "))
+    views.push(tab.texts(css(".open-tab")).join(" "))
     tab.set_printing(true)
-    words.add(tab.screen())
+    views.push(tab.screen())
     tab.set_printing(false)
   }
 
-  words
+  views.count(shown => shown.contains(word))
 }
 
 test "a team that's only in a Care line isn't shown, though its note is" with test_tabs {
@@ -34,12 +34,12 @@ test "a team that's only in a Care line isn't shown, though its note is" with te
     """)
   tab = open_with("{text}\n9-10 Cy at Lake with Zed")
   expect tab.texts(css(".band .who")) == ["Ann and Bo", "Cy"]
-  expect not shown(tab).contains("Epileptics")
+  expect views_with(tab, "Epileptics") == 0
   tab.click("Day sheets")
   expect tab.texts(css(".sheet[aria-label^=Zed] .care-box .care")) == ["Cy: tablets at noon"]
 
   tab.type("Itinerary", text)
-  expect not shown(tab).contains("Epileptics")
+  expect views_with(tab, "Epileptics") == 0
   tab.click("Fix: Nothing is planned for Cy.")
   expect tab.texts(role(:menuitem)) == ["Add Cy on line 6"]
   tab.press("escape")
@@ -98,12 +98,12 @@ test "a dash line that isn't straight under a timed line is flagged, and shown n
   for (between, checks) in cases {
     tab.type("Itinerary", small_trip("{stay}\n{between}\n- chickenpox"))
     expect tab.texts(css(".checks h2, .checks small")) == checks
-    expect not shown(tab).contains("chickenpox")
+    expect views_with(tab, "chickenpox") == 0
   }
 
   tab.type("Itinerary", small_trip("{stay}\n\n- chickenpox"))
   expect tab.texts(css(".checks h2, .band i")) == ["All accounted for", "chickenpox"]
-  expect shown(tab).count("chickenpox") == 4
+  expect views_with(tab, "chickenpox") == 4
 }
 
 table Sort | line: Str {

@@ -1,4 +1,4 @@
-import ../report/trips { small_trip }
+import ../report/trips { expect_same_lines, small_trip }
 import ../rules/plan { Need }
 import ./reader { Reading, read_itinerary }
 
@@ -58,10 +58,12 @@ test "a dash line is kept private even if its Care line has a slip" {
   expect reading.plan.entries[0].notes == []
 }
 
-test "a dash line that follows any other line is a note on the timed line above" {
-  for line in ["10-11 Owls at Lake", "Role Cook: Yan", "Cover: Yan", "Ratio: 1:4"] {
+test "after a Care line, it takes a timed line to make a dash line a note again" {
+  timed = reading_of("Care Ann: epilepsy\n10-11 Owls at Lake\n- hats")
+  expect timed.mistakes == [] and timed.plan.entries.last()?.notes == ["hats"]
+  for line in ["Role Cook: Yan", "Cover: Yan", "Ratio: 1:4"] {
     reading = reading_of("Care Ann: epilepsy\n{line}\n- hats")
-    expect reading.mistakes == [] and reading.plan.entries.last()?.notes == ["hats"]
+    expect reading.mistakes.map(it => it.line_number) == [7] and reading.plan.entries[0].notes == []
   }
 }
 
@@ -142,15 +144,14 @@ test "a place that's only traveled to has no cover, and nor has a transport that
 
 const example: Str = embed "../example.txt"
 
-test "the new lines can go anywhere, and change nothing else that's read" {
+test "the new lines can go anywhere but above a dash, and change nothing else that's read" {
   lines = example.lines()
   usual = read_itinerary(example).plan
   added = "Cover at the LAKE: Cook\nCare Sailors: hats\nRole Cook: Sam"
   for at in 0..=lines.size {
     reading = read_itinerary("{lines[..at].join("\n")}\n{added}\n{lines[at..].join("\n")}")
     plan = reading.plan
-    expect reading.mistakes == [] and plan.covers.size == usual.covers.size + 1
-    expect plan.entries.map(it => Entry { ..it, line_number: 0 })
-      == usual.entries.map(it => Entry { ..it, line_number: 0 })
+    expect plan.covers.size == usual.covers.size + 1
+    expect_same_lines(reading, usual, lines.get(at) else "")
   }
 }

@@ -131,10 +131,9 @@ fn read_days(
   edit mistakes: Mistakes,
 ) -> (List<Text>, List<Entry>) {
   var days = List<Text>(), entries = List<Entry>(), takes_notes = false
-  var heading_lines = Map<Int, Int>(), follows_care = false
+  var heading_lines = Map<Int, Int>()
   for statement in statements {
     mistakes.line_number = statement.line_number
-    if statement.kind is not :note { follows_care = statement.kind is :care(_) }
     match statement.kind {
       :day if days.size == most_days => {
         mistakes.add("A trip can last up to {most_days} days, so the rest is left out.")
@@ -147,7 +146,6 @@ fn read_days(
 
         heading_lines[days.size] = statement.line_number
         days.push(statement.body)
-        takes_notes = false
       }
       :timed if entries.size == most_entries => {
         mistakes.add("A trip can have up to {most_entries} timed lines, so the rest is left out.")
@@ -159,11 +157,11 @@ fn read_days(
         takes_notes = entry is not none
         if entry is some(found) { entries.push(found) }
       }
-      :note if follows_care => mistakes.add(
-        "This follows a Care line, so it may be private, and isn't shown. Add it to that line, or move it under its timed line."
-      )
       :note if takes_notes => entries[entries.size - 1].notes.push(statement.body)
       :note => mistakes.add("A note goes under the timed line that it's about.")
+      :stray_note => mistakes.add(
+        "This isn't straight under a timed line, so it may be private, and isn't shown. Move it under its timed line, or put it in a Care line."
+      )
       :qualified(keyword, words) =>
         mistakes.add("Nothing can go between “{keyword}” and its colon.", words: words)
       :unknown => mistakes.add(

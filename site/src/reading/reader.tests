@@ -1,5 +1,5 @@
 import ../report/generated { Place, Trip, Vehicle, adult_names, child_names }
-import ../report/trips { small_trip, trip }
+import ../report/trips { expect_same_lines, small_trip, trip }
 
 // The lines start at number 4.
 fn with_heading(lines: Str) -> Reading {
@@ -486,15 +486,13 @@ test "the example reads without mistakes" {
   expect (reading.plan.children.size, reading.plan.adults.size) == (23, 5)
 }
 
-test "an Absent line reads the same anywhere in the example" {
+test "an Absent line reads the same anywhere in the example, but cuts off a dash below it" {
   lines = example.lines()
   usual = read_itinerary("{example}\nAbsent: Ben, Tom").plan
   expect (usual.children.size, usual.adults.size) == (22, 4)
   for at in 0..=lines.size {
     reading = read_itinerary("{lines[..at].join("\n")}\nAbsent: Ben, Tom\n{lines[at..].join("\n")}")
-    expect reading.mistakes == []
-    expect reading.plan.entries.map(it => Entry { ..it, line_number: 0 })
-      == usual.entries.map(it => Entry { ..it, line_number: 0 })
+    expect_same_lines(reading, usual, lines.get(at) else "")
   }
 }
 

@@ -14,7 +14,10 @@ pub type Kind =
   | travel(route: Text)
   | day
   | timed
+  // A dash line with only dash lines and blank lines between it and a timed line.
   | note
+  // Any other dash line, which may be private.
+  | stray_note
   // A heading such as "Trip ratio" or "Staff away", whose extra words may change all that it means.
   | qualified(keyword: Text, words: Text)
   | unknown
@@ -25,12 +28,17 @@ pub data Statement { line_number: Int, kind: Kind, body: Text }
 const weekdays = ["monday", "tuesday", "wednesday", "thursday", "friday", "saturday", "sunday"]
 
 pub fn statements_in(text: Str) -> List<Statement> {
-  var statements = List<Statement>()
+  var statements = List<Statement>(), is_under_timed = false
   for index, raw in text.lines() {
     line = tidy(raw)
-    if line.is_empty() or line.starts_with("#") { continue }
+    if line.is_empty() { continue }
+    if line.starts_with("#") {
+      is_under_timed = false
+      continue
+    }
 
-    (kind, body) = classify(line)
+    (kind, body) = classify(line, is_under_timed)
+    is_under_timed = kind is :timed | :note
     var statement = Statement { line_number: index + 1, kind, body }
     if kind is :unknown and edit statements.last() is some(last) and runs_on(last) {
       // These are read whole, since an "except" covers all of the names after it, and a Cover
@@ -55,9 +63,11 @@ pub fn runs_on(statement: Statement) -> Bool {
     and statement.body.ends_with(",")
 }
 
-fn classify(line: Str) -> (Kind, Text) {
+fn classify(line: Str, is_under_timed: Bool) -> (Kind, Text) {
   if line.get(0)?.is_digit() == true { return (:timed, line) }
-  if line.strip_prefix("-") is some(note) { return (:note, note.trim()) }
+  if line.strip_prefix("-") is some(note) {
+    return (if is_under_timed { :note } else { :stray_note }, note.trim())
+  }
 
   (heading, after_colon) = line.cut(':')
   (first_word, other_words) = heading.trim().cut(' ')

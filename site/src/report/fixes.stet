@@ -213,7 +213,7 @@ fn fill_gap(text: Str, plan: Plan, gap: Band) -> Fix? {
 }
 
 // The number that a new timed line should have: above the day's first later line, or else below its
-// last line and that line's notes.
+// last line and any dash lines after that, so that it takes none of them for its notes.
 fn place_in_day(text: Str, plan: Plan, start: Minute) -> Int? {
   of_day = plan.entries.filter(entry => day_of(entry.start) == day_of(start))
   if of_day.first_where(entry => entry.start > start) is some(later) { return later.line_number }
@@ -222,7 +222,7 @@ fn place_in_day(text: Str, plan: Plan, start: Minute) -> Int? {
   last_note = statements_in(text)
     .filter(it => it.line_number > last)
     .split_where(it => it.kind is :timed | :day)[0]
-    .last_where(it => it.kind is :note)?.line_number
+    .last_where(it => it.kind is :note | :stray_note)?.line_number
   (last_note else last) + 1
 }
 

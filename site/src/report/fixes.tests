@@ -70,10 +70,9 @@ test "a gap's line goes in its own day, and doesn't take another line's notes" {
 }
 
 test "a gap's line doesn't take the dash lines that come after a Care line or a Role line" {
-  cases: List<(Text, List<Text>)> = [("Care Bo: pills", ["- Teeth"]), ("Role Cook: Xan", [])]
-  for (line, flagged) in cases {
+  for line in ["Care Bo: pills", "Role Cook: Xan"] {
     text = trip("20-21 All at Zoo with all\n{line}\n- Teeth\nTuesday\n8-9 All at Zoo with all")
-    braid = braid_of(text, flagged: flagged)
+    braid = braid_of(text, flagged: ["- Teeth"])
     [fix] = fixes_for(text, braid, problems_in(braid)[0]) else panic("a gap has one fix")
     expect lines_of(fix.text)[9..12] == ["- Teeth", "21:00-08:00 Everyone at Zoo", "Tuesday"]
   }

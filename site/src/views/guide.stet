@@ -17,12 +17,12 @@ const topics = [
   Topic {
     title: "Who isn't coming",
     sample: "Absent: Ben, Ravi",
-    explanation: "Name each child or adult who isn't coming at all, but not a group, a team or a role. The line can go anywhere, and a second adds to it. Leave the other lines as they are: they're read without these people, and a timed line that loses everybody isn't drawn or checked. Every sheet says who is absent, and an absent adult gets none. A role is still needed if its adults are absent. So is an absent adult whom a Cover line names, and that's flagged until you change the line. An absent child needs no cover.",
+    explanation: "Name each child or adult who isn't coming at all, but not a group, a team or a role. The line can go anywhere but above a dash line, and a second adds to it. Leave the other lines as they are: they're read without these people, and a timed line that loses everybody isn't drawn or checked. Every sheet says who is absent, and an absent adult gets none. A role is still needed if its adults are absent. So is an absent adult whom a Cover line names, and that's flagged until you change the line. An absent child needs no cover.",
   },
   Topic {
     title: "Care notes",
     sample: "Care Chloe: inhaler in the red bag\nCare Amara, Ben: no nuts",
-    explanation: "Name the children as in a Team line, and keep the note on that one line. Dash lines that follow it may be private, so they're flagged and not shown. A child may have several. Whoever has the child gets them in a Care box on that day's sheet, and again at each hand-over. Nobody else does, and they're never on the timeline. Care, Role and Cover lines can go anywhere.",
+    explanation: "Name the children as in a Team line, and keep the note on that one line. Dash lines that follow it may be private, so they're flagged and not shown. A child may have several. Whoever has the child gets them in a Care box on that day's sheet, and again at each hand-over. Nobody else does, and they're never on the timeline. Care, Role and Cover lines can go anywhere but above a dash line.",
   },
   Topic {
     title: "Roles",
@@ -62,11 +62,11 @@ const topics = [
   Topic {
     title: "Stays",
     sample: "10:00-11:50 Rowers at River with Tom, Ravi: rowing\n- Life jackets stay on.\n10:10am-12pm Amara, Chloe at Museum with Ms Lee",
-    explanation: "Name groups, teams or children, and then the adults. What follows a colon, or a dash on the next line, is a note for the day sheets, and the first can show on the timeline, so put anything private in a Care line. Each line is a group of its own, even if two are at the same place. A comma or a full stop at the end of a place or a transport makes no difference, in any kind of line, but other words there make it a different one.",
+    explanation: "Name groups, teams or children, and then the adults. What follows a colon, or a dash on the next line, is a note for the day sheets, and the first can show on the timeline, so put anything private in a Care line. Only blank lines and other dashes may come between a timed line and its dash. After anything else, even a “#” line, a dash is flagged and not shown. Each line is a group of its own, even if two are at the same place. A comma or a full stop at the end of a place or a transport makes no difference, in any kind of line, but other words there make it a different one.",
   },
   Topic {
     title: "Nights",
-    sample: "18:00-08:00 Everyone at Home\n# A line like this one is ignored.",
+    sample: "18:00-08:00 Everyone at Home\n# A line like this one is only a comment.",
     explanation: "A line that starts at 15:00 or later can end the next morning. If its end could be the same evening, as in 18:00-7:30, write 07:30 or 7:30am for a night, and 19:30 or 7:30pm for the evening. A line that starts after midnight goes under the next day.",
   },
 ]
