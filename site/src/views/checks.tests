@@ -144,3 +144,24 @@ test "an “except” after a place or a transport is flagged, and one after the
   expect tab.texts(css(".checks h2, .checks .plain > span"))
     == ["1 thing to fix", "Nothing is planned for Ann."]
 }
+
+test "a name that may be many people is flagged, and a head count is still counted" {
+  set_time_limit(120s)
+  stay = "9-10 Everyone at Hut with Yan"
+  tab = open_with("")
+  for line in [
+    "Group Bats: Di\tEd\tFlo",
+    "Group Bats: twelve boys, ten girls",
+    "Group Bats: about 30 kids",
+    "Adults: two parents",
+  ] {
+    tab.type("Itinerary", small_trip("{stay}\n{line}"))
+    expect (line, Set.of(tab.texts(css(".checks small"))).keys()) == (line, ["Line 5"])
+  }
+
+  tab.type("Itinerary", small_trip("{stay}\nGroup Bats:\tDi,\tEd Boys"))
+  expect tab.texts(css(".checks h2, .totals")) == ["All accounted for", "5 children, 3 adults, 1:8"]
+  tab.type("Itinerary", small_trip("{stay}\nGroup Bats: 12 boys, 10 girls"))
+  expect tab.texts(css(".checks h2, .checks .plain > span"))
+    == ["1 thing to fix", "25 children at Hut with only Yan. That needs 4 adults."]
+}
