@@ -1,3 +1,5 @@
+import ./reader { read_itinerary }
+
 fn sample(edit mistakes: Mistakes) -> Roster {
   var roster = Roster()
   roster.add_adults("Xan and Ms Yas", edit mistakes)
@@ -58,6 +60,53 @@ test "however a list is punctuated, it's counted rightly or flagged" {
         expect children.children.size == count + 1 or not of_children.found.is_empty()
       }
     }
+  }
+}
+
+// `heads` is 0 if the words don't say how many people they are.
+table Mention  | words: Str           | heads: Int {
+  name         | "Ann"                | 1
+  surname      | "Ed Boys"            | 1
+  longer_word  | "Flo of the cowboys" | 1
+  earlier_word | "girls coach Gus"    | 1
+  count        | "12 boys"            | 12
+  tabbed_count | "4\tgirls"           | 4
+  tabbed_name  | "Hal \t Lee"         | 0
+  boys         | "twelve boys"        | 0
+  girls        | "ten girls."         | 0
+  kids         | "about 30 kids"      | 0
+  parents      | "two\u{a0}parents"   | 0
+  helpers      | "helpers"            | 0
+  adults       | "some adults"        | 0
+}
+
+table Separator | text: Str {
+  comma         | ", "
+  tab           | "\t"
+  tabbed_comma  | "\t,\t"
+  tabbed_and    | "\tand\t"
+  next_line     | ",\t\n\t"
+}
+
+test "a typed list is counted exactly, or is flagged because it can't be" (
+  first: Mention,
+  others: List<(Separator, Mention)>,
+  is_adults: Bool,
+) {
+  var list = Text(first.words), listed: List<Mention> = [first], is_clear = true
+  for (separator, mention) in others.first_items(3) {
+    // A name can't be used twice, and a line that begins with a number is a timed one.
+    if listed.has(mention) or (separator is :next_line and mention.heads > 1) { continue }
+    list.add("{separator.text}{mention.words}")
+    listed.push(mention)
+    if separator is :tab { is_clear = false }
+  }
+
+  if listed.any(it => it.heads == 0 or (is_adults and it.heads > 1)) { is_clear = false }
+  reading = read_itinerary("{if is_adults { "Adults" } else { "Group\tBig kids" }}\t:\t{list}\t")
+  expect (list, reading.mistakes.is_empty()) == (list, is_clear)
+  if is_clear {
+    expect reading.plan.everyone().size == listed.sum(it => it.heads)
   }
 }
 
