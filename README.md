@@ -151,6 +151,8 @@ These are only tested:
   examples.
 - That a comma or a full stop after a place or a transport changes nothing, and that an "except"
   anywhere among a timed line's names, places and transport is obeyed or flagged, on generated trips.
+- That a Group or Adults list is counted exactly or flagged, on generated lists of names, head counts,
+  tabs and the six words for many people.
 - That an unsound plan gets no more problems than it should. Every kind is compared with a plain
   model, on generated trips that have place ratios, one-way travel times, cover, nights and several
   days. That includes there being only one "No cover" for each band and need.
@@ -206,6 +208,10 @@ These are only tested:
   somebody on the trip, or if it follows a list that ends in a comma, as a child called Sunday would.
 - Words that can't be placed are flagged, as in "Trip ratio: 1:4" or "4 boys 10 girls". So is a name
   that may not be one person, such as "Ann; Bo" or "2 parents". Any other comma starts a new name.
+- In a Group or Adults line, a person's name is flagged if it has a tab between its words, or if its
+  last word is "boys", "girls", "kids", "parents", "helpers" or "adults", in lower case, with or without
+  a full stop. It counts as nobody until it's mended. A tab is only a space in a head count, or beside
+  a comma, a colon or an "and".
 - A change to a line is offered as a fix only if nobody is worse off at any minute. A new line is
   only begun, for the teacher to finish, so it may lack adults and cover itself.
 - A timed line names a team wherever it lists people, even after "except", and even if they're all
@@ -236,6 +242,8 @@ These are only tested:
 
 - **The page can't know that a trip is unfinished.** One that simply stops at the hostel, with no
   heading for the next day, can read "All accounted for".
+- **Any other words between two commas are one person.** So "Ann Bo Cy", "Twelve Boys", "a dozen
+  infants" and "about 30" count as one each, unflagged. Check the counts above the timeline.
 - It keeps one trip at a time, of up to 100 days, 1,000 people and 1,000 timed lines. A long text is
   checked when the typing pauses: 120 children and 330 lines took about a third of a second.
 - It can be slow near those limits. 960 children in 975 lines took about 15 seconds to check, and

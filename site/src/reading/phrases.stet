@@ -13,6 +13,11 @@ pub fn is_verb(word: Str) -> Bool { word is "walk" | "walks" | "go" | "goes" }
 // Leaves one plain space between words, whatever was typed or pasted.
 pub fn tidy(text: Str) -> Text { unicode.words(text).map(word => Text(word)).join(" ") }
 
+// The same, but one tab is left between words that had any.
+pub fn tidy_but_for_tabs(text: Str) -> Text {
+  text.split('\t').list().map(cell => tidy(cell)).filter(cell => not cell.is_empty()).join("\t")
+}
+
 // Two names are the same if their keys are.
 pub fn key_of(name: Str) -> Text { unicode.name_key(tidy(name)).replace("’", "'") }
 
@@ -40,10 +45,11 @@ pub fn before_except(text: Str) -> Str? {
   none
 }
 
-// Splits "Ann, Bo and Cy" into its names.
+// Splits "Ann, Bo and Cy" into its names. A tab stays in a name only if it's between its words.
 pub fn names_in(list: Str) -> List<Text> {
-  commas = " {list.replace(",", " , ")} ".replace(" and ", ",").replace(" & ", ",")
-  commas.split(',').list().map(name => tidy(name)).filter(name => not name.is_empty())
+  spaced = " {list.replace(",", " , ").replace("\t", " \t ")} "
+  commas = spaced.replace(" and ", ",").replace(" & ", ",")
+  commas.split(',').list().map(name => tidy_but_for_tabs(name)).filter(name => not name.is_empty())
 }
 
 // The parts of "Foxes from Zoo to Park by bus with Ann".

@@ -1,7 +1,7 @@
 // The people on the trip, and what each name in the itinerary stands for.
 import ../rules/plan { Child, Group, Need, Person, most_people }
 import ./mistakes { Mistakes }
-import ./phrases { cut_word, is_joining_word, is_verb, key_of, names_in }
+import ./phrases { cut_word, is_joining_word, is_verb, key_of, names_in, tidy, unpunctuated }
 import ./times { read_suffix }
 
 type Meaning = person(Person) | group(Int) | team(Int) | role(Text)
@@ -10,6 +10,9 @@ type Meaning = person(Person) | group(Int) | team(Int) | role(Text)
 pub type Crowd = children | adults
 
 const everyone_words = ["everyone", "everybody", "all"]
+
+// These count only in lower case, so that an Ed Boys keeps his name.
+const words_for_many = ["boys", "girls", "kids", "parents", "helpers", "adults"]
 
 pub type Roster {
   pub readonly children: List<Child> = [],
@@ -50,7 +53,8 @@ pub fn Roster.add_group(edit self, name: Str, list: Str, edit mistakes: Mistakes
 fn Roster.names_for(self, group: Int, list: Str, edit mistakes: Mistakes) -> List<Text> {
   var names = List<Text>()
   for name in names_in(list) {
-    (number, rest) = name.cut(' ')
+    words = tidy(name)
+    (number, rest) = words.cut(' ')
     count = number.parse_digits(10) else {
       if is_one_person(name, edit mistakes) { names.push(name) }
       continue
@@ -268,7 +272,10 @@ fn Roster.reserve(edit self, name: Str, meaning: Meaning, edit mistakes: Mistake
 fn is_one_person(name: Str, edit mistakes: Mistakes) -> Bool {
   is_count = name.cut(' ').0.parse_digits(10) is not none
     or ["children", "pupils", "students"].any(noun => key_of(name).ends_with(noun))
-  if [";", "+", "|", " / "].any(mark => name.contains(mark)) {
+    or words_for_many.any(noun => " {unpunctuated(name)}".ends_with(" {noun}"))
+  if name.has('\t') {
+    mistakes.add("Put a comma in place of each tab, or a space if it's one person.", words: name)
+  } else if [";", "+", "|", " / "].any(mark => name.contains(mark)) {
     mistakes.add("Put commas between the names.", words: name)
   } else if name.has('(') != name.has(')') or name.has('[') != name.has(']') {
     mistakes.add("A comma or an “and” starts another name, even in brackets.", words: name)

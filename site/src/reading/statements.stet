@@ -1,5 +1,5 @@
 // Sorts the lines of an itinerary by what they're for.
-import ./phrases { tidy }
+import ./phrases { tidy, tidy_but_for_tabs }
 
 pub type Kind =
   | title
@@ -22,7 +22,7 @@ pub type Kind =
   | qualified(keyword: Text, words: Text)
   | unknown
 
-// `body` is what follows the line's heading.
+// `body` is what follows the line's heading. Only an Adults or Group line's has any tabs.
 pub data Statement { line_number: Int, kind: Kind, body: Text }
 
 const weekdays = ["monday", "tuesday", "wednesday", "thursday", "friday", "saturday", "sunday"]
@@ -49,6 +49,11 @@ pub fn statements_in(text: Str) -> List<Statement> {
       }
 
       statement.kind = last.kind
+    }
+
+    if statement.kind is :adults | :group(_) {
+      statement.body =
+        tidy_but_for_tabs(if kind is :unknown { raw } else { raw.cut(':').1 else "" })
     }
 
     statements.push(statement)

@@ -7,7 +7,7 @@ const topics = [
   Topic {
     title: "Who is going",
     sample: "Trip: A day in York\nAdults: Ms Lee, Tom, Ravi\nGroup Foxes: Amara, Ben, Chloe\nGroup Owls: 9 children",
-    explanation: "Every child is in one group. Give their names, or just how many there are. A group with no children is flagged. A list that ends in a comma can go on in the next line.",
+    explanation: "Every child is in one group. Give their names, or just how many there are. A group with no children is flagged. Put commas between names, and write a number in digits. A name is flagged if it has a tab between its words, or ends in “boys”, “girls”, “kids”, “parents”, “helpers” or “adults”. Other words may be counted as one person, so check the counts above the timeline. A list that ends in a comma can go on in the next line.",
   },
   Topic {
     title: "Teams that cut across groups",
