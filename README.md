@@ -63,7 +63,6 @@ Cover by bus: Tom
 - A team's name may be private too. It's used for its children only if some timed line names that team
   itself. Otherwise bands, problems, sheets and fixes are worded as if there were no such team, though
   its care notes and cover still hold.
-- An itinerary without these lines has the same problems, bands and hand-overs as it always had.
 
 ## Absences
 
@@ -240,10 +239,39 @@ These are only tested:
 
 ## Its limits
 
-- **The page can't know that a trip is unfinished.** One that simply stops at the hostel, with no
-  heading for the next day, can read "All accounted for".
-- **Any other words between two commas are one person.** So "Ann Bo Cy", "Twelve Boys", "a dozen
-  infants" and "about 30" count as one each, unflagged. Check the counts above the timeline.
+Each of these can hide a problem, a care note or a band, while the page reads "All accounted for".
+
+- **The page can't know that a trip is unfinished.** One may simply stop at the hostel, with no heading
+  for the next day.
+- **Many people can still be counted as one.** Apart from head counts and the names that are flagged
+  above, whatever is between two commas is one person, as "Ann Bo Cy", "Twelve Boys", "a dozen infants"
+  and "about 30" each are. Check the counts above the timeline.
+- **A list that ends in a comma swallows the next line,** if that's no other kind of line. After a Group
+  line, "Absent Bo", "Care Ann epilepsy" or "Mon 14 June" becomes a child's name, and is shown as one.
+- **A "#" makes a comment only at the start of a line.** Later in a line, what follows it is colored as
+  a comment but is read. It can count as an adult, change a place or a transport, or be printed.
+- **A place or a transport that's written another way is another one,** without the first's ratio or
+  cover. That goes for "mini-bus" and "minibus", or "Lake (north)" and "Lake".
+- **A transport after the colon is only a note.** "Cover by bus" doesn't hold for "to Hut: by bus".
+- **An outing that's written as a journey has none of its place's ratio or cover,** however long it is,
+  as in "9:00-12:00 Owls go to Lake".
+- **A Care line has one note.** "Care Ann: inhaler, Bo: no nuts" is all Ann's, so Bo's adult gets none.
+- **A team takes in another as it stands at that line.** A child who's added to the other further down
+  doesn't get this team's care notes or cover.
+- **"with everyone" means the adults,** even on a line with no children. If it's the last line, the
+  children's trip ends before it.
+- **An afternoon without "pm" is read as the small hours.** So an adult's "2:00-3:00" doesn't clash with
+  their afternoon's duty.
+- **A skipped day can be missed.** Dates aren't compared, nor "Monday" with "Day 3", and a heading such
+  as "Wednesday (moved from Tuesday)" is taken for Tuesday.
+- **An absence can move the start of a journey that has no "from",** and so which travel time is checked.
+- **A printed timeline leaves out the bands that don't fit across the paper,** without a warning. Upright
+  A4 holds seven groups side by side, and ten fit if it's turned sideways.
+- **A sheet's second page has no name, day or "Draft",** so a loose one can have a hand-over and care
+  notes without saying whose they are.
+
+The rest are about size and speed.
+
 - It keeps one trip at a time, of up to 100 days, 1,000 people and 1,000 timed lines. A long text is
   checked when the typing pauses: 120 children and 330 lines took about a third of a second.
 - It can be slow near those limits. 960 children in 975 lines took about 15 seconds to check, and

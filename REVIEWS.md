@@ -1,5 +1,9 @@
 # Reviews
 
+Bugs 1, 2, 8 and 9 have since been fixed, and the owner's points 1, 2 and 13 settled. The rest stand.
+README.md's limits give what's left of bug 2, and each finding that can hide a problem, a care note or
+a band.
+
 ## 9 January 2027, at 94b02c1
 
 All of this was seen in the built page, in Chromium.
