@@ -239,7 +239,7 @@ These are only tested:
 
 ## Its limits
 
-Each of these can hide a problem, a care note or a band, while the page reads "All accounted for".
+Each of these can hide a problem, a care note or a band, and the page won't say so.
 
 - **The page can't know that a trip is unfinished.** One may simply stop at the hostel, with no heading
   for the next day.

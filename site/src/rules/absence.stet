@@ -101,6 +101,7 @@ pub fn without(take plan: Plan, absent: Set<Text>) -> Plan {
     children_keep_their_names(coming, written, left, note.children)
   }
 
+  // Each Cover line asks for the same people, so each child's needs move up with them.
   prove every cover in written.covers {
     any kept in left.covers { asks_the_same(coming, written, cover, left, kept) }
   } by {
@@ -127,6 +128,7 @@ pub fn without(take plan: Plan, absent: Set<Text>) -> Plan {
     }
   }
 
+  // No adult on the trip can meet the need for an absent one.
   prove every entry in written.entries {
     every child in entry.children {
       every adult: Int {

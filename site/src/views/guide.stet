@@ -17,12 +17,12 @@ const topics = [
   Topic {
     title: "Who isn't coming",
     sample: "Absent: Ben, Ravi",
-    explanation: "Name each child or adult who isn't coming at all, but not a group, a team or a role. The line can go anywhere but above a dash line, and a second adds to it. Leave the other lines as they are: they're read without these people, and a timed line that loses everybody isn't drawn or checked. Every sheet says who is absent, and an absent adult gets none. A role is still needed if its adults are absent. So is an absent adult whom a Cover line names, and that's flagged until you change the line. An absent child needs no cover.",
+    explanation: "Name each child or adult who isn't coming at all, but not a group, a team or a role. The line can go anywhere but between a timed line and its dashes, and a second adds to it. Leave the other lines as they are: they're read without these people, and a timed line that loses everybody isn't drawn or checked. Every sheet says who is absent, and an absent adult gets none. A role is still needed if its adults are absent. So is an absent adult whom a Cover line names, and that's flagged until you change the line. An absent child needs no cover.",
   },
   Topic {
     title: "Care notes",
     sample: "Care Chloe: inhaler in the red bag\nCare Amara, Ben: no nuts",
-    explanation: "Name the children as in a Team line, and keep the note on that one line. Dash lines that follow it may be private, so they're flagged and not shown. A child may have several. Whoever has the child gets them in a Care box on that day's sheet, and again at each hand-over. Nobody else does, and they're never on the timeline. Care, Role and Cover lines can go anywhere but above a dash line.",
+    explanation: "Name the children as in a Team line, and keep the note on that one line. Dash lines that follow it may be private, so they're flagged and not shown. A child may have several. Whoever has the child gets them in a Care box on that day's sheet, and again at each hand-over. Nobody else does, and they're never on the timeline. Care, Role and Cover lines can go anywhere but between a timed line and its dashes.",
   },
   Topic {
     title: "Roles",
