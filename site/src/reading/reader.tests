@@ -478,6 +478,13 @@ test "timed lines past the limit are refused" {
   expect reading.plan.entries.size == 1000 and reading.mistakes.size == 1
 }
 
+test "past a limit, a line that can't be read isn't flagged as well" {
+  for lines in ["Day\n".repeat(101), "9-10 Owls at Zoo\n".repeat(1001)] {
+    flagged = mistakes_in("Lunch\n{lines}- hats\nTea\n- cake\nStaff away: Al").map(it => it.0)
+    expect flagged == [4, 4 + lines.lines().size]
+  }
+}
+
 const example: Str = embed "../example.txt"
 
 test "the example reads without mistakes" {

@@ -1,0 +1,146 @@
+// Whole itineraries, each of which has several rules at once, and what the page says of them.
+import test_tabs { BrowserTab, css, role }
+import ./pages { open_with }
+
+with test_tabs
+
+// The verdict, and then each thing to fix.
+fn checks(tab: BrowserTab) -> List<Text> { tab.texts(css(".checks h2, .checks li > .plain")) }
+
+test "“Title”, “Staff” and “Adult” are other words for “Trip” and “Adults”" {
+  tab = open_with("""
+    Adults: Yan, Zed, Wes
+    Group Owls: Ann, Bo, Cy
+    Title: Hut day
+    Staff: Al
+    Adult: Una
+    Monday
+    9-10 Owls at Hut with all
+    """)
+  expect checks(tab) == ["All accounted for"]
+  expect tab.texts(css(".overview h2, .totals")) == ["Hut day", "3 children, 5 adults, 1:8"]
+}
+
+test "a slip in a team's second line is flagged on its first, and one in a group's where it is" {
+  tab = open_with("""
+    Adults: Yan, Zed, Wes
+    Group Owls: Ann, Bo, Cy
+    Team Reds: Ann,
+    Boo
+    Group Bats: Di,
+    Ann
+    Monday
+    9-10 Everyone at Hut with Yan
+    """)
+  expect checks(tab) == [
+    "2 things to fix",
+    "Check this line Line 3 Nobody is called “Boo”. Check the spelling, or add them above.",
+    "Check this line Line 6 The name “Ann” is taken. Add an initial to tell them apart.",
+  ]
+  expect tab.texts(css(".heads")) == ["4"]
+}
+
+test "a line that can't be read is flagged, and so is the dash line under it" {
+  tab = open_with("""
+    Adults: Yan, Zed, Wes
+    Group Owls: Ann, Bo, Cy
+    Monday
+    9-10 Owls at Hut with Yan
+    10 Owls at Hut
+    - swim
+    Lunch
+    - soup
+    """)
+  expect tab.texts(css(".checks h2, .checks small"))
+    == ["4 things to fix", "Line 5", "Line 6", "Line 7", "Line 8"]
+  messages = tab.texts(css(".checks .plain > span"))
+  expect messages[1] == "A note goes under the timed line that it's about."
+  expect messages[3].starts_with("This isn't straight under a timed line")
+  expect tab.texts(css(".band")) == ["3 Hut 09:00–10:00 Owls Yan"]
+}
+
+test "a line's stray “except” is listed first, then its unknown names, and then its problems" {
+  tab = open_with("""
+    Adults: Yan, Zed, Wes
+    Group Owls: Ann, Bo, Cy
+    Monday
+    9-10 Owls, Kat at Hut except Ann with Yann
+    """)
+  expect tab.texts(css(".checks h2, .checks .plain > span")) == [
+    "4 things to fix",
+    "An “except” goes straight after the names, as in “Foxes except Ben to Lake”.",
+    "Nobody is called “Kat”. Check the spelling, or add them above.",
+    "Nobody is called “Yann”. Check the spelling, or add them above.",
+    "3 children at Hut with no adult. That needs 1 adult.",
+  ]
+}
+
+test "a transport is shown as its own line spells it, and has the cover of any spelling" {
+  tab = open_with("""
+    Adults: Yan, Zed, Wes
+    Group Owls: Ann, Bo, Cy
+    Travel Hut to Lake: 20 min
+    Cover by RIVER: Zed
+    Monday
+    9-10 Owls walk from Hut to Lake by the River. with Yan
+    """)
+  expect tab.texts(css(".band i")) == ["on foot by the River"]
+  expect tab.texts(css(".checks h2, .checks .plain > span"))
+    == ["1 thing to fix", "Zed needed for Owls on the way to Lake."]
+}
+
+test "a line that loses everybody still names its team" {
+  text = """
+    Adults: Yan, Zed, Wes
+    Group Owls: Ann, Bo, Cy
+    Group Bats: Di, Ed
+    Team Reds: Ann, Di
+    Absent: Ed, Wes
+    Monday
+    8-9 Bats except Reds at Hut with Wes
+    9-10 Ann, Di at Hut with Yan
+    9-10 Bo, Cy at Lake with Zed
+    """
+  tab = open_with(text)
+  expect checks(tab) == ["All accounted for"] and tab.count(css(".band")) == 2
+  expect tab.texts(css(".band .who")) == ["Reds", "Bo and Cy"]
+  tab.type("Itinerary", text.replace("8-9 Bats except Reds at Hut with Wes\n", ""))
+  expect tab.texts(css(".band .who")) == ["Bats and Ann", "Bo and Cy"]
+}
+
+test "a fix keeps its line's times, order, punctuation, note and absent adult" {
+  above = """
+    Adults: Yan, Zed, Wes
+    Group Owls: Ann, Bo, Cy
+    Role Medic: Zed, Wes
+    Cover: Medic
+    Absent: Zed
+    Monday
+    """
+  tab = open_with("{above}\n9am to 10am: Owls with Zed, Yan at Hut.: maps: north")
+  expect tab.texts(css(".checks h2, .checks .plain > span"))
+    == ["1 thing to fix", "Medic needed for Owls at Hut."]
+  tab.click("Fix: Medic needed for Owls at Hut.")
+  expect tab.texts(role(:menuitem)) == ["Add Wes on line 7"]
+  tab.click("Add Wes on line 7")
+  expect tab.value("Itinerary")
+    == "{above}\n9am to 10am Owls with Zed, Yan, Wes at Hut.: maps: north"
+  expect checks(tab) == ["All accounted for"]
+}
+
+test "capitals hide “boys” but not “pupils”, and a Ratio line spells a place but a Cover line doesn't" {
+  text = """
+    Adults: Yan, Zed, Wes
+    Group Owls: Ann, Bo, Cy
+    Group Bats: 2 Pupils, Twelve Pupils, Twelve Boys
+    Cover at LAKE: Yan
+    Monday
+    9-10 Everyone at the lake with Yan
+    """
+  tab = open_with(text)
+  expect tab.texts(css(".checks h2, .checks small")) == ["1 thing to fix", "Line 3"]
+  expect tab.texts(css(".editor .is-marked")).join("") == "TwelvePupils"
+  expect tab.texts(css(".heads, .band strong")) == ["6", "lake"]
+  tab.type("Itinerary", "{text}\nRatio at Lake: 1:6")
+  expect tab.texts(css(".heads, .band strong")) == ["6", "Lake"]
+}
