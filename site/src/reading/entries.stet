@@ -1,21 +1,22 @@
 // Reads the timed lines, such as "9:00-10:30 Foxes at Lake with Tom: canoeing".
 import ../rules/plan { Entry, Person, Plan, minutes_in_day }
 import ../rules/whereabouts { previous_entry }
-import ./mistakes { Mistakes }
+import ./mistakes { MistakeLog, Mistakes }
 import ./phrases { Clauses, bare_key_of, before_except, clauses_of, is_verb, unpunctuated }
 import ./places { Places }
 import ./roster { Roster }
+import ./statements { Statement }
 import ./times { read_span }
 
 // A journey that doesn't say where it's from has an empty `from`, until `with_origins` fills it in.
 pub fn read_entry(
-  line: Str,
+  statement: Statement,
   day: Int,
   roster: Roster,
   edit places: Places,
   edit mistakes: Mistakes,
 ) -> Entry? {
-  (span, rest) = read_span(line) catch error {
+  (span, rest) = read_span(statement.body) catch error {
     mistakes.add(match error {
       :unreadable => "Begin with a start and an end, as in “9:00-10:30”."
       :backward => "This doesn't end after it starts. Use the 24-hour clock, or am and pm."
@@ -54,7 +55,7 @@ pub fn read_entry(
     transport,
     vehicle: clauses.after("by").map(words => bare_key_of(words)) else "",
     notes: if activity is some(note) and not note.is_blank() { [note.trim()] } else { [] },
-    line_number: mistakes.line_number,
+    line_number: statement.line_number,
   }
 }
 
@@ -87,7 +88,7 @@ fn who_and_how(clauses: Clauses) -> (Text, Text) {
 // Starts each journey that has no origin from wherever most of its people were last. Any who were
 // somewhere else then have a move to make, which is checked like any other. Absent people decide it
 // only if the others can't, so that the line isn't flagged for having lost them.
-pub fn with_origins(plan: Plan, absent: Set<Text>, edit mistakes: Mistakes) -> List<Entry> {
+pub fn with_origins(plan: Plan, absent: Set<Text>, edit log: MistakeLog) -> List<Entry> {
   var entries = List<Entry>()
   for index, entry in plan.entries {
     if not entry.from.is_empty() {
@@ -101,7 +102,7 @@ pub fn with_origins(plan: Plan, absent: Set<Text>, edit mistakes: Mistakes) -> L
     var origin = likely_origin(plan, index, coming)
     if origin is none { origin = likely_origin(plan, index, listed) }
     if origin is none and not coming.is_empty() {
-      mistakes.line_number = entry.line_number
+      edit mistakes = log.on(entry.line_number)
       mistakes.add("Say where this journey starts, as in “from School to {entry.to}”.")
     }
 

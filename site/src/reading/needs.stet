@@ -1,6 +1,6 @@
 // Reads what children need: their care notes, and the adults who have to be with them.
 import ../rules/plan { CareNote, Cover, Entry, Scope }
-import ./mistakes { Mistakes }
+import ./mistakes { MistakeLog, Mistakes }
 import ./phrases { bare_key_of, unpunctuated }
 import ./places { Places }
 import ./roster { Roster }
@@ -9,12 +9,12 @@ import ./statements { Statement }
 pub fn read_care_notes(
   statements: [Statement],
   roster: Roster,
-  edit mistakes: Mistakes,
+  edit log: MistakeLog,
 ) -> List<CareNote> {
   var notes = List<CareNote>()
   for statement in statements {
     :care(who) = statement.kind else continue
-    mistakes.line_number = statement.line_number
+    edit mistakes = log.on(statement.line_number)
     children = roster.pick_only(who, :children, edit mistakes)
     if statement.body.is_empty() {
       mistakes.add("Write the note after the colon, as in “Care Elsie: inhaler in the red bag”.")
@@ -32,12 +32,12 @@ pub fn read_covers(
   roster: Roster,
   entries: [Entry],
   edit places: Places,
-  edit mistakes: Mistakes,
+  edit log: MistakeLog,
 ) -> List<Cover> {
   var covers = List<Cover>()
   for statement in statements {
     :cover(heading) = statement.kind else continue
-    mistakes.line_number = statement.line_number
+    edit mistakes = log.on(statement.line_number)
     scope = read_scope(heading, roster, entries, edit places, edit mistakes)
     needs = roster.needs_in(statement.body, edit mistakes)
     if scope is some(known) { covers.push(Cover { scope: known, needs }) }

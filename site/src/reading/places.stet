@@ -1,7 +1,7 @@
 // The places on the trip, with the travel times between them and their ratios. A place needs no
 // introduction, and keeps the spelling that it first had.
 import ../rules/plan { Entry, Limit, Ratio, TravelTime }
-import ./mistakes { Mistakes }
+import ./mistakes { MistakeLog, Mistakes }
 import ./phrases { bare_key_of, cut_word, unpunctuated }
 import ./times { read_duration }
 
@@ -19,7 +19,7 @@ pub fn Places.named(edit self, name: Str) -> Text {
   @spellings.get_or_insert(bare_key_of(name), unpunctuated(name).trim_prefix("the "))
 }
 
-pub fn Places.add_travel(edit self, route: Str, duration: Str, edit mistakes: Mistakes) {
+pub fn Places.add_travel(edit self, route: Str, duration: Str, line_number: Int, edit mistakes: Mistakes) {
   (from, after) = cut_word(route, "to")
   to = after else ""
   if unpunctuated(from).is_empty() or unpunctuated(to).is_empty() {
@@ -33,18 +33,17 @@ pub fn Places.add_travel(edit self, route: Str, duration: Str, edit mistakes: Mi
   if ends.0 == ends.1 { return mistakes.add("Name two different places.") }
   if @travel_times.has(ends) { return mistakes.add("This route already has a travel time.") }
   @travel_times[ends] = minutes
-  @route_line_numbers[ends] = mistakes.line_number
+  @route_line_numbers[ends] = line_number
 }
 
 // A misspelled way back would otherwise take the time of the way there.
-pub fn Places.check_routes(self, entries: [Entry], edit mistakes: Mistakes) {
+pub fn Places.check_routes(self, entries: [Entry], edit log: MistakeLog) {
   visited = Set.of(entries.flat_map(entry => [entry.from, entry.to]))
   for route, line_number in @route_line_numbers {
     unvisited = [route.0, route.1].filter(place => not visited.has(place))
     first = unvisited.first() else continue
     names = unvisited.map(place => "“{place}”").join(" or ")
-    mistakes.line_number = line_number
-    mistakes.add(
+    log.on(line_number).add(
       "No timed line is at, from or to {names}, so this travel time isn't used.",
       words: first,
     )

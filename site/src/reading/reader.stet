@@ -3,7 +3,7 @@
 import ../rules/absence { without }
 import ../rules/plan { Entry, Plan, Ratio, minutes_in_day, most_days, most_entries }
 import ./entries { read_entry, with_origins }
-import ./mistakes { Mistake, Mistakes }
+import ./mistakes { Mistake, MistakeLog, Mistakes }
 import ./needs { read_care_notes, read_covers }
 import ./phrases { key_of }
 import ./places { Places }
@@ -19,20 +19,20 @@ pub data Reading { plan: Plan, mistakes: List<Mistake> }
 // flagged as empty or unused.
 pub fn read_itinerary(text: Str) -> Reading {
   statements = statements_in(text)
-  var mistakes = Mistakes()
-  roster = read_roster(statements, edit mistakes)
-  var places = read_places(statements, edit mistakes)
-  (days, entries) = read_days(statements, roster, edit places, edit mistakes)
-  check_headings(statements, roster, edit mistakes)
-  check_groups(statements, roster, edit mistakes)
-  check_ratio_places(statements, entries, edit places, edit mistakes)
-  places.check_routes(entries, edit mistakes)
-  covers = read_covers(statements, roster, entries, edit places, edit mistakes)
-  absent = read_absent(statements, roster, edit mistakes)
+  var log = MistakeLog()
+  roster = read_roster(statements, edit log)
+  var places = read_places(statements, edit log)
+  (days, entries) = read_days(statements, roster, edit places, edit log)
+  check_headings(statements, roster, edit log)
+  check_groups(statements, roster, edit log)
+  check_ratio_places(statements, entries, edit places, edit log)
+  places.check_routes(entries, edit log)
+  covers = read_covers(statements, roster, entries, edit places, edit log)
+  absent = read_absent(statements, roster, edit log)
   named_teams = Set.of(entries.flat_map(entry => entry.teams.keys()))
 
   plan = Plan {
-    title: read_title(statements, edit mistakes),
+    title: read_title(statements, edit log),
     days,
     children: roster.children,
     adults: roster.adults,
@@ -43,13 +43,13 @@ pub fn read_itinerary(text: Str) -> Reading {
     travel_times: places.travel_times,
     entries: entries.sorted_by(entry => entry.start),
     roles: roster.roles,
-    care_notes: read_care_notes(statements, roster, edit mistakes),
+    care_notes: read_care_notes(statements, roster, edit log),
     covers,
   }
 
   Reading {
-    plan: without(Plan { ..plan, entries: with_origins(plan, absent, edit mistakes) }, absent),
-    mistakes: mistakes.found.sorted_by(mistake => mistake.line_number),
+    plan: without(Plan { ..plan, entries: with_origins(plan, absent, edit log) }, absent),
+    mistakes: log.in_order(),
   }
 }
 
@@ -58,22 +58,21 @@ pub data Lineup { children: Set<Int>, adults: Set<Text> }
 
 pub fn read_lineup(text: Str, line_number: Int) -> Lineup? {
   statements = statements_in(text)
-  var places = Places(), mistakes = Mistakes()
-  roster = read_roster(statements, edit mistakes)
+  var places = Places(), log = MistakeLog()
+  roster = read_roster(statements, edit log)
   line = try statements.first_where(statement => statement.line_number == line_number)
-  entry = try read_entry(line.body, 0, roster, edit places, edit mistakes)
+  entry = try read_entry(line, 0, roster, edit places, edit log.on(line_number))
   Lineup { children: entry.children, adults: Set.of(entry.adults.map(it => roster.adults[it])) }
 }
 
-fn read_title(statements: [Statement], edit mistakes: Mistakes) -> Text {
+fn read_title(statements: [Statement], edit log: MistakeLog) -> Text {
   var title: Text? = none
   for statement in statements {
     if statement.kind is not :title { continue }
-    mistakes.line_number = statement.line_number
     if title is none {
       title = statement.body
     } else {
-      mistakes.add("The trip already has a name.")
+      log.on(statement.line_number).add("The trip already has a name.")
     }
   }
 
@@ -82,10 +81,10 @@ fn read_title(statements: [Statement], edit mistakes: Mistakes) -> Text {
 
 // Teams and then roles are read last, so that one may be written above the people whom it's picked
 // from, and a role never takes anybody's name.
-fn read_roster(statements: [Statement], edit mistakes: Mistakes) -> Roster {
+fn read_roster(statements: [Statement], edit log: MistakeLog) -> Roster {
   var roster = Roster()
   for statement in statements.sorted_by(it => (it.kind is :role(_), it.kind is :team(_))) {
-    mistakes.line_number = statement.line_number
+    edit mistakes = log.on(statement.line_number)
     match statement.kind {
       :adults => roster.add_adults(statement.body, edit mistakes)
       :group(name) => roster.add_group(name, statement.body, edit mistakes)
@@ -98,23 +97,23 @@ fn read_roster(statements: [Statement], edit mistakes: Mistakes) -> Roster {
   roster
 }
 
-fn read_absent(statements: [Statement], roster: Roster, edit mistakes: Mistakes) -> Set<Text> {
+fn read_absent(statements: [Statement], roster: Roster, edit log: MistakeLog) -> Set<Text> {
   var absent = Set<Text>()
   for statement in statements {
     if statement.kind is not :absent { continue }
-    mistakes.line_number = statement.line_number
-    absent.extend(roster.absentees_in(statement.body, edit mistakes))
+    absent.extend(roster.absentees_in(statement.body, edit log.on(statement.line_number)))
   }
 
   absent
 }
 
-fn read_places(statements: [Statement], edit mistakes: Mistakes) -> Places {
+fn read_places(statements: [Statement], edit log: MistakeLog) -> Places {
   var places = Places()
   for statement in statements {
-    mistakes.line_number = statement.line_number
+    edit mistakes = log.on(statement.line_number)
     match statement.kind {
-      :travel(route) => places.add_travel(route, statement.body, edit mistakes)
+      :travel(route) =>
+        places.add_travel(route, statement.body, statement.line_number, edit mistakes)
       :ratio(place) => places.add_ratio(place, statement.body, edit mistakes)
       else => {}
     }
@@ -128,12 +127,12 @@ fn read_days(
   statements: [Statement],
   roster: Roster,
   edit places: Places,
-  edit mistakes: Mistakes,
+  edit log: MistakeLog,
 ) -> (List<Text>, List<Entry>) {
   var days = List<Text>(), entries = List<Entry>(), takes_notes = false
   var heading_lines = Map<Int, Int>()
   for statement in statements {
-    mistakes.line_number = statement.line_number
+    edit mistakes = log.on(statement.line_number)
     match statement.kind {
       :day if days.size == most_days => {
         mistakes.add("A trip can last up to {most_days} days, so the rest is left out.")
@@ -153,7 +152,7 @@ fn read_days(
       }
       :timed => {
         if days.is_empty() { days.push("Day 1") }
-        entry = read_entry(statement.body, days.size - 1, roster, edit places, edit mistakes)
+        entry = read_entry(statement, days.size - 1, roster, edit places, edit mistakes)
         takes_notes = entry is not none
         if entry is some(found) { entries.push(found) }
       }
@@ -171,32 +170,32 @@ fn read_days(
     }
   }
 
-  check_outer_days(heading_lines, entries, edit mistakes)
+  check_outer_days(heading_lines, entries, edit log)
   (days, entries)
 }
 
 // No gap would show for an empty day before the first entry or after the last. `heading_lines` has
 // the line number of each day that has a heading.
-fn check_outer_days(heading_lines: Map<Int, Int>, entries: [Entry], edit mistakes: Mistakes) {
+fn check_outer_days(heading_lines: Map<Int, Int>, entries: [Entry], edit log: MistakeLog) {
   start = entries.map(entry => entry.start).min() else return
   end = entries.map(entry => entry.end).max() else return
   for day, line_number in heading_lines {
     if start < (day + 1) * minutes_in_day and day * minutes_in_day < end { continue }
-    mistakes.line_number = line_number
-    mistakes.add("Nothing is planned for this day. Add its lines, or take out its heading.")
+    log.on(line_number)
+      .add("Nothing is planned for this day. Add its lines, or take out its heading.")
   }
 }
 
 // Any words can follow a day's name, so a heading could otherwise swallow children or a timed line.
-fn check_headings(statements: [Statement], roster: Roster, edit mistakes: Mistakes) {
+fn check_headings(statements: [Statement], roster: Roster, edit log: MistakeLog) {
   for position, heading in statements {
     if heading.kind is not :day { continue }
-    mistakes.line_number = heading.line_number
+    edit mistakes = log.on(heading.line_number)
     if statements.get(position - 1) is some(above) and runs_on(above) {
       mistakes.add(
         "This is read as a day. If it is one, take the comma off the list above. If it's a name, move it up."
       )
-    } else if has_timed_line(heading.body, roster) {
+    } else if has_timed_line(heading, roster) {
       mistakes.add("This is read as a day's heading. Put its times on a line of their own.")
     }
   }
@@ -204,11 +203,11 @@ fn check_headings(statements: [Statement], roster: Roster, edit mistakes: Mistak
 
 // It has to name somebody on the trip, since "Day 2 - 14 June at the Zoo" has times and a place
 // too.
-fn has_timed_line(heading: Str, roster: Roster) -> Bool {
-  var places = Places(), mistakes = Mistakes()
-  for at, byte in heading.bytes {
+fn has_timed_line(heading: Statement, roster: Roster) -> Bool {
+  var places = Places(), mistakes = Mistakes.scratch()
+  for at, byte in heading.body.bytes {
     if not byte.is_digit() { continue }
-    line = with_night_marked(heading[at..])
+    line = Statement { ..heading, kind: :timed, body: with_night_marked(heading.body[at..]) }
     entry = read_entry(line, 0, roster, edit places, edit mistakes) else continue
     if not entry.is_empty() { return true }
   }
@@ -217,12 +216,12 @@ fn has_timed_line(heading: Str, roster: Roster) -> Bool {
 }
 
 // A group may have several lines, and is flagged at its first.
-fn check_groups(statements: [Statement], roster: Roster, edit mistakes: Mistakes) {
+fn check_groups(statements: [Statement], roster: Roster, edit log: MistakeLog) {
   var empty = Set.of(roster.groups.filter(it => it.children.is_empty()).map(it => key_of(it.name)))
   for statement in statements {
     :group(name) = statement.kind else continue
     if not empty.swap_remove(key_of(name)) { continue }
-    mistakes.line_number = statement.line_number
+    edit mistakes = log.on(statement.line_number)
     mistakes.add("“{name}” has no children. Name them, or write a head count as “8 children”.")
   }
 }
@@ -232,7 +231,7 @@ fn check_ratio_places(
   statements: [Statement],
   entries: [Entry],
   edit places: Places,
-  edit mistakes: Mistakes,
+  edit log: MistakeLog,
 ) {
   for statement in statements {
     :ratio(place) = statement.kind else continue
@@ -241,7 +240,7 @@ fn check_ratio_places(
       continue
     }
 
-    mistakes.line_number = statement.line_number
+    edit mistakes = log.on(statement.line_number)
     mistakes.add("No group is ever at “{name}”, so this ratio isn't used.", words: place)
   }
 }

@@ -10,7 +10,7 @@ fn sample(edit mistakes: Mistakes) -> Roster {
 }
 
 test "a phrase picks each person once" {
-  var mistakes = Mistakes()
+  var mistakes = Mistakes.scratch()
   roster = sample(edit mistakes)
   expect roster.children.map(child => child.name) == ["Ann", "Bo", "Cy", "Bats no. 2", "Bats no. 3"]
   expect roster.pick("owls and ANN", :children, edit mistakes) == [:child(0), :child(1)]
@@ -20,14 +20,14 @@ test "a phrase picks each person once" {
 }
 
 test "a name that's unknown, or left out of a group that it isn't in, is a mistake" {
-  var mistakes = Mistakes()
+  var mistakes = Mistakes.scratch()
   roster = sample(edit mistakes)
   expect roster.pick("Owls, Cats except Cy", :children, edit mistakes) == [:child(0), :child(1)]
   expect mistakes.found.map(mistake => mistake.words) == ["Cats", "Cy"]
 }
 
 test "two people can't share a name, and a name has to be usable in a line" {
-  var mistakes = Mistakes()
+  var mistakes = Mistakes.scratch()
   var roster = sample(edit mistakes)
   roster.add_group("Owls", "bo, Xan, Everyone, Di at home, Ed", edit mistakes)
   expect mistakes.found.map(mistake => mistake.words) == ["bo", "Xan", "Everyone", "Di at home"]
@@ -35,7 +35,7 @@ test "two people can't share a name, and a name has to be usable in a line" {
 }
 
 test "a note in brackets isn't another adult, and a list with semicolons isn't one child" {
-  var mistakes = Mistakes()
+  var mistakes = Mistakes.scratch()
   var roster = Roster()
   roster.add_adults("Xan (lead, first aid), Yas (driver)", edit mistakes)
   roster.add_group("Owls", "Ann; Bo; Cy", edit mistakes)
@@ -53,7 +53,10 @@ test "however a list is punctuated, it's counted rightly or flagged" {
   for separator in [", ", ",", " and ", " & ", "; ", ";", " + ", "+", " / ", " | "] {
     for (mention, count) in mentions {
       for list in ["Zed{separator}{mention}", "{mention}{separator}Zed"] {
-        var adults = Roster(), children = Roster(), of_adults = Mistakes(), of_children = Mistakes()
+        var adults = Roster()
+        var children = Roster()
+        var of_adults = Mistakes.scratch()
+        var of_children = Mistakes.scratch()
         adults.add_adults(list, edit of_adults)
         children.add_group("Owls", list, edit of_children)
         expect adults.adults.size == count + 1 or not of_adults.found.is_empty()
@@ -111,14 +114,14 @@ test "a typed list is counted exactly, or is flagged because it can't be" (
 }
 
 test "a group that's only counted can have any name" {
-  var mistakes = Mistakes()
+  var mistakes = Mistakes.scratch()
   var roster = Roster()
   roster.add_group("5 / 6+", "2 Pupils", edit mistakes)
   expect mistakes.found == [] and roster.children.size == 2
 }
 
 test "adults count toward the limit on people" {
-  var mistakes = Mistakes()
+  var mistakes = Mistakes.scratch()
   var roster = Roster()
   roster.add_group("Owls", "999", edit mistakes)
   roster.add_adults("Xan, Yas", edit mistakes)
@@ -126,7 +129,7 @@ test "adults count toward the limit on people" {
 }
 
 test "an absurd head count is refused" {
-  var mistakes = Mistakes()
+  var mistakes = Mistakes.scratch()
   var roster = Roster()
   roster.add_group("Owls", "9000000000", edit mistakes)
   roster.add_group("Bats", "600, 600", edit mistakes)
