@@ -43,6 +43,8 @@ pub fn read_entry(
 
   is_journey = clauses.after("at") is none
   origin = if is_journey { clauses.after("from") else "" } else { place }
+  own_note: List<Text> =
+    if activity is some(note) and not note.is_blank() { [note.trim()] } else { [] }
   Entry {
     start: day * minutes_in_day + span.start,
     end: day * minutes_in_day + span.end,
@@ -54,7 +56,7 @@ pub fn read_entry(
     is_journey,
     transport,
     vehicle: clauses.after("by").map(words => bare_key_of(words)) else "",
-    notes: if activity is some(note) and not note.is_blank() { [note.trim()] } else { [] },
+    notes: own_note + statement.notes.map(note => note.text),
     line_number: statement.line_number,
   }
 }

@@ -129,7 +129,7 @@ fn read_days(
   edit places: Places,
   edit log: MistakeLog,
 ) -> (List<Text>, List<Entry>) {
-  var days = List<Text>(), entries = List<Entry>(), takes_notes = false
+  var days = List<Text>(), entries = List<Entry>()
   var heading_lines = Map<Int, Int>()
   for statement in statements {
     edit mistakes = log.on(statement.line_number)
@@ -152,13 +152,15 @@ fn read_days(
       }
       :timed => {
         if days.is_empty() { days.push("Day 1") }
-        entry = read_entry(statement, days.size - 1, roster, edit places, edit mistakes)
-        takes_notes = entry is not none
-        if entry is some(found) { entries.push(found) }
+        if read_entry(statement, days.size - 1, roster, edit places, edit mistakes) is some(entry) {
+          entries.push(entry)
+        } else {
+          for note in statement.notes {
+            log.on(note.line_number).add("A note goes under the timed line that it's about.")
+          }
+        }
       }
-      :note if takes_notes => entries[entries.size - 1].notes.push(statement.body)
-      :note => mistakes.add("A note goes under the timed line that it's about.")
-      :stray_note => mistakes.add(
+      :dash => mistakes.add(
         "This isn't straight under a timed line, so it may be private, and isn't shown. Move it under its timed line, or put it in a Care line."
       )
       :qualified(keyword, words) =>

@@ -1,4 +1,5 @@
 // Sorts the lines of an itinerary by what they're for.
+import unicode
 import ./phrases { tidy, tidy_but_for_tabs }
 
 pub type Kind =
@@ -14,49 +15,64 @@ pub type Kind =
   | travel(route: Text)
   | day
   | timed
-  // A dash line with only dash lines and blank lines between it and a timed line.
-  | note
-  // Any other dash line, which may be private.
-  | stray_note
+  | dash
+  | comment
   // A heading such as "Trip ratio" or "Staff away", whose extra words may change all that it means.
   | qualified(keyword: Text, words: Text)
+  // Its body is the whole line, as it was typed.
   | unknown
 
-// `body` is what follows the line's heading. Only an Adults or Group line's has any tabs.
-pub data Statement { line_number: Int, kind: Kind, body: Text }
+// `body` is what follows the line's heading. Only a timed line has `notes`.
+pub data Statement { line_number: Int, kind: Kind, body: Text, notes: List<Note> = [] }
+
+pub data Note { line_number: Int, text: Text }
 
 const weekdays = ["monday", "tuesday", "wednesday", "thursday", "friday", "saturday", "sunday"]
 
+// No comment is left among them, and any dash line that's left is nobody's note.
 pub fn statements_in(text: Str) -> List<Statement> {
-  var statements = List<Statement>(), is_under_timed = false
-  for index, raw in text.lines() {
-    line = tidy(raw)
+  var lines = List<Statement>()
+  for index, typed in text.lines() {
+    line = unicode.trim(typed)
     if line.is_empty() { continue }
-    if line.starts_with("#") {
-      is_under_timed = false
-      continue
-    }
+    (kind, body) = classify(line)
+    lines.push(Statement { line_number: index + 1, kind, body })
+  }
 
-    (kind, body) = classify(line, is_under_timed)
-    is_under_timed = kind is :timed | :note
-    var statement = Statement { line_number: index + 1, kind, body }
-    if kind is :unknown and edit statements.last() is some(last) and runs_on(last) {
-      // These are read whole, since an "except" covers all of the names after it, and a Cover
-      // line's heading is checked once.
-      if last.kind is :team(_) | :role(_) | :cover(_) {
-        last.body.add(" {statement.body}")
-        continue
+  var noted = with_notes_attached(lines)
+  noted.retain(statement => statement.kind is not :comment)
+  with_lists_continued(noted)
+}
+
+// A dash line is a note just when only dash lines and blank lines come between it and a timed line.
+// After anything else, even a comment, it may be private.
+fn with_notes_attached(take lines: List<Statement>) -> List<Statement> {
+  var statements = List<Statement>()
+  for line in take lines {
+    if line.kind is :dash and edit statements.last() is some(above) and above.kind is :timed {
+      above.notes.push(Note { line_number: line.line_number, text: line.body })
+    } else {
+      statements.push(line)
+    }
+  }
+
+  statements
+}
+
+// A line of no other kind goes on with the list above it, if that ends in a comma.
+fn with_lists_continued(take lines: List<Statement>) -> List<Statement> {
+  var statements = List<Statement>()
+  for line in take lines {
+    if line.kind is :unknown and edit statements.last() is some(list) and runs_on(list) {
+      more = body_for(list.kind, line.body)
+      if is_read_whole(list.kind) {
+        list.body.add(" {more}")
+      } else {
+        statements.push(Statement { line_number: line.line_number, kind: list.kind, body: more })
       }
-
-      statement.kind = last.kind
+    } else {
+      statements.push(line)
     }
-
-    if statement.kind is :adults | :group(_) {
-      statement.body =
-        tidy_but_for_tabs(if kind is :unknown { raw } else { raw.cut(':').1 else "" })
-    }
-
-    statements.push(statement)
   }
 
   statements
@@ -68,18 +84,23 @@ pub fn runs_on(statement: Statement) -> Bool {
     and statement.body.ends_with(",")
 }
 
-fn classify(line: Str, is_under_timed: Bool) -> (Kind, Text) {
-  if line.get(0)?.is_digit() == true { return (:timed, line) }
-  if line.strip_prefix("-") is some(note) {
-    return (if is_under_timed { :note } else { :stray_note }, note.trim())
-  }
+// An "except" applies to all of the names after it, and a Cover line's heading is checked once. Any
+// other list is read a line at a time, so that a slip is flagged on the line that it's in.
+fn is_read_whole(kind: Kind) -> Bool { kind is :team(_) | :role(_) | :cover(_) }
 
-  (heading, after_colon) = line.cut(':')
-  (first_word, other_words) = heading.trim().cut(' ')
+// Sorts a line by itself, whatever is above it.
+fn classify(line: Str) -> (Kind, Text) {
+  if line.starts_with("#") { return (:comment, "") }
+  if line.strip_prefix("-") is some(note) { return (:dash, tidy(note)) }
+  if line.get(0)?.is_digit() == true { return (:timed, tidy(line)) }
+
+  (before_colon, after_colon) = line.cut(':')
+  heading = tidy(before_colon)
+  (first_word, other_words) = heading.cut(' ')
   keyword = first_word.trim_suffix(",").lower_ascii()
-  if keyword == "day" or weekdays.has(keyword) { return (:day, line.trim_suffix(":")) }
+  if keyword == "day" or weekdays.has(keyword) { return (:day, tidy(line).trim_suffix(":")) }
 
-  body = after_colon else return (:unknown, line)
+  words = after_colon else return (:unknown, line)
   subject = other_words else ""
   kind: Kind = match keyword {
     "trip" | "title" | "adults" | "adult" | "staff" | "absent" if not subject.is_empty() =>
@@ -97,7 +118,12 @@ fn classify(line: Str, is_under_timed: Bool) -> (Kind, Text) {
     else => return (:unknown, line)
   }
 
-  (kind, body.trim())
+  (kind, body_for(kind, words))
+}
+
+// A list of new names keeps its tabs, so that a row pasted from a spreadsheet can be flagged.
+fn body_for(kind: Kind, typed: Str) -> Text {
+  if kind is :adults | :group(_) { tidy_but_for_tabs(typed) } else { tidy(typed) }
 }
 
 // "Group 1" and "Team B" keep their first word, since "1" alone would read as a head count.

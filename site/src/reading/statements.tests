@@ -18,9 +18,10 @@ test "each sort of line is recognized, and comments and blank lines still count 
     (5, :travel("Inn to Lake"), "5"),
     (6, :day, "Monday, 14 June"),
     (7, :timed, "9-10 Owls at Lake: swimming"),
-    (8, :note, "Bring towels"),
     (9, :unknown, "Lunch"),
   ]
+  expect statements_in(text).flat_map(it => it.notes)
+    == [Note { line_number: 8, text: "Bring towels" }]
 }
 
 test "a list runs on after a comma, but never swallows a heading" {

@@ -219,11 +219,15 @@ fn place_in_day(text: Str, plan: Plan, start: Minute) -> Int? {
   if of_day.first_where(entry => entry.start > start) is some(later) { return later.line_number }
 
   last = try of_day.map(entry => entry.line_number).max()
-  last_note = statements_in(text)
-    .filter(it => it.line_number > last)
-    .split_where(it => it.kind is :timed | :day)[0]
-    .last_where(it => it.kind is :note | :stray_note)?.line_number
-  (last_note else last) + 1
+  var end = last
+  for statement in statements_in(text) {
+    if statement.line_number < last { continue }
+    if statement.line_number > last and statement.kind is :timed | :day { break }
+    if statement.notes.last() is some(note) { end = note.line_number }
+    if statement.kind is :dash { end = statement.line_number }
+  }
+
+  end + 1
 }
 
 // Starts a line below the other travel times, for the teacher to finish.
