@@ -1,15 +1,15 @@
 // Turns the typed itinerary into a plan. It reads as much as it can, so that the drawing stays up
 // while a line is half typed.
 import ../rules/absence { without }
-import ../rules/plan { Entry, Plan, Ratio, minutes_in_day, most_days, most_entries }
+import ../rules/plan { Entry, Plan, Ratio }
 import ./entries { read_entry, with_origins }
-import ./mistakes { Mistake, MistakeLog, Mistakes }
+import ./mistakes { Mistake, MistakeLog }
 import ./needs { read_care_notes, read_covers }
 import ./phrases { key_of }
 import ./places { Places }
 import ./roster { Roster }
-import ./statements { Statement, runs_on, skips_a_day, statements_in }
-import ./times { with_night_marked }
+import ./schedule { read_schedule }
+import ./statements { Statement, statements_in }
 
 const default_ratio = Ratio.one_to(8)
 
@@ -22,8 +22,9 @@ pub fn read_itinerary(text: Str) -> Reading {
   var log = MistakeLog()
   roster = read_roster(statements, edit log)
   var places = read_places(statements, edit log)
-  (days, entries) = read_days(statements, roster, edit places, edit log)
-  check_headings(statements, roster, edit log)
+  schedule = read_schedule(statements, roster, edit places, edit log)
+  entries = schedule.entries
+  check_unread_lines(statements[..schedule.reach], edit log)
   check_groups(statements, roster, edit log)
   check_ratio_places(statements, entries, edit places, edit log)
   places.check_routes(entries, edit log)
@@ -33,7 +34,7 @@ pub fn read_itinerary(text: Str) -> Reading {
 
   plan = Plan {
     title: read_title(statements, edit log),
-    days,
+    days: schedule.days,
     children: roster.children,
     adults: roster.adults,
     groups: roster.groups,
@@ -84,12 +85,12 @@ fn read_title(statements: [Statement], edit log: MistakeLog) -> Text {
 fn read_roster(statements: [Statement], edit log: MistakeLog) -> Roster {
   var roster = Roster()
   for statement in statements.sorted_by(it => (it.kind is :role(_), it.kind is :team(_))) {
-    edit mistakes = log.on(statement.line_number)
+    line = statement.line_number
     match statement.kind {
-      :adults => roster.add_adults(statement.body, edit mistakes)
-      :group(name) => roster.add_group(name, statement.body, edit mistakes)
-      :team(name) => roster.add_team(name, statement.body, edit mistakes)
-      :role(name) => roster.add_role(name, statement.body, edit mistakes)
+      :adults => roster.add_adults(statement.body, edit log.on(line))
+      :group(name) => roster.add_group(name, statement.body, edit log.on(line))
+      :team(name) => roster.add_team(name, statement.body, edit log.on(line))
+      :role(name) => roster.add_role(name, statement.body, edit log.on(line))
       else => {}
     }
   }
@@ -122,99 +123,21 @@ fn read_places(statements: [Statement], edit log: MistakeLog) -> Places {
   places
 }
 
-// Returns the days' names, and the entries in the order that they were written.
-fn read_days(
-  statements: [Statement],
-  roster: Roster,
-  edit places: Places,
-  edit log: MistakeLog,
-) -> (List<Text>, List<Entry>) {
-  var days = List<Text>(), entries = List<Entry>()
-  var heading_lines = Map<Int, Int>()
+fn check_unread_lines(statements: [Statement], edit log: MistakeLog) {
   for statement in statements {
-    edit mistakes = log.on(statement.line_number)
+    line = statement.line_number
     match statement.kind {
-      :day if days.size == most_days => {
-        mistakes.add("A trip can last up to {most_days} days, so the rest is left out.")
-        break
-      }
-      :day => {
-        if days.last() is some(last) and skips_a_day(last, statement.body) {
-          mistakes.add("This is read as the day after {last}. Give every day a heading, in order.")
-        }
-
-        heading_lines[days.size] = statement.line_number
-        days.push(statement.body)
-      }
-      :timed if entries.size == most_entries => {
-        mistakes.add("A trip can have up to {most_entries} timed lines, so the rest is left out.")
-        break
-      }
-      :timed => {
-        if days.is_empty() { days.push("Day 1") }
-        if read_entry(statement, days.size - 1, roster, edit places, edit mistakes) is some(entry) {
-          entries.push(entry)
-        } else {
-          for note in statement.notes {
-            log.on(note.line_number).add("A note goes under the timed line that it's about.")
-          }
-        }
-      }
-      :dash => mistakes.add(
+      :dash => log.on(line).add(
         "This isn't straight under a timed line, so it may be private, and isn't shown. Move it under its timed line, or put it in a Care line."
       )
       :qualified(keyword, words) =>
-        mistakes.add("Nothing can go between “{keyword}” and its colon.", words: words)
-      :unknown => mistakes.add(
+        log.on(line).add("Nothing can go between “{keyword}” and its colon.", words: words)
+      :unknown => log.on(line).add(
         "Begin with a time, or with Day, Adults, Group, Team, Absent, Role, Care, Cover, Travel or Ratio."
       )
       else => {}
     }
   }
-
-  check_outer_days(heading_lines, entries, edit log)
-  (days, entries)
-}
-
-// No gap would show for an empty day before the first entry or after the last. `heading_lines` has
-// the line number of each day that has a heading.
-fn check_outer_days(heading_lines: Map<Int, Int>, entries: [Entry], edit log: MistakeLog) {
-  start = entries.map(entry => entry.start).min() else return
-  end = entries.map(entry => entry.end).max() else return
-  for day, line_number in heading_lines {
-    if start < (day + 1) * minutes_in_day and day * minutes_in_day < end { continue }
-    log.on(line_number)
-      .add("Nothing is planned for this day. Add its lines, or take out its heading.")
-  }
-}
-
-// Any words can follow a day's name, so a heading could otherwise swallow children or a timed line.
-fn check_headings(statements: [Statement], roster: Roster, edit log: MistakeLog) {
-  for position, heading in statements {
-    if heading.kind is not :day { continue }
-    edit mistakes = log.on(heading.line_number)
-    if statements.get(position - 1) is some(above) and runs_on(above) {
-      mistakes.add(
-        "This is read as a day. If it is one, take the comma off the list above. If it's a name, move it up."
-      )
-    } else if has_timed_line(heading, roster) {
-      mistakes.add("This is read as a day's heading. Put its times on a line of their own.")
-    }
-  }
-}
-
-// It has to name somebody on the trip, since "Day 2 - 14 June at the Zoo" has times and a place
-// too.
-fn has_timed_line(heading: Statement, roster: Roster) -> Bool {
-  var places = Places(), mistakes = Mistakes.scratch()
-  for at, byte in heading.body.bytes {
-    if not byte.is_digit() { continue }
-    line = Statement { ..heading, kind: :timed, body: with_night_marked(heading.body[at..]) }
-    entry = read_entry(line, 0, roster, edit places, edit mistakes) else continue
-    if not entry.is_empty() { return true }
-  }
-
-  false
 }
 
 // A group may have several lines, and is flagged at its first.
