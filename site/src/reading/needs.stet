@@ -2,7 +2,7 @@
 import ../rules/plan { CareNote, Cover, Entry, Scope }
 import ./mistakes { MistakeLog, Mistakes }
 import ./phrases { bare_key_of, unpunctuated }
-import ./places { Places }
+import ./places { Places, has_stay_at }
 import ./roster { Roster }
 import ./statements { Statement }
 
@@ -60,7 +60,7 @@ fn read_scope(
     ("for", some(who)) => return :children(roster.pick_only(who, :children, edit mistakes))
     ("at", some(words)) => {
       place = places.named(words)
-      if entries.any(it => not it.is_journey and it.to == place) { return :stays_at(place) }
+      if has_stay_at(entries, place) { return :stays_at(place) }
       mistakes.add("No line stays at “{place}”, so this cover isn't used.", words: words)
     }
     ("by", some(words)) if not unpunctuated(words).is_empty() => {

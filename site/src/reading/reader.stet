@@ -1,12 +1,12 @@
 // Turns the typed itinerary into a plan. It reads as much as it can, so that the drawing stays up
 // while a line is half typed.
 import ../rules/absence { without }
-import ../rules/plan { Entry, Plan, Ratio }
+import ../rules/plan { Plan, Ratio }
 import ./entries { read_entry, with_origins }
 import ./mistakes { Mistake, MistakeLog }
 import ./needs { read_care_notes, read_covers }
 import ./phrases { key_of }
-import ./places { Places }
+import ./places { Places, read_places }
 import ./roster { Roster }
 import ./schedule { read_schedule }
 import ./statements { Statement, statements_in }
@@ -26,7 +26,7 @@ pub fn read_itinerary(text: Str) -> Reading {
   entries = schedule.entries
   check_unread_lines(statements[..schedule.reach], edit log)
   check_groups(statements, roster, edit log)
-  check_ratio_places(statements, entries, edit places, edit log)
+  places.check_ratios(statements, entries, edit log)
   places.check_routes(entries, edit log)
   covers = read_covers(statements, roster, entries, edit places, edit log)
   absent = read_absent(statements, roster, edit log)
@@ -108,21 +108,6 @@ fn read_absent(statements: [Statement], roster: Roster, edit log: MistakeLog) ->
   absent
 }
 
-fn read_places(statements: [Statement], edit log: MistakeLog) -> Places {
-  var places = Places()
-  for statement in statements {
-    edit mistakes = log.on(statement.line_number)
-    match statement.kind {
-      :travel(route) =>
-        places.add_travel(route, statement.body, statement.line_number, edit mistakes)
-      :ratio(place) => places.add_ratio(place, statement.body, edit mistakes)
-      else => {}
-    }
-  }
-
-  places
-}
-
 fn check_unread_lines(statements: [Statement], edit log: MistakeLog) {
   for statement in statements {
     line = statement.line_number
@@ -148,24 +133,5 @@ fn check_groups(statements: [Statement], roster: Roster, edit log: MistakeLog) {
     if not empty.swap_remove(key_of(name)) { continue }
     edit mistakes = log.on(statement.line_number)
     mistakes.add("“{name}” has no children. Name them, or write a head count as “8 children”.")
-  }
-}
-
-// A misspelled place would otherwise lose its stricter ratio without a word.
-fn check_ratio_places(
-  statements: [Statement],
-  entries: [Entry],
-  edit places: Places,
-  edit log: MistakeLog,
-) {
-  for statement in statements {
-    :ratio(place) = statement.kind else continue
-    name = places.named(place)
-    if place.is_empty() or entries.any(entry => not entry.is_journey and entry.to == name) {
-      continue
-    }
-
-    edit mistakes = log.on(statement.line_number)
-    mistakes.add("No group is ever at “{name}”, so this ratio isn't used.", words: place)
   }
 }

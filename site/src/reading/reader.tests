@@ -25,7 +25,7 @@ test "a stay has its times, people, place and notes" {
   )
   expect reading.mistakes == [] and reading.plan.days == ["Day 1", "Day 2"]
   expect reading.plan.entries[1..] == [
-    Entry {
+    plan.Entry {
       start: 1440 + 21 * 60,
       end: 2880 + 7 * 60,
       children: Set.of([0, 2]),
