@@ -2,11 +2,11 @@
 import ../rules/plan { Entry, Person, Plan, minutes_in_day }
 import ../rules/whereabouts { previous_entry }
 import ./mistakes { MistakeLog, Mistakes }
-import ./phrases { Clauses, bare_key_of, before_except, clauses_of, is_verb, unpunctuated }
+import ./phrases { Clauses, bare_key_of, before_except, is_verb, unpunctuated }
 import ./places { Places }
 import ./roster { Roster }
 import ./statements { Statement }
-import ./times { read_span }
+import ./timed_line { TimedLine }
 
 // A journey that doesn't say where it's from has an empty `from`, until `with_origins` fills it in.
 pub fn read_entry(
@@ -16,7 +16,7 @@ pub fn read_entry(
   edit places: Places,
   edit mistakes: Mistakes,
 ) -> Entry? {
-  (span, rest) = read_span(statement.body) catch error {
+  line = TimedLine(statement.body) catch error {
     mistakes.add(match error {
       :unreadable => "Begin with a start and an end, as in “9:00-10:30”."
       :backward => "This doesn't end after it starts. Use the 24-hour clock, or am and pm."
@@ -28,8 +28,7 @@ pub fn read_entry(
     return none
   }
 
-  (sentence, activity) = rest.trim_prefix(":").cut(':')
-  clauses = without_stray_except(clauses_of(sentence), edit mistakes)
+  clauses = without_stray_except(take line.clauses, edit mistakes)
   place = clauses.after("at") else clauses.after("to") else ""
   if unpunctuated(place).is_empty() {
     mistakes.add("Say where, as in “Foxes at Lake” or “Foxes to Lake”.")
@@ -44,10 +43,10 @@ pub fn read_entry(
   is_journey = clauses.after("at") is none
   origin = if is_journey { clauses.after("from") else "" } else { place }
   own_note: List<Text> =
-    if activity is some(note) and not note.is_blank() { [note.trim()] } else { [] }
+    if line.note is some(note) and not note.is_blank() { [note.trim()] } else { [] }
   Entry {
-    start: day * minutes_in_day + span.start,
-    end: day * minutes_in_day + span.end,
+    start: day * minutes_in_day + line.span.start,
+    end: day * minutes_in_day + line.span.end,
     children: Set.of(people.filter_map(person => person.as_child())),
     adults: Set.of(people.filter_map(person => person.as_adult())),
     teams: Set.of(roster.teams_in(who) + roster.teams_in(company)),

@@ -1,5 +1,6 @@
 import ../report/generated { Place, Trip, Vehicle, adult_names, child_names }
 import ../report/trips { expect_same_lines, small_trip, trip }
+import ../rules/plan { Entry }
 
 // The lines start at number 4.
 fn with_heading(lines: Str) -> Reading {
@@ -25,7 +26,7 @@ test "a stay has its times, people, place and notes" {
   )
   expect reading.mistakes == [] and reading.plan.days == ["Day 1", "Day 2"]
   expect reading.plan.entries[1..] == [
-    plan.Entry {
+    Entry {
       start: 1440 + 21 * 60,
       end: 2880 + 7 * 60,
       children: Set.of([0, 2]),

@@ -1,8 +1,9 @@
 // Suggests changes to the text. A change to a line is tried out on the whole itinerary first, and
 // is only offered if it makes something better and nothing worse.
-import ../reading/phrases { Clauses, clauses_of, tidy }
+import ../reading/phrases { Clauses, tidy }
 import ../reading/reader { read_itinerary, read_lineup }
 import ../reading/statements { statements_in }
+import ../reading/timed_line { TimedLine }
 import ../reading/times { read_span, with_night_marked }
 import ../rules/braid { Band, Braid }
 import ../rules/cover { meets }
@@ -102,13 +103,9 @@ fn restaffed(text: Str, plan: Plan, entry: Entry, adults: [Int], label: Str) -> 
 fn rewritten(text: Str, entry: Entry, label: Str, change: fn(edit Clauses)) -> Fix? {
   line_number = entry.line_number
   var lines = lines_of(text)
-  line = tidy(lines[line_number - 1])
-  (_, rest) = read_span(line) catch _ { return none }
-  (sentence, activity) = rest.trim_prefix(":").cut(':')
-  var clauses = clauses_of(sentence)
-  change(edit clauses)
-  ending = activity.map(words => ":{words}") else ""
-  lines[line_number - 1] = "{line.trim_suffix(rest)} {clauses.sentence()}{ending}"
+  var line = TimedLine(tidy(lines[line_number - 1])) catch _ { return none }
+  change(edit line.clauses)
+  lines[line_number - 1] = line.typed()
   Fix { label: "{label} on line {line_number}", text: lines.join("\n"), line_number }
 }
 
