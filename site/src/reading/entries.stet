@@ -1,8 +1,8 @@
 // Reads the timed lines, such as "9:00-10:30 Foxes at Lake with Tom: canoeing".
-import ../rules/plan { Entry, Person, Plan, minutes_in_day }
+import ../rules/plan { Entry, Person, Plan, Transport, minutes_in_day }
 import ../rules/whereabouts { previous_entry }
 import ./mistakes { MistakeLog, Mistakes }
-import ./phrases { Clauses, bare_key_of, before_except, is_verb, unpunctuated }
+import ./phrases { Clauses, before_except, is_verb, unpunctuated }
 import ./places { Places }
 import ./roster { Roster }
 import ./statements { Statement }
@@ -54,7 +54,6 @@ pub fn read_entry(
     to: places.named(place),
     is_journey,
     transport,
-    vehicle: clauses.after("by").map(words => bare_key_of(words)) else "",
     notes: own_note + statement.notes.map(note => note.text),
     line_number: statement.line_number,
   }
@@ -78,12 +77,15 @@ fn without_stray_except(take clauses: Clauses, edit mistakes: Mistakes) -> Claus
 }
 
 // Takes the verb off the end of "Foxes walk".
-fn who_and_how(clauses: Clauses) -> (Text, Text) {
-  transport = clauses.after("by").map(vehicle => "by {unpunctuated(vehicle)}") else ""
-  (who, last_word) = clauses.who.cut_last(' ')
+fn who_and_how(clauses: Clauses) -> (Text, Transport) {
+  (before, last_word) = clauses.who.cut_last(' ')
   verb = last_word else ""
-  if not is_verb(verb) { return (clauses.who, transport) }
-  (who, if verb.starts_with("walk") { "on foot {transport}".trim() } else { transport })
+  transport = Transport {
+    is_on_foot: verb is "walk" | "walks",
+    vehicle: clauses.after("by").map(words => Text(unpunctuated(words))),
+  }
+
+  (if is_verb(verb) { before } else { clauses.who }, transport)
 }
 
 // Starts each journey that has no origin from wherever most of its people were last. Any who were

@@ -1,5 +1,5 @@
 // Reads what children need: their care notes, and the adults who have to be with them.
-import ../rules/plan { CareNote, Cover, Entry, Scope }
+import ../rules/plan { CareNote, Cover, Entry, Scope, Transport }
 import ./mistakes { MistakeLog, Mistakes }
 import ./phrases { bare_key_of, unpunctuated }
 import ./places { Places, has_stay_at }
@@ -34,11 +34,12 @@ pub fn read_covers(
   edit places: Places,
   edit log: MistakeLog,
 ) -> List<Cover> {
+  transports = transports_by_vehicle(entries)
   var covers = List<Cover>()
   for statement in statements {
     :cover(heading) = statement.kind else continue
     edit mistakes = log.on(statement.line_number)
-    scope = read_scope(heading, roster, entries, edit places, edit mistakes)
+    scope = read_scope(heading, roster, entries, transports, edit places, edit mistakes)
     needs = roster.needs_in(statement.body, edit mistakes)
     if scope is some(known) { covers.push(Cover { scope: known, needs }) }
   }
@@ -46,11 +47,18 @@ pub fn read_covers(
   covers
 }
 
+// The journeys' transports, by their vehicle's key, so that "by bus" and "by the Bus" are together.
+fn transports_by_vehicle(entries: [Entry]) -> Map<Text, List<Transport>> {
+  used = Set.of(entries.filter_map(it => if it.is_journey { some(it.transport) } else { none }))
+  used.keys().group_by(transport => bare_key_of(transport.vehicle else ""))
+}
+
 // A misspelled place or transport would otherwise lose its cover without a word.
 fn read_scope(
   heading: Str,
   roster: Roster,
   entries: [Entry],
+  transports: Map<Text, List<Transport>>,
   edit places: Places,
   edit mistakes: Mistakes,
 ) -> Scope? {
@@ -64,8 +72,7 @@ fn read_scope(
       mistakes.add("No line stays at “{place}”, so this cover isn't used.", words: words)
     }
     ("by", some(words)) if not unpunctuated(words).is_empty() => {
-      vehicle = bare_key_of(words)
-      if entries.any(it => it.is_journey and it.vehicle == vehicle) { return :journeys_by(vehicle) }
+      if transports.get(bare_key_of(words)) is some(alike) { return :journeys_by(alike) }
       mistakes.add("No journey is “by {words}”, so this cover isn't used.", words: words)
     }
     else => mistakes.add(

@@ -111,8 +111,9 @@ test "a Cover line is for all children, some, a place or a transport" {
     Role First aider: Yan
     """)
   expect reading.mistakes == []
+  minibus = Transport { vehicle: "minibus" }
   expect reading.plan.covers.map(cover => cover.scope)
-    == [:all_children, :children(Set.of([0, 2])), :stays_at("Hut"), :journeys_by("minibus")]
+    == [:all_children, :children(Set.of([0, 2])), :stays_at("Hut"), :journeys_by([minibus])]
   needs: List<List<Need>> = [
     [:role("First aider"), :adult(1)],
     [:role("First aider")],

@@ -46,7 +46,7 @@ test "a journey starts where most of its children were, whatever order the lines
     9-10 Bo, Cy at park
     11-12 Yas to Pier by taxi
     """).plan
-  expect plan.entries.map(it => (it.line_number, it.from, it.transport))
+  expect plan.entries.map(it => (it.line_number, it.from, it.transport.text()))
     == [(5, "Zoo", ""), (6, "Park", ""), (4, "Park", "on foot"), (7, "Zoo", "by taxi")]
 }
 
@@ -334,7 +334,7 @@ const every_sort_of_line = """
 fn words_of(plan: Plan) -> Text {
   names = plan.children.map(child => child.name) + (plan.groups + plan.teams).map(it => it.name)
   routes = plan.travel_times.keys().map(route => "{route.0} {route.1}")
-  lines = plan.entries.map(it => "{it.from} {it.to} {it.transport} {it.notes.join(" ")}")
+  lines = plan.entries.map(it => "{it.from} {it.to} {it.transport.text()} {it.notes.join(" ")}")
   needs = plan.care_notes.map(note => note.text) + plan.roles.keys()
   ([plan.title] + plan.days + plan.adults + names + routes + lines + needs).join(" ")
 }
@@ -378,8 +378,8 @@ test "a line with a stray “except” is flagged once, and keeps its places and
     "9-10 Owls from Zoo except Ann to Park, except Bo by bus (except Cy): all except one"
   )
   expect reading.mistakes.map(mistake => mistake.line_number) == [4]
-  expect reading.plan.entries.map(it => (it.from, it.to, it.vehicle, it.notes[0]))
-    == [("Zoo", "Park", "bus", "all except one")]
+  expect reading.plan.entries.map(it => (it.from, it.to, it.transport.text(), it.notes[0]))
+    == [("Zoo", "Park", "by bus", "all except one")]
 }
 
 test "a day's heading doesn't swallow a list of names or a timed line" {

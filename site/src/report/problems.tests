@@ -217,6 +217,19 @@ test "a place's cover isn't for the way there or back, and a transport's is for 
     ]
 }
 
+test "a transport's cover holds for each way that a journey writes it" {
+  expect report(small_trip("""
+    Cover by bus: Wes
+    9-10 Owls from Hut to Hut by bus with Yan
+    10-11 Owls walk to Hut by the BUS with Yan
+    11-12 Owls walk to Hut with Yan
+    """))
+    == [
+      "09:00–10:00 5 Wes needed for Owls on the way to Hut.",
+      "10:00–11:00 6 Wes needed for Owls on the way to Hut.",
+    ]
+}
+
 test "a place that needs no ratio has only its own cover" {
   lines = "Ratio at Home: none\nCover: Yan\nCover for Ann: Zed\n9-10 Owls at Home"
   expect report(small_trip(lines)) == []

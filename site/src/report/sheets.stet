@@ -154,7 +154,7 @@ fn duty(braid: Braid, band: Band, adult: Int) -> Step {
     kind: :duty,
     start: band.start,
     end: band.end,
-    title: "{place} {entry.transport}".trim(),
+    title: "{place} {entry.transport.text()}".trim(),
     detail: "{who}. {company}",
     children: party.children,
     notes: entry.notes,

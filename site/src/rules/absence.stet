@@ -335,7 +335,7 @@ proof fn need_moves_up(
   require has_need(written, entry, child, need) and coming.children.get(child) == position
   require kept.is_journey == entry.is_journey
     and kept.to == entry.to
-    and kept.vehicle == entry.vehicle
+    and kept.transport == entry.transport
   require identical(plan.place_ratios, written.place_ratios)
   require every cover in written.covers {
     any left in plan.covers { asks_the_same(coming, written, cover, plan, left) }

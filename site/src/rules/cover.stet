@@ -48,7 +48,7 @@ fn holds_in(plan: Plan, scope: Scope, entry: Entry) -> Bool {
   match scope {
     :all_children | :children(_) => plan.ratio_for(entry) is not :exempt
     :stays_at(place) => not entry.is_journey and entry.to == place
-    :journeys_by(vehicle) => entry.is_journey and entry.vehicle == vehicle
+    :journeys_by(transports) => entry.is_journey and transports.has(entry.transport)
   }
 }
 
@@ -77,7 +77,7 @@ pub spec fn has_need(plan: Plan, entry: Entry, child: Int, need: Need) -> Bool {
 spec fn is_for(plan: Plan, scope: Scope, entry: Entry, child: Int) -> Bool {
   follows_child = scope is :all_children or (scope is :children(named) and named.has(child))
   if entry.is_journey {
-    follows_child or (scope is :journeys_by(vehicle) and vehicle == entry.vehicle)
+    follows_child or (scope is :journeys_by(transports) and transports.has(entry.transport))
   } else {
     (follows_child and plan.place_ratios.get(entry.to) is not some(:exempt))
       or (scope is :stays_at(place) and place == entry.to)

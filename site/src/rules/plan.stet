@@ -41,8 +41,16 @@ pub data CareNote { children: Set<Int>, text: Text }
 // coming has no position, and is asked for by name.
 pub type Need = role(Text) | adult(Int) | absent(name: Text)
 
-// Whom or what a Cover line is for.
-pub type Scope = all_children | children(Set<Int>) | stays_at(Text) | journeys_by(Text)
+// How a line's people travel. `vehicle` is what follows its "by", as that line spells it.
+pub data Transport { is_on_foot: Bool = false, vehicle: Text? = none }
+
+pub fn Transport.text(self) -> Text {
+  vehicle = @vehicle else return if @is_on_foot { "on foot" } else { "" }
+  if @is_on_foot { "on foot by {vehicle}".trim() } else { "by {vehicle}" }
+}
+
+// Whom or what a Cover line is for. One for a vehicle has each way that a journey writes it.
+pub type Scope = all_children | children(Set<Int>) | stays_at(Text) | journeys_by(List<Transport>)
 
 pub data Cover { scope: Scope, needs: Set<Need> }
 
@@ -58,9 +66,7 @@ pub data Entry {
   from: Text,
   to: Text,
   is_journey: Bool = false,
-  transport: Text = "",
-  // What follows "by", in the form that's compared with a Cover line's.
-  vehicle: Text = "",
+  transport: Transport = Transport {},
   notes: List<Text> = [],
   line_number: Int = 0,
 } where start < end

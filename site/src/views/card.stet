@@ -77,7 +77,8 @@ fn adults_of(band: Band) -> Text {
 
 // The other notes are for the adults' sheets.
 fn detail_of(entry: Entry) -> Text? {
-  if entry.transport.is_empty() { try entry.notes.first() } else { entry.transport }
+  transport = entry.transport.text()
+  if transport.is_empty() { try entry.notes.first() } else { transport }
 }
 
 fn line_for(band: Band, problems: [Problem]) -> Int? {
