@@ -8,6 +8,9 @@ import ./roster { Roster }
 import ./statements { Statement }
 import ./timed_line { TimedLine }
 
+// An entry, and the teams that its line names.
+pub data EntryReading { entry: Entry, teams: List<Text> }
+
 // A journey that doesn't say where it's from has an empty `from`, until `with_origins` fills it in.
 pub fn read_entry(
   statement: Statement,
@@ -15,7 +18,7 @@ pub fn read_entry(
   roster: Roster,
   edit places: Places,
   edit mistakes: Mistakes,
-) -> Entry? {
+) -> EntryReading? {
   line = TimedLine(statement.body) catch error {
     mistakes.add(match error {
       :unreadable => "Begin with a start and an end, as in “9:00-10:30”."
@@ -37,19 +40,19 @@ pub fn read_entry(
 
   (who, transport) = who_and_how(clauses)
   if who.is_empty() { mistakes.add("Say who, as in “Foxes at {place}”.") }
-  company = clauses.after("with") else ""
-  people = roster.pick(who, :children, edit mistakes) + roster.pick(company, :adults, edit mistakes)
+  party = roster.pick(who, :children, edit mistakes)
+  company = roster.pick(clauses.after("with") else "", :adults, edit mistakes)
+  people = party.people + company.people
 
   is_journey = clauses.after("at") is none
   origin = if is_journey { clauses.after("from") else "" } else { place }
   own_note: List<Text> =
     if line.note is some(note) and not note.is_blank() { [note.trim()] } else { [] }
-  Entry {
+  entry = Entry {
     start: day * minutes_in_day + line.span.start,
     end: day * minutes_in_day + line.span.end,
     children: Set.of(people.filter_map(person => person.as_child())),
     adults: Set.of(people.filter_map(person => person.as_adult())),
-    teams: Set.of(roster.teams_in(who) + roster.teams_in(company)),
     from: places.named(origin),
     to: places.named(place),
     is_journey,
@@ -57,6 +60,8 @@ pub fn read_entry(
     notes: own_note + statement.notes.map(note => note.text),
     line_number: statement.line_number,
   }
+
+  EntryReading { entry, teams: party.teams + company.teams }
 }
 
 // An "except" in a place or a transport leaves nobody out. The words before it are still read, so

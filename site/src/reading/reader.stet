@@ -30,7 +30,6 @@ pub fn read_itinerary(text: Str) -> Reading {
   places.check_routes(entries, edit log)
   covers = read_covers(statements, roster, entries, edit places, edit log)
   absent = read_absent(statements, roster, edit log)
-  named_teams = Set.of(entries.flat_map(entry => entry.teams.keys()))
 
   plan = Plan {
     title: read_title(statements, edit log),
@@ -38,7 +37,7 @@ pub fn read_itinerary(text: Str) -> Reading {
     children: roster.children,
     adults: roster.adults,
     groups: roster.groups,
-    teams: roster.teams.filter(team => named_teams.has(team.name)),
+    teams: roster.teams.filter(team => schedule.named_teams.has(team.name)),
     ratio: places.usual_ratio else default_ratio,
     place_ratios: places.ratios,
     travel_times: places.travel_times,
@@ -62,7 +61,7 @@ pub fn read_lineup(text: Str, line_number: Int) -> Lineup? {
   var places = Places(), log = MistakeLog()
   roster = read_roster(statements, edit log)
   line = try statements.first_where(statement => statement.line_number == line_number)
-  entry = try read_entry(line, 0, roster, edit places, edit log.on(line_number))
+  entry = (try read_entry(line, 0, roster, edit places, edit log.on(line_number))).entry
   Lineup { children: entry.children, adults: Set.of(entry.adults.map(it => roster.adults[it])) }
 }
 

@@ -81,7 +81,7 @@ fn is_word_for_children(word: Str) -> Bool {
 }
 
 pub fn Roster.add_team(edit self, name: Str, list: Str, edit mistakes: Mistakes) {
-  members = @pick(list, :children, edit mistakes)
+  members = @pick(list, :children, edit mistakes).people
   if @meanings.get(key_of(name)) is not some(:team(_)) {
     if not @reserve(name, :team(@teams.size), edit mistakes) { return }
     @teams.push(Group { name, children: [] })
@@ -111,41 +111,42 @@ pub fn Roster.add_role(edit self, name: Str, list: Str, edit mistakes: Mistakes)
   @roles.get_or_insert(role, Set()).add_all(adults)
 }
 
+// Whom some words stand for. `teams` are the ones that they name, even after an "except".
+pub data Picked { people: List<Person> = [], teams: List<Text> = [] }
+
 // The people in a phrase such as "Foxes, Owls except Bo".
-pub fn Roster.pick(self, phrase: Str, crowd: Crowd, edit mistakes: Mistakes) -> List<Person> {
+pub fn Roster.pick(self, phrase: Str, crowd: Crowd, edit mistakes: Mistakes) -> Picked {
   (wanted, unwanted) = cut_word(phrase, "except")
-  listed = Set.of(names_in(wanted).flat_map(name => @look_up(name, crowd, edit mistakes)))
-  var picked = copy listed
+  var listed = Set<Person>(), teams = List<Text>()
+  for name in names_in(wanted) {
+    found = @look_up(name, crowd, edit mistakes)
+    listed.extend(found.people)
+    teams.extend(found.teams)
+  }
+
+  var people = listed.keys()
   for name in names_in(unwanted else "") {
-    people = @look_up(name, crowd, edit mistakes)
-    if not people.is_empty() and not people.any(person => listed.has(person)) {
+    found = @look_up(name, crowd, edit mistakes)
+    if not found.people.is_empty() and not found.people.any(person => listed.has(person)) {
       mistakes.add("{name} can't be left out of “{wanted}”, not being in it.", words: name)
     }
 
-    picked.retain(person => not people.has(person))
+    people.retain(person => not found.people.has(person))
+    teams.extend(found.teams)
   }
 
-  picked.into_list()
+  Picked { people, teams }
 }
 
 // The same, for a phrase that has to name somebody, and only children or only adults.
 pub fn Roster.pick_only(self, phrase: Str, crowd: Crowd, edit mistakes: Mistakes) -> Set<Int> {
   flagged = mistakes.found.size
-  picked = @keep_only(@pick(phrase, crowd, edit mistakes), crowd, edit mistakes)
+  picked = @keep_only(@pick(phrase, crowd, edit mistakes).people, crowd, edit mistakes)
   if picked.is_empty() and mistakes.found.size == flagged {
     mistakes.add("This names no {crowd.name}. Say who it's about.")
   }
 
   Set.of(picked)
-}
-
-// The teams that such a phrase names, on either side of its "except".
-pub fn Roster.teams_in(self, phrase: Str) -> List<Text> {
-  (wanted, unwanted) = cut_word(phrase, "except")
-  (names_in(wanted) + names_in(unwanted else "")).filter_map(name => {
-    some(:team(team)) = @meaning_of(key_of(name)) else return none
-    @teams[team].name
-  })
 }
 
 // The roles and adults in a list such as "Lifeguard, Tom".
@@ -159,7 +160,7 @@ pub fn Roster.needs_in(self, list: Str, edit mistakes: Mistakes) -> Set<Need> {
       continue
     }
 
-    adults = @keep_only(@look_up(name, :adults, edit mistakes), :adults, edit mistakes)
+    adults = @keep_only(@look_up(name, :adults, edit mistakes).people, :adults, edit mistakes)
     needs.extend(adults.map(adult => Need.adult(adult)))
   }
 
@@ -206,25 +207,26 @@ fn Roster.keep_only(self, people: [Person], crowd: Crowd, edit mistakes: Mistake
   if crowd is :children { children } else { adults }
 }
 
-fn Roster.look_up(self, name: Str, crowd: Crowd, edit mistakes: Mistakes) -> List<Person> {
+fn Roster.look_up(self, name: Str, crowd: Crowd, edit mistakes: Mistakes) -> Picked {
   key = key_of(name)
-  if crowd_called(key, crowd) is some(called) { return @all_of(called) }
+  if crowd_called(key, crowd) is some(called) { return Picked { people: @all_of(called) } }
 
-  meaning = @meaning_of(key) else {
-    flag_unknown(name, edit mistakes)
-    return []
-  }
-
-  match meaning {
-    :person(person) => [person]
-    :group(group) => @groups[group].children.map(child => Person.child(child))
-    :team(team) => @teams[team].children.map(child => Person.child(child))
-    :role(role) => {
-      mistakes.add("“{role}” is a role, which only a Cover line can ask for.", words: name)
-      []
+  match @meaning_of(key) {
+    some(:person(person)) => return Picked { people: [person] }
+    some(:group(group)) => return Picked { people: members_of(@groups[group]) }
+    some(:team(team)) => return Picked {
+      people: members_of(@teams[team]),
+      teams: [@teams[team].name],
     }
+    some(:role(role)) =>
+      mistakes.add("“{role}” is a role, which only a Cover line can ask for.", words: name)
+    none => flag_unknown(name, edit mistakes)
   }
+
+  Picked {}
 }
+
+fn members_of(group: Group) -> List<Person> { group.children.map(child => Person.child(child)) }
 
 fn flag_unknown(name: Str, edit mistakes: Mistakes) {
   mistakes.add("Nobody is called “{name}”. Check the spelling, or add them above.", words: name)

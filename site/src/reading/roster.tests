@@ -13,16 +13,18 @@ test "a phrase picks each person once" {
   var mistakes = Mistakes.scratch()
   roster = sample(edit mistakes)
   expect roster.children.map(child => child.name) == ["Ann", "Bo", "Cy", "Bats no. 2", "Bats no. 3"]
-  expect roster.pick("owls and ANN", :children, edit mistakes) == [:child(0), :child(1)]
-  expect roster.pick("Everyone except Divers", :children, edit mistakes) == [:child(0), :child(2)]
-  expect roster.pick("all except Xan", :adults, edit mistakes) == [:adult(1)]
+  expect roster.pick("owls and ANN", :children, edit mistakes).people == [:child(0), :child(1)]
+  expect roster.pick("Everyone except Divers", :children, edit mistakes).people
+    == [:child(0), :child(2)]
+  expect roster.pick("all except Xan", :adults, edit mistakes).people == [:adult(1)]
   expect mistakes.found == []
 }
 
 test "a name that's unknown, or left out of a group that it isn't in, is a mistake" {
   var mistakes = Mistakes.scratch()
   roster = sample(edit mistakes)
-  expect roster.pick("Owls, Cats except Cy", :children, edit mistakes) == [:child(0), :child(1)]
+  expect roster.pick("Owls, Cats except Cy", :children, edit mistakes).people
+    == [:child(0), :child(1)]
   expect mistakes.found.map(mistake => mistake.words) == ["Cats", "Cy"]
 }
 

@@ -7,9 +7,14 @@ import ./roster { Roster }
 import ./statements { Statement, runs_on, skips_a_day }
 import ./times { with_night_marked }
 
-// The entries are in the order that they were written. `reach` is how many statements come before
-// the one that would pass a limit, and is all of them if none does.
-pub data Schedule { days: List<Text> = [], entries: List<Entry> = [], reach: Int = 0 }
+pub data Schedule {
+  days: List<Text> = [],
+  // They're in the order that they were written.
+  entries: List<Entry> = [],
+  named_teams: Set<Text> = Set(),
+  // How many statements come before the one that would pass a limit. It's all of them if none does.
+  reach: Int = 0,
+}
 
 pub fn read_schedule(
   statements: [Statement],
@@ -65,8 +70,9 @@ fn Schedule.add_timed(
 ) {
   if @days.is_empty() { @days.push("Day 1") }
   edit mistakes = log.on(statement.line_number)
-  if read_entry(statement, @days.size - 1, roster, edit places, edit mistakes) is some(entry) {
-    return @entries.push(entry)
+  if read_entry(statement, @days.size - 1, roster, edit places, edit mistakes) is some(found) {
+    @named_teams.extend(found.teams)
+    return @entries.push(found.entry)
   }
 
   for note in statement.notes {
@@ -108,8 +114,8 @@ fn has_timed_line(heading: Statement, roster: Roster) -> Bool {
   for at, byte in heading.body.bytes {
     if not byte.is_digit() { continue }
     line = Statement { ..heading, kind: :timed, body: with_night_marked(heading.body[at..]) }
-    entry = read_entry(line, 0, roster, edit places, edit mistakes) else continue
-    if not entry.is_empty() { return true }
+    found = read_entry(line, 0, roster, edit places, edit mistakes) else continue
+    if not found.entry.is_empty() { return true }
   }
 
   false

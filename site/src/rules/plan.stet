@@ -61,8 +61,6 @@ pub data Entry {
   end: TripTime,
   children: Set<Int>,
   adults: Set<Int>,
-  // The teams that it names itself, even after an "except".
-  teams: Set<Text> = Set(),
   from: Text,
   to: Text,
   is_journey: Bool = false,
