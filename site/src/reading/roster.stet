@@ -33,14 +33,9 @@ pub fn Roster.add_adults(edit self, list: Str, edit mistakes: Mistakes) {
   }
 }
 
-// A second line for the same group adds to it.
 pub fn Roster.add_group(edit self, name: Str, list: Str, edit mistakes: Mistakes) {
-  if @meanings.get(key_of(name)) is not some(:group(_)) {
-    if not @reserve(name, :group(@groups.size), edit mistakes) { return }
-    @groups.push(Group { name, children: [] })
-  }
-
-  some(:group(group)) = @meanings.get(key_of(name)) else panic("the group has just been added")
+  some(:group(group)) = @declare(name, :group(@groups.size), edit mistakes) else return
+  if group == @groups.size { @groups.push(Group { name, children: [] }) }
   for child in @names_for(group, list, edit mistakes) {
     if not @has_room(1, edit mistakes) { return }
     if not @reserve(child, :person(:child(@children.size)), edit mistakes) { continue }
@@ -82,12 +77,8 @@ fn is_word_for_children(word: Str) -> Bool {
 
 pub fn Roster.add_team(edit self, name: Str, list: Str, edit mistakes: Mistakes) {
   members = @pick(list, :children, edit mistakes).people
-  if @meanings.get(key_of(name)) is not some(:team(_)) {
-    if not @reserve(name, :team(@teams.size), edit mistakes) { return }
-    @teams.push(Group { name, children: [] })
-  }
-
-  some(:team(team)) = @meanings.get(key_of(name)) else panic("the team has just been added")
+  some(:team(team)) = @declare(name, :team(@teams.size), edit mistakes) else return
+  if team == @teams.size { @teams.push(Group { name, children: [] }) }
   for member in members {
     match member {
       :child(child) => @teams[team].children.push_unique(child)
@@ -96,18 +87,13 @@ pub fn Roster.add_team(edit self, name: Str, list: Str, edit mistakes: Mistakes)
   }
 }
 
-// A second line for the same role adds to it.
 pub fn Roster.add_role(edit self, name: Str, list: Str, edit mistakes: Mistakes) {
   if name.is_empty() {
     return mistakes.add("This needs a name, as in “Role First aider: Tom”.")
   }
 
   adults = @pick_only(list, :adults, edit mistakes)
-  if @meanings.get(key_of(name)) is not some(:role(_)) {
-    if not @reserve(name, :role(name), edit mistakes) { return }
-  }
-
-  some(:role(role)) = @meanings.get(key_of(name)) else panic("the role has just been added")
+  some(:role(role)) = @declare(name, :role(name), edit mistakes) else return
   @roles.get_or_insert(role, Set()).add_all(adults)
 }
 
@@ -249,6 +235,17 @@ fn Roster.all_of(self, crowd: Crowd) -> List<Person> {
     :children => List.filled_by(@children.size, child => Person.child(child))
     :adults => List.filled_by(@adults.size, adult => Person.adult(adult))
   }
+}
+
+// What a Group, Team or Role line adds to: whatever an earlier line of its kind gave that name to,
+// or else `fresh`. It's none if the name can't be used.
+fn Roster.declare(edit self, name: Str, fresh: Meaning, edit mistakes: Mistakes) -> Meaning? {
+  if @meanings.get(key_of(name)) is some(known)
+      and (known, fresh) is (:group(_), :group(_)) | (:team(_), :team(_)) | (:role(_), :role(_)) {
+    return known
+  }
+
+  if @reserve(name, fresh, edit mistakes) { fresh } else { none }
 }
 
 // Gives a name its meaning, unless a line of the itinerary couldn't then use it.
