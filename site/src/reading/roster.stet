@@ -1,7 +1,8 @@
 // The people on the trip, and what each name in the itinerary stands for.
 import ../rules/plan { Child, Group, Need, Person, most_people }
 import ./mistakes { Mistakes }
-import ./phrases { cut_word, is_joining_word, is_verb, key_of, names_in, tidy, unpunctuated }
+import ./nouns { ends_in_word_for_many, is_word_for_children }
+import ./phrases { cut_word, is_joining_word, is_verb, key_of, names_in, tidy }
 import ./times { read_suffix }
 
 type Meaning = person(Person) | group(Int) | team(Int) | role(Text)
@@ -10,9 +11,6 @@ type Meaning = person(Person) | group(Int) | team(Int) | role(Text)
 pub type Crowd = children | adults
 
 const everyone_words = ["everyone", "everybody", "all"]
-
-// These count only in lower case, so that an Ed Boys keeps his name.
-const words_for_many = ["boys", "girls", "kids", "parents", "helpers", "adults"]
 
 pub type Roster {
   pub readonly children: List<Child> = [],
@@ -68,11 +66,6 @@ fn Roster.names_for(self, group: Int, list: Str, edit mistakes: Mistakes) -> Lis
   }
 
   names
-}
-
-fn is_word_for_children(word: Str) -> Bool {
-  key_of(word).trim_suffix("s") is "child" | "children" | "pupil" | "student" | "kid" | "boy"
-    | "girl"
 }
 
 pub fn Roster.add_team(edit self, name: Str, list: Str, edit mistakes: Mistakes) {
@@ -269,9 +262,7 @@ fn Roster.reserve(edit self, name: Str, meaning: Meaning, edit mistakes: Mistake
 
 // A list that's cut up wrongly would throw the ratios off.
 fn is_one_person(name: Str, edit mistakes: Mistakes) -> Bool {
-  is_count = name.cut(' ').0.parse_digits(10) is not none
-    or ["children", "pupils", "students"].any(noun => key_of(name).ends_with(noun))
-    or words_for_many.any(noun => " {unpunctuated(name)}".ends_with(" {noun}"))
+  is_count = name.cut(' ').0.parse_digits(10) is not none or ends_in_word_for_many(name)
   if name.has('\t') {
     mistakes.add("Put a comma in place of each tab, or a space if it's one person.", words: name)
   } else if [";", "+", "|", " / "].any(mark => name.contains(mark)) {
