@@ -1,5 +1,9 @@
+import ../reading/reader { read_itinerary }
+import ../rules/plan { Minute }
+import ./edits { lines_of }
 import ./generated { Absentees, Trip, Wanted, adult_names }
 import ./model { Model }
+import ./problems { problems_in, title_of }
 import ./trips { braid_for, braid_of, example, small_trip, trip }
 
 // Each fix for the first problem, with the line that it writes.
@@ -25,11 +29,6 @@ test "an adult who is booked twice can be swapped, or left out where they aren't
     ("Leave out Xan on line 9", "9-10 Bats at Zoo with Yas"),
     ("Swap Xan for Zed on line 8", "9-10 Owls at Zoo with Zed"),
   ]
-}
-
-test "a change that makes nothing better isn't offered" {
-  text = trip("9-10 Everyone at Zoo with Xan, Yas")
-  expect helpful(text, [Fix { label: "Add Zed", text: "{text}, Zed", line_number: 8 }]) == []
 }
 
 test "a fix never drops a child or a misspelled name from its line" {
@@ -164,12 +163,6 @@ test "every fix for a gap can be read, and closes that gap" (generated: Trip) {
       expect gap.people.all(child => entry_of(plan, child, gap.end - 1) is not none)
     }
   }
-}
-
-test "a flood of clashes makes one spell for each person, so fixes stay quick to compare" {
-  harm = harm_in(trip("9-10 Everyone at Zoo with all\n".repeat(12)))
-  expect harm.spells.values()
-    == List.filled(9, List.filled(1, Spell { start: 540, end: 600, weight: 1 }))
 }
 
 test "missing cover is offered only the free adults who would meet it" {

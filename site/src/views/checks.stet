@@ -3,7 +3,8 @@ import icons { Icon }
 import widgets/menus
 import ../document
 import ../reading/mistakes { Mistake }
-import ../report/fixes { Fix, fixes_for }
+import ../report/edits { Fix }
+import ../report/fixes { fixes_for }
 import ../report/problems { Problem, line_of, title_of }
 import ../report/wording { clock_span, day_name, day_of }
 import ../trip

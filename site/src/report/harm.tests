@@ -1,0 +1,12 @@
+import ./trips { trip }
+
+test "a change that makes nothing better isn't offered" {
+  text = trip("9-10 Everyone at Zoo with Xan, Yas")
+  expect helpful(text, [Fix { label: "Add Zed", text: "{text}, Zed", line_number: 8 }]) == []
+}
+
+test "a flood of clashes makes one spell for each person, so fixes stay quick to compare" {
+  harm = harm_in(trip("9-10 Everyone at Zoo with all\n".repeat(12)))
+  expect harm.spells.values()
+    == List.filled(9, List.filled(1, Spell { start: 540, end: 600, weight: 1 }))
+}
