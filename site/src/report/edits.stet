@@ -6,8 +6,10 @@ import ../reading/timed_line { TimedLine }
 import ../rules/plan { Entry, Minute, Plan }
 import ./wording { day_of }
 
+pub type Kind = rewritten_line | new_line
+
 // `text` is the whole itinerary once it's changed, and `line_number` is where it was changed.
-pub data Fix { label: Text, text: Text, line_number: Int }
+pub data Fix { label: Text, text: Text, line_number: Int, kind: Kind }
 
 // Only what follows "with" is rewritten, which won't do if a child is there or an adult is
 // elsewhere. Absent people stay on the line, in case they come after all.
@@ -28,13 +30,13 @@ pub fn rewritten(text: Str, entry: Entry, label: Str, change: fn(edit Clauses)) 
   var line = TimedLine(tidy(lines[line_number - 1])) catch _ { return none }
   change(edit line.clauses)
   lines[line_number - 1] = line.typed()
-  Fix { label: "{label} on line {line_number}", text: lines.join("\n"), line_number }
+  Fix { label: "{label} on line {line_number}", text: lines.join("\n"), line_number, kind: :rewritten_line }
 }
 
 pub fn inserted(text: Str, line_number: Int, line: Str, label: Str) -> Fix {
   var lines = lines_of(text)
   lines.insert(line_number - 1, line)
-  Fix { label, text: lines.join("\n"), line_number }
+  Fix { label, text: lines.join("\n"), line_number, kind: :new_line }
 }
 
 // The number that a new timed line should have: above the day's first later line, or else below its

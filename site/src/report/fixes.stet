@@ -6,7 +6,7 @@ import ../rules/cover { meets }
 import ../rules/plan { Entry, Person, Plan }
 import ../rules/whereabouts { counted_from, entry_of }
 import ./edits { Fix, inserted, place_for_travel, place_in_day, restaffed, rewritten }
-import ./harm { helpful, keeps_cover }
+import ./harm { acceptable }
 import ./problems { Problem }
 import ./wording { clock, name_children }
 
@@ -14,30 +14,25 @@ pub fn fixes_for(text: Str, braid: Braid, problem: Problem) -> List<Fix> {
   plan = braid.plan
   match problem.fault {
     :gap(band) => {
-      var fixes = helpful(text, joinings(text, plan, braid.bands[band]))
-      if fill_gap(text, plan, braid.bands[band]) is some(fix) and keeps_cover(text, plan, fix) {
-        fixes.push(fix)
-      }
-
-      fixes
+      var fixes = joinings(text, plan, braid.bands[band])
+      if fill_gap(text, plan, braid.bands[band]) is some(fix) { fixes.push(fix) }
+      acceptable(text, plan, fixes)
     }
     :shortage(band) => {
       entry = plan.entries[braid.bands[band].party.entry else return []]
-      helpful(text, additions(text, plan, entry, free_during(plan, entry)))
+      acceptable(text, plan, additions(text, plan, entry, free_during(plan, entry)))
     }
     :no_cover(band, need) => {
       index = braid.bands[band].party.entry else return []
       helpers = free_during(plan, plan.entries[index])
         .filter(it => meets(plan, it, need) and counted_from(plan, index, it) <= problem.start)
-      helpful(text, additions(text, plan, plan.entries[index], helpers))
+      acceptable(text, plan, additions(text, plan, plan.entries[index], helpers))
     }
     :clash(first, second) | :too_far(first, second) => {
       adults = problem.people.filter_map(person => person.as_adult())
       entries = [plan.entries[second], plan.entries[first]]
-      helpful(
-        text,
-        entries.flat_map(it => adults.flat_map(adult => reliefs(text, plan, it, adult))),
-      )
+      fixes = entries.flat_map(it => adults.flat_map(adult => reliefs(text, plan, it, adult)))
+      acceptable(text, plan, fixes)
     }
     :rushed(_) => []
     :untimed_move(from, to) => [ask_travel(text, plan.entries[from].to, plan.entries[to].from)]

@@ -4,8 +4,42 @@ import ../reading/reader { read_itinerary }
 import ../rules/braid { Braid }
 import ../rules/faults { adults_needed }
 import ../rules/plan { Minute, Need, Person, Plan }
-import ./edits { Fix }
+import ./edits { Fix, Kind }
 import ./problems { Problem, problems_in, title_of }
+
+// The fixes that may be offered. `plan` is what was read from `text`.
+pub fn acceptable(text: Str, plan: Plan, fixes: [Fix]) -> List<Fix> {
+  before = harm_in(text)
+  fixes.filter(fix => {
+    // A new line only has to keep cover, so without any there's no need to try it out.
+    (fix.kind is :new_line and plan.covers.is_empty())
+      or is_acceptable(fix.kind, before, harm_in(fix.text))
+  })
+}
+
+// A rewritten line has to make something better. A new one is only begun, and the teacher finishes
+// it. Neither may do more harm than it's allowed.
+fn is_acceptable(kind: Kind, before: Harm, after: Harm) -> Bool {
+  // A line that lost a misspelled name has fewer mistakes, but isn't better for it.
+  is_better = after.mistakes == before.mistakes and after.total < before.total
+  (is_better or kind is :new_line) and after.spells.all((whose, spells) => {
+    allowed = allowance(kind, before, whose.0, whose.1) else return true
+    spells.all(spell => is_within(spell, allowed))
+  })
+}
+
+// When somebody may have a sort of problem after a fix. It's none if they may at any time.
+fn allowance(kind: Kind, before: Harm, sort: Sort, person: Person) -> List<Spell>? {
+  already = before.spells_of(sort, person)
+  match (kind, sort, person) {
+    (:rewritten_line, _, _) => already
+    // A new line can change where a later journey starts, and so who gets to it in time. It may
+    // lack cover itself, since its children had none to lose while they were in a gap.
+    (:new_line, :no_cover(_), :child(_)) =>
+      (already + before.spells_of(:gap, person)).sorted_by(spell => spell.start)
+    (:new_line, _, _) => none
+  }
+}
 
 // A time for which somebody has a problem. A shortage weighs as much as the adults that it lacks.
 data Spell { start: Minute, end: Minute, weight: Int }
@@ -25,34 +59,8 @@ fn sort_of(problem: Problem) -> Sort {
 // person's spells of each sort of problem are in order, and joined up where they meet.
 data Harm { mistakes: Int, total: Int = 0, spells: Map<(Sort, Person), List<Spell>> = Map() }
 
-pub fn helpful(text: Str, fixes: [Fix]) -> List<Fix> {
-  before = harm_in(text)
-  fixes.filter(fix => {
-    after = harm_in(fix.text)
-
-    // A line that lost a misspelled name has fewer mistakes, but isn't better for it.
-    after.mistakes == before.mistakes
-      and after.total < before.total
-      and after.spells.all((whose, spells) => {
-        before.spells.get(whose) is some(known) and spells.all(spell => is_within(spell, known))
-      })
-  })
-}
-
-// A new line can change where a later journey starts, and so who gets to it in time. The line may
-// lack cover itself, since its children had none to lose while they were in a gap.
-pub fn keeps_cover(text: Str, plan: Plan, fix: Fix) -> Bool {
-  if plan.covers.is_empty() { return true }
-
-  before = harm_in(text).spells
-  for (sort, person), spells in harm_in(fix.text).spells {
-    if sort is not :no_cover(_) or person is not :child(_) { continue }
-    known = (before.get((sort, person)) else []) + (before.get((:gap, person)) else [])
-    in_order = known.sorted_by(spell => spell.start)
-    if not spells.all(spell => is_within(spell, in_order)) { return false }
-  }
-
-  true
+fn Harm.spells_of(self, sort: Sort, person: Person) -> List<Spell> {
+  @spells.get((sort, person)) else []
 }
 
 // Whether every minute of a spell was at least as bad already.

@@ -2,7 +2,8 @@ import ./trips { trip }
 
 test "a change that makes nothing better isn't offered" {
   text = trip("9-10 Everyone at Zoo with Xan, Yas")
-  expect helpful(text, [Fix { label: "Add Zed", text: "{text}, Zed", line_number: 8 }]) == []
+  fix = Fix { label: "Add Zed", text: "{text}, Zed", line_number: 8, kind: :rewritten_line }
+  expect acceptable(text, read_itinerary(text).plan, [fix]) == []
 }
 
 test "a flood of clashes makes one spell for each person, so fixes stay quick to compare" {
