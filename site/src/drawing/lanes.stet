@@ -67,7 +67,7 @@ fn stretches(braid: Braid, drawn: [Int]) -> List<List<Int>> {
 
 fn Lanes.add_stretch(edit self, braid: Braid, stretch: [Int]) {
   bands = stretch.map(index => braid.bands[index])
-  count = bands.map(band => bands.count(other => other.covers(band.start))).max() else 1
+  count = bands.map(band => bands.count(other => other.has_minute(band.start))).max() else 1
   @most_abreast = max(@most_abreast, count)
   width = min(full_width / F64(count), widest_lane)
   lefts = List.filled_by(count, lane => (full_width - width * F64(count)) / 2.0 + width * F64(lane))

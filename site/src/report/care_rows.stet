@@ -1,6 +1,6 @@
 // Care notes, cut down to the children whom a sheet or a step is about.
 import ../rules/braid { Braid }
-import ../rules/care { is_in_care }
+import ../rules/supervision { supervises }
 import ../rules/plan { Plan }
 import ../rules/whereabouts { numbers_below }
 import ./sheets { Step, steps_of }
@@ -46,8 +46,8 @@ pub fn care_at(plan: Plan, step: Step) -> List<CareRow> {
 // No step has the notes of a child whom its adult never has.
 pub proof fn steps_keep_notes_private(braid: Braid, adult: Int, step: Step, note: Int, child: Int) {
   require steps_of(braid, adult).has(step) and tells_of(care_at(braid.plan, step), note, child)
-  claim is_in_care(braid, adult, child, step.start)
-    or is_in_care(braid, adult, child, step.start - 1)
+  claim supervises(braid, adult, child, step.start)
+    or supervises(braid, adult, child, step.start - 1)
 }
 
 pub spec fn tells_of(rows: [CareRow], note: Int, child: Int) -> Bool {

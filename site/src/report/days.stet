@@ -1,6 +1,6 @@
 // Which steps, care notes and problems go on which day's sheet.
 import ../rules/braid { Band, Braid }
-import ../rules/care { is_in_care }
+import ../rules/supervision { supervises }
 import ../rules/plan { Entry, Minute, Plan, minutes_in_day }
 import ./care_rows { CareRow, care_rows, is_about, tells_of }
 import ./problems { Problem }
@@ -124,7 +124,7 @@ spec fn is_concerned(plan: Plan, adult: Int, problem: Problem) -> Bool {
 
 spec fn has_on_sheet(braid: Braid, adult: Int, child: Int, day: Int) -> Bool {
   any minute: Minute {
-    is_on_sheet(braid.plan, minute, day) and is_in_care(braid, adult, child, minute)
+    is_on_sheet(braid.plan, minute, day) and supervises(braid, adult, child, minute)
   }
 }
 

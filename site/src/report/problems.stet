@@ -297,7 +297,7 @@ fn first_band(braid: Braid, entry: Int) -> Int {
   claim never panics
 
   prove any band in braid.bands {
-    band.party.entry == entry and band.covers(braid.plan.entries[entry].start)
+    band.party.entry == entry and band.has_minute(braid.plan.entries[entry].start)
   }
 
   braid.bands.find_where(band => band.party.entry == entry) else panic("every entry has a band")

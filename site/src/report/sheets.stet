@@ -1,6 +1,6 @@
 // An adult's trip, as the steps on their day sheets.
 import ../rules/braid { Band, Braid }
-import ../rules/care { is_in_care }
+import ../rules/supervision { supervises }
 import ../rules/duties { duties, handed_over, received }
 import ../rules/head_counts { Share }
 import ../rules/plan { Minute, Plan, TripTime }
@@ -23,28 +23,28 @@ pub data Step {
 }
 
 pub fn steps_of(braid: Braid, adult: Int) -> List<Step> {
-  // The sheet has a child down to be received at just the minutes when they come into the adult's
-  // care, and to be handed over at just those when they leave it.
+  // The sheet has a child down to be received at just the minutes when the adult starts to
+  // supervise them, and to be handed over at just those when the adult stops.
   claim every child: Int {
     every minute: TripTime {
       has_exchange(result, :receive, child, minute)
-        == (is_in_care(braid, adult, child, minute)
-          and not is_in_care(braid, adult, child, minute - 1))
+        == (supervises(braid, adult, child, minute)
+          and not supervises(braid, adult, child, minute - 1))
     }
   }
 
   claim every child: Int {
     every minute: TripTime {
       has_exchange(result, :hand_over, child, minute)
-        == (is_in_care(braid, adult, child, minute - 1)
-          and not is_in_care(braid, adult, child, minute))
+        == (supervises(braid, adult, child, minute - 1)
+          and not supervises(braid, adult, child, minute))
     }
   }
 
-  // Its duties have just the children who are in their care, at every minute.
+  // Its duties have just the children whom the adult supervises, at every minute.
   claim every child: Int {
     every minute: TripTime {
-      has_duty(result, child, minute) == is_in_care(braid, adult, child, minute)
+      has_duty(result, child, minute) == supervises(braid, adult, child, minute)
     }
   }
 
@@ -123,14 +123,14 @@ spec fn comes(braid: Braid, index: Int, adult: Int, child: Int, minute: Minute) 
   braid.bands.get(index) is some(band)
     and band.start == minute
     and band.party.children.has(child)
-    and not is_in_care(braid, adult, child, minute - 1)
+    and not supervises(braid, adult, child, minute - 1)
 }
 
 spec fn goes(braid: Braid, index: Int, adult: Int, child: Int, minute: Minute) -> Bool {
   braid.bands.get(index) is some(band)
     and band.end == minute
     and band.party.children.has(child)
-    and not is_in_care(braid, adult, child, minute)
+    and not supervises(braid, adult, child, minute)
 }
 
 fn duty(braid: Braid, band: Band, adult: Int) -> Step {

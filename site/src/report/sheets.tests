@@ -77,22 +77,22 @@ test "an adult who follows their sheet always has just the children that it says
 ) {
   braid = braid_for(generated)
   for adult in 0..3 {
-    var in_care = List<Int>(), now = 0
+    var supervised = List<Int>(), now = 0
     for step in steps_of(braid, adult) {
       expect now <= step.start <= step.end
       now = step.end
       match step.kind {
-        :receive => in_care.extend(step.children)
+        :receive => supervised.extend(step.children)
         :hand_over => {
-          expect step.children.all(child => in_care.has(child))
-          in_care.retain(child => not step.children.has(child))
+          expect step.children.all(child => supervised.has(child))
+          supervised.retain(child => not step.children.has(child))
         }
-        :duty => expect in_care.sorted() == step.children
+        :duty => expect supervised.sorted() == step.children
         :travel | :rest => {}
       }
     }
 
-    expect in_care == []
+    expect supervised == []
   }
 }
 

@@ -74,43 +74,43 @@ pub fn name_children(plan: Plan, children: [Int]) -> Text {
   require children.all(child => plan.has(:child(child)))
   claim never panics
 
-  present = Set.of(children)
-  absent = numbers_below(plan.children.size).filter(child => not present.has(child))
-  if absent.is_empty() and plan.groups.size > 1 { return "Everyone" }
+  chosen = Set.of(children)
+  others = numbers_below(plan.children.size).filter(child => not chosen.has(child))
+  if others.is_empty() and plan.groups.size > 1 { return "Everyone" }
   for group in plan.groups + plan.teams {
-    if present.same_as(Set.of(group.children)) { return group.name }
+    if chosen.same_as(Set.of(group.children)) { return group.name }
   }
 
   phrases = [
-    Phrase { wanted: cover(plan, children) },
-    by_groups(plan, present),
-    Phrase { wanted: ["Everyone"], unwanted: cover(plan, absent) },
+    Phrase { wanted: few_names(plan, children) },
+    by_groups(plan, chosen),
+    Phrase { wanted: ["Everyone"], unwanted: few_names(plan, others) },
   ]
   best = phrases.min_by(it => it.wanted.size + it.unwanted.size) else panic("there are three")
   if best.unwanted.is_empty() { return listed(best.wanted) }
   "{listed(best.wanted)} except {listed(best.unwanted)}"
 }
 
-// Names each group that's mostly present, and then those who are missing from it.
-fn by_groups(plan: Plan, present: Set<Int>) -> Phrase {
-  proved require every child in present { plan.has(:child(child)) }
+// Names each group that's mostly chosen, and then those who are missing from it.
+fn by_groups(plan: Plan, chosen: Set<Int>) -> Phrase {
+  proved require every child in chosen { plan.has(:child(child)) }
   claim never panics
 
   mostly =
-    plan.groups.filter(it => 2 * it.children.count(child => present.has(child)) > it.children.size)
+    plan.groups.filter(it => 2 * it.children.count(child => chosen.has(child)) > it.children.size)
   members = Set.of(mostly.flat_map(group => group.children))
   prove every group in mostly {
     every child in group.children { plan.has(:child(child)) }
   }
 
   Phrase {
-    wanted: mostly.map(group => group.name) + cover(plan, present.difference(members).keys()),
-    unwanted: cover(plan, members.difference(present).keys()),
+    wanted: mostly.map(group => group.name) + few_names(plan, chosen.difference(members).keys()),
+    unwanted: few_names(plan, members.difference(chosen).keys()),
   }
 }
 
 // Uses the name of each group or team that's all there, and names the rest one by one.
-fn cover(plan: Plan, children: [Int]) -> List<Text> {
+fn few_names(plan: Plan, children: [Int]) -> List<Text> {
   require children.all(child => plan.has(:child(child)))
   claim never panics
 

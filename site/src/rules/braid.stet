@@ -7,17 +7,17 @@ import ./whereabouts {
 
 pub data Band { party: Party, start: Minute, end: Minute } where start < end
 
-pub fn Band.covers(self, minute: Minute) -> Bool { @start <= minute < @end }
+pub fn Band.has_minute(self, minute: Minute) -> Bool { @start <= minute < @end }
 
 pub fn Band.is_empty(self) -> Bool { @party.children.is_empty() and @party.adults.is_empty() }
 
-// Each entry is covered by bands from its start to its end. The children who are in no entry have
+// Each entry is filled with bands from its start to its end. The children who are in no entry have
 // bands from the trip's start to its end, which are empty while all is well.
 pub type Braid { pub readonly plan: Plan, pub readonly bands: List<Band> }
   claim every band in @bands { is_true_to(@plan, band) }
   claim are_apart(@bands)
-  claim is_covered(@plan, @bands, none)
-  claim every index in 0..@plan.entries.size { is_covered(@plan, @bands, index) }
+  claim is_filled(@plan, @bands, none)
+  claim every index in 0..@plan.entries.size { is_filled(@plan, @bands, index) }
   // Only adults are anywhere before the trip starts or after it ends.
   claim every band in @bands { keeps_children_within_trip(@plan, band) }
 
@@ -35,8 +35,8 @@ pub fn Braid.new(take plan: Plan) -> Braid {
     }
 
     // The gaps and the entries so far have a band for each of their minutes.
-    invariant are_apart(bands) and is_covered(plan, bands, none)
-    invariant every done in 0..index { is_covered(plan, bands, done) }
+    invariant are_apart(bands) and is_filled(plan, bands, none)
+    invariant every done in 0..index { is_filled(plan, bands, done) }
 
     bands.append(bands_of(plan, moments, index))
   }
@@ -51,12 +51,12 @@ pub fn Braid.new(take plan: Plan) -> Braid {
 fn bands_of(plan: Plan, moments: [Minute], spot: Int?) -> List<Band> {
   proved require is_spot(plan, spot) and has_every_change(plan, moments)
   claim every band in result { band.party.entry == spot and is_true_to(plan, band) }
-  claim are_apart(result) and is_covered(plan, result, spot)
+  claim are_apart(result) and is_filled(plan, result, spot)
 
   (start, end) = span(plan, spot)
   var bands = List<Band>(), now = start
   while now < end {
-    // The bands so far are true, and cover the time up to now without overlapping.
+    // The bands so far are true, and fill the time up to now without overlapping.
     invariant start <= now
       and if bands.last() is some(last) { last.end == now } else { now == start }
     invariant every band in bands {
@@ -65,7 +65,7 @@ fn bands_of(plan: Plan, moments: [Minute], spot: Int?) -> List<Band> {
 
     invariant are_apart(bands)
     invariant every minute in start..now {
-      any band in bands { band.covers(minute) }
+      any band in bands { band.has_minute(minute) }
     }
 
     next = next_moment(moments, now, end)
@@ -145,9 +145,9 @@ pub spec fn are_apart(bands: [Band]) -> Bool {
   }
 }
 
-pub spec fn is_covered(plan: Plan, bands: [Band], spot: Int?) -> Bool {
+pub spec fn is_filled(plan: Plan, bands: [Band], spot: Int?) -> Bool {
   every minute in span(plan, spot).0..span(plan, spot).1 {
-    any band in bands { band.party.entry == spot and band.covers(minute) }
+    any band in bands { band.party.entry == spot and band.has_minute(minute) }
   }
 }
 
@@ -175,7 +175,7 @@ proof fn party_is_steady(plan: Plan, moments: [Minute], spot: Int?, now: Minute,
   require now <= later and every moment in moments { moment <= now or later < moment }
   claim party_at(plan, spot, later) == party_at(plan, spot, now)
 
-  prove every index, entry in plan.entries { entry.covers(later) == entry.covers(now) } by {
+  prove every index, entry in plan.entries { entry.has_minute(later) == entry.has_minute(now) } by {
     prove changes_of(plan, index).has(entry.start) and changes_of(plan, index).has(entry.end)
   }
 

@@ -97,7 +97,7 @@ pub proof fn uncovered_is_lacking(
   child: Int,
   minute: Minute,
 ) {
-  require 0 <= index < braid.bands.size and braid.bands[index].covers(minute)
+  require 0 <= index < braid.bands.size and braid.bands[index].has_minute(minute)
 
   spec band = braid.bands[index]
   claim uncovered(braid.plan, band, need).has(child)

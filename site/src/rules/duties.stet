@@ -1,6 +1,6 @@
 // What one adult has to do: which bands they're in, and which children come and go.
 import ./braid { Braid }
-import ./care { care_is_decided, is_in_care }
+import ./supervision { supervision_is_decided, supervises }
 import ./head_counts { Share, inflows, outflows }
 import ./promises { holds }
 import ./whereabouts { numbers_below }
@@ -83,7 +83,7 @@ pub spec fn are_out_of_care(
 ) -> Bool {
   every child: Int {
     (any share in shares { share.children.has(child) })
-      == (children.has(child) and not is_in_care(braid, adult, child, minute))
+      == (children.has(child) and not supervises(braid, adult, child, minute))
   }
 }
 
@@ -108,9 +108,9 @@ proof fn elsewhere_is_out_of_care(
   if braid.plan.start() <= minute < braid.plan.end() {
     prove every child: Int {
       (any share in shares { share.children.has(child) })
-        == (children.has(child) and not is_in_care(braid, adult, child, minute))
+        == (children.has(child) and not supervises(braid, adult, child, minute))
     } by {
-      if children.has(child) { care_is_decided(braid, index, adult, child, minute) }
+      if children.has(child) { supervision_is_decided(braid, index, adult, child, minute) }
       if shares.first_where(share => share.children.has(child)) is some(share) {
         spec band = braid.bands[share.band]
         prove children.has(child)

@@ -1,7 +1,7 @@
 // Each harm that the faults are there to prevent, stated from the itinerary as it was written.
 // `problems_in` has a problem for each fault that's real, so to show that one is real is to show
 // that it's flagged.
-import ./braid { Braid, is_covered, span }
+import ./braid { Braid, is_filled, span }
 import ./cover { lacks, uncovered, uncovered_is_lacking }
 import ./faults { clashing, is_real, movers }
 import ./plan { Minute, Need, Person }
@@ -11,7 +11,7 @@ import ./whereabouts { entry_of, party_at, previous_entry }
 pub proof fn gap_is_flagged(braid: Braid, child: Int, minute: Minute) {
   require braid.plan.has(:child(child)) and braid.plan.start() <= minute < braid.plan.end()
   require every entry in braid.plan.entries {
-    not (entry.covers(minute) and entry.children.has(child))
+    not (entry.has_minute(minute) and entry.children.has(child))
   }
 
   claim any index, band in braid.bands {
@@ -29,13 +29,13 @@ pub proof fn clash_is_flagged(
   minute: Minute,
 ) {
   require braid.plan.has(person) and 0 <= first < second < braid.plan.entries.size
-  require braid.plan.entries[first].lists(person) and braid.plan.entries[first].covers(minute)
-  require braid.plan.entries[second].lists(person) and braid.plan.entries[second].covers(minute)
+  require braid.plan.entries[first].lists(person) and braid.plan.entries[first].has_minute(minute)
+  require braid.plan.entries[second].lists(person) and braid.plan.entries[second].has_minute(minute)
   claim is_real(braid, :clash(first, second)) and clashing(braid.plan, first, second).has(person)
 }
 
 pub proof fn shortage_is_flagged(braid: Braid, index: Int, limit: Int, minute: Minute) {
-  require 0 <= index < braid.plan.entries.size and braid.plan.entries[index].covers(minute)
+  require 0 <= index < braid.plan.entries.size and braid.plan.entries[index].has_minute(minute)
   require braid.plan.ratio_for(braid.plan.entries[index]) is :one_to(most) and most == limit
 
   spec party = party_at(braid.plan, index, minute)
@@ -43,16 +43,16 @@ pub proof fn shortage_is_flagged(braid: Braid, index: Int, limit: Int, minute: M
   require party.children.size > party.adults.size * limit
 
   claim any position, band in braid.bands {
-    band.party == party and band.covers(minute) and is_real(braid, :shortage(position))
+    band.party == party and band.has_minute(minute) and is_real(braid, :shortage(position))
   }
 
-  prove is_covered(braid.plan, braid.bands, index)
+  prove is_filled(braid.plan, braid.bands, index)
 }
 
 pub proof fn lack_of_cover_is_flagged(braid: Braid, child: Int, need: Need, minute: Minute) {
   require lacks(braid.plan, child, need, minute)
   claim any index, band in braid.bands {
-    band.covers(minute)
+    band.has_minute(minute)
       and uncovered(braid.plan, band, need).has(child)
       and is_real(braid, :no_cover(index, need))
   }

@@ -58,7 +58,7 @@ pub fn shares(braid: Braid, children: [Int], minute: Minute) -> List<Share> {
       }
     }
 
-    if not band.covers(minute) { continue }
+    if not band.has_minute(minute) { continue }
     within = children.filter(child => band.party.children.has(child))
     if not within.is_empty() { found.push(Share { band: index, children: within }) }
   }
@@ -70,15 +70,15 @@ pub fn shares(braid: Braid, children: [Int], minute: Minute) -> List<Share> {
 // At every minute of the trip, the bands' head counts add up to all of the children.
 pub proof fn head_counts_add_up(braid: Braid, minute: Minute) {
   require braid.plan.start() <= minute < braid.plan.end()
-  claim braid.bands.sum(band => if band.covers(minute) { band.party.children.size } else { 0 })
+  claim braid.bands.sum(band => if band.has_minute(minute) { band.party.children.size } else { 0 })
     == braid.plan.children.size
 
   spec all = range_list(0, braid.plan.children.size)
   each_is_counted_once(braid, all, minute)
   prove every band in braid.bands {
-    held(band, all, minute) == if band.covers(minute) { band.party.children.size } else { 0 }
+    held(band, all, minute) == if band.has_minute(minute) { band.party.children.size } else { 0 }
   } by {
-    if band.covers(minute) {
+    if band.has_minute(minute) {
       spec spot = band.party.entry
       prove band.party == party_at(braid.plan, spot, minute)
       count_same(

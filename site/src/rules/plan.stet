@@ -69,7 +69,7 @@ pub data Entry {
   line_number: Int = 0,
 } where start < end
 
-pub fn Entry.covers(self, minute: Minute) -> Bool { @start <= minute < @end }
+pub fn Entry.has_minute(self, minute: Minute) -> Bool { @start <= minute < @end }
 
 pub fn Entry.is_empty(self) -> Bool { @children.is_empty() and @adults.is_empty() }
 

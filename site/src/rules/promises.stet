@@ -1,10 +1,10 @@
 // What a teacher can rely on in any braid, however muddled its plan is.
-import ./braid { Band, Braid, is_covered, span }
+import ./braid { Band, Braid, is_filled, span }
 import ./plan { Minute, Person }
 import ./whereabouts { adult_counts_once, entry_of, party_at }
 
 pub spec fn holds(band: Band, person: Person, minute: Minute) -> Bool {
-  band.covers(minute) and band.party.has(person)
+  band.has_minute(minute) and band.party.has(person)
 }
 
 // Nobody, child or adult, is in two bands at once.
@@ -21,7 +21,7 @@ pub proof fn nobody_is_in_two_bands(
   spec other = braid.bands[second]
   claim not (holds(one, person, minute) and holds(other, person, minute))
 
-  if one.covers(minute) and other.covers(minute) {
+  if one.has_minute(minute) and other.has_minute(minute) {
     prove one.party == party_at(braid.plan, one.party.entry, minute)
     prove other.party == party_at(braid.plan, other.party.entry, minute)
     if person is :adult(adult) and one.party.entry is some(a) and other.party.entry is some(b) {
@@ -51,6 +51,6 @@ pub proof fn no_child_is_lost(braid: Braid, child: Int, minute: Minute) {
     holds(band, :child(child), minute) and band.party.entry == spot
   }
 
-  prove any band in braid.bands { band.covers(minute) and band.party.entry == spot }
+  prove any band in braid.bands { band.has_minute(minute) and band.party.entry == spot }
   prove party_at(braid.plan, spot, minute).children.has(child)
 }

@@ -141,8 +141,8 @@ pub proof fn faultless_plan_is_sound(braid: Braid) {
 
   prove every index, entry in plan.entries { is_staffed(plan, entry) } by {
     party_is_as_typed(plan, index, entry.start)
-    prove any band in braid.bands { band.party.entry == index and band.covers(entry.start) }
-    if braid.bands.find_where(band => band.party.entry == index and band.covers(entry.start))
+    prove any band in braid.bands { band.party.entry == index and band.has_minute(entry.start) }
+    if braid.bands.find_where(band => band.party.entry == index and band.has_minute(entry.start))
         is some(position) {
       prove braid.bands[position].party == party_at(plan, index, entry.start)
       prove not is_real(braid, :shortage(position))
@@ -225,7 +225,7 @@ proof fn previous_is_straight(plan: Plan, first: Int, second: Int, person: Perso
 // Where nobody is booked twice or late, everybody whom a line lists counts for all of it.
 proof fn party_is_as_typed(plan: Plan, index: Int, minute: Minute) {
   require has_nobody_booked_twice(plan) and has_time_for_every_move(plan)
-  require 0 <= index < plan.entries.size and plan.entries[index].covers(minute)
+  require 0 <= index < plan.entries.size and plan.entries[index].has_minute(minute)
 
   spec entry = plan.entries[index]
   claim party_at(plan, index, minute).children.size == children_of(plan, entry)

@@ -5,18 +5,18 @@ import ./plan { Minute, Person, Plan, minutes_in_day, most_days }
 // first.
 pub fn entry_of(plan: Plan, person: Person, minute: Minute) -> Int? {
   claim (result is none)
-    == every entry in plan.entries { not (entry.covers(minute) and entry.lists(person)) }
+    == every entry in plan.entries { not (entry.has_minute(minute) and entry.lists(person)) }
   claim if result is some(index) {
     0 <= index < plan.entries.size
-      and plan.entries[index].covers(minute)
+      and plan.entries[index].has_minute(minute)
       and plan.entries[index].lists(person)
   }
 
   claim if result is some(index) {
-    every entry in plan.entries[..index] { not (entry.covers(minute) and entry.lists(person)) }
+    every entry in plan.entries[..index] { not (entry.has_minute(minute) and entry.lists(person)) }
   }
 
-  plan.entries.find_where(entry => entry.covers(minute) and entry.lists(person))
+  plan.entries.find_where(entry => entry.has_minute(minute) and entry.lists(person))
 }
 
 // The entry that a person comes from: of their earlier ones, the first of those that end last.
@@ -191,7 +191,7 @@ pub proof fn adult_counts_only_once_there(plan: Plan, index: Int, adult: Int, mi
   require 0 <= index < plan.entries.size and is_adult_in(plan, index, adult, minute)
 
   spec entry = plan.entries[index]
-  claim entry.covers(minute) and entry.lists(:adult(adult))
+  claim entry.has_minute(minute) and entry.lists(:adult(adult))
   claim if previous_entry(plan, index, :adult(adult)) is some(earlier)
       and plan.travel_time(plan.entries[earlier].to, entry.from) is some(minutes) {
     plan.entries[earlier].end + minutes <= if entry.is_journey { entry.start } else { minute }
@@ -204,7 +204,7 @@ pub proof fn adult_counts_once_able_to(plan: Plan, index: Int, adult: Int, minut
 
   spec entry = plan.entries[index]
   claim is_adult_in(plan, index, adult, minute)
-    == (entry.covers(minute)
+    == (entry.has_minute(minute)
       and entry.adults.has(adult)
       and can_reach(
         plan,
@@ -230,7 +230,7 @@ pub spec fn can_reach(plan: Plan, index: Int, person: Person, deadline: Minute) 
 // An adult who has had the time for every move so far counts for the whole of a line.
 pub proof fn punctual_adult_counts(plan: Plan, index: Int, adult: Int, minute: Minute) {
   require 0 <= index < plan.entries.size
-  require plan.entries[index].covers(minute) and plan.entries[index].lists(:adult(adult))
+  require plan.entries[index].has_minute(minute) and plan.entries[index].lists(:adult(adult))
   require every position in 0..=index { has_time_for(plan, position, :adult(adult)) }
   claim is_adult_in(plan, index, adult, minute)
   decreases index
