@@ -113,7 +113,8 @@ fn has_timed_line(heading: Statement, roster: Roster) -> Bool {
   var places = Places(), mistakes = Mistakes.scratch()
   for at, byte in heading.body.bytes {
     if not byte.is_digit() { continue }
-    line = Statement { ..heading, kind: :timed, body: with_night_marked(heading.body[at..]) }
+    body = with_night_marked(heading.body[at..])
+    line = Statement { line_number: heading.line_number, kind: :timed, body }
     found = read_entry(line, 0, roster, edit places, edit mistakes) else continue
     if not found.entry.is_empty() { return true }
   }
