@@ -46,8 +46,12 @@ pub fn read_entry(
 
   is_journey = clauses.after("at") is none
   origin = if is_journey { clauses.after("from") else "" } else { place }
-  own_note: List<Text> =
-    if line.note is some(note) and not note.is_blank() { [note.trim()] } else { [] }
+  own_note: List<Text> = if line.note is some(note) and not note.is_blank() {
+    [note.trim()]
+  } else {
+    []
+  }
+
   entry = Entry {
     start: day * minutes_in_day + line.span.start,
     end: day * minutes_in_day + line.span.end,

@@ -34,7 +34,13 @@ pub fn Places.named(edit self, name: Str) -> Text {
   @spellings.get_or_insert(bare_key_of(name), unpunctuated(name).trim_prefix("the "))
 }
 
-fn Places.add_travel(edit self, route: Str, duration: Str, line_number: Int, edit mistakes: Mistakes) {
+fn Places.add_travel(
+  edit self,
+  route: Str,
+  duration: Str,
+  line_number: Int,
+  edit mistakes: Mistakes,
+) {
   (from, after) = cut_word(route, "to")
   to = after else ""
   if unpunctuated(from).is_empty() or unpunctuated(to).is_empty() {
@@ -80,7 +86,12 @@ fn read_ratio(text: Str) -> Ratio? {
 }
 
 // A misspelled place would otherwise lose its stricter ratio without a word.
-pub fn Places.check_ratios(edit self, statements: [Statement], entries: [Entry], edit log: MistakeLog) {
+pub fn Places.check_ratios(
+  edit self,
+  statements: [Statement],
+  entries: [Entry],
+  edit log: MistakeLog,
+) {
   for statement in statements {
     :ratio(place) = statement.kind else continue
     name = @named(place)
@@ -97,10 +108,8 @@ pub fn Places.check_routes(self, entries: [Entry], edit log: MistakeLog) {
     unvisited = [route.0, route.1].filter(place => not visited.has(place))
     first = unvisited.first() else continue
     names = unvisited.map(place => "“{place}”").join(" or ")
-    log.on(line_number).add(
-      "No timed line is at, from or to {names}, so this travel time isn't used.",
-      words: first,
-    )
+    log.on(line_number)
+      .add("No timed line is at, from or to {names}, so this travel time isn't used.", words: first)
   }
 }
 

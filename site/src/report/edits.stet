@@ -30,7 +30,12 @@ pub fn rewritten(text: Str, entry: Entry, label: Str, change: fn(edit Clauses)) 
   var line = TimedLine(tidy(lines[line_number - 1])) catch _ { return none }
   change(edit line.clauses)
   lines[line_number - 1] = line.typed()
-  Fix { label: "{label} on line {line_number}", text: lines.join("\n"), line_number, kind: :rewritten_line }
+  Fix {
+    label: "{label} on line {line_number}",
+    text: lines.join("\n"),
+    line_number,
+    kind: :rewritten_line,
+  }
 }
 
 pub fn inserted(text: Str, line_number: Int, line: Str, label: Str) -> Fix {

@@ -4,6 +4,8 @@ import ./cover { has_need }
 import ./plan { CareNote, Cover, Entry, Group, Need, Plan }
 import ./soundness { is_sound }
 
+part absence_proof
+
 // The new position of each child and each adult who is coming, by their old one.
 data Coming { children: Map<Int, Int>, adults: Map<Int, Int> }
 
@@ -12,51 +14,13 @@ pub fn without(take plan: Plan, absent: Set<Text>) -> Plan {
   proved require plan.absent.is_empty()
   claim result.absent.same_as(absent)
   claim if absent.is_empty() { identical(result, plan) }
-
-  // Everybody else is still on the trip.
   claim result.children == plan.children.filter(child => not absent.has(child.name))
   claim result.adults == plan.adults.filter(adult => not absent.has(adult))
-
-  // A line that has anybody who is coming stays, with just those people.
-  claim every entry in plan.entries {
-    if has_somebody_left(plan, entry, absent) {
-      any kept in result.entries { is_left_of(plan, entry, result, kept) }
-    }
-  }
-
-  // No line is made up, and none stays that has lost everybody.
-  claim every kept in result.entries {
-    any entry in plan.entries {
-      is_left_of(plan, entry, result, kept) and (entry.is_empty() or not kept.is_empty())
-    }
-  }
-
-  // No care note is lost, or passes to the child who moves into an absent one's position.
-  claim result.care_notes.size == plan.care_notes.size
-  claim every index, note in plan.care_notes {
-    result.care_notes[index].text == note.text
-      and has_same_children(plan, note.children, result, result.care_notes[index].children)
-  }
-
-  // A child who is coming still needs each role and each adult, on each of their lines.
-  claim every entry in plan.entries {
-    every child in entry.children {
-      every need: Need {
-        if is_coming(plan, child, absent) and has_need(plan, entry, child, need) {
-          still_needs(plan, entry, child, need, result)
-        }
-      }
-    }
-  }
-
-  // A trip never reads "All accounted for" while a child on it needs an adult who isn't coming.
-  claim every entry in plan.entries {
-    every child in entry.children {
-      every adult: Int {
-        if misses(plan, entry, child, adult, absent) { not is_sound(result) }
-      }
-    }
-  }
+  claim keeps_lines(plan, result)
+  claim makes_up_no_line(plan, result)
+  claim keeps_care_notes(plan, result)
+  claim keeps_needs(plan, result)
+  claim is_unsound_if_one_is_missed(plan, result)
 
   if absent.is_empty() { return plan }
 
@@ -75,72 +39,11 @@ pub fn without(take plan: Plan, absent: Set<Text>) -> Plan {
     teams: plan.teams.map(team => coming.group(team)),
     entries: plan.entries.filter_map(entry => coming.entry(entry)),
     roles: Map.of(plan.roles.keys(), role => (role, moved_up(plan.roles[role], coming.adults))),
-    care_notes: plan.care_notes.map(note => CareNote {
-      ..note,
-      children: moved_up(note.children, coming.children),
-    }),
+    care_notes: plan.care_notes.map(note => coming.care_note(note)),
     covers: plan.covers.map(cover => coming.cover(cover, plan.adults)),
   }
 
-  // People keep their names as they move up, so each line and note keeps its people.
-  prove leads_to(coming, written, left)
-  prove every entry in written.entries {
-    if coming.entry(entry) is some(kept) {
-      is_left_of(written, entry, left, kept)
-    } else {
-      not has_somebody_left(written, entry, absent)
-    }
-  } by {
-    children_keep_their_names(coming, written, left, entry.children)
-    adults_keep_their_names(coming, written, left, entry.adults)
-  }
-
-  prove every note in written.care_notes {
-    has_same_children(written, note.children, left, moved_up(note.children, coming.children))
-  } by {
-    children_keep_their_names(coming, written, left, note.children)
-  }
-
-  // Each Cover line asks for the same people, so each child's needs move up with them.
-  prove every cover in written.covers {
-    any kept in left.covers { asks_the_same(coming, written, cover, left, kept) }
-  } by {
-    prove left.covers.has(coming.cover(cover, written.adults))
-    prove asks_the_same(coming, written, cover, left, coming.cover(cover, written.adults))
-  }
-
-  prove every entry in written.entries {
-    every child in entry.children {
-      every need: Need {
-        if is_coming(written, child, absent) and has_need(written, entry, child, need) {
-          still_needs(written, entry, child, need, left)
-        }
-      }
-    }
-  } by {
-    if is_coming(written, child, absent) and has_need(written, entry, child, need) {
-      prove has_somebody_left(written, entry, absent)
-      if coming.entry(entry) is some(kept) and coming.children.get(child) is some(position) {
-        prove left.entries.has(kept) and kept.children.has(position)
-        prove is_left_of(written, entry, left, kept)
-        need_moves_up(coming, written, entry, child, need, left, kept, position)
-      }
-    }
-  }
-
-  // No adult on the trip can meet the need for an absent one.
-  prove every entry in written.entries {
-    every child in entry.children {
-      every adult: Int {
-        if misses(written, entry, child, adult, absent) { not is_sound(left) }
-      }
-    }
-  } by {
-    if misses(written, entry, child, adult, absent) {
-      absent_need_is_unmet(written, entry, child, adult, left)
-    }
-  }
-
+  proof nothing_else_is_lost(coming, written, left)
   left
 }
 
@@ -193,6 +96,10 @@ fn Coming.entry(self, entry: Entry) -> Entry? {
   if left.is_empty() and not entry.is_empty() { none } else { left }
 }
 
+fn Coming.care_note(self, note: CareNote) -> CareNote {
+  CareNote { ..note, children: moved_up(note.children, @children) }
+}
+
 fn Coming.cover(self, cover: Cover, names: [Text]) -> Cover {
   Cover {
     scope: if cover.scope is :children(named) {
@@ -210,7 +117,58 @@ fn Coming.need(self, need: Need, names: [Text]) -> Need {
   if @adults.get(adult) is some(position) { :adult(position) } else { :absent(names[adult]) }
 }
 
-// The rest goes by names and not positions, for the claims to check the code by.
+// The rest goes by names and not positions, for the claims to check the code by. `written` is the
+// plan with everybody in it, and `plan` is the one that's left.
+
+// A line that has anybody who is coming stays, with just those people.
+spec fn keeps_lines(written: Plan, plan: Plan) -> Bool {
+  every entry in written.entries {
+    if has_somebody_left(written, entry, plan.absent) {
+      any kept in plan.entries { is_left_of(written, entry, plan, kept) }
+    }
+  }
+}
+
+// No line is made up, and none stays that has lost everybody.
+spec fn makes_up_no_line(written: Plan, plan: Plan) -> Bool {
+  every kept in plan.entries {
+    any entry in written.entries {
+      is_left_of(written, entry, plan, kept) and (entry.is_empty() or not kept.is_empty())
+    }
+  }
+}
+
+// No care note is lost, or passes to the child who moves into an absent one's position.
+spec fn keeps_care_notes(written: Plan, plan: Plan) -> Bool {
+  plan.care_notes.size == written.care_notes.size and every index, note in written.care_notes {
+    plan.care_notes[index].text == note.text
+      and has_same_children(written, note.children, plan, plan.care_notes[index].children)
+  }
+}
+
+// A child who is coming still needs each role and each adult, on each of their lines.
+spec fn keeps_needs(written: Plan, plan: Plan) -> Bool {
+  every entry in written.entries {
+    every child in entry.children {
+      every need: Need {
+        if is_coming(written, child, plan.absent) and has_need(written, entry, child, need) {
+          still_needs(written, entry, child, need, plan)
+        }
+      }
+    }
+  }
+}
+
+// A trip never reads "All accounted for" while a child on it needs an adult who isn't coming.
+spec fn is_unsound_if_one_is_missed(written: Plan, plan: Plan) -> Bool {
+  every entry in written.entries {
+    every child in entry.children {
+      every adult: Int {
+        if misses(written, entry, child, adult, plan.absent) { not is_sound(plan) }
+      }
+    }
+  }
+}
 
 spec fn has_child(plan: Plan, children: Set<Int>, name: Text) -> Bool {
   any child in children {
@@ -279,92 +237,4 @@ spec fn still_needs(written: Plan, entry: Entry, child: Int, need: Need, plan: P
         }
     }
   }
-}
-
-// Each new position has the name that its old one had, and only absent people have none.
-spec fn leads_to(coming: Coming, written: Plan, plan: Plan) -> Bool {
-  (every from: Int {
-    if coming.children.get(from) is some(to) {
-      written.has(:child(from))
-        and plan.has(:child(to))
-        and plan.children[to].name == written.children[from].name
-    } else {
-      not written.has(:child(from)) or plan.absent.has(written.children[from].name)
-    }
-  })
-    and every from: Int {
-      if coming.adults.get(from) is some(to) {
-        written.has(:adult(from))
-          and plan.has(:adult(to))
-          and plan.adults[to] == written.adults[from]
-      } else {
-        not written.has(:adult(from)) or plan.absent.has(written.adults[from])
-      }
-    }
-}
-
-spec fn asks_the_same(
-  coming: Coming,
-  written: Plan,
-  cover: Cover,
-  plan: Plan,
-  kept: Cover,
-) -> Bool {
-  (every need in cover.needs {
-    any left in kept.needs { is_same_need(written, need, plan, left) }
-  })
-    and if cover.scope is :children(named) {
-      kept.scope is :children(moved) and every child in named {
-        if coming.children.get(child) is some(position) { moved.has(position) }
-      }
-    } else {
-      kept.scope == cover.scope
-    }
-}
-
-proof fn need_moves_up(
-  coming: Coming,
-  written: Plan,
-  entry: Entry,
-  child: Int,
-  need: Need,
-  plan: Plan,
-  kept: Entry,
-  position: Int,
-) {
-  require has_need(written, entry, child, need) and coming.children.get(child) == position
-  require kept.is_journey == entry.is_journey
-    and kept.to == entry.to
-    and kept.transport == entry.transport
-  require identical(plan.place_ratios, written.place_ratios)
-  require every cover in written.covers {
-    any left in plan.covers { asks_the_same(coming, written, cover, plan, left) }
-  }
-
-  claim any left: Need {
-    is_same_need(written, need, plan, left) and has_need(plan, kept, position, left)
-  }
-}
-
-proof fn absent_need_is_unmet(written: Plan, entry: Entry, child: Int, adult: Int, plan: Plan) {
-  require written.has(:adult(adult)) and plan.absent.has(written.adults[adult])
-  require still_needs(written, entry, child, :adult(adult), plan)
-  claim not is_sound(plan)
-
-  spec need = Need.absent(written.adults[adult])
-  prove any kept in plan.entries {
-    any position in 0..plan.children.size {
-      kept.children.has(position) and has_need(plan, kept, position, need)
-    }
-  }
-}
-
-proof fn children_keep_their_names(coming: Coming, written: Plan, plan: Plan, listed: Set<Int>) {
-  require leads_to(coming, written, plan)
-  claim has_same_children(written, listed, plan, moved_up(listed, coming.children))
-}
-
-proof fn adults_keep_their_names(coming: Coming, written: Plan, plan: Plan, listed: Set<Int>) {
-  require leads_to(coming, written, plan)
-  claim has_same_adults(written, listed, plan, moved_up(listed, coming.adults))
 }
