@@ -1,5 +1,5 @@
 // The people on the trip, and what each name in the itinerary stands for.
-import ../rules/plan { Child, Group, Need, Person, most_people }
+import ../rules/plan { Child, Crowd, Group, Need, Person, most_people }
 import ./mistakes { Mistakes }
 import ./nouns { ends_in_word_for_many, is_word_for_children }
 import ./phrases { cut_word, is_joining_word, is_verb, key_of, names_in, tidy }
@@ -8,8 +8,6 @@ import ./times { read_suffix }
 type Meaning = person(Person) | group(Int) | team(Int) | role(Text)
 
 // "Everyone" is all of the children before the word "with", and all of the adults after it.
-pub type Crowd = children | adults
-
 const everyone_words = ["everyone", "everybody", "all"]
 
 pub type Roster {

@@ -1,7 +1,7 @@
 // Takes the people who aren't coming out of a plan. The others move up to fill their positions, so
 // the other rules know of an absence only as a need that nobody can meet.
 import ./cover { has_need }
-import ./plan { CareNote, Cover, Entry, Group, Need, Plan }
+import ./plan { CareNote, Cover, Crowd, Entry, Group, Need, Plan }
 import ./soundness { is_sound }
 
 part absence_proof
@@ -142,7 +142,7 @@ spec fn makes_up_no_line(written: Plan, plan: Plan) -> Bool {
 spec fn keeps_care_notes(written: Plan, plan: Plan) -> Bool {
   plan.care_notes.size == written.care_notes.size and every index, note in written.care_notes {
     plan.care_notes[index].text == note.text
-      and has_same_children(written, note.children, plan, plan.care_notes[index].children)
+      and are_the_same(:children, written, note.children, plan, plan.care_notes[index].children)
   }
 }
 
@@ -170,40 +170,43 @@ spec fn is_unsound_if_one_is_missed(written: Plan, plan: Plan) -> Bool {
   }
 }
 
-spec fn has_child(plan: Plan, children: Set<Int>, name: Text) -> Bool {
-  any child in children {
-    plan.has(:child(child)) and plan.children[child].name == name
+spec fn name_at(plan: Plan, crowd: Crowd, position: Int) -> Text? {
+  match crowd {
+    :children => (try plan.children.get(position)).name
+    :adults => try plan.adults.get(position)
   }
 }
 
-spec fn has_adult(plan: Plan, adults: Set<Int>, name: Text) -> Bool {
-  any adult in adults { plan.has(:adult(adult)) and plan.adults[adult] == name }
+spec fn has_name(plan: Plan, crowd: Crowd, people: Set<Int>, name: Text) -> Bool {
+  any position in people { name_at(plan, crowd, position) == name }
 }
 
 spec fn has_somebody_left(plan: Plan, entry: Entry, absent: Set<Text>) -> Bool {
   any name: Text {
     not absent.has(name)
-      and (has_child(plan, entry.children, name) or has_adult(plan, entry.adults, name))
+      and (has_name(plan, :children, entry.children, name)
+        or has_name(plan, :adults, entry.adults, name))
   }
 }
 
-// The two have the same children, apart from those who are absent.
-spec fn has_same_children(written: Plan, listed: Set<Int>, plan: Plan, left: Set<Int>) -> Bool {
+// The two have the same people, apart from those who are absent.
+spec fn are_the_same(
+  crowd: Crowd,
+  written: Plan,
+  listed: Set<Int>,
+  plan: Plan,
+  left: Set<Int>,
+) -> Bool {
   every name: Text {
-    has_child(plan, left, name) == (has_child(written, listed, name) and not plan.absent.has(name))
-  }
-}
-
-spec fn has_same_adults(written: Plan, listed: Set<Int>, plan: Plan, left: Set<Int>) -> Bool {
-  every name: Text {
-    has_adult(plan, left, name) == (has_adult(written, listed, name) and not plan.absent.has(name))
+    has_name(plan, crowd, left, name)
+      == (has_name(written, crowd, listed, name) and not plan.absent.has(name))
   }
 }
 
 spec fn is_left_of(written: Plan, entry: Entry, plan: Plan, left: Entry) -> Bool {
   left == (Entry { ..entry, children: left.children, adults: left.adults })
-    and has_same_children(written, entry.children, plan, left.children)
-    and has_same_adults(written, entry.adults, plan, left.adults)
+    and are_the_same(:children, written, entry.children, plan, left.children)
+    and are_the_same(:adults, written, entry.adults, plan, left.adults)
 }
 
 spec fn is_coming(plan: Plan, child: Int, absent: Set<Text>) -> Bool {

@@ -3,7 +3,9 @@ part of absence
 
 // The plan that's left is the written one, with everybody moved up.
 proof fn nothing_else_is_lost(coming: Coming, written: Plan, plan: Plan) {
-  require leads_to(coming, written, plan) and identical(plan.place_ratios, written.place_ratios)
+  require leads_to(coming.children, :children, written, plan)
+  require leads_to(coming.adults, :adults, written, plan)
+  require identical(plan.place_ratios, written.place_ratios)
   require identical(plan.entries, written.entries.filter_map(entry => coming.entry(entry)))
   require identical(plan.care_notes, written.care_notes.map(note => coming.care_note(note)))
   require has_the_same_covers(coming, written, plan)
@@ -20,14 +22,14 @@ proof fn nothing_else_is_lost(coming: Coming, written: Plan, plan: Plan) {
       not has_somebody_left(written, entry, plan.absent)
     }
   } by {
-    children_keep_their_names(coming, written, plan, entry.children)
-    adults_keep_their_names(coming, written, plan, entry.adults)
+    names_move_up(coming.children, :children, written, plan, entry.children)
+    names_move_up(coming.adults, :adults, written, plan, entry.adults)
   }
 
   prove every note in written.care_notes {
-    has_same_children(written, note.children, plan, moved_up(note.children, coming.children))
+    are_the_same(:children, written, note.children, plan, moved_up(note.children, coming.children))
   } by {
-    children_keep_their_names(coming, written, plan, note.children)
+    names_move_up(coming.children, :children, written, plan, note.children)
   }
 
   // Each Cover line asks for the same people, so each child's needs move up with them.
@@ -65,25 +67,14 @@ proof fn nothing_else_is_lost(coming: Coming, written: Plan, plan: Plan) {
 }
 
 // Each new position has the name that its old one had, and only absent people have none.
-spec fn leads_to(coming: Coming, written: Plan, plan: Plan) -> Bool {
-  (every from: Int {
-    if coming.children.get(from) is some(to) {
-      written.has(:child(from))
-        and plan.has(:child(to))
-        and plan.children[to].name == written.children[from].name
+spec fn leads_to(positions: Map<Int, Int>, crowd: Crowd, written: Plan, plan: Plan) -> Bool {
+  every from: Int {
+    if positions.get(from) is some(to) {
+      name_at(written, crowd, from) is some(name) and name_at(plan, crowd, to) == name
     } else {
-      not written.has(:child(from)) or plan.absent.has(written.children[from].name)
+      if name_at(written, crowd, from) is some(name) { plan.absent.has(name) }
     }
-  })
-    and every from: Int {
-      if coming.adults.get(from) is some(to) {
-        written.has(:adult(from))
-          and plan.has(:adult(to))
-          and plan.adults[to] == written.adults[from]
-      } else {
-        not written.has(:adult(from)) or plan.absent.has(written.adults[from])
-      }
-    }
+  }
 }
 
 spec fn has_the_same_covers(coming: Coming, written: Plan, plan: Plan) -> Bool {
@@ -145,12 +136,13 @@ proof fn absent_need_is_unmet(written: Plan, entry: Entry, child: Int, adult: In
   }
 }
 
-proof fn children_keep_their_names(coming: Coming, written: Plan, plan: Plan, listed: Set<Int>) {
-  require leads_to(coming, written, plan)
-  claim has_same_children(written, listed, plan, moved_up(listed, coming.children))
-}
-
-proof fn adults_keep_their_names(coming: Coming, written: Plan, plan: Plan, listed: Set<Int>) {
-  require leads_to(coming, written, plan)
-  claim has_same_adults(written, listed, plan, moved_up(listed, coming.adults))
+proof fn names_move_up(
+  positions: Map<Int, Int>,
+  crowd: Crowd,
+  written: Plan,
+  plan: Plan,
+  listed: Set<Int>,
+) {
+  require leads_to(positions, crowd, written, plan)
+  claim are_the_same(crowd, written, listed, plan, moved_up(listed, positions))
 }

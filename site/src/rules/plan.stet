@@ -28,6 +28,8 @@ pub fn Person.as_adult(self) -> Int? {
   if self is :adult(adult) { adult } else { none }
 }
 
+pub type Crowd = children | adults
+
 // `group` is a position in the plan's groups.
 pub data Child { name: Text, group: Int }
 
