@@ -1,7 +1,7 @@
 // What the whole page shows when somebody is absent.
 import test_tabs { BrowserTab, css, role }
-import ./pages { open_with }
-import ./report/trips { example, small_trip }
+import ./testing/pages { open_with }
+import ./testing/trips { example, small_trip }
 
 with test_tabs
 

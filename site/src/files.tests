@@ -1,6 +1,6 @@
 import test_tabs { BrowserTab, css, open_tab }
-import ./pages { open_with }
-import ./report/trips { small_trip }
+import ./testing/pages { open_with }
+import ./testing/trips { small_trip }
 
 with test_tabs
 

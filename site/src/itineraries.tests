@@ -1,6 +1,6 @@
 // Whole itineraries, each of which has several rules at once, and what the page says of them.
 import test_tabs { BrowserTab, css, role }
-import ./pages { open_with }
+import ./testing/pages { open_with }
 
 with test_tabs
 

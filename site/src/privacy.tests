@@ -1,15 +1,15 @@
 // What the timeline and the sheets must never show.
 import test_tabs { BrowserTab, css, role }
-import ./pages { open_with }
 import ./reading/reader { read_itinerary }
 import ./report/care_rows { care_at }
 import ./report/fixes { fixes_for }
-import ./report/generated { Absentees, Trip, some_children, typed_children }
 import ./report/problems { problems_in }
 import ./report/sheets { steps_of }
-import ./report/trips { braid_of, small_trip }
 import ./report/wording { name_children }
 import ./rules/braid { Braid }
+import ./testing/generated { Absentees, Trip, some_children, typed_children }
+import ./testing/pages { open_with }
+import ./testing/trips { braid_of, small_trip }
 
 // How many of the four have a word: the sheets and the timeline, each on screen and on paper.
 fn views_with(tab: BrowserTab, word: Str) -> Int {

@@ -1,6 +1,6 @@
 import test_tabs { css }
-import ./pages { open_with, top_line }
-import ./report/trips { small_trip, trip }
+import ./testing/pages { open_with, top_line }
+import ./testing/trips { small_trip, trip }
 
 with test_tabs
 

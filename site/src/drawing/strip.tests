@@ -1,4 +1,4 @@
-import ../report/trips { braid_of, trip }
+import ../testing/trips { braid_of, trip }
 import ./lanes { arrange }
 import ./threads { weave }
 

@@ -1,9 +1,9 @@
 import ../reading/reader { read_itinerary }
-import ../report/generated { Trip }
-import ../report/model { Model }
 import ../report/problems { problems_in }
-import ../report/trips { braid_for, braid_of, example, trip }
 import ../rules/whereabouts { numbers_below }
+import ../testing/generated { Trip }
+import ../testing/model { Model }
+import ../testing/trips { braid_for, braid_of, example, trip }
 import ./lanes { arrange, full_width }
 
 test "groups part to either side, and keep their sides" {

@@ -1,5 +1,5 @@
-import ../report/trips { expect_same_lines, small_trip }
 import ../rules/plan { Need }
+import ../testing/trips { example, expect_same_lines, small_trip }
 import ./reader { Reading, read_itinerary }
 
 // The lines start at number 5.
@@ -142,8 +142,6 @@ test "a place that's only traveled to has no cover, and nor has a transport that
   expect mistakes_in("Cover by bus: Yan\n10-11 Owls by bus at Lake")
     == [(5, "bus", "No journey is “by bus”, so this cover isn't used.")]
 }
-
-const example: Str = embed "../example.txt"
 
 test "the new lines can go anywhere but above a dash, and change nothing else that's read" {
   lines = example.lines()

@@ -1,6 +1,6 @@
-import ../report/generated { Place, Trip, Vehicle, adult_names, child_names }
-import ../report/trips { expect_same_lines, small_trip, trip }
 import ../rules/plan { Entry }
+import ../testing/generated { Place, Trip, Vehicle, adult_names, child_names }
+import ../testing/trips { example, expect_same_lines, small_trip, trip }
 
 // The lines start at number 4.
 fn with_heading(lines: Str) -> Reading {
@@ -485,8 +485,6 @@ test "past a limit, a line that can't be read isn't flagged as well" {
     expect flagged == [4, 4 + lines.lines().size]
   }
 }
-
-const example: Str = embed "../example.txt"
 
 test "the example reads without mistakes" {
   reading = read_itinerary(example)

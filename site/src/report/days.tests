@@ -1,9 +1,9 @@
+import ../testing/generated { Absentees, adult_names, Trip }
+import ../testing/model { Model }
+import ../testing/trips { braid_for, braid_of, trip }
 import ./care_rows { care_at }
-import ./generated { Absentees, adult_names, Trip }
-import ./model { Model }
 import ./problems { problems_in, title_of }
 import ./sheets { steps_of }
-import ./trips { braid_for, braid_of, trip }
 
 fn warned_days(lines: Str, adult: Int) -> List<Int> {
   braid = braid_of(trip(lines))

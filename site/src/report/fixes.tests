@@ -1,10 +1,10 @@
 import ../reading/reader { read_itinerary }
 import ../rules/plan { Minute }
+import ../testing/generated { Absentees, Trip, Wanted, adult_names }
+import ../testing/model { Model }
+import ../testing/trips { braid_for, braid_of, example, small_trip, trip }
 import ./edits { lines_of }
-import ./generated { Absentees, Trip, Wanted, adult_names }
-import ./model { Model }
 import ./problems { problems_in, title_of }
-import ./trips { braid_for, braid_of, example, small_trip, trip }
 
 // Each fix for the first problem, with the line that it writes.
 fn offers(text: Str) -> List<(Text, Text)> {

@@ -1,4 +1,4 @@
-import ./trips { trip }
+import ../testing/trips { trip }
 
 test "a change that makes nothing better isn't offered" {
   text = trip("9-10 Everyone at Zoo with Xan, Yas")

@@ -1,7 +1,7 @@
-import ./generated { Absentees, Trip, adult_names, child_names, is_absent }
-import ./model { Finding, Model, in_order }
+import ../testing/generated { Absentees, Trip, adult_names, child_names, is_absent }
+import ../testing/model { Finding, Model, in_order }
+import ../testing/trips { braid_for, braid_of, example, small_trip, trip }
 import ./sheets { steps_of }
-import ./trips { braid_for, braid_of, example, small_trip, trip }
 import ./wording { clock_span }
 
 fn report(text: Str) -> List<Text> {

@@ -1,7 +1,7 @@
+import ../testing/generated { Absentees, is_absent, Trip, adult_names, child_names }
+import ../testing/model { Model }
+import ../testing/trips { braid_for, braid_of, trip }
 import ./days { steps_on }
-import ./generated { Absentees, is_absent, Trip, adult_names, child_names }
-import ./model { Model }
-import ./trips { braid_for, braid_of, trip }
 import ./wording { clock }
 
 fn sheet(lines: Str, adult: Int, day: Int = 0) -> List<Text> {

@@ -1,4 +1,4 @@
-import ./trips { braid_of, trip }
+import ../testing/trips { braid_of, trip }
 
 expect clock_span(1260, 1440 + 450) == "21:00–07:30"
 expect clock_span(5, 1440 + 450) == "00:05–07:30 next day"

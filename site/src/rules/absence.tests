@@ -1,5 +1,5 @@
 import ../reading/reader { read_itinerary }
-import ../report/trips { small_trip }
+import ../testing/trips { small_trip }
 
 fn plan_for(lines: Str) -> Plan {
   reading = read_itinerary(small_trip(lines))

@@ -1,6 +1,6 @@
 import test_tabs { css, open_tab, role }
-import ../pages { open_with }
-import ../report/trips { small_trip, trip }
+import ../testing/pages { open_with }
+import ../testing/trips { small_trip, trip }
 
 with test_tabs
 

@@ -1,6 +1,6 @@
 import test_tabs { css }
-import ../pages { open_with }
-import ../report/trips { trip }
+import ../testing/pages { open_with }
+import ../testing/trips { trip }
 
 with test_tabs
 

@@ -1,5 +1,5 @@
 import test_tabs { becomes_true, css, open_tab }
-import ../pages { is_in_sight }
+import ../testing/pages { is_in_sight }
 
 with test_tabs
 

@@ -1,6 +1,6 @@
 import test_tabs { BrowserTab, becomes_true, css, open_tab }
-import ../pages { is_in_sight, open_with, top_line }
-import ../report/trips { small_trip, trip }
+import ../testing/pages { is_in_sight, open_with, top_line }
+import ../testing/trips { small_trip, trip }
 
 with test_tabs
 
