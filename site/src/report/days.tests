@@ -1,4 +1,4 @@
-import ../testing/generated { Absentees, adult_names, Trip }
+import ../testing/generated { Absentees, Trip, adult_names, child_names, without_and_with }
 import ../testing/model { Model }
 import ../testing/trips { braid_for, braid_of, trip }
 import ./care_rows { care_at }
@@ -89,35 +89,30 @@ test "a hand-over at midnight has its notes, though that day's sheet has no Care
   expect care_at(braid.plan, hand_over).map(row => row.text(braid.plan)) == ["Bo: pills"]
 }
 
-test "each sheet and each hand-over has just the model's care notes" (generated: Trip) {
-  braid = braid_for(generated)
-  (plan, model) = (braid.plan, Model(generated))
-  for adult in 0..3 {
-    for day in 0..plan.days.size {
-      end = if day == plan.days.size - 1 { Int.max_value() } else { (day + 1) * 1440 }
-      expect care_on(braid, adult, day).map(row => row.text(plan))
-        == model.care_for(model.children_of(adult, day * 1440, end))
-    }
-
-    for step in steps_of(braid, adult) {
-      expect care_at(plan, step).map(row => row.text(plan))
-        == model.care_for(if step.kind is :duty { [] } else { step.children })
-    }
+test "each sheet and each hand-over has just the model's care notes" (
+  generated: Trip,
+  absentees: Absentees,
+) {
+  for absent in without_and_with(absentees) {
+    expect_model_care(braid_for(generated, absent: absent), Model(generated, absent: absent))
   }
 }
 
-test "with absences, each sheet still has just the model's care notes" (
-  generated: Trip,
-  absent: Absentees,
-) {
-  braid = braid_for(generated, absent: absent)
-  (plan, model) = (braid.plan, Model(generated, absent: absent))
-  for adult, name in adult_names {
-    position = plan.adults.find(name) else continue
+// The model's people keep their numbers whoever is absent, so they're matched by name.
+fn expect_model_care(braid: Braid, model: Model) {
+  plan = braid.plan
+  for position, name in plan.adults {
+    adult = adult_names.find(name) else panic("every adult is one of the model's")
     for day in 0..plan.days.size {
       end = if day == plan.days.size - 1 { Int.max_value() } else { (day + 1) * 1440 }
       expect care_on(braid, position, day).map(row => row.text(plan))
         == model.care_for(model.children_of(adult, day * 1440, end))
+    }
+
+    for step in steps_of(braid, position) {
+      children = step.children.filter_map(child => child_names.find(plan.children[child].name))
+      expect care_at(plan, step).map(row => row.text(plan))
+        == model.care_for(if step.kind is :duty { [] } else { children })
     }
   }
 }

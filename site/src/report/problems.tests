@@ -1,4 +1,6 @@
-import ../testing/generated { Absentees, Trip, adult_names, child_names, is_absent }
+import ../testing/generated {
+  Absentees, Trip, adult_names, child_names, is_absent, without_and_with,
+}
 import ../testing/model { Finding, Model, in_order }
 import ../testing/trips { braid_for, braid_of, example, small_trip, trip }
 import ./sheets { steps_of }
@@ -110,46 +112,34 @@ fn findings_of(braid: Braid, problem: Problem) -> List<Finding> {
   })
 }
 
-test "the problems on show are just the model's, with the same times and people" (generated: Trip) {
-  braid = braid_for(generated)
-  problems = problems_in(braid)
-  expect problems.is_sorted_by(problem => (problem.start, problem.fault is :no_cover(_, _)))
-  expect problems.all(problem => braid.bands[problem.band].start == problem.start)
-  expect in_order(problems.flat_map(problem => findings_of(braid, problem)))
-    == in_order(Model(generated).findings())
-}
-
-test "each band shows the people that the model has there" (generated: Trip) {
-  model = Model(generated)
-  for band in braid_for(generated).bands {
-    for minute in band.start..band.end {
-      expect band.party.children == model.children_in(band.party.entry, minute)
-      expect band.party.adults == (band.party.entry.map(it => model.adults_in(it, minute)) else [])
-    }
+test "the problems on show are just the model's, with the same times and people" (
+  generated: Trip,
+  absentees: Absentees,
+) {
+  for absent in without_and_with(absentees) {
+    braid = braid_for(generated, absent: absent)
+    problems = problems_in(braid)
+    expect problems.is_sorted_by(problem => (problem.start, problem.fault is :no_cover(_, _)))
+    expect problems.all(problem => braid.bands[problem.band].start == problem.start)
+    expect in_order(problems.flat_map(problem => findings_of(braid, problem)))
+      == in_order(Model(generated, absent: absent).findings())
   }
 }
 
-test "with absences, the problems are still just the model's" (generated: Trip, absent: Absentees) {
-  braid = braid_for(generated, absent: absent)
-  expect in_order(problems_in(braid).flat_map(problem => findings_of(braid, problem)))
-    == in_order(Model(generated, absent: absent).findings())
-}
-
-test "with absences, the lines and bands have the model's people" (
-  generated: Trip,
-  absent: Absentees,
-) {
-  (braid, model) = (braid_for(generated, absent: absent), Model(generated, absent: absent))
-  expect braid.plan.entries.size == model.lines.size
-  for band in braid.bands {
-    children = band.party.children.map(child => braid.plan.children[child].name)
-    adults = band.party.adults.map(adult => braid.plan.adults[adult])
-    expect (children + adults).all(name => not is_absent(absent, name))
-    for minute in band.start..band.end {
-      expect children
-        == model.children_in(band.party.entry, minute).map(it => Text(child_names[it]))
-      there = band.party.entry.map(it => model.adults_in(it, minute)) else []
-      expect adults == there.map(it => Text(adult_names[it]))
+test "each band shows the people that the model has there" (generated: Trip, absentees: Absentees) {
+  for absent in without_and_with(absentees) {
+    (braid, model) = (braid_for(generated, absent: absent), Model(generated, absent: absent))
+    expect braid.plan.entries.size == model.lines.size
+    for band in braid.bands {
+      children = band.party.children.map(child => braid.plan.children[child].name)
+      adults = band.party.adults.map(adult => braid.plan.adults[adult])
+      expect (children + adults).all(name => not is_absent(absent, name))
+      for minute in band.start..band.end {
+        expect children
+          == model.children_in(band.party.entry, minute).map(it => Text(child_names[it]))
+        there = band.party.entry.map(it => model.adults_in(it, minute)) else []
+        expect adults == there.map(it => Text(adult_names[it]))
+      }
     }
   }
 }

@@ -1,4 +1,6 @@
-import ../testing/generated { Absentees, is_absent, Trip, adult_names, child_names }
+import ../testing/generated {
+  Absentees, Trip, adult_names, child_names, is_absent, without_and_with,
+}
 import ../testing/model { Model }
 import ../testing/trips { braid_for, braid_of, trip }
 import ./days { steps_on }
@@ -162,15 +164,13 @@ fn model_exchange(model: Model, adult: Int, child: Int, minute: Int) -> Exchange
   }
 }
 
-test "a sheet has just the model's hand-overs, and names the right people" (generated: Trip) {
-  expect_model_exchanges(braid_for(generated), Model(generated))
-}
-
-test "with absences, a sheet still has just the model's hand-overs" (
+test "a sheet has just the model's hand-overs, and names the right people" (
   generated: Trip,
-  absent: Absentees,
+  absentees: Absentees,
 ) {
-  expect_model_exchanges(braid_for(generated, absent: absent), Model(generated, absent: absent))
+  for absent in without_and_with(absentees) {
+    expect_model_exchanges(braid_for(generated, absent: absent), Model(generated, absent: absent))
+  }
 }
 
 fn expect_model_exchanges(braid: Braid, model: Model) {

@@ -80,6 +80,9 @@ pub data Trip {
 pub type Absentee = ann | bo | cy | di | ed | flo | xan | yas | zed
 pub type Absentees = List<Absentee> where it.size <= 6
 
+// Few generated lists are empty, so a test tries each trip with nobody absent too.
+pub fn without_and_with(absentees: [Absentee]) -> List<List<Absentee>> { [[], absentees.list()] }
+
 pub fn is_absent(absent: [Absentee], name: Str) -> Bool {
   absent.any(it => it.name == name.lower_ascii())
 }
