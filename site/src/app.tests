@@ -17,17 +17,20 @@ test "the first visit shows the example and its problems" {
 }
 
 test "a line that isn't understood keeps a trip from being called sound" {
-  tab = open_with(trip(sound_trip))
+  tab = open_with(trip(:two_groups, sound_trip))
   expect tab.texts(css(".checks h2")) == ["All accounted for"]
-  tab.type("Itinerary", trip("{sound_trip}\nLunch"))
+  tab.type("Itinerary", trip(:two_groups, "{sound_trip}\nLunch"))
   expect tab.texts(css(".checks h2")) == ["1 thing to fix"]
-  expect tab.texts(css(".checks small")) == ["Line 9"]
+  expect tab.texts(css(".checks small")) == ["Line 2"]
   tab.type("Itinerary", "")
   expect tab.texts(css(".checks h2")) == ["Nothing to check yet"]
 }
 
 test "choosing a problem puts the caret at the end of its line" {
-  tab = open_with(trip("9-10 Everyone at Zoo with Xan\n10-11 Everyone at Zoo with all"))
+  tab = open_with(trip(:two_groups, """
+    9-10 Everyone at Zoo with Xan
+    10-11 Everyone at Zoo with all
+    """))
   tab.click(css(".checks li > .plain"))
   for key in [",", "Y", "a", "s"] { tab.press(key) }
   expect tab.texts(css(".checks h2")) == ["All accounted for"]
@@ -45,7 +48,7 @@ test "the text outlasts a reload, and two tabs keep the same text" {
 }
 
 test "a long itinerary is checked once the typing pauses" {
-  tab = open_with(trip("# A comment.\n".repeat(500) + sound_trip))
+  tab = open_with(trip(:two_groups, "# A comment.\n".repeat(500) + sound_trip))
   tab.click(css(".band"))
   for _ in 0..5 { tab.press("backspace") }
   wait(1s)

@@ -16,7 +16,12 @@ const slips = [
     warned: "",
   },
   Slip {
-    lines: "Ratio at Zoo: none\n9-10 All at Zoo\n10-10:20 All to Park with Xan",
+    lines: """
+      Ratio at Zoo: none
+      9-10 All at Zoo
+      10-10:20 All to Park with Xan
+      Travel Zoo to Park: 20 min
+      """,
     title: "Too few adults",
     flag: "Needs 2 adults, has 1",
     warned: "Xan",
@@ -34,19 +39,29 @@ const slips = [
     warned: "Xan",
   },
   Slip {
-    lines: "9-10 All at Zoo with Xan, Yas\n10-11 Owls at Park with Zed\n10-11 Bats at Zoo with Xan",
+    lines: """
+      9-10 All at Zoo with Xan, Yas
+      10-11 Owls at Park with Zed
+      10-11 Bats at Zoo with Xan
+      Travel Zoo to Park: 20 min
+      """,
     title: "Can't get there in time",
     flag: "Owls can't reach Park until 10:20",
     warned: "Xan Yas Zed",
   },
   Slip {
-    lines: "9-11 All at Zoo with Yas, Zed\n9-10 Xan at Zoo\n10:19-11 Xan at Park",
+    lines: """
+      9-11 All at Zoo with Yas, Zed
+      9-10 Xan at Zoo
+      10:19-11 Xan at Park
+      Travel Zoo to Park: 20 min
+      """,
     title: "Can't get there in time",
     flag: "Xan can't reach Park until 10:20",
     warned: "Xan",
   },
   Slip {
-    lines: "9-9:19 All from Zoo to Park with all",
+    lines: "9-9:19 All from Zoo to Park with all\nTravel Zoo to Park: 20 min",
     title: "Journey too short",
     flag: "Takes 20 min, has 19 min",
     warned: "Xan Yas Zed",
@@ -75,7 +90,7 @@ test "any one problem is listed, underlined and marked" {
   set_time_limit(180s)
   tab = open_with("")
   for slip in slips {
-    tab.type("Itinerary", trip(slip.lines))
+    tab.type("Itinerary", trip(:two_groups, slip.lines))
     expect tab.texts(css(".checks h2, .checks strong")) == ["1 thing to fix", slip.title]
     expect tab.texts(css(".band.troubled .flag")) == [slip.flag]
     expect tab.count(css(".marker")) == 1
@@ -88,7 +103,7 @@ test "any one problem makes every sheet a draft, and is printed for the adults w
   tab = open_with("")
   tab.click("Day sheets")
   for slip in slips {
-    tab.type("Itinerary", trip(slip.lines))
+    tab.type("Itinerary", trip(:two_groups, slip.lines))
     expect tab.count(css(".draft")) == 3
     for adult in ["Xan", "Yas", "Zed"] {
       expect tab.count(css(".sheet[aria-label^={adult}] .draft b"))
@@ -98,7 +113,7 @@ test "any one problem makes every sheet a draft, and is printed for the adults w
 }
 
 test "a line that isn't understood makes every sheet a draft" {
-  tab = open_with(trip("9-10 Everyone at Zoo with all\nLunch"))
+  tab = open_with(trip(:two_groups, "9-10 Everyone at Zoo with all\nLunch"))
   tab.click("Day sheets")
   expect tab.texts(css(".draft"))
     == List.filled(3, Text("Draft: the itinerary has 1 thing to fix."))
@@ -109,11 +124,11 @@ test "whatever there is to fix, a printed timeline begins by counting it" {
   tab = open_with("")
   for (lines, count) in [
     ("9-10 Owls at Zoo with all", "1 thing"),
-    ("9-10 All at Zoo with all\nTuesday", "1 thing"),
+    ("Monday\n9-10 All at Zoo with all\nTuesday", "1 thing"),
     ("9-10 All at Zoo with Xan\nLunch", "2 things"),
     ("15:30-6:00 All at Zoo with all", "1 thing"),
   ] {
-    tab.type("Itinerary", trip(lines))
+    tab.type("Itinerary", trip(:two_groups, lines))
     tab.set_printing(true)
     expect top_line(tab) == "Draft: the itinerary has {count} to fix."
     tab.set_printing(false)

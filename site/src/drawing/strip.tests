@@ -7,7 +7,11 @@ fn height_at_end(path: Str) -> F64 {
 }
 
 test "threads run the whole width, and end in the bands that their children are in" {
-  braid = braid_of(trip("9-10 Everyone at Zoo\n10-11 Owls, Flo at Zoo\n10-11 Di, Ed at Zoo"))
+  braid = braid_of(trip(:two_groups, """
+    9-10 Everyone at Zoo
+    10-11 Owls, Flo at Zoo
+    10-11 Di, Ed at Zoo
+    """))
   lanes = arrange(braid)
   strip = strip_of(braid, lanes, weave(braid, lanes))
   expect strip.paths.all(path => path.starts_with("M0.0 ") and path.ends_with("H1000.0"))
@@ -16,7 +20,7 @@ test "threads run the whole width, and end in the bands that their children are 
 }
 
 test "threads begin after a briefing, and end before a debrief" {
-  braid = braid_of(trip("8-9 Xan at Zoo\n9-10 Everyone at Zoo\n10-11 Xan at Zoo"))
+  braid = braid_of(trip(:two_groups, "8-9 Xan at Zoo\n9-10 Everyone at Zoo\n10-11 Xan at Zoo"))
   lanes = arrange(braid)
   strip = strip_of(braid, lanes, weave(braid, lanes))
   expect strip.paths.all(path => path.starts_with("M333.3 ") and path.ends_with("H666.7"))

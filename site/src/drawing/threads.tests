@@ -7,7 +7,7 @@ import ../testing/trips { braid_for, braid_of, example, trip }
 import ./lanes { arrange, full_width }
 
 test "groups part to either side, and keep their sides" {
-  braid = braid_of(trip("""
+  braid = braid_of(trip(:two_groups, """
     9-10 Everyone at Zoo
     10-11 Bats at Zoo
     10-12 Owls at Zoo

@@ -361,7 +361,7 @@ test "wherever “except” is put in a timed line, it leaves somebody out or is
       for name in names {
         for words in [" except {name}", ",except {name}", " (except {name})"] {
           typed = "{line[..at]}{words}{line[at..]}"
-          reading = read_itinerary(trip(typed))
+          reading = read_itinerary(trip(:two_groups, typed))
           plan = reading.plan
           is_listed = plan.everyone().any(
             person => plan.name_of(person) == name and plan.entries.any(it => it.lists(person))

@@ -6,15 +6,17 @@ import ./problems { problems_in, title_of }
 import ./sheets { steps_of }
 
 fn warned_days(lines: Str, adult: Int) -> List<Int> {
-  braid = braid_of(trip(lines))
+  braid = braid_of(trip(:two_groups, lines))
   problems = problems_in(braid)
   [0, 1, 2].filter(day => not warnings_on(braid.plan, problems, adult, day).is_empty())
 }
 
 test "a problem that ends or starts at midnight is on only one sheet" {
-  expect warned_days("21-24 All at Zoo with Xan\nTuesday\n0-8 All at Zoo with all", 0) == [0]
-  expect warned_days("21-24 All at Zoo with all\nTuesday\n0-8 All at Zoo with Xan", 0) == [1]
-  expect warned_days("21-0:01 All at Zoo with Xan\nTuesday\n0:01-8 All at Zoo with all", 0)
+  expect warned_days("Monday\n21-24 All at Zoo with Xan\nTuesday\n0-8 All at Zoo with all", 0)
+    == [0]
+  expect warned_days("Monday\n21-24 All at Zoo with all\nTuesday\n0-8 All at Zoo with Xan", 0)
+    == [1]
+  expect warned_days("Monday\n21-0:01 All at Zoo with Xan\nTuesday\n0:01-8 All at Zoo with all", 0)
     == [0, 1]
 }
 
@@ -83,7 +85,13 @@ test "an adult's sheets have all of their steps in order, and repeat only nights
 }
 
 test "a hand-over at midnight has its notes, though that day's sheet has no Care box" {
-  braid = braid_of(trip("Care Bo: pills\n21-24 All at Zoo with Xan\nTuesday\n0-8 All at Zoo"))
+  braid = braid_of(trip(:two_groups, """
+    Care Bo: pills
+    Monday
+    21-24 All at Zoo with Xan
+    Tuesday
+    0-8 All at Zoo
+    """))
   expect [0, 1].map(day => care_on(braid, 0, day).size) == [1, 0]
   [hand_over] = steps_on(braid.plan, steps_of(braid, 0), 1) else panic("it has one step")
   expect care_at(braid.plan, hand_over).map(row => row.text(braid.plan)) == ["Bo: pills"]

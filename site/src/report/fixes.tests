@@ -14,80 +14,108 @@ fn offers(text: Str) -> List<(Text, Text)> {
 }
 
 test "a shortage is offered only the adults who are free and can get there and back" {
-  expect offers(
-    trip(
-      "9-10 Everyone with Xan at Zoo: lions: 3\n10:10-11 Yas at Park\n10-11 Everyone at Zoo with Xan, Zed"
-    )
-  ) == [("Add Zed on line 8", "9-10 Everyone with Xan, Zed at Zoo: lions: 3")]
+  expect offers(trip(:two_groups, """
+    9-10 Everyone with Xan at Zoo: lions: 3
+    10:10-11 Yas at Park
+    10-11 Everyone at Zoo with Xan, Zed
+    Travel Zoo to Park: 20 min
+    """))
+    == [("Add Zed on line 1", "9-10 Everyone with Xan, Zed at Zoo: lions: 3")]
   expect offers(example).map(offer => offer.0) == ["Add Sam on line 41"]
 }
 
 test "an adult who is booked twice can be swapped, or left out where they aren't needed" {
   lines = "9-10 Owls at Zoo with Xan\n9-10 Bats at Zoo with Xan, Yas"
-  expect offers(trip(lines)) == [
-    ("Swap Xan for Zed on line 9", "9-10 Bats at Zoo with Yas, Zed"),
-    ("Leave out Xan on line 9", "9-10 Bats at Zoo with Yas"),
-    ("Swap Xan for Zed on line 8", "9-10 Owls at Zoo with Zed"),
+  expect offers(trip(:two_groups, lines)) == [
+    ("Swap Xan for Zed on line 2", "9-10 Bats at Zoo with Yas, Zed"),
+    ("Leave out Xan on line 2", "9-10 Bats at Zoo with Yas"),
+    ("Swap Xan for Zed on line 1", "9-10 Owls at Zoo with Zed"),
   ]
 }
 
 test "a fix never drops a child or a misspelled name from its line" {
-  expect offers(trip("9-10 Everyone except Ann at Zoo with Ann, Xan")) == []
-  expect offers(trip("9-10 Everyone at Zoo with Xan, Yass")) == []
+  expect offers(trip(:two_groups, "9-10 Everyone except Ann at Zoo with Ann, Xan")) == []
+  expect offers(trip(:two_groups, "9-10 Everyone at Zoo with Xan, Yass")) == []
 }
 
 test "adding an adult doesn't drop a child who is written after “with”" {
-  text = trip(
-    "9-10 Bats, Bo, Cy at Zoo with all\n10-11 Bats at Zoo with Ann, Yas\n10-11 Bo, Cy at Zoo with Zed"
-  )
+  text = trip(:two_groups, """
+    9-10 Bats, Bo, Cy at Zoo with all
+    10-11 Bats at Zoo with Ann, Yas
+    10-11 Bo, Cy at Zoo with Zed
+    """)
   braid = braid_of(text)
   shortage = problems_in(braid).first_where(it => it.fault is :shortage(_)) else panic("it has one")
-  expect fixes_for(text, braid, shortage).all(fix => lines_of(fix.text)[8].contains("Ann"))
+  expect fixes_for(text, braid, shortage).all(fix => lines_of(fix.text)[1].contains("Ann"))
 }
 
 test "an adult who is swapped out doesn't stay on the line" {
-  text = trip("9-10 Owls at Zoo with Xan\n9-10 Bats, Xan at Zoo")
+  text = trip(:two_groups, "9-10 Owls at Zoo with Xan\n9-10 Bats, Xan at Zoo")
   braid = braid_of(text)
   expect fixes_for(text, braid, problems_in(braid)[1])
     .all(fix => not lines_of(fix.text)[fix.line_number - 1].contains("Xan"))
 }
 
 test "a fix doesn't take the only adult from one group to give them to another" {
-  text = trip("9-10 Owls at Zoo with Xan\n9-10 Bats at Zoo with Xan")
+  text = trip(:two_groups, "9-10 Owls at Zoo with Xan\n9-10 Bats at Zoo with Xan")
   braid = braid_of(text)
   labels = fixes_for(text, braid, problems_in(braid)[1]).map(fix => fix.label)
-  expect labels.filter(label => label.starts_with("Leave")) == ["Leave out Xan on line 9"]
+  expect labels.filter(label => label.starts_with("Leave")) == ["Leave out Xan on line 2"]
 }
 
 test "a gap's line goes in its own day, and doesn't take another line's notes" {
-  text = trip(
-    "20-21 Everyone at Zoo with all\n- Supper\n\n- Teeth\nTuesday\n8-9 Everyone at Zoo with all"
-  )
+  text = trip(:two_groups, """
+    Monday
+    20-21 Everyone at Zoo with all
+    - Supper
+
+    - Teeth
+    Tuesday
+    8-9 Everyone at Zoo with all
+    """)
   braid = braid_of(text)
   [fix] = fixes_for(text, braid, problems_in(braid)[0]) else panic("a gap has one fix")
-  expect lines_of(fix.text)[10..13] == ["- Teeth", "21:00-08:00 Everyone at Zoo", "Tuesday"]
+  expect lines_of(fix.text)[4..7] == ["- Teeth", "21:00-08:00 Everyone at Zoo", "Tuesday"]
 }
 
 test "a gap's line doesn't take the dash lines that come after a Care line or a Role line" {
   for line in ["Care Bo: pills", "Role Cook: Xan"] {
-    text = trip("20-21 All at Zoo with all\n{line}\n- Teeth\nTuesday\n8-9 All at Zoo with all")
+    text = trip(:two_groups, """
+      Monday
+      20-21 All at Zoo with all
+      {line}
+      - Teeth
+      Tuesday
+      8-9 All at Zoo with all
+      """)
     braid = braid_of(text, flagged: ["- Teeth"])
     [fix] = fixes_for(text, braid, problems_in(braid)[0]) else panic("a gap has one fix")
-    expect lines_of(fix.text)[9..12] == ["- Teeth", "21:00-08:00 Everyone at Zoo", "Tuesday"]
+    expect lines_of(fix.text)[3..6] == ["- Teeth", "21:00-08:00 Everyone at Zoo", "Tuesday"]
   }
 }
 
 test "a gap's line says am where its night could be taken for an evening" {
-  expect offers(trip("20-21 All at Zoo with all\nTuesday\n10-11 All at Zoo with all"))
+  expect offers(trip(:two_groups, """
+    Monday
+    20-21 All at Zoo with all
+    Tuesday
+    10-11 All at Zoo with all
+    """))
     == [("Add a line for Everyone at Zoo", "21:00-10:00am Everyone at Zoo")]
 }
 
 test "a gap that no one line could fill has no fix" {
-  expect offers(trip("20-21 All at Zoo with all\nDay 2\nDay 3\n8-9 All at Zoo with all")) == []
+  expect offers(trip(:two_groups, """
+    20-21 All at Zoo with all
+    Day 2
+    Day 3
+    8-9 All at Zoo with all
+    """))
+    == []
 }
 
 test "a missing travel time is asked for beside the others" {
-  expect offers(trip("9-10 Everyone from Zoo to Pier with all"))
+  expect offers(trip(:two_groups, "9-10 Everyone from Zoo to Pier with all"))
     == [("Type the time from Zoo to Pier", "Travel Zoo to Pier: ")]
 }
 
@@ -149,8 +177,8 @@ fn without_adults(plan: Plan) -> List<Entry> {
 }
 
 test "forgotten children aren't added to a line that hasn't the adults for them" {
-  expect offers(trip("9-10 Owls at Zoo with Xan\n9-10 Di, Ed at Zoo with Yas"))
-    == [("Add Flo on line 9", "9-10 Flo, Di, Ed at Zoo with Yas")]
+  expect offers(trip(:two_groups, "9-10 Owls at Zoo with Xan\n9-10 Di, Ed at Zoo with Yas"))
+    == [("Add Flo on line 2", "9-10 Flo, Di, Ed at Zoo with Yas")]
 }
 
 test "every fix for a gap can be read, and closes that gap" (generated: Trip) {
@@ -169,10 +197,10 @@ test "missing cover is offered only the free adults who would meet it" {
   lines = "Role Medic: Xan, Zed\nCover: Medic\n9-10 Xan at Zoo\n9-10 Everyone at Zoo"
 
   // Yas would ease the shortage, which is listed first, but isn't a medic.
-  text = trip(lines)
+  text = trip(:two_groups, lines)
   braid = braid_of(text)
   expect problems_in(braid).map(it => fixes_for(text, braid, it).map(fix => fix.label).join(", "))
-    == ["Add Yas on line 11, Add Zed on line 11", "Add Zed on line 11"]
+    == ["Add Yas on line 4, Add Zed on line 4", "Add Zed on line 4"]
   expect offers(small_trip("Cover for Bo: Wes\n9-10 Owls at Zoo with Yan"))
     == [("Add Wes on line 5", "9-10 Owls at Zoo with Yan, Wes")]
 }
@@ -263,9 +291,13 @@ test "a fix adds nobody who is absent, and takes none of them off its line" {
     == [("Add Wes on line 6", "9-10 Owls at Hut with Yan, Wes")]
   expect offers(small_trip("{lines} Zed, Yan"))
     == [("Add Wes on line 6", "9-10 Owls at Hut with Zed, Yan, Wes")]
-  expect offers(trip("Absent: Ann\n9-10 Everyone except Ann at Zoo with Ann, Xan")) == []
-  expect offers(trip("Absent: Ed\n9-10 Owls at Zoo with Xan\n9-10 Di at Zoo with Yas"))
-    == [("Add Flo on line 10", "9-10 Flo, Di at Zoo with Yas")]
+  expect offers(trip(:two_groups, """
+    Absent: Ann
+    9-10 Everyone except Ann at Zoo with Ann, Xan
+    """))
+    == []
+  expect offers(trip(:two_groups, "Absent: Ed\n9-10 Owls at Zoo with Xan\n9-10 Di at Zoo with Yas"))
+    == [("Add Flo on line 3", "9-10 Flo, Di at Zoo with Yas")]
 }
 
 test "a role whose adults are all absent is still needed, and none of them is offered" {

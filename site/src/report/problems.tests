@@ -21,39 +21,60 @@ test "the example has just the problems that were put in it" {
 }
 
 test "a clash names both lines, and only the time that they share" {
-  expect report(trip("9-11 Everyone at Zoo with Xan, Yas\n10-10:30 Bo at Park with Yas"))
-    == ["10:00–10:30 9 Bo (with Yas) can't be both at Zoo (line 8) and at Park (line 9)."]
+  expect report(trip(:two_groups, """
+    9-11 Everyone at Zoo with Xan, Yas
+    10-10:30 Bo at Park with Yas
+    Travel Zoo to Park: 20 min
+    """))
+    == ["10:00–10:30 2 Bo (with Yas) can't be both at Zoo (line 1) and at Park (line 2)."]
 }
 
 test "a child who is in no line at all is flagged for the whole trip" {
-  expect report(trip("9-10 Owls at Zoo with Xan\n10-11 Owls, Di at Zoo with Xan, Yas")) == [
-    "09:00–10:00 9 Nothing is planned for Bats.",
-    "10:00–11:00 0 Nothing is planned for Ed and Flo.",
-  ]
+  expect report(trip(:two_groups, """
+    9-10 Owls at Zoo with Xan
+    10-11 Owls, Di at Zoo with Xan, Yas
+    """))
+    == [
+      "09:00–10:00 2 Nothing is planned for Bats.",
+      "10:00–11:00 0 Nothing is planned for Ed and Flo.",
+    ]
 }
 
 test "while no line lists a child, the gap lasts as long as the adults' lines" {
-  expect report(trip("8-9 Xan at Zoo\n10-11 Yas at Zoo"))
+  expect report(trip(:two_groups, "8-9 Xan at Zoo\n10-11 Yas at Zoo"))
     == ["08:00–11:00 0 Nothing is planned for Everyone."]
 }
 
 test "journeys that are rushed, unstaffed or untimed" {
-  expect report(trip("9-9:15 All from Zoo to Park\n9:15-10 All to Pier with all")) == [
-    "09:00–09:15 8 6 children on the way to Park with no adult. That needs 2 adults.",
-    "09:00–09:15 8 Zoo to Park takes 20 min, but this journey has 15 min.",
-    "09:15–10:00 9 Nothing says how long it takes from Park to Pier, so that can't be checked.",
-  ]
+  expect report(trip(:two_groups, """
+    9-9:15 All from Zoo to Park
+    9:15-10 All to Pier with all
+    Travel Zoo to Park: 20 min
+    """))
+    == [
+      "09:00–09:15 1 6 children on the way to Park with no adult. That needs 2 adults.",
+      "09:00–09:15 1 Zoo to Park takes 20 min, but this journey has 15 min.",
+      "09:15–10:00 2 Nothing says how long it takes from Park to Pier, so that can't be checked.",
+    ]
 }
 
 test "a move that has no travel time is flagged, however long there is for it" {
-  expect report(trip("9-10 Xan at Pier\n9-15 All at Zoo with Yas, Zed\n14-15 Xan at Zoo"))
-    == ["14:00–15:00 10 Nothing says how long it takes from Pier to Zoo, so that can't be checked."]
+  expect report(trip(:two_groups, """
+    9-10 Xan at Pier
+    9-15 All at Zoo with Yas, Zed
+    14-15 Xan at Zoo
+    """))
+    == ["14:00–15:00 3 Nothing says how long it takes from Pier to Zoo, so that can't be checked."]
 }
 
 test "children who can't arrive in time are flagged, though their adults are there already" {
-  expect report(
-    trip("9-10 All at Zoo with Xan, Yas\n10-11 Owls at Park with Zed\n10-11 Bats at Zoo with Xan")
-  ) == ["10:00–10:20 9 Owls can't reach Park by 10:00. It's 20 min from Zoo, leaving at 10:00."]
+  expect report(trip(:two_groups, """
+    9-10 All at Zoo with Xan, Yas
+    10-11 Owls at Park with Zed
+    10-11 Bats at Zoo with Xan
+    Travel Zoo to Park: 20 min
+    """))
+    == ["10:00–10:20 2 Owls can't reach Park by 10:00. It's 20 min from Zoo, leaving at 10:00."]
 }
 
 test "an adult who is still on the way doesn't count, however many lines start meanwhile" {
@@ -74,8 +95,13 @@ test "an adult who is still on the way doesn't count, however many lines start m
 }
 
 test "children need adults as soon as they leave a place that needs none" {
-  expect report(trip("Ratio at Zoo: none\n9-10 All at Zoo\n10-10:20 All to Park"))
-    == ["10:00–10:20 10 6 children on the way to Park with no adult. That needs 2 adults."]
+  expect report(trip(:two_groups, """
+    Ratio at Zoo: none
+    9-10 All at Zoo
+    10-10:20 All to Park
+    Travel Zoo to Park: 20 min
+    """))
+    == ["10:00–10:20 3 6 children on the way to Park with no adult. That needs 2 adults."]
 }
 
 test "with no ratio typed, one adult may have eight children and not nine" {

@@ -7,7 +7,7 @@ import ./days { steps_on }
 import ./wording { clock }
 
 fn sheet(lines: Str, adult: Int, day: Int = 0) -> List<Text> {
-  braid = braid_of(trip(lines))
+  braid = braid_of(trip(:two_groups, lines))
   steps_on(braid.plan, steps_of(braid, adult), day).map(step => "{clock(step.start)} {step.title}")
 }
 
@@ -18,6 +18,7 @@ const relay = """
   10:20-11:40 Bats at Park with Zed
   11:40-12 Bats walk to Zoo with Zed, Yas
   12-13 Everyone at Zoo with Yas, Zed
+  Travel Zoo to Park: 20 min
   """
 
 test "a sheet says whom the adult receives, and whom they hand over" {
@@ -37,25 +38,39 @@ test "a sheet says whom the adult receives, and whom they hand over" {
 }
 
 test "a journey's duty says where to meet" {
-  lines = "9-10 Everyone from Zoo to Park by coach with all\n10-11 Everyone to Zoo with all"
+  lines = """
+    9-10 Everyone from Zoo to Park by coach with all
+    10-11 Everyone to Zoo with all
+    Travel Zoo to Park: 20 min
+    """
   expect sheet(lines, 0)[1..3] == ["09:00 Zoo to Park by coach", "10:00 Park to Zoo"]
 }
 
 test "an adult who moves alone is told when to leave" {
-  lines = "9-10 Xan at Park\n9-11 Everyone at Zoo with Yas, Zed\n11-12 Everyone at Zoo with all"
+  lines = """
+    9-10 Xan at Park
+    9-11 Everyone at Zoo with Yas, Zed
+    11-12 Everyone at Zoo with all
+    Travel Zoo to Park: 20 min
+    """
   expect sheet(lines, 0)[..3]
     == ["09:00 Park", "10:00 Off duty", "10:40 Make your own way from Park to Zoo"]
 }
 
 test "an adult who misses a line is sent on from where they really are" {
-  lines = "9-10 Xan at Park\n10-10:15 Xan at Zoo\n11-12 Xan at Zoo"
+  lines = """
+    9-10 Xan at Park
+    10-10:15 Xan at Zoo
+    11-12 Xan at Zoo
+    Travel Zoo to Park: 20 min
+    """
   expect sheet(lines, 0)
     == ["09:00 Park", "10:00 Off duty", "10:40 Make your own way from Park to Zoo", "11:00 Zoo"]
 }
 
 test "children who go to nobody, or go home, are told apart" {
   lines = "Ratio at Home: none\n9-10 Everyone at Zoo with all\n10-11 Owls at Home"
-  braid = braid_of(trip(lines))
+  braid = braid_of(trip(:two_groups, lines))
   expect steps_of(braid, 0)[2..].map(step => (step.title, step.detail, step.is_unsafe)) == [
     ("Nobody is there to take 3 children", "Di, Ed, Flo", true),
     ("Hand over 3 children at Home", "Ann, Bo, Cy", false),
@@ -68,7 +83,7 @@ test "children who come from home are received from there" {
 }
 
 test "a night is on both sheets, and its hand-over is on the morning's" {
-  lines = "21-8 Everyone at Zoo with Xan, Yas\nTuesday\n8-9 Everyone at Zoo with Yas, Zed"
+  lines = "Monday\n21-8 Everyone at Zoo with Xan, Yas\nTuesday\n8-9 Everyone at Zoo with Yas, Zed"
   expect sheet(lines, 0) == ["21:00 Receive 6 children as the trip starts", "21:00 Zoo"]
   expect sheet(lines, 0, day: 1) == ["21:00 Zoo", "08:00 Hand over 6 children to Zed"]
   expect sheet("21-8 Everyone at Zoo with all", 0).size == 3

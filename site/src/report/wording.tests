@@ -11,7 +11,7 @@ test "spans that start together and end apart never read alike" (minute: u16) {
 }
 
 test "children are named in few words" {
-  plan = braid_of(trip("9-10 Divers at Zoo")).plan
+  plan = braid_of(trip(:two_groups, "9-10 Divers at Zoo")).plan
   expect name_children(plan, [0, 1, 2, 3, 4, 5]) == "Everyone"
   expect name_children(plan, [0, 1, 2, 5]) == "Owls and Flo"
   expect name_children(plan, [1, 3]) == "Divers"
@@ -20,10 +20,11 @@ test "children are named in few words" {
 }
 
 test "the words for any set of children read back as that set" {
-  plan = braid_of(trip("9-10 Divers at Zoo")).plan
+  plan = braid_of(trip(:two_groups, "9-10 Divers at Zoo")).plan
   for bits in 1..64 {
     children = numbers_below(6).filter(child => (bits >> child) & 1 == 1)
-    read_back = braid_of(trip("9-10 {name_children(plan, children)} at Zoo")).plan.entries[0]
+    read_back =
+      braid_of(trip(:two_groups, "9-10 {name_children(plan, children)} at Zoo")).plan.entries[0]
     expect read_back.children.keys().sorted() == children
   }
 }

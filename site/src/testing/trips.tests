@@ -6,7 +6,10 @@ import ./generated { Absentee, Trip }
 
 pub const example: Str = embed "../example.txt"
 
-const heading = """
+// Who is on a test's trip.
+pub type Cast = two_groups
+
+const two_groups = """
   Adults: Xan, Yas, Zed
   Group Owls: Ann, Bo, Cy
   Group Bats: Di, Ed, Flo
@@ -14,11 +17,11 @@ const heading = """
   Ratio: 1:3
   """
 
-// The lines start at number 8. There's a travel time only if they have both of its places.
-pub fn trip(lines: Str) -> Text {
-  has_both = lines.contains("Zoo") and lines.contains("Park")
-  travel = if has_both { "Travel Zoo to Park: 20 min" } else { "" }
-  "{heading}\n{travel}\nMonday\n{lines}"
+// The people are listed last, so that a test's own lines are numbered from 1.
+pub fn trip(cast: Cast, lines: Str) -> Text {
+  match cast {
+    :two_groups => "{lines}\n{two_groups}"
+  }
 }
 
 // A trip with one group and no travel times, whose lines start at number 4.

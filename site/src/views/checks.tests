@@ -16,32 +16,35 @@ test "the example can be put right from its fixes alone" {
 }
 
 test "a problem that has no fix says so" {
-  tab = open_with(trip("9-9:05 Everyone from Zoo to Park with all"))
+  tab = open_with(trip(:two_groups, """
+    9-9:05 Everyone from Zoo to Park with all
+    Travel Zoo to Park: 20 min
+    """))
   tab.click(css(".checks li > .small"))
   tab.click("No simple fix. Show me where it is")
   expect tab.is_focused("Itinerary")
 }
 
 test "a fix can be undone, unless that would lose what's been typed since" {
-  short = trip("9-10 Everyone at Zoo with Xan")
+  short = trip(:two_groups, "9-10 Everyone at Zoo with Xan")
   tab = open_with(short)
   tab.click(css(".checks li > .small"))
-  expect tab.texts(role(:menuitem)) == ["Add Yas on line 8", "Add Zed on line 8"]
-  tab.click("Add Zed on line 8")
+  expect tab.texts(role(:menuitem)) == ["Add Yas on line 1", "Add Zed on line 1"]
+  tab.click("Add Zed on line 1")
   expect tab.texts(css(".checks h2")) == ["All accounted for"]
   tab.click("Undo")
   expect tab.value("Itinerary") == short
 
   tab.click(css(".checks li > .small"))
-  tab.click("Add Yas on line 8")
+  tab.click("Add Yas on line 1")
   tab.press(":")
   tab.click("Undo")
-  expect tab.value("Itinerary") == "{short}, Yas:"
+  expect tab.value("Itinerary") == trip(:two_groups, "9-10 Everyone at Zoo with Xan, Yas:")
   expect tab.is_visible("That wasn't undone, because the text has changed since.")
 }
 
 test "a missing travel time is ready to be typed" {
-  tab = open_with(trip("9-10 Everyone from Zoo to Pier with all"))
+  tab = open_with(trip(:two_groups, "9-10 Everyone from Zoo to Pier with all"))
   tab.click(css(".checks li > .small"))
   tab.click("Type the time from Zoo to Pier")
   for key in ["4", "5"] { tab.press(key) }
@@ -49,21 +52,27 @@ test "a missing travel time is ready to be typed" {
 }
 
 test "a gap of more than a day doesn't read as one night" {
-  tab = open_with(trip("20-21 All at Zoo with all\nTuesday\nWednesday\n8-9 All at Zoo with all"))
+  tab = open_with(trip(:two_groups, """
+    Monday
+    20-21 All at Zoo with all
+    Tuesday
+    Wednesday
+    8-9 All at Zoo with all
+    """))
   expect tab.texts(css(".checks small")) == ["Monday, 21:00–08:00, 2 days later"]
   expect tab.texts(css(".gap .when")) == ["21:00–08:00, 2 days later"]
 }
 
 test "a flood of problems is counted in full, but only the first are listed" {
   // Twelve lines at once make 66 pairs that clash.
-  tab = open_with(trip("9-10 Everyone at Zoo with all\n".repeat(12)))
+  tab = open_with(trip(:two_groups, "9-10 Everyone at Zoo with all\n".repeat(12)))
   expect tab.texts(css(".checks h2, .checks p")) == ["66 things to fix", "And 16 more after these."]
   expect tab.count(css(".checks li")) == 50
 }
 
 test "every line that isn't understood is listed" {
-  tab = open_with(trip("Lunch\n9-10 Everyone at Zoo with all\nTea"))
-  expect tab.texts(css(".checks small")) == ["Line 8", "Line 10"]
+  tab = open_with(trip(:two_groups, "Lunch\n9-10 Everyone at Zoo with all\nTea"))
+  expect tab.texts(css(".checks small")) == ["Line 1", "Line 3"]
 }
 
 test "a misspelled way back is flagged, and so is a group with no children" {

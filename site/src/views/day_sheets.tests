@@ -6,6 +6,7 @@ with test_tabs
 
 const two_days = """
   Trip: Sleepover
+  Monday
   18-19 Everyone at Zoo with Xan, Yas: supper
   19-08 Owls at Zoo with Xan
   - Ann sleepwalks.
@@ -15,7 +16,7 @@ const two_days = """
   """
 
 test "an adult's sheets have their times, head counts and hand-overs" {
-  tab = open_with(trip(two_days))
+  tab = open_with(trip(:two_groups, two_days))
   tab.click("Day sheets")
   expect tab.count(css(".sheet")) == 6
   tab.click("Xan")
@@ -32,7 +33,7 @@ test "an adult's sheets have their times, head counts and hand-overs" {
 }
 
 test "every sheet of an unsound plan is a draft, and lists its own adult's problems" {
-  tab = open_with(trip("9-10 Everyone at Zoo with Xan"))
+  tab = open_with(trip(:two_groups, "9-10 Everyone at Zoo with Xan"))
   tab.click("Day sheets")
   expect tab.texts(css(".draft")) == [
     "Draft: the itinerary has 1 thing to fix. 09:00–10:00 6 children at Zoo with only Xan. That needs 2 adults.",
@@ -55,7 +56,7 @@ test "the chosen adult stays chosen as the text changes, until they're gone" {
 }
 
 test "a printout has every sheet in full, and nothing else" {
-  tab = open_with(trip(two_days))
+  tab = open_with(trip(:two_groups, two_days))
   tab.click("Day sheets")
   tab.set_printing(true)
   expect not tab.is_visible("Itinerary") and not tab.is_visible("Print")
@@ -66,7 +67,12 @@ test "a printout has every sheet in full, and nothing else" {
 }
 
 test "a problem is on its own day's sheet, and a hand-over to nobody stands out" {
-  tab = open_with(trip("21-8 Everyone at Zoo with all\nTuesday\n8-9 Bats, Ann at Zoo with Xan"))
+  tab = open_with(trip(:two_groups, """
+    Monday
+    21-8 Everyone at Zoo with all
+    Tuesday
+    8-9 Bats, Ann at Zoo with Xan
+    """))
   tab.click("Day sheets")
   tab.click("Xan")
   expect tab.texts(css(".draft")).map(warning => warning.contains("only Xan")) == [false, true]
@@ -74,7 +80,8 @@ test "a problem is on its own day's sheet, and a hand-over to nobody stands out"
 }
 
 test "a night with too few adults is on the sheets of both its days, and no others" {
-  tab = open_with(trip("""
+  tab = open_with(trip(:two_groups, """
+    Monday
     21-8 Everyone at Zoo with Xan
     Tuesday
     8-24 Everyone at Zoo with all
@@ -87,27 +94,37 @@ test "a night with too few adults is on the sheets of both its days, and no othe
 }
 
 test "a problem after the last midnight is on the last day's sheet" {
-  tab = open_with(trip("20-2 Everyone at Zoo with Xan, Yas\n21-8 Everyone at Zoo with Zed"))
+  tab = open_with(trip(:two_groups, """
+    20-2 Everyone at Zoo with Xan, Yas
+    21-8 Everyone at Zoo with Zed
+    """))
   tab.click("Day sheets")
   tab.click("Zed")
   expect tab.texts(css(".draft")) == [
-    "Draft: the itinerary has 2 things to fix. 21:00–02:00 Everyone can't be both at Zoo (line 8) and at Zoo (line 9). 02:00–08:00 6 children at Zoo with only Zed. That needs 2 adults.",
+    "Draft: the itinerary has 2 things to fix. 21:00–02:00 Everyone can't be both at Zoo (line 1) and at Zoo (line 2). 02:00–08:00 6 children at Zoo with only Zed. That needs 2 adults.",
   ]
 }
 
 test "time off that lasts beyond the next day says so" {
-  tab = open_with(
-    trip("9-10 Xan at Zoo\n9-10 Yas at Zoo\nTuesday\n8-9 Yas at Zoo\nWednesday\n8-9 Xan at Zoo")
-  )
+  tab = open_with(trip(:two_groups, """
+    Monday
+    9-10 Xan at Zoo
+    9-10 Yas at Zoo
+    Tuesday
+    8-9 Yas at Zoo
+    Wednesday
+    8-9 Xan at Zoo
+    """))
   tab.click("Day sheets")
   expect tab.texts(css(".step-rest time")) == ["10:00–08:00, 2 days later", "10:00–08:00 next day"]
 }
 
 test "a sheet has every warning, note and travel time, and marks children who come from nobody" {
-  tab = open_with(trip("""
+  tab = open_with(trip(:two_groups, """
     9-10 Xan at Park
     10:10-11 Everyone at Zoo with Xan: lions
     - Ann has an inhaler.
+    Travel Zoo to Park: 20 min
     """))
   tab.click("Day sheets")
   tab.click("Xan")

@@ -5,7 +5,7 @@ import ../testing/trips { trip }
 with test_tabs
 
 fn underlined(lines: Str) -> Text {
-  open_with(trip(lines)).texts(css(".editor .is-marked")).join("").replace(" ", "")
+  open_with(trip(:two_groups, lines)).texts(css(".editor .is-marked")).join("").replace(" ", "")
 }
 
 test "a misspelled name is underlined by itself" {

@@ -11,6 +11,7 @@ const braided = """
   10:20-10:40 Divers at Park with Xan
   10:40-11 Divers to Zoo by bus with Xan
   11-12 Everyone at Zoo with Zed
+  Travel Zoo to Park: 20 min
   """
 
 // The distance across at which each stripe of a drawing begins.
@@ -20,7 +21,7 @@ fn stripe_starts(tab: BrowserTab, selector: Str) -> List<F64> {
 }
 
 test "each band shows its head count, its people and what's wrong with it" {
-  tab = open_with(trip(braided))
+  tab = open_with(trip(:two_groups, braided))
   expect tab.texts(css(".band")) == [
     "6 Zoo 09:00–10:00 Everyone All 3 adults lions",
     "3 Zoo 10:00–11:00 Ann, Cy and Ed Yas",
@@ -35,7 +36,7 @@ test "each band shows its head count, its people and what's wrong with it" {
 }
 
 test "a band runs from the line of its start to above that of its end" {
-  tab = open_with(trip(braided))
+  tab = open_with(trip(:two_groups, braided))
   times = tab.bounding_boxes(css(".timeline time"))
   band = tab.bounding_box(css(".band", showing: "Ann, Cy and Ed"))
   expect (band.y - times[1].y).abs() < 1.0
@@ -43,7 +44,7 @@ test "a band runs from the line of its start to above that of its end" {
 }
 
 test "a band has a stripe for each child, in the color of their group" {
-  tab = open_with(trip("9-10 Everyone except Flo at Zoo with Xan, Yas"))
+  tab = open_with(trip(:two_groups, "9-10 Everyone except Flo at Zoo with Xan, Yas"))
   expect stripe_starts(tab, ".band:not(.gap) .tone-0").size == 3
   expect stripe_starts(tab, ".band:not(.gap) .tone-1").size == 2
   expect stripe_starts(tab, ".band.gap .tone-1").size == 1
@@ -51,24 +52,30 @@ test "a band has a stripe for each child, in the color of their group" {
 }
 
 test "only the minutes before a late adult arrives are underlined" {
-  tab = open_with(
-    trip(
-      "9-10 Xan at Park\n9-10 Everyone at Zoo with Yas, Zed\n10-11 Everyone at Zoo with Xan, Yas"
-    )
-  )
+  tab = open_with(trip(:two_groups, """
+    9-10 Xan at Park
+    9-10 Everyone at Zoo with Yas, Zed
+    10-11 Everyone at Zoo with Xan, Yas
+    Travel Zoo to Park: 20 min
+    """))
   expect tab.texts(css(".band.troubled .when")) == ["10:00–10:20"]
   expect tab.texts(css(".flag")) == ["Needs 2 adults, has 1", "Xan can't reach Zoo until 10:20"]
 }
 
 test "each day has its heading, and an empty trip says how to begin" {
-  tab = open_with(trip("21-8 Everyone at Zoo with all\nTuesday\n8-9 Everyone at Zoo with all"))
+  tab = open_with(trip(:two_groups, """
+    Monday
+    21-8 Everyone at Zoo with all
+    Tuesday
+    8-9 Everyone at Zoo with all
+    """))
   expect tab.texts(css(".timeline h2")) == ["Monday", "Tuesday"]
   tab.type("Itinerary", "")
   expect tab.is_visible("The braid starts with a timed line")
 }
 
 test "following a child picks out just their bands, until they leave the roster" {
-  tab = open_with(trip(braided))
+  tab = open_with(trip(:two_groups, braided))
   tab.type("Follow", "Bo")
   expect tab.texts(css(".band:not(.aside) strong")) == ["Zoo", "To Park", "Park", "To Zoo", "Zoo"]
   tab.type("Itinerary", "Group Owls: Ann, Cy\n9-10 Ann at Zoo\n9-10 Cy at Park")
@@ -76,7 +83,7 @@ test "following a child picks out just their bands, until they leave the roster"
 }
 
 test "a band leads to its line, and the caret's line lights up its band" {
-  tab = open_with(trip("# Zoë’s café 🐘🐘🐘\n{braided}"))
+  tab = open_with(trip(:two_groups, "# Zoë’s café 🐘🐘🐘\n{braided}"))
   tab.click(css(".band", showing: "10:20–10:40"))
   expect tab.is_focused("Itinerary")
   expect becomes_true(1s, () => tab.texts(css(".band.current .when")) == ["10:20–10:40"])
@@ -95,13 +102,16 @@ test "choosing a problem brings its band and its line into sight" {
 }
 
 test "a child who is in two lines is counted in only the first" {
-  tab = open_with(trip("9-11 Owls, Di at Zoo with Xan, Yas\n9-11 Bats at Zoo with Zed"))
+  tab = open_with(trip(:two_groups, """
+    9-11 Owls, Di at Zoo with Xan, Yas
+    9-11 Bats at Zoo with Zed
+    """))
   expect tab.texts(css(".heads")) == ["4", "2"]
   expect tab.texts(css(".flag")) == ["Di: also at Zoo until 11:00"]
 }
 
 test "at a split, a group's stripes run from its old band to its new one" {
-  tab = open_with(trip("9-10 Everyone at Zoo\n10-11 Owls at Zoo\n10-11 Bats at Zoo"))
+  tab = open_with(trip(:two_groups, "9-10 Everyone at Zoo\n10-11 Owls at Zoo\n10-11 Bats at Zoo"))
   above = stripe_starts(tab, "#band-1 .tone-1")
   below = stripe_starts(tab, "#band-3 .tone-1")
   path = tab.attribute(css(".crossing .tone-1"), "d") else ""
@@ -110,9 +120,11 @@ test "at a split, a group's stripes run from its old band to its new one" {
 }
 
 test "a band says “All” only if every adult is there" {
-  tab = open_with(
-    trip("Adults: Al\n9-10 Everyone at Zoo with all\n10-11 Everyone at Zoo with all except Al")
-  )
+  tab = open_with(trip(:two_groups, """
+    Adults: Al
+    9-10 Everyone at Zoo with all
+    10-11 Everyone at Zoo with all except Al
+    """))
   expect tab.texts(css(".words .adults")) == ["All 4 adults", "Xan, Yas and Zed"]
 }
 
