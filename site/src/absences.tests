@@ -1,7 +1,7 @@
 // What the whole page shows when somebody is absent.
 import test_tabs { BrowserTab, css, role }
 import ./testing/pages { open_with }
-import ./testing/trips { example, small_trip }
+import ./testing/trips { example, trip }
 
 with test_tabs
 
@@ -12,7 +12,7 @@ fn notices(tab: BrowserTab) -> List<Text> { tab.texts(css(".sheet header + .abse
 
 test "an absent child is in no count, band, hand-over or care row, and every sheet says so" {
   set_time_limit(120s)
-  tab = open_with(small_trip("""
+  tab = open_with(trip(:one_group, """
     Absent: Bo
     Care Ann, Bo: no nuts
     Care Bo: inhaler
@@ -35,17 +35,17 @@ test "an absent child is in no count, band, hand-over or care row, and every she
 
 test "an absent adult doesn't count, and isn't offered, followed or given a sheet" {
   set_time_limit(120s)
-  text = small_trip("Ratio: 1:2\nAbsent: Zed\n9:00-10:00 Owls at Hut with Yan, Zed")
+  lines = "Ratio: 1:2\nAbsent: Zed\n9:00-10:00 Owls at Hut with Yan, Zed"
   shortage = "3 children at Hut with only Yan. That needs 2 adults."
-  tab = open_with(text)
+  tab = open_with(trip(:one_group, lines))
   expect tab.texts(css(".checks h2, .checks .plain > span")) == ["1 thing to fix", shortage]
   expect tab.texts(css(".overview option")) == ["Follow…", "Yan", "Wes", "Ann", "Bo", "Cy"]
   tab.click("Fix: {shortage}")
-  expect tab.texts(role(:menuitem)) == ["Add Wes on line 6"]
-  tab.click("Add Wes on line 6")
-  expect tab.value("Itinerary") == "{text}, Wes"
+  expect tab.texts(role(:menuitem)) == ["Add Wes on line 3"]
+  tab.click("Add Wes on line 3")
+  expect tab.value("Itinerary") == trip(:one_group, "{lines}, Wes")
 
-  tab.type("Itinerary", "{text}\nAbsent: Cy, Zed")
+  tab.type("Itinerary", trip(:one_group, "{lines}\nAbsent: Cy, Zed"))
   tab.click("Day sheets")
   expect verdict(tab) == ["All accounted for"]
   expect tab.texts(css(".sheet h2")) == ["Yan", "Wes"]
@@ -54,7 +54,7 @@ test "an absent adult doesn't count, and isn't offered, followed or given a shee
 
 test "a line that loses its children is for adults alone, and one that loses everybody is gone" {
   set_time_limit(120s)
-  text = small_trip("""
+  text = trip(:one_group, """
     Group Bats: Di
     Travel Hut to Lake: 20 min
     Absent: Di
@@ -76,7 +76,7 @@ test "a line that loses its children is for adults alone, and one that loses eve
 }
 
 test "teams, “all” and “except” are read without those who are absent" {
-  lines = small_trip("""
+  lines = trip(:one_group, """
     Team Divers: Ann, Bo
     9:00-10:00 Divers at Lake with all except Zed
     9:00-10:00 Everyone except Ann, Bo at Hut with Zed
@@ -89,13 +89,13 @@ test "teams, “all” and “except” are read without those who are absent" {
 }
 
 test "a sheet says “Absent” only if somebody is, and then even if it's a draft" {
-  text = small_trip("9:00-10:00 Owls at Hut with Yan")
-  tab = open_with(text)
+  stay = "9:00-10:00 Owls at Hut with Yan"
+  tab = open_with(trip(:one_group, stay))
   tab.click("Day sheets")
   expect tab.texts(css(".sheet")).map(sheet => sheet.contains("Absent")) == [false, false, false]
 
-  tab.type("Itinerary", "{text}\nAbsent: Anne, Bo")
-  expect tab.texts(css(".checks h2, .checks small, .count")) == ["1 thing to fix", "Line 5", "2"]
+  tab.type("Itinerary", trip(:one_group, "{stay}\nAbsent: Anne, Bo"))
+  expect tab.texts(css(".checks h2, .checks small, .count")) == ["1 thing to fix", "Line 2", "2"]
   expect notices(tab) == ["Absent: Bo", "Absent: Bo", "Absent: Bo"]
 }
 
@@ -110,7 +110,7 @@ test "one line takes Tom out of the example, and each day's sheets say so" {
 }
 
 test "a trip from which everybody is absent has nothing to check, and no sheets" {
-  tab = open_with(small_trip("9-10 Owls at Hut with all\nAbsent: Ann, Bo, Cy, Yan, Zed, Wes"))
+  tab = open_with(trip(:one_group, "9-10 Owls at Hut with all\nAbsent: Ann, Bo, Cy, Yan, Zed, Wes"))
   expect verdict(tab) == ["Nothing to check yet"]
   tab.click("Day sheets")
   expect tab.is_visible("No sheets yet")
@@ -118,7 +118,12 @@ test "a trip from which everybody is absent has nothing to check, and no sheets"
 
 test "a child whose helper is absent has no cover, and their adult's sheet says so" {
   set_time_limit(120s)
-  tab = open_with(small_trip("Cover for Ann: Zed\nAbsent: Zed\n9-10 Owls at Hut with Yan, Zed"))
+  tab = open_with(trip(:one_group, """
+    Cover for Ann: Zed
+    Absent: Zed
+    Monday
+    9-10 Owls at Hut with Yan, Zed
+    """))
   missing = "Zed needed for Ann at Hut. Zed is absent."
   expect tab.texts(css(".checks h2, .checks li > .plain"))
     == ["1 thing to fix", "No cover Monday, 09:00–10:00 {missing}"]

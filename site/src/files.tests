@@ -1,6 +1,6 @@
 import test_tabs { BrowserTab, css, open_tab }
 import ./testing/pages { open_with }
-import ./testing/trips { small_trip }
+import ./testing/trips { trip }
 
 with test_tabs
 
@@ -47,7 +47,7 @@ test "a file that isn't text leaves the itinerary alone" {
 
 // A trip that's made up to a size with comments, which have more bytes than characters.
 fn trip_of_size(bytes: Int) -> Text {
-  var text = small_trip("9:00-10:00 Owls at Museum with Yan\nlunch somewhere\n")
+  var text = trip(:one_group, "9:00-10:00 Owls at Museum with Yan\nlunch somewhere") + "\n"
   comment = "# {"café ".repeat(100)}\n"
   text.add(comment.repeat((bytes - text.size) / comment.size))
   "{text}{"#".repeat(bytes - text.size)}"

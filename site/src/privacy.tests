@@ -9,7 +9,7 @@ import ./report/wording { name_children }
 import ./rules/braid { Braid }
 import ./testing/generated { Absentees, Trip, some_children, typed_children }
 import ./testing/pages { open_with }
-import ./testing/trips { braid_of, small_trip }
+import ./testing/trips { braid_of, trip }
 
 // How many of the four have a word: the sheets and the timeline, each on screen and on paper.
 fn views_with(tab: BrowserTab, word: Str) -> Int {
@@ -27,7 +27,7 @@ fn views_with(tab: BrowserTab, word: Str) -> Int {
 
 test "a team that's only in a Care line isn't shown, though its note is" with test_tabs {
   set_time_limit(120s)
-  text = small_trip("""
+  text = trip(:one_group, """
     Team Epileptics: Cy
     Care Epileptics: tablets at noon
     9-10 Ann, Bo at Hut with Yan
@@ -41,7 +41,7 @@ test "a team that's only in a Care line isn't shown, though its note is" with te
   tab.type("Itinerary", text)
   expect views_with(tab, "Epileptics") == 0
   tab.click("Fix: Nothing is planned for Cy.")
-  expect tab.texts(role(:menuitem)) == ["Add Cy on line 6"]
+  expect tab.texts(role(:menuitem)) == ["Add Cy on line 3"]
   tab.press("escape")
 
   tab.type("Itinerary", "{text}\n9-10 Epileptics at Lake with Zed")
@@ -91,17 +91,17 @@ test "a dash line that isn't straight under a timed line is flagged, and shown n
   stay = "9-10 Owls at Hut with Yan"
   tab = open_with("")
   cases: List<(Text, List<Text>)> = [
-    ("Absent: Bo", ["1 thing to fix", "Line 6"]),
-    ("# Care Ann: epilepsy", ["1 thing to fix", "Line 6"]),
-    ("Care Ann epilepsy", ["2 things to fix", "Line 5", "Line 6"]),
+    ("Absent: Bo", ["1 thing to fix", "Line 3"]),
+    ("# Care Ann: epilepsy", ["1 thing to fix", "Line 3"]),
+    ("Care Ann epilepsy", ["2 things to fix", "Line 2", "Line 3"]),
   ]
   for (between, checks) in cases {
-    tab.type("Itinerary", small_trip("{stay}\n{between}\n- chickenpox"))
+    tab.type("Itinerary", trip(:one_group, "{stay}\n{between}\n- chickenpox"))
     expect tab.texts(css(".checks h2, .checks small")) == checks
     expect views_with(tab, "chickenpox") == 0
   }
 
-  tab.type("Itinerary", small_trip("{stay}\n\n- chickenpox"))
+  tab.type("Itinerary", trip(:one_group, "{stay}\n\n- chickenpox"))
   expect tab.texts(css(".checks h2, .band i")) == ["All accounted for", "chickenpox"]
   expect views_with(tab, "chickenpox") == 4
 }
@@ -135,16 +135,16 @@ test "a dash line is a note just when it's under a timed line, and no fix change
     if sort is not :dash { continue }
     above = sorts[..index].find_last_where(it => it is not :dash | :blank)
     if above is some(at) and sorts[at] is :timed | :later {
-      notes.push((at + 4, "note {index}"))
+      notes.push((at + 1, "note {index}"))
     } else {
-      strays.push(index + 4)
+      strays.push(index + 1)
     }
   }
 
-  typed = small_trip(text)
+  typed = trip(:one_group, text)
   reading = read_itinerary(typed)
   expect notes_in(typed).sorted() == notes.sorted()
-  expect reading.mistakes.map(it => it.line_number).filter(it => sorts.get(it - 4) is some(:dash))
+  expect reading.mistakes.map(it => it.line_number).filter(it => sorts.get(it - 1) is some(:dash))
     == strays
 
   braid = Braid(reading.plan)

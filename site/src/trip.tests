@@ -1,6 +1,6 @@
 import test_tabs { css }
 import ./testing/pages { open_with, top_line }
-import ./testing/trips { small_trip, trip }
+import ./testing/trips { trip }
 
 with test_tabs
 
@@ -142,7 +142,7 @@ const briefed = """
   """
 
 test "a briefing and a debrief are drawn and on the sheet, and leave no gap" {
-  tab = open_with(small_trip(briefed))
+  tab = open_with(trip(:one_group, briefed))
   expect tab.texts(css(".checks h2")) == ["All accounted for"]
   expect tab.texts(css(".band")) == [
     "School 08:00–08:30 Yan briefing",
@@ -162,7 +162,7 @@ test "a briefing and a debrief are drawn and on the sheet, and leave no gap" {
 
 test "an adult still has to get from a briefing to the children in time" {
   lines = briefed.replace("School: briefing", "Depot: briefing")
-  tab = open_with(small_trip("Travel Depot to School: 45 min\n{lines}"))
+  tab = open_with(trip(:one_group, "Travel Depot to School: 45 min\nMonday\n{lines}"))
   expect tab.texts(css(".checks h2, .checks strong, .checks small")) == [
     "2 things to fix",
     "Too few adults",

@@ -2,7 +2,7 @@ import ../reading/reader { read_itinerary }
 import ../rules/plan { Minute }
 import ../testing/generated { Absentees, Trip, Wanted, adult_names }
 import ../testing/model { Model }
-import ../testing/trips { braid_for, braid_of, example, small_trip, trip }
+import ../testing/trips { braid_for, braid_of, example, trip }
 import ./edits { lines_of }
 import ./problems { problems_in, title_of }
 
@@ -201,12 +201,12 @@ test "missing cover is offered only the free adults who would meet it" {
   braid = braid_of(text)
   expect problems_in(braid).map(it => fixes_for(text, braid, it).map(fix => fix.label).join(", "))
     == ["Add Yas on line 4, Add Zed on line 4", "Add Zed on line 4"]
-  expect offers(small_trip("Cover for Bo: Wes\n9-10 Owls at Zoo with Yan"))
-    == [("Add Wes on line 5", "9-10 Owls at Zoo with Yan, Wes")]
+  expect offers(trip(:one_group, "Cover for Bo: Wes\n9-10 Owls at Zoo with Yan"))
+    == [("Add Wes on line 2", "9-10 Owls at Zoo with Yan, Wes")]
 }
 
 test "an adult who is still catching up isn't offered for minutes that they'd miss" {
-  text = small_trip("""
+  text = trip(:one_group, """
     Travel Hut to Lake: 30 min
     Cover at Lake: Zed
     9-10 Zed at Hut
@@ -219,7 +219,7 @@ test "an adult who is still catching up isn't offered for minutes that they'd mi
 }
 
 test "a clash's fix doesn't take away one cover where another is missing already" {
-  text = small_trip("""
+  text = trip(:one_group, """
     Group Bats: Di, Ed
     Travel Hut to Lake: 20 min
     Role Lifeguard: Zed
@@ -228,20 +228,21 @@ test "a clash's fix doesn't take away one cover where another is missing already
     9:00-10:00 Owls at Lake with Yan, Zed
     9:00-10:00 Bats at Hut with Zed, Wes
     """)
-  expect problems_in(braid_of(text)).map(problem => problem.sentence) == [
-    "Zed can't be both at Lake (line 9) and at Hut (line 10).",
-    "Medic needed for Owls at Lake.",
-  ]
-  expect offers(text) == [("Leave out Zed on line 10", "9:00-10:00 Bats at Hut with Wes")]
+  expect problems_in(braid_of(text)).map(problem => problem.sentence)
+    == ["Zed can't be both at Lake (line 6) and at Hut (line 7).", "Medic needed for Owls at Lake."]
+  expect offers(text) == [("Leave out Zed on line 7", "9:00-10:00 Bats at Hut with Wes")]
 }
 
 test "a gap's line may lack cover itself, but mustn't move a journey away from its driver" {
-  expect offers(
-    small_trip("Cover at Hut: Yan\n9-10 Owls at Hut with Yan\n11-12 Owls at Hut with Yan")
-  ) == [("Add a line for Owls at Hut", "10:00-11:00 Owls at Hut")]
+  expect offers(trip(:one_group, """
+    Cover at Hut: Yan
+    9-10 Owls at Hut with Yan
+    11-12 Owls at Hut with Yan
+    """))
+    == [("Add a line for Owls at Hut", "10:00-11:00 Owls at Hut")]
 
   // The line would have all three at the Hut, and so the journey would start from there.
-  text = small_trip("""
+  text = trip(:one_group, """
     Travel Hut to Lake: 20 min
     Travel Lake to Farm: 20 min
     9-10 Ann at Hut with Yan
@@ -287,10 +288,10 @@ test "no change of adults loses a child any cover, and one that's offered for it
 
 test "a fix adds nobody who is absent, and takes none of them off its line" {
   lines = "Ratio: 1:2\nAbsent: Zed\n9-10 Owls at Hut with"
-  expect offers(small_trip("{lines} Yan"))
-    == [("Add Wes on line 6", "9-10 Owls at Hut with Yan, Wes")]
-  expect offers(small_trip("{lines} Zed, Yan"))
-    == [("Add Wes on line 6", "9-10 Owls at Hut with Zed, Yan, Wes")]
+  expect offers(trip(:one_group, "{lines} Yan"))
+    == [("Add Wes on line 3", "9-10 Owls at Hut with Yan, Wes")]
+  expect offers(trip(:one_group, "{lines} Zed, Yan"))
+    == [("Add Wes on line 3", "9-10 Owls at Hut with Zed, Yan, Wes")]
   expect offers(trip(:two_groups, """
     Absent: Ann
     9-10 Everyone except Ann at Zoo with Ann, Xan
@@ -301,16 +302,25 @@ test "a fix adds nobody who is absent, and takes none of them off its line" {
 }
 
 test "a role whose adults are all absent is still needed, and none of them is offered" {
-  text = small_trip("Role Medic: Zed\nCover: Medic\nAbsent: Zed\n9-10 Owls at Hut with Yan, Zed")
+  text = trip(:one_group, """
+    Role Medic: Zed
+    Cover: Medic
+    Absent: Zed
+    9-10 Owls at Hut with Yan, Zed
+    """)
   expect problems_in(braid_of(text)).map(it => it.sentence) == ["Medic needed for Owls at Hut."]
   expect offers(text) == []
 }
 
 test "an adult can be left out of a line whose children are all absent" {
-  text = small_trip("Absent: Bo, Wes\n9-10 Owls at Hut with Yan, Zed\n9:30-10 Bo at Hut with Zed")
+  text = trip(:one_group, """
+    Absent: Bo, Wes
+    9-10 Owls at Hut with Yan, Zed
+    9:30-10 Bo at Hut with Zed
+    """)
   expect offers(text) == [
-    ("Leave out Zed on line 6", "9:30-10 Bo at Hut"),
-    ("Leave out Zed on line 5", "9-10 Owls at Hut with Yan"),
+    ("Leave out Zed on line 3", "9:30-10 Bo at Hut"),
+    ("Leave out Zed on line 2", "9-10 Owls at Hut with Yan"),
   ]
 }
 

@@ -2,7 +2,7 @@ import ../testing/generated {
   Absentees, Trip, adult_names, child_names, is_absent, without_and_with,
 }
 import ../testing/model { Finding, Model, in_order }
-import ../testing/trips { braid_for, braid_of, example, small_trip, trip }
+import ../testing/trips { braid_for, braid_of, example, trip }
 import ./sheets { steps_of }
 import ./wording { clock_span }
 
@@ -190,14 +190,14 @@ const late_lifeguard = """
   """
 
 test "an adult gives no cover until they arrive, and that's listed after their lateness" {
-  expect report(small_trip(late_lifeguard)) == [
-    "10:00–10:20 8 Zed can't reach Lake by 10:00. It's 20 min from Hut, leaving at 10:00.",
-    "10:00–10:20 8 Lifeguard needed for Owls at Lake.",
+  expect report(trip(:one_group, late_lifeguard)) == [
+    "10:00–10:20 5 Zed can't reach Lake by 10:00. It's 20 min from Hut, leaving at 10:00.",
+    "10:00–10:20 5 Lifeguard needed for Owls at Lake.",
   ]
 }
 
 test "missing cover is one problem however many lines ask for it, with just those who need it" {
-  text = small_trip("""
+  text = trip(:one_group, """
     Group Bats: Di, Ed
     Role First aider: Yan
     Cover: First aider
@@ -205,20 +205,20 @@ test "missing cover is one problem however many lines ask for it, with just thos
     9:00-10:00 Owls at Hut with Yan
     9:00-10:00 Bats at Hut with Zed
     """)
-  expect report(text) == ["09:00–10:00 9 First aider needed for Bats at Hut."]
+  expect report(text) == ["09:00–10:00 6 First aider needed for Bats at Hut."]
   expect report(text.replace("Cover: First aider", ""))
-    == ["09:00–10:00 9 First aider needed for Di at Hut."]
+    == ["09:00–10:00 6 First aider needed for Di at Hut."]
 }
 
 test "each role and adult is needed, and one adult may meet several" {
   lines = "Role Cook: Zed\nRole Medic: Zed\nCover: Medic, Zed, Cook\n9-10 Owls at Hut with"
-  expect report(small_trip("{lines} Zed")) == []
-  expect report(small_trip("{lines} Yan, Wes"))
-    == ["Medic", "Zed", "Cook"].map(it => "09:00–10:00 7 {it} needed for Owls at Hut.")
+  expect report(trip(:one_group, "{lines} Zed")) == []
+  expect report(trip(:one_group, "{lines} Yan, Wes"))
+    == ["Medic", "Zed", "Cook"].map(it => "09:00–10:00 4 {it} needed for Owls at Hut.")
 }
 
 test "a place's cover isn't for the way there or back, and a transport's is for its journeys" {
-  expect report(small_trip("""
+  expect report(trip(:one_group, """
     Travel Hut to Lake: 20 min
     Cover at Lake: Zed
     Cover by Minibus: Wes
@@ -228,34 +228,34 @@ test "a place's cover isn't for the way there or back, and a transport's is for 
     12-13 Yan to Lake by minibus
     """))
     == [
-      "09:00–10:00 7 Wes needed for Owls on the way to Lake.",
-      "10:00–11:00 8 Zed needed for Owls at Lake.",
+      "09:00–10:00 4 Wes needed for Owls on the way to Lake.",
+      "10:00–11:00 5 Zed needed for Owls at Lake.",
     ]
 }
 
 test "a transport's cover holds for each way that a journey writes it" {
-  expect report(small_trip("""
+  expect report(trip(:one_group, """
     Cover by bus: Wes
     9-10 Owls from Hut to Hut by bus with Yan
     10-11 Owls walk to Hut by the BUS with Yan
     11-12 Owls walk to Hut with Yan
     """))
     == [
-      "09:00–10:00 5 Wes needed for Owls on the way to Hut.",
-      "10:00–11:00 6 Wes needed for Owls on the way to Hut.",
+      "09:00–10:00 2 Wes needed for Owls on the way to Hut.",
+      "10:00–11:00 3 Wes needed for Owls on the way to Hut.",
     ]
 }
 
 test "a place that needs no ratio has only its own cover" {
   lines = "Ratio at Home: none\nCover: Yan\nCover for Ann: Zed\n9-10 Owls at Home"
-  expect report(small_trip(lines)) == []
-  expect report(small_trip("{lines}\nCover at Home: Wes"))
-    == ["09:00–10:00 7 Wes needed for Owls at Home."]
+  expect report(trip(:one_group, lines)) == []
+  expect report(trip(:one_group, "{lines}\nCover at Home: Wes"))
+    == ["09:00–10:00 4 Wes needed for Owls at Home."]
 }
 
 test "an adult on another line at the same place gives no cover" {
-  expect report(small_trip("Cover: Zed\n9-10 Owls at Hut with Yan\n9-10 Zed at Hut"))
-    == ["09:00–10:00 5 Zed needed for Owls at Hut."]
+  expect report(trip(:one_group, "Cover: Zed\n9-10 Owls at Hut with Yan\n9-10 Zed at Hut"))
+    == ["09:00–10:00 2 Zed needed for Owls at Hut."]
 }
 
 test "a Cover line still asks for an absent adult, until it's changed or its child is absent too" {
@@ -272,13 +272,13 @@ test "a Cover line still asks for an absent adult, until it's changed or its chi
     ),
   ]
   for (cover, absent, sentences) in cases {
-    text = small_trip("{cover}\nAbsent: {absent}\n9-10 Owls at Hut with Yan, Zed")
-    expect (cover, report(text)) == (cover, sentences.map(it => "09:00–10:00 6 {it}"))
+    text = trip(:one_group, "{cover}\nAbsent: {absent}\n9-10 Owls at Hut with Yan, Zed")
+    expect (cover, report(text)) == (cover, sentences.map(it => "09:00–10:00 3 {it}"))
   }
 }
 
 test "a comma after a place doesn't escape its ratio or its cover" {
-  expect report(small_trip("""
+  expect report(trip(:one_group, """
     Group Bats: Di
     Ratio at Lake: 1:2
     Cover at Lake: Zed
@@ -286,19 +286,19 @@ test "a comma after a place doesn't escape its ratio or its cover" {
     9-10 Owls at Lake, with Yan
     """))
     == [
-      "09:00–10:00 8 3 children at Lake with only Yan. That needs 2 adults.",
-      "09:00–10:00 8 Zed needed for Owls at Lake.",
+      "09:00–10:00 5 3 children at Lake with only Yan. That needs 2 adults.",
+      "09:00–10:00 5 Zed needed for Owls at Lake.",
     ]
 }
 
 test "a comma or a full stop after a transport doesn't escape its cover" {
   there = "Travel Hut to Lake: 20 min\nCover by bus: Zed\n9:00-9:20 Owls from Hut to Lake by bus"
   for back in ["9:20-9:40 Owls to Hut by bus, with Yan", "9:20-9:40 Owls to Hut with Yan by bus."] {
-    expect report(small_trip("{there} with Zed\n{back}"))
-      == ["09:20–09:40 7 Zed needed for Owls on the way to Hut."]
-    expect report(small_trip("{there} with Yan\n{back}\nAbsent: Zed")) == [
-      "09:00–09:20 6 Zed needed for Owls on the way to Lake. Zed is absent.",
-      "09:20–09:40 7 Zed needed for Owls on the way to Hut. Zed is absent.",
+    expect report(trip(:one_group, "{there} with Zed\n{back}"))
+      == ["09:20–09:40 4 Zed needed for Owls on the way to Hut."]
+    expect report(trip(:one_group, "{there} with Yan\n{back}\nAbsent: Zed")) == [
+      "09:00–09:20 3 Zed needed for Owls on the way to Lake. Zed is absent.",
+      "09:20–09:40 4 Zed needed for Owls on the way to Hut. Zed is absent.",
     ]
   }
 }

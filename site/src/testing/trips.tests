@@ -7,7 +7,12 @@ import ./generated { Absentee, Trip }
 pub const example: Str = embed "../example.txt"
 
 // Who is on a test's trip.
-pub type Cast = two_groups
+pub type Cast = one_group | two_groups
+
+const one_group = """
+  Adults: Yan, Zed, Wes
+  Group Owls: Ann, Bo, Cy
+  """
 
 const two_groups = """
   Adults: Xan, Yas, Zed
@@ -20,6 +25,7 @@ const two_groups = """
 // The people are listed last, so that a test's own lines are numbered from 1.
 pub fn trip(cast: Cast, lines: Str) -> Text {
   match cast {
+    :one_group => "{lines}\n{one_group}"
     :two_groups => "{lines}\n{two_groups}"
   }
 }

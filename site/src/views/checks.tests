@@ -1,6 +1,6 @@
 import test_tabs { css, open_tab, role }
 import ../testing/pages { open_with }
-import ../testing/trips { small_trip, trip }
+import ../testing/trips { trip }
 
 with test_tabs
 
@@ -77,56 +77,57 @@ test "every line that isn't understood is listed" {
 
 test "a misspelled way back is flagged, and so is a group with no children" {
   set_time_limit(180s)
-  misspelled = small_trip("""
+  misspelled = """
     Travel Hut to Lake: 20 min
     Travel Lake to Hutt: 50 min
     9:00-9:20 Owls from Hut to Lake with Yan
     9:20-9:40 Owls from Lake to Hut with Yan
-    """)
-  tab = open_with(misspelled)
+    """
+  tab = open_with(trip(:one_group, misspelled))
   expect tab.texts(css(".checks h2, .checks li")) == [
     "1 thing to fix",
-    "Check this line Line 5 No timed line is at, from or to “Hutt”, so this travel time isn't used.",
+    "Check this line Line 2 No timed line is at, from or to “Hutt”, so this travel time isn't used.",
   ]
 
   corrected = misspelled.replace("Hutt", "Hut")
-  tab.type("Itinerary", corrected)
+  tab.type("Itinerary", trip(:one_group, corrected))
   expect tab.texts(css(".checks h2, .checks .plain > span"))
     == ["1 thing to fix", "Lake to Hut takes 50 min, but this journey has 20 min."]
 
-  tab.type("Itinerary", "{corrected}\nGroup Foxes:")
+  tab.type("Itinerary", trip(:one_group, "{corrected}\nGroup Foxes:"))
   expect tab.texts(css(".checks h2, .checks li:first-child")) == [
     "2 things to fix",
-    "Check this line Line 8 “Foxes” has no children. Name them, or write a head count as “8 children”.",
+    "Check this line Line 5 “Foxes” has no children. Name them, or write a head count as “8 children”.",
   ]
 }
 
 test "a last day with no lines is flagged, unless a night runs into it" {
   set_time_limit(120s)
-  tab = open_with(small_trip("10:00-21:00 Owls at Hostel with Yan\nTuesday"))
+  tab = open_with(trip(:one_group, "Monday\n10:00-21:00 Owls at Hostel with Yan\nTuesday"))
   expect tab.texts(css(".checks h2, .checks li")) == [
     "1 thing to fix",
-    "Check this line Line 5 Nothing is planned for this day. Add its lines, or take out its heading.",
+    "Check this line Line 3 Nothing is planned for this day. Add its lines, or take out its heading.",
   ]
-  tab.type("Itinerary", small_trip("21:00-07:00 Owls at Hostel with Yan\nTuesday"))
+  tab.type("Itinerary", trip(:one_group, "Monday\n21:00-07:00 Owls at Hostel with Yan\nTuesday"))
   expect tab.texts(css(".checks h2")) == ["All accounted for"]
 }
 
 test "a missing driver can be added, and their sheet then has their roles and the journey" {
-  tab = open_with(small_trip("""
+  tab = open_with(trip(:one_group, """
     Travel Hut to Lake: 20 min
     Role Driver: Wes
     Role Lifeguard: Wes
     Cover by minibus: Driver
     Cover at Lake: Lifeguard
+    Monday
     9:00-9:20 Owls from Hut to Lake by minibus with Yan
     9:20-10:00 Owls at Lake with Yan, Wes
     """))
   expect tab.texts(css(".checks h2, .checks li > .plain"))
     == ["1 thing to fix", "No cover Monday, 09:00–09:20 Driver needed for Owls on the way to Lake."]
   tab.click("Fix: Driver needed for Owls on the way to Lake.")
-  expect tab.texts(role(:menuitem)) == ["Add Wes on line 9"]
-  tab.click("Add Wes on line 9")
+  expect tab.texts(role(:menuitem)) == ["Add Wes on line 7"]
+  tab.click("Add Wes on line 7")
   expect tab.texts(css(".checks h2")) == ["All accounted for"]
   tab.click("Day sheets")
   tab.click("Wes")
@@ -139,17 +140,17 @@ test "an “except” after a place or a transport is flagged, and one after the
   (travel, journey) = ("Travel Hut to Lake: 20 min", "from Hut to Lake")
   tab = open_with("")
   for words in ["by bus except Ann with Yan", "with all by bus except Wes", "except Ann with Yan"] {
-    tab.type("Itinerary", small_trip("{travel}\n9-10 Owls {journey} {words}"))
+    tab.type("Itinerary", trip(:one_group, "{travel}\n9-10 Owls {journey} {words}"))
     expect tab.texts(css(".checks h2, .checks li")) == [
       "1 thing to fix",
-      "Check this line Line 5 An “except” goes straight after the names, as in “Foxes except Ben to Lake”.",
+      "Check this line Line 2 An “except” goes straight after the names, as in “Foxes except Ben to Lake”.",
     ]
   }
 
-  tab.type(
-    "Itinerary",
-    small_trip("{travel}\n9-10 Owls except Ann {journey} by bus with all except Wes"),
-  )
+  tab.type("Itinerary", trip(:one_group, """
+    {travel}
+    9-10 Owls except Ann {journey} by bus with all except Wes
+    """))
   expect tab.texts(css(".checks h2, .checks .plain > span"))
     == ["1 thing to fix", "Nothing is planned for Ann."]
 }
@@ -164,13 +165,13 @@ test "a name that may be many people is flagged, and a head count is still count
     "Group Bats: about 30 kids",
     "Adults: two parents",
   ] {
-    tab.type("Itinerary", small_trip("{stay}\n{line}"))
-    expect (line, Set.of(tab.texts(css(".checks small"))).keys()) == (line, ["Line 5"])
+    tab.type("Itinerary", trip(:one_group, "{stay}\n{line}"))
+    expect (line, Set.of(tab.texts(css(".checks small"))).keys()) == (line, ["Line 2"])
   }
 
-  tab.type("Itinerary", small_trip("{stay}\nGroup Bats:\tDi,\tEd Boys"))
+  tab.type("Itinerary", trip(:one_group, "{stay}\nGroup Bats:\tDi,\tEd Boys"))
   expect tab.texts(css(".checks h2, .totals")) == ["All accounted for", "5 children, 3 adults, 1:8"]
-  tab.type("Itinerary", small_trip("{stay}\nGroup Bats: 12 boys, 10 girls"))
+  tab.type("Itinerary", trip(:one_group, "{stay}\nGroup Bats: 12 boys, 10 girls"))
   expect tab.texts(css(".checks h2, .checks .plain > span"))
     == ["1 thing to fix", "25 children at Hut with only Yan. That needs 4 adults."]
 }

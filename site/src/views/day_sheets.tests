@@ -1,6 +1,6 @@
 import test_tabs { BrowserTab, css, open_tab }
 import ../testing/pages { open_with }
-import ../testing/trips { small_trip, trip }
+import ../testing/trips { trip }
 
 with test_tabs
 
@@ -147,7 +147,7 @@ fn draft_of(tab: BrowserTab, adult: Str) -> List<Text> {
 }
 
 test "children who can't arrive in time are on the sheets of their giver and their taker" {
-  tab = open_with(small_trip("""
+  tab = open_with(trip(:one_group, """
     Group Bats: Di
     Travel Museum to Park: 20 min
     9:00-10:00 Owls at Museum with Yan
@@ -162,7 +162,7 @@ test "children who can't arrive in time are on the sheets of their giver and the
 }
 
 test "a gap is on the sheets of the adults on either side of it, and not of a later one" {
-  tab = open_with(small_trip("""
+  tab = open_with(trip(:one_group, """
     9:00-10:00 Owls at Museum with Yan
     10:30-11:00 Owls at Museum with Zed
     11:00-12:00 Owls at Museum with Wes
@@ -175,11 +175,12 @@ test "a gap is on the sheets of the adults on either side of it, and not of a la
 }
 
 test "a child's clash is on the sheets of both lines' adults" {
-  tab = open_with(
-    small_trip("9:00-11:00 Owls at Museum with Yan\n10:00-10:30 Ann at Museum with Zed")
-  )
+  tab = open_with(trip(:one_group, """
+    9:00-11:00 Owls at Museum with Yan
+    10:00-10:30 Ann at Museum with Zed
+    """))
   tab.click("Day sheets")
-  clash = "10:00–10:30 Ann can't be both at Museum (line 4) and at Museum (line 5)."
+  clash = "10:00–10:30 Ann can't be both at Museum (line 1) and at Museum (line 2)."
   expect draft_of(tab, "Yan") == [one_to_fix, clash]
   expect draft_of(tab, "Zed") == [one_to_fix, clash]
 }
@@ -192,13 +193,14 @@ const cared_for = """
   Group Bats: Di, Ed
   Care Ann: inhaler
   Care Bo, Di: no nuts
+  Monday
   9:00-10:00 Owls at Hut with Yan
   10:00-11:00 Owls at Hut with Zed
   9:00-11:00 Bats at Hut with Wes
   """
 
 test "care notes follow their children from one adult to the next" {
-  tab = open_with(small_trip(cared_for))
+  tab = open_with(trip(:one_group, cared_for))
   expect tab.texts(css(".checks h2")) == ["All accounted for"]
   tab.click("Day sheets")
   expect care_box_of(tab, "Yan, Monday") == ["Care", "Ann: inhaler", "Bo: no nuts"]
@@ -216,7 +218,7 @@ test "care notes follow their children from one adult to the next" {
 }
 
 test "the timeline has no care notes, on screen or on paper" {
-  tab = open_with(small_trip(cared_for))
+  tab = open_with(trip(:one_group, cared_for))
   on_screen = tab.texts(css(".open-tab")).join(" ")
   tab.set_printing(true)
   for shown in [on_screen, tab.screen()] {
@@ -227,20 +229,21 @@ test "the timeline has no care notes, on screen or on paper" {
 test "a dash line after a Care line is on no sheet and no timeline, but one above it is" {
   (stay, care, dash) =
     ("9:00-10:00 Owls at Hut with Yan", "Care Ann: epilepsy", "- tablets at noon")
-  tab = open_with(small_trip("{stay}\n{care}\n{dash}"))
-  expect tab.texts(css(".checks h2, .checks small")) == ["1 thing to fix", "Line 6"]
+  tab = open_with(trip(:one_group, "Monday\n{stay}\n{care}\n{dash}"))
+  expect tab.texts(css(".checks h2, .checks small")) == ["1 thing to fix", "Line 4"]
   expect tab.texts(css(".band")) == ["3 Hut 09:00–10:00 Owls Yan"]
   tab.click("Day sheets")
   expect tab.texts(css(".sheet")).map(sheet => sheet.contains("tablets")) == [false, false, false]
   expect care_box_of(tab, "Yan, Monday") == ["Care", "Ann: epilepsy"]
 
-  tab.type("Itinerary", small_trip("{stay}\n{dash}\n{care}"))
+  tab.type("Itinerary", trip(:one_group, "Monday\n{stay}\n{dash}\n{care}"))
   expect tab.texts(css(".checks h2, .note")) == ["All accounted for", "tablets at noon"]
 }
 
 test "a night's care notes are on both of its sheets, and on no sheet without the child" {
-  tab = open_with(small_trip("""
+  tab = open_with(trip(:one_group, """
     Care Ann: inhaler
+    Monday
     21:00-07:00 Owls at Hut with Yan
     Tuesday
     07:00-09:00 Owls at Hut with Zed
@@ -254,18 +257,24 @@ test "a night's care notes are on both of its sheets, and on no sheet without th
 }
 
 test "each sheet gives its own adult's roles" {
-  tab = open_with(small_trip("Role Cook: Wes, Yan\nRole Driver: Wes\n9-10 Owls at Hut with Yan"))
+  tab = open_with(trip(:one_group, """
+    Role Cook: Wes, Yan
+    Role Driver: Wes
+    Monday
+    9-10 Owls at Hut with Yan
+    """))
   tab.click("Day sheets")
   expect tab.texts(css(".sheet header"))
     == ["Yan Cook Monday", "Zed Monday", "Wes Cook, Driver Monday"]
 }
 
 test "an adult who is needed is warned, but doesn't get the notes of a child whom they never have" {
-  tab = open_with(small_trip("""
+  tab = open_with(trip(:one_group, """
     Cover for Ann: Zed
     Care Ann: inhaler
     Ratio at Home: none
     Travel Hut to Home: 30 min
+    Monday
     9:00-10:00 Owls at Hut with Yan
     10:30-11:00 Owls at Home
     """))

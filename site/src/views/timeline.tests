@@ -1,6 +1,6 @@
 import test_tabs { BrowserTab, becomes_true, css, open_tab }
 import ../testing/pages { is_in_sight, open_with, top_line }
-import ../testing/trips { small_trip, trip }
+import ../testing/trips { trip }
 
 with test_tabs
 
@@ -130,7 +130,7 @@ test "a band says “All” only if every adult is there" {
 
 test "a printed timeline says that a line went unread" {
   set_time_limit(120s)
-  sound = small_trip("9:00-10:00 Owls at Museum with Yan")
+  sound = trip(:one_group, "9:00-10:00 Owls at Museum with Yan")
   draft = "Draft: the itinerary has 1 thing to fix."
   tab = open_with("{sound}\nlunch somewhere")
   expect not tab.is_visible(draft)
@@ -144,7 +144,7 @@ test "a printed timeline says that a line went unread" {
 }
 
 test "only the minutes before a lifeguard arrives are underlined" {
-  tab = open_with(small_trip("""
+  tab = open_with(trip(:one_group, """
     Travel Hut to Lake: 20 min
     Role Lifeguard: Zed
     Cover at Lake: Lifeguard
