@@ -1,51 +1,44 @@
 import ../rules/plan { Need }
-import ../testing/trips { example, expect_same_lines, small_trip }
-import ./reader { Reading, read_itinerary }
+import ../testing/trips { example, expect_same_lines, flagged_lines, mistakes_in, trip }
+import ./reader { read_itinerary }
 
-// The lines start at number 5.
-fn reading_of(lines: Str) -> Reading {
-  read_itinerary(small_trip("9:00-10:00 Owls at Lake with Yan\n{lines}"))
-}
-
-fn mistakes_in(lines: Str) -> List<(Int, Text, Text)> {
-  reading_of(lines).mistakes.map(mistake => (mistake.line_number, mistake.words, mistake.message))
-}
+const stay = "9:00-10:00 Owls at Lake with Yan"
 
 test "a Care line names its children as a Team line does, and keeps its whole note" {
-  reading = reading_of("""
+  reading = read_itinerary(trip(:one_group, """
     Care Reds and cy: pills at 9:00, with water,
     CARE Everyone except Bo: hats
     Care Ann: inhaler
     Team Reds: Ann
-    """)
+    """))
   expect reading.mistakes == []
   expect reading.plan.care_notes.map(note => (note.children.keys(), note.text))
     == [([0, 2], "pills at 9:00, with water,"), ([0, 2], "hats"), ([0], "inhaler")]
 }
 
 test "a Care line needs children and a note" {
-  expect mistakes_in("Care Anne: inhaler")
-    == [(5, "Anne", "Nobody is called “Anne”. Check the spelling, or add them above.")]
-  expect mistakes_in("Care Yan: inhaler")
-    == [(5, "Yan", "Only children go here, and Yan is an adult.")]
+  expect mistakes_in(trip(:one_group, "Care Anne: inhaler"))
+    == [(1, "Anne", "Nobody is called “Anne”. Check the spelling, or add them above.")]
+  expect mistakes_in(trip(:one_group, "Care Yan: inhaler"))
+    == [(1, "Yan", "Only children go here, and Yan is an adult.")]
   for line in [
     "Care Ann:", "Care: inhaler", "Care all adults: hats", "Care Ann, Yan: hats",
     "Care Ann except Ann: hats", "Care Ann inhaler",
   ] {
-    expect (line, mistakes_in(line).map(mistake => mistake.0)) == (line, [5])
+    expect (line, flagged_lines(trip(:one_group, line))) == (line, [1])
   }
 }
 
 test "a slip in one name doesn't cost the other children their note" {
-  expect reading_of("Care Ann, Boo, Yan: hats").plan.care_notes.map(it => it.children.keys())
-    == [[0]]
+  plan = read_itinerary(trip(:one_group, "Care Ann, Boo, Yan: hats")).plan
+  expect plan.care_notes.map(it => it.children.keys()) == [[0]]
 }
 
 test "each dash line that follows a Care line is flagged, and is nobody's note" {
   for between in ["\n", "\n\n", "\n# Ask her father.\n", "\n \n# Ask\n\n"] {
-    lines = ["- hats", "Care Ann: epilepsy", "- tablets", "- at noon"].join(between)
-    reading = reading_of(lines)
-    expect reading.mistakes.map(it => Text(lines.lines()[it.line_number - 5]))
+    lines = ["{stay}\n- hats", "Care Ann: epilepsy", "- tablets", "- at noon"].join(between)
+    reading = read_itinerary(trip(:one_group, lines))
+    expect reading.mistakes.map(it => Text(lines.lines()[it.line_number - 1]))
       == ["- tablets", "- at noon"]
     expect reading.plan.entries[0].notes == ["hats"]
     expect reading.plan.care_notes.map(note => note.text) == ["epilepsy"]
@@ -53,63 +46,65 @@ test "each dash line that follows a Care line is flagged, and is nobody's note" 
 }
 
 test "a dash line is kept private even if its Care line has a slip" {
-  reading = reading_of("Care Anne:\n- tablets")
-  expect reading.mistakes.map(mistake => mistake.line_number) == [5, 5, 6]
+  reading = read_itinerary(trip(:one_group, "{stay}\nCare Anne:\n- tablets"))
+  expect reading.mistakes.map(mistake => mistake.line_number) == [2, 2, 3]
   expect reading.plan.entries[0].notes == []
 }
 
 test "after a Care line, it takes a timed line to make a dash line a note again" {
-  timed = reading_of("Care Ann: epilepsy\n10-11 Owls at Lake\n- hats")
+  timed = read_itinerary(trip(:one_group, "{stay}\nCare Ann: epilepsy\n10-11 Owls at Lake\n- hats"))
   expect timed.mistakes == [] and timed.plan.entries.last()?.notes == ["hats"]
   for line in ["Role Cook: Yan", "Cover: Yan", "Ratio: 1:4"] {
-    reading = reading_of("Care Ann: epilepsy\n{line}\n- hats")
-    expect reading.mistakes.map(it => it.line_number) == [7] and reading.plan.entries[0].notes == []
+    reading = read_itinerary(trip(:one_group, "{stay}\nCare Ann: epilepsy\n{line}\n- hats"))
+    expect reading.mistakes.map(it => it.line_number) == [4] and reading.plan.entries[0].notes == []
   }
 }
 
 test "a second line adds to a role, and an adult may have several" {
-  reading = reading_of("""
+  reading = read_itinerary(trip(:one_group, """
     Role First aider: all except Yan,
     Wes
     Role Driver: Zed and Al
     Role first AIDER: Al
     Adults: Al
-    """)
+    """))
   expect reading.mistakes == []
+  expect reading.plan.adults == ["Al", "Yan", "Zed", "Wes"]
   expect [0, 1, 2, 3].map(adult => reading.plan.roles_of(adult).join(", "))
-    == ["", "First aider, Driver", "", "First aider, Driver"]
+    == ["First aider, Driver", "", "First aider, Driver", ""]
 }
 
 test "a Role line needs adults, and a name that's free and can be used" {
-  expect mistakes_in("Role Driver: Ann") == [(5, "Ann", "Only adults go here, and Ann is a child.")]
+  expect mistakes_in(trip(:one_group, "Role Driver: Ann"))
+    == [(1, "Ann", "Only adults go here, and Ann is a child.")]
   for line in [
     "Role Driver:", "Role Driver: Owls", "Role Driver: Yann", "Role: Yan", "Role Owls: Yan",
     "Role Zed: Yan", "Role All: Yan", "Role Cook and driver: Yan", "Role Cook at camp: Yan",
     "Role Reds: Yan\nTeam Reds: Ann", "Role Bats: Yan\nGroup Bats: Di",
     "Role Driver:\nRole Driver: Yan",
   ] {
-    expect (line, mistakes_in(line).map(mistake => mistake.0)) == (line, [5])
+    expect (line, flagged_lines(trip(:one_group, line))) == (line, [1])
   }
 }
 
 test "a role doesn't stand for its adults in other lines" {
   for line in ["10-11 Owls at Lake with Cook", "Role Driver: Cook", "Care Cook: hats"] {
-    expect mistakes_in("Role Cook: Yan\n{line}")
-      == [(6, "Cook", "“Cook” is a role, which only a Cover line can ask for.")]
+    expect mistakes_in(trip(:one_group, "Role Cook: Yan\n{line}"))
+      == [(2, "Cook", "“Cook” is a role, which only a Cover line can ask for.")]
   }
 }
 
 test "a Cover line is for all children, some, a place or a transport" {
-  reading = reading_of("""
+  reading = read_itinerary(trip(:one_group, """
     Cover: first aider and Zed,
     the First Aider
     Cover for Owls except Bo: Role First aider
     Cover at the HUT: all
     Cover by the Minibus: Wes
-    10-11 Owls to Hut by minibus with Yan
+    10-11 Owls from Lake to Hut by minibus with Yan
     11-12 Yan at Hut
     Role First aider: Yan
-    """)
+    """))
   expect reading.mistakes == []
   minibus = Transport { vehicle: "minibus" }
   expect reading.plan.covers.map(cover => cover.scope)
@@ -123,8 +118,9 @@ test "a Cover line is for all children, some, a place or a transport" {
   expect reading.plan.covers.map(cover => cover.needs.keys()) == needs
 }
 
-test "any one slip in the new lines is flagged once, on its own line" {
-  expect mistakes_in("Role Lifeguard: Yan") == []
+test "any one slip in a Care, Role or Cover line is flagged once, on its own line" {
+  sound = "{stay}\nRole Lifeguard: Yan"
+  expect flagged_lines(trip(:one_group, sound)) == []
   for line in [
     "Care Anne: inhaler", "Care Yan: inhaler", "Care Ann:", "Role Driver:", "Role Driver: Ann",
     "Role Owls: Yan", "Cover: Lifegard", "Cover: Ann", "Cover at Lak: Lifeguard",
@@ -132,18 +128,18 @@ test "any one slip in the new lines is flagged once, on its own line" {
     "Cover for Anne: Zed", "Cover for: Zed", "Cover at: Zed", "Cover by: Zed", "Cover Lake: Zed",
     "Cover for Ann at Lake: Zed", "Cover at Lake for Ann: Zed", "Cover: all except Zed",
   ] {
-    expect (line, mistakes_in("Role Lifeguard: Yan\n{line}").map(it => it.0)) == (line, [6])
+    expect (line, flagged_lines(trip(:one_group, "{sound}\n{line}"))) == (line, [3])
   }
 }
 
 test "a place that's only traveled to has no cover, and nor has a transport that's only on a stay" {
-  expect mistakes_in("Cover at Hut: Yan\n10-11 Owls to Hut")
-    == [(5, "Hut", "No line stays at “Hut”, so this cover isn't used.")]
-  expect mistakes_in("Cover by bus: Yan\n10-11 Owls by bus at Lake")
-    == [(5, "bus", "No journey is “by bus”, so this cover isn't used.")]
+  expect mistakes_in(trip(:one_group, "Cover at Hut: Yan\n10-11 Owls from Lake to Hut"))
+    == [(1, "Hut", "No line stays at “Hut”, so this cover isn't used.")]
+  expect mistakes_in(trip(:one_group, "Cover by bus: Yan\n10-11 Owls by bus at Lake"))
+    == [(1, "bus", "No journey is “by bus”, so this cover isn't used.")]
 }
 
-test "the new lines can go anywhere but above a dash, and change nothing else that's read" {
+test "Care, Role and Cover lines can go anywhere but above a dash, and change nothing else that's read" {
   lines = example.lines()
   usual = read_itinerary(example).plan
   added = "Cover at the LAKE: Cook\nCare Sailors: hats\nRole Cook: Sam"

@@ -1,29 +1,16 @@
 import ../rules/plan { Entry }
 import ../testing/generated { Place, Trip, Vehicle, adult_names, child_names }
-import ../testing/trips { example, expect_same_lines, small_trip, trip }
-
-// The lines start at number 4.
-fn with_heading(lines: Str) -> Reading {
-  read_itinerary("Adults: Xan, Yas\nGroup Owls: Ann, Bo, Cy\n\n{lines}")
-}
-
-// The same, with a travel time in line 3.
-fn with_travel(lines: Str) -> Reading {
-  read_itinerary(
-    "Adults: Xan, Yas\nGroup Owls: Ann, Bo, Cy\nTravel Zoo to the Park: 20 min\n{lines}"
-  )
-}
-
-fn mistakes_in(lines: Str) -> List<(Int, Text)> {
-  with_heading(lines).mistakes.map(mistake => (mistake.line_number, mistake.message))
-}
+import ../testing/trips { example, expect_same_lines, flagged_lines, mistakes_in, trip }
 
 expect read_itinerary("") == Reading { plan: Plan {}, mistakes: [] }
 
 test "a stay has its times, people, place and notes" {
-  reading = with_heading(
-    "9-10 Xan at the Zoo\nDay 2\n21:00-7:00 Owls except Bo at ZOO with Yas: owls: big\n- Shh"
-  )
+  reading = read_itinerary(trip(:one_group, """
+    9-10 Yan at the Zoo
+    Day 2
+    21:00-7:00 Owls except Bo at ZOO with Zed: owls: big
+    - Shh
+    """))
   expect reading.mistakes == [] and reading.plan.days == ["Day 1", "Day 2"]
   expect reading.plan.entries[1..] == [
     Entry {
@@ -34,77 +21,88 @@ test "a stay has its times, people, place and notes" {
       from: "Zoo",
       to: "Zoo",
       notes: ["owls: big", "Shh"],
-      line_number: 6,
+      line_number: 3,
     },
   ]
 }
 
 test "a journey starts where most of its children were, whatever order the lines are in" {
-  plan = with_travel("""
-    10-11 Owls walk to Pier with Xan
-    9-10 Ann at Zoo with Xan, Yas
+  plan = read_itinerary(trip(:one_group, """
+    Travel Zoo to the Park: 20 min
+    10-11 Owls walk to Pier with Yan
+    9-10 Ann at Zoo with Yan, Zed
     9-10 Bo, Cy at park
-    11-12 Yas to Pier by taxi
-    """).plan
+    11-12 Zed to Pier by taxi
+    """)).plan
   expect plan.entries.map(it => (it.line_number, it.from, it.transport.text()))
-    == [(5, "Zoo", ""), (6, "Park", ""), (4, "Park", "on foot"), (7, "Zoo", "by taxi")]
+    == [(3, "Zoo", ""), (4, "Park", ""), (2, "Park", "on foot"), (5, "Zoo", "by taxi")]
 }
 
 test "a journey starts where its children's last journeys ended, wherever those began" {
-  plan = with_heading("""
+  plan = read_itinerary(trip(:one_group, """
     9-10 Ann from Inn to Zoo
     9-10 Bo from Inn to Park
     9-10 Cy from Farm to Park
     10-11 Owls to Pier
-    """).plan
+    """)).plan
   expect plan.entries[3].from == "Park"
 }
 
 test "a journey starts where those who are coming were, or else where it would have" {
-  lines = "9-10 Ann, Bo at Zoo\n9-10 Cy at Park\n9-10 Xan at Inn"
+  lines = "9-10 Ann, Bo at Zoo\n9-10 Cy at Park\n9-10 Yan at Inn"
   for (journey, absent, origin) in [
-    ("Owls to Pier with Xan", "Yas", "Zoo"),
-    ("Owls to Pier with Xan", "Ann, Bo", "Park"),
-    ("Owls to Pier with Xan", "Ann, Bo, Cy", "Inn"),
-    ("Owls to Pier with Yas", "Ann, Bo, Cy", "Zoo"),
-    ("Xan, Yas to Pier", "Xan", "Inn"),
+    ("Owls to Pier with Yan", "Zed", "Zoo"),
+    ("Owls to Pier with Yan", "Ann, Bo", "Park"),
+    ("Owls to Pier with Yan", "Ann, Bo, Cy", "Inn"),
+    ("Owls to Pier with Zed", "Ann, Bo, Cy", "Zoo"),
+    ("Yan, Zed to Pier", "Yan", "Inn"),
   ] {
-    reading = with_heading("{lines}\n10-11 {journey}\nAbsent: {absent}")
+    reading = read_itinerary(trip(:one_group, "{lines}\n10-11 {journey}\nAbsent: {absent}"))
     expect reading.mistakes == []
     expect (journey, absent, reading.plan.entries.last()?.from) == (journey, absent, Text(origin))
   }
 }
 
 test "a journey from nowhere is flagged only if somebody is left on it" {
-  expect mistakes_in("9-10 Ann to Pier with Xan\nAbsent: Ann").map(mistake => mistake.0) == [4]
-  expect mistakes_in("9-10 Ann to Pier with Xan\nAbsent: Ann, Xan") == []
+  expect flagged_lines(trip(:one_group, "9-10 Ann to Pier with Yan\nAbsent: Ann")) == [1]
+  expect mistakes_in(trip(:one_group, "9-10 Ann to Pier with Yan\nAbsent: Ann, Yan")) == []
 }
 
 test "groups can be numbered, and called by their full names" {
-  reading = with_heading(
-    "Group 1: 2\n9-10 Group 1, the Owls at Zoo\n10-11 Group Owls, Group 1 no. 2 at Zoo"
-  )
+  reading = read_itinerary(trip(:one_group, """
+    Group 1: 2
+    9-10 Group 1, the Owls at Zoo
+    10-11 Group Owls, Group 1 no. 2 at Zoo
+    """))
   expect reading.mistakes == []
   expect reading.plan.entries.map(entry => entry.children.size) == [5, 4]
 }
 
 test "a name that begins like am or pm isn't part of the time" {
-  reading = with_heading("Group PM2: Amélie\n9-10 PM2 at Zoo\n13-14 Amélie at Zoo")
+  reading = read_itinerary(trip(:one_group, """
+    Group PM2: Amélie
+    9-10 PM2 at Zoo
+    13-14 Amélie at Zoo
+    """))
   expect reading.mistakes == []
-  expect reading.plan.entries.map(it => (it.start, it.children.keys())) == [(540, [3]), (780, [3])]
+  expect reading.plan.entries.map(it => (it.start, it.children.keys())) == [(540, [0]), (780, [0])]
 }
 
 test "an end that may be this evening isn't read as a night" {
   for times in ["15:30-6:00", "18:00-7:30", "21:00-10:00"] {
-    reading = read_itinerary(small_trip("{times} Owls at Hostel with Yan"))
-    expect reading.plan.entries == [] and reading.mistakes.map(it => it.line_number) == [4]
+    reading = read_itinerary(trip(:one_group, "{times} Owls at Hostel with Yan"))
+    expect reading.plan.entries == [] and reading.mistakes.map(it => it.line_number) == [1]
   }
 }
 
 test "a line that may be an evening or a night says how to write each" {
-  expect mistakes_in("15:30-6:00 Owls at Zoo")
-    == [(4, "Write “15:30-6:00pm” if this ends the same day, or “15:30-6:00am” if it's a night.")]
-  entries = with_heading("15:30-6:00pm Owls at Zoo\n15:30-6:00am Owls at Zoo").plan.entries
+  expect mistakes_in(trip(:one_group, "15:30-6:00 Owls at Zoo")) == [
+    (1, "", "Write “15:30-6:00pm” if this ends the same day, or “15:30-6:00am” if it's a night."),
+  ]
+  entries = read_itinerary(trip(:one_group, """
+    15:30-6:00pm Owls at Zoo
+    15:30-6:00am Owls at Zoo
+    """)).plan.entries
   expect entries.map(entry => (entry.start, entry.end)) == [(930, 1080), (930, 1440 + 360)]
 }
 
@@ -113,7 +111,7 @@ test "a night that can't be an evening is read as one" {
     ("15:30-06:00", 1440 + 360), ("18:00-7:30am", 1440 + 450), ("21:00-10am", 1440 + 600),
     ("21:00-9:00", 1440 + 540), ("21-8", 1440 + 480), ("8pm-9", 1260),
   ] {
-    reading = read_itinerary(small_trip("{times} Owls at Hostel with Yan"))
+    reading = read_itinerary(trip(:one_group, "{times} Owls at Hostel with Yan"))
     expect reading.mistakes == [] and reading.plan.entries.map(entry => entry.end) == [end]
   }
 }
@@ -139,9 +137,14 @@ test "any name that's accepted can be used anywhere in a line" {
 }
 
 test "a team's exceptions can go on in the next line" {
-  reading = with_heading(
-    "Team Reds: Everyone except Ann,\n  Bo\nTeam Blues: Owls,\nAnn except Bo,\nCy\n9-10 Reds, Blues at Zoo"
-  )
+  reading = read_itinerary(trip(:one_group, """
+    Team Reds: Everyone except Ann,
+      Bo
+    Team Blues: Owls,
+    Ann except Bo,
+    Cy
+    9-10 Reds, Blues at Zoo
+    """))
   expect reading.mistakes == []
   expect reading.plan.teams.map(team => team.children) == [[2], [0]]
 }
@@ -150,77 +153,93 @@ test "a team is in the plan just when a timed line names it among its people" {
   for (line, teams) in [
     ("9-10 the REDS walk from Zoo to Park", "Reds"),
     ("9-10 Owls except Team Reds at Zoo", "Reds"),
-    ("9-10 Xan at Zoo with Bo and Reds", "Reds"),
+    ("9-10 Yan at Zoo with Bo and Reds", "Reds"),
     ("9-10 Blues at Zoo", "Blues"),
     ("9-10 Ann at Reds: Reds\n- Reds", ""),
     ("# 9-10 Reds at Zoo", ""),
     ("Monday 9-10 Reds at Zoo", ""),
     ("10-9 Reds at Zoo", ""),
   ] {
-    plan = with_heading("Team Reds: Ann\nTeam Blues: Reds, Bo\n{line}").plan
+    plan = read_itinerary(trip(:one_group, "Team Reds: Ann\nTeam Blues: Reds, Bo\n{line}")).plan
     expect (line, plan.teams.map(team => team.name).join(", ")) == (line, Text(teams))
   }
 }
 
 test "a day that's skipped or repeated is a mistake, since a night would otherwise hide it" {
-  expect mistakes_in("Saturday\nSunday\nDay 3: Monday\nDay 4") == []
-  expect mistakes_in("Monday\nWednesday").map(mistake => mistake.0) == [5]
-  expect mistakes_in("Day 1\nDay 2\nDay 2").map(mistake => mistake.0) == [6]
+  expect mistakes_in(trip(:one_group, "Saturday\nSunday\nDay 3: Monday\nDay 4")) == []
+  expect flagged_lines(trip(:one_group, "Monday\nWednesday")) == [2]
+  expect flagged_lines(trip(:one_group, "Day 1\nDay 2\nDay 2")) == [3]
 }
 
 test "a day is flagged if it's wholly before or after the timed lines, whoever they're for" {
   cases: List<(Text, List<Int>)> = [
     ("Monday\nTuesday", []),
-    ("Monday\nTuesday\n0-1 Owls at Zoo\nWednesday\nThursday", [4, 7, 8]),
-    ("Monday\n21-24 Owls at Zoo\nTuesday", [6]),
+    ("Monday\nTuesday\n0-1 Owls at Zoo\nWednesday\nThursday", [1, 4, 5]),
+    ("Monday\n21-24 Owls at Zoo\nTuesday", [3]),
     ("Monday\n21-00:01 Owls at Zoo\nTuesday", []),
-    ("Monday\n20-07 Owls at Zoo\n21-22 Xan at Zoo\nTuesday", []),
+    ("Monday\n20-07 Owls at Zoo\n21-22 Yan at Zoo\nTuesday", []),
     (
-      "Monday\n9-10 Xan at Zoo\nTuesday\nWednesday\n9-10 Owls at Zoo\nThursday\n9-10 Xan at Zoo",
+      "Monday\n9-10 Yan at Zoo\nTuesday\nWednesday\n9-10 Owls at Zoo\nThursday\n9-10 Yan at Zoo",
       [],
     ),
-    ("9-10 Owls at Zoo\nDay 2", [5]),
+    ("9-10 Owls at Zoo\nDay 2", [2]),
   ]
   for (lines, flagged) in cases {
-    expect (lines, mistakes_in(lines).map(mistake => mistake.0)) == (lines, flagged)
+    expect (lines, flagged_lines(trip(:one_group, lines))) == (lines, flagged)
   }
 }
 
 test "the way back can have a travel time of its own" {
-  plan = with_travel("Travel Park to Zoo: 35").plan
+  plan = read_itinerary(trip(:one_group, """
+    Travel Zoo to the Park: 20 min
+    Travel Park to Zoo: 35
+    """)).plan
   expect plan.travel_time("Zoo", "Park") == 20 and plan.travel_time("Park", "Zoo") == 35
 }
 
 test "a second travel time for a route is a mistake" {
-  reading = with_travel("Travel zoo to park: 5\n9-10 Owls from Zoo to Park")
-  expect reading.mistakes.map(mistake => mistake.line_number) == [4]
+  reading = read_itinerary(trip(:one_group, """
+    Travel Zoo to the Park: 20 min
+    Travel zoo to park: 5
+    9-10 Owls from Zoo to Park
+    """))
+  expect reading.mistakes.map(mistake => mistake.line_number) == [2]
 }
 
 test "ratios" {
-  plan = with_heading("Ratio: 1 to 6\nRatio at Home: none\n9-10 Owls at home").plan
+  plan = read_itinerary(trip(:one_group, """
+    Ratio: 1 to 6
+    Ratio at Home: none
+    9-10 Owls at home
+    """)).plan
   expect plan.ratio == :one_to(6) and plan.ratio_for(plan.entries[0]) == :exempt
   for ratio in ["1:0", "2:9", "8", "none", "1:-3"] {
-    expect mistakes_in("Ratio: {ratio}").size == 1
+    expect mistakes_in(trip(:one_group, "Ratio: {ratio}")).size == 1
   }
 }
 
 test "a second ratio is a mistake, and doesn't loosen the first" {
-  reading = with_heading(
-    "Ratio: 1:2\nRatio: 1:9\nRatio at Zoo: 1:3\nRatio at the zoo: none\n9-10 Owls at Zoo"
-  )
-  expect reading.mistakes.map(mistake => mistake.line_number) == [5, 7]
+  reading = read_itinerary(trip(:one_group, """
+    Ratio: 1:2
+    Ratio: 1:9
+    Ratio at Zoo: 1:3
+    Ratio at the zoo: none
+    9-10 Owls at Zoo
+    """))
+  expect reading.mistakes.map(mistake => mistake.line_number) == [2, 4]
   expect reading.plan.ratio == :one_to(2)
   expect reading.plan.ratio_for(reading.plan.entries[0]) == :one_to(3)
 }
 
 test "a ratio for a place that's only traveled to is a mistake" {
-  expect mistakes_in("Ratio at Park: 1:2\n9-10 Owls from Zoo to Park").map(mistake => mistake.0)
-    == [4]
+  expect flagged_lines(trip(:one_group, "Ratio at Park: 1:2\n9-10 Owls from Zoo to Park")) == [1]
 }
 
 test "all adults and all children mean the same on either side of “with”" {
-  entry = with_heading("9-10 all adults go from Zoo to Park with all children").plan.entries[0]
-  expect (entry.children, entry.adults) == (Set.of([0, 1, 2]), Set.of([0, 1]))
+  entry = read_itinerary(
+    trip(:one_group, "9-10 all adults go from Zoo to Park with all children")
+  ).plan.entries[0]
+  expect (entry.children, entry.adults) == (Set.of([0, 1, 2]), Set.of([0, 1, 2]))
 }
 
 test "the plan has a generated trip's lines just as they were typed" (generated: Trip) {
@@ -278,10 +297,11 @@ test "commas and full stops after places and transports change nothing, in any k
 }
 
 test "punctuation stays inside a place's name, and is no place or transport by itself" {
-  expect with_heading("9-10 Owls at St. Ann's, York.").plan.entries[0].to == "St. Ann's, York"
-  for line in ["12-13 Owls at .", "Travel , to Zoo: 5", "Cover by .: Xan", "Ratio at .: 1:2"] {
-    flagged = mistakes_in("9-10 Owls at Zoo\n10-11 Owls to Park\n{line}").map(it => it.0)
-    expect (line, flagged) == (line, [6])
+  expect read_itinerary(trip(:one_group, "9-10 Owls at St. Ann's, York.")).plan.entries[0].to
+    == "St. Ann's, York"
+  for line in ["12-13 Owls at .", "Travel , to Zoo: 5", "Cover by .: Yan", "Ratio at .: 1:2"] {
+    flagged = flagged_lines(trip(:one_group, "9-10 Owls at Zoo\n10-11 Owls to Park\n{line}"))
+    expect (line, flagged) == (line, [3])
   }
 }
 
@@ -289,24 +309,24 @@ test "nothing is dropped without a word" {
   for line in [
     "Lunch", "9:00 Owls at Zoo", "10-9 Owls at Zoo", "9-10 Owls", "9-10 at Zoo", "9-10 Owls at",
     "9-10 Cats at Zoo", "9-10 Owls to Zoo", "- A note", "Travel Zoo: 5", "Travel Zoo to Pier:",
-    "Ratio at Zooo: 1:2", "Group: Di", "Team Red: Xan",
+    "Ratio at Zooo: 1:2", "Group: Di", "Team Red: Yan",
   ] {
-    expect mistakes_in(line).map(mistake => mistake.0) == [4]
+    expect flagged_lines(trip(:one_group, line)) == [1]
   }
 }
 
 test "words that would change the checks aren't skipped" {
   for line in [
     "Trip ratio: 1:2",
-    "Staff away: Zed",
+    "Staff away: Al",
     "Group Bats: 4 boys 10 girls",
     "Travel Zoo to Zoo: 90",
   ] {
-    expect mistakes_in(line).map(mistake => mistake.0) == [4]
+    expect flagged_lines(trip(:one_group, line)) == [1]
   }
 
-  expect with_heading("Staff away: Zed").plan.adults == ["Xan", "Yas"]
-  expect mistakes_in("Trip: York\nTrip: 1:2").map(mistake => mistake.0) == [5]
+  expect read_itinerary(trip(:one_group, "Staff away: Al")).plan.adults == ["Yan", "Zed", "Wes"]
+  expect flagged_lines(trip(:one_group, "Trip: York\nTrip: 1:2")) == [2]
 }
 
 const every_sort_of_line = """
@@ -374,24 +394,32 @@ test "wherever “except” is put in a timed line, it leaves somebody out or is
 }
 
 test "a line with a stray “except” is flagged once, and keeps its places and its transport" {
-  reading = with_travel(
-    "9-10 Owls from Zoo except Ann to Park, except Bo by bus (except Cy): all except one"
-  )
-  expect reading.mistakes.map(mistake => mistake.line_number) == [4]
+  reading = read_itinerary(trip(:one_group, """
+    Travel Zoo to the Park: 20 min
+    9-10 Owls from Zoo except Ann to Park, except Bo by bus (except Cy): all except one
+    """))
+  expect reading.mistakes.map(mistake => mistake.line_number) == [2]
   expect reading.plan.entries.map(it => (it.from, it.to, it.transport.text(), it.notes[0]))
     == [("Zoo", "Park", "by bus", "all except one")]
 }
 
 test "a day's heading doesn't swallow a list of names or a timed line" {
-  expect mistakes_in("Group Bats: Di,\nSunday, Ed").map(mistake => mistake.0) == [5]
-  expect mistakes_in("Monday 9:00-10:00 Owls at Zoo").map(mistake => mistake.0) == [4]
-  expect mistakes_in("Day 1: 9-10 Owls to Park with Xan").map(mistake => mistake.0) == [4]
-  expect mistakes_in("Group Bats: Di\n\nSunday\nDay 2 - 14 June at the Zoo\nDay 3 to 4") == []
+  expect flagged_lines(trip(:one_group, "Group Bats: Di,\nSunday, Ed")) == [2]
+  expect flagged_lines(trip(:one_group, "Monday 9:00-10:00 Owls at Zoo")) == [1]
+  expect flagged_lines(trip(:one_group, "Day 1: 9-10 Owls to Park with Yan")) == [1]
+  expect mistakes_in(trip(:one_group, """
+    Group Bats: Di
+
+    Sunday
+    Day 2 - 14 June at the Zoo
+    Day 3 to 4
+    """))
+    == []
 }
 
 test "a heading doesn't swallow a timed line that has a slip, or names below a comment" {
-  expect mistakes_in("Monday 9-10 Owls at Zoo with Xann").map(mistake => mistake.0) == [4]
-  expect mistakes_in("Group Bats: Di,\n# Late joiners\nSunday, Ed").map(mistake => mistake.0) == [6]
+  expect flagged_lines(trip(:one_group, "Monday 9-10 Owls at Zoo with Yann")) == [1]
+  expect flagged_lines(trip(:one_group, "Group Bats: Di,\n# Late joiners\nSunday, Ed")) == [3]
 }
 
 test "no heading hides a timed line that names anybody on the trip" {
@@ -399,11 +427,11 @@ test "no heading hides a timed line that names anybody on the trip" {
     for between in [" ", ":", ": ", " - ", " ("] {
       for line in [
         "9-10 Owls at Zoo",
-        "9:30am to 11 Owlz to Park with Xan",
+        "9:30am to 11 Owlz to Park with Yan",
         "09.00–10.00 Bo, Di at Zoo",
         "19-8 Owls at Zoo",
       ] {
-        expect mistakes_in("{day}{between}{line}").map(mistake => mistake.0) == [4]
+        expect flagged_lines(trip(:one_group, "{day}{between}{line}")) == [1]
       }
     }
   }
@@ -411,25 +439,29 @@ test "no heading hides a timed line that names anybody on the trip" {
 
 test "wherever a list would run on, a name like a day's is flagged" {
   for list in [
-    "Adults: Di,", "Group Bats: Di,", "Team Reds: Ann,", "Role Cook: Xan,", "Cover: Xan,",
+    "Adults: Di,", "Group Bats: Di,", "Team Reds: Ann,", "Role Cook: Yan,", "Cover: Yan,",
     "Absent: Bo,",
   ] {
     for between in ["\n", "\n\n", "\n# More\n", "\n \n# More\n\n"] {
       for name in ["Sunday", "Day Lewis, Ed"] {
-        expect mistakes_in("{list}{between}{name}").size == 1
+        expect mistakes_in(trip(:one_group, "{list}{between}{name}")).size == 1
       }
     }
   }
 }
 
 test "Absent lines add up, run on, and have each name once as the roster spells it" {
-  reading = with_heading(
-    "ABSENT: yas and Bo,\n# Phoned at 8\n  BO, Bats no. 2\nAbsent: Ann, Yas\nGroup Bats: 2"
-  )
+  reading = read_itinerary(trip(:one_group, """
+    ABSENT: zed and Bo,
+    # Phoned at 8
+      BO, Bats no. 2
+    Absent: Ann, Zed
+    Group Bats: 2
+    """))
   expect reading.mistakes == []
-  expect reading.plan.absent.keys() == ["Yas", "Bo", "Bats no. 2", "Ann"]
-  expect reading.plan.children.map(child => child.name) == ["Cy", "Bats no. 1"]
-  expect reading.plan.adults == ["Xan"]
+  expect reading.plan.absent.keys() == ["Zed", "Bo", "Bats no. 2", "Ann"]
+  expect reading.plan.children.map(child => child.name) == ["Bats no. 1", "Cy"]
+  expect reading.plan.adults == ["Yan", "Wes"]
 }
 
 test "a slip in an Absent line flags that line alone, and its good names still count" {
@@ -448,41 +480,46 @@ test "a slip in an Absent line flags that line alone, and its good names still c
     ("Absent: Anne, Bo", "Anne", 2),
     ("Absent: Bo, Owls, Cy", "Owls", 1),
   ] {
-    reading = read_itinerary(
-      small_trip("9:00-10:00 Owls at Hut with Yan\n{line}\nTeam Reds: Ann\nRole Cook: Yan")
-    )
+    reading = read_itinerary(trip(:one_group, """
+      9:00-10:00 Owls at Hut with Yan
+      {line}
+      Team Reds: Ann
+      Role Cook: Yan
+      """))
     expect (line, reading.mistakes.map(it => (it.line_number, it.words[..])))
-      == (line, [(5, words)])
+      == (line, [(2, words)])
     expect reading.plan.entries.map(it => (it.children.size, it.adults.size)) == [(count, 1)]
   }
 }
 
 test "a slip in an Absent list is flagged on the line that it's in" {
-  expect mistakes_in("Absent: Owls,\nBo, Anne") == [
-    (4, "“Owls” isn't one person. Name each who is absent."),
-    (5, "Nobody is called “Anne”. Check the spelling, or add them above."),
+  expect mistakes_in(trip(:one_group, "Absent: Owls,\nBo, Anne")) == [
+    (1, "Owls", "“Owls” isn't one person. Name each who is absent."),
+    (2, "Anne", "Nobody is called “Anne”. Check the spelling, or add them above."),
   ]
 }
 
 test "a note under a line that can't be read doesn't go to the line above" {
-  reading = with_heading("9-10 Owls at Zoo\n10 Owls at Zoo\n- Feed them")
+  reading = read_itinerary(trip(:one_group, "9-10 Owls at Zoo\n10 Owls at Zoo\n- Feed them"))
   expect reading.plan.entries[0].notes == [] and reading.mistakes.size == 2
 }
 
 test "the last day may have a night, and days after it are refused" {
-  reading = with_heading("Day\n23:00-12:00 Owls at Zoo\n".repeat(100) + "Day\n9-10 Owls at Zoo")
+  reading = read_itinerary(
+    trip(:one_group, "Day\n23:00-12:00 Owls at Zoo\n".repeat(100) + "Day\n9-10 Owls at Zoo")
+  )
   expect reading.plan.entries.size == 100 and reading.mistakes.size == 1
 }
 
 test "timed lines past the limit are refused" {
-  reading = with_heading("9-10 Owls at Zoo\n".repeat(1002))
+  reading = read_itinerary(trip(:one_group, "9-10 Owls at Zoo\n".repeat(1002)))
   expect reading.plan.entries.size == 1000 and reading.mistakes.size == 1
 }
 
 test "past a limit, a line that can't be read isn't flagged as well" {
   for lines in ["Day\n".repeat(101), "9-10 Owls at Zoo\n".repeat(1001)] {
-    flagged = mistakes_in("Lunch\n{lines}- hats\nTea\n- cake\nStaff away: Al").map(it => it.0)
-    expect flagged == [4, 4 + lines.lines().size]
+    flagged = flagged_lines(trip(:one_group, "Lunch\n{lines}- hats\nTea\n- cake\nStaff away: Al"))
+    expect flagged == [1, 1 + lines.lines().size]
   }
 }
 
@@ -514,15 +551,16 @@ test "a place that's misspelled in any of the example's travel times is flagged 
 }
 
 test "a travel time with two unused places is one mistake, which names both" {
-  expect mistakes_in("Travel Inn to Farm: 5")
-    == [(4, "No timed line is at, from or to “Inn” or “Farm”, so this travel time isn't used.")]
+  expect mistakes_in(trip(:one_group, "Travel Inn to Farm: 5")) == [
+    (1, "Inn", "No timed line is at, from or to “Inn” or “Farm”, so this travel time isn't used."),
+  ]
 }
 
 test "a group is flagged once, on its first line, just when none of its lines has a child" {
   for first in ["", ",", "0 children", "Di"] {
     for second in ["", "0", "2"] {
-      reading = with_heading("Group Bats: {first}\nGroup BATS: {second}")
-      expected: List<Int> = if reading.plan.children.size == 3 { [4] } else { [] }
+      reading = read_itinerary(trip(:one_group, "Group Bats: {first}\nGroup BATS: {second}"))
+      expected: List<Int> = if reading.plan.children.size == 3 { [1] } else { [] }
       expect reading.mistakes.map(mistake => mistake.line_number) == expected
     }
   }

@@ -30,10 +30,13 @@ pub fn trip(cast: Cast, lines: Str) -> Text {
   }
 }
 
-// A trip with one group and no travel times, whose lines start at number 4.
-pub fn small_trip(lines: Str) -> Text {
-  "Adults: Yan, Zed, Wes\nGroup Owls: Ann, Bo, Cy\nMonday\n{lines}"
+// Each mistake's line number, words and message.
+pub fn mistakes_in(text: Str) -> List<(Int, Text, Text)> {
+  read_itinerary(text).mistakes.map(it => (it.line_number, it.words, it.message))
 }
+
+// Each mistake's line number.
+pub fn flagged_lines(text: Str) -> List<Int> { mistakes_in(text).map(mistake => mistake.0) }
 
 // `flagged` has the lines that should be mistakes.
 pub fn braid_of(text: Str, flagged: [Text] = []) -> Braid {
