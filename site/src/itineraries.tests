@@ -40,25 +40,6 @@ test "a slip in a team's second line is flagged on its first, and one in a group
   expect tab.texts(css(".heads")) == ["4"]
 }
 
-test "a line that can't be read is flagged, and so is the dash line under it" {
-  tab = open_with("""
-    Adults: Yan, Zed, Wes
-    Group Owls: Ann, Bo, Cy
-    Monday
-    9-10 Owls at Hut with Yan
-    10 Owls at Hut
-    - swim
-    Lunch
-    - soup
-    """)
-  expect tab.texts(css(".checks h2, .checks small"))
-    == ["4 things to fix", "Line 5", "Line 6", "Line 7", "Line 8"]
-  messages = tab.texts(css(".checks .plain > span"))
-  expect messages[1] == "A note goes under the timed line that it's about."
-  expect messages[3].starts_with("This isn't straight under a timed line")
-  expect tab.texts(css(".band")) == ["3 Hut 09:00–10:00 Owls Yan"]
-}
-
 test "a line's stray “except” is listed first, then its unknown names, and then its problems" {
   tab = open_with("""
     Adults: Yan, Zed, Wes

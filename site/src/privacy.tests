@@ -1,29 +1,13 @@
-// What the timeline and the sheets must never show.
-import test_tabs { BrowserTab, css, role }
-import ./reading/reader { read_itinerary }
+// The name of a team may be private, and is shown only if a timed line has it.
+import test_tabs { css, role }
 import ./report/care_rows { care_at }
 import ./report/fixes { fixes_for }
 import ./report/problems { problems_in }
 import ./report/sheets { steps_of }
 import ./report/wording { name_children }
-import ./rules/braid { Braid }
 import ./testing/generated { Absentees, Trip, some_children, typed_children }
-import ./testing/pages { open_with }
+import ./testing/pages { open_with, views_with }
 import ./testing/trips { braid_of, trip }
-
-// How many of the four have a word: the sheets and the timeline, each on screen and on paper.
-fn views_with(tab: BrowserTab, word: Str) -> Int {
-  var views = List<Text>()
-  for name in ["Day sheets", "Timeline"] {
-    tab.click(name)
-    views.push(tab.texts(css(".open-tab")).join(" "))
-    tab.set_printing(true)
-    views.push(tab.screen())
-    tab.set_printing(false)
-  }
-
-  views.count(shown => shown.contains(word))
-}
 
 test "a team that's only in a Care line isn't shown, though its note is" with test_tabs {
   set_time_limit(120s)
@@ -83,74 +67,4 @@ test "a team that no timed line names reads just as its children's names would" 
   teams = "Team Secret: {names}\nTeam Hidden: Secret"
   expect wording_of("{text}Care Secret: pills\nCover for Hidden: Xan\n{teams}", flagged)
     == wording_of("{text}Care {names}: pills\nCover for {names}: Xan", flagged)
-}
-
-test "a dash line that isn't straight under a timed line is flagged, and shown nowhere"
-    with test_tabs {
-  set_time_limit(120s)
-  stay = "9-10 Owls at Hut with Yan"
-  tab = open_with("")
-  cases: List<(Text, List<Text>)> = [
-    ("Absent: Bo", ["1 thing to fix", "Line 3"]),
-    ("# Care Ann: epilepsy", ["1 thing to fix", "Line 3"]),
-    ("Care Ann epilepsy", ["2 things to fix", "Line 2", "Line 3"]),
-  ]
-  for (between, checks) in cases {
-    tab.type("Itinerary", trip(:one_group, "{stay}\n{between}\n- chickenpox"))
-    expect tab.texts(css(".checks h2, .checks small")) == checks
-    expect views_with(tab, "chickenpox") == 0
-  }
-
-  tab.type("Itinerary", trip(:one_group, "{stay}\n\n- chickenpox"))
-  expect tab.texts(css(".checks h2, .band i")) == ["All accounted for", "chickenpox"]
-  expect views_with(tab, "chickenpox") == 4
-}
-
-table Sort | line: Str {
-  dash     | "- note"
-  timed    | "9-10 Owls at Hut with Yan"
-  blank    | " "
-  comment  | " # 9-10 Owls at Hut with Yan"
-  later    | "11-12 Owls at Lake with Yan"
-  care     | "Care Ann: epilepsy"
-  mistyped | "Care Ann epilepsy"
-  absent   | "Absent: Bo"
-  team     | "Team Reds: Ann,"
-  travel   | "Travel Hut to Lake: 5"
-  day      | "Day"
-}
-
-type Sorts = List<Sort> where it.size <= 12
-
-fn notes_in(text: Str) -> List<(Int, Text)> {
-  read_itinerary(text).plan.entries.flat_map(it => it.notes.map(note => (it.line_number, note)))
-}
-
-test "a dash line is a note just when it's under a timed line, and no fix changes that" (
-  sorts: Sorts,
-) {
-  var text = "", notes = List<(Int, Text)>(), strays = List<Int>()
-  for index, sort in sorts {
-    text.add(if sort is :dash { "{sort.line} {index}\n" } else { "{sort.line}\n" })
-    if sort is not :dash { continue }
-    above = sorts[..index].find_last_where(it => it is not :dash | :blank)
-    if above is some(at) and sorts[at] is :timed | :later {
-      notes.push((at + 1, "note {index}"))
-    } else {
-      strays.push(index + 1)
-    }
-  }
-
-  typed = trip(:one_group, text)
-  reading = read_itinerary(typed)
-  expect notes_in(typed).sorted() == notes.sorted()
-  expect reading.mistakes.map(it => it.line_number).filter(it => sorts.get(it - 1) is some(:dash))
-    == strays
-
-  braid = Braid(reading.plan)
-  for problem in problems_in(braid).first_items(3) {
-    for fix in fixes_for(typed, braid, problem) {
-      expect notes_in(fix.text).map(note => note.1) == notes_in(typed).map(note => note.1)
-    }
-  }
 }

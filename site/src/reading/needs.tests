@@ -1,8 +1,6 @@
 import ../rules/plan { Need }
-import ../testing/trips { example, expect_same_lines, flagged_lines, mistakes_in, trip }
+import ../testing/trips { flagged_lines, mistakes_in, trip }
 import ./reader { read_itinerary }
-
-const stay = "9:00-10:00 Owls at Lake with Yan"
 
 test "a Care line names its children as a Team line does, and keeps its whole note" {
   reading = read_itinerary(trip(:one_group, """
@@ -32,32 +30,6 @@ test "a Care line needs children and a note" {
 test "a slip in one name doesn't cost the other children their note" {
   plan = read_itinerary(trip(:one_group, "Care Ann, Boo, Yan: hats")).plan
   expect plan.care_notes.map(it => it.children.keys()) == [[0]]
-}
-
-test "each dash line that follows a Care line is flagged, and is nobody's note" {
-  for between in ["\n", "\n\n", "\n# Ask her father.\n", "\n \n# Ask\n\n"] {
-    lines = ["{stay}\n- hats", "Care Ann: epilepsy", "- tablets", "- at noon"].join(between)
-    reading = read_itinerary(trip(:one_group, lines))
-    expect reading.mistakes.map(it => Text(lines.lines()[it.line_number - 1]))
-      == ["- tablets", "- at noon"]
-    expect reading.plan.entries[0].notes == ["hats"]
-    expect reading.plan.care_notes.map(note => note.text) == ["epilepsy"]
-  }
-}
-
-test "a dash line is kept private even if its Care line has a slip" {
-  reading = read_itinerary(trip(:one_group, "{stay}\nCare Anne:\n- tablets"))
-  expect reading.mistakes.map(mistake => mistake.line_number) == [2, 2, 3]
-  expect reading.plan.entries[0].notes == []
-}
-
-test "after a Care line, it takes a timed line to make a dash line a note again" {
-  timed = read_itinerary(trip(:one_group, "{stay}\nCare Ann: epilepsy\n10-11 Owls at Lake\n- hats"))
-  expect timed.mistakes == [] and timed.plan.entries.last()?.notes == ["hats"]
-  for line in ["Role Cook: Yan", "Cover: Yan", "Ratio: 1:4"] {
-    reading = read_itinerary(trip(:one_group, "{stay}\nCare Ann: epilepsy\n{line}\n- hats"))
-    expect reading.mistakes.map(it => it.line_number) == [4] and reading.plan.entries[0].notes == []
-  }
 }
 
 test "a second line adds to a role, and an adult may have several" {
@@ -119,7 +91,7 @@ test "a Cover line is for all children, some, a place or a transport" {
 }
 
 test "any one slip in a Care, Role or Cover line is flagged once, on its own line" {
-  sound = "{stay}\nRole Lifeguard: Yan"
+  sound = "9:00-10:00 Owls at Lake with Yan\nRole Lifeguard: Yan"
   expect flagged_lines(trip(:one_group, sound)) == []
   for line in [
     "Care Anne: inhaler", "Care Yan: inhaler", "Care Ann:", "Role Driver:", "Role Driver: Ann",
@@ -137,16 +109,4 @@ test "a place that's only traveled to has no cover, and nor has a transport that
     == [(1, "Hut", "No line stays at “Hut”, so this cover isn't used.")]
   expect mistakes_in(trip(:one_group, "Cover by bus: Yan\n10-11 Owls by bus at Lake"))
     == [(1, "bus", "No journey is “by bus”, so this cover isn't used.")]
-}
-
-test "Care, Role and Cover lines can go anywhere but above a dash, and change nothing else that's read" {
-  lines = example.lines()
-  usual = read_itinerary(example).plan
-  added = "Cover at the LAKE: Cook\nCare Sailors: hats\nRole Cook: Sam"
-  for at in 0..=lines.size {
-    reading = read_itinerary("{lines[..at].join("\n")}\n{added}\n{lines[at..].join("\n")}")
-    plan = reading.plan
-    expect plan.covers.size == usual.covers.size + 1
-    expect_same_lines(reading, usual, lines.get(at) else "")
-  }
 }

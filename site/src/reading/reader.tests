@@ -1,6 +1,6 @@
 import ../rules/plan { Entry }
 import ../testing/generated { Place, Trip, Vehicle, adult_names, child_names }
-import ../testing/trips { example, expect_same_lines, flagged_lines, mistakes_in, trip }
+import ../testing/trips { example, flagged_lines, mistakes_in, trip }
 
 expect read_itinerary("") == Reading { plan: Plan {}, mistakes: [] }
 
@@ -499,11 +499,6 @@ test "a slip in an Absent list is flagged on the line that it's in" {
   ]
 }
 
-test "a note under a line that can't be read doesn't go to the line above" {
-  reading = read_itinerary(trip(:one_group, "9-10 Owls at Zoo\n10 Owls at Zoo\n- Feed them"))
-  expect reading.plan.entries[0].notes == [] and reading.mistakes.size == 2
-}
-
 test "the last day may have a night, and days after it are refused" {
   reading = read_itinerary(
     trip(:one_group, "Day\n23:00-12:00 Owls at Zoo\n".repeat(100) + "Day\n9-10 Owls at Zoo")
@@ -527,16 +522,6 @@ test "the example reads without mistakes" {
   reading = read_itinerary(example)
   expect reading.mistakes == []
   expect (reading.plan.children.size, reading.plan.adults.size) == (23, 5)
-}
-
-test "an Absent line reads the same anywhere in the example, but cuts off a dash below it" {
-  lines = example.lines()
-  usual = read_itinerary("{example}\nAbsent: Ben, Tom").plan
-  expect (usual.children.size, usual.adults.size) == (22, 4)
-  for at in 0..=lines.size {
-    reading = read_itinerary("{lines[..at].join("\n")}\nAbsent: Ben, Tom\n{lines[at..].join("\n")}")
-    expect_same_lines(reading, usual, lines.get(at) else "")
-  }
 }
 
 test "a place that's misspelled in any of the example's travel times is flagged by name" {

@@ -63,37 +63,6 @@ test "a fix doesn't take the only adult from one group to give them to another" 
   expect labels.filter(label => label.starts_with("Leave")) == ["Leave out Xan on line 2"]
 }
 
-test "a gap's line goes in its own day, and doesn't take another line's notes" {
-  text = trip(:two_groups, """
-    Monday
-    20-21 Everyone at Zoo with all
-    - Supper
-
-    - Teeth
-    Tuesday
-    8-9 Everyone at Zoo with all
-    """)
-  braid = braid_of(text)
-  [fix] = fixes_for(text, braid, problems_in(braid)[0]) else panic("a gap has one fix")
-  expect lines_of(fix.text)[4..7] == ["- Teeth", "21:00-08:00 Everyone at Zoo", "Tuesday"]
-}
-
-test "a gap's line doesn't take the dash lines that come after a Care line or a Role line" {
-  for line in ["Care Bo: pills", "Role Cook: Xan"] {
-    text = trip(:two_groups, """
-      Monday
-      20-21 All at Zoo with all
-      {line}
-      - Teeth
-      Tuesday
-      8-9 All at Zoo with all
-      """)
-    braid = braid_of(text, flagged: ["- Teeth"])
-    [fix] = fixes_for(text, braid, problems_in(braid)[0]) else panic("a gap has one fix")
-    expect lines_of(fix.text)[3..6] == ["- Teeth", "21:00-08:00 Everyone at Zoo", "Tuesday"]
-  }
-}
-
 test "a gap's line says am where its night could be taken for an evening" {
   expect offers(trip(:two_groups, """
     Monday

@@ -21,3 +21,17 @@ pub fn top_line(tab: BrowserTab) -> Text {
   screen = tab.screen()
   screen.lines()[1]
 }
+
+// How many of the four have a word: the sheets and the timeline, each on screen and on paper.
+pub fn views_with(tab: BrowserTab, word: Str) -> Int {
+  var views = List<Text>()
+  for name in ["Day sheets", "Timeline"] {
+    tab.click(name)
+    views.push(tab.texts(css(".open-tab")).join(" "))
+    tab.set_printing(true)
+    views.push(tab.screen())
+    tab.set_printing(false)
+  }
+
+  views.count(shown => shown.contains(word))
+}

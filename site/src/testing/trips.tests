@@ -1,7 +1,6 @@
 // Itineraries for tests.
-import ../reading/reader { Reading, read_itinerary }
+import ../reading/reader { read_itinerary }
 import ../rules/braid { Braid }
-import ../rules/plan { Entry, Plan }
 import ./generated { Absentee, Trip }
 
 pub const example: Str = embed "../example.txt"
@@ -49,17 +48,4 @@ pub fn braid_of(text: Str, flagged: [Text] = []) -> Braid {
 // An absence changes nothing about which lines are flagged.
 pub fn braid_for(generated: Trip, absent: [Absentee] = []) -> Braid {
   braid_of(generated.typed(absent: absent), flagged: generated.unused_lines())
-}
-
-// Putting other lines above `below` changes no timed line and flags nothing, unless it's a dash
-// line. That one is then flagged, and is no longer a note.
-pub fn expect_same_lines(reading: Reading, usual: Plan, below: Str) {
-  cut_off = below.strip_prefix("- ")
-  expect reading.mistakes.size == Int(cut_off is not none)
-  expect reading.plan.entries.map(it => Entry { ..it, line_number: 0 })
-    == usual.entries.map(it => Entry {
-      ..it,
-      line_number: 0,
-      notes: it.notes.filter(note => cut_off != note[..]),
-    })
 }

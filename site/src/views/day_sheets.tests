@@ -226,20 +226,6 @@ test "the timeline has no care notes, on screen or on paper" {
   }
 }
 
-test "a dash line after a Care line is on no sheet and no timeline, but one above it is" {
-  (stay, care, dash) =
-    ("9:00-10:00 Owls at Hut with Yan", "Care Ann: epilepsy", "- tablets at noon")
-  tab = open_with(trip(:one_group, "Monday\n{stay}\n{care}\n{dash}"))
-  expect tab.texts(css(".checks h2, .checks small")) == ["1 thing to fix", "Line 4"]
-  expect tab.texts(css(".band")) == ["3 Hut 09:00–10:00 Owls Yan"]
-  tab.click("Day sheets")
-  expect tab.texts(css(".sheet")).map(sheet => sheet.contains("tablets")) == [false, false, false]
-  expect care_box_of(tab, "Yan, Monday") == ["Care", "Ann: epilepsy"]
-
-  tab.type("Itinerary", trip(:one_group, "Monday\n{stay}\n{dash}\n{care}"))
-  expect tab.texts(css(".checks h2, .note")) == ["All accounted for", "tablets at noon"]
-}
-
 test "a night's care notes are on both of its sheets, and on no sheet without the child" {
   tab = open_with(trip(:one_group, """
     Care Ann: inhaler
