@@ -2,7 +2,7 @@
 // if it's the whole line.
 pub data Mistake { line_number: Int, words: Text, message: Text }
 
-// The mistakes in one line. Code that reads a line is given just these, so it can't flag another.
+// Where the code that reads a line puts its mistakes. It can't flag any other line through this.
 pub type Mistakes { line_number: Int, pub readonly found: List<Mistake> = [] }
 
 // For trying out some words, whose mistakes won't be shown.
@@ -13,15 +13,16 @@ pub fn Mistakes.add(edit self, message: Str, words: Str = "") {
 }
 
 // The mistakes in a whole itinerary. The only way to add one is through its line.
-pub type MistakeLog { lines: Map<Int, Mistakes> = Map() }
+pub type MistakeLog { mistakes: Mistakes }
 
-pub fn MistakeLog.new() -> MistakeLog { MistakeLog {} }
+pub fn MistakeLog.new() -> MistakeLog { MistakeLog { mistakes: Mistakes.scratch() } }
 
 pub fn MistakeLog.on(edit self, line_number: Int) -> edit Mistakes {
-  @lines.get_or_insert(line_number, Mistakes { line_number })
+  @mistakes.line_number = line_number
+  @mistakes
 }
 
 // They go by line, and within a line in the order that they were found.
 pub fn MistakeLog.in_order(self) -> List<Mistake> {
-  @lines.values().flat_map(line => line.found).sorted_by(mistake => mistake.line_number)
+  @mistakes.found.sorted_by(mistake => mistake.line_number)
 }

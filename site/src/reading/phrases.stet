@@ -11,7 +11,7 @@ pub fn is_joining_word(word: Str) -> Bool { joining_words.has(word) }
 pub fn is_verb(word: Str) -> Bool { word is "walk" | "walks" | "go" | "goes" }
 
 // Leaves one plain space between words, whatever was typed or pasted.
-pub fn tidy(text: Str) -> Text { unicode.words(text).map(word => Text(word)).join(" ") }
+pub fn tidy(text: Str) -> Text { unicode.words(text).join(" ") }
 
 // The same, but one tab is left between words that had any.
 pub fn tidy_but_for_tabs(text: Str) -> Text {

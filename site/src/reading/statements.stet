@@ -39,9 +39,7 @@ pub fn statements_in(text: Str) -> List<Statement> {
     lines.push(Statement { line_number: index + 1, kind, body })
   }
 
-  var noted = with_notes_attached(lines)
-  noted.retain(statement => statement.kind is not :comment)
-  with_lists_continued(noted)
+  with_lists_continued(with_notes_attached(lines))
 }
 
 // A dash line is a note just when only dash lines and blank lines come between it and a timed line.
@@ -59,10 +57,12 @@ fn with_notes_attached(take lines: List<Statement>) -> List<Statement> {
   statements
 }
 
-// A line of no other kind goes on with the list above it, if that ends in a comma.
+// A line of no other kind goes on with the list above it, if that ends in a comma. Comments are
+// dropped here, since they end a line's notes but don't end a list.
 fn with_lists_continued(take lines: List<Statement>) -> List<Statement> {
   var statements = List<Statement>()
   for line in take lines {
+    if line.kind is :comment { continue }
     if line.kind is :unknown and edit statements.last() is some(list) and runs_on(list) {
       more = body_for(list.kind, line.body)
       if is_read_whole(list.kind) {

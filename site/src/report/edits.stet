@@ -27,7 +27,8 @@ pub fn restaffed(text: Str, plan: Plan, entry: Entry, adults: [Int], label: Str)
 pub fn rewritten(text: Str, entry: Entry, label: Str, change: fn(edit Clauses)) -> Fix? {
   line_number = entry.line_number
   var lines = lines_of(text)
-  var line = TimedLine(tidy(lines[line_number - 1])) catch _ { return none }
+  typed = tidy(lines[line_number - 1])
+  var line = TimedLine(typed) catch _ { return none }
   change(edit line.clauses)
   lines[line_number - 1] = line.typed()
   Fix {
