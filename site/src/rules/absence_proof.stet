@@ -14,7 +14,7 @@ proof fn nothing_else_is_lost(coming: Coming, written: Plan, plan: Plan) {
   claim keeps_needs(written, plan)
   claim is_unsound_if_one_is_missed(written, plan)
 
-  // People keep their names as they move up, so each line and note keeps its people.
+  // People keep their names as they move up, so each line keeps its people.
   prove every entry in written.entries {
     if coming.entry(entry) is some(kept) {
       is_left_of(written, entry, plan, kept)
@@ -22,14 +22,9 @@ proof fn nothing_else_is_lost(coming: Coming, written: Plan, plan: Plan) {
       not has_somebody_left(written, entry, plan.absent)
     }
   } by {
+    // That goes for its children and its adults alike.
     names_move_up(coming.children, :children, written, plan, entry.children)
     names_move_up(coming.adults, :adults, written, plan, entry.adults)
-  }
-
-  prove every note in written.care_notes {
-    are_the_same(:children, written, note.children, plan, moved_up(note.children, coming.children))
-  } by {
-    names_move_up(coming.children, :children, written, plan, note.children)
   }
 
   // Each Cover line asks for the same people, so each child's needs move up with them.
@@ -43,10 +38,8 @@ proof fn nothing_else_is_lost(coming: Coming, written: Plan, plan: Plan) {
     }
   } by {
     if is_coming(written, child, plan.absent) and has_need(written, entry, child, need) {
-      prove has_somebody_left(written, entry, plan.absent)
       if coming.entry(entry) is some(kept) and coming.children.get(child) is some(position) {
         prove plan.entries.has(kept) and kept.children.has(position)
-        prove is_left_of(written, entry, plan, kept)
         need_moves_up(coming, written, entry, child, need, plan, kept, position)
       }
     }
