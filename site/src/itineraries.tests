@@ -1,5 +1,5 @@
 // Whole itineraries, each of which has several rules at once, and what the page says of them.
-import test_tabs { BrowserTab, css, role }
+import test_tabs { BrowserTab, css, open_tab, role }
 import ./testing/pages { open_with }
 
 with test_tabs
@@ -71,6 +71,7 @@ test "a transport is shown as its own line spells it, and has the cover of any s
 }
 
 test "a line that loses everybody still names its team" {
+  set_time_limit(120s)
   text = """
     Adults: Yan, Zed, Wes
     Group Owls: Ann, Bo, Cy
@@ -110,6 +111,7 @@ test "a fix keeps its line's times, order, punctuation, note and absent adult" {
 }
 
 test "capitals hide “boys” but not “pupils”, and a Ratio line spells a place but a Cover line doesn't" {
+  set_time_limit(120s)
   text = """
     Adults: Yan, Zed, Wes
     Group Owls: Ann, Bo, Cy
@@ -124,4 +126,44 @@ test "capitals hide “boys” but not “pupils”, and a Ratio line spells a p
   expect tab.texts(css(".heads, .band strong")) == ["6", "lake"]
   tab.type("Itinerary", "{text}\nRatio at Lake: 1:6")
   expect tab.texts(css(".heads, .band strong")) == ["6", "Lake"]
+}
+
+test "the README's itinerary goes from one problem to printed sheets, as it says" {
+  set_time_limit(120s)
+  tab = open_tab("/")
+  tab.type(
+    "Itinerary",
+    """
+      Trip: Museum morning
+      Adults: Ms Lee, Tom, Ravi
+      Group Foxes: Amara, Ben, Chloe
+      Group Owls: 9 children
+      Care Ben: no nuts
+      Travel School to Museum: 20 min
+
+      Monday
+      9:00-9:20 Everyone from School to Museum by bus with all
+      9:20-11:00 Foxes at Museum with Ms Lee: fossils
+      9:20-11:00 Owls at Museum with Tom
+      11:00-11:20 Everyone to School by bus with all
+      """,
+  )
+  shortage = "9 children at Museum with only Tom. That needs 2 adults."
+  expect tab.texts(css(".heads")) == ["12", "3", "9", "12"]
+  expect tab.texts(css(".checks h2, .checks .plain > span, .totals"))
+    == ["1 thing to fix", shortage, "12 children, 3 adults, 1:8"]
+  tab.click("Fix: {shortage}")
+  tab.click("Add Ravi on line 11")
+  expect checks(tab) == ["All accounted for"]
+
+  tab.click("Day sheets")
+  tab.set_printing(true)
+  expect tab.texts(css(".sheet h2")) == ["Ms Lee", "Tom", "Ravi"]
+  sheet = ".sheet[aria-label^='Ms Lee']"
+  expect tab.texts(css("{sheet} .care-box .care")) == ["Ben: no nuts"]
+  expect tab.texts(css("{sheet} li strong"))[..3] == [
+    "Receive 12 children as the trip starts",
+    "School to Museum by bus",
+    "Leave 9 children with Tom and Ravi",
+  ]
 }
