@@ -26,11 +26,11 @@ pub fn received(braid: Braid, index: Int, adult: Int) -> List<Share> {
   spec band = braid.bands[index]
   claim are_elsewhere(braid, result, band.party.children, adult, band.start - 1)
   claim if band.start > braid.plan.start() {
-    are_out_of_care(braid, result, band.party.children, adult, band.start - 1)
+    are_not_supervised(braid, result, band.party.children, adult, band.start - 1)
   }
 
   found = inflows(braid, index).filter(share => not is_in(braid, share.band, adult))
-  proof elsewhere_is_out_of_care(braid, index, found, adult, band.start - 1)
+  proof elsewhere_is_not_supervised(braid, index, found, adult, band.start - 1)
   found
 }
 
@@ -40,11 +40,11 @@ pub fn handed_over(braid: Braid, index: Int, adult: Int) -> List<Share> {
   spec band = braid.bands[index]
   claim are_elsewhere(braid, result, band.party.children, adult, band.end)
   claim if band.end < braid.plan.end() {
-    are_out_of_care(braid, result, band.party.children, adult, band.end)
+    are_not_supervised(braid, result, band.party.children, adult, band.end)
   }
 
   found = outflows(braid, index).filter(share => not is_in(braid, share.band, adult))
-  proof elsewhere_is_out_of_care(braid, index, found, adult, band.end)
+  proof elsewhere_is_not_supervised(braid, index, found, adult, band.end)
   found
 }
 
@@ -74,7 +74,7 @@ spec fn are_elsewhere(
   }
 }
 
-pub spec fn are_out_of_care(
+pub spec fn are_not_supervised(
   braid: Braid,
   shares: [Share],
   children: [Int],
@@ -87,7 +87,7 @@ pub spec fn are_out_of_care(
   }
 }
 
-proof fn elsewhere_is_out_of_care(
+proof fn elsewhere_is_not_supervised(
   braid: Braid,
   index: Int,
   shares: [Share],
@@ -102,7 +102,7 @@ proof fn elsewhere_is_out_of_care(
   require every share in shares { 0 <= share.band < braid.bands.size }
 
   claim if braid.plan.start() <= minute < braid.plan.end() {
-    are_out_of_care(braid, shares, children, adult, minute)
+    are_not_supervised(braid, shares, children, adult, minute)
   }
 
   if braid.plan.start() <= minute < braid.plan.end() {
